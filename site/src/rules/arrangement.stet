@@ -1,0 +1,151 @@
+// What makes a sleeping arrangement a real one. The page draws nothing but an Arrangement, and the
+// only way to get one is through `check`.
+import ./ages { Age, Need }
+import ./beds { Bed, Part, places, suits }
+
+// An adult has no `age`. `needs_adult` is for a child who is too young to sleep in the next room.
+pub data Guest {
+  age: Age? = none,
+  need: Need = :full_bed,
+  sleeps_alone: Bool = false,
+  needs_adult: Bool = false,
+}
+
+pub fn Guest.is_adult(self) -> Bool { @age is none }
+
+// `limit` is the most people that the room may hold, babies included.
+pub data Room { name: Text, beds: List<Bed>, limit: Size }
+
+// What one party books, which is a room, or two that connect. `cribs` is how many the house can
+// bring, which may be fewer than the rooms have space for.
+pub data Stay { rooms: List<Room>, cribs: Size } where 1 <= rooms.size <= 2
+
+// Where someone sleeps. `room` and `bed` are positions in the stay.
+pub data Spot { room: Size, bed: Size, part: Part }
+
+pub fn Spot.is_in_bed(self, room: Int, bed: Int) -> Bool { @room == room and @bed == bed }
+
+pub fn Stay.bed_at(self, spot: Spot) -> Bed? {
+  room = try @rooms.get(spot.room)
+  room.beds.get(spot.bed)
+}
+
+// `spots` has a place for each of `guests`, in the same order.
+pub type Arrangement {
+  pub readonly stay: Stay,
+  pub readonly guests: List<Guest>,
+  pub readonly spots: List<Spot>,
+}
+  claim @spots.size == @guests.size
+  // Everyone is in a bed that exists, that suits their age and that isn't overfull.
+  claim every i, spot in @spots {
+    @stay.bed_at(spot) is some(bed)
+      and suits(bed, spot.part, @guests[i].need)
+      and @spots.count(other => other == spot) <= places(bed, spot.part)
+  }
+  // No room is over its limit.
+  claim every at, room in @stay.rooms { @spots.count(spot => spot.room == at) <= room.limit }
+  // No bed is used both joined and apart.
+  claim every a in @spots {
+    every b in @spots {
+      if a.room == b.room and a.bed == b.bed { (a.part == :whole) == (b.part == :whole) }
+    }
+  }
+  // Whoever asked for a bed of their own has one.
+  claim every i, spot in @spots {
+    if @guests[i].sleeps_alone { @spots.count(other => other == spot) == 1 }
+  }
+  // A young child is in the same room as an adult.
+  claim every i, spot in @spots {
+    if @guests[i].needs_adult {
+      any j in 0..@spots.size { @spots[j].room == spot.room and @guests[j].age is none }
+    }
+  }
+  // There are no more babies than the house can bring cribs for.
+  claim @guests.count(guest => guest.need == :crib) <= @stay.cribs
+
+// Decides whether a proposal keeps every rule, so the search that made it needs no proof.
+pub fn check(stay: Stay, guests: [Guest], spots: [Spot]) -> Arrangement? {
+  claim if result is some(found) {
+    found.stay == stay and found.guests == guests and found.spots == spots
+  }
+
+  if spots.size != guests.size { return none }
+  if guests.count(guest => guest.need == :crib) > stay.cribs { return none }
+  for at, room in stay.rooms {
+    if spots.count(spot => spot.room == at) > room.limit { return none }
+  }
+
+  for i, spot in spots {
+    if not can_sleep(stay, guests[i], spot, spots) { return none }
+    if is_used_both_ways(spot, spots) { return none }
+    if guests[i].needs_adult and not has_adult(spot.room, guests, spots) { return none }
+  }
+
+  Arrangement { stay, guests, spots }
+}
+
+fn can_sleep(stay: Stay, guest: Guest, spot: Spot, spots: [Spot]) -> Bool {
+  bed = stay.bed_at(spot) else return false
+  sharers = spots.count(other => other == spot)
+  suits(bed, spot.part, guest.need)
+    and sharers <= places(bed, spot.part)
+    and (sharers == 1 or not guest.sleeps_alone)
+}
+
+fn is_used_both_ways(spot: Spot, spots: [Spot]) -> Bool {
+  spot.part == :whole
+    and spots.any(other => other.is_in_bed(spot.room, spot.bed) and other.part != :whole)
+}
+
+fn has_adult(room: Size, guests: [Guest], spots: [Spot]) -> Bool {
+  require guests.size == spots.size
+
+  for i, spot in spots {
+    if spot.room == room and guests[i].is_adult() { return true }
+  }
+
+  false
+}
+
+// The harm in counting a bed twice is that it's sold to more people than it holds. So however
+// joinable twins are made up, no more than two are in them, and likewise for every other bed.
+pub proof fn no_bed_is_oversold(arrangement: Arrangement, spot: Spot) {
+  require arrangement.spots.has(spot)
+  claim arrangement.stay.bed_at(spot) is some(bed)
+    and arrangement.spots.count(other => other.room == spot.room and other.bed == spot.bed)
+      <= bed.sleeps
+
+  (spots, some(kind)) = (arrangement.spots, arrangement.stay.bed_at(spot)) else return
+  parts_add_up(spots, spot)
+  prove every part: Part { sleepers(spots, spot, part) <= places(kind, part) }
+  prove every part: Part {
+    if (part == :whole) != (spot.part == :whole) { sleepers(spots, spot, part) == 0 }
+  }
+}
+
+// How many are in one part of the bed that `spot` is in.
+spec fn sleepers(spots: [Spot], spot: Spot, part: Part) -> Int {
+  spots.count(other => other == Spot { ..spot, part })
+}
+
+proof fn parts_add_up(spots: [Spot], spot: Spot) {
+  claim spots.count(other => other.room == spot.room and other.bed == spot.bed)
+    == sleepers(spots, spot, :whole)
+      + sleepers(spots, spot, :left)
+      + sleepers(spots, spot, :right)
+      + sleepers(spots, spot, :lower)
+      + sleepers(spots, spot, :upper)
+
+  if spots.size > 0 { parts_add_up(spots[..spots.size - 1], spot) }
+}
+
+// Who sleeps in one part of a bed.
+pub fn Arrangement.guests_at(self, spot: Spot) -> List<Guest> {
+  var found = List<Guest>()
+  for i, guest in @guests {
+    if @spots[i] == spot { found.push(guest) }
+  }
+
+  found
+}

@@ -1,0 +1,44 @@
+// The kinds of bed, and who can sleep in each part of one.
+import json { Json }
+import ./ages { Need }
+
+// `sleeps` is the most people that the whole piece of furniture takes.
+pub table Bed | title: Str       | noun: Str                | plural: Str               | sleeps: u8 {
+  king        | "King"           | "king bed"               | "king beds"               | 2
+  queen       | "Queen"          | "queen bed"              | "queen beds"              | 2
+  double      | "Double"         | "double bed"             | "double beds"             | 2
+  single      | "Single"         | "single bed"             | "single beds"             | 1
+  zip_twins   | "Joinable twins" | "pair of joinable twins" | "pairs of joinable twins" | 2
+  sofa_bed    | "Sofa bed"       | "double sofa bed"        | "double sofa beds"        | 2
+  bunk        | "Bunk bed"       | "bunk bed"               | "bunk beds"               | 2
+  child_bed   | "Child's bed"    | "child's bed"            | "children's beds"         | 1
+  crib        | "Crib"           | "crib"                   | "cribs"                   | 1
+}
+
+pub Bed is Json
+
+// Joinable twins are used either `whole`, as one king, or apart, as `left` and `right`.
+pub type Part = whole | left | right | lower | upper
+
+// How many people a part of a bed takes, which is 0 if the bed has no such part.
+pub table places(bed: Bed, part: Part) -> Int {
+  :king or :queen or :double or :sofa_bed or :zip_twins | :whole => 2
+  :single or :child_bed or :crib | :whole                        => 1
+  :zip_twins                     | :left or :right               => 1
+  :bunk                          | :lower or :upper              => 1
+  _                              | _                             => 0
+}
+
+pub table suits(bed: Bed, part: Part, need: Need) -> Bool {
+  :crib      | _      | :crib                 => true
+  :crib      | _      | _                     => false
+  _          | _      | :crib                 => false
+  _          | :upper | :low_bed or :full_bed => false
+  :child_bed | _      | :full_bed             => false
+  _          | _      | _                     => true
+}
+
+// How many people these beds take. A crib is never counted as a bed.
+pub fn beds_for(beds: [Bed]) -> Int {
+  beds.sum(bed => if bed == :crib { 0 } else { Int(bed.sleeps) })
+}

@@ -1,0 +1,19 @@
+import ./arrangement { Guest, Room, Stay }
+import ./beds { Bed }
+
+pub const adult = Guest {}
+pub const lone_adult = Guest { sleeps_alone: true }
+pub const child = Guest { age: 8, need: :any_bed, needs_adult: true }
+pub const toddler = Guest { age: 3, need: :low_bed, needs_adult: true }
+pub const baby = Guest { age: 0, need: :crib, needs_adult: true }
+
+pub fn one_room(beds: [Bed], limit: Size = 9) -> Stay {
+  Stay { rooms: [Room { name: "Front", beds, limit }], cribs: 9 }
+}
+
+pub fn two_rooms(front: [Bed], back: [Bed], limit: Size = 9) -> Stay {
+  Stay {
+    rooms: [Room { name: "Front", beds: front, limit }, Room { name: "Back", beds: back, limit }],
+    cribs: 9,
+  }
+}
