@@ -1,0 +1,132 @@
+// Looks for somewhere for everyone to sleep. This only proposes, and `arrangement.check` decides.
+import ./arrangement { Arrangement, Guest, Room, Spot, Stay }
+import ./beds { Bed, Part, places, suits }
+
+// The places that someone might be given, from the first choice to the last. Beds that few guests
+// can use come first, which leaves the others free for those who need them.
+type Choice =
+  | top_bunk
+  | small_bed
+  | beside_partner
+  | main_bed
+  | single_bed
+  | spare_double
+  | sofa_bed
+  | beside_child
+  | beside_adult
+
+// `cost` is lower when more guests have an early choice.
+data Proposal { spots: List<Spot>, cost: Int }
+
+// Returns the most comfortable arrangement that it finds, or none if the guests don't fit.
+pub fn arrange(stay: Stay, guests: [Guest]) -> Arrangement? {
+  claim if result is some(found) { found.stay == stay and found.guests == guests }
+
+  if guests.size > stay.rooms.sum(room => Int(room.limit)) { return none }
+  proposals = divisions(stay, guests).filter_map(rooms => propose(stay, guests, rooms))
+  for proposal in proposals.sorted_by(it => it.cost) {
+    if arrangement.check(stay, guests, proposal.spots) is some(found) { return found }
+  }
+
+  none
+}
+
+// Each way to give every guest a room. Guests who are alike can swap places, so of those it only
+// tries the ways in which the earlier ones have the first room.
+fn divisions(stay: Stay, guests: [Guest]) -> List<List<Size>> {
+  var ways: List<List<Size>> = [[]]
+  for at, guest in guests {
+    alike = guests[..at].find_last_where(other => are_alike(guest, other))
+    var longer = List<List<Size>>()
+    for way in ways {
+      first = if alike is some(earlier) { way[earlier] } else { 0 }
+      for room in first..stay.rooms.size {
+        if way.count(taken => taken == room) < stay.rooms[room].limit { longer.push(way + [room]) }
+      }
+    }
+
+    ways = longer
+  }
+
+  ways
+}
+
+fn are_alike(a: Guest, b: Guest) -> Bool {
+  a.is_adult() == b.is_adult() and a == Guest { ..b, age: a.age }
+}
+
+// Gives each guest their best free place in the room that `rooms` names. Those who won't share
+// choose first, so that they get the single beds and waste as few doubles as possible.
+fn propose(stay: Stay, guests: [Guest], rooms: [Size]) -> Proposal? {
+  var given: List<Spot?> = List.filled(guests.size, none), cost = 0
+  for is_alone in [true, false] {
+    for at, guest in guests {
+      if guest.sleeps_alone != is_alone { continue }
+      options = free_spots(stay.rooms[rooms[at]], at, guests, rooms, given)
+      (spot, choice) = try options.min_by(option => Int(option.1))
+      given[at] = spot
+      cost += Int(choice)
+    }
+  }
+
+  Proposal { spots: given.filter_map(spot => spot), cost }
+}
+
+// Where the guest at position `at` could still sleep, after the places that have been `given`.
+fn free_spots(
+  room: Room,
+  at: Size,
+  guests: [Guest],
+  rooms: [Size],
+  given: [Spot?],
+) -> List<(Spot, Choice)> {
+  guest = guests[at]
+  var found = List<(Spot, Choice)>()
+  for position, bed in room.beds {
+    for part in Part.all {
+      if places(bed, part) == 0 or not suits(bed, part, guest.need) { continue }
+      spot = Spot { room: rooms[at], bed: position, part }
+      if given.count(taken => taken == spot) == places(bed, part) { continue }
+      if given.any(taken => taken is some(other) and is_other_way(spot, other)) { continue }
+      match given.find(spot) {
+        none =>
+          found.push((spot, empty_bed_choice(guest, bed, part, has_partner(at, guests, rooms))))
+        some(other) if guests[other].sleeps_alone => {}
+        some(other) => found.push((spot, shared_bed_choice(guest, guests[other])))
+      }
+    }
+  }
+
+  found
+}
+
+fn is_other_way(a: Spot, b: Spot) -> Bool {
+  a.is_in_bed(b.room, b.bed) and (a.part == :whole) != (b.part == :whole)
+}
+
+// Whether an adult who has yet to choose could share a bed with the guest at this position.
+fn has_partner(at: Size, guests: [Guest], rooms: [Size]) -> Bool {
+  for later in at + 1..guests.size {
+    if rooms[later] == rooms[at] and is_sharing_adult(guests[later]) { return true }
+  }
+
+  false
+}
+
+fn is_sharing_adult(guest: Guest) -> Bool { guest.is_adult() and not guest.sleeps_alone }
+
+fn empty_bed_choice(guest: Guest, bed: Bed, part: Part, is_couple: Bool) -> Choice {
+  match bed {
+    :bunk if part == :upper => :top_bunk
+    :child_bed | :crib => :small_bed
+    :sofa_bed => :sofa_bed
+    _ if places(bed, part) == 1 => :single_bed
+    :zip_twins if not is_couple => :spare_double
+    else => if is_sharing_adult(guest) { :main_bed } else { :spare_double }
+  }
+}
+
+fn shared_bed_choice(guest: Guest, other: Guest) -> Choice {
+  if not other.is_adult() { return :beside_child }
+  if guest.is_adult() { :beside_partner } else { :beside_adult }
+}
