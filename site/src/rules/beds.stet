@@ -42,3 +42,10 @@ pub table suits(bed: Bed, part: Part, need: Need) -> Bool {
 pub fn beds_for(beds: [Bed]) -> Int {
   beds.sum(bed => if bed == :crib { 0 } else { Int(bed.sleeps) })
 }
+
+// How many guests who have this need could sleep in these beds.
+pub fn places_suiting(beds: [Bed], need: Need) -> Int {
+  // `left` and `right` are the same places as `whole`, so they aren't counted again.
+  parts = [Part.whole, :lower, :upper]
+  beds.sum(bed => parts.sum(part => if suits(bed, part, need) { places(bed, part) } else { 0 }))
+}

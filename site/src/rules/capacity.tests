@@ -1,0 +1,30 @@
+import ./ages { Band }
+import ./example { blank }
+import ./helpers { one_room, two_rooms }
+
+fn adults_by_size(house: Inn, stay: Stay) -> List<Int> {
+  by_size(house, stay).map(found => Int(found.guests.count(guest => guest.is_adult())))
+}
+
+test "a room sleeps what its beds and its limit both allow, and a crib adds nobody" {
+  expect by_size(blank, one_room([:queen, :single, :crib])).size == 3
+  expect by_size(blank, one_room([:queen, :queen], limit: 3)).size == 3
+  expect by_size(blank, one_room([:zip_twins])).size == 2
+  expect by_size(blank, one_room([])).size == 0
+}
+
+test "children fill only the places that adults can't" {
+  expect adults_by_size(blank, one_room([:king, :bunk, :child_bed])) == [1, 2, 3, 3, 3]
+}
+
+test "a room with no bed for an adult sleeps nobody, unless it connects to one that has" {
+  expect by_size(blank, one_room([:child_bed])).size == 0
+  suite = two_rooms([:king], [:child_bed])
+  expect by_size(blank, suite).size == 3
+  expect by_size(Inn { ..blank, next_door_age: 18 }, suite).size == 2
+}
+
+test "a top bunk that no age band may use sleeps nobody" {
+  careful = Inn { bands: [Band { id: 1, name: "", from: 0, to: 17, need: :low_bed }] }
+  expect by_size(careful, one_room([:bunk, :child_bed])).size == 2
+}

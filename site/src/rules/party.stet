@@ -1,0 +1,110 @@
+// The parties that come to stay, and whether each one fits.
+import ./ages { Age, Need, band_for }
+import ./arrangement { Arrangement, Guest, Stay }
+import ./beds { beds_for, places_suiting }
+import ./inn { Inn }
+import ./search { arrange }
+
+pub const max_adults = 12
+pub const max_children = 8
+
+pub table Sharing | label: Str {
+  anyone          | "Anyone may share"
+  adults          | "Only adults share"
+  nobody          | "Nobody shares"
+}
+
+pub data Party { adults: Size, children: List<Age> = [], sharing: Sharing = :anyone }
+
+pub data Sample { key name: Text, party: Party }
+
+pub const samples: List<Sample> = [
+  sample("A couple", 2),
+  sample("Two friends", 2, sharing: :nobody),
+  sample("Parent and toddler", 1, children: [3]),
+  sample("New parents", 2, children: [0]),
+  sample("Family of three", 2, children: [7]),
+  sample("Three friends", 3, sharing: :nobody),
+  sample("Baby and toddler", 2, children: [4, 1]),
+  sample("Family of four", 2, children: [9, 5]),
+  sample("Family with teens", 2, children: [16, 14], sharing: :adults),
+  sample("Two couples", 4),
+  sample("Family of five", 2, children: [12, 8, 3]),
+  sample("Three generations", 4, children: [10, 6]),
+]
+
+fn sample(name: Str, adults: Size, children: [Age] = [], sharing: Sharing = :anyone) -> Sample {
+  Sample { name, party: Party { adults, children, sharing } }
+}
+
+// Why a party doesn't fit. Each count is of what the rooms have, and not of what the party needs.
+pub type Reason =
+  | no_band(age: Int)
+  | too_few_beds(places: Int)
+  | too_few_cribs(cribs: Int)
+  | over_limit(limit: Int)
+  | too_few_full_beds(places: Int)
+  | must_share
+  | too_young_for_top_bunk
+  | too_young_for_next_door
+  | no_way
+
+pub type Verdict = fits(Arrangement) | refused(Reason)
+
+// Returns none if the age bands don't say what a child of this age needs.
+pub fn child_guest(house: Inn, age: Age, sleeps_alone: Bool = false) -> Guest? {
+  band = try band_for(house.bands, age)
+  Guest { age, need: band.need, sleeps_alone, needs_adult: age < house.next_door_age }
+}
+
+pub fn Party.try_in(self, house: Inn, stay: Stay) -> Verdict {
+  // Nobody is left out to make a party fit.
+  claim if result is :fits(found) {
+    found.stay == stay and found.guests.size == @adults + @children.size
+  }
+
+  var guests = List.filled(@adults, Guest { sleeps_alone: @sharing == :nobody })
+  for age in @children {
+    guests.push(
+      child_guest(house, age, sleeps_alone: @sharing != :anyone) else return :refused(:no_band(age))
+    )
+  }
+
+  :fits(
+    arrange(stay, guests) else return :refused(shortage(stay, guests) else obstacle(stay, guests))
+  )
+}
+
+// What a plain count shows that there's too little of.
+fn shortage(stay: Stay, guests: [Guest]) -> Reason? {
+  furniture = stay.rooms.flat_map(room => room.beds)
+  babies = guests.count(guest => guest.need == :crib)
+  cribs = min(places_suiting(furniture, :crib), stay.cribs)
+  limit = stay.rooms.sum(room => Int(room.limit))
+  full_beds = places_suiting(furniture, :full_bed)
+
+  if guests.size - babies > beds_for(furniture) { return :too_few_beds(beds_for(furniture)) }
+  if babies > cribs { return :too_few_cribs(cribs) }
+  if guests.size > limit { return :over_limit(limit) }
+  if guests.count(guest => guest.need == :full_bed) > full_beds {
+    return :too_few_full_beds(full_beds)
+  }
+
+  none
+}
+
+// There are enough beds, so this finds the rule that's in the way by trying without each in turn.
+fn obstacle(stay: Stay, guests: [Guest]) -> Reason {
+  sharing = guests.map(guest => Guest { ..guest, sleeps_alone: false })
+  climbing = guests.map(guest => Guest { ..guest, need: without_bunk_rule(guest.need) })
+  unwatched = guests.map(guest => Guest { ..guest, needs_adult: false })
+
+  if arrange(stay, sharing) is not none { return :must_share }
+  if arrange(stay, climbing) is not none { return :too_young_for_top_bunk }
+  if arrange(stay, unwatched) is not none { return :too_young_for_next_door }
+  :no_way
+}
+
+fn without_bunk_rule(need: Need) -> Need {
+  if need == :low_bed { :any_bed } else { need }
+}
