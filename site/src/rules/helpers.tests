@@ -1,5 +1,7 @@
 import ./arrangement { Guest, Room, Stay }
 import ./beds { Bed }
+import ./changes { Change }
+import ./inn { Inn }
 
 pub const adult = Guest {}
 pub const lone_adult = Guest { sleeps_alone: true }
@@ -16,4 +18,10 @@ pub fn two_rooms(front: [Bed], back: [Bed], limit: Size = 9) -> Stay {
     rooms: [Room { name: "Front", beds: front, limit }, Room { name: "Back", beds: back, limit }],
     cribs: 9,
   }
+}
+
+pub fn after(house: Inn, steps: [Change]) -> Inn {
+  var changed = house
+  for step in steps { step.apply(edit changed) }
+  changed
 }

@@ -1,0 +1,116 @@
+// Every change that can be made to the form. A change is a value, so a challenge can offer one as
+// its cure. Each names its subject by id, and does nothing if another tab has removed that.
+import ./ages { Age, Band, Need, adult_age, faults }
+import ./beds { Bed }
+import ./inn {
+  CribCount, Door, Guests, Inn, NextDoorAge, RoomCount, RoomType, SuiteGuests, max_beds,
+}
+
+pub type RoomChange =
+  | name(Text)
+  | count(RoomCount)
+  | add_bed(Bed)
+  | remove_bed(Bed)
+  | guarantee_cribs(Bool)
+  | limit(Guests)
+  | advertise(Guests)
+  | describe(Text)
+
+pub type BandChange = name(Text) | ages(Age, Age) | need(Need)
+
+pub type Change =
+  | replace(Inn)
+  | name(Text)
+  | own_cribs(CribCount)
+  | next_door_age(NextDoorAge)
+  | add_room
+  | room(id: Int, change: RoomChange)
+  | order_rooms(ids: List<Int>)
+  | remove_room(id: Int)
+  | add_band
+  | band(id: Int, change: BandChange)
+  | remove_band(id: Int)
+  | add_door(first: Int, second: Int)
+  | advertise_door(id: Int, guests: SuiteGuests)
+  | remove_door(id: Int)
+
+pub fn Change.apply(self, edit house: Inn) {
+  match self {
+    :replace(other) => house = other
+    :name(name) => house.name = name
+    :own_cribs(count) => house.cribs = count
+    :next_door_age(age) => house.next_door_age = age
+    :add_room => house.rooms.push(RoomType { id: new_id(edit house.next_id) })
+    :room(id, change) => if edit house.rooms.first_where(it => it.id == id) is some(room) {
+      change.apply(edit room)
+    }
+    :order_rooms(ids) => house.rooms.sort_by(room => ids.find(room.id) else ids.size)
+    :remove_room(id) => {
+      house.rooms.retain(room => room.id != id)
+      house.doors.retain(door => not door.opens_on(id))
+    }
+    :add_band => add_band(edit house)
+    :band(id, change) => if edit house.bands.first_where(it => it.id == id) is some(band) {
+      change.apply(edit band)
+    }
+    :remove_band(id) => house.bands.retain(band => band.id != id)
+    :add_door(first, second) => add_door(edit house, first, second)
+    :advertise_door(id, guests) => if edit house.doors.first_where(it => it.id == id)
+        is some(door) {
+      door.advertised = guests
+    }
+    :remove_door(id) => house.doors.retain(door => door.id != id)
+  }
+}
+
+fn RoomChange.apply(self, edit room: RoomType) {
+  match self {
+    :name(name) => room.name = name
+    :count(count) => room.count = count
+    :add_bed(bed) => if room.beds.size < max_beds {
+      room.beds = (room.beds + [bed]).sorted_by(it => Int(it))
+    }
+    :remove_bed(bed) => if room.beds.find(bed) is some(at) { _ = room.beds.remove(at) }
+    :guarantee_cribs(is_sure) => room.guarantees_cribs = is_sure
+    :limit(guests) => room.limit = guests
+    :advertise(guests) => room.advertised = guests
+    :describe(text) => room.description = text
+  }
+}
+
+fn BandChange.apply(self, edit band: Band) {
+  match self {
+    :name(name) => band.name = name
+    :ages(a, b) => band = Band { ..band, from: min(a, b), to: max(a, b) }
+    :need(need) => band.need = need
+  }
+}
+
+fn new_id(edit next_id: Int) -> Int {
+  next_id += 1
+  next_id - 1
+}
+
+// A new band fills the first gap, if there is one.
+fn add_band(edit house: Inn) {
+  gap = faults(house.bands).first_where(fault => fault.bands.is_empty())
+  (from, to) = (gap?.from else (adult_age - 1), gap?.to else (adult_age - 1))
+  house.bands.push(Band { id: new_id(edit house.next_id), name: "", from, to, need: :any_bed })
+}
+
+pub fn are_connected(house: Inn, a: Int, b: Int) -> Bool {
+  house.doors.any(
+    door => (door.first, door.second) == (a, b) or (door.first, door.second) == (b, a)
+  )
+}
+
+fn add_door(edit house: Inn, first: Int, second: Int) {
+  if are_connected(house, first, second) { return }
+  (some(a), some(b)) = (house.room(first), house.room(second)) else return
+  house.doors.push(Door {
+    id: new_id(edit house.next_id),
+    first,
+    second,
+    advertised: a.advertised + b.advertised,
+  })
+}

@@ -1,0 +1,26 @@
+import ./example { heron }
+import ./helpers { after }
+
+test "a room's doors go with it" {
+  expect after(heron, [:remove_room(6)]).doors.is_empty()
+  expect after(heron, [:remove_room(7)]).doors == heron.doors
+}
+
+test "the same two room types aren't connected twice, either way round" {
+  expect after(heron, [:add_door(6, 5)]) == heron
+  expect after(heron, [:add_door(6, 7)]).doors.last()?.advertised == 8
+}
+
+test "a change to something that has gone does nothing" {
+  expect after(heron, [:room(99, :limit(1)), :band(99, :name("x")), :add_door(5, 99)]) == heron
+}
+
+test "a new band fills the gap" { expect faults(after(heron, [:add_band]).bands).is_empty() }
+
+test "a full room takes no more beds" {
+  expect after(heron, List.filled(20, Change.room(6, :add_bed(:single)))).rooms[1].beds.size == 8
+}
+
+test "a room that an order doesn't name goes last" {
+  expect after(heron, [:order_rooms([7, 6])]).rooms.map(room => room.id) == [7, 6, 5]
+}
