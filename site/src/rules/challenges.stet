@@ -1,0 +1,172 @@
+// Everything that has to be settled before the listing can be written.
+import unicode
+import ./ages { Band, Fault, faults }
+import ./beds { beds_for }
+import ./capacity
+import ./changes { Change }
+import ./inn { Door, Guests, Inn, Offer, SuiteGuests, CribCount }
+import ./words
+
+// The part of the form that a challenge is about.
+pub type Topic = house | room(id: Int) | ages | cribs | door(id: Int)
+
+pub data Fix { label: Text, change: Change }
+
+pub data Challenge { topic: Topic, title: Text, detail: Text, fixes: List<Fix> = [] }
+
+pub fn of(house: Inn) -> List<Challenge> {
+  var found = blanks(house)
+  for room in house.rooms {
+    if oversold(house, house.room_offer(room), :room(room.id)) is some(it) { found.push(it) }
+  }
+
+  found += faults(house.bands).map(fault => about_ages(house.bands, fault))
+  if about_cribs(house) is some(it) { found.push(it) }
+  found + house.doors.filter_map(door => about_door(house, door))
+}
+
+fn blanks(house: Inn) -> List<Challenge> {
+  var found = List<Challenge>()
+  if unicode.trim(house.name).is_empty() {
+    found.push(Challenge {
+      topic: :house,
+      title: "Your inn has no name",
+      detail: "It heads the listing.",
+    })
+  }
+
+  if house.rooms.is_empty() {
+    found.push(Challenge {
+      topic: :house,
+      title: "There are no rooms yet",
+      detail: "Add a room type for each set of rooms that have the same beds.",
+    })
+  }
+
+  found
+}
+
+fn oversold(house: Inn, offer: Offer, topic: Topic) -> Challenge? {
+  sleeps = capacity.by_size(house, offer.stay).size
+  if sleeps >= offer.advertised { return none }
+
+  var fixes = List<Fix>()
+  if advertise(topic, sleeps) is some(change) {
+    fixes.push(Fix { label: "Advertise for {sleeps}", change })
+  }
+
+  title = "{offer.name} is advertised for {offer.advertised}, but sleeps {sleeps}"
+  Challenge { topic, title, detail: what_limits(offer, sleeps), fixes }
+}
+
+fn advertise(topic: Topic, guests: Int) -> Change? {
+  match topic {
+    :room(id) => Change.room(id, :advertise(try Guests.of(guests)))
+    :door(id) => Change.advertise_door(id, try SuiteGuests.of(guests))
+    else => none
+  }
+}
+
+// Why an offer sleeps no more than it does.
+fn what_limits(offer: Offer, sleeps: Int) -> Text {
+  furniture = offer.stay.rooms.flat_map(room => room.beds)
+  is_suite = offer.rooms.size > 1
+  if beds_for(furniture) == 0 { return "There are no beds yet." }
+  if beds_for(furniture) == sleeps {
+    var detail =
+      "There are beds for {sleeps}: {words.furniture(furniture.filter(bed => bed != :crib))}."
+    if furniture.has(:zip_twins) {
+      detail.add(" Joinable twins sleep two, whether joined or apart.")
+    }
+
+    if furniture.has(:crib) { detail.add(" A crib doesn't count as a bed.") }
+    return detail
+  }
+
+  if sleeps == offer.stay.rooms.sum(room => min(beds_for(room.beds), room.limit)) {
+    return if is_suite { "Each room keeps its own limit." } else { "The room's limit is {sleeps}." }
+  }
+
+  "Some of the beds suit only children, and no party that your age rules allow can fill them."
+}
+
+fn about_door(house: Inn, door: Door) -> Challenge? {
+  offer = try house.door_offer(door)
+  room = offer.rooms[0]
+  if door.first != door.second or room.count > 1 { return oversold(house, offer, :door(door.id)) }
+  Challenge {
+    topic: :door(door.id),
+    title: "{room.title()} can't connect to itself",
+    detail: "This door needs two rooms of that type, and the house has one.",
+    fixes: [Fix { label: "Remove the door", change: :remove_door(door.id) }],
+  }
+}
+
+fn about_ages(bands: [Band], fault: Fault) -> Challenge {
+  years = words.span(fault.from, fault.to)
+  subject = if fault.from == fault.to { "Age {years} is" } else { "Ages {years} are" }
+  if fault.bands.is_empty() {
+    return Challenge {
+      topic: :ages,
+      title: "{subject} in no band",
+      detail: "A parent couldn't tell what bed a child of that age would get.",
+      fixes: bands.filter_map(band => stretch(band, fault)),
+    }
+  }
+
+  Challenge {
+    topic: :ages,
+    title: "{subject} in {fault.bands.size} bands",
+    detail: "{words.series(fault.bands.map(words.band_title))} overlap.",
+    fixes: fault.bands.filter_map(band => shrink(band, fault)),
+  }
+}
+
+fn stretch(band: Band, gap: Fault) -> Fix? {
+  if band.to + 1 != gap.from and gap.to + 1 != band.from { return none }
+  resize(band, min(band.from, gap.from), max(band.to, gap.to))
+}
+
+// A band that reaches past an overlap at both ends can't give it up without being cut in two.
+fn shrink(band: Band, overlap: Fault) -> Fix? {
+  match (band.from < overlap.from, overlap.to < band.to) {
+    (false, false) => Fix { label: "Drop {words.band_title(band)}", change: :remove_band(band.id) }
+    (true, false) => resize(band, band.from, overlap.from - 1)
+    (false, true) => resize(band, overlap.to + 1, band.to)
+    (true, true) => none
+  }
+}
+
+fn resize(band: Band, from: ages.Age, to: ages.Age) -> Fix {
+  Fix {
+    label: "Make {words.band_title(band)} {words.span(from, to)}",
+    change: :band(band.id, :ages(from, to)),
+  }
+}
+
+fn about_cribs(house: Inn) -> Challenge? {
+  (needed, guaranteed) = (house.cribs_needed(), house.guaranteed_cribs())
+  if needed <= house.cribs { return none }
+
+  var uses = List<Text>()
+  if guaranteed > 0 { uses.push("{guaranteed} for the rooms that guarantee them") }
+  if needed > guaranteed { uses.push("{needed - guaranteed} to offer on request") }
+
+  var fixes = house.rooms.filter(room => room.guarantees_cribs and room.cribs() > 0).map(room => {
+    Fix {
+      label: "Offer on request in {room.title()}",
+      change: :room(room.id, :guarantee_cribs(false)),
+    }
+  })
+
+  if CribCount.of(needed) is some(count) {
+    fixes.push(Fix { label: "We own {count}", change: :own_cribs(count) })
+  }
+
+  Challenge {
+    topic: :cribs,
+    title: "You promise {needed.with_noun("crib", "cribs")}, but own {house.cribs}",
+    detail: "On a full night you'd need {words.series(uses)}.",
+    fixes,
+  }
+}

@@ -1,0 +1,61 @@
+import ./example { blank, heron }
+import ./helpers { after }
+
+fn about(house: Inn, topic: Topic) -> List<Text> {
+  of(house)
+    .filter(it => it.topic == topic)
+    .flat_map(it => [it.title, it.detail] + it.fixes.map(fix => fix.label))
+}
+
+test "a blank form asks for a name and a room" {
+  expect of(blank).map(it => it.title) == ["Your inn has no name", "There are no rooms yet"]
+}
+
+test "a room for four with beds for three is caught, though it has a crib too" {
+  expect about(heron, :room(5)) == [
+    "Garden Room is advertised for 4, but sleeps 3",
+    "There are beds for 3: 1 queen bed and 1 single bed. A crib doesn't count as a bed.",
+    "Advertise for 3",
+  ]
+}
+
+test "a room can't be advertised for more than its limit" {
+  expect about(heron, :room(7)).is_empty()
+  expect about(after(heron, [:room(7, :limit(5))]), :room(7))[..2]
+    == ["The Hayloft is advertised for 6, but sleeps 5", "The room's limit is 5."]
+}
+
+test "either neighbor can take a gap, and either band can give up an overlap" {
+  expect about(heron, :ages)[2..] == ["Make Children 6–12", "Make Teens 12–17"]
+  expect about(after(heron, [:band(3, :ages(6, 14))]), :ages) == [
+    "Ages 13–14 are in 2 bands",
+    "Children and Teens overlap.",
+    "Make Children 6–12",
+    "Make Teens 15–17",
+  ]
+}
+
+test "a crib that's guaranteed to one room can't be offered to another" {
+  expect about(after(heron, [:own_cribs(3)]), :cribs) == [
+    "You promise 4 cribs, but own 3",
+    "On a full night you'd need 3 for the rooms that guarantee them and 1 to offer on request.",
+    "Offer on request in Garden Room",
+    "We own 4",
+  ]
+  expect about(after(heron, [:own_cribs(4)]), :cribs).is_empty()
+}
+
+test "connecting rooms can't lend each other their limits" {
+  expect about(heron, :door(8)).is_empty()
+  expect about(after(heron, [:room(6, :limit(1))]), :door(8)) == [
+    "Garden Room + Harbor Twin is advertised for 5, but sleeps 4",
+    "Each room keeps its own limit.",
+    "Advertise for 4",
+  ]
+}
+
+test "a door between two rooms of a type needs two such rooms" {
+  expect about(after(heron, [:add_door(6, 6)]), :door(10)).is_empty()
+  expect about(after(heron, [:add_door(7, 7)]), :door(10))[0]
+    == "The Hayloft can't connect to itself"
+}
