@@ -4,6 +4,7 @@ import ./ages { Band, Fault, faults }
 import ./beds { beds_for }
 import ./capacity
 import ./changes { Change }
+import ./descriptions
 import ./inn { Door, Guests, Inn, Offer, SuiteGuests, CribCount }
 import ./words
 
@@ -18,6 +19,7 @@ pub fn of(house: Inn) -> List<Challenge> {
   var found = blanks(house)
   for room in house.rooms {
     if oversold(house, house.room_offer(room), :room(room.id)) is some(it) { found.push(it) }
+    found += descriptions.challenge(house, room)
   }
 
   found += faults(house.bands).map(fault => about_ages(house.bands, fault))
