@@ -93,8 +93,8 @@ fn new_id(edit next_id: Int) -> Int {
 
 // A new band fills the first gap, if there is one.
 fn add_band(edit house: Inn) {
-  gap = faults(house.bands).first_where(fault => fault.bands.is_empty())
-  (from, to) = (gap?.from else (adult_age - 1), gap?.to else (adult_age - 1))
+  gaps = faults(house.bands).filter(fault => fault.bands.is_empty())
+  (from, to) = (gaps.first()?.from else (adult_age - 1), gaps.first()?.to else (adult_age - 1))
   house.bands.push(Band { id: new_id(edit house.next_id), name: "", from, to, need: :any_bed })
 }
 

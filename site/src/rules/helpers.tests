@@ -1,6 +1,7 @@
 import ./arrangement { Guest, Room, Stay }
 import ./beds { Bed }
 import ./changes { Change }
+import ./example
 import ./inn { Inn }
 
 pub const adult = Guest {}
@@ -24,4 +25,14 @@ pub fn after(house: Inn, steps: [Change]) -> Inn {
   var changed = house
   for step in steps { step.apply(edit changed) }
   changed
+}
+
+// The example, with its four mistakes put right.
+pub fn mended_heron() -> Inn {
+  after(example.heron, [
+    :room(5, :advertise(3)),
+    :room(6, :describe("Twin beds that join into a king.")),
+    :band(3, :ages(6, 12)),
+    :own_cribs(4),
+  ])
 }

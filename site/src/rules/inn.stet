@@ -58,7 +58,17 @@ pub fn Door.opens_on(self, room_id: Int) -> Bool { @first == room_id or @second 
 pub fn Inn.room(self, id: Int) -> RoomType? { @rooms.first_where(room => room.id == id) }
 
 // How many cribs are spoken for on a night when every room is taken.
+pub spec fn cribs_spoken_for(rooms: [RoomType]) -> Int {
+  rooms.sum(room => if room.guarantees_cribs {
+    room.count * room.beds.count(bed => bed == :crib)
+  } else {
+    0
+  })
+}
+
 pub fn Inn.guaranteed_cribs(self) -> Int {
+  claim result == cribs_spoken_for(@rooms)
+
   var total = 0
   for room in @rooms {
     if room.guarantees_cribs { total += room.count * room.cribs() }
@@ -72,6 +82,12 @@ pub fn Inn.spare_cribs(self) -> Int { max(@cribs - @guaranteed_cribs(), 0) }
 
 // The guaranteed cribs, and enough over for any one room that offers them on request.
 pub fn Inn.cribs_needed(self) -> Int {
+  claim result >= cribs_spoken_for(@rooms)
+  claim every room in @rooms {
+    room.guarantees_cribs
+      or result >= cribs_spoken_for(@rooms) + room.beds.count(bed => bed == :crib)
+  }
+
   var on_request = 0
   for room in @rooms {
     if not room.guarantees_cribs { on_request = max(on_request, room.cribs()) }

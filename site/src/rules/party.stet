@@ -43,6 +43,7 @@ pub type Reason =
   | too_few_beds(places: Int)
   | too_few_cribs(cribs: Int)
   | over_limit(limit: Int)
+  | over_advertised(guests: Int)
   | too_few_full_beds(places: Int)
   | must_share
   | too_young_for_top_bunk

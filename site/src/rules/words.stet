@@ -85,6 +85,7 @@ pub fn refusal(reason: Reason) -> Text {
     :too_few_cribs(0) => "No crib"
     :too_few_cribs(cribs) => "Only {cribs.with_noun("crib", "cribs")}"
     :over_limit(limit) => "Over the limit of {limit}"
+    :over_advertised(most) => "Offered for only {most}"
     :too_few_full_beds(0) => "No full-size bed"
     :too_few_full_beds(places) => "Full-size beds for only {places}"
     :must_share => "Would have to share a bed"

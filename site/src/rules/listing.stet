@@ -1,0 +1,83 @@
+// The finished listing. Its claims are the page's promises, and `publish` is the only way to make
+// one.
+import ./ages { adult_age, ages_needing, band_for }
+import ./arrangement { Arrangement }
+import ./capacity { backs }
+import ./challenges
+import ./inn { Inn, Offer }
+import ./party { Party, Verdict, child_guest }
+import ./search { arrange }
+
+// `with_baby` is the largest advertised party that can bring a baby as well.
+pub type Entry {
+  pub readonly offer: Offer,
+  pub readonly arrangements: List<Arrangement>,
+  pub readonly with_baby: Arrangement?,
+}
+  // There's an arrangement for every party size from one up to what's advertised.
+  claim @arrangements.size == @offer.advertised
+  claim every i, found in @arrangements { backs(found, @offer.stay, i + 1) }
+
+pub type Listing { pub readonly house: Inn, pub readonly entries: List<Entry> }
+  // Each room type has its entry, with the beds, the limit and the size that the innkeeper gave.
+  claim @entries.size >= @house.rooms.size
+  claim every i, room in @house.rooms {
+    @entries[i].offer.advertised == room.advertised
+      and @entries[i].offer.stay.rooms is [only]
+      and only.beds == room.beds
+      and only.limit == room.limit
+  }
+  // Each child's age is in exactly one band.
+  claim every age in 0..adult_age { @house.bands.count(band => band.from <= age <= band.to) == 1 }
+  // With every room taken, each guaranteed crib exists, and any one request can still be met.
+  claim every room in @house.rooms {
+    inn.cribs_spoken_for(@house.rooms)
+        + (if room.guarantees_cribs { 0 } else { room.beds.count(bed => bed == :crib) })
+      <= @house.cribs
+  }
+
+// Returns none while there's a challenge to settle.
+pub fn publish(house: Inn) -> Listing? {
+  claim if result is some(listing) { listing.house == house }
+
+  if not challenges.of(house).is_empty() { return none }
+
+  // The challenges cover the rest too. It's tested again here so that the claims don't rest on
+  // them.
+  if any age in 0..adult_age { band_for(house.bands, age) is none } { return none }
+  if house.cribs_needed() > house.cribs { return none }
+
+  offers = house.offers()
+  var entries = List<Entry>()
+  for offer in offers { entries.push(try entry_for(house, offer)) }
+  Listing { house, entries }
+}
+
+fn entry_for(house: Inn, offer: Offer) -> Entry? {
+  claim if result is some(entry) { entry.offer == offer }
+
+  var arrangements = capacity.by_size(house, offer.stay)
+  if arrangements.size < offer.advertised { return none }
+  arrangements.truncate(offer.advertised)
+  Entry { offer, with_baby: add_baby(house, arrangements), arrangements }
+}
+
+fn add_baby(house: Inn, arrangements: [Arrangement]) -> Arrangement? {
+  baby = try child_guest(house, try ages_needing(house.bands, :crib).last())
+  for without in reverse arrangements {
+    if arrange(without.stay, without.guests + [baby]) is some(found) { return found }
+  }
+
+  none
+}
+
+// An innkeeper may advertise fewer than her beds take, and the listing then offers no more.
+pub fn Listing.verdict(self, entry: Entry, group: Party) -> Verdict {
+  verdict = group.try_in(@house, entry.offer.stay)
+  if verdict is :fits(found)
+      and found.guests.count(guest => guest.need != :crib) > entry.offer.advertised {
+    return :refused(:over_advertised(entry.offer.advertised))
+  }
+
+  verdict
+}
