@@ -16,3 +16,15 @@ body { background: var(--linen) }
 .need-any_bed { --need: #37804f }
 .need-full_bed { --need: #7557b0 }
 .adult { --need: #35608a }
+
+/* Each step has its questions on one side, and what follows from them on the other. */
+.bench { display: grid; grid-template-columns: minmax(0, 25rem) minmax(0, 1fr); gap: 1rem; align-items: start }
+.card { padding: 1rem; --gap: 0.75rem }
+.card h2 { font-size: 1.2rem }
+
+.pair { display: flex; flex-wrap: wrap; align-items: end; gap: 0.6rem }
+.grow { flex: 1 1 8rem; min-width: 0 }
+
+@media (width < 54rem) {
+  .bench { grid-template-columns: minmax(0, 1fr) }
+}

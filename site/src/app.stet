@@ -1,14 +1,29 @@
-import ./plan/plan { Plan }
-import ./rules/capacity
-import ./rules/example { heron }
+// A listing form that works out who can really sleep in each of an inn's rooms.
+import icons { Icon }
+import widgets/toasts
+import ./form
+import ./views/rooms { RoomsStep }
 
 view Page() {
-  <main class="flow">
-    <h1>"Who Sleeps Where"</h1>
-    for offer in heron.offers() {
-      if capacity.by_size(heron, offer.stay).last() is some(fullest) {
-        <Plan arrangement={fullest}/>
-      }
-    }
-  </main>
+  <div class="desk">
+    <Masthead/>
+    <main><RoomsStep/></main>
+    <toasts.ToastList/>
+  </div>
+}
+
+view Masthead() {
+  <header class="masthead">
+    <h1><Icon name={icons.bed_double}/>"Who Sleeps Where"</h1>
+    <label class="inn-name">
+      "Your inn"
+      <input
+        id="inn-name"
+        maxlength="60"
+        placeholder="Its name"
+        value={form.house.name}
+        on.input={form.make(:name(value))}
+      />
+    </label>
+  </header>
 }

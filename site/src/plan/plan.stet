@@ -10,7 +10,7 @@ pub view Plan(arrangement: Arrangement) {
 
 pub view EmptyPlan(stay: Stay) { <Floor stay={stay} arrangement={none}/> }
 
-view Floor(stay: Stay, arrangement: Arrangement?) {
+view Floor(stay: Stay, arrangement: read Arrangement?) {
   drawn = layout.of(stay)
 
   <svg
@@ -71,7 +71,7 @@ view PlacedBed(box: BedBox, occupants: [Occupant]) {
   </g>
 }
 
-fn occupants(arrangement: Arrangement?, room: Size, bed: Size) -> List<Occupant> {
+fn occupants(arrangement: read Arrangement?, room: Size, bed: Size) -> List<Occupant> {
   found = arrangement else return []
   var here = List<Occupant>()
   for at, spot in found.spots {
@@ -88,7 +88,7 @@ fn shortened(name: Str) -> Text {
   if name.size > 18 { "{name.first_bytes(16)}…" } else { name }
 }
 
-fn describe(stay: Stay, arrangement: Arrangement?) -> Text {
+fn describe(stay: Stay, arrangement: read Arrangement?) -> Text {
   List
     .filled_by(stay.rooms.size, at => match arrangement {
       some(found) => "{stay.rooms[at].name}, {words.who_sleeps_where(found, at)}."

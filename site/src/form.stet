@@ -1,0 +1,10 @@
+// The form as it stands, which is saved in the browser at each change.
+import storage
+import ./rules/changes { Change }
+import ./rules/example
+
+live saved = storage.slot("inn", example.heron)
+
+pub live house = @saved.value
+
+pub fn make(change: Change) { @saved.change(it => change.apply(edit it)) }

@@ -1,0 +1,9 @@
+// Which part of the form the innkeeper is looking at.
+import ./form
+
+var room_id: Int? = none
+
+// The first room stands in for one that has been removed.
+pub live room = form.house.rooms.first_where(it => it.id == @room_id) else form.house.rooms.first()
+
+pub fn show_room(id: Int) { @room_id = id }

@@ -1,0 +1,10 @@
+// Ways for page tests to fill in the page and read it back.
+import test_tabs { BrowserTab, css }
+
+pub fn enter(tab: BrowserTab, label: Str, number: Int) {
+  tab.type(label, "{number}")
+  tab.press("enter")
+}
+
+// What the only plan on the screen says that it shows.
+pub fn plan_label(tab: BrowserTab) -> Text? { tab.attribute(css(".plan"), "aria-label") }

@@ -1,0 +1,118 @@
+// The questions about one room type.
+import icons { Icon }
+import widgets/toasts
+import ../form
+import ../plan/furniture { Furniture }
+import ../plan/layout { footprint }
+import ../rules/beds { Bed }
+import ../rules/capacity
+import ../rules/changes { RoomChange }
+import ../rules/inn { RoomType, max_beds, max_count, max_guests }
+import ./stepper { Stepper }
+
+pub view RoomForm(room: RoomType) {
+  live sleeps = capacity.by_size(form.house, form.house.room_offer(room).stay).size
+
+  fn set(change: RoomChange) { form.make(:room(room.id, change)) }
+
+  <section class="card stack" aria-label="About this room type">
+    <div class="pair">
+      <label class="grow">
+        "Room name"
+        <input id="room-name" maxlength="40" value={room.name} on.input={set(:name(value))}/>
+      </label>
+      <Stepper
+        label="Rooms like it"
+        number={room.count}
+        least={1}
+        most={max_count}
+        on.change={set(:count(value))}
+      />
+    </div>
+    <ul class="bed-kinds" aria-label="Beds">
+      for bed in Bed.all {
+        <BedKind room={room} bed={bed} on.change={set(value)}/>
+      }
+    </ul>
+    if room.beds.size == max_beds {
+      <small class="muted">"A room can have up to {max_beds} beds and cribs."</small>
+    }
+    <div class="pair">
+      <Stepper
+        label="Room limit"
+        number={room.limit}
+        least={1}
+        most={max_guests}
+        on.change={set(:limit(value))}
+      />
+      <Stepper
+        label="Advertised for"
+        number={room.advertised}
+        least={1}
+        most={max_guests}
+        on.change={set(:advertise(value))}
+      />
+      <ReallySleeps sleeps={@sleeps} advertised={room.advertised}/>
+    </div>
+    <small class="muted">"The limit is the most people you allow, babies included."</small>
+    <label>
+      "Description"
+      <textarea
+        rows="2"
+        maxlength="1000"
+        placeholder="What would you tell a guest about it?"
+        value={room.description}
+        on.input={set(:describe(value))}
+      ></textarea>
+    </label>
+    <button class="ghost small remove" on.click={remove(room)}>
+      <Icon name={icons.trash_2}/>"Remove this room type"
+    </button>
+  </section>
+}
+
+fn remove(room: RoomType) {
+  form.make(:remove_room(room.id))
+  toasts.show("Removed {room.title()}.")
+}
+
+pub view ReallySleeps(sleeps: Int, advertised: Int) {
+  <span
+    class="badge really"
+    class.danger={sleeps < advertised}
+    class.success={sleeps >= advertised}
+  >
+    "Really sleeps {sleeps}"
+  </span>
+}
+
+view BedKind(room: RoomType, bed: Bed, on.change: RoomChange) {
+  count = room.beds.count(it => it == bed)
+  (width, height) = footprint(bed)
+
+  <li class.present={count > 0}>
+    <svg viewBox="{(width - 124) / 2} {(height - 124) / 2} 124 124" aria-hidden="true">
+      <Furniture bed={bed}/>
+    </svg>
+    <span>{bed.title}</span>
+    <div class="tally">
+      <button
+        class="ghost icon small"
+        aria-label="Remove a {bed.noun}"
+        disabled={count == 0}
+        on.click={on.change(:remove_bed(bed))}
+      >
+        <Icon name={icons.minus}/>
+      </button>
+      <b>"{count}"</b>
+      <button
+        class="ghost icon small"
+        aria-label="Add a {bed.noun}"
+        disabled={room.beds.size == max_beds}
+        on.click={on.change(:add_bed(bed))}
+      >
+        <Icon name={icons.plus}/>
+      </button>
+    </div>
+  </li>
+}
