@@ -1,6 +1,7 @@
 // A listing form that works out who can really sleep in each of an inn's rooms.
 import icons { Icon }
 import widgets/toasts
+import widgets/tooltips
 import ./form
 import ./views/rooms { RoomsStep }
 
@@ -9,6 +10,7 @@ view Page() {
     <Masthead/>
     <main><RoomsStep/></main>
     <toasts.ToastList/>
+    <tooltips.Tooltips/>
   </div>
 }
 

@@ -18,6 +18,7 @@ pub data Party { adults: Size, children: List<Age> = [], sharing: Sharing = :any
 
 pub data Sample { key name: Text, party: Party }
 
+// These go from the smallest party to the largest.
 pub const samples: List<Sample> = [
   sample("A couple", 2),
   sample("Two friends", 2, sharing: :nobody),
@@ -108,4 +109,29 @@ fn obstacle(stay: Stay, guests: [Guest]) -> Reason {
 
 fn without_bunk_rule(need: Need) -> Need {
   if need == :low_bed { :any_bed } else { need }
+}
+
+// As much of a party as fits. `placed` is none if not even one adult does.
+pub data Attempt { placed: Arrangement?, left_out: Party }
+
+// Lets the party in one at a time, adults first, to show how near it comes to fitting.
+pub fn Party.attempt(self, house: Inn, stay: Stay) -> Attempt {
+  var inside = Party { adults: 0, sharing: @sharing }, left_out = Party { adults: 0 }
+  var placed: Arrangement? = none
+  arrivals = List.filled(@adults, Party { adults: 1 })
+    + @children.map(age => Party { adults: 0, children: [age] })
+  for arrival in arrivals {
+    larger = inside.joined_by(arrival)
+    if larger.adults > 0 and larger.try_in(house, stay) is :fits(found) {
+      (inside, placed) = (larger, found)
+    } else {
+      left_out = left_out.joined_by(arrival)
+    }
+  }
+
+  Attempt { placed, left_out }
+}
+
+fn Party.joined_by(take self, others: Party) -> Party {
+  Party { ..self, adults: @adults + others.adults, children: @children + others.children }
 }

@@ -37,3 +37,10 @@ test "parents can share a bed while their children won't" {
 test "a child whose age is in no band isn't placed by guesswork" {
   expect family([12]).try_in(heron, one_room([:king, :king])) == :refused(:no_band(12))
 }
+
+test "an attempt leaves out just those who have no place" {
+  tried = family([9, 5, 0]).attempt(blank, one_room([:queen, :single, :crib]))
+  expect tried.left_out == Party { adults: 0, children: [5] } and tried.placed?.guests.size == 4
+  expect family([4]).attempt(blank, one_room([:child_bed]))
+    == Attempt { placed: none, left_out: family([4]) }
+}

@@ -3,15 +3,15 @@ import icons { Icon }
 import extra/sortable { Sortable }
 import ../form
 import ../place
-import ../plan/plan { EmptyPlan }
 import ./room_form { RoomForm }
+import ./trial { Trial }
 
 pub view RoomsStep() {
   if place.room is some(room) {
     <RoomPicker chosen={room.id}/>
     <div class="bench">
       <RoomForm key={room.id} room={room}/>
-      <EmptyPlan stay={form.house.room_offer(room).stay}/>
+      <Trial stay={form.house.room_offer(room).stay}/>
     </div>
   } else {
     <div class="empty">

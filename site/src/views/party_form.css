@@ -1,0 +1,1 @@
+.child { display: flex; align-items: center }
