@@ -7,6 +7,11 @@ h1 :global(svg) { width: 1.6rem; height: 1.6rem }
 .inn-name { display: flex; align-items: center; gap: 0.6rem; color: var(--muted-foreground); white-space: nowrap }
 .inn-name input { width: 16rem }
 
+.steps { margin-bottom: 0.9rem }
+.step { font-size: 1rem }
+.ordinal { color: var(--muted-foreground); font-family: var(--font-heading); font-size: 1.1rem }
+.panel { min-width: 0; margin: 0; padding: 0 }
+
 @media (width < 48rem) {
   .masthead { column-gap: 0 }
   h1 { font-size: 1.25rem }

@@ -1,14 +1,37 @@
 // A listing form that works out who can really sleep in each of an inn's rooms.
 import icons { Icon }
+import widgets/tabs
 import widgets/toasts
 import widgets/tooltips
 import ./form
+import ./place { Step }
+import ./views/children { ChildrenStep }
 import ./views/rooms { RoomsStep }
 
 view Page() {
   <div class="desk">
     <Masthead/>
-    <main><RoomsStep/></main>
+    <tabs.Tabs
+      id="steps"
+      class="steps"
+      aria-label="Steps"
+      items={Step.all}
+      selected={place.step}
+      on.select={place.show_step(value)}
+    >
+      view label(step) {
+        <span class="ordinal" aria-hidden="true">"{Int(step) + 1}"</span>
+        <span class="step">{step.label}</span>
+      }
+    </tabs.Tabs>
+    <main>
+      <tabs.Panel id="steps" class="panel">
+        match place.step {
+          :rooms => <RoomsStep/>
+          :children => <ChildrenStep/>
+        }
+      </tabs.Panel>
+    </main>
     <toasts.ToastList/>
     <tooltips.Tooltips/>
   </div>

@@ -1,9 +1,17 @@
 // Which part of the form the innkeeper is looking at.
 import ./form
 
+pub table Step | label: Str {
+  rooms        | "Rooms"
+  children     | "Children"
+}
+
+pub var step = Step.rooms
 var room_id: Int? = none
 
 // The first room stands in for one that has been removed.
 pub live room = form.house.rooms.first_where(it => it.id == @room_id) else form.house.rooms.first()
+
+pub fn show_step(chosen: Step) { @step = chosen }
 
 pub fn show_room(id: Int) { @room_id = id }

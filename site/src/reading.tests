@@ -8,3 +8,5 @@ pub fn enter(tab: BrowserTab, label: Str, number: Int) {
 
 // What the only plan on the screen says that it shows.
 pub fn plan_label(tab: BrowserTab) -> Text? { tab.attribute(css(".plan"), "aria-label") }
+
+pub fn go_to(tab: BrowserTab, step: Str) { tab.click(css("[role=tab] .step", text: step)) }
