@@ -6,6 +6,7 @@ import widgets/tooltips
 import ./form
 import ./place { Step }
 import ./views/children { ChildrenStep }
+import ./views/doors { DoorsStep }
 import ./views/rooms { RoomsStep }
 
 view Page() {
@@ -29,6 +30,7 @@ view Page() {
         match place.step {
           :rooms => <RoomsStep/>
           :children => <ChildrenStep/>
+          :doors => <DoorsStep/>
         }
       </tabs.Panel>
     </main>

@@ -6,5 +6,6 @@ import ./rules/example
 live saved = storage.slot("inn", example.heron)
 
 pub live house = @saved.value
+pub live suites = @house.doors.filter_map(door => @house.door_offer(door))
 
 pub fn make(change: Change) { @saved.change(it => change.apply(edit it)) }
