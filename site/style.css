@@ -9,6 +9,7 @@
 }
 
 body { background: var(--linen) }
+h2, h3 { font-family: var(--font-heading) }
 
 /* Guests are colored by the bed that they need, in the plans and in the age bands alike. */
 .need-crib { --need: #bf4a78 }
@@ -18,9 +19,9 @@ body { background: var(--linen) }
 .adult { --need: #35608a }
 
 /* Each step has its questions on one side, and what follows from them on the other. */
-.bench { display: grid; grid-template-columns: minmax(0, 25rem) minmax(0, 1fr); gap: 1rem; align-items: start }
+.bench { display: grid; grid-template-columns: minmax(0, 24.5rem) minmax(0, 1fr); gap: 1rem; align-items: start }
 .card { padding: 1rem; --gap: 0.75rem }
-.card h2 { font-size: 1.2rem }
+.card h2 { font-size: 1.35rem }
 
 .pair { display: flex; flex-wrap: wrap; align-items: end; gap: 0.6rem }
 .grow { flex: 1 1 8rem; min-width: 0 }

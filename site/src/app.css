@@ -9,8 +9,14 @@ h1 :global(svg) { width: 1.6rem; height: 1.6rem }
 
 .steps { margin-bottom: 0.9rem }
 .step { font-size: 1rem }
-.ordinal { color: var(--muted-foreground); font-family: var(--font-heading); font-size: 1.1rem }
+.steps .badge { box-shadow: 0 0 0 1px var(--warning-mark) }
 .panel { min-width: 0; margin: 0; padding: 0 }
+
+main { display: grid; gap: 1rem; align-items: start }
+
+@media (width >= 75rem) {
+  main:has(> :global(aside)) { grid-template-columns: minmax(0, 1fr) 17.5rem }
+}
 
 @media (width < 48rem) {
   .masthead { column-gap: 0 }

@@ -5,6 +5,7 @@ import widgets/toasts
 import widgets/tooltips
 import ./form
 import ./place { Step }
+import ./views/challenge_list { ChallengeList }
 import ./views/children { ChildrenStep }
 import ./views/doors { DoorsStep }
 import ./views/rooms { RoomsStep }
@@ -21,8 +22,11 @@ view Page() {
       on.select={place.show_step(value)}
     >
       view label(step) {
-        <span class="ordinal" aria-hidden="true">"{Int(step) + 1}"</span>
         <span class="step">{step.label}</span>
+        open = form.unsettled.count(challenge => place.step_for(challenge.topic) == step)
+        if open > 0 {
+          <span class="badge warning" role="img" aria-label="{open} to settle">"{open}"</span>
+        }
       }
     </tabs.Tabs>
     <main>
@@ -33,6 +37,7 @@ view Page() {
           :doors => <DoorsStep/>
         }
       </tabs.Panel>
+      <ChallengeList/>
     </main>
     <toasts.ToastList/>
     <tooltips.Tooltips/>
@@ -40,7 +45,7 @@ view Page() {
 }
 
 view Masthead() {
-  <header class="masthead">
+  <header id="top" class="masthead">
     <h1><Icon name={icons.bed_double}/>"Who Sleeps Where"</h1>
     <label class="inn-name">
       "Your inn"

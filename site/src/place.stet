@@ -1,5 +1,6 @@
 // Which part of the form the innkeeper is looking at.
 import ./form
+import ./rules/challenges { Topic }
 
 pub table Step | label: Str {
   rooms        | "Rooms"
@@ -20,3 +21,21 @@ pub fn show_step(chosen: Step) { @step = chosen }
 pub fn show_room(id: Int) { @room_id = id }
 
 pub fn show_door(id: Int) { @door_id = id }
+
+pub table step_for(topic: Topic) -> Step {
+  :name or :rooms or :room(_) => :rooms
+  :ages or :cribs             => :children
+  :door(_)                    => :doors
+}
+
+pub fn show_topic(topic: Topic) {
+  @step = step_for(topic)
+  match topic {
+    :name => return Window.focus("inn-name")
+    :room(id) => @room_id = id
+    :door(id) => @door_id = id
+    else => {}
+  }
+
+  Window.scroll_into_view(if topic == :cribs { "cribs" } else { "top" })
+}

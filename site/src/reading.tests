@@ -10,3 +10,9 @@ pub fn enter(tab: BrowserTab, label: Str, number: Int) {
 pub fn plan_label(tab: BrowserTab) -> Text? { tab.attribute(css(".plan"), "aria-label") }
 
 pub fn go_to(tab: BrowserTab, step: Str) { tab.click(css("[role=tab] .step", text: step)) }
+
+pub fn settle_example(tab: BrowserTab) {
+  for fix in ["Advertise for 3", "Cut that sentence", "Make Children 6–12", "We own 4"] {
+    tab.click(fix)
+  }
+}

@@ -9,7 +9,7 @@ import ./inn { Door, Guests, Inn, Offer, SuiteGuests, CribCount }
 import ./words
 
 // The part of the form that a challenge is about.
-pub type Topic = house | room(id: Int) | ages | cribs | door(id: Int)
+pub type Topic = name | rooms | room(id: Int) | ages | cribs | door(id: Int)
 
 pub data Fix { label: Text, change: Change }
 
@@ -31,7 +31,7 @@ fn blanks(house: Inn) -> List<Challenge> {
   var found = List<Challenge>()
   if unicode.trim(house.name).is_empty() {
     found.push(Challenge {
-      topic: :house,
+      topic: :name,
       title: "Your inn has no name",
       detail: "It heads the listing.",
     })
@@ -39,7 +39,7 @@ fn blanks(house: Inn) -> List<Challenge> {
 
   if house.rooms.is_empty() {
     found.push(Challenge {
-      topic: :house,
+      topic: :rooms,
       title: "There are no rooms yet",
       detail: "Add a room type for each set of rooms that have the same beds.",
     })

@@ -11,7 +11,7 @@ pub view Cribs() {
   live owned = form.house.cribs
   live needed = form.house.cribs_needed()
 
-  <section class="card stack">
+  <section id="cribs" class="card stack">
     <hgroup>
       <h2>"Cribs"</h2>
       <p>

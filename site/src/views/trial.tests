@@ -30,8 +30,7 @@ test "a family that doesn't fit is told who is left over, until a bed is added" 
   expect tab.count(css(".sleeper")) == 3
   tab.click("Remove a single bed")
   tab.click("Add a bunk bed")
-  expect tab.texts(css("figcaption"))
-    == ["Everyone has a bed. 2 adults with children aged 9 and 5."]
+  expect tab.texts(css("figcaption")) == ["Everyone fits. 2 adults with children aged 9 and 5."]
   expect tab.texts(css(".part-upper .sleeper text")) == ["9"]
   expect tab.texts(css(".part-lower .sleeper text")) == ["5"]
 }
