@@ -89,10 +89,6 @@ fn shortened(name: Str) -> Text {
 }
 
 fn describe(stay: Stay, arrangement: read Arrangement?) -> Text {
-  List
-    .filled_by(stay.rooms.size, at => match arrangement {
-      some(found) => "{stay.rooms[at].name}, {words.who_sleeps_where(found, at)}."
-      none => "{stay.rooms[at].name}, with {words.furniture(stay.rooms[at].beds)}."
-    })
-    .join(" ")
+  if arrangement is some(found) { return words.whole_stay(found) }
+  stay.rooms.map(room => "{room.name}, with {words.furniture(room.beds)}.").join(" ")
 }

@@ -64,8 +64,13 @@ table place(bed: Bed, part: Part) -> Str {
   _          | _      => bed.noun
 }
 
-// Says in words what the drawing of one room shows.
-pub fn who_sleeps_where(found: Arrangement, room: Size) -> Text {
+// Says in words what a floor plan shows.
+pub fn whole_stay(found: Arrangement) -> Text {
+  rooms = found.stay.rooms
+  List.filled_by(rooms.size, at => "{rooms[at].name}, {who_sleeps_where(found, at)}.").join(" ")
+}
+
+fn who_sleeps_where(found: Arrangement, room: Size) -> Text {
   var lines = List<Text>()
   for position, bed in found.stay.rooms[room].beds {
     for part in Part.all {

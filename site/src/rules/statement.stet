@@ -1,0 +1,127 @@
+// The listing's plain sentences about who fits where. Each figure comes from an arrangement.
+import unicode
+import ./ages { adult_age, ages_needing }
+import ./listing { Entry, Listing }
+import ./party { Party }
+import ./words
+
+pub fn facts(listing: Listing, entry: Entry) -> List<Text> {
+  rooms = entry.offer.rooms
+  var lines = rooms.map(room => {
+    subject = if rooms.size == 1 { "It" } else { room.title() }
+    furniture = words.furniture(room.beds.filter(bed => bed != :crib))
+    "{subject} has {furniture}, and a limit of {room.limit.with_noun("person", "people")}."
+  })
+
+  lines.push(about_adults(listing, entry))
+  lines + about_special_beds(listing, entry) + [about_babies(listing, entry)]
+}
+
+fn fits(listing: Listing, entry: Entry, group: Party) -> Bool {
+  listing.verdict(entry, group) is :fits(_)
+}
+
+// The largest number up to `most` that passes, or else 0.
+fn largest(most: Int, passes: fn(Int) -> Bool) -> Int {
+  for number in reverse 1..=most {
+    if passes(number) { return number }
+  }
+
+  0
+}
+
+fn about_adults(listing: Listing, entry: Entry) -> Text {
+  sharing = largest(entry.offer.advertised, adults => fits(listing, entry, Party { adults }))
+  apart = largest(sharing, adults => fits(listing, entry, Party { adults, sharing: :nobody }))
+  unshared = if apart < sharing { ", or {apart} if nobody shares a bed" } else { "" }
+  "It takes up to {sharing.with_noun("adult", "adults")}{unshared}."
+}
+
+fn about_special_beds(listing: Listing, entry: Entry) -> List<Text> {
+  furniture = entry.offer.rooms.flat_map(room => room.beds)
+  climbers = ages_needing(listing.house.bands, :any_bed)
+  small = (climbers + ages_needing(listing.house.bands, :low_bed)).sorted()
+
+  var lines = List<Text>()
+  if furniture.has(:zip_twins) {
+    lines.push("Joinable twins are made up as one king or as two singles.")
+  }
+
+  if furniture.has(:bunk) { lines.push("A top bunk is {for_ages(climbers)}.") }
+  if furniture.has(:child_bed) { lines.push("A child's bed is {for_ages(small)}.") }
+  lines
+}
+
+fn for_ages(years: [ages.Age]) -> Text {
+  match years.size {
+    0 => "not for guests' use"
+    1 => "only for age {years[0]}"
+    else => "only for ages {words.spans(years)}"
+  }
+}
+
+fn about_babies(listing: Listing, entry: Entry) -> Text {
+  with_baby = entry.with_baby else return "It doesn't take a crib."
+  age = with_baby.guests.last()?.age else panic("the last guest is the baby")
+  rooms = entry.offer.rooms
+  cribs = largest(rooms.sum(room => Int(room.cribs())), count => {
+    any adults in 1..=rooms.size {
+      fits(listing, entry, Party { adults, children: List.filled(count, age) })
+    }
+  })
+
+  subject = if cribs > 1 { "Up to {cribs} cribs are" } else { "A crib is" }
+  terms = if rooms.all(room => room.guarantees_cribs or room.cribs() == 0) {
+    "guaranteed"
+  } else {
+    "on request"
+  }
+
+  others = (with_baby.guests.size - 1).with_noun("other guest", "other guests")
+  "{subject} {terms}. One baby fits with up to {others}."
+}
+
+pub fn house_rules(listing: Listing) -> List<Text> {
+  house = listing.house
+  var lines = house.bands.sorted_by(band => band.from).map(band => {
+    years = "{if band.from == band.to { "Age" } else { "Ages" }} {words.span(band.from, band.to)}"
+    name = if unicode.trim(band.name).is_empty() { "" } else { " ({words.band_title(band)})" }
+    "{years}{name}: {band.need.label}."
+  })
+
+  lines.push("Everyone counts toward a room's limit, babies included.")
+
+  if house.cribs_needed() > house.guaranteed_cribs() {
+    lines.push(
+      "Cribs on request go to whoever asks first. There's a stock of {house.spare_cribs()}."
+    )
+  }
+
+  if house.doors.is_empty() { return lines }
+  who = if house.next_door_age == adult_age {
+    "every child"
+  } else {
+    "a child under {house.next_door_age}"
+  }
+
+  lines + ["In connecting rooms, {who} sleeps in the same room as an adult."]
+}
+
+// The whole listing, for pasting into a travel site.
+pub fn plain_text(listing: Listing) -> Text {
+  var lines: List<Text> = [unicode.trim(listing.house.name)]
+  for entry in listing.entries {
+    lines += ["", "{entry.offer.name}: sleeps {entry.offer.advertised}"]
+    if entry.offer.rooms is [room] and not room.description.is_blank() {
+      lines.push(room.description.trim())
+    }
+
+    lines += facts(listing, entry).map(fact => "- {fact}")
+    for found in entry.arrangements {
+      lines.push("- For {found.guests.size}: {words.whole_stay(found)}")
+    }
+  }
+
+  lines += ["", "Children and cribs"]
+  (lines + house_rules(listing).map(rule => "- {rule}")).join("\n")
+}
