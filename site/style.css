@@ -29,3 +29,8 @@ h2, h3 { font-family: var(--font-heading) }
 @media (width < 54rem) {
   .bench { grid-template-columns: minmax(0, 1fr) }
 }
+
+@media print {
+  body { background: none }
+  .screen-only { display: none !important }
+}

@@ -8,6 +8,7 @@ import ./place { Step }
 import ./views/challenge_list { ChallengeList }
 import ./views/children { ChildrenStep }
 import ./views/doors { DoorsStep }
+import ./views/finished { ListingStep }
 import ./views/rooms { RoomsStep }
 
 view Page() {
@@ -15,7 +16,7 @@ view Page() {
     <Masthead/>
     <tabs.Tabs
       id="steps"
-      class="steps"
+      class="steps screen-only"
       aria-label="Steps"
       items={Step.all}
       selected={place.step}
@@ -35,9 +36,10 @@ view Page() {
           :rooms => <RoomsStep/>
           :children => <ChildrenStep/>
           :doors => <DoorsStep/>
+          :listing => <ListingStep/>
         }
       </tabs.Panel>
-      <ChallengeList/>
+      if place.step != :listing or not form.unsettled.is_empty() { <ChallengeList/> }
     </main>
     <toasts.ToastList/>
     <tooltips.Tooltips/>
@@ -45,7 +47,7 @@ view Page() {
 }
 
 view Masthead() {
-  <header id="top" class="masthead">
+  <header id="top" class="masthead screen-only">
     <h1><Icon name={icons.bed_double}/>"Who Sleeps Where"</h1>
     <label class="inn-name">
       "Your inn"

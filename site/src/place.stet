@@ -6,6 +6,7 @@ pub table Step | label: Str {
   rooms        | "Rooms"
   children     | "Children"
   doors        | "Doors"
+  listing      | "Listing"
 }
 
 pub var step = Step.rooms

@@ -1,5 +1,5 @@
 // Ways for page tests to fill in the page and read it back.
-import test_tabs { BrowserTab, css }
+import test_tabs { BrowserTab, css, open_tab }
 
 pub fn enter(tab: BrowserTab, label: Str, number: Int) {
   tab.type(label, "{number}")
@@ -15,4 +15,11 @@ pub fn settle_example(tab: BrowserTab) {
   for fix in ["Advertise for 3", "Cut that sentence", "Make Children 6–12", "We own 4"] {
     tab.click(fix)
   }
+}
+
+pub fn open_listing() -> BrowserTab {
+  tab = open_tab("/")
+  settle_example(tab)
+  tab.click("See your listing")
+  tab
 }

@@ -1,0 +1,63 @@
+import test_tabs { css, open_tab }
+import ../reading { enter, go_to, open_listing, settle_example }
+
+with test_tabs
+
+test "the listing waits until everything adds up" {
+  tab = open_tab("/")
+  go_to(tab, "Listing")
+  expect tab.is_visible("Your listing isn't ready yet") and not tab.is_visible("Copy as text")
+  settle_example(tab)
+  expect tab.is_visible("Copy as text")
+  expect tab.texts(css(".entry h3"))
+    == ["Garden Room", "Harbor Twin", "The Hayloft", "Garden Room + Harbor Twin"]
+  expect tab.texts(css(".sleeps")) == ["Sleeps 3", "Sleeps 2", "Sleeps 6", "Sleeps 5"]
+}
+
+test "every advertised party size is drawn, with that many people in bed" {
+  tab = open_listing()
+  for (id, advertised) in [(5, 3), (6, 2), (7, 6), (8, 5)] {
+    for size in 1..=advertised {
+      picture = ".entry-{id} .picture:nth-child({advertised - size + 1})"
+      expect tab.texts(css("{picture} b")) == ["For {size}"]
+      expect tab.count(css("{picture} .sleeper")) == size
+    }
+  }
+}
+
+test "a room's facts and the house's rules are stated" {
+  tab = open_listing()
+  expect tab.texts(css(".entry-5 .facts li")) == [
+    "It has 1 queen bed and 1 single bed, and a limit of 4 people.",
+    "It takes up to 3 adults, or 2 if nobody shares a bed.",
+    "A crib is guaranteed. One baby fits with up to 3 other guests.",
+  ]
+  expect tab.texts(css(".entry-5 .bed-crib .sleeper")) == ["1"]
+  expect tab.texts(css(".house-rules li"))[2] == "Ages 6–12 (Children): any bed."
+}
+
+test "the listing can be copied or downloaded" {
+  tab = open_listing()
+  tab.click("Copy as text")
+  expect tab.is_visible("Copied the listing.")
+  expect (tab.copied() else "").starts_with("The Heron Inn\n\nGarden Room: sleeps 3\n")
+  tab.click("Download")
+  expect tab.downloads().size == 1
+}
+
+test "a plan opens at full size, until it's closed or the form changes in another tab" {
+  tab = open_listing()
+  tab.click(css(".entry-6 .picture:first-child"))
+  expect tab.texts(css("dialog > p")) == ["Harbor Twin, twins, joined: 2 adults."]
+  tab.press("escape")
+  expect tab.count(css("dialog")) == 0
+  tab.click(css(".entry-5 .picture:first-child"))
+  open_tab("/").click("Add a king bed")
+  expect tab.count(css("dialog")) == 0
+}
+
+test "the listing is withdrawn as soon as it stops being true" {
+  tab = open_listing()
+  enter(open_tab("/"), "Room limit", 2)
+  expect tab.is_visible("Your listing isn't ready yet")
+}
