@@ -81,3 +81,13 @@ pub fn Listing.verdict(self, entry: Entry, group: Party) -> Verdict {
 
   verdict
 }
+
+// The name of each offer that a party fits in, and how they'd sleep there.
+pub fn Listing.places_for(self, group: Party) -> List<(Text, Arrangement)> {
+  var places = List<(Text, Arrangement)>()
+  for entry in @entries {
+    if @verdict(entry, group) is :fits(found) { places.push((entry.offer.name, found)) }
+  }
+
+  places
+}

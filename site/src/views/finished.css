@@ -17,20 +17,21 @@ h3 { margin: 0 0 0.4rem; font-size: 1.6rem }
 
 section { padding: clamp(1rem, 3vw, 2rem) }
 section + section { border-top: 1px solid var(--border) }
+section :global(td) { vertical-align: middle }
 ul { padding-inline-start: 1.1rem }
 
 .entry { display: grid; gap: 1rem 2.5rem; break-inside: avoid }
 .sleeps { font-size: 0.95rem; font-weight: 600 }
 .blurb { margin-block: 0.75rem; font-family: var(--font-heading); font-size: 1.15rem; font-style: italic; white-space: pre-line }
 
-.gallery { display: grid; grid-template-columns: repeat(2, 1fr); gap: 0.75rem; align-content: start; align-items: start }
-.picture { display: block; padding: 0; background: none; cursor: zoom-in; text-align: center }
-.picture:first-child { grid-column: 1 / -1 }
+.gallery { display: flex; flex-wrap: wrap; gap: 0.75rem; place-content: start center; align-items: start }
+.picture { display: block; width: calc(50% - 0.4rem); padding: 0; background: none; cursor: zoom-in; text-align: center }
+.picture:first-child { width: 100% }
 .picture :global(.plan) { max-height: 16rem; margin-bottom: 0.2rem }
 
 @media (width >= 54rem), print {
   .entry { grid-template-columns: 2fr 3fr }
-  .entry:not(.suite) .gallery { grid-template-columns: repeat(3, 1fr) }
+  .entry:not(.suite) .picture + .picture { width: calc(33.3% - 0.5rem) }
 }
 
 @media print {

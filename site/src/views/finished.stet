@@ -9,6 +9,7 @@ import ../rules/listing { Entry, Listing, publish }
 import ../rules/statement
 import ../rules/words
 import ./close_up { CloseUp }
+import ./who_fits { WhoFits, WillWeFit }
 
 pub view ListingStep() {
   live published = publish(form.house)
@@ -62,6 +63,14 @@ view Sheet(finished: Listing) {
     for entry in finished.entries key entry.offer.id {
       <RoomEntry finished={finished} entry={entry} on.enlarge={@enlarged = value}/>
     }
+    <section>
+      <h3>"Who fits where"</h3>
+      <WhoFits finished={finished} on.enlarge={@enlarged = value}/>
+    </section>
+    <section class="screen-only">
+      <h3>"Will we fit?"</h3>
+      <WillWeFit finished={finished} on.enlarge={@enlarged = value}/>
+    </section>
     <section>
       <h3>"Children and cribs"</h3>
       <ul class="house-rules">
