@@ -19,6 +19,12 @@ pub live suite = form.suites.first_where(it => it.id == @door_id) else form.suit
 
 pub fn show_step(chosen: Step) { @step = chosen }
 
+// For a button that may be far down the page.
+pub fn go_on_to(next: Step) {
+  @step = next
+  Window.scroll_into_view("top")
+}
+
 pub fn show_room(id: Int) { @room_id = id }
 
 pub fn show_door(id: Int) { @door_id = id }

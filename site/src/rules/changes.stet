@@ -5,6 +5,7 @@ import ./beds { Bed }
 import ./inn {
   CribCount, Door, Guests, Inn, NextDoorAge, RoomCount, RoomType, SuiteGuests, max_beds,
 }
+import ./sentences
 
 pub type RoomChange =
   | name(Text)
@@ -15,6 +16,7 @@ pub type RoomChange =
   | limit(Guests)
   | advertise(Guests)
   | describe(Text)
+  | cut(sentence: Text)
 
 pub type BandChange = name(Text) | ages(Age, Age) | need(Need)
 
@@ -63,6 +65,17 @@ pub fn Change.apply(self, edit house: Inn) {
   }
 }
 
+// Names the field, for a change that comes in a stream as someone types or slides.
+pub fn Change.field(self) -> Text? {
+  match self {
+    :name(_) => "inn"
+    :room(id, :name(_)) | :band(id, :name(_)) => "name {id}"
+    :room(id, :describe(_)) => "description {id}"
+    :band(id, :ages(_, _)) => "ages {id}"
+    else => none
+  }
+}
+
 fn RoomChange.apply(self, edit room: RoomType) {
   match self {
     :name(name) => room.name = name
@@ -75,6 +88,10 @@ fn RoomChange.apply(self, edit room: RoomType) {
     :limit(guests) => room.limit = guests
     :advertise(guests) => room.advertised = guests
     :describe(text) => room.description = text
+    :cut(sentence) => {
+      kept = sentences.split(room.description).map(it => it.text).filter(it => it != sentence)
+      room.description = kept.join("").trim()
+    }
   }
 }
 

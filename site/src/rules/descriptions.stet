@@ -3,10 +3,9 @@ import ./ages { Need, ages_needing }
 import ./beds { Bed }
 import ./capacity
 import ./challenges { Challenge, Fix }
-import ./inn { Guests, Inn, Offer, RoomType }
+import ./inn { Inn, Offer, RoomType }
 import ./party { Party }
 import ./promises { Promise, Subject }
-import ./sentences
 import ./words
 
 pub fn challenge(house: Inn, room: RoomType) -> List<Challenge> {
@@ -114,12 +113,7 @@ fn the_truth(house: Inn, offer: Offer, subject: Subject) -> Text {
 }
 
 fn fixes(house: Inn, room: RoomType, promise: Promise) -> List<Fix> {
-  others = sentences.split(room.description).map(it => it.text).filter(it => it != promise.sentence)
-  cut = Fix {
-    label: "Cut that sentence",
-    change: :room(room.id, :describe(others.join("").trim())),
-  }
-
+  cut = Fix { label: "Cut that sentence", change: :room(room.id, :cut(promise.sentence)) }
   for guests in room.advertised + 1..=room.limit {
     if keeps(house, Offer { ..house.room_offer(room), advertised: guests }, promise.subject) {
       return [

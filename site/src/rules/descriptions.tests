@@ -46,5 +46,10 @@ test "a true promise that's more than is advertised can be settled either way" {
   [found] = challenged(hayloft, "Airy. Sleeps five! Quiet.", house: modest) else panic("not one")
   expect found.detail == "You advertise it for only 4."
   expect found.fixes.map(fix => fix.change)
-    == [:room(hayloft, :advertise(5)), :room(hayloft, :describe("Airy. Quiet."))]
+    == [:room(hayloft, :advertise(5)), :room(hayloft, :cut(" Sleeps five!"))]
+  cut = after(modest, [
+    :room(hayloft, :describe("Airy. Sleeps five! Quiet.")),
+    found.fixes[1].change,
+  ])
+  expect cut.room(hayloft)?.description == "Airy. Quiet."
 }

@@ -20,14 +20,9 @@ pub view ChallengeList() {
         <p><Icon name={icons.check}/>"Each age is in exactly one band."</p>
         <p><Icon name={icons.check}/>"You own every crib you promise."</p>
       </div>
-      <button class="primary" on.click={see_listing()}>"See your listing"</button>
+      <button class="primary" on.click={place.go_on_to(:listing)}>"See your listing"</button>
     }
   </aside>
-}
-
-fn see_listing() {
-  place.show_step(:listing)
-  Window.scroll_into_view("top")
 }
 
 view Note(challenge: Challenge) {
