@@ -7,7 +7,7 @@ import widgets/toasts
 import widgets/tooltips
 import ./form
 import ./place { Step }
-import ./views/challenge_list { ChallengeList }
+import ./views/challenge_list { ChallengeList, Reminder }
 import ./views/children { ChildrenStep }
 import ./views/doors { DoorsStep }
 import ./views/finished { ListingStep }
@@ -50,6 +50,7 @@ view Page() {
           <button class="ghost next" on.click={place.go_on_to(next)}>
             "Next: {next.label}"<Icon name={icons.arrow_right}/>
           </button>
+          <Reminder/>
         }
       </tabs.Panel>
       if place.step != :listing or not form.unsettled.is_empty() { <ChallengeList/> }

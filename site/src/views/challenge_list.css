@@ -16,8 +16,23 @@ h2 { display: flex; align-items: center; min-height: 3.1rem; margin: 0; font-siz
 small { color: var(--muted-foreground); line-height: 1.35 }
 
 .row { --gap: 0.35rem }
-.fix { height: auto; border: 1px solid var(--warning-mark); background: var(--card); white-space: normal }
+.fix { max-width: 100%; height: auto; border: 1px solid var(--warning-mark); background: var(--card); white-space: normal }
 .fix:hover { background: var(--accent) }
 
 .settled { border-color: color-mix(in srgb, var(--success-mark) 35%, transparent); background: var(--success-soft) }
 .settled p { display: flex; align-items: center; gap: 0.4rem; margin: 0 }
+
+.reminder {
+  position: sticky;
+  bottom: 0.75rem;
+  display: flex;
+  margin: 0.5rem 0 0 auto;
+  border: 1px solid var(--warning-mark);
+  background: var(--warning-soft);
+  box-shadow: 0 2px 10px #0003;
+  font-weight: 600;
+}
+
+@media (width >= 75rem) {
+  .reminder { display: none }
+}

@@ -25,6 +25,20 @@ pub view ChallengeList() {
   </aside>
 }
 
+// Where the screen is too narrow for the list to stand beside the form, this leads down to it.
+pub view Reminder() {
+  fn show_list() {
+    Window.focus("challenges")
+    Window.scroll_into_view("challenges")
+  }
+
+  if not form.unsettled.is_empty() {
+    <button class="reminder" on.click={show_list()}>
+      "{form.unsettled.size} to settle"<Icon name={icons.arrow_down}/>
+    </button>
+  }
+}
+
 view Note(challenge: Challenge) {
   <div class="note">
     <button class="plain title" on.click={place.show_topic(challenge.topic)}>

@@ -31,7 +31,6 @@
 .years { border-radius: 1rem; background: var(--need); color: #fff; text-align: center }
 
 @media (width < 48rem) {
-  .band { grid-template-columns: 7rem minmax(0, 1fr) 3.4rem; padding-block: 0.5rem }
+  .band { grid-template-columns: minmax(0, 1fr) 3.4rem; padding-bottom: 0.75rem; border-bottom: 1px solid var(--border) }
   .band > :global([role=group]) { grid-area: 2 / 1 / 3 / 3 }
-  .years { grid-area: 2 / 3 }
 }

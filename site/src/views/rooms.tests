@@ -63,3 +63,11 @@ test "two tabs that edit the form in turn keep each other's work" {
     expect tab.value("Your inn") == "The Swan"
   }
 }
+
+test "rooms can be put in another order" {
+  tab = open_tab("/")
+  tab.focus(css(".picker li:first-of-type button:not(.choice)"))
+  for key in ["space", "right", "space"] { tab.press(key) }
+  tab.reload()
+  expect tab.texts(css(".choice")) == ["Harbor Twin", "Garden Room", "The Hayloft"]
+}

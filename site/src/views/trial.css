@@ -24,3 +24,10 @@ h2 { margin: 0 }
 b { font-size: 0.85rem }
 small { display: flex; align-items: center; gap: 0.2rem; font-size: 0.72rem }
 .fits small { color: var(--success) }
+
+/* On a phone the plan comes first, and the parties scroll beneath it so that it stays in sight. */
+@media (width < 54rem) {
+  .trial { order: -1 }
+  .trial h2 { font-size: 1.1rem }
+  .samples { grid-template-columns: none; grid-auto-columns: 7.75rem; grid-auto-flow: column; overflow-x: auto; padding-bottom: 0.4rem }
+}

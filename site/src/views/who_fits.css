@@ -1,5 +1,5 @@
 .party { display: grid; grid-template-columns: 3.6rem auto; align-items: center }
 
 .matches { --gap: 0.3rem }
-.matches button { height: auto; background: var(--success-soft); color: var(--success); cursor: zoom-in; white-space: normal }
+.matches button { max-width: 100%; height: auto; background: var(--success-soft); color: var(--success); cursor: zoom-in; white-space: normal }
 .matches button:hover { text-decoration: underline }

@@ -1,0 +1,80 @@
+import json
+import test_tabs { css, open_blank_tab, open_tab }
+import ./reading { go_to, settle_example }
+import ./rules/example
+import ./rules/inn { Door, Inn, RoomType }
+
+with test_tabs
+
+test "an innkeeper goes from a blank form to a listing" {
+  tab = open_tab("/")
+  tab.click("List your own")
+  tab.type("Your inn", "The Swan")
+  tab.click("Add a room type")
+  tab.type("Room name", "River Room")
+  for button in ["Add a double bed", "Add a crib", "Room limit: one more", "Next: Children"] {
+    tab.click(button)
+  }
+
+  expect tab.texts(css(".note .title")) == ["You promise 1 crib, but own 0"]
+  for button in ["Cribs you own: one more", "Next: Doors", "Next: Listing"] { tab.click(button) }
+  expect tab.texts(css(".facts li")) == [
+    "It has 1 double bed, and a limit of 3 people.",
+    "It takes up to 2 adults, or 1 if nobody shares a bed.",
+    "A crib is on request. One baby fits with up to 2 other guests.",
+  ]
+}
+
+test "a saved form that can't be read is reported" {
+  tab = open_blank_tab()
+  tab.store(:local, "inn", `{"cribs": -1}`)
+  tab.visit("/")
+  expect tab.is_visible("Your saved form couldn't be read, so this is the example.")
+}
+
+test "the largest pair of rooms is listed in full" {
+  set_time_limit(120s)
+  dorm = RoomType { id: 5, count: 2, beds: List.filled(8, :bunk), limit: 12, advertised: 12 }
+  door = Door { id: 6, first: 5, second: 5, advertised: 24 }
+  tab = open_blank_tab()
+  tab.store(:local, "inn", json.encode(Inn {
+    ..example.blank,
+    name: "Hostel",
+    rooms: [dorm],
+    doors: [door],
+  }))
+
+  tab.visit("/")
+  go_to(tab, "Listing")
+  expect tab.count(css(".entry-6 .picture")) == 24
+  expect tab.count(css(".entry-6 .picture:first-child .room-1 .sleeper")) == 12
+}
+
+test "every step fits a phone" {
+  set_time_limit(120s)
+  tab = open_tab("/")
+  tab.resize(360, 740)
+  tab.type("Room name", "W".repeat(40))
+  expect not tab.overflows_horizontally(css("html"))
+  settle_example(tab)
+  for step in Step.all {
+    go_to(tab, step.label)
+    expect not tab.overflows_horizontally(css("html"))
+  }
+}
+
+test "random use of any step never breaks the page" {
+  set_time_limit(120s)
+  tab = open_tab("/")
+  settle_example(tab)
+  go_to(tab, each("Rooms", "Children", "Doors", "Listing"))
+  tab.run_random_steps(50)
+}
+
+test "on a phone, a reminder in sight leads to the challenges" {
+  tab = open_tab("/")
+  tab.resize(360, 740)
+  expect tab.bounding_box(css(".reminder")).y < 740.0
+  tab.click(css(".reminder"))
+  expect tab.is_focused(css("#challenges")) and tab.bounding_box(css("#challenges")).y < 300.0
+}
