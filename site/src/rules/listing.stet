@@ -91,3 +91,15 @@ pub fn Listing.places_for(self, group: Party) -> List<(Text, Arrangement)> {
 
   places
 }
+
+// The harm to rule out is a party that books what was advertised, and is turned away at the door.
+pub proof fn no_room_is_advertised_over_its_limit(finished: Listing, at: Size) {
+  require at < finished.house.rooms.size
+  claim finished.house.rooms[at].advertised <= finished.house.rooms[at].limit
+
+  entry = finished.entries[at]
+  fullest = entry.arrangements[entry.offer.advertised - 1]
+  prove fullest.stay == entry.offer.stay and fullest.spots.size == entry.offer.advertised
+  prove every spot in fullest.spots { spot.room == 0 }
+  prove fullest.spots.count(spot => spot.room == 0) <= fullest.stay.rooms[0].limit
+}
