@@ -86,11 +86,20 @@ pub view ReallySleeps(sleeps: Int, advertised: Int) {
   </span>
 }
 
+table hint(bed: Bed) -> Str {
+  :king or :queen or :double or :sofa_bed => "For two who will share"
+  :single => "For one"
+  :zip_twins => "Two singles that can be joined into a king"
+  :bunk => "For one below, and one child on top"
+  :child_bed => "For one child, and too short for an adult"
+  :crib => "For one baby"
+}
+
 view BedKind(room: RoomType, bed: Bed, on.change: RoomChange) {
   count = room.beds.count(it => it == bed)
   (width, height) = footprint(bed)
 
-  <li class.present={count > 0}>
+  <li class.present={count > 0} data-tip={hint(bed)}>
     <svg viewBox="{(width - 124) / 2} {(height - 124) / 2} 124 124" aria-hidden="true">
       <Furniture bed={bed}/>
     </svg>
