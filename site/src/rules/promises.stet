@@ -20,7 +20,7 @@ const people = "guests, people, persons, person, friends, travelers, travellers,
 const sure_leads = "sleeps, can sleep, will sleep, sleeping, accommodates, accommodate, occupancy"
 const group_leads = "family of, families of, party of, parties of, group of, groups of, beds for"
 
-const loose_leads = "sleep, fits, suits, room for, space for, suite for, enough for, "
+const loose_leads = "sleep, fits, holds, suits, room for, space for, suite for, enough for, "
   + "ideal for, perfect for, great for, suitable for"
 
 const fillers = "up to, as many as, no more than, a maximum of, maximum, max, of, comfortably"
@@ -91,30 +91,42 @@ fn read_bare(sentence: Sentence, at: Int) -> Reading? {
   reading
 }
 
-// Such as "four guests", "two couples" or "2 adults and 3 children".
+// Such as "four guests", "two couples" or "2 adults and 3 children", in either order.
 fn read_people(sentence: Sentence, at: Int) -> Reading? {
-  (count, noun) = try read_count(sentence, at)
-  if sentence.phrase(noun, people) is some(end) { return Reading { subject: :guests(count), end } }
-  adults = match sentence.word(noun) {
-    "adult" | "adults" => count
-    "couple" | "couples" => 2 * count
-    else => return none
+  if read_adults(sentence, at) is some((adults, after)) {
+    (children, end) = read_children(sentence, past_and(sentence, after)) else (0, after)
+    return Reading { subject: :party(adults, children), end }
   }
 
-  (children, end) = read_children(sentence, noun + 1) else (0, noun + 1)
-  Reading { subject: :party(adults, children), end }
+  if read_children(sentence, at) is some((children, after)) {
+    (adults, end) = try read_adults(sentence, past_and(sentence, after))
+    return Reading { subject: :party(adults, children), end }
+  }
+
+  (count, noun) = try read_count(sentence, at)
+  Reading { subject: :guests(count), end: try sentence.phrase(noun, people) }
 }
 
-// Such as "and up to two small children".
-fn read_children(sentence: Sentence, at: Int) -> (Int, Int)? {
-  if sentence.word(at) is not "and" | "plus" | "with" | "," | "+" | "&" { return none }
-  start = sentence.phrase(at + 1, "up to") else (at + 1)
-  (count, after) = if sentence.word(start) == "a" {
-    (1, start + 1)
-  } else {
-    try read_count(sentence, start)
-  }
+// Skips the words that join two groups, such as "and up to".
+fn past_and(sentence: Sentence, at: Int) -> Int {
+  next = if sentence.word(at) is "and" | "plus" | "with" | "," | "+" | "&" { at + 1 } else { at }
+  sentence.phrase(next, "up to, their") else next
+}
 
+// This and the next two return a number, and the position of the word after its phrase.
+fn read_adults(sentence: Sentence, at: Int) -> (Int, Int)? {
+  if sentence.phrase(at, "a couple of") is not none { return none }
+  if sentence.phrase(at, "a couple, two parents, parents") is some(end) { return (2, end) }
+  (count, noun) = try read_count(sentence, at)
+  match sentence.word(noun) {
+    "adult" | "adults" => (count, noun + 1)
+    "couple" | "couples" => (2 * count, noun + 1)
+    else => none
+  }
+}
+
+fn read_children(sentence: Sentence, at: Int) -> (Int, Int)? {
+  (count, after) = if sentence.word(at) == "a" { (1, at + 1) } else { try read_count(sentence, at) }
   noun = sentence.phrase(after, "small, young, little, older") else after
   (count, try sentence.phrase(noun, "children, child, kids, kid, teens, teenagers"))
 }

@@ -3,6 +3,8 @@ fn subjects(text: Str) -> List<Subject> { read(text).map(promise => promise.subj
 test "the usual ways to promise four guests are all read" {
   text = each(
     "Sleeps 4",
+    "Sleeps max. 4",
+    "Holds four",
     "SLEEPS: FOUR!",
     "sleeps up to four",
     "Sleeps 2-4.",
@@ -21,10 +23,14 @@ test "the usual ways to promise four guests are all read" {
   expect subjects(text) == [:guests(4)]
 }
 
+expect subjects("Sleeps 100") == [:guests(100)]
+
 test "adults and children are counted apart" {
   expect subjects("Sleeps 2 adults and up to 3 small children") == [:party(2, 3)]
   expect subjects("Two adults & a child") == [:party(2, 1)]
   expect subjects("Ideal for two couples") == [:party(4, 0)]
+  expect subjects("Sleeps 3 children and 2 adults") == [:party(2, 3)]
+  expect subjects("A couple and their two kids") == [:party(2, 2)]
 }
 
 test "beds are read with their numbers" {
@@ -40,6 +46,7 @@ test "what isn't a promise is left alone" {
     "On King Street, a single step from the sea.",
     "Room for two suitcases",
     "Ideal for 3 nights",
+    "A couple of miles from town",
     "A hot tub for 8 people",
     "Sorry, no room for a crib.",
     "Cribs aren’t available",

@@ -11,7 +11,8 @@ const letters = ascii_set_where(c => c is 'a'..='z' | 'A'..='Z' | '0'..='9')
 pub fn split(text: Str) -> List<Sentence> {
   var found = List<Sentence>(), start = 0
   for at, byte in text.bytes {
-    if byte is '.' | '!' | '?' | '\n' or at == text.size - 1 {
+    is_stop = byte is '.' | '!' | '?' | '\n' and not ends_in_abbreviation(text.bytes[..at + 1])
+    if is_stop or at == text.size - 1 {
       found.push(Sentence { text: text[start..at + 1], words: words_in(text[start..at + 1]) })
       start = at + 1
     }
@@ -19,6 +20,9 @@ pub fn split(text: Str) -> List<Sentence> {
 
   found
 }
+
+// "Sleeps max. 5" is one sentence.
+fn ends_in_abbreviation(text: [u8]) -> Bool { text.ends_with("max.") or text.ends_with("Max.") }
 
 // The marks that change a meaning count as words. The rest only part them, so "can't" is two.
 fn words_in(text: Str) -> List<Word> {
@@ -67,10 +71,10 @@ const number_words = [
   "thirteen", "fourteen", "fifteen", "sixteen", "seventeen", "eighteen", "nineteen", "twenty",
 ]
 
-// A number of three digits or more is a year, a price or a room's number, and not a count.
+// A number of four digits or more is a year or a price, and not a count.
 pub fn Sentence.number(self, at: Int) -> Int? {
   word = @word(at)
   if number_words.find(word) is some(position) { return position + 1 }
-  if word.size > 2 { return none }
+  if word.size > 3 { return none }
   word.to_int()
 }

@@ -88,11 +88,11 @@ pub view ReallySleeps(sleeps: Int, advertised: Int) {
 
 table hint(bed: Bed) -> Str {
   :king or :queen or :double or :sofa_bed => "For two who will share"
-  :single => "For one"
-  :zip_twins => "Two singles that can be joined into a king"
-  :bunk => "For one below, and one child on top"
-  :child_bed => "For one child, and too short for an adult"
-  :crib => "For one baby"
+  :single                                 => "For one"
+  :zip_twins                              => "Two singles that can be joined into a king"
+  :bunk                                   => "For one below, and one child on top"
+  :child_bed                              => "For one child, and too short for an adult"
+  :crib                                   => "For one baby"
 }
 
 view BedKind(room: RoomType, bed: Bed, on.change: RoomChange) {
