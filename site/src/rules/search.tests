@@ -25,6 +25,11 @@ test "the older child takes the top bunk, which leaves a low bed for the toddler
     == "bunk lower, single whole, bunk upper"
 }
 
+test "a child who can climb leaves the child's bed to one who can't" {
+  expect beds_of(one_room([:bunk, :child_bed]), [adult, child, toddler])
+    == "bunk lower, bunk upper, child_bed whole"
+}
+
 test "parents part only if the children are too young to sleep next door" {
   stay = two_rooms([:king], [:single, :single])
   older = Guest { ..child, needs_adult: false }
@@ -54,7 +59,7 @@ test "a party is refused only if trying every place for every guest fails too" {
   set_time_limit(120s)
   var rng = random.new(1), fitted = 0
   kinds = [adult, adult, adult, child, child, toddler, baby, Guest { age: 15 }]
-  for _ in 0..3000 {
+  for _ in 0..30_000 {
     room_count = 1 + rng.below(2)
     rooms = List.filled_by(room_count, _ => Room {
       name: "",
@@ -73,5 +78,5 @@ test "a party is refused only if trying every place for every guest fails too" {
   }
 
   // Both answers have to be common, or the comparison shows little.
-  expect 600 < fitted < 2400
+  expect 6000 < fitted < 24_000
 }

@@ -65,3 +65,8 @@ test "the text has an arrangement for each advertised size" {
     - For 2: Harbor Twin, twins, joined: 2 adults.
     """)
 }
+
+test "a pair's cribs aren't called guaranteed if one of them is only on request" {
+  expect facts_of(4, [:add_door(5, 7)]).last()
+    == "Up to 2 cribs are on request. One baby fits with up to 9 other guests."
+}

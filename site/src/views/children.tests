@@ -45,3 +45,9 @@ test "the cribs that are promised are set against those that are owned" {
   enter(tab, "Cribs you own", 0)
   expect tab.is_visible("1 promised, 0 owned") and tab.count(css(".crib.missing")) == 1
 }
+
+test "a band can start younger" {
+  tab = open_children()
+  tab.type("Youngest of Teens", "12")
+  expect tab.texts(css(".years")).last() == "12–17" and tab.count(css(".gap")) == 0
+}

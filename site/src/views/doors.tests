@@ -45,3 +45,11 @@ test "a house needs no doors" {
   tab.click("Remove the door of Garden Room + Harbor Twin")
   expect tab.is_visible("No connecting doors")
 }
+
+test "a pair that's advertised for too many is challenged, and can be put right" {
+  tab = open_doors()
+  tab.click("Advertised for: one more")
+  expect tab.is_visible("Garden Room + Harbor Twin is advertised for 6, but sleeps 5")
+  tab.click("Advertise for 5")
+  expect tab.value("Advertised for") == "5"
+}

@@ -42,7 +42,7 @@ test "the listing can be copied or downloaded" {
   expect tab.is_visible("Copied the listing.")
   expect (tab.copied() else "").starts_with("The Heron Inn\n\nGarden Room: sleeps 3\n")
   tab.click("Download")
-  expect tab.downloads().size == 1
+  expect tab.downloads() is [file] and file.body.utf8() == tab.copied()
 }
 
 test "a plan opens at full size, until it's closed or the form changes in another tab" {

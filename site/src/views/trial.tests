@@ -57,3 +57,10 @@ test "a party of one's own can be tried in one room and then another" {
   tab.click("Harbor Twin")
   expect tab.texts(css("figcaption")) == ["No crib. No place for a child aged 1."]
 }
+
+test "a party of one's own can refuse to share" {
+  tab = open_tab("/")
+  tab.click("Try your own party")
+  tab.type("Double beds", "Nobody shares")
+  expect tab.texts(css("figcaption")) == ["Would have to share a bed. No place for a child aged 8."]
+}
