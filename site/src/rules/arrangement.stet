@@ -119,6 +119,8 @@ pub proof fn no_bed_is_oversold(arrangement: Arrangement, spot: Spot) {
   (spots, some(kind)) = (arrangement.spots, arrangement.stay.bed_at(spot)) else return
   parts_add_up(spots, spot)
   prove every part: Part { sleepers(spots, spot, part) <= places(kind, part) }
+
+  // Nobody is in the bed the other way.
   prove every part: Part {
     if (part == :whole) != (spot.part == :whole) { sleepers(spots, spot, part) == 0 }
   }
