@@ -38,6 +38,11 @@ pub table suits(bed: Bed, part: Part, need: Need) -> Bool {
   _          | _      | _                     => true
 }
 
+// A crib takes only those who need one, and they sleep nowhere else.
+pub proof fn cribs_are_for_babies(bed: Bed, part: Part, need: Need) {
+  claim if suits(bed, part, need) { (bed == :crib) == (need == :crib) }
+}
+
 // How many people these beds take. A crib is never counted as a bed.
 pub fn beds_for(beds: [Bed]) -> Int {
   beds.sum(bed => if bed == :crib { 0 } else { Int(bed.sleeps) })
