@@ -17,7 +17,7 @@ h3 { margin: 0 0 0.4rem; font-size: 1.6rem }
 
 section { padding: clamp(1rem, 3vw, 2rem) }
 section + section { border-top: 1px solid var(--border) }
-section :global(td) { vertical-align: middle }
+section :global(td) { flex-basis: 100%; vertical-align: middle }
 ul { padding-inline-start: 1.1rem }
 
 .entry { display: grid; gap: 1rem 2.5rem; break-inside: avoid }
