@@ -1,6 +1,7 @@
 import ./example { heron }
-import ./helpers { after }
+import ./helpers { after, small_inn }
 
+const attic = 5
 const garden = 5
 const harbor = 6
 const hayloft = 7
@@ -10,6 +11,14 @@ fn challenged(id: Int, text: Str, house: Inn = heron) -> List<Challenge> {
 }
 
 fn details(id: Int, text: Str) -> List<Text> { challenged(id, text).map(it => it.detail) }
+
+fn reasons(house: Inn, text: Str) -> List<Text> {
+  challenged(attic, text, house: house).map(it => it.detail)
+}
+
+fn titles(house: Inn, text: Str) -> List<Text> {
+  challenged(attic, text, house: house).map(it => it.title.replace("The description of Attic ", ""))
+}
 
 test "a description may promise what the room sleeps, and no more" {
   expect details(hayloft, "Sleeps six").is_empty()
@@ -52,4 +61,44 @@ test "a true promise that's more than is advertised can be settled either way" {
     found.fixes[1].change,
   ])
   expect cut.room(hayloft)?.description == "Airy. Quiet."
+}
+
+test "a promised baby needs a crib and counts toward the limit, but isn't advertised" {
+  text = each("Sleeps two adults and a baby.", "Sleeps 2 plus a baby.")
+  expect reasons(small_inn([:queen, :crib]), text) == ["That's 3 people, over the limit of 2."]
+  expect reasons(small_inn([:queen, :crib], limit: 3), text).is_empty()
+  expect reasons(small_inn([:queen], limit: 3), text) == ["The room has no crib."]
+}
+
+test "every group in a party is counted, and quoted" {
+  house = small_inn([:queen, :single], limit: 3, advertised: 3)
+  text = each("Sleeps two adults and two toddlers", "Sleeps 2 adults, 1 child and 2 teens")
+  expect titles(house, "{text}.") == ["promises “{text}”"]
+  expect reasons(house, "{text}.") == ["The room sleeps 3."]
+}
+
+test "a party isn't added to its total, or to another choice" {
+  text = each(
+    "Sleeps 2 adults and a toddler.",
+    "Sleeps 3 (2 adults + 1 child).",
+    "Sleeps 3 adults, or 2 adults and a teenager.",
+  )
+  expect reasons(small_inn([:queen, :single], limit: 3, advertised: 3), text).is_empty()
+}
+
+test "one toddler may have the crib, and another a bed" {
+  text = each("Sleeps 2 adults, 1 child and 1 infant.", "Sleeps two adults and two toddlers.")
+  house = small_inn([:queen, :single, :crib], limit: 3, advertised: 3)
+  expect reasons(house, text) == ["That's 4 people, over the limit of 3."]
+  expect reasons(after(house, [:room(attic, :limit(4))]), text).is_empty()
+}
+
+test "a teen is promised a top bunk only if the bands allow it" {
+  strict = small_inn([:queen, :bunk], limit: 4, advertised: 4)
+  easy = after(strict, [:band(4, :need(:any_bed))])
+  expect reasons(strict, "Sleeps two adults and two teenagers.") == [
+    "The room has full-size beds for only 3, and your age bands rule out a top bunk or a child's bed.",
+  ]
+  expect reasons(easy, "Sleeps two adults and two teenagers.").is_empty()
+  expect reasons(each(strict, easy), "Sleeps two adults and two children.").is_empty()
 }

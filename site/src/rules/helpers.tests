@@ -2,7 +2,7 @@ import ./arrangement { Guest, Room, Stay }
 import ./beds { Bed }
 import ./changes { Change }
 import ./example
-import ./inn { Inn }
+import ./inn { Guests, Inn, RoomType }
 
 pub const adult = Guest {}
 pub const lone_adult = Guest { sleeps_alone: true }
@@ -19,6 +19,12 @@ pub fn two_rooms(front: [Bed], back: [Bed], limit: Size = 9) -> Stay {
     rooms: [Room { name: "Front", beds: front, limit }, Room { name: "Back", beds: back, limit }],
     cribs: 9,
   }
+}
+
+// An inn with the usual bands and one crib, whose only room type has the id 5.
+pub fn small_inn(beds: [Bed], limit: Guests = 2, advertised: Guests = 2) -> Inn {
+  room = RoomType { id: 5, name: "Attic", beds, limit, advertised }
+  Inn { ..example.blank, name: "The Swan", cribs: 1, rooms: [room] }
 }
 
 pub fn after(house: Inn, steps: [Change]) -> Inn {
