@@ -1,0 +1,148 @@
+// Draws inns and parties, and compares a description's challenge with what the listing tells
+// guests.
+import random { Rng }
+import ./ages { Age, Need }
+import ./beds { Bed }
+import ./capacity
+import ./descriptions
+import ./helpers { after, small_inn }
+import ./inn { Inn }
+import ./listing { Entry, Listing, publish }
+import ./party { Party }
+
+table Who | one: Str        | many: Str {
+  anyone  | "guest person"  | "guests people"
+  adult   | "adult"         | "adults"
+  teen    | "teen teenager" | "teens teenagers"
+  child   | "child kid"     | "children kids"
+  toddler | "toddler"       | "toddlers"
+  baby    | "baby infant"   | "babies infants"
+}
+
+fn one_of<T: Copy>(edit rng: Rng, items: [T]) -> T { items[rng.below(items.size)] }
+
+// An inn with one room type, which may connect to another of its kind.
+fn draw_inn(edit rng: Rng, has_door: Bool) -> Inn {
+  var beds: List<Bed> = [one_of(edit rng, [Bed.queen, :single, :bunk])]
+  for _ in 0..rng.below(if has_door { 2 } else { 4 }) {
+    beds.push(one_of(edit rng, [Bed.zip_twins, :bunk, :child_bed, :crib, :crib]))
+  }
+
+  var house = after(small_inn(beds, limit: 2 + rng.below(5)), [
+    :room(5, :count(2)),
+    :own_cribs(beds.count(bed => bed == :crib) + rng.below(2)),
+    :next_door_age(6 + rng.below(13)),
+  ])
+
+  if rng.chance(0.6) {
+    starts = [0, 1 + rng.below(3), 4 + rng.below(4), 11 + rng.below(6), 18]
+    for id in 1..=4 {
+      house = after(house, [:band(id, :ages(starts[id - 1], starts[id] - 1))])
+      if rng.chance(0.4) {
+        house = after(house, [:band(id, :need(one_of(edit rng, Need.all)))])
+      }
+    }
+  }
+
+  if has_door { house = after(house, [:add_door(5, 5)]) }
+  for offer in house.offers() {
+    guests = max(1, capacity.by_size(house, offer.stay).size - one_of(edit rng, [0, 0, 1]))
+    house = after(house, [
+      if offer.id == 5 { :room(5, :advertise(guests)) } else { :advertise_door(offer.id, guests) },
+    ])
+  }
+
+  house
+}
+
+// Names the groups in any order, or begins with a bare number, as in "2 plus a baby".
+fn describe(edit rng: Rng, members: [Who]) -> Text {
+  var kinds = Who.all.filter(who => members.has(who)), text = ""
+  rng.shuffle(edit kinds)
+  for at, who in kinds {
+    if at > 0 {
+      // After a comma, "4 guests" would be the total of the others.
+      is_sum = who == :anyone or kinds[at - 1] == :anyone
+      links = [" plus ", " + ", ", plus ", " and ", ", and ", " & ", ", ", " with "]
+      text.add(links[rng.below(if is_sum { 6 } else { 8 })])
+    }
+
+    count = members.count(it => it == who)
+    noun = one_of(edit rng, (if count == 1 { who.one } else { who.many }).words().list())
+    number = if rng.chance(0.5) {
+      "{count}"
+    } else {
+      ["one", "two", "three", "four", "five"][count - 1]
+    }
+
+    text.add(
+      if at == 0 and who == :anyone and rng.chance(0.7) {
+        number
+      } else if count == 1 and who != :anyone and rng.chance(0.5) {
+        "{if noun[0] is 'a' | 'i' { "an" } else { "a" }} {noun}"
+      } else {
+        "{number} {noun}"
+      }
+    )
+  }
+
+  text
+}
+
+fn may_be(house: Inn, who: Who, age: Age) -> Bool {
+  match who {
+    :adult => false
+    :baby => age <= 1
+    :toddler => 1 <= age <= 3
+    :teen => age >= 13
+    :child | :anyone => house.bands.any(band => band.holds(age) and band.need != :crib)
+  }
+}
+
+// The slow model, which asks the listing about each way to give the members their ages. It skips an
+// age only if the year before was tried, and no rule of the house tells the two apart.
+fn takes(finished: Listing, entry: Entry, members: [Who], so_far: Party) -> Bool {
+  who = members.first()
+    else return so_far.adults > 0 and finished.verdict(entry, so_far) is :fits(_)
+
+  house = finished.house
+  var ways = List<Party>()
+  if who is :adult | :anyone { ways.push(Party { ..so_far, adults: so_far.adults + 1 }) }
+  var is_first = true
+  for age in 0..18 {
+    if not may_be(house, who, age) { continue }
+    if is_first or age == house.next_door_age or house.bands.any(band => band.from == age) {
+      ways.push(Party { ..so_far, children: so_far.children + [age] })
+    }
+
+    is_first = false
+  }
+
+  ways.any(way => takes(finished, entry, members[1..], way))
+}
+
+test "a promised party is challenged, and quoted whole, unless the finished listing takes it" {
+  set_time_limit(120s)
+  var rng = random.new(5), taken = 0
+  for _ in 0..3000 {
+    has_door = rng.chance(0.3)
+    house = draw_inn(edit rng, has_door)
+    finished = publish(house) else panic("the inn has a mistake of its own")
+    var members: List<Who> = [one_of(edit rng, [Who.adult, :anyone])]
+    for _ in 0..=rng.below(4) { members.push(one_of(edit rng, Who.all)) }
+
+    promise = "Sleeps {describe(edit rng, members)}"
+    text = if has_door { "{promise} with the connecting room." } else { "{promise}." }
+    room = after(house, [:room(5, :describe(text))]).rooms[0]
+    titles = descriptions.challenge(house, room).map(it => it.title)
+    if finished.entries.any(entry => takes(finished, entry, members, Party { adults: 0 })) {
+      expect titles == []
+      taken += 1
+    } else {
+      expect titles == ["The description of Attic promises “{promise}”"]
+    }
+  }
+
+  // Both answers have to be common, or the comparison shows little.
+  expect 600 < taken < 2400
+}
