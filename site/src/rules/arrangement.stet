@@ -20,6 +20,8 @@ pub data Room { name: Text, beds: List<Bed>, limit: Size }
 // bring, which may be fewer than the rooms have space for.
 pub data Stay { rooms: List<Room>, cribs: Size } where 1 <= rooms.size <= 2
 
+pub fn Stay.limit(self) -> Int { @rooms.sum(room => Int(room.limit)) }
+
 // Where someone sleeps. `room` and `bed` are positions in the stay.
 pub data Spot { room: Size, bed: Size, part: Part }
 

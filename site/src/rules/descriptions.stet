@@ -1,10 +1,9 @@
 // Challenges a description that promises more than its room has.
-import ./ages { Need, ages_needing }
 import ./beds { Bed }
 import ./capacity
 import ./challenges { Challenge, Fix }
+import ./groups { Group }
 import ./inn { Inn, Offer, RoomType }
-import ./party { Party }
 import ./promises { Promise, Subject }
 import ./words
 
@@ -43,23 +42,10 @@ fn keeps(house: Inn, offer: Offer, subject: Subject) -> Bool {
   match subject {
     :guests(count) =>
       count <= offer.advertised and count <= capacity.by_size(house, offer.stay).size
-    :party(adults, children) =>
-      adults + children <= offer.advertised and fits(house, offer, adults, children)
+    :party(members) => groups.fit(members, house, offer)
     :furniture(bed, count) => count <= offer.rooms.sum(room => supply(room, bed))
     :connecting_door => offer.rooms.size > 1
   }
-}
-
-// A description doesn't give the children's ages, so any that need a bed will do.
-fn fits(house: Inn, offer: Offer, adults: Int, children: Int) -> Bool {
-  if children == 0 {
-    return Party { adults }.try_in(house, offer.stay) is :fits(_)
-  }
-
-  [Need.any_bed, :low_bed, :full_bed].any(need => {
-    age = ages_needing(house.bands, need).last() else return false
-    Party { adults, children: List.filled(children, age) }.try_in(house, offer.stay) is :fits(_)
-  })
 }
 
 fn supply(room: RoomType, promised: Bed) -> Int { room.beds.sum(bed => passes_for(bed, promised)) }
@@ -95,20 +81,39 @@ fn from_twins(room: RoomType, made: [Promise], kind: Bed) -> Int {
 }
 
 fn the_truth(house: Inn, offer: Offer, subject: Subject) -> Text {
-  sleeps = capacity.by_size(house, offer.stay).size
-  count = match subject {
-    :guests(count) => count
-    :party(adults, children)
-      if adults + children > sleeps or fits(house, offer, adults, children) => adults + children
-    :party(_, _) => return "Some of the room's beds suit only children."
-    :furniture(_, _) => return "The room has {words.furniture(offer.rooms[0].beds)}."
-    :connecting_door => return "No connecting door opens on this room."
+  match subject {
+    :guests(count) => about_size(house, offer, count)
+    :party(members) => about_party(house, offer, members)
+    :furniture(_, _) => "The room has {words.furniture(offer.rooms[0].beds)}."
+    :connecting_door => "No connecting door opens on this room."
   }
+}
 
+fn about_size(house: Inn, offer: Offer, count: Int) -> Text {
+  sleeps = capacity.by_size(house, offer.stay).size
   if count > sleeps {
     "The room sleeps {sleeps}."
   } else {
     "You advertise it for only {offer.advertised}."
+  }
+}
+
+fn about_party(house: Inn, offer: Offer, members: [Group]) -> Text {
+  reason = groups.refusal(members, house, offer)
+    else return "Your age bands give some of them nowhere to sleep."
+
+  match reason {
+    :too_few_beds(places) => about_size(house, offer, places + 1)
+    :over_advertised(most) => "You advertise it for only {most}."
+    :over_limit(limit) => "That's {groups.size(members)} people, over the limit of {limit}."
+    :too_few_cribs(cribs) if cribs < offer.rooms[0].cribs() =>
+      "You have {cribs.with_noun("crib", "cribs")} to spare for this room."
+    :too_few_cribs(0) => "The room has no crib."
+    :too_few_full_beds(places) if groups.count(members, :adult) > places =>
+      "Some of the room's beds suit only children."
+    :too_few_full_beds(places) => "The room has full-size beds for only {places}, and your age bands rule out a top bunk or a child's bed."
+    :too_young_for_next_door => "They need an adult with them, and there's no place for one."
+    else => "{words.refusal(reason)}."
   }
 }
 

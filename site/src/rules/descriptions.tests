@@ -102,3 +102,31 @@ test "a teen is promised a top bunk only if the bands allow it" {
   expect reasons(easy, "Sleeps two adults and two teenagers.").is_empty()
   expect reasons(each(strict, easy), "Sleeps two adults and two children.").is_empty()
 }
+
+test "a party is refused for what's really in its way" {
+  nursery = small_inn([:queen, :crib], limit: 4)
+  expect reasons(nursery, "Sleeps 2 plus 2 babies") == ["Only 1 crib."]
+  expect reasons(after(nursery, [:own_cribs(0)]), "Sleeps 2 plus a baby")
+    == ["You have 0 cribs to spare for this room."]
+  expect reasons(after(nursery, [:remove_band(1)]), "Sleeps 2 plus a baby")
+    == ["Your age bands give some of them nowhere to sleep."]
+  expect reasons(nursery, "Sleeps 999 plus 999 toddlers")
+    == ["That's 1998 people, over the limit of 4."]
+  expect reasons(small_inn([:bunk]), "An adult and a toddler") == ["Too young for a top bunk."]
+}
+
+test "only those in beds have to be advertised" {
+  house = small_inn([:queen, :single, :crib], limit: 4)
+  [found] = challenged(attic, "Sleeps 3 plus a baby", house: house) else panic("not one")
+  expect found.detail == "You advertise it for only 2."
+  expect found.fixes.map(fix => fix.label) == ["Advertise for 3", "Cut that sentence"]
+}
+
+test "children who are named alone need a place for an adult, if they're too young to be left" {
+  house = small_inn([:queen, :crib])
+  expect reasons(house, "The crib sleeps one baby.").is_empty()
+  expect reasons(house, "Sleeps two teens.").is_empty()
+  expect reasons(house, "Sleeps two teens and a baby.") == ["That's 3 people, over the limit of 2."]
+  expect reasons(house, "Sleeps two toddlers.")
+    == ["They need an adult with them, and there's no place for one."]
+}

@@ -71,15 +71,8 @@ fn add_baby(house: Inn, arrangements: [Arrangement]) -> Arrangement? {
   none
 }
 
-// An innkeeper may advertise fewer than her beds take, and the listing then offers no more.
 pub fn Listing.verdict(self, entry: Entry, group: Party) -> Verdict {
-  verdict = group.try_in(@house, entry.offer.stay)
-  if verdict is :fits(found)
-      and found.guests.count(guest => guest.need != :crib) > entry.offer.advertised {
-    return :refused(:over_advertised(entry.offer.advertised))
-  }
-
-  verdict
+  group.book(@house, entry.offer)
 }
 
 // The name of each offer that a party fits in, and how they'd sleep there.

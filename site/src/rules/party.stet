@@ -2,7 +2,7 @@
 import ./ages { Age, Need, band_for }
 import ./arrangement { Arrangement, Guest, Stay }
 import ./beds { beds_for, places_suiting }
-import ./inn { Inn }
+import ./inn { Inn, Offer }
 import ./search { arrange }
 
 pub const max_adults = 12
@@ -77,12 +77,23 @@ pub fn Party.try_in(self, house: Inn, stay: Stay) -> Verdict {
   )
 }
 
+// An innkeeper may advertise fewer than her beds take, and the listing then offers no more.
+pub fn Party.book(self, house: Inn, offer: Offer) -> Verdict {
+  verdict = @try_in(house, offer.stay)
+  if verdict is :fits(found)
+      and found.guests.count(guest => guest.need != :crib) > offer.advertised {
+    return :refused(:over_advertised(offer.advertised))
+  }
+
+  verdict
+}
+
 // What a plain count shows that there's too little of.
 fn shortage(stay: Stay, guests: [Guest]) -> Reason? {
   furniture = stay.rooms.flat_map(room => room.beds)
   babies = guests.count(guest => guest.need == :crib)
   cribs = min(places_suiting(furniture, :crib), stay.cribs)
-  limit = stay.rooms.sum(room => Int(room.limit))
+  limit = stay.limit()
   full_beds = places_suiting(furniture, :full_bed)
 
   if guests.size - babies > beds_for(furniture) { return :too_few_beds(beds_for(furniture)) }

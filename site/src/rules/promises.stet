@@ -1,10 +1,11 @@
 // Reads what a description promises. It goes by common English phrases, and can miss others.
 import ./beds { Bed }
+import ./groups { Group, Kind }
 import ./sentences { Sentence }
 
 pub type Subject =
   | guests(count: Int)
-  | party(adults: Int, children: Int)
+  | party(List<Group>)
   | furniture(bed: Bed, count: Int)
   | connecting_door
 
@@ -16,7 +17,6 @@ pub data Promise { subject: Subject, quote: Text, sentence: Text, for_suite: Boo
 data Reading { subject: Subject, end: Int }
 
 const door_phrases = "connecting door, connecting room, connecting rooms, interconnecting"
-const people = "guests, people, persons, person, friends, travelers, travellers, pax"
 const sure_leads = "sleeps, can sleep, will sleep, sleeping, accommodates, accommodate, occupancy"
 const group_leads = "family of, families of, party of, parties of, group of, groups of, beds for"
 
@@ -36,7 +36,7 @@ pub fn read(description: Str) -> List<Promise> {
         continue
       }
 
-      if not is_denied(sentence, at, reading) {
+      if not is_denied(sentence, at, reading) and not is_aside(sentence, at, reading) {
         quote = sentence.quote(at, reading.end)
         found.push(Promise { subject: reading.subject, quote, sentence: sentence.text, for_suite })
       }
@@ -69,13 +69,21 @@ fn read_phrase(sentence: Sentence, at: Int) -> Reading? {
 // A number that follows words such as "sleeps" or "room for".
 fn read_introduced(sentence: Sentence, at: Int) -> Reading? {
   sure = sentence.phrase(at, sure_leads) else sentence.phrase(at, group_leads)
-  var start = try (sure else sentence.phrase(at, loose_leads))
-  while sentence.phrase(start, fillers) is some(next) { start = next }
+  start = past_fillers(sentence, try (sure else sentence.phrase(at, loose_leads)))
+  if read_group(sentence, start) is some((first, after)) {
+    return read_party(sentence, first, after)
+  }
 
-  if read_people(sentence, start) is some(reading) { return reading }
   (count, end) = try read_count(sentence, start)
-  if sure is none and not ends_a_count(sentence, end) { return none }
-  Reading { subject: :guests(count), end }
+  reading = read_party(sentence, Group { kind: :anyone, count }, end)
+  if sure is none and reading.end == end and not ends_a_count(sentence, end) { return none }
+  reading
+}
+
+fn past_fillers(sentence: Sentence, at: Int) -> Int {
+  var end = at
+  while sentence.phrase(end, fillers) is some(next) { end = next }
+  end
 }
 
 // "Room for two" is about people, but "room for two suitcases" isn't.
@@ -86,75 +94,135 @@ fn ends_a_count(sentence: Sentence, at: Int) -> Bool {
 
 // People who are counted with no introduction, unless it's for something other than sleeping.
 fn read_bare(sentence: Sentence, at: Int) -> Reading? {
-  reading = try read_people(sentence, at)
+  (first, after) = try read_group(sentence, at)
   if follows(sentence, at, "seats, seating, table, tub, sauna, breakfast, dinner") { return none }
-  reading
+  read_party(sentence, first, after)
 }
 
-// Such as "four guests", "two couples" or "2 adults and 3 children", in either order.
-fn read_people(sentence: Sentence, at: Int) -> Reading? {
-  if read_adults(sentence, at) is some((adults, after)) {
-    (children, end) = read_children(sentence, past_and(sentence, after)) else (0, after)
-    return Reading { subject: :party(adults, children), end }
+// Children with no introduction and nobody else aren't a party, as in "two children stay free".
+fn is_aside(sentence: Sentence, at: Int, reading: Reading) -> Bool {
+  reading.subject is :party(found)
+    and not found.any(group => group.kind is :adult | :anyone)
+    and read_group(sentence, at) is not none
+}
+
+// The group that ends at this position, with all those that are joined on to it.
+fn read_party(sentence: Sentence, first: Group, at: Int) -> Reading {
+  var found: List<Group> = [first], end = at
+  while (read_added(sentence, end) else read_listed(sentence, end, found)) is some((group, after)) {
+    found.push(group)
+    end = after
   }
 
-  if read_children(sentence, at) is some((children, after)) {
-    (adults, end) = try read_adults(sentence, past_and(sentence, after))
-    return Reading { subject: :party(adults, children), end }
+  is_head_count = found.all(group => group.kind == :anyone)
+  Reading { subject: if is_head_count { :guests(groups.size(found)) } else { :party(found) }, end }
+}
+
+// Such as "plus a baby" or ", and up to two teens". This and the next five return what they read,
+// and the position of the word after it.
+fn read_added(sentence: Sentence, at: Int) -> (Group, Int)? {
+  mark = past_fillers(sentence, at)
+  link = if sentence.word(mark) is "," | "(" { mark + 1 } else { mark }
+  after = try sentence.phrase(link, "and, &, plus, +, as well as")
+  start = past_fillers(sentence, sentence.phrase(after, "their") else after)
+  if sentence.phrase(start, "baby, infant, toddler, child") is some(end)
+      and ends_a_count(sentence, end) {
+    return (Group { kind: (try read_kind(sentence, start)).0, count: 1 }, end)
   }
 
-  (count, noun) = try read_count(sentence, at)
-  Reading { subject: :guests(count), end: try sentence.phrase(noun, people) }
+  read_group(sentence, start)
 }
 
-// Skips the words that join two groups, such as "and up to".
-fn past_and(sentence: Sentence, at: Int) -> Int {
-  next = if sentence.word(at) is "and" | "plus" | "with" | "," | "+" | "&" { at + 1 } else { at }
-  sentence.phrase(next, "up to, their") else next
+// A group that follows with just a comma or "with". That's not added if it may spell out a total,
+// as in "4 guests, 2 adults and 2 children", or begin a choice, as in "3 adults, 2 adults and a
+// child".
+fn read_listed(sentence: Sentence, at: Int, earlier: [Group]) -> (Group, Int)? {
+  link = if sentence.word(at) == "," { at + 1 } else { at }
+  after = sentence.phrase(link, "with") else link
+  (group, end) = try read_group(sentence, sentence.phrase(after, "up to, their") else after)
+  if group.kind == :anyone or earlier.last()?.kind == :anyone { return none }
+  if group.kind == :adult and earlier.any(it => it.kind == :adult) { return none }
+  (group, end)
 }
 
-// This and the next two return a number, and the position of the word after its phrase.
-fn read_adults(sentence: Sentence, at: Int) -> (Int, Int)? {
-  if sentence.phrase(at, "a couple of") is not none { return none }
-  if sentence.phrase(at, "a couple, two parents, parents") is some(end) { return (2, end) }
-  (count, noun) = try read_count(sentence, at)
-  match sentence.word(noun) {
-    "adult" | "adults" => (count, noun + 1)
-    "couple" | "couples" => (2 * count, noun + 1)
-    else => none
+// Such as "four guests", "two couples" or "an infant".
+fn read_group(sentence: Sentence, at: Int) -> (Group, Int)? {
+  if sentence.phrase(at, "a couple of, a guest, a person") is not none { return none }
+  if sentence.phrase(at, "two parents, parents") is some(end) {
+    return (Group { kind: :adult, count: 2 }, end)
   }
+
+  (count, noun) = if sentence.word(at) is "a" | "an" {
+    (1, at + 1)
+  } else {
+    try read_count(sentence, at)
+  }
+
+  if sentence.phrase(noun, "couple, couples") is some(end) {
+    return (Group { kind: :adult, count: 2 * count }, end)
+  }
+
+  (kind, end) = try read_kind(sentence, noun)
+  if is_a_thing(sentence, end - 1) { return none }
+  (Group { kind, count }, end)
 }
 
-fn read_children(sentence: Sentence, at: Int) -> (Int, Int)? {
-  (count, after) = if sentence.word(at) == "a" { (1, at + 1) } else { try read_count(sentence, at) }
-  noun = sentence.phrase(after, "small, young, little, older") else after
-  (count, try sentence.phrase(noun, "children, child, kids, kid, teens, teenagers"))
+fn read_kind(sentence: Sentence, at: Int) -> (Kind, Int)? {
+  noun = sentence.phrase(at, "small, young, little, older") else at
+  (try Kind.all.first_where(kind => sentence.phrase(noun, nouns(kind)) is not none), noun + 1)
 }
 
-// A range such as "2-4" promises its top, and "2+2" promises the sum.
+// "2+2" promises the sum, but in "2 + 2 teens" and "2 + 1 crib" the second number stands apart.
 fn read_count(sentence: Sentence, at: Int) -> (Int, Int)? {
+  (first, end) = try read_range(sentence, at)
+  if sentence.word(end) is "+" | "plus"
+      and read_range(sentence, end + 1) is some((second, noun))
+      and read_kind(sentence, noun) is none | some((:anyone, _))
+      and sentence.phrase(noun, "crib, cot") is none {
+    return (first + second, noun)
+  }
+
+  (first, end)
+}
+
+// A range such as "2-4" promises its top.
+fn read_range(sentence: Sentence, at: Int) -> (Int, Int)? {
   first = try sentence.number(at)
   if sentence.number(at + 1) is some(second) {
     // In "sleeps 2 - 25 square meters", the second number counts something else.
     if sentence.quote(at, at + 2).has(' ')
         and not ends_a_count(sentence, at + 2)
-        and sentence.phrase(at + 2, people) is none {
+        and sentence.phrase(at + 2, nouns(:anyone)) is none {
       return (first, at + 1)
     }
 
     return (if first == 20 and second < 10 { first + second } else { max(first, second) }, at + 2)
   }
 
-  second = sentence.number(at + 2) else return (first, at + 1)
-  if sentence.phrase(at + 3, "baby, babies, infant, infants, crib, cot") is not none {
-    return (first, at + 1)
+  // A range goes up, so "4 or 2 adults and a baby" is a choice of parties.
+  if sentence.word(at + 1) is "to" | "or" and sentence.number(at + 2) is some(top) and top > first {
+    return (top, at + 3)
   }
 
-  match sentence.word(at + 1) {
-    "to" | "or" => (max(first, second), at + 3)
-    "+" | "plus" => (first + second, at + 3)
-    else => (first, at + 1)
-  }
+  (first, at + 1)
+}
+
+table nouns(kind: Kind) -> Str {
+  :anyone  => "guests, guest, people, persons, person, friends, travelers, travellers, pax"
+  :adult   => "adult, adults"
+  :teen    => "teen, teens, teenager, teenagers"
+  :child   => "child, children, kid, kids"
+  :toddler => "toddler, toddlers"
+  :baby    => "baby, babies, infant, infants"
+}
+
+// Whether this noun only says who something is for, as in "a baby cot" and "a child's bed". In "a
+// baby - cot provided" it doesn't.
+fn is_a_thing(sentence: Sentence, noun: Int) -> Bool {
+  next = sentence.word(noun + 1)
+  next == "s"
+    or (next is "bed" | "beds" | "cot" | "cots" | "crib" | "cribs" | "bath" | "monitor"
+      and sentence.quote(noun, noun + 2).lower_ascii() == "{sentence.word(noun)} {next}")
 }
 
 // Such as "two queen beds", "a king" or "bunks".

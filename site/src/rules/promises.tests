@@ -17,7 +17,6 @@ test "the usual ways to promise four guests are all read" {
     "Up to 4 guests",
     "No smoking room sleeps four",
     "Maximum occupancy of 4",
-    "Sleeps four plus one baby",
     "Café view 🌊 sleeps four…",
   )
   expect subjects(text) == [:guests(4)]
@@ -25,12 +24,49 @@ test "the usual ways to promise four guests are all read" {
 
 expect subjects("Sleeps 100") == [:guests(100)]
 
+// Such as "2 adult + 1 baby", with " / " between one promise and the next.
+fn parties(text: Str) -> Text {
+  subjects(text)
+    .map(subject => match subject {
+      :guests(count) => "{count}"
+      :party(found) => found.map(group => "{group.count} {group.kind.name}").join(" + ")
+      :furniture(bed, _) => "{bed.name}"
+      else => "other"
+    })
+    .join(" / ")
+}
+
 test "adults and children are counted apart" {
-  expect subjects("Sleeps 2 adults and up to 3 small children") == [:party(2, 3)]
-  expect subjects("Two adults & a child") == [:party(2, 1)]
-  expect subjects("Ideal for two couples") == [:party(4, 0)]
-  expect subjects("Sleeps 3 children and 2 adults") == [:party(2, 3)]
-  expect subjects("A couple and their two kids") == [:party(2, 2)]
+  expect parties("Sleeps 2 adults and up to 3 small children") == "2 adult + 3 child"
+  expect parties("Two adults & a child") == "2 adult + 1 child"
+  expect parties("Ideal for two couples") == "4 adult"
+  expect parties("Sleeps 3 children and 2 adults") == "3 child + 2 adult"
+  expect parties("A couple and their two kids") == "2 adult + 2 child"
+  expect parties("2 adults 2 kids") == "2 adult + 2 child"
+  expect parties("An infant, a teen, and an adult") == "1 baby + 1 teen + 1 adult"
+  expect parties("A couple and their baby") == "2 adult + 1 baby"
+}
+
+test "a group is added to a number of people" {
+  expect parties("Sleeps four plus one baby") == "4 anyone + 1 baby"
+  expect parties("Room for 2 + 2 teens") == "2 anyone + 2 teen"
+  expect parties("Sleeps 2+2 (plus a toddler)") == "4 anyone + 1 toddler"
+  expect parties("Sleeps 2 plus 1 or 2 babies") == "2 anyone + 2 baby"
+  expect parties("Sleeps 2 comfortably, plus baby") == "2 anyone + 1 baby"
+}
+
+test "a total and a choice are promises of their own" {
+  expect parties("Sleeps 4, 2 adults and 2 children") == "4 / 2 adult + 2 child"
+  expect parties("2 adults and 2 children, 4 guests in all") == "2 adult + 2 child / 4"
+  expect parties("Sleeps 3 adults, 2 adults and a teen") == "3 adult / 2 adult + 1 teen"
+  expect parties("Max 3 adults, max 2 children") == "3 adult"
+  expect parties("Sleeps 3 or 2 adults and a baby") == "3 / 2 adult + 1 baby"
+}
+
+test "a baby cot isn't a baby" {
+  expect parties("Sleeps 2 plus 1 baby cot") == "2 / crib"
+  expect parties("Sleeps 2 adults, with a child's bed") == "2 adult"
+  expect parties("Sleeps 2 adults and a baby – crib provided") == "2 adult + 1 baby / crib"
 }
 
 test "beds are read with their numbers" {
@@ -46,6 +82,8 @@ test "what isn't a promise is left alone" {
     "On King Street, a single step from the sea.",
     "Room for two suitcases",
     "Ideal for 3 nights",
+    "Two children and a baby stay free",
+    "Parking is $5 a person",
     "A couple of miles from town",
     "A hot tub for 8 people",
     "Sorry, no room for a crib.",

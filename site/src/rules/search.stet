@@ -22,7 +22,7 @@ data Proposal { spots: List<Spot>, cost: Int }
 pub fn arrange(stay: Stay, guests: [Guest]) -> Arrangement? {
   claim if result is some(found) { found.stay == stay and found.guests == guests }
 
-  if guests.size > stay.rooms.sum(room => Int(room.limit)) { return none }
+  if guests.size > stay.limit() { return none }
   proposals = divisions(stay, guests).filter_map(rooms => propose(stay, guests, rooms))
   for proposal in proposals.sorted_by(it => it.cost) {
     if arrangement.check(stay, guests, proposal.spots) is some(found) { return found }

@@ -1,0 +1,124 @@
+// The groups in a promised party, such as "two toddlers", and whether an offer takes them at any of
+// the ages that those words could mean.
+import ./ages { Age, Need, ages_needing, band_for }
+import ./beds { beds_for, places_suiting }
+import ./inn { Inn, Offer, RoomType, max_guests }
+import ./party { Party, Reason }
+
+// `anyone` is a person in a bed, as in "sleeps 2", who may be an adult or a child.
+pub type Kind = anyone | adult | teen | child | toddler | baby
+
+pub data Group { kind: Kind, count: Int }
+
+table may_be(kind: Kind, age: Age, need: Need) -> Bool {
+  :baby    | 0..=1   | _     => true
+  :toddler | 1..=3   | _     => true
+  :teen    | 13..=17 | _     => true
+  :child   | _       | :crib => false
+  :child   | _       | _     => true
+  _        | _       | _     => false
+}
+
+pub fn size(groups: [Group]) -> Int { groups.sum(group => group.count) }
+
+pub fn count(groups: [Group], kind: Kind) -> Int {
+  size(groups.filter(group => group.kind == kind))
+}
+
+pub fn fit(groups: [Group], house: Inn, offer: Offer) -> Bool {
+  size(groups) <= offer.stay.limit()
+    and parties(groups, house, offer)
+      .any(it => might_fit(it, house, offer) and it.book(house, offer) is :fits(_))
+}
+
+// Most choices of ages fail a plain count, which is far quicker than a search of two rooms.
+fn might_fit(party: Party, house: Inn, offer: Offer) -> Bool {
+  if not adds_up(party, house, offer, offer.rooms) { return false }
+
+  // A lone adult has all the young children in one room.
+  together = Party { ..party, children: party.children.filter(age => age < house.next_door_age) }
+  party.adults > 1 or offer.rooms.any(room => adds_up(together, house, offer, [room]))
+}
+
+fn adds_up(party: Party, house: Inn, offer: Offer, rooms: [RoomType]) -> Bool {
+  furniture = rooms.flat_map(room => room.beds)
+  needs = List.filled(party.adults, Need.full_bed)
+    + party.children.filter_map(age => band_for(house.bands, age)?.need)
+  babies = needs.count(need => need == :crib)
+  places = rooms.sum(room => min(beds_for(room.beds), room.limit))
+  needs.size <= rooms.sum(room => room.limit)
+    and babies <= min(places_suiting(furniture, :crib), offer.stay.cribs)
+    and needs.size - babies <= min(places, offer.advertised)
+    and needs.count(need => need == :full_bed) <= places_suiting(furniture, :full_bed)
+    and needs.count(need => need is :full_bed | :low_bed) <= places_suiting(furniture, :low_bed)
+}
+
+// Why groups that don't fit are refused, at the ages that bring them nearest to fitting. It's none
+// if the age bands leave one of the groups with no age at all.
+pub fn refusal(groups: [Group], house: Inn, offer: Offer) -> Reason? {
+  // No stay takes such a crowd, and there are too many ways to choose its ages.
+  if size(groups) > 2 * max_guests { return :over_limit(offer.stay.limit()) }
+
+  var reasons = List<Reason>()
+  for party in parties(groups, house, offer) {
+    if party.book(house, offer) is :refused(reason) { reasons.push(reason) }
+  }
+
+  reasons.max_by(nearness)
+}
+
+// Cribs are only to blame for those who can't have a bed instead.
+table nearness(reason: Reason) -> Int {
+  :too_few_cribs(_)     => 0
+  :too_few_beds(_)      => 1
+  :over_limit(_)        => 2
+  :too_few_full_beds(_) => 3
+  :over_advertised(_)   => 5
+  else                  => 4
+}
+
+// Enough of the parties that the groups could be that, if any fits, one of these does.
+fn parties(groups: [Group], house: Inn, offer: Offer) -> List<Party> {
+  var found = List<Party>()
+  for unnamed in unnamed_adults(groups, offer) {
+    children = count(groups, :child) + max(count(groups, :anyone) - unnamed, 0)
+    var ways = choices(easiest_ages(house, :child), children)
+    for kind in [Kind.teen, :toddler, :baby] {
+      more = choices(easiest_ages(house, kind), count(groups, kind))
+      ways = ways.flat_map(way => more.map(years => way + years))
+    }
+
+    found += ways.map(way => Party { adults: count(groups, :adult) + unnamed, children: way })
+  }
+
+  found
+}
+
+// How many adults there may be besides those who are named. "Sleeps 4" needs one, may need one in
+// each room, and needs four if no child gets a bed. Children who are named alone may bring one.
+fn unnamed_adults(groups: [Group], offer: Offer) -> Set<Int> {
+  (adults, anyone) = (count(groups, :adult), count(groups, :anyone))
+  if adults + anyone == 0 { return Set.of([0, 1]) }
+  Set.of([1, offer.rooms.size, adults + anyone].map(wanted => (wanted - adults).clamp(0, anyone)))
+}
+
+// A child is easiest to place in a crib, or at the age that suits the most beds, or at the one that
+// does among those that may sleep next door.
+fn easiest_ages(house: Inn, kind: Kind) -> List<Age> {
+  in_beds = [Need.any_bed, :low_bed, :full_bed].filter_map(need => oldest(house, kind, need))
+  next_door = in_beds.first_where(age => age >= house.next_door_age)
+  var found = in_beds.filter(age => age == in_beds[0] or age == next_door)
+  if oldest(house, kind, :crib) is some(age) { found.push(age) }
+  found
+}
+
+fn oldest(house: Inn, kind: Kind, need: Need) -> Age? {
+  ages_needing(house.bands, need).last_where(age => may_be(kind, age, need))
+}
+
+// Each way to give these ages to this many children, who are alike.
+fn choices(years: [Age], children: Int) -> List<List<Age>> {
+  if children == 0 { return [[]] }
+  age = years.first() else return []
+  choices(years, children - 1).map(rest => rest + [age]) + choices(years[1..], children)
+}
