@@ -130,3 +130,13 @@ test "children who are named alone need a place for an adult, if they're too you
   expect reasons(house, "Sleeps two toddlers.")
     == ["They need an adult with them, and there's no place for one."]
 }
+
+test "a description may guarantee a crib only if the form does" {
+  house = after(small_inn([:queen, :crib], limit: 3), [:room(attic, :count(10))])
+  text = "A crib is guaranteed in every room."
+  expect titles(house, text) == ["promises “A crib is guaranteed”"]
+  expect reasons(house, text) == ["Its cribs are set to On request, in the Children step."]
+  expect reasons(house, "A crib is available on request, but not guaranteed.").is_empty()
+  stocked = after(house, [:room(attic, :guarantee_cribs(true)), :own_cribs(10)])
+  expect reasons(stocked, text).is_empty()
+}
