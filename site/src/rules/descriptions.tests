@@ -1,5 +1,6 @@
 import ./example { heron }
 import ./helpers { after, small_inn }
+import ./listing { publish }
 
 const attic = 5
 const garden = 5
@@ -18,6 +19,10 @@ fn reasons(house: Inn, text: Str) -> List<Text> {
 
 fn titles(house: Inn, text: Str) -> List<Text> {
   challenged(attic, text, house: house).map(it => it.title.replace("The description of Attic ", ""))
+}
+
+fn is_listed(house: Inn, text: Str) -> Bool {
+  publish(after(house, [:room(attic, :describe(text))])) is not none
 }
 
 test "a description may promise what the room sleeps, and no more" {
@@ -139,4 +144,35 @@ test "a description may guarantee a crib only if the form does" {
   expect reasons(house, "A crib is available on request, but not guaranteed.").is_empty()
   stocked = after(house, [:room(attic, :guarantee_cribs(true)), :own_cribs(10)])
   expect reasons(stocked, text).is_empty()
+}
+
+test "whatever the stock, a listed guarantee has a crib for every room, and a denied one needs none" {
+  (crib, cribs) = each(("a crib", 1), ("a travel cot", 1), ("two cribs", 2))
+  (has, is_sure, owned) = (each(0..=2), each(false, true), each(2, 6))
+  house = after(small_inn([Bed.queen] + List.filled(has, Bed.crib), limit: 4), [
+    :room(attic, :count(3)),
+    :room(attic, :guarantee_cribs(is_sure)),
+    :own_cribs(owned),
+  ])
+
+  is_offered = is_listed(house, "We have {crib}.")
+  for text in [
+    "We have {crib}, guaranteed.",
+    "GUARANTEED: {crib}!",
+    "No pets, but you're guaranteed {crib}.",
+    "Having {crib} at no cost is guaranteed.",
+    "Have {crib} guaranteed, not just on request.",
+  ] {
+    expect is_listed(house, text) == (is_offered and is_sure)
+    if is_listed(house, text) { expect owned >= 3 * cribs }
+  }
+
+  for text in [
+    "Ask for {crib} (not guaranteed).",
+    "Ask for {crib}, which can’t always be guaranteed.",
+    "Ask for {crib}, though it's never guaranteed.",
+    "Ask for {crib}. A quiet night is guaranteed.",
+  ] {
+    expect is_listed(house, text) == is_offered
+  }
 }
