@@ -44,6 +44,8 @@ fn keeps(house: Inn, offer: Offer, subject: Subject) -> Bool {
       count <= offer.advertised and count <= capacity.by_size(house, offer.stay).size
     :party(members) => groups.fit(members, house, offer)
     :furniture(bed, count) => count <= offer.rooms.sum(room => supply(room, bed))
+    :guaranteed_cribs(count) =>
+      offer.guarantees_cribs() and keeps(house, offer, :furniture(:crib, count))
     :connecting_door => offer.rooms.size > 1
   }
 }
@@ -84,7 +86,10 @@ fn the_truth(house: Inn, offer: Offer, subject: Subject) -> Text {
   match subject {
     :guests(count) => about_size(house, offer, count)
     :party(members) => about_party(house, offer, members)
-    :furniture(_, _) => "The room has {words.furniture(offer.rooms[0].beds)}."
+    :guaranteed_cribs(count) if count <= offer.rooms[0].cribs() =>
+      "Its cribs are set to On request, in the Children step."
+    :furniture(_, _) | :guaranteed_cribs(_) =>
+      "The room has {words.furniture(offer.rooms[0].beds)}."
     :connecting_door => "No connecting door opens on this room."
   }
 }

@@ -105,6 +105,11 @@ pub data Offer {
   rooms: List<RoomType>,
 }
 
+// Whether none of its cribs is only on request.
+pub fn Offer.guarantees_cribs(self) -> Bool {
+  @rooms.all(room => room.guarantees_cribs or room.cribs() == 0)
+}
+
 pub fn Inn.room_offer(self, room: RoomType) -> Offer { @offer(room.id, [room], room.advertised) }
 
 pub fn Inn.door_offer(self, door: Door) -> Offer? {

@@ -7,6 +7,7 @@ pub type Subject =
   | guests(count: Int)
   | party(List<Group>)
   | furniture(bed: Bed, count: Int)
+  | guaranteed_cribs(count: Int)
   | connecting_door
 
 // `sentence` is the one that `quote` is from. If that speaks of a connecting door, the promise is
@@ -29,6 +30,7 @@ pub fn read(description: Str) -> List<Promise> {
   var found = List<Promise>()
   for sentence in sentences.split(description) {
     for_suite = sentence.mentions("connecting, interconnecting, connects, connect, connected")
+    guarantee = find_guarantee(sentence)
     var at = 0
     while at < sentence.word_count() {
       reading = read_phrase(sentence, at) else {
@@ -37,8 +39,15 @@ pub fn read(description: Str) -> List<Promise> {
       }
 
       if not is_denied(sentence, at, reading) and not is_aside(sentence, at, reading) {
-        quote = sentence.quote(at, reading.end)
-        found.push(Promise { subject: reading.subject, quote, sentence: sentence.text, for_suite })
+        (subject, quote) = match (reading.subject, guarantee) {
+          (:furniture(:crib, count), some(word)) => (
+            Subject.guaranteed_cribs(count),
+            sentence.quote(min(at, word), max(reading.end, word + 1)),
+          )
+          else => (reading.subject, sentence.quote(at, reading.end))
+        }
+
+        found.push(Promise { subject, quote, sentence: sentence.text, for_suite })
       }
 
       at = reading.end
@@ -260,6 +269,17 @@ table names(bed: Bed) -> Str {
   :sofa_bed                           => "double sofa bed, double sofa beds, sofa bed, sofa beds, sofabed, sleeper sofa, pull out couch, pull out sofa"
   :bunk                               => "bunk beds, bunk bed, bunks, bunk"
   :crib                               => "crib, cribs, travel cot, baby cot"
+}
+
+// Where the sentence says "guaranteed" without denying it. A plain "no" isn't enough to deny it, as
+// in "a crib at no cost is guaranteed".
+fn find_guarantee(sentence: Sentence) -> Int? {
+  denials = "not, t, cannot, never, nor, no longer, no means, no guaranteed, non guaranteed"
+  for at in 0..sentence.word_count() {
+    if sentence.word(at) == "guaranteed" and not follows(sentence, at, denials) { return at }
+  }
+
+  none
 }
 
 // "Sleeps" is never denied, since that would be "doesn't sleep".

@@ -71,12 +71,7 @@ fn about_babies(listing: Listing, entry: Entry) -> Text {
   })
 
   subject = if cribs > 1 { "Up to {cribs} cribs are" } else { "A crib is" }
-  terms = if rooms.all(room => room.guarantees_cribs or room.cribs() == 0) {
-    "guaranteed"
-  } else {
-    "on request"
-  }
-
+  terms = if entry.offer.guarantees_cribs() { "guaranteed" } else { "on request" }
   others = (with_baby.guests.size - 1).with_noun("other guest", "other guests")
   "{subject} {terms}. One baby fits with up to {others}."
 }
