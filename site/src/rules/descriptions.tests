@@ -176,3 +176,24 @@ test "whatever the stock, a listed guarantee has a crib for every room, and a de
     expect is_listed(house, text) == is_offered
   }
 }
+
+test "words of choice count only in a sentence about the twins" {
+  house = small_inn([:zip_twins])
+  for text in [
+    "A king bed and two single beds. Tea or coffee on arrival.",
+    "A king bed and two single beds, for 2 max. Tea or coffee on arrival.",
+    "A king bed as well as two single beds.",
+    "A king as well as two singles.",
+  ] {
+    expect titles(house, text) == ["counts its twins twice"]
+  }
+
+  for text in [
+    "King bed (twin beds on request).",
+    "Two single beds. They can be joined into a king bed.",
+    "A king bed and two single beds. The twins join up to form it.",
+    "A desk as well as twin beds, set up as a king bed if you like.",
+  ] {
+    expect titles(house, text) == []
+  }
+}
