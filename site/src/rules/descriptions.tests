@@ -197,3 +197,22 @@ test "words of choice count only in a sentence about the twins" {
     expect titles(house, text) == []
   }
 }
+
+test "a sentence that doesn't name a challenge's beds changes nothing about it" {
+  house = small_inn([:zip_twins, :sofa_bed, :crib])
+  beds =
+    each("A king bed and two single beds", "Twin beds, a double", "A king or two singles", "Bunks")
+  stop = each(". ", "! ", "\n", ", for 2 max. ")
+  alone = titles(house, beds)
+  expect alone.is_empty() == beds.contains(" or ")
+
+  choices =
+    "or,either,into,as,apart,together,join,joined,zip,split,converts,makes,on request,are not"
+  for topic in ["Tea", "King Street", "Single guests", "We connect", "A sofa bed", "A crib"] {
+    for choice in choices.split(',') {
+      other = "{topic} {choice} coffee"
+      expect titles(house, "{beds}{stop}{other}") == alone
+      expect titles(house, "{other}{stop}{beds}") == alone
+    }
+  }
+}
