@@ -66,7 +66,9 @@ fn counts_twins_twice(room: RoomType, made: [Promise]) -> Bool {
   pairs = room.beds.count(bed => bed == :zip_twins)
   joined = max(from_twins(room, made, :king), from_twins(room, made, :double))
   parted = from_twins(room, made, :single).ceil_div(2)
-  max(joined, parted) <= pairs < joined + parted and not promises.offers_a_choice(room.description)
+  in_question = [Bed.king, :double, :single].filter(kind => from_twins(room, made, kind) > 0)
+  max(joined, parted) <= pairs < joined + parted
+    and not promises.offers_a_choice(room.description, in_question)
 }
 
 // How many promised beds of one kind would have to be made from joinable twins.

@@ -26,6 +26,11 @@ const loose_leads = "sleep, fits, holds, suits, room for, space for, suite for, 
 
 const fillers = "up to, as many as, no more than, a maximum of, maximum, max, of, comfortably"
 
+const words_of_choice =
+  "or, either, into, as, apart, together, join, joins, joined, joinable, zip, "
+    + "split, splits, separates, separated, convert, converts, make, makes, become, becomes, "
+    + "on request, upon request"
+
 pub fn read(description: Str) -> List<Promise> {
   var found = List<Promise>()
   for sentence in sentences.split(description) {
@@ -57,14 +62,27 @@ pub fn read(description: Str) -> List<Promise> {
   found
 }
 
-// Whether the text says that its beds are alternatives, as "a king or two singles" does.
-pub fn offers_a_choice(description: Str) -> Bool {
-  sentences.split(description).any(sentence => {
-    sentence.mentions("or, either, into, as, apart, together, join, joins, joined, joinable, zip")
-      or sentence.mentions(
-        "split, splits, separates, separated, convert, converts, make, makes, become, becomes"
-      )
+// Whether a sentence that names one of these beds offers a choice, as "a king or two singles" does.
+pub fn offers_a_choice(description: Str, beds: [Bed]) -> Bool {
+  sentences.split(description).filter(has_word_of_choice).any(sentence => {
+    sentence.mentions("the twins, the singles")
+      or read(sentence.text).any(promise => promise.subject is :furniture(bed, _) and beds.has(bed))
   })
+}
+
+fn has_word_of_choice(sentence: Sentence) -> Bool {
+  var at = 0
+  while at < sentence.word_count() {
+    if sentence.phrase(at, "as well as, as well") is some(end) {
+      at = end
+    } else if sentence.phrase(at, words_of_choice) is none {
+      at += 1
+    } else {
+      return true
+    }
+  }
+
+  false
 }
 
 fn read_phrase(sentence: Sentence, at: Int) -> Reading? {
@@ -250,7 +268,8 @@ fn read_furniture(sentence: Sentence, at: Int) -> Reading? {
   size_end = sentence.phrase(start + 1, "size, sized") else (start + 1)
 
   // These words have other uses, as in "King Street" and "a single step".
-  match sentence.word(size_end) {
+  next = if sentence.phrase(size_end, "as well") is none { sentence.word(size_end) } else { "and" }
+  match next {
     "bed" => Reading { subject: :furniture(bed, count else 1), end: size_end + 1 }
     "beds" => Reading { subject: :furniture(bed, count else 2), end: size_end + 1 }
     "" | "," | ";" | ")" | "&" | "+" | "and" | "or" | "plus" => Reading {

@@ -4,6 +4,8 @@ test "the usual ways to promise four guests are all read" {
   text = each(
     "Sleeps 4",
     "Sleeps max. 4",
+    "Sleeps Max. Four",
+    "Max. occupancy 4",
     "Holds four",
     "SLEEPS: FOUR!",
     "sleeps up to four",

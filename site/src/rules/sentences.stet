@@ -11,7 +11,7 @@ const letters = ascii_set_where(c => c is 'a'..='z' | 'A'..='Z' | '0'..='9')
 pub fn split(text: Str) -> List<Sentence> {
   var found = List<Sentence>(), start = 0
   for at, byte in text.bytes {
-    is_stop = byte is '.' | '!' | '?' | '\n' and not ends_in_abbreviation(text.bytes[..at + 1])
+    is_stop = byte is '.' | '!' | '?' | '\n' and not runs_on(text[..at + 1], text[at + 1..])
     if is_stop or at == text.size - 1 {
       found.push(Sentence { text: text[start..at + 1], words: words_in(text[start..at + 1]) })
       start = at + 1
@@ -21,8 +21,12 @@ pub fn split(text: Str) -> List<Sentence> {
   found
 }
 
-// "Sleeps max. 5" is one sentence.
-fn ends_in_abbreviation(text: [u8]) -> Bool { text.ends_with("max.") or text.ends_with("Max.") }
+// "Sleeps max. Five" is one sentence, but "Sleeps 5 max. Tea on arrival" is two.
+fn runs_on(before: Str, after: Str) -> Bool {
+  if not before.ends_with("max.") and not before.ends_with("Max.") { return false }
+  next = words_in(after).first() else return true
+  after[next.from] is not 'A'..='Z' or number_words.has(next.text)
+}
 
 // The marks that change a meaning count as words. The rest only part them, so "can't" is two.
 fn words_in(text: Str) -> List<Word> {
