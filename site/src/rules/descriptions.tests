@@ -216,3 +216,9 @@ test "a sentence that doesn't name a challenge's beds changes nothing about it" 
     }
   }
 }
+
+test "a refusal of cribs and extra beds promises neither" {
+  house = small_inn([:queen])
+  expect titles(house, "Cribs and extra beds are not available.") == []
+  expect titles(house, "A crib is available and pets are not allowed.") == ["promises “A crib”"]
+}
