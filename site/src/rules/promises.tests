@@ -120,3 +120,21 @@ test "any text can be read, and its sentences add up to it" (before: Text, after
   expect sentences.split(text).map(sentence => sentence.text).join("") == text
   expect subjects(text).has(:guests(4))
 }
+
+test "a denial covers both beds in a pair, and no bed that's offered before it" {
+  first = each("cribs", "sofa beds", "bunks", "twin beds")
+  link = each("and", "or", "&")
+  denial = each("are not available", "aren't provided", "not available")
+  for second in ["extra beds", "rollaway beds", "cots", "cribs", "king-size beds"] {
+    for opening in ["", "Sorry, ", "Please note that ", "It's roomy but "] {
+      expect subjects("{opening}{first} {link} {second} {denial}.") == []
+    }
+
+    for offer in ["It has {first}", "Two {first}", "{first} are available"] {
+      expect subjects(offer).size == 1
+      expect subjects("{offer} {link} {second} {denial}.") == subjects(offer)
+    }
+  }
+
+  expect subjects("{first} {link} pets {denial}.") == subjects(first)
+}
