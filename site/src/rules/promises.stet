@@ -304,8 +304,19 @@ fn find_guarantee(sentence: Sentence) -> Int? {
 // "Sleeps" is never denied, since that would be "doesn't sleep".
 fn is_denied(sentence: Sentence, at: Int, reading: Reading) -> Bool {
   if sentence.word(at) is "sleeps" | "accommodates" { return false }
+  end = past_paired_beds(sentence, at, reading) else reading.end
   follows(sentence, at, "no, not, t, cannot, without, unsuitable")
-    or sentence.phrase(reading.end, "not, are not, is not, aren t, isn t, unavailable") is not none
+    or sentence.phrase(end, "not, are not, is not, aren t, isn t, unavailable") is not none
+}
+
+// Two kinds of bed share a verb if they open a clause with no number, as in "cribs and extra beds
+// are not available", but not in "it has bunks and extra beds are not available".
+fn past_paired_beds(sentence: Sentence, at: Int, reading: Reading) -> Int? {
+  opens_clause = sentence.word(at - 1) is "" | "," | ";" | "(" | "but" | "that" | "note"
+  is_counted = sentence.word(at) == "a" or sentence.number(at) is not none
+  if reading.subject is not :furniture(_, _) or is_counted or not opens_clause { return none }
+  next = try sentence.phrase(reading.end, "and, or, &")
+  sentence.phrase(next, "extra beds, rollaway beds, cots") else read_furniture(sentence, next)?.end
 }
 
 // Whether one of the words comes shortly before this position, in the same clause.
