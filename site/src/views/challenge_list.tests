@@ -53,3 +53,24 @@ test "a double click takes one fix, and not the next as well" {
   tab.double_click("Advertise for 3")
   expect tab.is_visible("3 things don't add up")
 }
+
+test "a promised baby and a guaranteed crib are challenged until the form backs them" {
+  tab = open_tab("/")
+  settle_example(tab)
+  tab.click("The Hayloft")
+  tab.type("Description", "Sleeps 6 plus a baby. A crib is guaranteed.")
+  expect tab.texts(css(".note .title")) == [
+    "The description of The Hayloft promises “Sleeps 6 plus a baby”",
+    "The description of The Hayloft promises “A crib is guaranteed”",
+  ]
+  expect tab.texts(css(".note small")) == [
+    "That's 7 people, over the limit of 6.",
+    "Its cribs are set to On request, in the Children step.",
+  ]
+  enter(tab, "Room limit", 7)
+  go_to(tab, "Children")
+  tab.click("Guaranteed in The Hayloft")
+  expect tab.is_visible("It all adds up")
+  go_to(tab, "Listing")
+  expect tab.is_visible("A crib is guaranteed. One baby fits with up to 6 other guests.")
+}
