@@ -191,7 +191,7 @@ test "words of choice count only in a sentence about the twins" {
   for text in [
     "King bed (twin beds on request).",
     "Two single beds. They can be joined into a king bed.",
-    "A king bed and two single beds. The twins join up to form it.",
+    "A king bed and two single beds. The twin beds join up to form it.",
     "A desk as well as twin beds, set up as a king bed if you like.",
   ] {
     expect titles(house, text) == []
@@ -208,7 +208,9 @@ test "a sentence that doesn't name a challenge's beds changes nothing about it" 
 
   choices =
     "or,either,into,as,apart,together,join,joined,zip,split,converts,makes,on request,are not"
-  for topic in ["Tea", "King Street", "Single guests", "We connect", "A sofa bed", "A crib"] {
+  for topic in [
+    "Tea", "King Street", "Single guests", "Bring the twins", "We connect", "A sofa bed", "A crib",
+  ] {
     for choice in choices.split(',') {
       other = "{topic} {choice} coffee"
       expect titles(house, "{beds}{stop}{other}") == alone

@@ -65,8 +65,7 @@ pub fn read(description: Str) -> List<Promise> {
 // Whether a sentence that names one of these beds offers a choice, as "a king or two singles" does.
 pub fn offers_a_choice(description: Str, beds: [Bed]) -> Bool {
   sentences.split(description).filter(has_word_of_choice).any(sentence => {
-    sentence.mentions("the twins, the singles")
-      or read(sentence.text).any(promise => promise.subject is :furniture(bed, _) and beds.has(bed))
+    read(sentence.text).any(promise => promise.subject is :furniture(bed, _) and beds.has(bed))
   })
 }
 
