@@ -25,6 +25,7 @@ const loose_leads = "sleep, fits, holds, suits, room for, space for, suite for, 
   + "ideal for, perfect for, great for, suitable for"
 
 const fillers = "up to, as many as, no more than, a maximum of, maximum, max, of, comfortably"
+const links = "and, &, plus, +, as well as"
 
 const words_of_choice =
   "or, either, into, as, apart, together, join, joins, joined, joinable, zip, "
@@ -135,7 +136,8 @@ fn is_aside(sentence: Sentence, at: Int, reading: Reading) -> Bool {
 // The group that ends at this position, with all those that are joined on to it.
 fn read_party(sentence: Sentence, first: Group, at: Int) -> Reading {
   var found: List<Group> = [first], end = at
-  while (read_added(sentence, end) else read_listed(sentence, end, found)) is some((group, after)) {
+  while (read_added(sentence, end, found) else read_listed(sentence, end, found))
+      is some((group, after)) {
     found.push(group)
     end = after
   }
@@ -146,17 +148,24 @@ fn read_party(sentence: Sentence, first: Group, at: Int) -> Reading {
 
 // Such as "plus a baby" or ", and up to two teens". This and the next five return what they read,
 // and the position of the word after it.
-fn read_added(sentence: Sentence, at: Int) -> (Group, Int)? {
+fn read_added(sentence: Sentence, at: Int, earlier: [Group]) -> (Group, Int)? {
   mark = past_fillers(sentence, at)
   link = if sentence.word(mark) is "," | "(" { mark + 1 } else { mark }
-  after = try sentence.phrase(link, "and, &, plus, +, as well as")
+  after = try sentence.phrase(link, links)
   start = past_fillers(sentence, sentence.phrase(after, "their") else after)
-  if sentence.phrase(start, "baby, infant, toddler, child") is some(end)
+  if sentence.phrase(start, "baby, infant, toddler, child, kid, teen, teenager, adult") is some(end)
       and ends_a_count(sentence, end) {
     return (Group { kind: (try read_kind(sentence, start)).0, count: 1 }, end)
   }
 
-  read_group(sentence, start)
+  (group, end) = try read_group(sentence, start)
+
+  // After a total, "and" may only begin a clause, as in "sleeps 4, and two children can share".
+  if earlier.last()?.kind == :anyone and sentence.word(link) == "and" {
+    if not ends_a_count(sentence, end) and sentence.phrase(end, links) is none { return none }
+  }
+
+  (group, end)
 }
 
 // A group that follows with just a comma or "with". That's not added if it may spell out a total,

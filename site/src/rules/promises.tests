@@ -54,6 +54,7 @@ test "a group is added to a number of people" {
   expect parties("Room for 2 + 2 teens") == "2 anyone + 2 teen"
   expect parties("Sleeps 2+2 (plus a toddler)") == "4 anyone + 1 toddler"
   expect parties("Sleeps 2 plus 1 or 2 babies") == "2 anyone + 2 baby"
+  expect parties("Sleeps 2 + teen") == "2 anyone + 1 teen"
   expect parties("Sleeps 2 comfortably, plus baby") == "2 anyone + 1 baby"
 }
 
@@ -61,6 +62,7 @@ test "a total and a choice are promises of their own" {
   expect parties("Sleeps 4, 2 adults and 2 children") == "4 / 2 adult + 2 child"
   expect parties("2 adults and 2 children, 4 guests in all") == "2 adult + 2 child / 4"
   expect parties("Sleeps 3 adults, 2 adults and a teen") == "3 adult / 2 adult + 1 teen"
+  expect parties("Sleeps 4, and two children can share") == "4"
   expect parties("Max 3 adults, max 2 children") == "3 adult"
   expect parties("Sleeps 3 or 2 adults and a baby") == "3 / 2 adult + 1 baby"
 }
