@@ -3,13 +3,14 @@
 import ./ages { Age, Need }
 import ./beds { Bed, Part, places, suits }
 
-// An adult has no `age`. `needs_adult` is for a child who is too young to sleep in the next room.
+// An adult has no `age`, and always needs a full-size bed. `needs_adult` is for a child who is too
+// young to sleep in the next room.
 pub data Guest {
   age: Age? = none,
   need: Need = :full_bed,
   sleeps_alone: Bool = false,
   needs_adult: Bool = false,
-}
+} where age is not none or need == :full_bed and not needs_adult
 
 pub fn Guest.is_adult(self) -> Bool { @age is none }
 
@@ -117,6 +118,7 @@ pub proof fn no_bed_is_oversold(arrangement: Arrangement, spot: Spot) {
   claim arrangement.stay.bed_at(spot) is some(bed)
     and arrangement.spots.count(other => other.room == spot.room and other.bed == spot.bed)
       <= bed.sleeps
+  claim arrangement.spots.count(other => other.room == spot.room and other.bed == spot.bed) <= 2
 
   (spots, some(kind)) = (arrangement.spots, arrangement.stay.bed_at(spot)) else return
   parts_add_up(spots, spot)
@@ -126,6 +128,29 @@ pub proof fn no_bed_is_oversold(arrangement: Arrangement, spot: Spot) {
   prove every part: Part {
     if (part == :whole) != (spot.part == :whole) { sleepers(spots, spot, part) == 0 }
   }
+}
+
+// Who may be found in which bed. This names the beds itself, so that it doesn't share a slip in the
+// tables `suits` and `places`.
+pub proof fn everyone_is_in_a_fitting_bed(found: Arrangement, at: Size, bed: Bed) {
+  require at < found.guests.size, found.stay.bed_at(found.spots[at]) == bed
+
+  spec guest = found.guests[at]
+  spec is_top_bunk = bed == :bunk and found.spots[at].part != :lower
+
+  claim if guest.age is none { not is_top_bunk and bed != :child_bed and bed != :crib }
+  claim match guest.need {
+    :crib => bed == :crib
+    :low_bed => bed != :crib and not is_top_bunk
+    :any_bed => bed != :crib
+    :full_bed => bed != :crib and not is_top_bunk and bed != :child_bed
+  }
+}
+
+// A check that refused everything would keep every rule, so this says that it refuses nothing that
+// keeps them.
+pub proof fn check_accepts_every_arrangement(found: Arrangement) {
+  claim check(found.stay, found.guests, found.spots) is not none
 }
 
 // How many are in one part of the bed that `spot` is in.

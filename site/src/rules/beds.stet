@@ -43,6 +43,21 @@ pub proof fn cribs_are_for_babies(bed: Bed, part: Part, need: Need) {
   claim if suits(bed, part, need) { (bed == :crib) == (need == :crib) }
 }
 
+// No rule keeps anyone out of a bed, but those on cribs, top bunks and children's beds.
+pub proof fn other_beds_suit_everyone(bed: Bed, part: Part, need: Need) {
+  claim if (bed == :crib) == (need == :crib) and not suits(bed, part, need) {
+    part == :upper and need is :low_bed | :full_bed or bed == :child_bed and need == :full_bed
+  }
+}
+
+// The sizes of beds are given in two tables, and this holds both to what a guest would expect.
+pub proof fn beds_have_their_sizes(bed: Bed) {
+  claim bed.sleeps == if bed is :single | :child_bed | :crib { 1 } else { 2 }
+  claim places(bed, :whole) == if bed == :bunk { 0 } else { Int(bed.sleeps) }
+  claim every part in [Part.left, :right] { places(bed, part) == Int(bed == :zip_twins) }
+  claim every part in [Part.lower, :upper] { places(bed, part) == Int(bed == :bunk) }
+}
+
 // How many people these beds take. A crib is never counted as a bed.
 pub fn beds_for(beds: [Bed]) -> Int {
   beds.sum(bed => if bed == :crib { 0 } else { Int(bed.sleeps) })
