@@ -53,8 +53,48 @@ pub type Reason =
 
 pub type Verdict = fits(Arrangement) | refused(Reason)
 
+// Whether a guest is treated as the house's rules say for their age. A child has the need of the
+// one band that they're in, and needs an adult just if they're too young to sleep next door.
+pub spec fn is_true_to(guest: Guest, house: Inn) -> Bool {
+  age = guest.age else return true
+  has_one_band(house, age)
+    and (every band in house.bands {
+      if band.from <= age <= band.to { guest.need == band.need }
+    })
+    and guest.needs_adult == (age < house.next_door_age)
+}
+
+pub spec fn has_one_band(house: Inn, age: Int) -> Bool {
+  house.bands.count(band => band.from <= age <= band.to) == 1
+}
+
+// Whether these guests are this party, adults first, with its ages and its wishes.
+pub spec fn Party.is_made_of(self, guests: [Guest], house: Inn) -> Bool {
+  guests.size == @adults + @children.size and every i, guest in guests {
+    is_true_to(guest, house)
+      and if i < @adults {
+        guest.age is none and guest.sleeps_alone == (@sharing == :nobody)
+      } else {
+        guest.age == @children[i - @adults] and guest.sleeps_alone == (@sharing != :anyone)
+      }
+  }
+}
+
+// Whether an arrangement gives this party all that a booking needs. Those in cribs are extra to the
+// advertised size.
+pub spec fn Party.is_booked_by(self, found: Arrangement, house: Inn, offer: Offer) -> Bool {
+  found.stay == offer.stay
+    and @is_made_of(found.guests, house)
+    and found.guests.count(guest => guest.need != :crib) <= offer.advertised
+}
+
 // Returns none if the age bands don't say what a child of this age needs.
 pub fn child_guest(house: Inn, age: Age, sleeps_alone: Bool = false) -> Guest? {
+  claim (result is not none) == has_one_band(house, age)
+  claim if result is some(child) {
+    child.age == age and child.sleeps_alone == sleeps_alone and is_true_to(child, house)
+  }
+
   band = try band_for(house.bands, age)
   Guest { age, need: band.need, sleeps_alone, needs_adult: age < house.next_door_age }
 }
@@ -63,6 +103,13 @@ pub fn Party.try_in(self, house: Inn, stay: Stay) -> Verdict {
   // Nobody is left out to make a party fit.
   claim if result is :fits(found) {
     found.stay == stay and found.guests.size == @adults + @children.size
+  }
+
+  claim if result is :fits(found) { @is_made_of(found.guests, house) }
+
+  // A party whose ages all have a band is refused only if the search finds nothing.
+  claim every guests: List<Guest> {
+    if @is_made_of(guests, house) { (result is :fits(_)) == (arrange(stay, guests) is not none) }
   }
 
   var guests = List.filled(@adults, Guest { sleeps_alone: @sharing == :nobody })
@@ -79,6 +126,15 @@ pub fn Party.try_in(self, house: Inn, stay: Stay) -> Verdict {
 
 // An innkeeper may advertise fewer than her beds take, and the listing then offers no more.
 pub fn Party.book(self, house: Inn, offer: Offer) -> Verdict {
+  claim if result is :fits(found) { @is_booked_by(found, house, offer) }
+
+  // The advertised size is the only further reason to refuse a party.
+  claim match @try_in(house, offer.stay) {
+    :fits(found) if not @is_booked_by(found, house, offer) =>
+      result == :refused(:over_advertised(offer.advertised))
+    verdict => result == verdict
+  }
+
   verdict = @try_in(house, offer.stay)
   if verdict is :fits(found)
       and found.guests.count(guest => guest.need != :crib) > offer.advertised {
