@@ -110,13 +110,62 @@ pub fn Offer.guarantees_cribs(self) -> Bool {
   @rooms.all(room => room.guarantees_cribs or room.cribs() == 0)
 }
 
-pub fn Inn.room_offer(self, room: RoomType) -> Offer { @offer(room.id, [room], room.advertised) }
+// The cribs that are kept for one room of each of these types.
+pub spec fn cribs_kept_for(rooms: [RoomType]) -> Int {
+  rooms.sum(room => if room.guarantees_cribs { room.beds.count(bed => bed == :crib) } else { 0 })
+}
+
+// Whether the stay has just its rooms' beds and limits. It gets the cribs that are kept for them
+// and those that aren't kept for anyone, as far as the house owns them.
+pub spec fn Offer.has_true_stay(self, house: Inn) -> Bool {
+  spare = max(house.cribs - cribs_spoken_for(house.rooms), 0)
+  @stay.cribs == min(cribs_kept_for(@rooms) + spare, house.cribs)
+    and @stay.rooms.size == @rooms.size
+    and every i, room in @rooms {
+      @stay.rooms[i].beds == room.beds and @stay.rooms[i].limit == room.limit
+    }
+}
+
+pub spec fn Offer.is_for_room(self, room: RoomType, house: Inn) -> Bool {
+  @id == room.id and @advertised == room.advertised and @rooms == [room] and @has_true_stay(house)
+}
+
+pub spec fn Offer.is_for_door(self, door: Door, house: Inn) -> Bool {
+  @id == door.id
+    and @advertised == door.advertised
+    and @rooms is [first, second]
+    and first.id == door.first
+    and second.id == door.second
+    and house.rooms.has(first)
+    and house.rooms.has(second)
+    and @has_true_stay(house)
+}
+
+pub spec fn Inn.has_rooms_for(self, door: Door) -> Bool {
+  @rooms.any(room => room.id == door.first) and @rooms.any(room => room.id == door.second)
+}
+
+// The doors that lead somewhere. Only a saved form that was edited by hand can have others.
+pub spec fn Inn.real_doors(self) -> [Door] { @doors.filter(door => @has_rooms_for(door)) }
+
+pub fn Inn.room_offer(self, room: RoomType) -> Offer {
+  claim result.is_for_room(room, self)
+
+  @offer(room.id, [room], room.advertised)
+}
 
 pub fn Inn.door_offer(self, door: Door) -> Offer? {
+  claim (result is not none) == @has_rooms_for(door)
+  claim if result is some(offer) { offer.is_for_door(door, self) }
+
   @offer(door.id, [try @room(door.first), try @room(door.second)], door.advertised)
 }
 
 pub fn Inn.offers(self) -> List<Offer> {
+  claim result.size == @rooms.size + @real_doors().size
+  claim every i, room in @rooms { result[i].is_for_room(room, self) }
+  claim every i, door in @real_doors() { result[@rooms.size + i].is_for_door(door, self) }
+
   @rooms.map(room => @room_offer(room)) + @doors.filter_map(door => @door_offer(door))
 }
 

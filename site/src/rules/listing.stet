@@ -27,6 +27,12 @@ pub type Listing { pub readonly house: Inn, pub readonly entries: List<Entry> }
       and only.beds == room.beds
       and only.limit == room.limit
   }
+  claim every i, room in @house.rooms { @entries[i].offer.is_for_room(room, @house) }
+  // Each door has its entry too, with both rooms' beds and limits, and there are no other entries.
+  claim @entries.size == @house.rooms.size + @house.real_doors().size
+  claim every i, door in @house.real_doors() {
+    @entries[@house.rooms.size + i].offer.is_for_door(door, @house)
+  }
   // Each child's age is in exactly one band.
   claim every age in 0..adult_age { @house.bands.count(band => band.from <= age <= band.to) == 1 }
   // With every room taken, each guaranteed crib exists, and any one request can still be met.
@@ -95,4 +101,18 @@ pub proof fn no_room_is_advertised_over_its_limit(finished: Listing, at: Size) {
   prove fullest.stay == entry.offer.stay and fullest.spots.size == entry.offer.advertised
   prove every spot in fullest.spots { spot.room == 0 }
   prove fullest.spots.count(spot => spot.room == 0) <= fullest.stay.rooms[0].limit
+}
+
+// Likewise, a pair is never advertised for more than its two rooms may hold.
+pub proof fn no_pair_is_advertised_over_its_limits(finished: Listing, at: Size) {
+  require at < finished.house.real_doors().size
+
+  spec entry = finished.entries[finished.house.rooms.size + at]
+  claim entry.offer.rooms is [first, second]
+    and finished.house.real_doors()[at].advertised <= first.limit + second.limit
+
+  fullest = entry.arrangements[entry.offer.advertised - 1]
+  prove entry.offer.is_for_door(finished.house.real_doors()[at], finished.house)
+  prove backs(fullest, entry.offer.stay, entry.offer.advertised)
+  arrangement.no_stay_is_over_its_limits(fullest)
 }
