@@ -37,6 +37,13 @@ pub type Change =
   | remove_door(id: Int)
 
 pub fn Change.apply(self, edit house: Inn) {
+  // No edit leaves a door that the listing would pass over, or that could mean either of two rooms.
+  claim if self is :replace(other) {
+    house == other
+  } else if (old house).is_wired() {
+    house.is_wired()
+  }
+
   match self {
     :replace(other) => house = other
     :name(name) => house.name = name

@@ -38,3 +38,5 @@ pub const heron = Inn {
   ],
   doors: [Door { id: 8, first: 5, second: 6, advertised: 5 }],
 }
+
+pub proof fn both_are_wired() { claim blank.is_wired() and heron.is_wired() }

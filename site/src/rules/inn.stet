@@ -57,6 +57,16 @@ pub fn Door.opens_on(self, room_id: Int) -> Bool { @first == room_id or @second 
 
 pub fn Inn.room(self, id: Int) -> RoomType? { @rooms.first_where(room => room.id == id) }
 
+// Whether each door leads to two of the house's room types, and each id names just one thing.
+pub spec fn Inn.is_wired(self) -> Bool {
+  (every door in @doors { @has_rooms_for(door) and door.id < @next_id })
+    and (every room in @rooms {
+      room.id < @next_id and not @doors.any(door => door.id == room.id)
+    })
+    and @rooms.all_distinct(room => room.id)
+    and @doors.all_distinct(door => door.id)
+}
+
 // How many cribs are spoken for on a night when every room is taken.
 pub spec fn cribs_spoken_for(rooms: [RoomType]) -> Int {
   rooms.sum(room => if room.guarantees_cribs {
