@@ -2,13 +2,14 @@
 import ./ages { Need, ages_needing }
 import ./arrangement { Arrangement, Guest, Stay }
 import ./inn { Inn }
-import ./party { child_guest }
+import ./party { child_guest, keeps_age_rules }
 import ./search { arrange }
 
 // An arrangement for one guest, for two, and so on for as long as they fit, so its size is how
 // many the stay sleeps. Each has as many adults as it can, and no babies, since a crib isn't a bed.
 pub fn by_size(house: Inn, stay: Stay) -> List<Arrangement> {
   claim every i, found in result { backs(found, stay, i + 1) }
+  claim every found in result { keeps_age_rules(found, house) }
 
   children = easiest_children(house)
   var found = List<Arrangement>(), adults = 0
@@ -20,16 +21,21 @@ pub fn by_size(house: Inn, stay: Stay) -> List<Arrangement> {
   found
 }
 
-// Whether an arrangement shows that this stay sleeps this many people in beds.
+// Whether an arrangement shows that this stay sleeps this many people in beds, one of them an
+// adult.
 pub spec fn backs(found: Arrangement, stay: Stay, size: Int) -> Bool {
   found.stay == stay
     and found.guests.size == size
-    and every guest in found.guests { guest.need != :crib }
+    and (every guest in found.guests { guest.need != :crib })
+    and any guest in found.guests { guest.age is none }
 }
 
 fn party_of(size: Int, most_adults: Int, children: [Guest], stay: Stay) -> Arrangement? {
-  require children.all(child => child.need != :crib)
+  require size > 0, children.all(child => child.need != :crib)
   claim if result is some(found) { backs(found, stay, size) }
+  claim if result is some(found) {
+    every guest in found.guests { guest.age is none or children.has(guest) }
+  }
 
   if most_adults >= size and arrange(stay, List.filled(size, Guest {})) is some(found) {
     return found

@@ -1,11 +1,11 @@
 // The finished listing. Its claims are the page's promises, and `publish` is the only way to make
 // one.
 import ./ages { adult_age, ages_needing, band_for }
-import ./arrangement { Arrangement }
+import ./arrangement { Arrangement, Stay }
 import ./capacity { backs }
 import ./challenges
 import ./inn { Inn, Offer }
-import ./party { Party, Verdict, child_guest }
+import ./party { Party, Verdict, child_guest, keeps_age_rules }
 import ./search { arrange }
 
 // `with_baby` is the largest advertised party that can bring a baby as well.
@@ -17,6 +17,21 @@ pub type Entry {
   // There's an arrangement for every party size from one up to what's advertised.
   claim @arrangements.size == @offer.advertised
   claim every i, found in @arrangements { backs(found, @offer.stay, i + 1) }
+  claim if @with_baby is some(found) {
+    backs_a_baby(found, @offer.stay) and found.guests.size - 1 <= @offer.advertised
+  }
+
+// Whether the last guest, and nobody else, is in a crib, and there's an adult among the others.
+spec fn backs_a_baby(found: Arrangement, stay: Stay) -> Bool {
+  found.stay == stay
+    and (every i, guest in found.guests { (guest.need == :crib) == (i == found.guests.size - 1) })
+    and any guest in found.guests { guest.age is none }
+}
+
+spec fn Entry.keeps_age_rules(self, house: Inn) -> Bool {
+  (every found in @arrangements { keeps_age_rules(found, house) })
+    and if @with_baby is some(found) { keeps_age_rules(found, house) }
+}
 
 pub type Listing { pub readonly house: Inn, pub readonly entries: List<Entry> }
   // Each room type has its entry, with the beds, the limit and the size that the innkeeper gave.
@@ -35,6 +50,9 @@ pub type Listing { pub readonly house: Inn, pub readonly entries: List<Entry> }
   }
   // Each child's age is in exactly one band.
   claim every age in 0..adult_age { @house.bands.count(band => band.from <= age <= band.to) == 1 }
+  // Each child who is drawn has their band's need, and has an adult if they're too young to be
+  // left.
+  claim every entry in @entries { entry.keeps_age_rules(@house) }
   // With every room taken, each guaranteed crib exists, and any one request can still be met.
   claim every room in @house.rooms {
     inn.cribs_spoken_for(@house.rooms)
@@ -60,7 +78,7 @@ pub fn publish(house: Inn) -> Listing? {
 }
 
 fn entry_for(house: Inn, offer: Offer) -> Entry? {
-  claim if result is some(entry) { entry.offer == offer }
+  claim if result is some(entry) { entry.offer == offer and entry.keeps_age_rules(house) }
 
   var arrangements = capacity.by_size(house, offer.stay)
   if arrangements.size < offer.advertised { return none }
@@ -69,6 +87,13 @@ fn entry_for(house: Inn, offer: Offer) -> Entry? {
 }
 
 fn add_baby(house: Inn, arrangements: [Arrangement]) -> Arrangement? {
+  proved require every found in arrangements { keeps_age_rules(found, house) }
+  proved require every i, found in arrangements { backs(found, arrangements[0].stay, i + 1) }
+  claim if result is some(found) { keeps_age_rules(found, house) }
+  claim if result is some(found) {
+    found.guests.size - 1 <= arrangements.size and backs_a_baby(found, arrangements[0].stay)
+  }
+
   baby = try child_guest(house, try ages_needing(house.bands, :crib).last())
   for without in reverse arrangements {
     if arrange(without.stay, without.guests + [baby]) is some(found) { return found }
@@ -78,11 +103,23 @@ fn add_baby(house: Inn, arrangements: [Arrangement]) -> Arrangement? {
 }
 
 pub fn Listing.verdict(self, entry: Entry, group: Party) -> Verdict {
+  claim if result is :fits(found) { group.is_booked_by(found, @house, entry.offer) }
+
   group.book(@house, entry.offer)
 }
 
 // The name of each offer that a party fits in, and how they'd sleep there.
 pub fn Listing.places_for(self, group: Party) -> List<(Text, Arrangement)> {
+  claim every place in result {
+    any entry in @entries {
+      place.0 == entry.offer.name and group.is_booked_by(place.1, @house, entry.offer)
+    }
+  }
+
+  claim every entry in @entries {
+    if group.book(@house, entry.offer) is :fits(found) { result.has((entry.offer.name, found)) }
+  }
+
   var places = List<(Text, Arrangement)>()
   for entry in @entries {
     if @verdict(entry, group) is :fits(found) { places.push((entry.offer.name, found)) }

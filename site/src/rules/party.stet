@@ -64,6 +64,10 @@ pub spec fn is_true_to(guest: Guest, house: Inn) -> Bool {
     and guest.needs_adult == (age < house.next_door_age)
 }
 
+pub spec fn keeps_age_rules(found: Arrangement, house: Inn) -> Bool {
+  every guest in found.guests { is_true_to(guest, house) }
+}
+
 pub spec fn has_one_band(house: Inn, age: Int) -> Bool {
   house.bands.count(band => band.from <= age <= band.to) == 1
 }
@@ -183,11 +187,20 @@ pub data Attempt { placed: Arrangement?, left_out: Party }
 
 // Lets the party in one at a time, adults first, to show how near it comes to fitting.
 pub fn Party.attempt(self, house: Inn, stay: Stay) -> Attempt {
+  claim if result.placed is some(found) { found.stay == stay and keeps_age_rules(found, house) }
+
+  // Everyone is either drawn or named as left out.
+  claim (result.placed?.guests.size else 0) + result.left_out.adults + result.left_out.children.size
+    == @adults + @children.size
+
   var inside = Party { adults: 0, sharing: @sharing }, left_out = Party { adults: 0 }
   var placed: Arrangement? = none
   arrivals = List.filled(@adults, Party { adults: 1 })
     + @children.map(age => Party { adults: 0, children: [age] })
-  for arrival in arrivals {
+  for at, arrival in arrivals {
+    invariant (placed?.guests.size else 0) == inside.adults + inside.children.size
+    invariant inside.adults + inside.children.size + left_out.adults + left_out.children.size == at
+
     larger = inside.joined_by(arrival)
     if larger.adults > 0 and larger.try_in(house, stay) is :fits(found) {
       (inside, placed) = (larger, found)
