@@ -38,6 +38,8 @@ pub fn faults(bands: [Band]) -> List<Fault> {
       == any fault in result { fault.from <= age <= fault.to }
   }
 
+  claim every fault in result { fault.from <= fault.to }
+
   var found = List<Fault>()
   for age in 0..adult_age {
     holders = bands.filter(band => band.holds(age))

@@ -1,11 +1,12 @@
 // Everything that has to be settled before the listing can be written.
 import unicode
-import ./ages { Band, Fault, faults }
+import ./ages { Band, Fault, adult_age, faults }
 import ./beds { beds_for }
 import ./capacity
 import ./changes { Change }
 import ./descriptions
-import ./inn { Door, Guests, Inn, Offer, SuiteGuests, CribCount }
+import ./inn { Door, Guests, Inn, Offer, RoomType, SuiteGuests, CribCount }
+import ./party { has_one_band }
 import ./words
 
 // The part of the form that a challenge is about.
@@ -16,18 +17,51 @@ pub data Fix { label: Text, change: Change }
 pub data Challenge { topic: Topic, title: Text, detail: Text, fixes: List<Fix> = [] }
 
 pub fn of(house: Inn) -> List<Challenge> {
+  // Each of these is challenged when it's wrong, and nothing else is.
+  claim result.is_empty()
+    == (is_filled_in(house)
+      and (every room in house.rooms { is_true_room(house, room) })
+      and (every age in 0..adult_age { has_one_band(house, age) })
+      and house.cribs_needed() <= house.cribs
+      and every door in house.doors { is_true_door(house, door) })
+
   var found = blanks(house)
-  for room in house.rooms {
+  for at, room in house.rooms {
+    invariant found.is_empty()
+      == (is_filled_in(house) and every done in house.rooms[..at] { is_true_room(house, done) })
+
     if oversold(house, house.room_offer(room), :room(room.id)) is some(it) { found.push(it) }
     found += descriptions.challenge(house, room)
   }
 
   found += faults(house.bands).map(fault => about_ages(house.bands, fault))
+  prove faults(house.bands).is_empty() == every age in 0..adult_age { has_one_band(house, age) }
   if about_cribs(house) is some(it) { found.push(it) }
-  found + house.doors.filter_map(door => about_door(house, door))
+  doors = house.doors.filter_map(door => about_door(house, door))
+  prove doors.is_empty() == every door in house.doors { is_true_door(house, door) }
+  found + doors
+}
+
+pub spec fn is_filled_in(house: Inn) -> Bool {
+  not unicode.trim(house.name).is_empty() and house.rooms.size > 0
+}
+
+pub spec fn sleeps_enough(house: Inn, offer: Offer) -> Bool {
+  capacity.by_size(house, offer.stay).size >= offer.advertised
+}
+
+pub spec fn is_true_room(house: Inn, room: RoomType) -> Bool {
+  sleeps_enough(house, house.room_offer(room)) and descriptions.challenge(house, room).is_empty()
+}
+
+pub spec fn is_true_door(house: Inn, door: Door) -> Bool {
+  offer = house.door_offer(door) else return true
+  sleeps_enough(house, offer) and (door.first != door.second or offer.rooms[0].count > 1)
 }
 
 fn blanks(house: Inn) -> List<Challenge> {
+  claim result.is_empty() == is_filled_in(house)
+
   var found = List<Challenge>()
   if unicode.trim(house.name).is_empty() {
     found.push(Challenge {
@@ -49,6 +83,8 @@ fn blanks(house: Inn) -> List<Challenge> {
 }
 
 fn oversold(house: Inn, offer: Offer, topic: Topic) -> Challenge? {
+  claim (result is none) == sleeps_enough(house, offer)
+
   sleeps = capacity.by_size(house, offer.stay).size
   if sleeps >= offer.advertised { return none }
 
@@ -93,6 +129,8 @@ fn what_limits(offer: Offer, sleeps: Int) -> Text {
 }
 
 fn about_door(house: Inn, door: Door) -> Challenge? {
+  claim (result is none) == is_true_door(house, door)
+
   offer = try house.door_offer(door)
   room = offer.rooms[0]
   if door.first != door.second or room.count > 1 { return oversold(house, offer, :door(door.id)) }
@@ -147,6 +185,8 @@ fn resize(band: Band, from: ages.Age, to: ages.Age) -> Fix {
 }
 
 fn about_cribs(house: Inn) -> Challenge? {
+  claim (result is none) == (house.cribs_needed() <= house.cribs)
+
   (needed, guaranteed) = (house.cribs_needed(), house.guaranteed_cribs())
   if needed <= house.cribs { return none }
 

@@ -98,6 +98,12 @@ pub fn Inn.cribs_needed(self) -> Int {
       or result >= cribs_spoken_for(@rooms) + room.beds.count(bed => bed == :crib)
   }
 
+  // It asks for no more than that.
+  claim result == cribs_spoken_for(@rooms) or any room in @rooms {
+    not room.guarantees_cribs
+      and result == cribs_spoken_for(@rooms) + room.beds.count(bed => bed == :crib)
+  }
+
   var on_request = 0
   for room in @rooms {
     if not room.guarantees_cribs { on_request = max(on_request, room.cribs()) }

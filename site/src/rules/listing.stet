@@ -48,6 +48,10 @@ pub type Listing { pub readonly house: Inn, pub readonly entries: List<Entry> }
   claim every i, door in @house.real_doors() {
     @entries[@house.rooms.size + i].offer.is_for_door(door, @house)
   }
+  // A door between two rooms of one type has two such rooms.
+  claim every entry in @entries {
+    if entry.offer.rooms is [first, second] and first.id == second.id { first.count > 1 }
+  }
   // Each child's age is in exactly one band.
   claim every age in 0..adult_age { @house.bands.count(band => band.from <= age <= band.to) == 1 }
   // Each child who is drawn has their band's need, and has an adult if they're too young to be
@@ -63,21 +67,36 @@ pub type Listing { pub readonly house: Inn, pub readonly entries: List<Entry> }
 // Returns none while there's a challenge to settle.
 pub fn publish(house: Inn) -> Listing? {
   claim if result is some(listing) { listing.house == house }
+  claim (result is not none) == challenges.of(house).is_empty()
 
   if not challenges.of(house).is_empty() { return none }
 
   // The challenges cover the rest too. It's tested again here so that the claims don't rest on
   // them.
+  prove every age in 0..adult_age { band_for(house.bands, age) is not none }
   if any age in 0..adult_age { band_for(house.bands, age) is none } { return none }
   if house.cribs_needed() > house.cribs { return none }
 
   offers = house.offers()
+  prove every i, room in house.rooms { offers[i] == house.room_offer(room) }
+  prove every i, door in house.real_doors() {
+    house.door_offer(door) == offers[house.rooms.size + i]
+  }
+
+  prove every offer in offers { challenges.sleeps_enough(house, offer) }
   var entries = List<Entry>()
-  for offer in offers { entries.push(try entry_for(house, offer)) }
+  for at, offer in offers {
+    invariant entries.size == at
+      and every i, entry in entries { entry.offer == offers[i] and entry.keeps_age_rules(house) }
+
+    entries.push(try entry_for(house, offer))
+  }
+
   Listing { house, entries }
 }
 
 fn entry_for(house: Inn, offer: Offer) -> Entry? {
+  claim (result is not none) == challenges.sleeps_enough(house, offer)
   claim if result is some(entry) { entry.offer == offer and entry.keeps_age_rules(house) }
 
   var arrangements = capacity.by_size(house, offer.stay)
@@ -152,4 +171,17 @@ pub proof fn no_pair_is_advertised_over_its_limits(finished: Listing, at: Size) 
   prove entry.offer.is_for_door(finished.house.real_doors()[at], finished.house)
   prove backs(fullest, entry.offer.stay, entry.offer.advertised)
   arrangement.no_stay_is_over_its_limits(fullest)
+}
+
+// The harm in sharing out cribs is that one is promised twice. So a stay gets those that are kept
+// for its rooms, and none that's kept for another room. A single room can have all that it offers.
+pub proof fn no_crib_is_promised_twice(finished: Listing, at: Size) {
+  require at < finished.entries.size
+
+  spec house = finished.house
+  spec offer = finished.entries[at].offer
+  spec kept_for_others = inn.cribs_spoken_for(house.rooms) - inn.cribs_kept_for(offer.rooms)
+  claim kept_for_others >= 0 and offer.stay.cribs + kept_for_others == house.cribs
+  claim offer.stay.cribs >= inn.cribs_kept_for(offer.rooms)
+  claim every room in offer.rooms { offer.stay.cribs >= room.beds.count(bed => bed == :crib) }
 }
