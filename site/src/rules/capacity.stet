@@ -42,18 +42,40 @@ fn party_of(size: Int, most_adults: Int, children: [Guest], stay: Stay) -> Arran
   }
 
   for adults in reverse 1..=min(most_adults, size - 1) {
-    for child in children {
-      guests = List.filled(adults, Guest {}) + List.filled(size - adults, child)
-      if arrange(stay, guests) is some(found) { return found }
+    for mix in mixes(children, size - adults) {
+      if arrange(stay, List.filled(adults, Guest {}) + mix) is some(found) { return found }
     }
   }
 
   none
 }
 
-// The oldest children who can use the beds that adults can't.
+// Each way to make up this many from one kind of child, or from two.
+fn mixes(children: [Guest], count: Size) -> List<List<Guest>> {
+  claim every mix in result {
+    mix.size == count and every child in mix { children.has(child) }
+  }
+
+  match children {
+    [only] => [List.filled(count, only)]
+    [first, second] => List.filled_by(
+      count + 1,
+      seconds => List.filled(count - seconds, first) + List.filled(seconds, second),
+    )
+    else => []
+  }
+}
+
+// The oldest children who can use the beds that adults can't. One who may have any bed can take the
+// other's place, unless only the other is old enough to sleep next door.
 fn easiest_children(house: Inn) -> List<Guest> {
-  [Need.any_bed, :low_bed].filter_map(
+  var found = [Need.any_bed, :low_bed].filter_map(
     need => child_guest(house, try ages_needing(house.bands, need).last())
   )
+
+  if found is [climber, other] and (other.needs_adult or not climber.needs_adult) {
+    found.truncate(1)
+  }
+
+  found
 }

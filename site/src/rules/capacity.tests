@@ -28,3 +28,14 @@ test "a top bunk that no age band may use sleeps nobody" {
   careful = Inn { bands: [Band { id: 1, name: "", from: 0, to: 17, need: :low_bed }] }
   expect by_size(careful, one_room([:bunk, :child_bed])).size == 2
 }
+
+test "it may take children of two bands to fill a pair, if the younger ones have the top bunks" {
+  house = Inn {
+    bands: [
+      Band { id: 1, name: "", from: 0, to: 9, need: :any_bed },
+      Band { id: 2, name: "", from: 10, to: 17, need: :low_bed },
+    ],
+  }
+
+  expect adults_by_size(house, two_rooms([:bunk], [:child_bed])) == [1, 1, 1]
+}
