@@ -2,7 +2,7 @@
 import ./ages { Need, ages_needing }
 import ./arrangement { Arrangement, Guest, Stay }
 import ./inn { Inn }
-import ./party { child_guest, keeps_age_rules }
+import ./party { child_guest, is_true_to, keeps_age_rules }
 import ./search { arrange }
 
 // An arrangement for one guest, for two, and so on for as long as they fit, so its size is how
@@ -30,20 +30,55 @@ pub spec fn backs(found: Arrangement, stay: Stay, size: Int) -> Bool {
     and any guest in found.guests { guest.age is none }
 }
 
-fn party_of(size: Int, most_adults: Int, children: [Guest], stay: Stay) -> Arrangement? {
-  require size > 0, children.all(child => child.need != :crib)
-  claim if result is some(found) { backs(found, stay, size) }
+// The largest party that can bring a baby, of the sizes that `without` has from `by_size`. It may
+// have fewer adults, since the baby can use up the limit of the room that has their beds.
+pub fn with_baby(house: Inn, stay: Stay, without: [Arrangement]) -> Arrangement? {
   claim if result is some(found) {
-    every guest in found.guests { guest.age is none or children.has(guest) }
+    backs_a_baby(found, stay)
+      and found.guests.size - 1 <= without.size
+      and keeps_age_rules(found, house)
   }
 
-  if most_adults >= size and arrange(stay, List.filled(size, Guest {})) is some(found) {
-    return found
+  baby = try child_guest(house, try ages_needing(house.bands, :crib).last())
+  if arrange(stay, [Guest {}, baby]) is none { return none }
+
+  children = easiest_children(house)
+  for size in reverse 1..=without.size {
+    adults = without[size - 1].guests.count(guest => guest.is_adult())
+    if party_of(size, adults, children, stay, babies: [baby]) is some(found) { return found }
   }
 
-  for adults in reverse 1..=min(most_adults, size - 1) {
+  none
+}
+
+// Whether the last guest, and nobody else, is in a crib, and there's an adult among the others.
+pub spec fn backs_a_baby(found: Arrangement, stay: Stay) -> Bool {
+  found.stay == stay
+    and (every i, guest in found.guests { (guest.need == :crib) == (i == found.guests.size - 1) })
+    and any guest in found.guests { guest.age is none }
+}
+
+// Arranges `size` guests, with as many adults as fit up to `most_adults`, and then the babies.
+fn party_of(
+  size: Size,
+  most_adults: Int,
+  children: [Guest],
+  stay: Stay,
+  babies: [Guest] = [],
+) -> Arrangement? {
+  require size > 0
+  claim if result is some(found) {
+    found.stay == stay
+      and found.guests.size == size + babies.size
+      and found.guests[0].age is none
+      and every i, guest in found.guests {
+        if i < size { guest.age is none or children.has(guest) } else { guest == babies[i - size] }
+      }
+  }
+
+  for adults in reverse 1..=min(most_adults, size) {
     for mix in mixes(children, size - adults) {
-      if arrange(stay, List.filled(adults, Guest {}) + mix) is some(found) { return found }
+      if arrange(stay, List.filled(adults, Guest {}) + mix + babies) is some(found) { return found }
     }
   }
 
@@ -56,6 +91,7 @@ fn mixes(children: [Guest], count: Size) -> List<List<Guest>> {
     mix.size == count and every child in mix { children.has(child) }
   }
 
+  if count == 0 { return [[]] }
   match children {
     [only] => [List.filled(count, only)]
     [first, second] => List.filled_by(
@@ -69,6 +105,8 @@ fn mixes(children: [Guest], count: Size) -> List<List<Guest>> {
 // The oldest children who can use the beds that adults can't. One who may have any bed can take the
 // other's place, unless only the other is old enough to sleep next door.
 fn easiest_children(house: Inn) -> List<Guest> {
+  claim every child in result { child.need != :crib and is_true_to(child, house) }
+
   var found = [Need.any_bed, :low_bed].filter_map(
     need => child_guest(house, try ages_needing(house.bands, need).last())
   )

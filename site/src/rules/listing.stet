@@ -1,12 +1,11 @@
 // The finished listing. Its claims are the page's promises, and `publish` is the only way to make
 // one.
-import ./ages { adult_age, ages_needing, band_for }
-import ./arrangement { Arrangement, Stay }
-import ./capacity { backs }
+import ./ages { adult_age, band_for }
+import ./arrangement { Arrangement }
+import ./capacity { backs, backs_a_baby }
 import ./challenges
 import ./inn { Inn, Offer }
-import ./party { Party, Verdict, child_guest, keeps_age_rules }
-import ./search { arrange }
+import ./party { Party, Verdict, keeps_age_rules }
 
 // `with_baby` is the largest advertised party that can bring a baby as well.
 pub type Entry {
@@ -20,13 +19,6 @@ pub type Entry {
   claim if @with_baby is some(found) {
     backs_a_baby(found, @offer.stay) and found.guests.size - 1 <= @offer.advertised
   }
-
-// Whether the last guest, and nobody else, is in a crib, and there's an adult among the others.
-spec fn backs_a_baby(found: Arrangement, stay: Stay) -> Bool {
-  found.stay == stay
-    and (every i, guest in found.guests { (guest.need == :crib) == (i == found.guests.size - 1) })
-    and any guest in found.guests { guest.age is none }
-}
 
 spec fn Entry.keeps_age_rules(self, house: Inn) -> Bool {
   (every found in @arrangements { keeps_age_rules(found, house) })
@@ -102,23 +94,7 @@ fn entry_for(house: Inn, offer: Offer) -> Entry? {
   var arrangements = capacity.by_size(house, offer.stay)
   if arrangements.size < offer.advertised { return none }
   arrangements.truncate(offer.advertised)
-  Entry { offer, with_baby: add_baby(house, arrangements), arrangements }
-}
-
-fn add_baby(house: Inn, arrangements: [Arrangement]) -> Arrangement? {
-  proved require every found in arrangements { keeps_age_rules(found, house) }
-  proved require every i, found in arrangements { backs(found, arrangements[0].stay, i + 1) }
-  claim if result is some(found) { keeps_age_rules(found, house) }
-  claim if result is some(found) {
-    found.guests.size - 1 <= arrangements.size and backs_a_baby(found, arrangements[0].stay)
-  }
-
-  baby = try child_guest(house, try ages_needing(house.bands, :crib).last())
-  for without in reverse arrangements {
-    if arrange(without.stay, without.guests + [baby]) is some(found) { return found }
-  }
-
-  none
+  Entry { offer, with_baby: capacity.with_baby(house, offer.stay, arrangements), arrangements }
 }
 
 pub fn Listing.verdict(self, entry: Entry, group: Party) -> Verdict {

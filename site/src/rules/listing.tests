@@ -3,7 +3,7 @@ import ./ages { Need }
 import ./beds { Bed }
 import ./changes { Change }
 import ./example { heron }
-import ./helpers { after, mended_heron }
+import ./helpers { after, mended_heron, small_inn }
 
 fn published(house: Inn) -> Listing { publish(house) else panic("it was held back") }
 
@@ -74,4 +74,16 @@ test "after random edits, the listing is held back just while there's a challeng
   }
 
   expect finished > 120
+}
+
+test "a baby may come with more guests if one of them is a child" {
+  house = after(small_inn([:queen, :crib]), [
+    :add_room,
+    :room(10, :add_bed(:bunk)),
+    :add_door(5, 10),
+  ])
+
+  // Three adults would leave no place for the baby within the Attic's limit.
+  pair = published(house).entries[2]
+  expect pair.with_baby?.guests.map(guest => guest.age) == [none, none, 12, 1]
 }

@@ -5,7 +5,9 @@ import ./ages { Age, Band, Need }
 import ./beds { Bed }
 import ./capacity
 import ./inn { Door, Inn, Offer, RoomType }
+import ./listing
 import ./party { Party, Sharing }
+import ./statement
 
 // `offer` is the house's one room, or its pair, and is advertised for those who are in beds.
 data Night { house: Inn, offer: Offer, party: Party }
@@ -119,4 +121,35 @@ test "a stay is found to sleep as many people, and adults, as were put into its 
     expect found[night.offer.advertised - 1].guests.count(guest => guest.age is none)
       >= night.party.adults
   }
+}
+
+// The number that follows these words in an entry's facts, or 0 if they aren't there.
+fn figure(facts: [Text], lead: Str) -> Int {
+  rest = facts.join(" ").cut_text(lead).1 else return 0
+  rest.cut(' ').0.to_int() else panic("no number follows")
+}
+
+test "the listing's figures for adults, cribs and a baby's company are no lower than a night's" {
+  set_time_limit(120s)
+  var rng = random.new(9), with_babies = 0
+  for _ in 0..1500 {
+    night = draw_night(edit rng, sharing: one_of(edit rng, [Sharing.anyone, :anyone, :nobody]))
+    finished = listing.publish(night.house) else continue
+    facts = statement.facts(finished, finished.entries.last() else panic("no entry"))
+    babies = night.party.adults + night.party.children.size - night.offer.advertised
+
+    adults = figure(facts, "It takes up to ")
+    expect adults >= night.party.adults
+    if night.party.sharing == :nobody and figure(facts, ", or ") > 0 {
+      expect figure(facts, ", or ") >= night.party.adults
+    }
+
+    if babies > 1 { expect figure(facts, "Up to ") >= babies }
+    if babies > 0 {
+      expect figure(facts, "One baby fits with up to ") == night.offer.advertised
+      with_babies += 1
+    }
+  }
+
+  expect with_babies > 200
 }
