@@ -1,7 +1,9 @@
 // What makes a sleeping arrangement a real one. The page draws nothing but an Arrangement, and the
 // only way to get one is through `check`.
 import ./ages { Age, Need }
-import ./beds { Bed, Part, places, suits }
+import ./beds { Bed, Part, can_stand_in, places, places_suiting, suits }
+
+part proofs/places
 
 // An adult has no `age`, and always needs a full-size bed. `needs_adult` is for a child who is too
 // young to sleep in the next room.

@@ -43,6 +43,11 @@ pub proof fn cribs_are_for_babies(bed: Bed, part: Part, need: Need) {
   claim if suits(bed, part, need) { (bed == :crib) == (need == :crib) }
 }
 
+// Whether a guest who has this need can use every place that suits the `other`.
+pub spec fn can_stand_in(need: Need, other: Need) -> Bool {
+  need == other or need == :any_bed and other != :crib or need == :low_bed and other == :full_bed
+}
+
 // No rule keeps anyone out of a bed, but those on cribs, top bunks and children's beds.
 pub proof fn other_beds_suit_everyone(bed: Bed, part: Part, need: Need) {
   claim if (bed == :crib) == (need == :crib) and not suits(bed, part, need) {

@@ -1,9 +1,12 @@
 // The groups in a promised party, such as "two toddlers", and whether an offer takes them at any of
 // the ages that those words could mean.
 import ./ages { Age, Need, ages_needing, band_for }
-import ./beds { beds_for, places_suiting }
-import ./inn { Inn, Offer, RoomType, max_guests }
+import ./arrangement { Arrangement, Guest, Room, guests_in }
+import ./beds { beds_for, can_stand_in, places_suiting }
+import ./inn { Inn, Offer, max_guests }
 import ./party { Party, Reason }
+
+part proofs/counts
 
 // `anyone` is a person in a bed, as in "sleeps 2", who may be an adult or a child.
 pub type Kind = anyone | adult | teen | child | toddler | baby
@@ -33,17 +36,35 @@ pub fn fit(groups: [Group], house: Inn, offer: Offer) -> Bool {
 
 // Most choices of ages fail a plain count, which is far quicker than a search of two rooms.
 fn might_fit(party: Party, house: Inn, offer: Offer) -> Bool {
-  if not adds_up(party, house, offer, offer.rooms) { return false }
+  if not adds_up(needs_of(party, house), offer, offer.stay.rooms) { return false }
 
   // A lone adult has all the young children in one room.
   together = Party { ..party, children: party.children.filter(age => age < house.next_door_age) }
-  party.adults > 1 or offer.rooms.any(room => adds_up(together, house, offer, [room]))
+  party.adults > 1
+    or offer.stay.rooms.any(room => adds_up(needs_of(together, house), offer, [room]))
 }
 
-fn adds_up(party: Party, house: Inn, offer: Offer, rooms: [RoomType]) -> Bool {
-  furniture = rooms.flat_map(room => room.beds)
-  needs = List.filled(party.adults, Need.full_bed)
+// The shortcut turns away no party for which there's an arrangement.
+pub proof fn might_fit_keeps_every_party(
+  party: Party,
+  house: Inn,
+  offer: Offer,
+  found: Arrangement,
+) {
+  require party.is_booked_by(found, house, offer)
+  claim might_fit(party, house, offer)
+
+  whole_stay_adds_up(party, house, offer, found)
+  if party.adults <= 1 { lone_adult_adds_up(party, house, offer, found) }
+}
+
+fn needs_of(party: Party, house: Inn) -> List<Need> {
+  List.filled(party.adults, Need.full_bed)
     + party.children.filter_map(age => band_for(house.bands, age)?.need)
+}
+
+fn adds_up(needs: [Need], offer: Offer, rooms: [Room]) -> Bool {
+  furniture = rooms.flat_map(room => room.beds)
   babies = needs.count(need => need == :crib)
   places = rooms.sum(room => min(beds_for(room.beds), room.limit))
   needs.size <= rooms.sum(room => room.limit)
