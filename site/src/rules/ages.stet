@@ -54,8 +54,20 @@ pub fn faults(bands: [Band]) -> List<Fault> {
   found
 }
 
+// Whether this age is in just one band, and that has this need.
+pub spec fn has_need(bands: [Band], age: Int, need: Need) -> Bool {
+  bands.count(band => band.from <= age <= band.to) == 1 and every band in bands {
+    if band.from <= age <= band.to { band.need == need }
+  }
+}
+
 // The ages of the children who have this need, from the youngest.
 pub fn ages_needing(bands: [Band], need: Need) -> List<Age> {
+  claim every age in 0..adult_age { result.has(age) == has_need(bands, age, need) }
+  claim every later in 0..result.size {
+    every earlier in 0..later { result[earlier] < result[later] }
+  }
+
   var found = List<Age>()
   for age in 0..adult_age {
     if band_for(bands, age)?.need == need { found.push(age) }

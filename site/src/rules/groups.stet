@@ -1,17 +1,17 @@
 // The groups in a promised party, such as "two toddlers", and whether an offer takes them at any of
 // the ages that those words could mean.
-import ./ages { Age, Need, ages_needing, band_for }
+import ./ages { Age, Need, ages_needing, band_for, has_need }
 import ./arrangement { Arrangement, Guest, Room, guests_in }
 import ./beds { beds_for, can_stand_in, places_suiting }
 import ./inn { Inn, Offer, max_guests }
-import ./party { Party, Reason }
+import ./party { Party, Reason, has_one_band }
 
 part proofs/counts
 
 // `anyone` is a person in a bed, as in "sleeps 2", who may be an adult or a child.
 pub type Kind = anyone | adult | teen | child | toddler | baby
 
-pub data Group { kind: Kind, count: Int }
+pub data Group { kind: Kind, count: Size }
 
 table may_be(kind: Kind, age: Age, need: Need) -> Bool {
   :baby    | 0..=1   | _     => true
@@ -28,7 +28,58 @@ pub fn count(groups: [Group], kind: Kind) -> Int {
   size(groups.filter(group => group.kind == kind))
 }
 
+// Whether a child of this age could be called this. It gives the ages itself, so that it doesn't
+// share a slip in `may_be`.
+spec fn is_age_of(kind: Kind, age: Age, house: Inn) -> Bool {
+  has_one_band(house, age) and match kind {
+    :baby => age <= 1
+    :toddler => 1 <= age <= 3
+    :teen => age >= 13
+    :child => house.bands.any(band => band.from <= age <= band.to and band.need != :crib)
+    :adult | :anyone => false
+  }
+}
+
+spec fn are_ages_of(kinds: [Kind], years: [Age], house: Inn) -> Bool {
+  years.size == kinds.size and every i, age in years { is_age_of(kinds[i], age, house) }
+}
+
+// What each child in the groups is called, if `children` of them are just children.
+spec fn kinds_of(groups: [Group], children: Int) -> [Kind] {
+  several(:child, children)
+    + several(:teen, count(groups, :teen))
+    + several(:toddler, count(groups, :toddler))
+    + several(:baby, count(groups, :baby))
+}
+
+spec fn several(kind: Kind, count: Int) -> [Kind] {
+  claim result.size == max(count, 0) and every item in result { item == kind }
+
+  range_list(0, count).map(_ => kind)
+}
+
+// Whether the groups could mean this party, whose children are in the order of `kinds_of`. Of those
+// who may be anyone, the ones who aren't adults are children.
+pub spec fn could_mean(groups: [Group], party: Party, house: Inn) -> Bool {
+  (adults, anyone) = (count(groups, :adult), count(groups, :anyone))
+  children = count(groups, :child) + max(adults + anyone - party.adults, 0)
+  party.sharing == :anyone
+    and (if adults + anyone == 0 {
+      party.adults <= 1
+    } else {
+      max(adults, 1) <= party.adults <= adults + anyone
+    })
+    and are_ages_of(kinds_of(groups, children), party.children, house)
+}
+
 pub fn fit(groups: [Group], house: Inn, offer: Offer) -> Bool {
+  // A promise is kept only by a party that it could mean, and that can book.
+  claim if result {
+    any party: Party {
+      could_mean(groups, party, house) and party.book(house, offer) is :fits(_)
+    }
+  }
+
   size(groups) <= offer.stay.limit()
     and parties(groups, house, offer)
       .any(it => might_fit(it, house, offer) and it.book(house, offer) is :fits(_))
@@ -100,19 +151,46 @@ table nearness(reason: Reason) -> Int {
 
 // Enough of the parties that the groups could be that, if any fits, one of these does.
 fn parties(groups: [Group], house: Inn, offer: Offer) -> List<Party> {
+  claim every party in result { could_mean(groups, party, house) }
+
   var found = List<Party>()
   for unnamed in unnamed_adults(groups, offer) {
     children = count(groups, :child) + max(count(groups, :anyone) - unnamed, 0)
-    var ways = choices(easiest_ages(house, :child), children)
-    for kind in [Kind.teen, :toddler, :baby] {
-      more = choices(easiest_ages(house, kind), count(groups, kind))
-      ways = ways.flat_map(way => more.map(years => way + years))
-    }
-
+    ways = ways_to_age(groups, children, house)
     found += ways.map(way => Party { adults: count(groups, :adult) + unnamed, children: way })
   }
 
   found
+}
+
+fn ways_to_age(groups: [Group], children: Size, house: Inn) -> List<List<Age>> {
+  claim every way in result { are_ages_of(kinds_of(groups, children), way, house) }
+
+  var ways = choices(easiest_ages(house, :child), children)
+  spec var kinds = several(:child, children)
+  for at, kind in [Kind.teen, :toddler, :baby] {
+    invariant every way in ways { are_ages_of(kinds, way, house) }
+    invariant kinds
+      == several(:child, children)
+        + (if at > 0 { several(:teen, count(groups, :teen)) } else { [] })
+        + (if at > 1 { several(:toddler, count(groups, :toddler)) } else { [] })
+        + (if at > 2 { several(:baby, count(groups, :baby)) } else { [] })
+
+    ways = joined(ways, choices(easiest_ages(house, kind), count(groups, kind)))
+    spec kinds = kinds + several(kind, count(groups, kind))
+  }
+
+  ways
+}
+
+fn joined(starts: [List<Age>], ends: [List<Age>]) -> List<List<Age>> {
+  claim every way in result {
+    any start in starts {
+      any end in ends { way == start + end }
+    }
+  }
+
+  starts.flat_map(start => ends.map(end => start + end))
 }
 
 // How many adults there may be besides those who are named. "Sleeps 4" needs one, may need one in
@@ -120,12 +198,16 @@ fn parties(groups: [Group], house: Inn, offer: Offer) -> List<Party> {
 fn unnamed_adults(groups: [Group], offer: Offer) -> Set<Int> {
   (adults, anyone) = (count(groups, :adult), count(groups, :anyone))
   if adults + anyone == 0 { return Set.of([0, 1]) }
-  Set.of([1, offer.rooms.size, adults + anyone].map(wanted => (wanted - adults).clamp(0, anyone)))
+  Set.of(
+    [1, offer.stay.rooms.size, adults + anyone].map(wanted => (wanted - adults).clamp(0, anyone))
+  )
 }
 
 // A child is easiest to place in a crib, or at the age that suits the most beds, or at the one that
 // does among those that may sleep next door.
 fn easiest_ages(house: Inn, kind: Kind) -> List<Age> {
+  claim every age in result { is_age_of(kind, age, house) }
+
   in_beds = [Need.any_bed, :low_bed, :full_bed].filter_map(need => oldest(house, kind, need))
   next_door = in_beds.first_where(age => age >= house.next_door_age)
   var found = in_beds.filter(age => age == in_beds[0] or age == next_door)
@@ -134,11 +216,25 @@ fn easiest_ages(house: Inn, kind: Kind) -> List<Age> {
 }
 
 fn oldest(house: Inn, kind: Kind, need: Need) -> Age? {
+  claim if result is some(age) {
+    is_age_of(kind, age, house) and has_need(house.bands, age, need)
+  }
+
+  claim every age: Age {
+    if is_age_of(kind, age, house) and has_need(house.bands, age, need) {
+      result is some(found) and age <= found
+    }
+  }
+
   ages_needing(house.bands, need).last_where(age => may_be(kind, age, need))
 }
 
 // Each way to give these ages to this many children, who are alike.
-fn choices(years: [Age], children: Int) -> List<List<Age>> {
+fn choices(years: [Age], children: Size) -> List<List<Age>> {
+  claim every way in result {
+    way.size == children and every age in way { years.has(age) }
+  }
+
   if children == 0 { return [[]] }
   age = years.first() else return []
   choices(years, children - 1).map(rest => rest + [age]) + choices(years[1..], children)

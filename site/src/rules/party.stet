@@ -1,5 +1,5 @@
 // The parties that come to stay, and whether each one fits.
-import ./ages { Age, Need, band_for }
+import ./ages { Age, Need, band_for, has_need }
 import ./arrangement { Arrangement, Guest, Stay }
 import ./beds { beds_for, places_suiting }
 import ./inn { Inn, Offer }
@@ -57,11 +57,7 @@ pub type Verdict = fits(Arrangement) | refused(Reason)
 // one band that they're in, and needs an adult just if they're too young to sleep next door.
 pub spec fn is_true_to(guest: Guest, house: Inn) -> Bool {
   age = guest.age else return true
-  has_one_band(house, age)
-    and (every band in house.bands {
-      if band.from <= age <= band.to { guest.need == band.need }
-    })
-    and guest.needs_adult == (age < house.next_door_age)
+  has_need(house.bands, age, guest.need) and guest.needs_adult == (age < house.next_door_age)
 }
 
 pub spec fn keeps_age_rules(found: Arrangement, house: Inn) -> Bool {
