@@ -6,6 +6,7 @@ import ./beds { beds_for, can_stand_in, places_suiting }
 import ./inn { Inn, Offer, max_guests }
 import ./party { Party, Reason, has_one_band }
 
+part proofs/choices
 part proofs/counts
 
 // `anyone` is a person in a bed, as in "sleeps 2", who may be an adult or a child.
@@ -156,30 +157,31 @@ fn parties(groups: [Group], house: Inn, offer: Offer) -> List<Party> {
   var found = List<Party>()
   for unnamed in unnamed_adults(groups, offer) {
     children = count(groups, :child) + max(count(groups, :anyone) - unnamed, 0)
-    ways = ways_to_age(groups, children, house)
+    young = [
+      Group { kind: :child, count: children },
+      Group { kind: :teen, count: count(groups, :teen) },
+      Group { kind: :toddler, count: count(groups, :toddler) },
+      Group { kind: :baby, count: count(groups, :baby) },
+    ]
+
+    prove each_kind(young) == kinds_of(groups, children)
+    ways = ways_to_age(young, house)
     found += ways.map(way => Party { adults: count(groups, :adult) + unnamed, children: way })
   }
 
   found
 }
 
-fn ways_to_age(groups: [Group], children: Size, house: Inn) -> List<List<Age>> {
-  claim every way in result { are_ages_of(kinds_of(groups, children), way, house) }
+// Each way to give the easiest ages to these groups of children, in their order.
+fn ways_to_age(children: [Group], house: Inn) -> List<List<Age>> {
+  claim every way in result { are_ages_of(each_kind(children), way, house) }
+  claim has_every_way(result, each_kind(children), house)
 
-  var ways = choices(easiest_ages(house, :child), children)
-  spec var kinds = several(:child, children)
-  for at, kind in [Kind.teen, :toddler, :baby] {
-    invariant every way in ways { are_ages_of(kinds, way, house) }
-    invariant kinds
-      == several(:child, children)
-        + (if at > 0 { several(:teen, count(groups, :teen)) } else { [] })
-        + (if at > 1 { several(:toddler, count(groups, :toddler)) } else { [] })
-        + (if at > 2 { several(:baby, count(groups, :baby)) } else { [] })
-
-    ways = joined(ways, choices(easiest_ages(house, kind), count(groups, kind)))
-    spec kinds = kinds + several(kind, count(groups, kind))
-  }
-
+  last = children.last() else return [[]]
+  starts = ways_to_age(children[..children.size - 1], house)
+  ends = choices(easiest_ages(house, last.kind), last.count)
+  ways = joined(starts, ends)
+  proof last_group_is_added(ways, starts, ends, children, house)
   ways
 }
 
@@ -188,6 +190,10 @@ fn joined(starts: [List<Age>], ends: [List<Age>]) -> List<List<Age>> {
     any start in starts {
       any end in ends { way == start + end }
     }
+  }
+
+  claim every start in starts {
+    every end in ends { result.has(start + end) }
   }
 
   starts.flat_map(start => ends.map(end => start + end))
@@ -207,12 +213,31 @@ fn unnamed_adults(groups: [Group], offer: Offer) -> Set<Int> {
 // does among those that may sleep next door.
 fn easiest_ages(house: Inn, kind: Kind) -> List<Age> {
   claim every age in result { is_age_of(kind, age, house) }
+  claim every age: Age {
+    if is_age_of(kind, age, house) {
+      any easy in result { is_as_easy(easy, age, house) }
+    }
+  }
 
   in_beds = [Need.any_bed, :low_bed, :full_bed].filter_map(need => oldest(house, kind, need))
   next_door = in_beds.first_where(age => age >= house.next_door_age)
   var found = in_beds.filter(age => age == in_beds[0] or age == next_door)
   if oldest(house, kind, :crib) is some(age) { found.push(age) }
   found
+}
+
+// Whether a child of this age could have any place that suits one of the `other`.
+spec fn is_as_easy(age: Age, other: Age, house: Inn) -> Bool {
+  can_stand_in(need_at(age, house), need_at(other, house))
+    and (age >= house.next_door_age or other < house.next_door_age)
+}
+
+spec fn need_at(age: Age, house: Inn) -> Need {
+  claim every need: Need {
+    has_need(house.bands, age, need) == (has_one_band(house, age) and result == need)
+  }
+
+  house.bands.first_where(band => band.from <= age <= band.to)?.need else :full_bed
 }
 
 fn oldest(house: Inn, kind: Kind, need: Need) -> Age? {
@@ -235,7 +260,11 @@ fn choices(years: [Age], children: Size) -> List<List<Age>> {
     way.size == children and every age in way { years.has(age) }
   }
 
+  claim has_every_choice(result, years, children)
+
   if children == 0 { return [[]] }
   age = years.first() else return []
-  choices(years, children - 1).map(rest => rest + [age]) + choices(years[1..], children)
+  (fewer, others) = (choices(years, children - 1), choices(years[1..], children))
+  proof both_halves_have_every_choice(years, children, fewer, others)
+  fewer.map(rest => rest + [age]) + others
 }
