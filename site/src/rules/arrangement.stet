@@ -3,6 +3,7 @@
 import ./ages { Age, Need }
 import ./beds { Bed, Part, can_stand_in, places, places_suiting, suits }
 
+part proofs/moves
 part proofs/places
 
 // An adult has no `age`, and always needs a full-size bed. `needs_adult` is for a child who is too

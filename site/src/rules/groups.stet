@@ -4,10 +4,11 @@ import ./ages { Age, Need, ages_needing, band_for, has_need }
 import ./arrangement { Arrangement, Guest, Room, guests_in }
 import ./beds { beds_for, can_stand_in, places_suiting }
 import ./inn { Inn, Offer, max_guests }
-import ./party { Party, Reason, has_one_band }
+import ./party { Party, Reason, has_one_band, is_true_to }
 
 part proofs/choices
 part proofs/counts
+part proofs/parties
 
 // `anyone` is a person in a bed, as in "sleeps 2", who may be an adult or a child.
 pub type Kind = anyone | adult | teen | child | toddler | baby
@@ -63,14 +64,17 @@ spec fn several(kind: Kind, count: Int) -> [Kind] {
 // who may be anyone, the ones who aren't adults are children.
 pub spec fn could_mean(groups: [Group], party: Party, house: Inn) -> Bool {
   (adults, anyone) = (count(groups, :adult), count(groups, :anyone))
-  children = count(groups, :child) + max(adults + anyone - party.adults, 0)
   party.sharing == :anyone
     and (if adults + anyone == 0 {
       party.adults <= 1
     } else {
       max(adults, 1) <= party.adults <= adults + anyone
     })
-    and are_ages_of(kinds_of(groups, children), party.children, house)
+    and are_ages_of(kinds_of(groups, unnamed_children(groups, party.adults)), party.children, house)
+}
+
+spec fn unnamed_children(groups: [Group], adults: Int) -> Int {
+  count(groups, :child) + max(count(groups, :adult) + count(groups, :anyone) - adults, 0)
 }
 
 pub fn fit(groups: [Group], house: Inn, offer: Offer) -> Bool {
@@ -153,23 +157,49 @@ table nearness(reason: Reason) -> Int {
 // Enough of the parties that the groups could be that, if any fits, one of these does.
 fn parties(groups: [Group], house: Inn, offer: Offer) -> List<Party> {
   claim every party in result { could_mean(groups, party, house) }
-
-  var found = List<Party>()
-  for unnamed in unnamed_adults(groups, offer) {
-    children = count(groups, :child) + max(count(groups, :anyone) - unnamed, 0)
-    young = [
-      Group { kind: :child, count: children },
-      Group { kind: :teen, count: count(groups, :teen) },
-      Group { kind: :toddler, count: count(groups, :toddler) },
-      Group { kind: :baby, count: count(groups, :baby) },
-    ]
-
-    prove each_kind(young) == kinds_of(groups, children)
-    ways = ways_to_age(young, house)
-    found += ways.map(way => Party { adults: count(groups, :adult) + unnamed, children: way })
+  claim every wanted: Party {
+    if could_mean(groups, wanted, house) and wanted.could_book(house, offer) {
+      any party in result { party.could_book(house, offer) }
+    }
   }
 
+  var found = List<Party>()
+  numbers = unnamed_adults(groups, offer)
+  for unnamed in numbers {
+    invariant every party in found { could_mean(groups, party, house) }
+    invariant every done in numbers {
+      _rest.has(done) or has_every_party(found, groups, count(groups, :adult) + done, house)
+    }
+
+    found += parties_with(unnamed, groups, house)
+  }
+
+  proof nothing_is_left_out(found, groups, house, offer)
   found
+}
+
+fn parties_with(unnamed: Int, groups: [Group], house: Inn) -> List<Party> {
+  require unnamed >= 0
+  spec adults = count(groups, :adult) + unnamed
+  claim every party in result {
+    party.adults == adults
+      and party.sharing == :anyone
+      and are_ages_of(kinds_of(groups, unnamed_children(groups, adults)), party.children, house)
+  }
+
+  claim has_every_party(result, groups, adults, house)
+
+  children = count(groups, :child) + max(count(groups, :anyone) - unnamed, 0)
+  young = [
+    Group { kind: :child, count: children },
+    Group { kind: :teen, count: count(groups, :teen) },
+    Group { kind: :toddler, count: count(groups, :toddler) },
+    Group { kind: :baby, count: count(groups, :baby) },
+  ]
+
+  prove each_kind(young) == kinds_of(groups, children)
+  ways_to_age(young, house)
+    .map(way => Party { adults: count(groups, :adult) + unnamed, children: way })
 }
 
 // Each way to give the easiest ages to these groups of children, in their order.
@@ -202,6 +232,10 @@ fn joined(starts: [List<Age>], ends: [List<Age>]) -> List<List<Age>> {
 // How many adults there may be besides those who are named. "Sleeps 4" needs one, may need one in
 // each room, and needs four if no child gets a bed. Children who are named alone may bring one.
 fn unnamed_adults(groups: [Group], offer: Offer) -> Set<Int> {
+  claim every adults: Size {
+    if is_tried(adults, groups, offer) { result.has(adults - count(groups, :adult)) }
+  }
+
   (adults, anyone) = (count(groups, :adult), count(groups, :anyone))
   if adults + anyone == 0 { return Set.of([0, 1]) }
   Set.of(

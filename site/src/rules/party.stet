@@ -88,6 +88,11 @@ pub spec fn Party.is_booked_by(self, found: Arrangement, house: Inn, offer: Offe
     and found.guests.count(guest => guest.need != :crib) <= offer.advertised
 }
 
+// Whether the party has such an arrangement, whether or not the search finds it.
+pub spec fn Party.could_book(self, house: Inn, offer: Offer) -> Bool {
+  any found: Arrangement { @is_booked_by(found, house, offer) }
+}
+
 // Returns none if the age bands don't say what a child of this age needs.
 pub fn child_guest(house: Inn, age: Age, sleeps_alone: Bool = false) -> Guest? {
   claim (result is not none) == has_one_band(house, age)
