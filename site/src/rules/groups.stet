@@ -27,7 +27,13 @@ table may_be(kind: Kind, age: Age, need: Need) -> Bool {
 pub fn size(groups: [Group]) -> Int { groups.sum(group => group.count) }
 
 pub fn count(groups: [Group], kind: Kind) -> Int {
+  claim result == number_of(groups, kind)
+
   size(groups.filter(group => group.kind == kind))
+}
+
+spec fn number_of(groups: [Group], kind: Kind) -> Int {
+  groups.sum(group => if group.kind == kind { Int(group.count) } else { 0 })
 }
 
 // Whether a child of this age could be called this. It gives the ages itself, so that it doesn't
@@ -49,9 +55,9 @@ spec fn are_ages_of(kinds: [Kind], years: [Age], house: Inn) -> Bool {
 // What each child in the groups is called, if `children` of them are just children.
 spec fn kinds_of(groups: [Group], children: Int) -> [Kind] {
   several(:child, children)
-    + several(:teen, count(groups, :teen))
-    + several(:toddler, count(groups, :toddler))
-    + several(:baby, count(groups, :baby))
+    + several(:teen, number_of(groups, :teen))
+    + several(:toddler, number_of(groups, :toddler))
+    + several(:baby, number_of(groups, :baby))
 }
 
 spec fn several(kind: Kind, count: Int) -> [Kind] {
@@ -63,7 +69,7 @@ spec fn several(kind: Kind, count: Int) -> [Kind] {
 // Whether the groups could mean this party, whose children are in the order of `kinds_of`. Of those
 // who may be anyone, the ones who aren't adults are children.
 pub spec fn could_mean(groups: [Group], party: Party, house: Inn) -> Bool {
-  (adults, anyone) = (count(groups, :adult), count(groups, :anyone))
+  (adults, anyone) = (number_of(groups, :adult), number_of(groups, :anyone))
   party.sharing == :anyone
     and (if adults + anyone == 0 {
       party.adults <= 1
@@ -74,7 +80,24 @@ pub spec fn could_mean(groups: [Group], party: Party, house: Inn) -> Bool {
 }
 
 spec fn unnamed_children(groups: [Group], adults: Int) -> Int {
-  count(groups, :child) + max(count(groups, :adult) + count(groups, :anyone) - adults, 0)
+  number_of(groups, :child)
+    + max(number_of(groups, :adult) + number_of(groups, :anyone) - adults, 0)
+}
+
+// Whether there's an arrangement for any of the parties that the groups could mean.
+pub spec fn is_honest(groups: [Group], house: Inn, offer: Offer) -> Bool {
+  any party: Party {
+    could_mean(groups, party, house) and party.could_book(house, offer)
+  }
+}
+
+// This is only tested.
+spec fn search_misses_nothing(house: Inn, offer: Offer) -> Bool {
+  every party: Party {
+    if party.could_book(house, offer) {
+      if party.book(house, offer) returns verdict { verdict is :fits(_) }
+    }
+  }
 }
 
 pub fn fit(groups: [Group], house: Inn, offer: Offer) -> Bool {
@@ -85,9 +108,25 @@ pub fn fit(groups: [Group], house: Inn, offer: Offer) -> Bool {
     }
   }
 
-  size(groups) <= offer.stay.limit()
-    and parties(groups, house, offer)
-      .any(it => might_fit(it, house, offer) and it.book(house, offer) is :fits(_))
+  // No shortcut here challenges an honest promise. That takes a search that misses an arrangement.
+  claim if is_honest(groups, house, offer) and search_misses_nothing(house, offer) { result }
+
+  if size(groups) > offer.stay.limit() {
+    proof a_crowd_is_not_honest(groups, house, offer)
+    return false
+  }
+
+  tried = parties(groups, house, offer)
+  for at, party in tried {
+    invariant if search_misses_nothing(house, offer) {
+      every earlier in tried[..at] { not earlier.could_book(house, offer) }
+    }
+
+    proof might_fit_keeps_every_party(party, house, offer)
+    if might_fit(party, house, offer) and party.book(house, offer) is :fits(_) { return true }
+  }
+
+  false
 }
 
 // Most choices of ages fail a plain count, which is far quicker than a search of two rooms.
@@ -101,17 +140,15 @@ fn might_fit(party: Party, house: Inn, offer: Offer) -> Bool {
 }
 
 // The shortcut turns away no party for which there's an arrangement.
-pub proof fn might_fit_keeps_every_party(
-  party: Party,
-  house: Inn,
-  offer: Offer,
-  found: Arrangement,
-) {
-  require party.is_booked_by(found, house, offer)
-  claim might_fit(party, house, offer)
+pub proof fn might_fit_keeps_every_party(party: Party, house: Inn, offer: Offer) {
+  claim if party.could_book(house, offer) { might_fit(party, house, offer) }
 
-  whole_stay_adds_up(party, house, offer, found)
-  if party.adults <= 1 { lone_adult_adds_up(party, house, offer, found) }
+  prove every found: Arrangement {
+    if party.is_booked_by(found, house, offer) { might_fit(party, house, offer) }
+  } by {
+    whole_stay_adds_up(party, house, offer, found)
+    if party.adults <= 1 { lone_adult_adds_up(party, house, offer, found) }
+  }
 }
 
 fn needs_of(party: Party, house: Inn) -> List<Need> {
@@ -157,10 +194,8 @@ table nearness(reason: Reason) -> Int {
 // Enough of the parties that the groups could be that, if any fits, one of these does.
 fn parties(groups: [Group], house: Inn, offer: Offer) -> List<Party> {
   claim every party in result { could_mean(groups, party, house) }
-  claim every wanted: Party {
-    if could_mean(groups, wanted, house) and wanted.could_book(house, offer) {
-      any party in result { party.could_book(house, offer) }
-    }
+  claim if is_honest(groups, house, offer) {
+    any party in result { party.could_book(house, offer) }
   }
 
   var found = List<Party>()
@@ -168,7 +203,7 @@ fn parties(groups: [Group], house: Inn, offer: Offer) -> List<Party> {
   for unnamed in numbers {
     invariant every party in found { could_mean(groups, party, house) }
     invariant every done in numbers {
-      _rest.has(done) or has_every_party(found, groups, count(groups, :adult) + done, house)
+      _rest.has(done) or has_every_party(found, groups, number_of(groups, :adult) + done, house)
     }
 
     found += parties_with(unnamed, groups, house)
@@ -180,7 +215,7 @@ fn parties(groups: [Group], house: Inn, offer: Offer) -> List<Party> {
 
 fn parties_with(unnamed: Int, groups: [Group], house: Inn) -> List<Party> {
   require unnamed >= 0
-  spec adults = count(groups, :adult) + unnamed
+  spec adults = number_of(groups, :adult) + unnamed
   claim every party in result {
     party.adults == adults
       and party.sharing == :anyone
@@ -233,7 +268,7 @@ fn joined(starts: [List<Age>], ends: [List<Age>]) -> List<List<Age>> {
 // each room, and needs four if no child gets a bed. Children who are named alone may bring one.
 fn unnamed_adults(groups: [Group], offer: Offer) -> Set<Int> {
   claim every adults: Size {
-    if is_tried(adults, groups, offer) { result.has(adults - count(groups, :adult)) }
+    if is_tried(adults, groups, offer) { result.has(adults - number_of(groups, :adult)) }
   }
 
   (adults, anyone) = (count(groups, :adult), count(groups, :anyone))

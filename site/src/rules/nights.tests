@@ -4,9 +4,11 @@ import random { Rng }
 import ./ages { Age, Band, Need }
 import ./beds { Bed }
 import ./capacity
+import ./descriptions
 import ./inn { Door, Inn, Offer, RoomType }
 import ./listing
 import ./party { Party, Sharing }
+import ./promises
 import ./statement
 
 // `offer` is the house's one room, or its pair, and is advertised for those who are in beds.
@@ -120,6 +122,41 @@ test "a stay is found to sleep as many people, and adults, as were put into its 
     expect found.size >= night.offer.advertised
     expect found[night.offer.advertised - 1].guests.count(guest => guest.age is none)
       >= night.party.adults
+  }
+}
+
+// A word that a description could fairly use for a child of this age.
+fn word_for(edit rng: Rng, house: Inn, age: Age) -> Text {
+  var fair = List<Text>()
+  if age <= 1 { fair.push("babies") }
+  if 1 <= age <= 3 { fair.push("toddlers") }
+  if age >= 13 { fair.push("teens") }
+  if house.bands.any(band => band.from <= age <= band.to and band.need != :crib) {
+    fair += ["children", "guests"]
+  }
+
+  if fair.is_empty() { "" } else { one_of(edit rng, fair) }
+}
+
+test "a description may promise a party that was put into beds" {
+  set_time_limit(120s)
+  var rng = random.new(10)
+  for _ in 0..1000 {
+    night = draw_night(edit rng)
+    var nouns: List<Text> =
+      List.filled_by(night.party.adults, _ => one_of(edit rng, ["adults", "guests"]))
+
+    // A child of 4 to 12 who needs a crib has no word, and stays at home.
+    for age in night.party.children { nouns.push(word_for(edit rng, night.house, age)) }
+    counted = ["guests", "adults", "teens", "children", "toddlers", "babies"].filter(
+      noun => nouns.has(noun)
+    )
+    promise = counted.map(noun => "{nouns.count(it => it == noun)} {noun}").join(" plus ")
+    description =
+      "Sleeps {promise}{if night.offer.rooms.size > 1 { " with the connecting room" } else { "" }}."
+    expect promises.read(description).size == night.offer.rooms.size
+    expect descriptions.challenge(night.house, RoomType { ..night.house.rooms[0], description })
+      == []
   }
 }
 

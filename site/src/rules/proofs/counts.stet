@@ -156,3 +156,25 @@ proof fn young_children_are_a_party(party: Party, house: Inn, guests: [Guest]) {
     )
   }
 }
+
+proof fn a_crowd_is_not_honest(groups: [Group], house: Inn, offer: Offer) {
+  require size(groups) > offer.stay.limit()
+  claim not is_honest(groups, house, offer)
+
+  prove size(groups)
+    == number_of(groups, :anyone)
+      + number_of(groups, :adult)
+      + number_of(groups, :teen)
+      + number_of(groups, :child)
+      + number_of(groups, :toddler)
+      + number_of(groups, :baby)
+  prove every party: Party {
+    if could_mean(groups, party, house) { party.adults + party.children.size >= size(groups) }
+  }
+
+  prove every found: Arrangement {
+    if found.stay == offer.stay { found.guests.size <= offer.stay.limit() }
+  } by {
+    arrangement.no_stay_is_over_its_limits(found)
+  }
+}

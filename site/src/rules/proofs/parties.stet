@@ -3,7 +3,7 @@
 part of groups
 
 spec fn is_tried(adults: Int, groups: [Group], offer: Offer) -> Bool {
-  (named, anyone) = (count(groups, :adult), count(groups, :anyone))
+  (named, anyone) = (number_of(groups, :adult), number_of(groups, :anyone))
   if named + anyone == 0 { return 0 <= adults <= 1 }
   max(named, 1) <= adults <= named + anyone
     and (adults == named or adults == named + anyone or adults <= offer.stay.rooms.size)
