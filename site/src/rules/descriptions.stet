@@ -43,6 +43,9 @@ fn keeps(house: Inn, offer: Offer, subject: Subject) -> Bool {
     :guests(count) =>
       count <= offer.advertised and count <= capacity.by_size(house, offer.stay).size
     :party(members) => groups.fit(members, house, offer)
+    // Another challenge holds one room's cribs to the stock, but two rooms may be offering the same
+    // one.
+    :furniture(:crib, count) if offer.rooms.size > 1 and count > offer.stay.cribs => false
     :furniture(bed, count) => count <= offer.rooms.sum(room => supply(room, bed))
     :guaranteed_cribs(count) =>
       offer.guarantees_cribs() and keeps(house, offer, :furniture(:crib, count))

@@ -224,3 +224,13 @@ test "a refusal of cribs and extra beds promises neither" {
   expect titles(house, "Cribs and extra beds are not available.") == []
   expect titles(house, "A crib is available and pets are not allowed.") == ["promises “A crib”"]
 }
+
+test "a pair of rooms can't be promised more cribs than the house can bring to it" {
+  house =
+    after(small_inn([:queen, :crib], limit: 3), [:room(attic, :count(2)), :add_door(attic, attic)])
+  text = "Two cribs with the connecting room."
+  expect titles(house, text) == ["promises “Two cribs”"]
+  expect is_listed(house, "A crib with the connecting room.")
+  expect is_listed(after(house, [:own_cribs(2)]), text)
+  expect not is_listed(after(house, [:own_cribs(3)]), "Three cribs with the connecting room.")
+}
