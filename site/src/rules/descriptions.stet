@@ -27,7 +27,9 @@ pub fn challenge(house: Inn, room: RoomType) -> List<Challenge> {
     if not found.has(broken) { found.push(broken) }
   }
 
-  if counts_twins_twice(room, made) {
+  needs_suite = made.any(promise => promise.for_suite and promise.subject is :furniture(_, _))
+  if counts_twins_twice(room.description, made.filter(promise => not promise.for_suite), [alone])
+      or needs_suite and counts_twins_twice(room.description, made, [alone] + suites) {
     found.push(Challenge {
       topic: :room(room.id),
       title: "The description of {room.title()} counts its twins twice",
@@ -64,24 +66,34 @@ fn passes_for(real: Bed, promised: Bed) -> Int {
   }
 }
 
-// Whether the room has the big beds that are promised, and the singles, but not at the same time.
-fn counts_twins_twice(room: RoomType, made: [Promise]) -> Bool {
-  pairs = room.beds.count(bed => bed == :zip_twins)
-  joined = max(from_twins(room, made, :king), from_twins(room, made, :double))
-  parted = from_twins(room, made, :single).ceil_div(2)
-  in_question = [Bed.king, :double, :single].filter(kind => from_twins(room, made, kind) > 0)
-  max(joined, parted) <= pairs < joined + parted
-    and not promises.offers_a_choice(room.description, in_question)
+// Whether some of the offers have the big beds that are promised, and the singles, but none has
+// them at the same time.
+fn counts_twins_twice(description: Str, made: [Promise], offers: [Offer]) -> Bool {
+  var is_twice = false
+  for offer in offers {
+    furniture = offer.rooms.flat_map(room => room.beds)
+    pairs = furniture.count(bed => bed == :zip_twins)
+    joined = max(from_twins(furniture, made, :king), from_twins(furniture, made, :double))
+    parted = from_twins(furniture, made, :single).ceil_div(2)
+    if max(joined, parted) > pairs { continue }
+
+    in_question = [Bed.king, :double, :single].filter(kind => from_twins(furniture, made, kind) > 0)
+    if joined + parted <= pairs or promises.offers_a_choice(description, in_question) {
+      return false
+    }
+
+    is_twice = true
+  }
+
+  is_twice
 }
 
 // How many promised beds of one kind would have to be made from joinable twins.
-fn from_twins(room: RoomType, made: [Promise], kind: Bed) -> Int {
-  fixed = room.beds.sum(bed => if bed == :zip_twins { 0 } else { passes_for(bed, kind) })
+fn from_twins(furniture: [Bed], made: [Promise], kind: Bed) -> Int {
+  fixed = furniture.sum(bed => if bed == :zip_twins { 0 } else { passes_for(bed, kind) })
   var most = 0
   for promise in made {
-    if promise.subject is :furniture(bed, count) and bed == kind and not promise.for_suite {
-      most = max(most, count - fixed)
-    }
+    if promise.subject is :furniture(bed, count) and bed == kind { most = max(most, count - fixed) }
   }
 
   most

@@ -234,3 +234,30 @@ test "a pair of rooms can't be promised more cribs than the house can bring to i
   expect is_listed(after(house, [:own_cribs(2)]), text)
   expect not is_listed(after(house, [:own_cribs(3)]), "Three cribs with the connecting room.")
 }
+
+test "speaking of the connecting door doesn't let twins be counted both ways" {
+  // The room next door has a queen bed and a single.
+  for text in [
+    "With the connecting room, a king bed and three single beds.",
+    "A king bed and two single beds, with a connecting door.",
+    "A king bed. With the connecting room, three single beds.",
+  ] {
+    expect challenged(harbor, text).map(it => it.title)
+      == ["The description of Harbor Twin counts its twins twice"]
+  }
+
+  for text in [
+    "With the connecting room, a king bed and a single bed.",
+    "With the connecting room, a double bed and three single beds.",
+    "With the connecting room, a king bed or three single beds.",
+  ] {
+    expect details(harbor, text) == []
+  }
+
+  twins_next_door = after(heron, [:add_door(harbor, harbor)])
+  expect challenged(
+    harbor,
+    "With the connecting room, a king bed and two single beds.",
+    house: twins_next_door,
+  ) == []
+}
