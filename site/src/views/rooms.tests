@@ -1,5 +1,5 @@
 import test_tabs { css, open_tab }
-import ../reading { enter }
+import ../reading { enter, go_to, settle_example }
 
 with test_tabs
 
@@ -21,6 +21,18 @@ test "a new room gets its name and beds, and is still there after a reload" {
   expect tab.is_visible("Really sleeps 3")
   expect tab.texts(css(".plan .caption")) == ["King", "Single"]
   expect tab.texts(css(".tally b")).join("") == "100100000"
+}
+
+test "the limit and the advertised size each reach the listing as they were typed" {
+  tab = open_tab("/")
+  settle_example(tab)
+  tab.click("Garden Room")
+  enter(tab, "Room limit", 5)
+  enter(tab, "Advertised for", 2)
+  go_to(tab, "Listing")
+  expect tab.texts(css(".entry-5 .sleeps")) == ["Sleeps 2"]
+  expect tab.texts(css(".entry-5 .facts li"))[0]
+    == "It has 1 queen bed and 1 single bed, and a limit of 5 people."
 }
 
 test "a number that's out of range is turned down" {
