@@ -1,6 +1,7 @@
 // How many people a stay really sleeps.
 import ./ages { Need, ages_needing }
 import ./arrangement { Arrangement, Guest, Stay }
+import ./beds { places_suiting }
 import ./inn { Inn }
 import ./party { child_guest, is_true_to, keeps_age_rules }
 import ./search { arrange }
@@ -11,7 +12,7 @@ pub fn by_size(house: Inn, stay: Stay) -> List<Arrangement> {
   claim every i, found in result { backs(found, stay, i + 1) }
   claim every found in result { keeps_age_rules(found, house) }
 
-  children = easiest_children(house)
+  children = easiest_children(house, stay)
   var found = List<Arrangement>(), adults = 0
   while party_of(found.size + 1, adults + 1, children, stay) is some(next) {
     adults = next.guests.count(guest => guest.is_adult())
@@ -42,7 +43,7 @@ pub fn with_baby(house: Inn, stay: Stay, without: [Arrangement]) -> Arrangement?
   baby = try child_guest(house, try ages_needing(house.bands, :crib).last())
   if arrange(stay, [Guest {}, baby]) is none { return none }
 
-  children = easiest_children(house)
+  children = easiest_children(house, stay)
   for size in reverse 1..=without.size {
     adults = without[size - 1].guests.count(guest => guest.is_adult())
     if party_of(size, adults, children, stay, babies: [baby]) is some(found) { return found }
@@ -103,17 +104,19 @@ fn mixes(children: [Guest], count: Size) -> List<List<Guest>> {
 }
 
 // The oldest children who can use the beds that adults can't. One who may have any bed can take the
-// other's place, unless only the other is old enough to sleep next door.
-fn easiest_children(house: Inn) -> List<Guest> {
+// other's place, unless that's in a room with no bed for an adult, which only the other is old
+// enough for.
+fn easiest_children(house: Inn, stay: Stay) -> List<Guest> {
   claim every child in result { child.need != :crib and is_true_to(child, house) }
 
   var found = [Need.any_bed, :low_bed].filter_map(
     need => child_guest(house, try ages_needing(house.bands, need).last())
   )
 
-  if found is [climber, other] and (other.needs_adult or not climber.needs_adult) {
-    found.truncate(1)
-  }
-
+  needs_both = found is [climber, other]
+    and climber.needs_adult
+    and not other.needs_adult
+    and stay.rooms.any(room => places_suiting(room.beds, :full_bed) == 0)
+  if not needs_both { found.truncate(1) }
   found
 }
