@@ -17,7 +17,7 @@ pub data Fix { label: Text, change: Change }
 pub data Challenge { topic: Topic, title: Text, detail: Text, fixes: List<Fix> = [] }
 
 pub fn of(house: Inn) -> List<Challenge> {
-  // Each of these is challenged when it's wrong, and nothing else is.
+  // There's a challenge if, and only if, one of these is wrong.
   claim result.is_empty()
     == (is_filled_in(house)
       and (every room in house.rooms { is_true_room(house, room) })

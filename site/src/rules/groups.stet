@@ -76,10 +76,11 @@ pub spec fn could_mean(groups: [Group], party: Party, house: Inn) -> Bool {
     } else {
       max(adults, 1) <= party.adults <= adults + anyone
     })
-    and are_ages_of(kinds_of(groups, unnamed_children(groups, party.adults)), party.children, house)
+    and are_ages_of(kinds_of(groups, plain_children(groups, party.adults)), party.children, house)
 }
 
-spec fn unnamed_children(groups: [Group], adults: Int) -> Int {
+// How many are just children, if the party has this many adults.
+spec fn plain_children(groups: [Group], adults: Int) -> Int {
   number_of(groups, :child)
     + max(number_of(groups, :adult) + number_of(groups, :anyone) - adults, 0)
 }
@@ -91,7 +92,7 @@ pub spec fn is_honest(groups: [Group], house: Inn, offer: Offer) -> Bool {
   }
 }
 
-// This is only tested.
+// Whether each party that has an arrangement is found to. That's only tested.
 spec fn search_misses_nothing(house: Inn, offer: Offer) -> Bool {
   every party: Party {
     if party.could_book(house, offer) {
@@ -107,6 +108,8 @@ pub fn fit(groups: [Group], house: Inn, offer: Offer) -> Bool {
       could_mean(groups, party, house) and party.book(house, offer) is :fits(_)
     }
   }
+
+  claim if result { is_honest(groups, house, offer) }
 
   // No shortcut here challenges an honest promise. That takes a search that misses an arrangement.
   claim if is_honest(groups, house, offer) and search_misses_nothing(house, offer) { result }
@@ -219,7 +222,7 @@ fn parties_with(unnamed: Int, groups: [Group], house: Inn) -> List<Party> {
   claim every party in result {
     party.adults == adults
       and party.sharing == :anyone
-      and are_ages_of(kinds_of(groups, unnamed_children(groups, adults)), party.children, house)
+      and are_ages_of(kinds_of(groups, plain_children(groups, adults)), party.children, house)
   }
 
   claim has_every_party(result, groups, adults, house)

@@ -63,8 +63,8 @@ pub fn publish(house: Inn) -> Listing? {
 
   if not challenges.of(house).is_empty() { return none }
 
-  // The challenges cover the rest too. It's tested again here so that the claims don't rest on
-  // them.
+  // The challenges cover these too. They're tested again here so that the claims about ages and
+  // cribs don't rest on them.
   prove every age in 0..adult_age { band_for(house.bands, age) is not none }
   if any age in 0..adult_age { band_for(house.bands, age) is none } { return none }
   if house.cribs_needed() > house.cribs { return none }
@@ -150,7 +150,8 @@ pub proof fn no_pair_is_advertised_over_its_limits(finished: Listing, at: Size) 
 }
 
 // The harm in sharing out cribs is that one is promised twice. So a stay gets those that are kept
-// for its rooms, and none that's kept for another room. A single room can have all that it offers.
+// for its rooms, and none that's kept for another room. Any one of its rooms can have all that it
+// offers.
 pub proof fn no_crib_is_promised_twice(finished: Listing, at: Size) {
   require at < finished.entries.size
 

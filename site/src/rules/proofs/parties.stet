@@ -2,6 +2,7 @@
 // that the groups could mean, and turns it into one for a party that's tried.
 part of groups
 
+// The numbers of adults that `unnamed_adults` has to allow for.
 spec fn is_tried(adults: Int, groups: [Group], offer: Offer) -> Bool {
   (named, anyone) = (number_of(groups, :adult), number_of(groups, :anyone))
   if named + anyone == 0 { return 0 <= adults <= 1 }
@@ -12,7 +13,7 @@ spec fn is_tried(adults: Int, groups: [Group], offer: Offer) -> Bool {
 spec fn has_every_party(tried: [Party], groups: [Group], adults: Int, house: Inn) -> Bool {
   opaque
   every years: List<Age> {
-    if are_easiest(kinds_of(groups, unnamed_children(groups, adults)), years, house) {
+    if are_easiest(kinds_of(groups, plain_children(groups, adults)), years, house) {
       any party in tried {
         party.adults == adults and is_permutation(party.children, years)
       }
@@ -58,7 +59,7 @@ proof fn some_number_of_adults_is_tried(
     return
   }
 
-  children = unnamed_children(groups, wanted.adults)
+  children = plain_children(groups, wanted.adults)
   prove wanted.adults > offer.stay.rooms.size and children > 0
   prove kinds_of(groups, children)[0] == :child
   prove is_age_of(:child, wanted.children[0], house)
@@ -114,6 +115,8 @@ spec fn with_one_adult_fewer(
   moved.with_child_for(last, stays, guest_aged(party.children[0], house))
 }
 
+// Each child takes an age that's no harder to place, and then they're put in the order that's
+// tried.
 proof fn some_ages_are_tried(
   tried: [Party],
   groups: [Group],
@@ -128,7 +131,7 @@ proof fn some_ages_are_tried(
   require has_all_that_are_tried(tried, groups, house, offer)
   claim any party in tried { party.could_book(house, offer) }
 
-  kinds = kinds_of(groups, unnamed_children(groups, wanted.adults))
+  kinds = kinds_of(groups, plain_children(groups, wanted.adults))
   easier = Party { adults: wanted.adults, children: eased(wanted.children, kinds, house) }
   other = with_easier_ages(found, wanted, easier, house, offer)
   prove has_every_party(tried, groups, wanted.adults, house)
