@@ -152,12 +152,6 @@ pub proof fn everyone_is_in_a_fitting_bed(found: Arrangement, at: Size, bed: Bed
 
 pub proof fn no_stay_is_over_its_limits(found: Arrangement) {
   claim found.guests.size <= found.stay.rooms[0].limit + (found.stay.rooms.get(1)?.limit else 0)
-
-  spots = found.spots
-  prove every spot in spots { spot.room < found.stay.rooms.size }
-  prove spots.count(spot => spot.room == 0) + spots.count(spot => spot.room == 1) == spots.size
-  prove spots.count(spot => spot.room == 0) <= found.stay.rooms[0].limit
-  prove spots.count(spot => spot.room == 1) <= (found.stay.rooms.get(1)?.limit else 0)
 }
 
 // A check that refused everything would keep every rule, so this says that it refuses nothing that

@@ -131,8 +131,6 @@ pub proof fn no_room_is_advertised_over_its_limit(finished: Listing, at: Size) {
   entry = finished.entries[at]
   fullest = entry.arrangements[entry.offer.advertised - 1]
   prove fullest.stay == entry.offer.stay and fullest.spots.size == entry.offer.advertised
-  prove every spot in fullest.spots { spot.room == 0 }
-  prove fullest.spots.count(spot => spot.room == 0) <= fullest.stay.rooms[0].limit
 }
 
 // Likewise, a pair is never advertised for more than its two rooms may hold.
@@ -144,8 +142,6 @@ pub proof fn no_pair_is_advertised_over_its_limits(finished: Listing, at: Size) 
     and finished.house.real_doors()[at].advertised <= first.limit + second.limit
 
   fullest = entry.arrangements[entry.offer.advertised - 1]
-  prove entry.offer.is_for_door(finished.house.real_doors()[at], finished.house)
-  prove backs(fullest, entry.offer.stay, entry.offer.advertised)
   arrangement.no_stay_is_over_its_limits(fullest)
 }
 

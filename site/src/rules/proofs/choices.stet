@@ -53,10 +53,8 @@ proof fn is_in_one_half(wanted: List<Age>, years: [Age], fewer: [List<Age>], oth
     return
   }
 
-  prove has_in_some_order(fewer, wanted.without(at))
   if fewer.find_where(way => is_permutation(way, wanted.without(at))) is some(found) {
     prove is_permutation(fewer[found] + [years[0]], wanted)
-    prove (fewer.map(rest => rest + [years[0]]) + others)[found] == fewer[found] + [years[0]]
   }
 }
 
@@ -92,15 +90,7 @@ proof fn last_group_is_added(
   claim has_every_way(ways, each_kind(children), house)
 
   added = several(last.kind, last.count)
-  prove each_kind(children) == earlier + added
-  prove every wanted: List<Age> {
-    if are_easiest(added, wanted, house) { has_in_some_order(ends, wanted) }
-  } by {
-    prove wanted.size == last.count
-      and every age in wanted { easiest_ages(house, last.kind).has(age) }
-  }
 
-  prove has_every_way(ends, added, house)
   prove every wanted: List<Age> {
     if are_easiest(earlier + added, wanted, house) { has_in_some_order(ways, wanted) }
   } by {
@@ -127,10 +117,8 @@ proof fn is_among_joined(
 
   (head, tail) = (wanted[..first.size], wanted[first.size..])
   prove are_easiest(first, head, house) and are_easiest(second, tail, house)
-  prove has_in_some_order(starts, head) and has_in_some_order(ends, tail)
   if starts.first_where(way => is_permutation(way, head)) is some(start)
       and ends.first_where(way => is_permutation(way, tail)) is some(end) {
-    prove wanted == head + tail
     prove is_permutation(start + end, wanted)
   }
 }

@@ -19,6 +19,8 @@ proof fn each_room_has_places(found: Arrangement, room: Size) {
   claim has_places_for(found.stay.rooms[room], guests_in(found.guests, found.spots, room))
 
   arrangement.room_is_within_its_limit(found, room)
+
+  // Each need is counted against the places that suit it.
   arrangement.room_is_within_its_places(found, room, :crib)
   arrangement.room_is_within_its_places(found, room, :full_bed)
   arrangement.room_is_within_its_places(found, room, :low_bed)
@@ -100,7 +102,6 @@ proof fn two_rooms_add_up(
 
   prove first.size == bound_to(first, :crib) + bound_to(first, :any_bed)
   prove second.size == bound_to(second, :crib) + bound_to(second, :any_bed)
-  prove [front, back].flat_map(room => room.beds) == front.beds + back.beds
 }
 
 spec fn stays_with_the_adult(guest: Guest) -> Bool { guest.age is none or guest.needs_adult }
@@ -168,9 +169,6 @@ proof fn a_crowd_is_not_honest(groups: [Group], house: Inn, offer: Offer) {
       + number_of(groups, :child)
       + number_of(groups, :toddler)
       + number_of(groups, :baby)
-  prove every party: Party {
-    if could_mean(groups, party, house) { party.adults + party.children.size >= size(groups) }
-  }
 
   prove every found: Arrangement {
     if found.stay == offer.stay { found.guests.size <= offer.stay.limit() }

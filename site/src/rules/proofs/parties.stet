@@ -61,12 +61,7 @@ proof fn some_number_of_adults_is_tried(
 
   children = plain_children(groups, wanted.adults)
   prove wanted.adults > offer.stay.rooms.size and children > 0
-  prove kinds_of(groups, children)[0] == :child
-  prove is_age_of(:child, wanted.children[0], house)
-  prove kinds_of(groups, children + 1) == [Kind.child] + kinds_of(groups, children)
   fewer = Party { adults: wanted.adults - 1, children: [wanted.children[0]] + wanted.children }
-  prove are_ages_of(kinds_of(groups, children + 1), fewer.children, house)
-  prove could_mean(groups, fewer, house)
   some_number_of_adults_is_tried(
     tried,
     groups,
@@ -134,21 +129,15 @@ proof fn some_ages_are_tried(
   kinds = kinds_of(groups, plain_children(groups, wanted.adults))
   easier = Party { adults: wanted.adults, children: eased(wanted.children, kinds, house) }
   other = with_easier_ages(found, wanted, easier, house, offer)
-  prove has_every_party(tried, groups, wanted.adults, house)
-  prove any party in tried {
-    party.adults == wanted.adults and is_permutation(party.children, easier.children)
-  }
 
   if tried.first_where(
     party => party.adults == wanted.adults and is_permutation(party.children, easier.children)
   ) is some(party) {
-    prove party.sharing == :anyone
     prove party.is_booked_by(
       with_children_reordered(other, easier, party, house, offer),
       house,
       offer,
     )
-    prove party.could_book(house, offer)
   }
 }
 

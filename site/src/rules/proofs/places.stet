@@ -30,11 +30,6 @@ pub proof fn room_is_within_its_places(found: Arrangement, room: Size, need: Nee
     <= places_suiting(found.stay.rooms[room].beds, need)
 
   furniture = found.stay.rooms[room].beds
-  prove every i, spot in found.spots {
-    if spot.room == room and can_stand_in(need, found.guests[i].need) {
-      is_suited(spot, room, furniture, need)
-    }
-  }
 
   guests_are_in_suited_spots(found.guests, found.spots, room, furniture, need)
   suited_spots_are_few(found, room, furniture.size, need)
@@ -77,7 +72,6 @@ proof fn suited_spots_are_few(found: Arrangement, room: Size, count: Size, need:
 
   if count == 0 { return }
   suited_spots_are_few(found, room, count - 1, need)
-  one_more_bed(found.spots, room, furniture, need)
   bed_is_within_its_places(
     found,
     Spot { room, bed: count - 1, part: :whole },
@@ -95,23 +89,14 @@ spec fn suited_in(spots: [Spot], spot: Spot, bed: Bed, need: Need) -> Int {
     + (if suits(bed, :upper, need) { sleepers(spots, spot, :upper) } else { 0 })
 }
 
-proof fn one_more_bed(spots: [Spot], room: Size, furniture: [Bed], need: Need) {
-  require 0 < furniture.size <= Int(1) << 56
-
-  spec last = furniture.size - 1
-  claim spots.count(spot => is_suited(spot, room, furniture, need))
-    == spots.count(spot => is_suited(spot, room, furniture[..last], need))
-      + suited_in(spots, Spot { room, bed: last, part: :whole }, furniture[last], need)
-
-  if spots.size > 0 { one_more_bed(spots[..spots.size - 1], room, furniture, need) }
-}
-
 proof fn bed_is_within_its_places(found: Arrangement, spot: Spot, bed: Bed, need: Need) {
   require found.stay.bed_at(spot) == bed
   claim suited_in(found.spots, spot, bed, need) <= places_suiting([bed], need)
 
   spots = found.spots
   prove every part: Part { sleepers(spots, spot, part) <= places(bed, part) }
+
+  // Twins are counted once, since they aren't both joined and apart.
   prove sleepers(spots, spot, :whole) == 0
     or sleepers(spots, spot, :left) == 0 and sleepers(spots, spot, :right) == 0
 }
