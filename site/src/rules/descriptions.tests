@@ -261,3 +261,14 @@ test "speaking of the connecting door doesn't let twins be counted both ways" {
     house: twins_next_door,
   ) == []
 }
+
+test "one bed doesn't pass for two of those in a list" {
+  text = each("A queen bed and a double bed", "A queen bed downstairs and a queen bed")
+  expect titles(small_inn([:queen]), text) == ["promises “{text}”"]
+  expect titles(small_inn([:queen, :queen]), text) == []
+}
+
+test "a king doesn't pass for a double as well, while the twins that would make one are apart" {
+  expect titles(small_inn([:king, :zip_twins]), "A king bed, a double bed and two single beds.")
+    == ["counts its twins twice"]
+}
