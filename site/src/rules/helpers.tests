@@ -1,3 +1,4 @@
+import random { Rng }
 import ./arrangement { Guest, Room, Stay }
 import ./beds { Bed }
 import ./changes { Change }
@@ -9,6 +10,8 @@ pub const lone_adult = Guest { sleeps_alone: true }
 pub const child = Guest { age: 8, need: :any_bed, needs_adult: true }
 pub const toddler = Guest { age: 3, need: :low_bed, needs_adult: true }
 pub const baby = Guest { age: 0, need: :crib, needs_adult: true }
+
+pub fn one_of<T: Copy>(edit rng: Rng, items: [T]) -> T { items[rng.below(items.size)] }
 
 pub fn one_room(beds: [Bed], limit: Size = 9) -> Stay {
   Stay { rooms: [Room { name: "Front", beds, limit }], cribs: 9 }

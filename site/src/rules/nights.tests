@@ -5,6 +5,7 @@ import ./ages { Age, Band, Need }
 import ./beds { Bed }
 import ./capacity
 import ./descriptions
+import ./helpers { one_of }
 import ./inn { Door, Inn, Offer, RoomType }
 import ./listing
 import ./party { Party, Sharing }
@@ -16,8 +17,6 @@ data Night { house: Inn, offer: Offer, party: Party }
 
 // An adult has no `age`.
 data Person { age: Age?, need: Need }
-
-fn one_of<T: Copy>(edit rng: Rng, items: [T]) -> T { items[rng.below(items.size)] }
 
 // Half of these give the needs to the ages in an unusual order.
 fn draw_bands(edit rng: Rng) -> List<Band> {

@@ -5,7 +5,7 @@ import ./ages { Age, Need }
 import ./beds { Bed }
 import ./capacity
 import ./descriptions
-import ./helpers { after, small_inn }
+import ./helpers { after, one_of, small_inn }
 import ./inn { Inn }
 import ./listing { Entry, Listing, publish }
 import ./party { Party }
@@ -18,8 +18,6 @@ table Who | one: Str        | many: Str {
   toddler | "toddler"       | "toddlers"
   baby    | "baby infant"   | "babies infants"
 }
-
-fn one_of<T: Copy>(edit rng: Rng, items: [T]) -> T { items[rng.below(items.size)] }
 
 // An inn with one room type, which may connect to another of its kind.
 fn draw_inn(edit rng: Rng, has_door: Bool) -> Inn {

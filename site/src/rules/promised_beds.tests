@@ -1,0 +1,58 @@
+// Draws rooms and lists of beds, and compares a description's challenge with handing out the real
+// furniture, a piece at a time.
+import random { Rng }
+import ./beds { Bed }
+import ./descriptions
+import ./helpers { after, one_of, small_inn }
+
+fn is_challenged(furniture: [Bed], text: Str) -> Bool {
+  house = after(small_inn(furniture, limit: 12), [:room(5, :describe(text))])
+  not descriptions.challenge(house, house.rooms[0]).is_empty()
+}
+
+// The slow model. Twins are first made up one way or the other, and then each bed that's wanted
+// takes a piece of its own.
+fn can_supply(furniture: [Bed], wanted: [Bed]) -> Bool {
+  if furniture.find(:zip_twins) is some(at) {
+    others = furniture[..at] + furniture[at + 1..]
+    return can_supply(others + [Bed.king], wanted)
+      or can_supply(others + [Bed.single, :single], wanted)
+  }
+
+  next = wanted.first() else return true
+  for at, piece in furniture {
+    if (piece == next or next == :double and piece is :king | :queen)
+        and can_supply(furniture[..at] + furniture[at + 1..], wanted[1..]) {
+      return true
+    }
+  }
+
+  false
+}
+
+test "a list of beds is challenged unless the room has them all at the same time" {
+  set_time_limit(120s)
+  var rng = random.new(11), supplied = 0
+  kinds = [Bed.king, :queen, :double, :single, :sofa_bed, :zip_twins]
+  for _ in 0..3000 {
+    furniture = List.filled_by(2 + rng.below(6), _ => one_of(edit rng, kinds))
+    var wanted = List<Bed>(), text = ""
+    for at in 0..2 + rng.below(2) {
+      (bed, count) = (one_of(edit rng, kinds[..5]), one_of(edit rng, [1, 1, 2]))
+      if at > 0 {
+        text.add(one_of(edit rng, [", ", " and ", " plus ", " & ", " as well as "]))
+      }
+
+      text.add(if count == 1 { "a {bed.noun}" } else { "two {bed.plural}" })
+      text.add(one_of(edit rng, ["", "", " by the window"]))
+      wanted += List.filled(count, bed)
+    }
+
+    is_true = can_supply(furniture, wanted)
+    expect (text, is_challenged(furniture, text)) == (text, not is_true)
+    if is_true { supplied += 1 }
+  }
+
+  // Both answers have to be common, or the comparison shows little.
+  expect 600 < supplied < 2400
+}
