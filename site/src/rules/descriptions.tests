@@ -272,3 +272,13 @@ test "a king doesn't pass for a double as well, while the twins that would make 
   expect titles(small_inn([:king, :zip_twins]), "A king bed, a double bed and two single beds.")
     == ["counts its twins twice"]
 }
+
+test "a bed that's named again, or offered in place of another, isn't added to it" {
+  text = each(
+    "A king bed. The double bed faces the sea.",
+    "A double bed (a king).",
+    "A king bed or a double bed.",
+    "We have a crib, and cribs are free.",
+  )
+  expect titles(small_inn([:king, :crib]), text) == []
+}

@@ -17,6 +17,10 @@ pub data Promise { subject: Subject, quote: Text, sentence: Text, for_suite: Boo
 // `end` is the position of the word after the phrase.
 data Reading { subject: Subject, end: Int }
 
+// Each of these is said by a sentence's words from `from` up to `to`.
+data Phrase { subject: Subject, from: Int, to: Int }
+data Listed { bed: Bed, count: Int, from: Int, to: Int }
+
 const door_phrases = "connecting door, connecting room, connecting rooms, interconnecting"
 const sure_leads = "sleeps, can sleep, will sleep, sleeping, accommodates, accommodate, occupancy"
 const group_leads = "family of, families of, party of, parties of, group of, groups of, beds for"
@@ -37,26 +41,73 @@ pub fn read(description: Str) -> List<Promise> {
   for sentence in sentences.split(description) {
     for_suite = sentence.mentions("connecting, interconnecting, connects, connect, connected")
     guarantee = find_guarantee(sentence)
-    var at = 0
-    while at < sentence.word_count() {
-      reading = read_phrase(sentence, at) else {
-        at += 1
-        continue
+    offered = phrases_in(sentence)
+    for phrase in offered + bed_lists(sentence, offered).flat_map(list => totals(list)) {
+      (subject, quote) = match (phrase.subject, guarantee) {
+        (:furniture(:crib, count), some(word)) => (
+          Subject.guaranteed_cribs(count),
+          sentence.quote(min(phrase.from, word), max(phrase.to, word + 1)),
+        )
+        else => (phrase.subject, sentence.quote(phrase.from, phrase.to))
       }
 
-      if not is_denied(sentence, at, reading) and not is_aside(sentence, at, reading) {
-        (subject, quote) = match (reading.subject, guarantee) {
-          (:furniture(:crib, count), some(word)) => (
-            Subject.guaranteed_cribs(count),
-            sentence.quote(min(at, word), max(reading.end, word + 1)),
-          )
-          else => (reading.subject, sentence.quote(at, reading.end))
-        }
+      found.push(Promise { subject, quote, sentence: sentence.text, for_suite })
+    }
+  }
 
-        found.push(Promise { subject, quote, sentence: sentence.text, for_suite })
+  found
+}
+
+fn phrases_in(sentence: Sentence) -> List<Phrase> {
+  var found = List<Phrase>(), at = 0
+  while at < sentence.word_count() {
+    reading = read_phrase(sentence, at) else {
+      at += 1
+      continue
+    }
+
+    if not is_denied(sentence, at, reading) and not is_aside(sentence, at, reading) {
+      found.push(Phrase { subject: reading.subject, from: at, to: reading.end })
+    }
+
+    at = reading.end
+  }
+
+  found
+}
+
+// A bed that follows a comma or a word such as "and" is in the same list as the one before, unless
+// it only names that again, as in "we have a crib, and cribs are free".
+fn bed_lists(sentence: Sentence, offered: [Phrase]) -> List<List<Listed>> {
+  var lists = List<List<Listed>>()
+  for phrase in offered {
+    :furniture(bed, count) = phrase.subject else continue
+    item = Listed { bed, count, from: phrase.from, to: phrase.to }
+    if lists.last() is some(list) and is_linked(sentence, item.from) {
+      if has_number(sentence, item.from) or not list.any(it => it.bed == bed) {
+        lists[lists.size - 1].push(item)
       }
+    } else {
+      lists.push([item])
+    }
+  }
 
-      at = reading.end
+  lists
+}
+
+fn is_linked(sentence: Sentence, at: Int) -> Bool {
+  sentence.word(at - 1) == "," or any start in at - 3..at { sentence.phrase(start, links) == at }
+}
+
+// The beds in a list are all there at once, so those that one piece of furniture could pass for are
+// added up. "A king and a double" takes two beds that could be called doubles.
+fn totals(list: [Listed]) -> List<Phrase> {
+  var found = List<Phrase>()
+  for kind in Bed.all {
+    rivals = list.filter(it => it.bed == kind or kind == :double and it.bed is :king | :queen)
+    if rivals is [first, .., last] and rivals.any(it => it.bed == kind) {
+      subject = Subject.furniture(kind, rivals.sum(it => it.count))
+      found.push(Phrase { subject, from: first.from, to: last.to })
     }
   }
 
@@ -321,10 +372,16 @@ fn is_denied(sentence: Sentence, at: Int, reading: Reading) -> Bool {
 // are not available", but not in "it has bunks and extra beds are not available".
 fn past_paired_beds(sentence: Sentence, at: Int, reading: Reading) -> Int? {
   opens_clause = sentence.word(at - 1) is "" | "," | ";" | "(" | "but" | "that" | "note"
-  is_counted = sentence.word(at) == "a" or sentence.number(at) is not none
-  if reading.subject is not :furniture(_, _) or is_counted or not opens_clause { return none }
+  if reading.subject is not :furniture(_, _) or has_number(sentence, at) or not opens_clause {
+    return none
+  }
+
   next = try sentence.phrase(reading.end, "and, or, &")
   sentence.phrase(next, "extra beds, rollaway beds, cots") else read_furniture(sentence, next)?.end
+}
+
+fn has_number(sentence: Sentence, at: Int) -> Bool {
+  sentence.word(at) == "a" or sentence.number(at) is not none
 }
 
 // Whether one of the words comes shortly before this position, in the same clause.
