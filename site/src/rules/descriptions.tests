@@ -282,3 +282,11 @@ test "a bed that's named again, or offered in place of another, isn't added to i
   )
   expect titles(small_inn([:king, :crib]), text) == []
 }
+
+test "a sentence about the Wi-Fi, or about the room by itself, can't count the room next door" {
+  text = each(
+    "Sleeps five, and you can connect to the Wi-Fi.",
+    "Sleeps five without the connecting room.",
+  )
+  expect details(harbor, text) == ["The room sleeps 2."]
+}
