@@ -290,3 +290,43 @@ test "a sentence about the Wi-Fi, or about the room by itself, can't count the r
   )
   expect details(harbor, text) == ["The room sleeps 2."]
 }
+
+test "a door changes what a sentence may promise only if the sentence offers that door" {
+  promise =
+    each("sleeps five", "two adults and a baby", "a queen bed", "three single beds", "a crib")
+  doorless = after(heron, [:remove_door(8)])
+  for other in [
+    "you can connect to the Wi-Fi",
+    "the room connects to fiber",
+    "a well connected room",
+    "handy for connecting flights",
+    "stay connected",
+    "without the connecting room",
+    "no interconnecting door",
+    "it doesn't connect to the Garden Room",
+    "the connecting room is not available",
+  ] {
+    for text in ["{promise}; {other}.", "{other}; {promise}."] {
+      expect challenged(harbor, text).size == 1
+      expect challenged(harbor, text) == challenged(harbor, text, house: doorless)
+    }
+  }
+
+  for door in [
+    "with the connecting room",
+    "with an interconnecting double",
+    "it connects to the room next to it",
+    "a door connects it to another",
+    "as two connected rooms",
+    "it connects to the Garden Room",
+    "no stairs, and a connecting door",
+  ] {
+    for text in ["{promise}; {door}.", "{door}; {promise}."] {
+      expect challenged(harbor, text) == []
+      expect challenged(harbor, text, house: doorless) != []
+    }
+  }
+
+  lofty = after(heron, [:room(garden, :name("The Loft"))])
+  expect challenged(harbor, "Connects to the loft; {promise}.", house: lofty) == []
+}
