@@ -11,7 +11,8 @@ pub fn challenge(house: Inn, room: RoomType) -> List<Challenge> {
   alone = house.room_offer(room)
   suites =
     house.doors.filter(door => door.opens_on(room.id)).filter_map(door => house.door_offer(door))
-  made = promises.read(room.description)
+  neighbors = suites.flat_map(suite => suite.rooms).filter(other => other.id != room.id)
+  made = promises.read(room.description, neighbors.map(other => other.title()))
 
   var found = List<Challenge>()
   for promise in made {

@@ -36,10 +36,11 @@ const words_of_choice =
     + "split, splits, separates, separated, convert, converts, make, makes, become, becomes, "
     + "on request, upon request"
 
-pub fn read(description: Str) -> List<Promise> {
+// `neighbors` are the names of the rooms that this one has doors to.
+pub fn read(description: Str, neighbors: [Text] = []) -> List<Promise> {
   var found = List<Promise>()
   for sentence in sentences.split(description) {
-    for_suite = sentence.mentions("connecting, interconnecting, connects, connect, connected")
+    for_suite = any word in 0..sentence.word_count() { offers_a_door(sentence, word, neighbors) }
     guarantee = find_guarantee(sentence)
     offered = phrases_in(sentence)
     for phrase in offered + bed_lists(sentence, offered).flat_map(list => totals(list)) {
@@ -56,6 +57,29 @@ pub fn read(description: Str) -> List<Promise> {
   }
 
   found
+}
+
+// Whether this word connects one room to another, and not to the Wi-Fi or the town.
+fn offers_a_door(sentence: Sentence, at: Int, neighbors: [Text]) -> Bool {
+  if sentence.word(at) is not "connect" | "connects" | "connected" | "connecting"
+      | "interconnecting" {
+    return false
+  }
+
+  door = Reading { subject: :connecting_door, end: sentence.phrase(at, door_phrases) else (at + 1) }
+  if is_denied(sentence, at, door) or sentence.word(at - 1) == "well" { return false }
+  if sentence.word(at) == "interconnecting" or sentence.word(at - 1) is "door" | "doors" | "rooms" {
+    return true
+  }
+
+  for later in at + 1..=at + 4 {
+    if sentence.word(later) is "," | ";" | "(" | ")" | "and" { break }
+    if sentence.word(later) is "door" | "doors" | "room" | "rooms" | "bedroom" | "suite" {
+      return true
+    }
+  }
+
+  neighbors.any(name => sentence.text.lower_ascii().contains(name.lower_ascii()))
 }
 
 fn phrases_in(sentence: Sentence) -> List<Phrase> {

@@ -66,10 +66,6 @@ pub fn Sentence.phrase(self, at: Int, phrases: Str) -> Int? {
   none
 }
 
-pub fn Sentence.mentions(self, phrases: Str) -> Bool {
-  any at in 0..@words.size { @phrase(at, phrases) is not none }
-}
-
 const number_words = [
   "one", "two", "three", "four", "five", "six", "seven", "eight", "nine", "ten", "eleven", "twelve",
   "thirteen", "fourteen", "fifteen", "sixteen", "seventeen", "eighteen", "nineteen", "twenty",
