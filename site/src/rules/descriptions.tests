@@ -330,3 +330,12 @@ test "a door changes what a sentence may promise only if the sentence offers tha
   lofty = after(heron, [:room(garden, :name("The Loft"))])
   expect challenged(harbor, "Connects to the loft; {promise}.", house: lofty) == []
 }
+
+test "a description can't offer cribs that no party could use" {
+  no_crib_band = after(small_inn([:queen, :crib], limit: 3), [:band(1, :need(:low_bed))])
+  expect reasons(no_crib_band, "A crib is available.") == ["No age is in a band that needs a crib."]
+  expect reasons(small_inn([:single, :crib], limit: 1, advertised: 1), "A crib is available.")
+    == ["With an adult, there's a place for no baby."]
+  expect reasons(after(small_inn([:queen, :crib, :crib]), [:own_cribs(2)]), "Two cribs.")
+    == ["With an adult, there's a place for only 1 baby."]
+}
