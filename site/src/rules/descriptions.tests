@@ -1,6 +1,8 @@
+import ./ages { Need }
 import ./example { heron }
 import ./helpers { after, small_inn }
 import ./listing { publish }
+import ./statement
 
 const attic = 5
 const garden = 5
@@ -338,4 +340,29 @@ test "a description can't offer cribs that no party could use" {
     == ["With an adult, there's a place for no baby."]
   expect reasons(after(small_inn([:queen, :crib, :crib]), [:own_cribs(2)]), "Two cribs.")
     == ["With an adult, there's a place for only 1 baby."]
+}
+
+test "a description may offer just as many cribs as the listing's own facts do" {
+  (has, limit, owned) = (each(1..=3), each(1..=4), each(3, 6))
+  (need, is_sure, has_door) = (each(Need.crib, :low_bed), each(false, true), each(false, true))
+  var house = after(
+    small_inn([Bed.single] + List.filled(has, Bed.crib), limit: limit, advertised: 1),
+    [
+      :room(attic, :count(2)),
+      :room(attic, :guarantee_cribs(is_sure)),
+      :own_cribs(if is_sure { 6 } else { owned }),
+      :band(1, :need(need)),
+    ],
+  )
+
+  if has_door { house = after(house, [:add_door(attic, attic)]) }
+  finished = publish(house) else panic("the inn has a mistake of its own")
+  facts = statement.facts(finished, finished.entries[Int(has_door)]).join(" ")
+  for count in 1..=6 {
+    is_offered = count == 1 and facts.contains("A crib is")
+      or any most in count..=6 { facts.contains("Up to {most} cribs") }
+    door = if has_door { " with the connecting room" } else { "" }
+    expect is_listed(house, "{count} cribs{door}.") == is_offered
+    expect is_listed(house, "{count} cribs guaranteed{door}.") == (is_offered and is_sure)
+  }
 }
