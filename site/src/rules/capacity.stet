@@ -2,8 +2,8 @@
 import ./ages { Need, ages_needing }
 import ./arrangement { Arrangement, Guest, Stay }
 import ./beds { places_suiting }
-import ./inn { Inn }
-import ./party { child_guest, is_true_to, keeps_age_rules }
+import ./inn { Inn, Offer }
+import ./party { Party, child_guest, is_true_to, keeps_age_rules }
 import ./search { arrange }
 
 // An arrangement for one guest, for two, and so on for as long as they fit, so its size is how
@@ -57,6 +57,20 @@ pub spec fn backs_a_baby(found: Arrangement, stay: Stay) -> Bool {
   found.stay == stay
     and (every i, guest in found.guests { (guest.need == :crib) == (i == found.guests.size - 1) })
     and any guest in found.guests { guest.age is none }
+}
+
+// The most cribs that one party can fill, which the limit or the stock may hold below the number
+// that there's space for. It may take an adult in each room.
+pub fn usable_cribs(house: Inn, offer: Offer) -> Int {
+  age = ages_needing(house.bands, :crib).last() else return 0
+  for count in reverse 1..=offer.rooms.sum(room => Int(room.cribs())) {
+    for adults in 1..=offer.rooms.size {
+      family = Party { adults, children: List.filled(count, age) }
+      if family.book(house, offer) is :fits(_) { return count }
+    }
+  }
+
+  0
 }
 
 // Arranges `size` guests, with as many adults as fit up to `most_adults`, and then the babies.

@@ -1,4 +1,6 @@
 // Challenges a description that promises more than its room has.
+import ./ages { ages_needing }
+import ./arrangement { Stay }
 import ./beds { Bed }
 import ./capacity
 import ./challenges { Challenge, Fix }
@@ -46,14 +48,19 @@ fn keeps(house: Inn, offer: Offer, subject: Subject) -> Bool {
     :guests(count) =>
       count <= offer.advertised and count <= capacity.by_size(house, offer.stay).size
     :party(members) => groups.fit(members, house, offer)
-    // Another challenge holds one room's cribs to the stock, but two rooms may be offering the same
-    // one.
-    :furniture(:crib, count) if offer.rooms.size > 1 and count > offer.stay.cribs => false
+    :furniture(:crib, count) => count <= capacity.usable_cribs(house, stocked(offer))
     :furniture(bed, count) => count <= offer.rooms.sum(room => supply(room, bed))
     :guaranteed_cribs(count) =>
       offer.guarantees_cribs() and keeps(house, offer, :furniture(:crib, count))
     :connecting_door => offer.rooms.size > 1
   }
+}
+
+// Another challenge holds one room's cribs to the stock, so this takes them as given. Two rooms may
+// be offering the same crib, and so are left as they are.
+fn stocked(offer: Offer) -> Offer {
+  [room] = offer.rooms else return offer
+  Offer { ..offer, stay: Stay { ..offer.stay, cribs: room.cribs() } }
 }
 
 fn supply(room: RoomType, promised: Bed) -> Int { room.beds.sum(bed => passes_for(bed, promised)) }
@@ -104,8 +111,10 @@ fn the_truth(house: Inn, offer: Offer, subject: Subject) -> Text {
   match subject {
     :guests(count) => about_size(house, offer, count)
     :party(members) => about_party(house, offer, members)
-    :guaranteed_cribs(count) if count <= offer.rooms[0].cribs() =>
+    :guaranteed_cribs(count) if keeps(house, offer, :furniture(:crib, count)) =>
       "Its cribs are set to On request, in the Children step."
+    :furniture(:crib, count) | :guaranteed_cribs(count) if count <= offer.rooms[0].cribs() =>
+      about_cribs(house, offer)
     :furniture(_, _) | :guaranteed_cribs(_) =>
       "The room has {words.furniture(offer.rooms[0].beds)}."
     :connecting_door => "No connecting door opens on this room."
@@ -119,6 +128,13 @@ fn about_size(house: Inn, offer: Offer, count: Int) -> Text {
   } else {
     "You advertise it for only {offer.advertised}."
   }
+}
+
+fn about_cribs(house: Inn, offer: Offer) -> Text {
+  if ages_needing(house.bands, :crib).is_empty() { return "No age is in a band that needs a crib." }
+  usable = capacity.usable_cribs(house, stocked(offer))
+  babies = if usable == 0 { "no baby" } else { "only {usable.with_noun("baby", "babies")}" }
+  "With an adult, there's a place for {babies}."
 }
 
 fn about_party(house: Inn, offer: Offer, members: [Group]) -> Text {

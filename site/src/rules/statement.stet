@@ -1,6 +1,7 @@
 // The listing's plain sentences about who fits where. Each figure comes from an arrangement.
 import unicode
 import ./ages { adult_age, ages_needing }
+import ./capacity
 import ./listing { Entry, Listing }
 import ./party { Party }
 import ./words
@@ -62,14 +63,7 @@ fn for_ages(years: [ages.Age]) -> Text {
 
 fn about_babies(listing: Listing, entry: Entry) -> Text {
   with_baby = entry.with_baby else return "It doesn't take a crib."
-  age = with_baby.guests.last()?.age else panic("the last guest is the baby")
-  rooms = entry.offer.rooms
-  cribs = largest(rooms.sum(room => Int(room.cribs())), count => {
-    any adults in 1..=rooms.size {
-      fits(listing, entry, Party { adults, children: List.filled(count, age) })
-    }
-  })
-
+  cribs = capacity.usable_cribs(listing.house, entry.offer)
   subject = if cribs > 1 { "Up to {cribs} cribs are" } else { "A crib is" }
   terms = if entry.offer.guarantees_cribs() { "guaranteed" } else { "on request" }
   others = (with_baby.guests.size - 1).with_noun("other guest", "other guests")
