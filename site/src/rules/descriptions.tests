@@ -366,3 +366,13 @@ test "a description may offer just as many cribs as the listing's own facts do" 
     expect is_listed(house, "{count} cribs guaranteed{door}.") == (is_offered and is_sure)
   }
 }
+
+test "a no that's about something else doesn't hide a promise" {
+  text = each(
+    "No more than 6 guests.",
+    "Room for 6 guests not including infants.",
+    "No charge for a crib.",
+    "No pets - two queen beds.",
+  )
+  expect titles(small_inn([:queen]), text).size == 1
+}
