@@ -140,3 +140,53 @@ test "a denial covers both beds in a pair, and no bed that's offered before it" 
 
   expect subjects("{first} {link} pets {denial}.") == subjects(first)
 }
+
+test "every kind of promise is cancelled by its own refusal, and by no other" {
+  promise = each(
+    "6 guests",
+    "a family of five",
+    "2 adults and a baby",
+    "two queen beds",
+    "a crib",
+    "a connecting door",
+  )
+  expect subjects(promise).size == 1
+  for before in [
+    "No more than",
+    "Not more than",
+    "No charge for",
+    "No extra charge for",
+    "No additional cost for",
+    "No fee for",
+    "Not only",
+    "Not just",
+    "Don't miss",
+    "No smoking",
+    "No pets -",
+    "No pets:",
+    "No stairs —",
+    "No TV |",
+    "No lift •",
+  ] {
+    expect subjects("{before} {promise}.") == subjects(promise)
+  }
+
+  for rest in [
+    "not including pets",
+    "not counting us",
+    "not far from the sea",
+    "not to be missed",
+  ] {
+    expect subjects("{promise} {rest}.") == subjects(promise)
+  }
+
+  for before in [
+    "No space for", "Not for", "We can't offer", "Without", "Not available:", "No pets or",
+  ] {
+    expect subjects("{before} {promise}.") == []
+  }
+
+  for rest in [" is not possible", ": not available", " - not provided", " unavailable"] {
+    expect subjects("{promise}{rest}.") == []
+  }
+}
