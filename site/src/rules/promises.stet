@@ -31,6 +31,10 @@ const loose_leads = "sleep, fits, holds, suits, room for, space for, suite for, 
 const fillers = "up to, as many as, no more than, a maximum of, maximum, max, of, comfortably"
 const links = "and, &, plus, +, as well as"
 
+const false_denials = "no more than, not more than, no charge, no cost, no fee, no extra charge, "
+  + "no extra cost, no extra fee, no additional charge, no additional cost, no additional fee, "
+  + "no smoking, not only, not just, not including, not counting, not far, not to be missed, t miss"
+
 const words_of_choice =
   "or, either, into, as, apart, together, join, joins, joined, joinable, zip, "
     + "split, splits, separates, separated, convert, converts, make, makes, become, becomes, "
@@ -388,8 +392,19 @@ fn find_guarantee(sentence: Sentence) -> Int? {
 fn is_denied(sentence: Sentence, at: Int, reading: Reading) -> Bool {
   if sentence.word(at) is "sleeps" | "accommodates" { return false }
   end = past_paired_beds(sentence, at, reading) else reading.end
-  follows(sentence, at, "no, not, t, cannot, without, unsuitable")
+  follows_a_denial(sentence, at)
     or sentence.phrase(end, "not, are not, is not, aren t, isn t, unavailable") is not none
+      and sentence.phrase(end, false_denials) is none
+}
+
+// A denial stops at a dash or a colon, as in "no pets - two queen beds", unless it's a heading such
+// as "not available:".
+fn follows_a_denial(sentence: Sentence, at: Int) -> Bool {
+  denial = find_before(sentence, at, "no, not, t, cannot, without, unsuitable") else return false
+  between = sentence.quote(denial, at + 1)
+  is_parted = [":", " - ", "–", "—", "|", "•"].any(mark => between.contains(mark))
+  sentence.phrase(denial, false_denials) is none
+    and (not is_parted or sentence.word(denial + 1) is "available" | "provided" | "included")
 }
 
 // Two kinds of bed share a verb if they open a clause with no number, as in "cribs and extra beds
@@ -408,12 +423,16 @@ fn has_number(sentence: Sentence, at: Int) -> Bool {
   sentence.word(at) == "a" or sentence.number(at) is not none
 }
 
-// Whether one of the words comes shortly before this position, in the same clause.
 fn follows(sentence: Sentence, at: Int, words: Str) -> Bool {
+  find_before(sentence, at, words) is not none
+}
+
+// Where one of the words comes shortly before this position, in the same clause.
+fn find_before(sentence: Sentence, at: Int, words: Str) -> Int? {
   for earlier in reverse at - 4..at {
-    if sentence.word(earlier) is "," | ";" | "(" | ")" | "and" | "but" | "with" { return false }
-    if sentence.phrase(earlier, words) is not none { return true }
+    if sentence.word(earlier) is "," | ";" | "(" | ")" | "and" | "but" | "with" { return none }
+    if sentence.phrase(earlier, words) is not none { return earlier }
   }
 
-  false
+  none
 }
