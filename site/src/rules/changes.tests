@@ -1,3 +1,4 @@
+import ./challenges
 import ./example { heron }
 import ./helpers { after }
 
@@ -23,4 +24,11 @@ test "a full room takes no more beds" {
 
 test "a room that an order doesn't name goes last" {
   expect after(heron, [:order_rooms([7, 6])]).rooms.map(room => room.id) == [7, 6, 5]
+}
+
+test "cutting a sentence leaves no piece of it behind" {
+  steps: List<Change> = [:room(6, :describe("Sleeps 6, just 0.5 km from the sea. Quiet."))]
+  house = after(heron, steps)
+  broken = challenges.of(house).first_where(it => it.topic == :room(6)) else panic("none")
+  expect after(house, [broken.fixes[0].change]).rooms[1].description == "Quiet."
 }
