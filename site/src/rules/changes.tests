@@ -32,3 +32,34 @@ test "cutting a sentence leaves no piece of it behind" {
   broken = challenges.of(house).first_where(it => it.topic == :room(6)) else panic("none")
   expect after(house, [broken.fixes[0].change]).rooms[1].description == "Quiet."
 }
+
+test "a cut takes the whole of the broken sentence, and leaves its neighbors as they were" {
+  broken = each(
+    "Sleeps 6.",
+    "Sleeps six!!!",
+    "Sleeps six?!",
+    "Sleeps six...",
+    "(Sleeps six.)",
+    "“Sleeps six.”",
+    "Sleeps 6 at $99.50 a night.",
+    "Sleeps 6 in approx. 30 sq. m.",
+    "Sleeps 6, incl. breakfast.",
+    "Only 5 min. from town, it sleeps 6.",
+    "See heron.example, where it sleeps 6.",
+    "SLEEPS MAX. 6.",
+  )
+
+  for other in ["Quiet.", "Wow!!", "It's 1.5 km away.", "(In the loft.)", "For 2 max."] {
+    for (text, rest) in [
+      ("{broken} {other}", other),
+      ("{other} {broken}", other),
+      ("{other} {broken} {other}", "{other} {other}"),
+      ("{other} Sleeps six\n{other}", "{other}\n{other}"),
+      ("{other}\nSleeps six\n{other}", "{other}\n{other}"),
+    ] {
+      house = after(heron, [:room(6, :describe(text))])
+      cuts = challenges.of(house).filter(it => it.topic == :room(6)).flat_map(it => it.fixes)
+      expect cuts.map(fix => after(house, [fix.change]).rooms[1].description) == [rest]
+    }
+  }
+}
