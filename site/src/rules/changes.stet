@@ -95,10 +95,7 @@ fn RoomChange.apply(self, edit room: RoomType) {
     :limit(guests) => room.limit = guests
     :advertise(guests) => room.advertised = guests
     :describe(text) => room.description = text
-    :cut(sentence) => {
-      kept = sentences.split(room.description).map(it => it.text).filter(it => it != sentence)
-      room.description = kept.join("").trim()
-    }
+    :cut(sentence) => room.description = sentences.without(room.description, sentence)
   }
 }
 

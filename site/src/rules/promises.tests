@@ -5,6 +5,7 @@ test "the usual ways to promise four guests are all read" {
     "Sleeps 4",
     "Sleeps max. 4",
     "Sleeps Max. Four",
+    "Sleeps max.4",
     "Max. occupancy 4",
     "Holds four",
     "SLEEPS: FOUR!",
@@ -101,6 +102,7 @@ test "what isn't a promise is left alone" {
 
 test "a number that counts something else isn't the top of a range" {
   expect subjects("Sleeps 2 | 25 m²") == [:guests(2)]
+  expect subjects("Sleeps 2 | 1.5, with a shower") == [:guests(2)]
   expect subjects("Sleeps 2 - 4 people") == [:guests(4)]
   expect subjects("Sleep 20 yards from the sea").is_empty()
 }

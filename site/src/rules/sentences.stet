@@ -6,33 +6,72 @@ data Word { text: Text, from: Size, to: Size }
 pub type Sentence { pub readonly text: Text, words: List<Word> }
 
 const letters = ascii_set_where(c => c is 'a'..='z' | 'A'..='Z' | '0'..='9')
+const endings = ascii_set(`.!?)"'`)
 
 // Joined together again, the sentences are the whole text.
 pub fn split(text: Str) -> List<Sentence> {
   var found = List<Sentence>(), start = 0
-  for at, byte in text.bytes {
-    is_stop = byte is '.' | '!' | '?' | '\n' and not runs_on(text[..at + 1], text[at + 1..])
-    if is_stop or at == text.size - 1 {
-      found.push(Sentence { text: text[start..at + 1], words: words_in(text[start..at + 1]) })
-      start = at + 1
-    }
+  while start < text.size {
+    end = start + first_size(text[start..])
+    found.push(Sentence { text: text[start..end], words: words_in(text[start..end]) })
+    start = end
   }
 
   found
 }
 
-// "Sleeps max. Five" is one sentence, but "Sleeps 5 max. Tea on arrival" is two.
-fn runs_on(before: Str, after: Str) -> Bool {
-  if not before.ends_with("max.") and not before.ends_with("Max.") { return false }
-  next = words_in(after).first() else return true
-  after[next.from] is not 'A'..='Z' or number_words.has(next.text)
+// The text with this sentence cut. If that ended a line, the line still ends there.
+pub fn without(text: Str, cut: Str) -> Text {
+  var kept = ""
+  for sentence in split(text) {
+    if sentence.text != cut {
+      kept.add(sentence.text)
+    } else if cut.ends_with("\n") and not kept.ends_with("\n") {
+      kept.add("\n")
+    }
+  }
+
+  kept.trim()
 }
 
-// The marks that change a meaning count as words. The rest only part them, so "can't" is two.
+// The size of the first sentence, with all the marks that close it.
+fn first_size(text: Str) -> Int {
+  for at, byte in text.bytes {
+    if byte == '\n' { return at + 1 }
+    if byte is '!' | '?' or byte == '.' and not runs_on(text[..at], text[at + 1..]) {
+      end = text.bytes.skip(at, endings)
+      return if text[end..].starts_with("”") { end + "”".size } else { end }
+    }
+  }
+
+  text.size
+}
+
+// Whether a full stop is inside a sentence, as in "0.5 km" and "5 min. away". "Sleeps max. Five" is
+// one sentence, but "Sleeps 5 max. Tea on arrival" is two.
+fn runs_on(before: Str, after: Str) -> Bool {
+  last = words_in(before).last() else return false
+  next = words_in(after).first_where(word => letters.has(word.text[0])) else return false
+  if last.to < before.size { return false }
+  if next.from == 0 and after[0] is 'a'..='z' or is_decimal_point(before, after) { return true }
+  last.text is "max" | "approx" | "incl" | "min" | "mins" | "sq" | "ft"
+    and (after[next.from] is not 'A'..='Z' or last.text == "max" and number_words.has(next.text))
+}
+
+fn is_decimal_point(before: Str, after: Str) -> Bool {
+  before.bytes.last() is some('0'..='9') and after.bytes.first() is some('0'..='9')
+}
+
+// The marks that change a meaning count as words. The rest only part them, so "can't" is two,
+// though "0.5" is one.
 fn words_in(text: Str) -> List<Word> {
   var found = List<Word>(), from = 0
   while from < text.size {
-    to = max(text.bytes.skip(from, letters), from + 1)
+    var to = max(text.bytes.skip(from, letters), from + 1)
+    if text.bytes.get(to) == '.' and is_decimal_point(text[..to], text[to + 1..]) {
+      to = text.bytes.skip(to + 1, letters)
+    }
+
     if letters.has(text[from]) or text[from] is ',' | ';' | '(' | ')' | '+' | '&' {
       found.push(Word { text: text[from..to].lower_ascii(), from, to })
     }
