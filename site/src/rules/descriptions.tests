@@ -376,3 +376,10 @@ test "a no that's about something else doesn't hide a promise" {
   )
   expect titles(small_inn([:queen]), text).size == 1
 }
+
+test "beds keep their number, whatever they're called" {
+  text =
+    each("Two travel cots", "Two sleeper sofas", "Three comfortable single beds", "3 x single beds")
+  expect titles(small_inn([:single, :single, :sofa_bed, :crib], limit: 4), text)
+    == ["promises “{text}”"]
+}
