@@ -192,3 +192,21 @@ test "every kind of promise is cancelled by its own refusal, and by no other" {
     expect subjects("{promise}{rest}.") == []
   }
 }
+
+test "every name for a bed is read with its number, in the plural and after a describing word" {
+  bed = each(Bed.king, :queen, :double, :single, :sofa_bed, :bunk, :crib)
+  for name in names(bed).split(',').map(it => it.trim()).filter(it => not it.ends_with("s")) {
+    noun = if bed is :sofa_bed | :bunk | :crib { name } else { "{name} bed" }
+    plural = if noun.ends_with("ch") { "{noun}es" } else { "{noun}s" }
+    for word in ["", "large ", "comfy new ", "extra-large ", "full-size "] {
+      expect subjects("A {word}{noun}") == [:furniture(bed, 1)]
+      for number in ["Three", "3", "3 x", "3x"] {
+        expect subjects("{number} {word}{plural}") == [:furniture(bed, 3)]
+      }
+    }
+  }
+
+  expect subjects("Two baby cribs") == [:furniture(:crib, 2)]
+  expect subjects("It has connecting doors") == [:connecting_door]
+  expect subjects("Room 7 has twin beds") == [:furniture(:single, 2)]
+}
