@@ -21,7 +21,9 @@ data Reading { subject: Subject, end: Int }
 data Phrase { subject: Subject, from: Int, to: Int }
 data Listed { bed: Bed, count: Int, from: Int, to: Int }
 
-const door_phrases = "connecting door, connecting room, connecting rooms, interconnecting"
+const door_phrases =
+  "connecting door, connecting doors, connecting room, connecting rooms, interconnecting"
+
 const sure_leads = "sleeps, can sleep, will sleep, sleeping, accommodates, accommodate, occupancy"
 const group_leads = "family of, families of, party of, parties of, group of, groups of, beds for"
 
@@ -29,6 +31,10 @@ const loose_leads = "sleep, fits, holds, suits, room for, space for, suite for, 
   + "ideal for, perfect for, great for, suitable for"
 
 const fillers = "up to, as many as, no more than, a maximum of, maximum, max, of, comfortably"
+
+const describing_words = "x, large, big, small, extra, super, full size, comfortable, comfy, cozy, "
+  + "luxury, new, separate"
+
 const links = "and, &, plus, +, as well as"
 
 const false_denials = "no more than, not more than, no charge, no cost, no fee, no extra charge, "
@@ -175,7 +181,7 @@ fn read_phrase(sentence: Sentence, at: Int) -> Reading? {
 // A number that follows words such as "sleeps" or "room for".
 fn read_introduced(sentence: Sentence, at: Int) -> Reading? {
   sure = sentence.phrase(at, sure_leads) else sentence.phrase(at, group_leads)
-  start = past_fillers(sentence, try (sure else sentence.phrase(at, loose_leads)))
+  start = past(sentence, try (sure else sentence.phrase(at, loose_leads)), fillers)
   if read_group(sentence, start) is some((first, after)) {
     return read_party(sentence, first, after)
   }
@@ -186,9 +192,9 @@ fn read_introduced(sentence: Sentence, at: Int) -> Reading? {
   reading
 }
 
-fn past_fillers(sentence: Sentence, at: Int) -> Int {
+fn past(sentence: Sentence, at: Int, phrases: Str) -> Int {
   var end = at
-  while sentence.phrase(end, fillers) is some(next) { end = next }
+  while sentence.phrase(end, phrases) is some(next) { end = next }
   end
 }
 
@@ -228,10 +234,10 @@ fn read_party(sentence: Sentence, first: Group, at: Int) -> Reading {
 // Such as "plus a baby" or ", and up to two teens". This and the next five return what they read,
 // and the position of the word after it.
 fn read_added(sentence: Sentence, at: Int, earlier: [Group]) -> (Group, Int)? {
-  mark = past_fillers(sentence, at)
+  mark = past(sentence, at, fillers)
   link = if sentence.word(mark) is "," | "(" { mark + 1 } else { mark }
   after = try sentence.phrase(link, links)
-  start = past_fillers(sentence, sentence.phrase(after, "their") else after)
+  start = past(sentence, sentence.phrase(after, "their") else after, fillers)
   if sentence.phrase(start, "baby, infant, toddler, child, kid, teen, teenager, adult") is some(end)
       and ends_a_count(sentence, end) {
     return (Group { kind: (try read_kind(sentence, start)).0, count: 1 }, end)
@@ -342,7 +348,7 @@ fn is_a_thing(sentence: Sentence, noun: Int) -> Bool {
 // Such as "two queen beds", "a king" or "bunks".
 fn read_furniture(sentence: Sentence, at: Int) -> Reading? {
   count = if sentence.word(at) == "a" { some(1) } else { sentence.number(at) }
-  start = if count is none { at } else { at + 1 }
+  start = if count is none { at } else { past(sentence, at + 1, describing_words) }
   for bed in [Bed.sofa_bed, :bunk, :crib] {
     if sentence.phrase(start, names(bed)) is some(end) {
       return Reading { subject: :furniture(bed, count else 1), end }
@@ -372,9 +378,9 @@ table names(bed: Bed) -> Str {
   :queen                              => "queen, queens"
   :double                             => "double, doubles"
   :single or :zip_twins or :child_bed => "single, singles, twin, twins"
-  :sofa_bed                           => "double sofa bed, double sofa beds, sofa bed, sofa beds, sofabed, sleeper sofa, pull out couch, pull out sofa"
+  :sofa_bed                           => "double sofa bed, double sofa beds, sofa bed, sofa beds, sofabed, sofabeds, sleeper sofa, sleeper sofas, pull out couch, pull out couches, pull out sofa, pull out sofas"
   :bunk                               => "bunk beds, bunk bed, bunks, bunk"
-  :crib                               => "crib, cribs, travel cot, baby cot"
+  :crib                               => "crib, cribs, travel cot, travel cots, baby cot, baby cots, travel crib, travel cribs, baby crib, baby cribs"
 }
 
 // Where the sentence says "guaranteed" without denying it. A plain "no" isn't enough to deny it, as

@@ -110,10 +110,10 @@ const number_words = [
   "thirteen", "fourteen", "fifteen", "sixteen", "seventeen", "eighteen", "nineteen", "twenty",
 ]
 
-// A number of four digits or more is a year or a price, and not a count.
+// A number of four digits or more is a year or a price, and not a count. "3x" is three.
 pub fn Sentence.number(self, at: Int) -> Int? {
   word = @word(at)
   if number_words.find(word) is some(position) { return position + 1 }
   if word.size > 3 { return none }
-  word.to_int()
+  (word.strip_suffix("x") else word).to_int()
 }
