@@ -383,3 +383,8 @@ test "beds keep their number, whatever they're called" {
   expect titles(small_inn([:single, :single, :sofa_bed, :crib], limit: 4), text)
     == ["promises “{text}”"]
 }
+
+test "to guarantee a crib is the same as to call it guaranteed" {
+  house = after(small_inn([:queen, :crib], limit: 3), [:room(attic, :count(10))])
+  expect titles(house, "We guarantee a crib.") == ["promises “guarantee a crib”"]
+}
