@@ -164,6 +164,10 @@ test "whatever the stock, a listed guarantee has a crib for every room, and a de
     "No pets, but you're guaranteed {crib}.",
     "Having {crib} at no cost is guaranteed.",
     "Have {crib} guaranteed, not just on request.",
+    "We guarantee {crib}.",
+    "Booking guarantees you {crib}.",
+    "We guarantee to have {crib}.",
+    "It comes with the guarantee of {crib}.",
   ] {
     expect is_listed(house, text) == (is_offered and is_sure)
     if is_listed(house, text) { expect owned >= 3 * cribs }
@@ -174,6 +178,10 @@ test "whatever the stock, a listed guarantee has a crib for every room, and a de
     "Ask for {crib}, which can’t always be guaranteed.",
     "Ask for {crib}, though it's never guaranteed.",
     "Ask for {crib}. A quiet night is guaranteed.",
+    "Ask for {crib}, though we can’t guarantee {crib}.",
+    "We are unable to guarantee {crib}.",
+    "We guarantee sleep, and have {crib}.",
+    "We have {crib}, and a best price guarantee.",
   ] {
     expect is_listed(house, text) == is_offered
   }
