@@ -51,10 +51,9 @@ pub fn read(description: Str, neighbors: [Text] = []) -> List<Promise> {
   var found = List<Promise>()
   for sentence in sentences.split(description) {
     for_suite = any word in 0..sentence.word_count() { offers_a_door(sentence, word, neighbors) }
-    guarantee = find_guarantee(sentence)
     offered = phrases_in(sentence)
     for phrase in offered + bed_lists(sentence, offered).flat_map(list => totals(list)) {
-      (subject, quote) = match (phrase.subject, guarantee) {
+      (subject, quote) = match (phrase.subject, find_guarantee(sentence, phrase.from)) {
         (:furniture(:crib, count), some(word)) => (
           Subject.guaranteed_cribs(count),
           sentence.quote(min(phrase.from, word), max(phrase.to, word + 1)),
@@ -383,12 +382,16 @@ table names(bed: Bed) -> Str {
   :crib                               => "crib, cribs, travel cot, travel cots, baby cot, baby cots, travel crib, travel cribs, baby crib, baby cribs"
 }
 
-// Where the sentence says "guaranteed" without denying it. A plain "no" isn't enough to deny it, as
-// in "a crib at no cost is guaranteed".
-fn find_guarantee(sentence: Sentence) -> Int? {
-  denials = "not, t, cannot, never, nor, no longer, no means, no guaranteed, non guaranteed"
+// Where the sentence says "guaranteed", or "guarantee" shortly before the word at `subject`,
+// without denying it. A plain "no" isn't enough to deny it, as in "a crib at no cost is
+// guaranteed".
+fn find_guarantee(sentence: Sentence, subject: Int) -> Int? {
+  denials = "not, t, cannot, unable, never, nor, no longer, no means, no guaranteed, non guaranteed"
+  verb = find_before(sentence, subject, "guarantee, guarantees")
   for at in 0..sentence.word_count() {
-    if sentence.word(at) == "guaranteed" and not follows(sentence, at, denials) { return at }
+    if (sentence.word(at) == "guaranteed" or verb == at) and not follows(sentence, at, denials) {
+      return at
+    }
   }
 
   none
