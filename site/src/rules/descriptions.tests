@@ -396,3 +396,8 @@ test "to guarantee a crib is the same as to call it guaranteed" {
   house = after(small_inn([:queen, :crib], limit: 3), [:room(attic, :count(10))])
   expect titles(house, "We guarantee a crib.") == ["promises “guarantee a crib”"]
 }
+
+test "tea or coffee in the same sentence isn't a choice of beds" {
+  expect titles(small_inn([:zip_twins]), "A king bed and two single beds, with tea or coffee.")
+    == ["counts its twins twice"]
+}
