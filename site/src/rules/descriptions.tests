@@ -401,3 +401,33 @@ test "tea or coffee in the same sentence isn't a choice of beds" {
   expect titles(small_inn([:zip_twins]), "A king bed and two single beds, with tea or coffee.")
     == ["counts its twins twice"]
 }
+
+test "a clause about something else changes nothing about the twins" {
+  house = small_inn([:zip_twins, :sofa_bed, :crib])
+  link = each(", with ", " with ", "; ", ", and ", " and ", " but ", ", ")
+  for other in [
+    "tea or coffee",
+    "a crib on request",
+    "a sofa bed upon request",
+    "either view",
+    "a door into the garden",
+    "a desk as standard",
+    "a sofa that becomes a bed",
+    "a view that makes the trip",
+  ] {
+    expect titles(house, "A king bed and two single beds{link}{other}.")
+      == ["counts its twins twice"]
+    for honest in [
+      "A king bed or two single beds",
+      "A king bed, or if you prefer, twin beds",
+      "A king bed (twin beds, on request)",
+      "A king bed; twin beds, available on request",
+      "A king bed with twin beds on request",
+      "Twin beds, which can be joined, and so a king bed",
+      "Two single beds, pushed together, give a king bed",
+      "Twin beds, which we can set up for you as a king bed",
+    ] {
+      expect titles(house, "{honest}{link}{other}.") == []
+    }
+  }
+}
