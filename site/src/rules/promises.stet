@@ -41,10 +41,11 @@ const false_denials = "no more than, not more than, no charge, no cost, no fee, 
   + "no extra cost, no extra fee, no additional charge, no additional cost, no additional fee, "
   + "no smoking, not only, not just, not including, not counting, not far, not to be missed, t miss"
 
+const words_of_joining = "apart, together, join, joins, joined, joinable, zip, split, splits, "
+  + "separates, separated, convert, converts"
+
 const words_of_choice =
-  "or, either, into, as, apart, together, join, joins, joined, joinable, zip, "
-    + "split, splits, separates, separated, convert, converts, make, makes, become, becomes, "
-    + "on request, upon request"
+  "or, either, into, as, make, makes, become, becomes, on request, upon request"
 
 // `neighbors` are the names of the rooms that this one has doors to.
 pub fn read(description: Str, neighbors: [Text] = []) -> List<Promise> {
@@ -149,24 +150,31 @@ fn totals(list: [Listed]) -> List<Phrase> {
 
 // Whether a sentence that names one of these beds offers a choice, as "a king or two singles" does.
 pub fn offers_a_choice(description: Str, beds: [Bed]) -> Bool {
-  sentences.split(description).filter(has_word_of_choice).any(sentence => {
-    read(sentence.text).any(promise => promise.subject is :furniture(bed, _) and beds.has(bed))
+  sentences.split(description).any(sentence => {
+    phrases_in(sentence).any(phrase => {
+      phrase.subject is :furniture(bed, _)
+        and beds.has(bed)
+        and any at in 0..sentence.word_count() { is_choice_of(sentence, at, phrase) }
+    })
   })
 }
 
-fn has_word_of_choice(sentence: Sentence) -> Bool {
-  var at = 0
-  while at < sentence.word_count() {
-    if sentence.phrase(at, "as well as, as well") is some(end) {
-      at = end
-    } else if sentence.phrase(at, words_of_choice) is none {
-      at += 1
-    } else {
-      return true
-    }
+// Whether the word at this position offers a choice of the bed. An everyday word has to be in the
+// bed's clause or to open one, since it may be about something else, as in "with tea or coffee".
+fn is_choice_of(sentence: Sentence, at: Int, bed: Phrase) -> Bool {
+  if sentence.phrase(at, words_of_joining) is not none { return true }
+  if parts_clauses(sentence, at - 1)
+      and sentence.phrase(at, "or, on request, upon request, available on request") is not none {
+    return true
   }
 
-  false
+  sentence.phrase(at, words_of_choice) is not none
+    and (sentence.phrase(at, "as well") else sentence.phrase(at - 2, "as well as")) is none
+    and not any between in min(at, bed.from)..max(at, bed.from) { parts_clauses(sentence, between) }
+}
+
+fn parts_clauses(sentence: Sentence, at: Int) -> Bool {
+  sentence.word(at) is "," | ";" | "(" | ")" | "and" | "but" | "with"
 }
 
 fn read_phrase(sentence: Sentence, at: Int) -> Reading? {
@@ -439,7 +447,7 @@ fn follows(sentence: Sentence, at: Int, words: Str) -> Bool {
 // Where one of the words comes shortly before this position, in the same clause.
 fn find_before(sentence: Sentence, at: Int, words: Str) -> Int? {
   for earlier in reverse at - 4..at {
-    if sentence.word(earlier) is "," | ";" | "(" | ")" | "and" | "but" | "with" { return none }
+    if parts_clauses(sentence, earlier) { return none }
     if sentence.phrase(earlier, words) is not none { return earlier }
   }
 
