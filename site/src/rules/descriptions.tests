@@ -431,3 +431,8 @@ test "a clause about something else changes nothing about the twins" {
     }
   }
 }
+
+test "a promise that counts on the room next door is answered with what the pair has" {
+  expect details(harbor, "Sleeps six with the connecting room.")
+    == ["Garden Room + Harbor Twin: The pair sleeps 5."]
+}
