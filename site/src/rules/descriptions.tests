@@ -1,4 +1,5 @@
 import ./ages { Need }
+import ./changes { Change }
 import ./example { heron }
 import ./helpers { after, small_inn }
 import ./listing { publish }
@@ -435,4 +436,45 @@ test "a clause about something else changes nothing about the twins" {
 test "a promise that counts on the room next door is answered with what the pair has" {
   expect details(harbor, "Sleeps six with the connecting room.")
     == ["Garden Room + Harbor Twin: The pair sleeps 5."]
+}
+
+test "each way for a pair to fall short is told of that pair, from either of its rooms" {
+  (promise, steps, reason) = each<(Text, List<Change>, Text)>(
+    ("Sleeps six", [], "The pair sleeps 5."),
+    ("Sleeps five", [:advertise_door(8, 4)], "You advertise it for only 4."),
+    ("Four adults and two teens", [], "The pair sleeps 5."),
+    ("Five adults and a baby", [:room(garden, :limit(3))], "That's 6 people, over the limit of 5."),
+    ("Two adults and two babies", [], "Only 1 crib."),
+    ("Three adults and a baby", [:room(garden, :remove_bed(:crib))], "The pair has no crib."),
+    ("Four adults and a baby", [:own_cribs(0)], "You have 0 cribs to spare for this pair."),
+    ("An adult and three toddlers", [:room(garden, :limit(3))], "Needs an adult in each room."),
+    (
+      "Two queen beds",
+      [],
+      "The pair has 1 queen bed, 1 single bed, 1 pair of joinable twins and 1 crib.",
+    ),
+    ("Two cribs", [:room(harbor, :add_bed(:crib))], "You have 1 crib to spare for this pair."),
+    ("A crib", [:band(1, :need(:low_bed))], "No age is in a band that needs a crib."),
+    (
+      "A guaranteed crib",
+      [:room(garden, :guarantee_cribs(false))],
+      "Its cribs are set to On request, in the Children step.",
+    ),
+  )
+
+  found = challenged(
+    each(garden, harbor),
+    "{promise} with the connecting room.",
+    house: after(heron, steps),
+  )
+  expect found.map(it => it.detail) == ["Garden Room + Harbor Twin: {reason}"]
+}
+
+test "a room that has two doors is told what each of its pairs has" {
+  house = after(heron, [:add_door(harbor, hayloft)])
+  expect challenged(harbor, "Sleeps nine with the connecting room.", house: house)
+      .map(it => it.detail)
+    == [
+      "Garden Room + Harbor Twin: The pair sleeps 5. Harbor Twin + The Hayloft: The pair sleeps 8.",
+    ]
 }
