@@ -63,7 +63,7 @@ pub spec fn backs_a_baby(found: Arrangement, stay: Stay) -> Bool {
 // that there's space for. It may take an adult in each room.
 pub fn usable_cribs(house: Inn, offer: Offer) -> Int {
   age = ages_needing(house.bands, :crib).last() else return 0
-  for count in reverse 1..=offer.rooms.sum(room => Int(room.cribs())) {
+  for count in reverse 1..=offer.cribs() {
     for adults in 1..=offer.rooms.size {
       family = Party { adults, children: List.filled(count, age) }
       if family.book(house, offer) is :fits(_) { return count }

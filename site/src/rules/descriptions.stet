@@ -20,10 +20,16 @@ pub fn challenge(house: Inn, room: RoomType) -> List<Challenge> {
   for promise in made {
     if keeps(house, alone, promise.subject) { continue }
     if promise.for_suite and suites.any(suite => keeps(house, suite, promise.subject)) { continue }
+    detail = if promise.for_suite and not suites.is_empty() {
+      suites.map(suite => "{suite.name}: {the_truth(house, suite, promise.subject)}").join(" ")
+    } else {
+      the_truth(house, alone, promise.subject)
+    }
+
     broken = Challenge {
       topic: :room(room.id),
       title: "The description of {room.title()} promises “{promise.quote}”",
-      detail: the_truth(house, alone, promise.subject),
+      detail,
       fixes: fixes(house, room, promise),
     }
 
@@ -113,24 +119,33 @@ fn the_truth(house: Inn, offer: Offer, subject: Subject) -> Text {
     :party(members) => about_party(house, offer, members)
     :guaranteed_cribs(count) if keeps(house, offer, :furniture(:crib, count)) =>
       "Its cribs are set to On request, in the Children step."
-    :furniture(:crib, count) | :guaranteed_cribs(count) if count <= offer.rooms[0].cribs() =>
-      about_cribs(house, offer)
+    :furniture(:crib, count) | :guaranteed_cribs(count) if count <= offer.cribs() =>
+      about_cribs(house, offer, count)
     :furniture(_, _) | :guaranteed_cribs(_) =>
-      "The room has {words.furniture(offer.rooms[0].beds)}."
+      "The {noun(offer)} has {words.furniture(offer.rooms.flat_map(room => room.beds))}."
     :connecting_door => "No connecting door opens on this room."
   }
+}
+
+fn noun(offer: Offer) -> Str {
+  if offer.rooms.size > 1 { "pair" } else { "room" }
 }
 
 fn about_size(house: Inn, offer: Offer, count: Int) -> Text {
   sleeps = capacity.by_size(house, offer.stay).size
   if count > sleeps {
-    "The room sleeps {sleeps}."
+    "The {noun(offer)} sleeps {sleeps}."
   } else {
     "You advertise it for only {offer.advertised}."
   }
 }
 
-fn about_cribs(house: Inn, offer: Offer) -> Text {
+fn about_stock(offer: Offer, cribs: Int) -> Text {
+  "You have {cribs.with_noun("crib", "cribs")} to spare for this {noun(offer)}."
+}
+
+fn about_cribs(house: Inn, offer: Offer, count: Int) -> Text {
+  if count > stocked(offer).stay.cribs { return about_stock(offer, offer.stay.cribs) }
   if ages_needing(house.bands, :crib).is_empty() { return "No age is in a band that needs a crib." }
   usable = capacity.usable_cribs(house, stocked(offer))
   babies = if usable == 0 { "no baby" } else { "only {usable.with_noun("baby", "babies")}" }
@@ -145,13 +160,13 @@ fn about_party(house: Inn, offer: Offer, members: [Group]) -> Text {
     :too_few_beds(places) => about_size(house, offer, places + 1)
     :over_advertised(most) => "You advertise it for only {most}."
     :over_limit(limit) => "That's {groups.size(members)} people, over the limit of {limit}."
-    :too_few_cribs(cribs) if cribs < offer.rooms[0].cribs() =>
-      "You have {cribs.with_noun("crib", "cribs")} to spare for this room."
-    :too_few_cribs(0) => "The room has no crib."
+    :too_few_cribs(cribs) if cribs < offer.cribs() => about_stock(offer, cribs)
+    :too_few_cribs(0) => "The {noun(offer)} has no crib."
     :too_few_full_beds(places) if groups.count(members, :adult) > places =>
-      "Some of the room's beds suit only children."
-    :too_few_full_beds(places) => "The room has full-size beds for only {places}, and your age bands rule out a top bunk or a child's bed."
-    :too_young_for_next_door => "They need an adult with them, and there's no place for one."
+      "Some of the {noun(offer)}'s beds suit only children."
+    :too_few_full_beds(places) => "The {noun(offer)} has full-size beds for only {places}, and your age bands rule out a top bunk or a child's bed."
+    :too_young_for_next_door if offer.rooms.size == 1 =>
+      "They need an adult with them, and there's no place for one."
     else => "{words.refusal(reason)}."
   }
 }

@@ -121,6 +121,9 @@ pub data Offer {
   rooms: List<RoomType>,
 }
 
+// How many cribs its rooms have space for, which may be more than the house can bring.
+pub fn Offer.cribs(self) -> Int { @rooms.sum(room => Int(room.cribs())) }
+
 // Whether none of its cribs is only on request.
 pub fn Offer.guarantees_cribs(self) -> Bool {
   @rooms.all(room => room.guarantees_cribs or room.cribs() == 0)
