@@ -4,7 +4,7 @@ import ./ages { Age, Need, ages_needing, band_for, has_need }
 import ./arrangement { Arrangement, Guest, Room, guests_in }
 import ./beds { beds_for, can_stand_in, places_suiting }
 import ./inn { Inn, Offer, max_guests }
-import ./party { Party, Reason, has_one_band, is_true_to }
+import ./party { Party, Reason, has_one_band, is_true_to, shortage }
 
 part proofs/choices
 part proofs/counts
@@ -176,22 +176,27 @@ pub fn refusal(groups: [Group], house: Inn, offer: Offer) -> Reason? {
   // No stay takes such a crowd, and there are too many ways to choose its ages.
   if size(groups) > 2 * max_guests { return :over_limit(offer.stay.limit()) }
 
-  var reasons = List<Reason>()
+  // Searching two rooms at every choice of ages would take seconds, so the counts come first.
+  var shortages = List<Reason>(), found: Reason? = none
+  unlimited = Offer { ..offer, advertised: 2 * max_guests }
   for party in parties(groups, house, offer) {
-    if party.book(house, offer) is :refused(reason) { reasons.push(reason) }
+    if shortage(offer.stay, needs_of(party, house)) is some(reason) {
+      shortages.push(reason)
+    } else if (found is none or might_fit(party, house, unlimited)) and party.book(house, offer) is :refused(reason) {
+      if reason is :over_advertised(_) { return reason }
+      found = found else reason
+    }
   }
 
-  reasons.max_by(nearness)
+  found else shortages.max_by(nearness)
 }
 
 // Cribs are only to blame for those who can't have a bed instead.
-table nearness(reason: Reason) -> Int {
-  :too_few_cribs(_)     => 0
-  :too_few_beds(_)      => 1
-  :over_limit(_)        => 2
-  :too_few_full_beds(_) => 3
-  :over_advertised(_)   => 5
-  else                  => 4
+table nearness(shortfall: Reason) -> Int {
+  :too_few_cribs(_) => 0
+  :too_few_beds(_)  => 1
+  :over_limit(_)    => 2
+  else              => 3
 }
 
 // Enough of the parties that the groups could be that, if any fits, one of these does.

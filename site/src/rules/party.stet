@@ -124,9 +124,7 @@ pub fn Party.try_in(self, house: Inn, stay: Stay) -> Verdict {
     )
   }
 
-  :fits(
-    arrange(stay, guests) else return :refused(shortage(stay, guests) else obstacle(stay, guests))
-  )
+  :fits(arrange(stay, guests) else return :refused(obstacle(stay, guests)))
 }
 
 // An innkeeper may advertise fewer than her beds take, and the listing then offers no more.
@@ -150,25 +148,25 @@ pub fn Party.book(self, house: Inn, offer: Offer) -> Verdict {
 }
 
 // What a plain count shows that there's too little of.
-fn shortage(stay: Stay, guests: [Guest]) -> Reason? {
+pub fn shortage(stay: Stay, needs: [Need]) -> Reason? {
   furniture = stay.rooms.flat_map(room => room.beds)
-  babies = guests.count(guest => guest.need == :crib)
+  babies = needs.count(need => need == :crib)
   cribs = min(places_suiting(furniture, :crib), stay.cribs)
   limit = stay.limit()
   full_beds = places_suiting(furniture, :full_bed)
 
-  if guests.size - babies > beds_for(furniture) { return :too_few_beds(beds_for(furniture)) }
+  if needs.size - babies > beds_for(furniture) { return :too_few_beds(beds_for(furniture)) }
   if babies > cribs { return :too_few_cribs(cribs) }
-  if guests.size > limit { return :over_limit(limit) }
-  if guests.count(guest => guest.need == :full_bed) > full_beds {
-    return :too_few_full_beds(full_beds)
-  }
+  if needs.size > limit { return :over_limit(limit) }
+  if needs.count(need => need == :full_bed) > full_beds { return :too_few_full_beds(full_beds) }
 
   none
 }
 
-// There are enough beds, so this finds the rule that's in the way by trying without each in turn.
+// If there are enough beds, this finds the rule that's in the way by trying without each in turn.
 fn obstacle(stay: Stay, guests: [Guest]) -> Reason {
+  if shortage(stay, guests.map(guest => guest.need)) is some(reason) { return reason }
+
   sharing = guests.map(guest => Guest { ..guest, sleeps_alone: false })
   climbing = guests.map(guest => Guest { ..guest, need: without_bunk_rule(guest.need) })
   unwatched = guests.map(guest => Guest { ..guest, needs_adult: false })
