@@ -59,3 +59,13 @@ test "a door between two rooms of a type needs two such rooms" {
   expect about(after(heron, [:add_door(7, 7)]), :door(10))[0]
     == "The Hayloft can't connect to itself"
 }
+
+test "a door to a room that's gone is challenged, and can be removed" {
+  house = Inn { ..heron, rooms: heron.rooms.filter(room => room.id != 6) }
+  expect about(house, :door(8)) == [
+    "A door leads to a room that's gone",
+    "It can't be listed without both of its rooms.",
+    "Remove the door",
+  ]
+  expect after(house, [of(house).last()?.fixes[0].change else panic("no challenge")]).doors == []
+}
