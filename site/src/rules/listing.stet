@@ -36,8 +36,8 @@ pub type Listing { pub readonly house: Inn, pub readonly entries: List<Entry> }
   }
   claim every i, room in @house.rooms { @entries[i].offer.is_for_room(room, @house) }
   // Each door has its entry too, with both rooms' beds and limits, and there are no other entries.
-  claim @entries.size == @house.rooms.size + @house.real_doors().size
-  claim every i, door in @house.real_doors() {
+  claim @entries.size == @house.rooms.size + @house.doors.size
+  claim every i, door in @house.doors {
     @entries[@house.rooms.size + i].offer.is_for_door(door, @house)
   }
   // A door between two rooms of one type has two such rooms.
@@ -135,11 +135,11 @@ pub proof fn no_room_is_advertised_over_its_limit(finished: Listing, at: Size) {
 
 // Likewise, a pair is never advertised for more than its two rooms may hold.
 pub proof fn no_pair_is_advertised_over_its_limits(finished: Listing, at: Size) {
-  require at < finished.house.real_doors().size
+  require at < finished.house.doors.size
 
   spec entry = finished.entries[finished.house.rooms.size + at]
   claim entry.offer.rooms is [first, second]
-    and finished.house.real_doors()[at].advertised <= first.limit + second.limit
+    and finished.house.doors[at].advertised <= first.limit + second.limit
 
   fullest = entry.arrangements[entry.offer.advertised - 1]
   arrangement.no_stay_is_over_its_limits(fullest)
