@@ -55,7 +55,7 @@ pub spec fn is_true_room(house: Inn, room: RoomType) -> Bool {
 }
 
 pub spec fn is_true_door(house: Inn, door: Door) -> Bool {
-  offer = house.door_offer(door) else return true
+  offer = house.door_offer(door) else return false
   sleeps_enough(house, offer) and (door.first != door.second or offer.rooms[0].count > 1)
 }
 
@@ -131,14 +131,21 @@ fn what_limits(offer: Offer, sleeps: Int) -> Text {
 fn about_door(house: Inn, door: Door) -> Challenge? {
   claim (result is none) == is_true_door(house, door)
 
-  offer = try house.door_offer(door)
+  remove = Fix { label: "Remove the door", change: :remove_door(door.id) }
+  offer = house.door_offer(door) else return Challenge {
+    topic: :door(door.id),
+    title: "A door leads to a room that's gone",
+    detail: "It can't be listed without both of its rooms.",
+    fixes: [remove],
+  }
+
   room = offer.rooms[0]
   if door.first != door.second or room.count > 1 { return oversold(house, offer, :door(door.id)) }
   Challenge {
     topic: :door(door.id),
     title: "{room.title()} can't connect to itself",
     detail: "This door needs two rooms of that type, and the house has one.",
-    fixes: [Fix { label: "Remove the door", change: :remove_door(door.id) }],
+    fixes: [remove],
   }
 }
 

@@ -71,7 +71,9 @@ pub fn publish(house: Inn) -> Listing? {
 
   offers = house.offers()
   prove every i, room in house.rooms { offers[i] == house.room_offer(room) }
-  prove every i, door in house.real_doors() {
+  prove every door in house.doors { house.has_rooms_for(door) }
+  prove house.real_doors() == house.doors
+  prove every i, door in house.doors {
     house.door_offer(door) == offers[house.rooms.size + i]
   }
 
