@@ -22,16 +22,16 @@ pub fn split(text: Str) -> List<Sentence> {
 
 // The text with this sentence cut. If that ended a line, the line still ends there.
 pub fn without(text: Str, cut: Str) -> Text {
-  var kept = ""
+  var kept = List<Text>()
   for sentence in split(text) {
     if sentence.text != cut {
-      kept.add(sentence.text)
-    } else if cut.ends_with("\n") and not kept.ends_with("\n") {
-      kept.add("\n")
+      kept.push(sentence.text)
+    } else if cut.ends_with("\n") and kept.last()?.ends_with("\n") == false {
+      kept.push("\n")
     }
   }
 
-  kept.trim()
+  kept.join("").trim()
 }
 
 // The size of the first sentence, with all the marks that close it.
