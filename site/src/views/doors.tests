@@ -53,3 +53,17 @@ test "a pair that's advertised for too many is challenged, and can be put right"
   tab.click("Advertise for 5")
   expect tab.value("Advertised for") == "5"
 }
+
+test "the first of two doors can be tried with the keyboard alone" {
+  tab = open_doors()
+  tab.type("A door from", "Harbor Twin")
+  tab.type("to", "The Hayloft")
+  tab.click("Add the door")
+  tab.press_in("Garden Room + Harbor Twin", "enter")
+  while not tab.is_focused("Try your own party") { tab.press("tab") }
+  expect tab.texts(css(".room-name")) == ["Garden Room", "Harbor Twin"]
+
+  // Changing a pair's size still shows that pair.
+  tab.click(css(".door-row:not(.shown) [aria-label$='one fewer']"))
+  expect tab.texts(css(".room-name")) == ["Harbor Twin", "The Hayloft"]
+}

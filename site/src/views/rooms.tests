@@ -1,4 +1,4 @@
-import test_tabs { css, open_tab }
+import test_tabs { css, open_tab, role, wait }
 import ../reading { enter, go_to, settle_example }
 
 with test_tabs
@@ -82,4 +82,14 @@ test "rooms can be put in another order" {
   for key in ["space", "right", "space"] { tab.press(key) }
   tab.reload()
   expect tab.texts(css(".choice")) == ["Harbor Twin", "Garden Room", "The Hayloft"]
+}
+
+test "who a kind of bed is for is told to the keyboard as well as the mouse" {
+  tab = open_tab("/")
+  tab.hover(css(".bed-kinds span", text: "Bunk bed"))
+  wait(1s)
+  expect tab.texts(role(:tooltip)) == ["For one below, and one child on top"]
+  tab.press_in("Add a bunk bed", "tab")
+  wait(1s)
+  expect tab.texts(role(:tooltip)) == ["For one child, and too short for an adult"]
 }
