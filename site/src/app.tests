@@ -2,6 +2,7 @@ import json
 import test_tabs { css, open_blank_tab, open_tab }
 import ./reading { go_to, settle_example }
 import ./rules/example
+import ./rules/helpers { after, mended_heron }
 import ./rules/inn { Door, Inn, RoomType }
 
 with test_tabs
@@ -77,4 +78,22 @@ test "on a phone, a reminder in sight leads to the challenges" {
   expect tab.bounding_box(css(".reminder")).y < 740.0
   tab.click(css(".reminder"))
   expect tab.is_focused(css("#challenges")) and tab.bounding_box(css("#challenges")).y < 300.0
+}
+
+test "in every step, Tab changes nothing that's chosen, and reaches every tip" {
+  set_time_limit(120s)
+  tab = open_blank_tab()
+  tab.store(:local, "inn", json.encode(after(mended_heron(), [:add_door(6, 7)])))
+  tab.visit("/")
+  go_to(tab, each("Rooms", "Children", "Doors", "Listing"))
+  chosen = css("[aria-pressed=true], [aria-selected=true]")
+  before = tab.texts(chosen)
+  for _ in 0..tab.count(css("button, input, select, textarea")) {
+    tab.press("tab")
+    expect tab.texts(chosen) == before
+  }
+
+  // The tips on the strip of ages only repeat the bands below it.
+  expect tab.count(css("[data-tip]:not(button):not(.ages li)"))
+    == tab.count(css("[data-tip]:has(button[data-tip])"))
 }
