@@ -182,7 +182,8 @@ pub fn refusal(groups: [Group], house: Inn, offer: Offer) -> Reason? {
   for party in parties(groups, house, offer) {
     if shortage(offer.stay, needs_of(party, house)) is some(reason) {
       shortages.push(reason)
-    } else if (found is none or might_fit(party, house, unlimited)) and party.book(house, offer) is :refused(reason) {
+    } else if (found is none or might_fit(party, house, unlimited))
+        and party.book(house, offer) is :refused(reason) {
       if reason is :over_advertised(_) { return reason }
       found = found else reason
     }

@@ -73,9 +73,7 @@ pub fn publish(house: Inn) -> Listing? {
   prove every i, room in house.rooms { offers[i] == house.room_offer(room) }
   prove every door in house.doors { house.has_rooms_for(door) }
   prove house.real_doors() == house.doors
-  prove every i, door in house.doors {
-    house.door_offer(door) == offers[house.rooms.size + i]
-  }
+  prove every i, door in house.doors { house.door_offer(door) == offers[house.rooms.size + i] }
 
   prove every offer in offers { challenges.sleeps_enough(house, offer) }
   var entries = List<Entry>()

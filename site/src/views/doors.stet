@@ -5,7 +5,7 @@ import ../place
 import ../rules/ages { adult_age }
 import ../rules/capacity
 import ../rules/changes { are_connected }
-import ../rules/inn { Offer, max_guests, min_next_door_age }
+import ../rules/inn { Offer, SuiteGuests, max_guests, min_next_door_age }
 import ./room_form { ReallySleeps }
 import ./stepper { Stepper }
 import ./trial { Trial }
@@ -44,7 +44,12 @@ pub view DoorsStep() {
 view DoorRow(suite: Offer, is_shown: Bool) {
   live sleeps = capacity.by_size(form.house, suite.stay).size
 
-  <div class="door-row" class.shown={is_shown} on.focusin={place.show_door(suite.id)}>
+  fn advertise(guests: SuiteGuests) {
+    form.make(:advertise_door(suite.id, guests))
+    place.show_door(suite.id)
+  }
+
+  <div class="door-row" class.shown={is_shown}>
     <header>
       <button class="plain choice" aria-pressed={is_shown} on.click={place.show_door(suite.id)}>
         {suite.name}
@@ -63,7 +68,7 @@ view DoorRow(suite: Offer, is_shown: Bool) {
         number={suite.advertised}
         least={1}
         most={2 * max_guests}
-        on.change={form.make(:advertise_door(suite.id, value))}
+        on.change={advertise(value)}
       />
       <ReallySleeps sleeps={@sleeps} advertised={suite.advertised}/>
     </div>

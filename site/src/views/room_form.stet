@@ -108,6 +108,7 @@ view BedKind(room: RoomType, bed: Bed, on.change: RoomChange) {
       <button
         class="ghost icon small"
         aria-label="Remove a {bed.noun}"
+        data-tip={hint(bed)}
         disabled={count == 0}
         on.click={on.change(:remove_bed(bed))}
       >
@@ -117,6 +118,7 @@ view BedKind(room: RoomType, bed: Bed, on.change: RoomChange) {
       <button
         class="ghost icon small"
         aria-label="Add a {bed.noun}"
+        data-tip={hint(bed)}
         disabled={room.beds.size == max_beds}
         on.click={on.change(:add_bed(bed))}
       >
