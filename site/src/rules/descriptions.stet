@@ -10,14 +10,22 @@ import ./promises { Promise, Subject }
 import ./words
 
 pub fn challenge(house: Inn, room: RoomType) -> List<Challenge> {
+  // A description passes only if the room has a place for all the people that it's read to promise,
+  // or a pair that it's in does, where the sentence offers that.
+  claim if result.is_empty() {
+    every promise in promises_of(house, room) { is_backed(promise, house, room) }
+  }
+
   alone = house.room_offer(room)
-  suites =
-    house.doors.filter(door => door.opens_on(room.id)).filter_map(door => house.door_offer(door))
-  neighbors = suites.flat_map(suite => suite.rooms).filter(other => other.id != room.id)
-  made = promises.read(room.description, neighbors.map(other => other.title()))
+  suites = suites_of(house, room)
+  made = promises_of(house, room)
 
   var found = List<Challenge>()
-  for promise in made {
+  for at, promise in made {
+    invariant if found.is_empty() {
+      every done in made[..at] { is_backed(done, house, room) }
+    }
+
     if keeps(house, alone, promise.subject) { continue }
     if promise.for_suite and suites.any(suite => keeps(house, suite, promise.subject)) { continue }
     detail = if promise.for_suite and not suites.is_empty() {
@@ -49,7 +57,38 @@ pub fn challenge(house: Inn, room: RoomType) -> List<Challenge> {
   found
 }
 
+spec fn is_backed(promise: Promise, house: Inn, room: RoomType) -> Bool {
+  has_place_for(promise.subject, house, house.room_offer(room))
+    or promise.for_suite
+      and any suite in suites_of(house, room) { has_place_for(promise.subject, house, suite) }
+}
+
+spec fn has_place_for(subject: Subject, house: Inn, offer: Offer) -> Bool {
+  match subject {
+    :guests(count) => count <= offer.advertised
+    :party(members) => groups.is_honest(members, house, offer)
+    else => true
+  }
+}
+
+fn suites_of(house: Inn, room: RoomType) -> List<Offer> {
+  claim every suite in result {
+    any door in house.doors {
+      (door.first == room.id or door.second == room.id) and suite.is_for_door(door, house)
+    }
+  }
+
+  house.doors.filter(door => door.opens_on(room.id)).filter_map(door => house.door_offer(door))
+}
+
+fn promises_of(house: Inn, room: RoomType) -> List<Promise> {
+  neighbors = suites_of(house, room).flat_map(suite => suite.rooms).filter(it => it.id != room.id)
+  promises.read(room.description, neighbors.map(it => it.title()))
+}
+
 fn keeps(house: Inn, offer: Offer, subject: Subject) -> Bool {
+  claim if result { has_place_for(subject, house, offer) }
+
   match subject {
     :guests(count) =>
       count <= offer.advertised and count <= capacity.by_size(house, offer.stay).size
