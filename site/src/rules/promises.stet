@@ -356,6 +356,7 @@ fn is_a_thing(sentence: Sentence, noun: Int) -> Bool {
 fn read_furniture(sentence: Sentence, at: Int) -> Reading? {
   count = if sentence.word(at) == "a" { some(1) } else { sentence.number(at) }
   start = if count is none { at } else { past(sentence, at + 1, describing_words) }
+  if start > at + 1 and sentence.has_break(at, start) { return none }
   for bed in [Bed.sofa_bed, :bunk, :crib] {
     if sentence.phrase(start, names(bed)) is some(end) {
       return Reading { subject: :furniture(bed, count else 1), end }
@@ -418,10 +419,9 @@ fn is_denied(sentence: Sentence, at: Int, reading: Reading) -> Bool {
 // as "not available:".
 fn follows_a_denial(sentence: Sentence, at: Int) -> Bool {
   denial = find_before(sentence, at, "no, not, t, cannot, without, unsuitable") else return false
-  between = sentence.quote(denial, at + 1)
-  is_parted = [":", " - ", "–", "—", "|", "•"].any(mark => between.contains(mark))
   sentence.phrase(denial, false_denials) is none
-    and (not is_parted or sentence.word(denial + 1) is "available" | "provided" | "included")
+    and (not sentence.has_break(denial, at + 1)
+      or sentence.word(denial + 1) is "available" | "provided" | "included")
 }
 
 // Two kinds of bed share a verb if they open a clause with no number, as in "cribs and extra beds

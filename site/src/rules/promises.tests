@@ -210,3 +210,12 @@ test "every name for a bed is read with its number, in the plural and after a de
   expect subjects("It has connecting doors") == [:connecting_door]
   expect subjects("Room 7 has twin beds") == [:furniture(:single, 2)]
 }
+
+test "a number before a colon or a dash doesn't count the bed that's described next" {
+  expect subjects(each("Room 2: large double bed", "Floor 2 - new double bed"))
+    == [:furniture(:double, 1)]
+}
+
+test "a count isn't lost if the next sentence begins with a number and no space" {
+  expect subjects("Sleeps 6.2 bathrooms") == [:guests(6)]
+}

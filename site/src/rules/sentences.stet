@@ -94,6 +94,11 @@ pub fn Sentence.quote(self, from: Int, to: Int) -> Text {
   @text[@words[from].from..@words[to - 1].to]
 }
 
+// Whether a colon, a dash or the like comes among the words from `from` up to `to`.
+pub fn Sentence.has_break(self, from: Int, to: Int) -> Bool {
+  [":", " - ", "–", "—", "|", "•"].any(mark => @quote(from, to).contains(mark))
+}
+
 // If one of the phrases starts at this word, returns where the first such one ends. They're parted
 // by commas.
 pub fn Sentence.phrase(self, at: Int, phrases: Str) -> Int? {
@@ -110,9 +115,9 @@ const number_words = [
   "thirteen", "fourteen", "fifteen", "sixteen", "seventeen", "eighteen", "nineteen", "twenty",
 ]
 
-// A number of four digits or more is a year or a price, and not a count. "3x" is three.
+// A number of four digits or more is a year or a price, and not a count. "3x" and "3.5" are three.
 pub fn Sentence.number(self, at: Int) -> Int? {
-  word = @word(at)
+  word = @word(at).cut('.').0
   if number_words.find(word) is some(position) { return position + 1 }
   if word.size > 3 { return none }
   (word.strip_suffix("x") else word).to_int()
