@@ -9,6 +9,8 @@ fn described(text: Str) -> Inn {
   after(small_inn([:queen, :single], limit: 3, advertised: 3), [:room(5, :describe(text))])
 }
 
+fn is_listed(house: Inn) -> Bool { publish(house) is not none }
+
 fn titles(house: Inn) -> List<Text> { challenges.of(house).map(it => it.title) }
 
 test "a size in unread words gets one question, and holds back the listing" {
@@ -30,4 +32,78 @@ test "a size that was read is challenged as a promise, and can't be answered awa
   [broken] = challenges.of(described("Sleeps 6.")) else panic("not one")
   expect broken.title == "The description of Attic promises “Sleeps 6”"
   expect broken.fixes.map(fix => fix.label) == ["Cut that sentence"]
+}
+
+const spelled = [
+  "zero", "one", "two", "three", "four", "five", "six", "seven", "eight", "nine", "ten", "eleven",
+  "twelve", "thirteen",
+]
+
+// The harm is a listing that shows a guest more than is advertised, in any words.
+test "wherever a number stands unread, it holds back the listing just if it could be too many" {
+  (number, advertised) = (each(0..=13), each(1, 3, 11))
+  house = small_inn(List.filled(6, :queen) + [:crib], limit: 12, advertised: advertised)
+  for wording in [
+    "# can sleep here.",
+    "Quiet. Maximum #",
+    "Max. #, minutes from the sea.",
+    "Maximum # - miles from anywhere.",
+    "Maximum #. Minutes from the sea.",
+    "Maximum #\nMinutes from the sea.",
+    "Up to # in here.",
+    "Takes # more.",
+    "Cottage (#).",
+    "# children can sleep here.",
+    "A hot tub for # people.",
+    "No more than #.",
+    "No crib, but takes #.",
+    "Sleeps 1, or # at a pinch.",
+    "A queen bed for # and a queen bed.",
+    "It's 5 minutes away, and takes #.",
+    "Café 🌊 #…",
+  ] {
+    for written in ["{number}", spelled[number], spelled[number].upper_ascii()] {
+      text = wording.replace("#", written)
+      found = titles(after(house, [:room(5, :describe(text))]))
+      expect (text, found.size) == (text, Int(advertised < number <= 12))
+    }
+  }
+}
+
+test "a number is seen though it touches a word or a mark, or is called a dozen" {
+  text = each("6pax", "Max6", "6x", "Takes 2/6", "Takes 4,5,6", "Max.6", "$6", "A dozen fit")
+  expect not is_listed(described(text))
+}
+
+test "a number that's part of a promise or a refusal isn't questioned" {
+  house = small_inn(List.filled(5, :single), limit: 5, advertised: 2)
+  text = each(
+    "Five single beds.",
+    "It can't sleep 6.",
+    "Not suitable for a family of five.",
+    "We can't take four children.",
+    "Six guests are not allowed.",
+  )
+  expect titles(after(house, [:room(5, :describe(text))])) == []
+}
+
+test "a measure isn't questioned" {
+  unit = each("minutes", "min.", "hour", "nights", "years", "km", "m²", "sq. ft.", "p.m.", "euros")
+  for text in ["Just 5 {unit}", "A five-{unit} thing", "5{unit}", "FIVE {unit.upper_ascii()}"] {
+    expect titles(described(text)) == []
+  }
+}
+
+test "a piece of a longer number isn't questioned" {
+  text = each(
+    "Rated 4.5 by guests.",
+    "Leave by 10:05.",
+    "It has 5,000 books, or 1,005.",
+    "Twenty-five steps down.",
+    "Six hundred books.",
+    "On the 4th floor, 10% off.",
+    "Call 99999999999999999999995.",
+    "Often a tent, and sixteen ducks.",
+  )
+  expect titles(described(text)) == []
 }
