@@ -7,6 +7,7 @@ import ./changes { Change }
 import ./descriptions
 import ./inn { Door, Guests, Inn, Offer, RoomType, SuiteGuests, CribCount }
 import ./party { has_one_band }
+import ./questions
 import ./words
 
 // The part of the form that a challenge is about.
@@ -31,7 +32,7 @@ pub fn of(house: Inn) -> List<Challenge> {
       == (is_filled_in(house) and every done in house.rooms[..at] { is_true_room(house, done) })
 
     if oversold(house, house.room_offer(room), :room(room.id)) is some(it) { found.push(it) }
-    found += descriptions.challenge(house, room)
+    found += descriptions.challenge(house, room) + questions.of(room)
   }
 
   found += faults(house.bands).map(fault => about_ages(house.bands, fault))
@@ -51,7 +52,9 @@ pub spec fn sleeps_enough(house: Inn, offer: Offer) -> Bool {
 }
 
 pub spec fn is_true_room(house: Inn, room: RoomType) -> Bool {
-  sleeps_enough(house, house.room_offer(room)) and descriptions.challenge(house, room).is_empty()
+  sleeps_enough(house, house.room_offer(room))
+    and descriptions.challenge(house, room).is_empty()
+    and questions.is_settled(room)
 }
 
 pub spec fn is_true_door(house: Inn, door: Door) -> Bool {

@@ -14,11 +14,14 @@ pub type Subject =
 // `for_suite`, and so may count on the room next door.
 pub data Promise { subject: Subject, quote: Text, sentence: Text, for_suite: Bool }
 
+// The numbers in a sentence that are part of no promise and no refusal.
+pub data Unread { sentence: Text, numbers: List<Int> }
+
 // `end` is the position of the word after the phrase.
 data Reading { subject: Subject, end: Int }
 
 // Each of these is said by a sentence's words from `from` up to `to`.
-data Phrase { subject: Subject, from: Int, to: Int }
+data Phrase { subject: Subject, from: Int, to: Int, is_refusal: Bool = false }
 data Listed { bed: Bed, count: Int, from: Int, to: Int }
 
 const door_phrases =
@@ -52,7 +55,7 @@ pub fn read(description: Str, neighbors: [Text] = []) -> List<Promise> {
   var found = List<Promise>()
   for sentence in sentences.split(description) {
     for_suite = any word in 0..sentence.word_count() { offers_a_door(sentence, word, neighbors) }
-    offered = phrases_in(sentence)
+    offered = offered_in(sentence)
     for phrase in offered + bed_lists(sentence, offered).flat_map(list => totals(list)) {
       (subject, quote) = match (phrase.subject, find_guarantee(sentence, phrase.from)) {
         (:furniture(:crib, count), some(word)) => (
@@ -67,6 +70,18 @@ pub fn read(description: Str, neighbors: [Text] = []) -> List<Promise> {
   }
 
   found
+}
+
+pub fn unread(description: Str) -> List<Unread> { sentences.split(description).map(left_over) }
+
+fn left_over(sentence: Sentence) -> Unread {
+  phrases = phrases_in(sentence)
+  var numbers = List<Int>()
+  for at in 0..sentence.word_count() {
+    if not phrases.any(it => it.from <= at < it.to) { numbers += sentence.bare_numbers(at) }
+  }
+
+  Unread { sentence: sentence.text, numbers }
 }
 
 // Whether this word connects one room to another, and not to the Wi-Fi or the town.
@@ -92,6 +107,10 @@ fn offers_a_door(sentence: Sentence, at: Int, neighbors: [Text]) -> Bool {
   neighbors.any(name => sentence.text.lower_ascii().contains(name.lower_ascii()))
 }
 
+fn offered_in(sentence: Sentence) -> List<Phrase> {
+  phrases_in(sentence).filter(phrase => not phrase.is_refusal)
+}
+
 fn phrases_in(sentence: Sentence) -> List<Phrase> {
   var found = List<Phrase>(), at = 0
   while at < sentence.word_count() {
@@ -100,8 +119,9 @@ fn phrases_in(sentence: Sentence) -> List<Phrase> {
       continue
     }
 
-    if not is_denied(sentence, at, reading) and not is_aside(sentence, at, reading) {
-      found.push(Phrase { subject: reading.subject, from: at, to: reading.end })
+    is_refusal = is_denied(sentence, at, reading)
+    if is_refusal or not is_aside(sentence, at, reading) {
+      found.push(Phrase { subject: reading.subject, from: at, to: reading.end, is_refusal })
     }
 
     at = reading.end
@@ -151,7 +171,7 @@ fn totals(list: [Listed]) -> List<Phrase> {
 // Whether a sentence that names one of these beds offers a choice, as "a king or two singles" does.
 pub fn offers_a_choice(description: Str, beds: [Bed]) -> Bool {
   sentences.split(description).any(sentence => {
-    phrases_in(sentence).any(phrase => {
+    offered_in(sentence).any(phrase => {
       phrase.subject is :furniture(bed, _)
         and beds.has(bed)
         and any at in 0..sentence.word_count() { is_choice_of(sentence, at, phrase) }

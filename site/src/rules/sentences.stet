@@ -1,4 +1,5 @@
 // Splits English prose into sentences and words, and reads the numbers in it.
+import unicode
 
 // `text` is in lower case, and `from` and `to` are its place in the sentence, in bytes.
 data Word { text: Text, from: Size, to: Size }
@@ -6,6 +7,7 @@ data Word { text: Text, from: Size, to: Size }
 pub type Sentence { pub readonly text: Text, words: List<Word> }
 
 const letters = ascii_set_where(c => c is 'a'..='z' | 'A'..='Z' | '0'..='9')
+const digits = ascii_set_where(c => c is '0'..='9')
 const endings = ascii_set(`.!?)"'`)
 
 // Joined together again, the sentences are the whole text.
@@ -121,4 +123,63 @@ pub fn Sentence.number(self, at: Int) -> Int? {
   if number_words.find(word) is some(position) { return position + 1 }
   if word.size > 3 { return none }
   (word.strip_suffix("x") else word).to_int()
+}
+
+// README.md lists these. "In" isn't one, because of "six in all".
+const units = [
+  "second", "seconds", "min", "mins", "minute", "minutes", "hr", "hrs", "hour", "hours", "day",
+  "days", "night", "nights", "week", "weeks", "month", "months", "year", "years", "am", "pm", "a.m",
+  "p.m", "o'clock", "o’clock", "cm", "m", "meter", "meters", "metre", "metres", "km", "kilometer",
+  "kilometers", "kilometre", "kilometres", "inch", "inches", "ft", "foot", "feet", "yard", "yards",
+  "mile", "miles", "sq", "sqm", "square", "acre", "acres", "kg", "lb", "lbs", "degree", "degrees",
+  "°", "percent", "%", "dollar", "dollars", "euro", "euros", "€", "pound", "pounds",
+]
+
+const tens = ["twenty", "thirty", "forty", "fifty", "sixty", "seventy", "eighty", "ninety"]
+
+// The whole numbers in a word, as in "six", "6" and "6pax", unless they come just before a unit. A
+// piece of a longer number isn't one, as in "twenty-six", "4.5", "5,000" and "10:30".
+pub fn Sentence.bare_numbers(self, at: Int) -> List<Int> {
+  word = @words[at]
+  spelled = if word.text == "dozen" {
+    some(12)
+  } else {
+    number_words.find(word.text).map(i => i + 1)
+  }
+
+  if spelled is some(number) {
+    ends_tens = number < 10 and tens.has(@word(at - 1)) and not @has_break(at - 1, at + 1)
+    is_free = not ends_tens and not leads_to(@text[word.to..], ["hundred", "thousand"] + units)
+    return if is_free { [number] } else { [] }
+  }
+
+  var found = List<Int>(), from = word.from
+  while from < word.to {
+    to = @text.bytes.skip(from, digits)
+    if @text[from..to].to_int() is some(number)
+        and not joins_digits(@text, from - 1)
+        and not joins_digits(@text, to)
+        and @text[to..word.to].lower_ascii() is not "st" | "nd" | "rd" | "th"
+        and not leads_to(@text[to..], units) {
+      found.push(number)
+    }
+
+    from = to + 1
+  }
+
+  found
+}
+
+// Whether the byte at this position is a mark inside one number.
+fn joins_digits(text: Str, at: Int) -> Bool {
+  if text.bytes.get(at - 1) is not some('0'..='9') or at == text.size { return false }
+  (text[at], text.bytes.skip(at + 1, digits) - at - 1) is ('.', 1..) | (':', 2) | (',', 3)
+}
+
+// Whether one of these words comes next, past nothing but spaces or a hyphen.
+fn leads_to(rest: Str, wanted: [Str]) -> Bool {
+  next = (rest.strip_prefix("-") else unicode.trim(rest)).lower_ascii()
+  wanted.any(word => {
+    next.starts_with(word) and (word == "°" or next.bytes.get(word.size) is not some('a'..='z'))
+  })
 }

@@ -88,10 +88,15 @@ test "a number that's part of a promise or a refusal isn't questioned" {
 }
 
 test "a measure isn't questioned" {
-  unit = each("minutes", "min.", "hour", "nights", "years", "km", "m²", "sq. ft.", "p.m.", "euros")
+  unit = each("minutes", "min.", "hour", "nights", "years", "km", "m²", "sq. ft.", "pm", "euros")
   for text in ["Just 5 {unit}", "A five-{unit} thing", "5{unit}", "FIVE {unit.upper_ascii()}"] {
     expect titles(described(text)) == []
   }
+}
+
+test "a time isn't questioned, unless a capital makes its full stop end the sentence" {
+  expect titles(described("Come at 5 p.m.")) == []
+  expect titles(described("Come at 5 P.M.")) == ["The description of Attic says “Come at 5 P.”"]
 }
 
 test "a piece of a longer number isn't questioned" {
