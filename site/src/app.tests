@@ -33,6 +33,24 @@ test "a saved form that can't be read is reported" {
   expect tab.is_visible("Your saved form couldn't be read, so this is the example.")
 }
 
+test "a form that was saved before there were questions opens with none answered" {
+  tab = open_blank_tab()
+  room = `{"id":5,"name":"Attic","count":1,"beds":["queen"],"guarantees_cribs":false,"limit":2,`
+    + `"advertised":2,"description":"Maximum 6."}`
+  band = `{"id":1,"name":"All","from":0,"to":17,"need":"any_bed"}`
+  tab.store(
+    :local,
+    "inn",
+    `{"name":"The Swan","rooms":[`
+      + room
+      + `],"doors":[],"bands":[`
+      + band
+      + `],"cribs":0,"next_door_age":10,"next_id":10}`,
+  )
+  tab.visit("/")
+  expect tab.texts(css(".note .title")) == ["The description of Attic says “Maximum 6.”"]
+}
+
 test "the largest pair of rooms is listed in full" {
   set_time_limit(120s)
   dorm = RoomType { id: 5, count: 2, beds: List.filled(8, :bunk), limit: 12, advertised: 12 }

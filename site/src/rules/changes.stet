@@ -3,7 +3,7 @@
 import ./ages { Age, Band, Need, adult_age, faults }
 import ./beds { Bed }
 import ./inn {
-  CribCount, Door, Guests, Inn, NextDoorAge, RoomCount, RoomType, SuiteGuests, max_beds,
+  Answer, CribCount, Door, Guests, Inn, NextDoorAge, RoomCount, RoomType, SuiteGuests, max_beds,
 }
 import ./sentences
 
@@ -17,6 +17,7 @@ pub type RoomChange =
   | advertise(Guests)
   | describe(Text)
   | cut(sentence: Text)
+  | answer(List<Answer>)
 
 pub type BandChange = name(Text) | ages(Age, Age) | need(Need)
 
@@ -42,6 +43,12 @@ pub fn Change.apply(self, edit house: Inn) {
     house == other
   } else if (old house).is_wired() {
     house.is_wired()
+  }
+
+  // A change to one room, such as an answer, does nothing to another.
+  claim if self is :room(id, _) {
+    house.rooms.size == (old house).rooms.size
+      and every i, was in (old house).rooms { was.id == id or house.rooms[i] == was }
   }
 
   match self {
@@ -84,6 +91,13 @@ pub fn Change.field(self) -> Text? {
 }
 
 fn RoomChange.apply(self, edit room: RoomType) {
+  // An answer is added, and changes nothing else. No other edit gives one or takes one back.
+  claim if self is :answer(given) {
+    room == RoomType { ..old room, answers: (old room).answers + given }
+  } else {
+    room.answers == (old room).answers
+  }
+
   match self {
     :name(name) => room.name = name
     :count(count) => room.count = count
@@ -96,6 +110,7 @@ fn RoomChange.apply(self, edit room: RoomType) {
     :advertise(guests) => room.advertised = guests
     :describe(text) => room.description = text
     :cut(sentence) => room.description = sentences.without(room.description, sentence)
+    :answer(given) => room.answers += given
   }
 }
 

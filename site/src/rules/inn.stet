@@ -19,6 +19,9 @@ pub type RoomCount = Int where 1 <= it <= max_count
 pub type CribCount = Int where 0 <= it <= max_count
 pub type NextDoorAge = Int where min_next_door_age <= it <= adult_age
 
+// The innkeeper's word that a number, in a sentence that's worded like this, isn't about guests.
+pub data Answer { wording: Text, number: Int }
+
 // The house has `count` rooms like this. Its cribs are among its `beds`.
 pub data RoomType {
   key id: Int,
@@ -29,6 +32,7 @@ pub data RoomType {
   limit: Guests = 2,
   advertised: Guests = 2,
   description: Text = "",
+  answers: List<Answer> = [],
 } where beds.size <= max_beds
 
 // A door between a room of the type `first` and one of the type `second`, which may be the same.

@@ -6,6 +6,7 @@ import ./capacity { backs, backs_a_baby }
 import ./challenges
 import ./inn { Inn, Offer }
 import ./party { Party, Verdict, keeps_age_rules }
+import ./questions
 
 // `with_baby` is the largest advertised party that can bring a baby as well.
 pub type Entry {
@@ -44,6 +45,8 @@ pub type Listing { pub readonly house: Inn, pub readonly entries: List<Entry> }
   claim every entry in @entries {
     if entry.offer.rooms is [first, second] and first.id == second.id { first.count > 1 }
   }
+  // The innkeeper has answered for every number that was questioned.
+  claim every room in @house.rooms { questions.is_settled(room) }
   // Each child's age is in exactly one band.
   claim every age in 0..adult_age { @house.bands.count(band => band.from <= age <= band.to) == 1 }
   // Each child who is drawn has their band's need, and has an adult if they're too young to be

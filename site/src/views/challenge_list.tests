@@ -74,3 +74,25 @@ test "a promised baby and a guaranteed crib are challenged until the form backs 
   go_to(tab, "Listing")
   expect tab.is_visible("A crib is guaranteed. One baby fits with up to 6 other guests.")
 }
+
+test "an answer lets the whole description be listed, is saved, and can be undone" {
+  tab = open_tab("/")
+  settle_example(tab)
+  tab.type("Description", "Children under 12 stay free. Quiet at night.")
+  question = "The description of Garden Room says “Children under 12 stay free.”"
+  expect tab.texts(css(".note .title")) == [question]
+  expect tab.texts(css(".note .fix")) == ["Cut that sentence", "It isn't about guests"]
+  tab.click("It isn't about guests")
+  tab.click("Undo")
+  expect tab.texts(css(".note .title")) == [question]
+  tab.click("It isn't about guests")
+  tab.reload()
+  go_to(tab, "Listing")
+  expect tab.texts(css(".entry-5 .blurb")) == ["Children under 12 stay free. Quiet at night."]
+
+  go_to(tab, "Rooms")
+  tab.type("Description", "Children under 12 stay free. Peaceful at night.")
+  expect tab.is_visible("It all adds up")
+  tab.type("Description", "Children under 10 stay free. Peaceful at night.")
+  expect tab.texts(css(".note .title")) == [question.replace("12", "10")]
+}
