@@ -38,3 +38,42 @@ test "a name's unread number is questioned, with no offer to cut it" {
   expect publish(answered) is not none
   expect publish(after(answered, [:room(5, :name("Room 11"))])) is none
 }
+
+// The harm is a heading that offers more people a bed than the room is advertised for.
+test "a name is held to the room alone, just as a description without a door would be" {
+  (number, advertised) = (each(1..=13), each(2, 3))
+  lone = small_inn([:queen, :single, :crib], limit: 3, advertised: advertised)
+  paired = after(lone, [:room(5, :count(2)), :add_door(5, 5)])
+  for wording in [
+    "Suite for #",
+    "Sleeps #",
+    "#-Person Loft",
+    "# Adults and a Baby",
+    "Cottage #",
+    "The Nest (Max #)",
+    "The # Mile House",
+  ] {
+    text = wording.replace("#", "{number}")
+    as_description = challenges.of(after(lone, [:room(5, :describe(text))]))
+    for name in [text, "St. Ives {text}", "No. 1 {text}", "Connecting Room, {text}"] {
+      found = challenges.of(after(paired, [:room(5, :name(name))]))
+      expect (name, found.map(it => it.detail)) == (name, as_description.map(it => it.detail))
+      expect found.all(it => not it.fixes.any(fix => fix.change is :room(_, :cut(_))))
+    }
+  }
+}
+
+test "a name is one sentence, in which only people are read" {
+  expect said(named("Connecting Room for 6"))[1] == "The room sleeps 3."
+  expect said(named("Four Kings"))[1] == "Is 4 about guests? The room is advertised for 3."
+  expect said(named("Apt. 7. Floor 9"))[1..]
+    == ["Are 7 and 9 about guests? The room is advertised for 3.", "It isn't about guests"]
+}
+
+test "a name and a description each need their own answer, though they're worded alike" {
+  house = after(named("Room 12"), [:room(5, :describe("Room 12"))])
+  [first, second] = challenges.of(house) else panic("not two")
+  for (taken, left) in [(first, second), (second, first)] {
+    expect challenges.of(after(house, [taken.fixes[taken.fixes.size - 1].change])) == [left]
+  }
+}
