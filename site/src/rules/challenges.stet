@@ -32,6 +32,7 @@ pub fn of(house: Inn) -> List<Challenge> {
       == (is_filled_in(house) and every done in house.rooms[..at] { is_true_room(house, done) })
 
     if oversold(house, house.room_offer(room), :room(room.id)) is some(it) { found.push(it) }
+    found += descriptions.challenge_name(house, room)
     found += descriptions.challenge(house, room) + questions.of(room)
   }
 
@@ -53,6 +54,7 @@ pub spec fn sleeps_enough(house: Inn, offer: Offer) -> Bool {
 
 pub spec fn is_true_room(house: Inn, room: RoomType) -> Bool {
   sleeps_enough(house, house.room_offer(room))
+    and descriptions.challenge_name(house, room).is_empty()
     and descriptions.challenge(house, room).is_empty()
     and questions.is_settled(room)
 }

@@ -1,4 +1,4 @@
-// Challenges a description that promises more than its room has.
+// Challenges a description or a name that promises more than its room has.
 import ./ages { ages_needing }
 import ./arrangement { Stay }
 import ./beds { Bed }
@@ -34,11 +34,12 @@ pub fn challenge(house: Inn, room: RoomType) -> List<Challenge> {
       the_truth(house, alone, promise.subject)
     }
 
+    cut = Fix { label: "Cut that sentence", change: :room(room.id, :cut(promise.sentence)) }
     broken = Challenge {
       topic: :room(room.id),
       title: "The description of {room.title()} promises “{promise.quote}”",
       detail,
-      fixes: fixes(house, room, promise),
+      fixes: advertise_more(house, room, promise) + [cut],
     }
 
     if not found.has(broken) { found.push(broken) }
@@ -55,6 +56,25 @@ pub fn challenge(house: Inn, room: RoomType) -> List<Challenge> {
   }
 
   found
+}
+
+pub fn challenge_name(house: Inn, room: RoomType) -> List<Challenge> {
+  // A name passes only if the room alone has a place for all the people that it's read to promise.
+  claim if result.is_empty() {
+    every promise in promises.read_name(room.name) {
+      has_place_for(promise.subject, house, house.room_offer(room))
+    }
+  }
+
+  alone = house.room_offer(room)
+  promises.read_name(room.name).filter(it => not keeps(house, alone, it.subject)).map(promise => {
+    Challenge {
+      topic: :room(room.id),
+      title: "The name of {room.title()} promises “{promise.quote}”",
+      detail: the_truth(house, alone, promise.subject),
+      fixes: advertise_more(house, room, promise),
+    }
+  })
 }
 
 spec fn is_backed(promise: Promise, house: Inn, room: RoomType) -> Bool {
@@ -210,16 +230,13 @@ fn about_party(house: Inn, offer: Offer, members: [Group]) -> Text {
   }
 }
 
-fn fixes(house: Inn, room: RoomType, promise: Promise) -> List<Fix> {
-  cut = Fix { label: "Cut that sentence", change: :room(room.id, :cut(promise.sentence)) }
+// The fix of advertising for more guests, if that's all that the promise needs.
+fn advertise_more(house: Inn, room: RoomType, promise: Promise) -> List<Fix> {
   for guests in room.advertised + 1..=room.limit {
     if keeps(house, Offer { ..house.room_offer(room), advertised: guests }, promise.subject) {
-      return [
-        Fix { label: "Advertise for {guests}", change: :room(room.id, :advertise(guests)) },
-        cut,
-      ]
+      return [Fix { label: "Advertise for {guests}", change: :room(room.id, :advertise(guests)) }]
     }
   }
 
-  [cut]
+  []
 }

@@ -19,8 +19,11 @@ pub type RoomCount = Int where 1 <= it <= max_count
 pub type CribCount = Int where 0 <= it <= max_count
 pub type NextDoorAge = Int where min_next_door_age <= it <= adult_age
 
+// The parts of a room type that the innkeeper writes in her own words.
+pub type Source = name | description
+
 // The innkeeper's word that a number, in a sentence that's worded like this, isn't about guests.
-pub data Answer { wording: Text, number: Int }
+pub data Answer { source: Source, wording: Text, number: Int }
 
 // The house has `count` rooms like this. Its cribs are among its `beds`.
 pub data RoomType {

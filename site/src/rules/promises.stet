@@ -1,6 +1,8 @@
-// Reads what a description promises. It goes by common English phrases, and can miss others.
+// Reads what a description or a name promises. It goes by common English phrases, and can miss
+// others.
 import ./beds { Bed }
 import ./groups { Group, Kind }
+import ./inn { RoomType, Source }
 import ./sentences { Sentence }
 
 pub type Subject =
@@ -15,7 +17,7 @@ pub type Subject =
 pub data Promise { subject: Subject, quote: Text, sentence: Text, for_suite: Bool }
 
 // The numbers in a sentence that are part of no promise and no refusal.
-pub data Unread { sentence: Text, numbers: List<Int> }
+pub data Unread { source: Source, sentence: Text, numbers: List<Int> }
 
 // `end` is the position of the word after the phrase.
 data Reading { subject: Subject, end: Int }
@@ -55,7 +57,7 @@ pub fn read(description: Str, neighbors: [Text] = []) -> List<Promise> {
   var found = List<Promise>()
   for sentence in sentences.split(description) {
     for_suite = any word in 0..sentence.word_count() { offers_a_door(sentence, word, neighbors) }
-    offered = offered_in(sentence)
+    offered = offered_in(sentence, :description)
     for phrase in offered + bed_lists(sentence, offered).flat_map(list => totals(list)) {
       (subject, quote) = match (phrase.subject, find_guarantee(sentence, phrase.from)) {
         (:furniture(:crib, count), some(word)) => (
@@ -72,16 +74,29 @@ pub fn read(description: Str, neighbors: [Text] = []) -> List<Promise> {
   found
 }
 
-pub fn unread(description: Str) -> List<Unread> { sentences.split(description).map(left_over) }
+pub fn read_name(name: Str) -> List<Promise> {
+  sentence = sentences.of_name(name)
+  offered_in(sentence, :name).map(phrase => Promise {
+    subject: phrase.subject,
+    quote: sentence.quote(phrase.from, phrase.to),
+    sentence: sentence.text,
+    for_suite: false,
+  })
+}
 
-fn left_over(sentence: Sentence) -> Unread {
-  phrases = phrases_in(sentence)
+pub fn unread(room: RoomType) -> List<Unread> {
+  [left_over(sentences.of_name(room.name), :name)]
+    + sentences.split(room.description).map(sentence => left_over(sentence, :description))
+}
+
+fn left_over(sentence: Sentence, source: Source) -> Unread {
+  phrases = phrases_in(sentence, source)
   var numbers = List<Int>()
   for at in 0..sentence.word_count() {
     if not phrases.any(it => it.from <= at < it.to) { numbers += sentence.bare_numbers(at) }
   }
 
-  Unread { sentence: sentence.text, numbers }
+  Unread { source, sentence: sentence.text, numbers }
 }
 
 // Whether this word connects one room to another, and not to the Wi-Fi or the town.
@@ -107,14 +122,14 @@ fn offers_a_door(sentence: Sentence, at: Int, neighbors: [Text]) -> Bool {
   neighbors.any(name => sentence.text.lower_ascii().contains(name.lower_ascii()))
 }
 
-fn offered_in(sentence: Sentence) -> List<Phrase> {
-  phrases_in(sentence).filter(phrase => not phrase.is_refusal)
+fn offered_in(sentence: Sentence, source: Source) -> List<Phrase> {
+  phrases_in(sentence, source).filter(phrase => not phrase.is_refusal)
 }
 
-fn phrases_in(sentence: Sentence) -> List<Phrase> {
+fn phrases_in(sentence: Sentence, source: Source) -> List<Phrase> {
   var found = List<Phrase>(), at = 0
   while at < sentence.word_count() {
-    reading = read_phrase(sentence, at) else {
+    reading = read_phrase(sentence, at, source) else {
       at += 1
       continue
     }
@@ -171,7 +186,7 @@ fn totals(list: [Listed]) -> List<Phrase> {
 // Whether a sentence that names one of these beds offers a choice, as "a king or two singles" does.
 pub fn offers_a_choice(description: Str, beds: [Bed]) -> Bool {
   sentences.split(description).any(sentence => {
-    offered_in(sentence).any(phrase => {
+    offered_in(sentence, :description).any(phrase => {
       phrase.subject is :furniture(bed, _)
         and beds.has(bed)
         and any at in 0..sentence.word_count() { is_choice_of(sentence, at, phrase) }
@@ -197,12 +212,18 @@ fn parts_clauses(sentence: Sentence, at: Int) -> Bool {
   sentence.word(at) is "," | ";" | "(" | ")" | "and" | "but" | "with"
 }
 
-fn read_phrase(sentence: Sentence, at: Int) -> Reading? {
+// A name is read for people only, so "Queen Anne Room" promises nothing.
+fn read_phrase(sentence: Sentence, at: Int, source: Source) -> Reading? {
+  if source == :name { return read_people(sentence, at) }
   if sentence.phrase(at, door_phrases) is some(end) {
     return Reading { subject: :connecting_door, end }
   }
 
-  read_furniture(sentence, at) else read_introduced(sentence, at) else read_bare(sentence, at)
+  read_furniture(sentence, at) else read_people(sentence, at)
+}
+
+fn read_people(sentence: Sentence, at: Int) -> Reading? {
+  read_introduced(sentence, at) else read_bare(sentence, at)
 }
 
 // A number that follows words such as "sleeps" or "room for".

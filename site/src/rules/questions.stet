@@ -9,7 +9,7 @@ pub fn of(room: RoomType) -> List<Challenge> {
   claim result.is_empty() == is_settled(room)
 
   var found = List<Challenge>()
-  left = promises.unread(room.description)
+  left = promises.unread(room)
   for at, unread in left {
     invariant found.is_empty() == every done in left[..at] { is_answered(done, room) }
 
@@ -23,7 +23,7 @@ pub fn of(room: RoomType) -> List<Challenge> {
 }
 
 pub spec fn is_settled(room: RoomType) -> Bool {
-  every unread in promises.unread(room.description) { is_answered(unread, room) }
+  every unread in promises.unread(room) { is_answered(unread, room) }
 }
 
 // Whether she has answered for each number that a guest could take for more than is advertised.
@@ -35,7 +35,7 @@ spec fn is_answered(unread: Unread, room: RoomType) -> Bool {
 
 // Writing the next sentence may put a space or a full stop beside this one, which isn't rewording.
 fn answer_for(unread: Unread, number: Int) -> Answer {
-  Answer { wording: unicode.trim(unread.sentence).trim_suffix("."), number }
+  Answer { source: unread.source, wording: unicode.trim(unread.sentence).trim_suffix("."), number }
 }
 
 fn ask(room: RoomType, unread: Unread) -> Challenge? {
@@ -61,13 +61,14 @@ fn ask(room: RoomType, unread: Unread) -> Challenge? {
 
   numbers = words.series(missing.map(it => "{it.number}"))
   question = "{if missing.size == 1 { "Is" } else { "Are" }} {numbers} about guests?"
-  Challenge {
-    topic: :room(room.id),
-    title: "The description of {room.title()} says “{unicode.trim(unread.sentence)}”",
-    detail: "{question} The room is advertised for {room.advertised}.",
-    fixes: [
-      Fix { label: "Cut that sentence", change: :room(room.id, :cut(unread.sentence)) },
-      Fix { label: "It isn't about guests", change: :room(room.id, :answer(missing)) },
-    ],
+  quote = unicode.trim(unread.sentence)
+  cut = Fix { label: "Cut that sentence", change: :room(room.id, :cut(unread.sentence)) }
+  deny = Fix { label: "It isn't about guests", change: :room(room.id, :answer(missing)) }
+  (title, fixes): (Text, List<Fix>) = match unread.source {
+    :name => ("A room is named “{quote}”", [deny])
+    :description => ("The description of {room.title()} says “{quote}”", [cut, deny])
   }
+
+  detail = "{question} The room is advertised for {room.advertised}."
+  Challenge { topic: :room(room.id), title, detail, fixes }
 }

@@ -22,6 +22,20 @@ pub fn split(text: Str) -> List<Sentence> {
   found
 }
 
+// A name is one sentence, whatever marks it has. The "No." of "No. 7" is left out of its words, so
+// that it isn't taken to refuse what follows.
+pub fn of_name(name: Str) -> Sentence {
+  whole = Sentence { text: name, words: words_in(name) }
+  var kept = List<Word>()
+  for at, word in whole.words {
+    next = whole.word(at + 1)
+    is_numbered = number_words.has(next) or next.bytes.first() is some('0'..='9')
+    if word.text != "no" or not is_numbered { kept.push(word) }
+  }
+
+  Sentence { text: name, words: kept }
+}
+
 // The text with this sentence cut. If that ended a line, the line still ends there.
 pub fn without(text: Str, cut: Str) -> Text {
   var kept = List<Text>()

@@ -96,3 +96,17 @@ test "an answer lets the whole description be listed, is saved, and can be undon
   tab.type("Description", "Children under 10 stay free. Peaceful at night.")
   expect tab.texts(css(".note .title")) == [question.replace("12", "10")]
 }
+
+test "a room's name is challenged as it's typed, and its number can be answered for" {
+  tab = open_tab("/")
+  settle_example(tab)
+  tab.type("Room name", "Suite for 6")
+  expect tab.texts(css(".note .title")) == ["The name of Suite for 6 promises “Suite for 6”"]
+  expect tab.count(css(".note .fix")) == 0
+  tab.type("Room name", "Room 12")
+  expect tab.texts(css(".note .fix")) == ["It isn't about guests"]
+  tab.click("It isn't about guests")
+  tab.reload()
+  go_to(tab, "Listing")
+  expect tab.texts(css(".entry-5 h3")) == ["Room 12"]
+}
