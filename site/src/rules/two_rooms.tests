@@ -1,0 +1,42 @@
+// Reads back what the listing says of promises that only a pair of rooms keeps.
+import ./changes { Change }
+import ./example
+import ./helpers { after }
+import ./inn { Door, Inn, RoomType }
+import ./listing { publish }
+import ./statement
+
+const garden = RoomType { id: 1, name: "Garden", beds: [:queen] }
+const harbor = RoomType { id: 2, name: "Harbor", beds: [:queen, :single], limit: 3, advertised: 3 }
+
+const two_doors = Inn {
+  ..example.blank,
+  name: "The Swan",
+  cribs: 1,
+  rooms: [garden, harbor, RoomType { ..harbor, id: 3, name: "Loft" }],
+  doors: [
+    Door { id: 4, first: 1, second: 2, advertised: 5 },
+    Door { id: 5, first: 1, second: 3, advertised: 5 },
+  ],
+}
+
+// The lines between Garden's description and its facts, or none if there's no listing.
+fn lines(text: Str, steps: [Change] = []) -> List<Text>? {
+  finished = try publish(after(two_doors, steps + [:room(1, :describe(text))]))
+  whole = statement.plain_text(finished)
+  rest = whole.cut_text("\n{text}\n").1 else panic("the description isn't listed")
+  rest.cut_text("- It has").0.lines().map(line => "{line}")
+}
+
+test "a size that needs two rooms says so, and names each pair that keeps it" {
+  text = "Sleeps five, and has a connecting door."
+  expect lines(text, steps: [:remove_door(5)])
+    == ["“Sleeps five” needs two rooms: Garden + Harbor."]
+  expect lines(text) == ["“Sleeps five” needs two rooms: Garden + Harbor or Garden + Loft."]
+  expect lines(text, steps: [:advertise_door(4, 4)])
+    == ["“Sleeps five” needs two rooms: Garden + Loft."]
+}
+
+test "what the room keeps alone gets no line, and nor does its door" {
+  expect lines("Sleeps two, and has a connecting door.") == []
+}
