@@ -1,4 +1,5 @@
 // Reads back what the listing says of promises that only a pair of rooms keeps.
+import ./beds { Bed }
 import ./changes { Change }
 import ./example
 import ./helpers { after }
@@ -39,4 +40,28 @@ test "a size that needs two rooms says so, and names each pair that keeps it" {
 
 test "what the room keeps alone gets no line, and nor does its door" {
   expect lines("Sleeps two, and has a connecting door.") == []
+}
+
+// The harm is a guest who books one room, or the wrong two, for what the description promises.
+test "any promise is kept by the room alone, or names just the pairs that would keep it" {
+  promise = each("Sleeps 4", "2 adults and a baby", "A king bed", "Two cribs", "A guaranteed crib")
+  extras: List<List<Bed>> = [[], [:king], [:crib], [:crib, :crib]]
+  var steps: List<Change> = [:own_cribs(9), :room(2, :guarantee_cribs(each(false, true)))]
+  for id in 1..=3 {
+    steps += each(extras).map(bed => Change.room(id, :add_bed(bed))) + [:room(id, :limit(4))]
+  }
+
+  text = "{promise} with the connecting room."
+  var pairs = List<Text>()
+  for (name, other_door) in [("Garden + Harbor", 5), ("Garden + Loft", 4)] {
+    if lines(text, steps: steps + [:remove_door(other_door)]) is not none { pairs.push(name) }
+  }
+
+  if lines("{promise}.", steps: steps) is not none {
+    expect lines(text, steps: steps) == []
+  } else if pairs.is_empty() {
+    expect lines(text, steps: steps) is none
+  } else {
+    expect lines(text, steps: steps) == ["“{promise}” needs two rooms: {pairs.join(" or ")}."]
+  }
 }
