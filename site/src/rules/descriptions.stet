@@ -9,12 +9,23 @@ import ./inn { Inn, Offer, RoomType }
 import ./promises { Promise, Subject }
 import ./words
 
+// Words of a description that the room doesn't keep alone, and the pairs that do keep them, in the
+// listing's order.
+pub data Caveat { quote: Text, pairs: List<Offer> }
+
+// Whether an offer has the big beds that are promised and the singles: not even one kind at a time,
+// only by counting its twins both ways, or really.
+type Twins = too_few | counted_twice | enough
+
 pub fn challenge(house: Inn, room: RoomType) -> List<Challenge> {
   // A description passes only if the room has a place for all the people that it's read to promise,
   // or a pair that it's in does, where the sentence offers that.
   claim if result.is_empty() {
     every promise in promises_of(house, room) { is_backed(promise, house, room) }
   }
+
+  // And there's then a pair to name for whatever the room doesn't keep alone.
+  claim if result.is_empty() { has_pairs_to_name(house, room, promises_of(house, room)) }
 
   alone = house.room_offer(room)
   suites = suites_of(house, room)
@@ -23,11 +34,17 @@ pub fn challenge(house: Inn, room: RoomType) -> List<Challenge> {
   var found = List<Challenge>()
   for at, promise in made {
     invariant if found.is_empty() {
-      every done in made[..at] { is_backed(done, house, room) }
+      every done in made[..at] {
+        is_backed(done, house, room) and has_keeper(done, house, room, made)
+      }
     }
 
     if keeps(house, alone, promise.subject) { continue }
-    if promise.for_suite and suites.any(suite => keeps(house, suite, promise.subject)) { continue }
+    if promise.for_suite
+        and suites.any(suite => keeps_quote(house, room, suite, promise.quote, made)) {
+      continue
+    }
+
     detail = if promise.for_suite and not suites.is_empty() {
       suites.map(suite => "{suite.name}: {the_truth(house, suite, promise.subject)}").join(" ")
     } else {
@@ -45,9 +62,8 @@ pub fn challenge(house: Inn, room: RoomType) -> List<Challenge> {
     if not found.has(broken) { found.push(broken) }
   }
 
-  needs_suite = made.any(promise => promise.for_suite and promise.subject is :furniture(_, _))
-  if counts_twins_twice(room.description, made.filter(promise => not promise.for_suite), [alone])
-      or needs_suite and counts_twins_twice(room.description, made, [alone] + suites) {
+  if twins_in(alone, room.description, made.filter(it => not it.for_suite)) == :counted_twice
+      or twins_caveat(house, room, made) is some(caveat) and caveat.pairs.is_empty() {
     found.push(Challenge {
       topic: :room(room.id),
       title: "The description of {room.title()} counts its twins twice",
@@ -75,6 +91,135 @@ pub fn challenge_name(house: Inn, room: RoomType) -> List<Challenge> {
       fixes: advertise_more(house, room, promise),
     }
   })
+}
+
+// What the listing has to add to a description.
+pub fn caveats(house: Inn, room: RoomType) -> List<Caveat> {
+  // Each promise but that of the door is kept by the room alone, or is quoted with pairs that keep
+  // it.
+  claim every promise in promises_of(house, room) {
+    promise.subject == :connecting_door
+      or keeps(house, house.room_offer(room), promise.subject)
+      or any caveat in result {
+        caveat.quote == promise.quote
+          and every pair in caveat.pairs { keeps(house, pair, promise.subject) }
+      }
+  }
+
+  // Those are pairs that the room is in, and there's at least one if the description passes.
+  claim every caveat in result {
+    every pair in caveat.pairs { suites_of(house, room).has(pair) }
+  }
+
+  claim if has_pairs_to_name(house, room, promises_of(house, room)) {
+    every caveat in result { not caveat.pairs.is_empty() }
+  }
+
+  alone = house.room_offer(room)
+  made = promises_of(house, room)
+
+  var found = List<Caveat>()
+  for at, promise in made {
+    invariant every done in made[..at] {
+      done.subject == :connecting_door
+        or keeps(house, alone, done.subject)
+        or found.any(it => it.quote == done.quote)
+    }
+
+    invariant every caveat in found {
+      caveat == caveat_for(house, room, caveat.quote, made) and any done in made {
+        done.quote == caveat.quote and not keeps(house, alone, done.subject)
+      }
+    }
+
+    if promise.subject == :connecting_door or found.any(it => it.quote == promise.quote) {
+      continue
+    }
+
+    if not keeps(house, alone, promise.subject) {
+      found.push(caveat_for(house, room, promise.quote, made))
+    }
+  }
+
+  prove every caveat in found {
+    every pair in caveat.pairs { keeps_quote(house, room, pair, caveat.quote, made) }
+  }
+
+  prove every caveat in found {
+    every pair in caveat.pairs {
+      every promise in made {
+        promise.quote != caveat.quote or keeps(house, pair, promise.subject)
+      }
+    }
+  }
+
+  if twins_caveat(house, room, made) is some(caveat) and not found.has(caveat) {
+    found.push(caveat)
+  }
+
+  found
+}
+
+fn caveat_for(house: Inn, room: RoomType, quote: Str, made: [Promise]) -> Caveat {
+  // It names every pair of the room's that keeps the words, and no other.
+  claim result.quote == quote
+  claim every pair: Offer {
+    result.pairs.has(pair)
+      == (suites_of(house, room).has(pair) and keeps_quote(house, room, pair, quote, made))
+  }
+
+  pairs = suites_of(house, room).filter(suite => keeps_quote(house, room, suite, quote, made))
+  Caveat { quote, pairs }
+}
+
+// A room or a pair may have a king, and have two singles, and yet not have both. Then the words
+// from the first of those beds to the last are judged as one.
+fn twins_caveat(house: Inn, room: RoomType, made: [Promise]) -> Caveat? {
+  claim if result is some(caveat) {
+    every pair in caveat.pairs { suites_of(house, room).has(pair) }
+  }
+
+  if not made.any(promise => promise.for_suite and promise.subject is :furniture(_, _)) {
+    return none
+  }
+
+  text = room.description
+  offers = [house.room_offer(room)] + suites_of(house, room)
+  uses = offers.map(offer => twins_in(offer, text, made))
+  if uses[0] == :enough or not uses.has(:counted_twice) { return none }
+
+  var from = text.size, to = 0
+  for promise in made {
+    if promise.subject is not :furniture(:king | :double | :single, _) { continue }
+    at = text.bytes.find_bytes(promise.quote) else panic("a quote is part of its description")
+    (from, to) = (min(from, at), max(to, at + promise.quote.size))
+  }
+
+  caveat_for(house, room, text[from..to], made)
+}
+
+// Whether a pair keeps all the promises in these words at once. "A king and a double" has three:
+// one for each bed, and one for the two together.
+fn keeps_quote(house: Inn, room: RoomType, pair: Offer, quote: Str, made: [Promise]) -> Bool {
+  claim if result {
+    every promise in made {
+      promise.quote != quote or keeps(house, pair, promise.subject)
+    }
+  }
+
+  quoted = made.filter(promise => promise.quote == quote or quote.contains(promise.quote))
+  Set.of(quoted.map(promise => promise.subject)).all(subject => keeps(house, pair, subject))
+    and twins_in(pair, room.description, quoted) != :counted_twice
+}
+
+spec fn has_pairs_to_name(house: Inn, room: RoomType, made: [Promise]) -> Bool {
+  (every promise in made { has_keeper(promise, house, room, made) })
+    and if twins_caveat(house, room, made) is some(caveat) { not caveat.pairs.is_empty() }
+}
+
+spec fn has_keeper(promise: Promise, house: Inn, room: RoomType, made: [Promise]) -> Bool {
+  keeps(house, house.room_offer(room), promise.subject)
+    or any suite in suites_of(house, room) { keeps_quote(house, room, suite, promise.quote, made) }
 }
 
 spec fn is_backed(promise: Promise, house: Inn, room: RoomType) -> Bool {
@@ -139,26 +284,19 @@ fn passes_for(real: Bed, promised: Bed) -> Int {
   }
 }
 
-// Whether some of the offers have the big beds that are promised, and the singles, but none has
-// them at the same time.
-fn counts_twins_twice(description: Str, made: [Promise], offers: [Offer]) -> Bool {
-  var is_twice = false
-  for offer in offers {
-    furniture = offer.rooms.flat_map(room => room.beds)
-    pairs = furniture.count(bed => bed == :zip_twins)
-    joined = max(from_twins(furniture, made, :king), from_twins(furniture, made, :double))
-    parted = from_twins(furniture, made, :single).ceil_div(2)
-    if max(joined, parted) > pairs { continue }
+fn twins_in(offer: Offer, description: Str, made: [Promise]) -> Twins {
+  furniture = offer.rooms.flat_map(room => room.beds)
+  pairs = furniture.count(bed => bed == :zip_twins)
+  joined = max(from_twins(furniture, made, :king), from_twins(furniture, made, :double))
+  parted = from_twins(furniture, made, :single).ceil_div(2)
+  if max(joined, parted) > pairs { return :too_few }
 
-    in_question = [Bed.king, :double, :single].filter(kind => from_twins(furniture, made, kind) > 0)
-    if joined + parted <= pairs or promises.offers_a_choice(description, in_question) {
-      return false
-    }
-
-    is_twice = true
+  in_question = [Bed.king, :double, :single].filter(kind => from_twins(furniture, made, kind) > 0)
+  if joined + parted <= pairs or promises.offers_a_choice(description, in_question) {
+    return :enough
   }
 
-  is_twice
+  :counted_twice
 }
 
 // How many promised beds of one kind would have to be made from joinable twins.

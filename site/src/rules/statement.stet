@@ -2,9 +2,19 @@
 import unicode
 import ./ages { adult_age, ages_needing }
 import ./capacity
+import ./descriptions
 import ./listing { Entry, Listing }
 import ./party { Party }
 import ./words
+
+// The lines that come straight after a room's description.
+pub fn caveats(listing: Listing, entry: Entry) -> List<Text> {
+  [room] = entry.offer.rooms else return []
+  descriptions.caveats(listing.house, room).map(caveat => {
+    pairs = caveat.pairs.map(pair => pair.name).join(" or ")
+    "“{caveat.quote.replace("\n", " ")}” needs two rooms: {pairs}."
+  })
+}
 
 pub fn facts(listing: Listing, entry: Entry) -> List<Text> {
   rooms = entry.offer.rooms
@@ -105,6 +115,7 @@ pub fn plain_text(listing: Listing) -> Text {
       lines.push(room.description.trim())
     }
 
+    lines += caveats(listing, entry)
     lines += facts(listing, entry).map(fact => "- {fact}")
     for found in entry.arrangements {
       lines.push("- For {found.guests.size}: {words.whole_stay(found)}")

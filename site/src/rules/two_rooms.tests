@@ -44,7 +44,7 @@ test "what the room keeps alone gets no line, and nor does its door" {
 
 // The harm is a guest who books one room, or the wrong two, for what the description promises.
 test "any promise is kept by the room alone, or names just the pairs that would keep it" {
-  promise = each("Sleeps 4", "2 adults and a baby", "A king bed", "Two cribs", "A guaranteed crib")
+  promise = each("Sleeps 4", "2 adults and a baby", "A king bed", "Two cribs", "Guaranteed crib")
   extras: List<List<Bed>> = [[], [:king], [:crib], [:crib, :crib]]
   var steps: List<Change> = [:own_cribs(9), :room(2, :guarantee_cribs(each(false, true)))]
   for id in 1..=3 {
@@ -64,4 +64,40 @@ test "any promise is kept by the room alone, or names just the pairs that would 
   } else {
     expect lines(text, steps: steps) == ["“{promise}” needs two rooms: {pairs.join(" or ")}."]
   }
+}
+
+test "each promise has a line of its own, and one that's repeated has just one" {
+  text =
+    "Sleeps five with the connecting room, and a single bed. Sleeps five with the connecting room."
+  expect lines(text, steps: [:advertise_door(5, 4)]) == [
+    "“Sleeps five” needs two rooms: Garden + Harbor.",
+    "“a single bed” needs two rooms: Garden + Harbor or Garden + Loft.",
+  ]
+}
+
+test "a room that has a king or two singles needs a pair to have both" {
+  twins: List<Change> = [:room(1, :add_bed(:zip_twins)), :room(3, :add_bed(:single))]
+  expect lines("A king bed and two single beds, with a connecting door.", steps: twins)
+    == ["“A king bed and two single beds” needs two rooms: Garden + Loft."]
+  expect lines("A king bed.\nTwo single beds, with a connecting door.", steps: twins)
+    == ["“A king bed. Two single beds” needs two rooms: Garden + Loft."]
+  expect lines("A king bed or two single beds, with a connecting door.", steps: twins) == []
+}
+
+test "beds that are promised together can't be made up from two different pairs" {
+  text = "A king bed and a double bed, with a connecting door."
+  steps: List<Change> = [
+    :room(1, :remove_bed(:queen)),
+    :room(1, :add_bed(:sofa_bed)),
+    :room(2, :remove_bed(:queen)),
+    :room(2, :add_bed(:king)),
+    :room(3, :add_bed(:queen)),
+  ]
+
+  expect lines(text, steps: steps) is none
+  expect lines(text, steps: steps + [:room(2, :add_bed(:double))]) == [
+    "“A king bed” needs two rooms: Garden + Harbor.",
+    "“a double bed” needs two rooms: Garden + Harbor or Garden + Loft.",
+    "“A king bed and a double bed” needs two rooms: Garden + Harbor.",
+  ]
 }

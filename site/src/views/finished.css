@@ -23,6 +23,7 @@ ul { padding-inline-start: 1.1rem }
 .entry { display: grid; gap: 1rem 2.5rem; break-inside: avoid }
 .sleeps { font-size: 0.95rem; font-weight: 600 }
 .blurb { margin-block: 0.75rem; font-family: var(--font-heading); font-size: 1.15rem; font-style: italic; white-space: pre-line }
+.caveat { margin-block: 0.75rem; font-weight: 600 }
 
 .gallery { display: flex; flex-wrap: wrap; gap: 0.75rem; place-content: start center; align-items: start }
 .picture { display: block; width: calc(50% - 0.4rem); padding: 0; background: none; cursor: zoom-in; text-align: center }

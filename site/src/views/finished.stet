@@ -95,6 +95,7 @@ view RoomEntry(finished: Listing, entry: Entry, on.enlarge: Arrangement) {
           "Two rooms with a connecting door."
         }
       </p>
+      for at, caveat in statement.caveats(finished, entry) key at { <p class="caveat">{caveat}</p> }
       <ul class="facts">
         for at, fact in statement.facts(finished, entry) key at { <li>{fact}</li> }
       </ul>

@@ -61,3 +61,18 @@ test "the listing is withdrawn as soon as it stops being true" {
   enter(open_tab("/"), "Room limit", 2)
   expect tab.is_visible("Your listing isn't ready yet")
 }
+
+test "a promise that needs two rooms says so after its description, on the page and in the text" {
+  tab = open_listing()
+  expect tab.count(css(".caveat")) == 0
+  go_to(tab, "Rooms")
+  text = "Sleeps five, and has a connecting door."
+  tab.type("Description", text)
+  go_to(tab, "Listing")
+  line = "“Sleeps five” needs two rooms: Garden Room + Harbor Twin."
+  expect tab.texts(css(".entry-5 .blurb + .caveat")) == [line] and tab.count(css(".caveat")) == 1
+  tab.click("Copy as text")
+  expect (tab.copied() else "").contains("Garden Room: sleeps 3\n{text}\n{line}\n- It has")
+  tab.click("Download")
+  expect tab.downloads() is [file] and file.body.utf8() == tab.copied()
+}
