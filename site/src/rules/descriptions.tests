@@ -478,3 +478,10 @@ test "a room that has two doors is told what each of its pairs has" {
       "Garden Room + Harbor Twin: The pair sleeps 5. Harbor Twin + The Hayloft: The pair sleeps 8.",
     ]
 }
+
+test "a cot is a crib" {
+  house = small_inn([:queen])
+  expect titles(house, "A cot is available.") == ["promises “A cot”"]
+  expect is_listed(house, "No cots.")
+  expect is_listed(small_inn([:queen, :crib], limit: 3), each("A cot is available.", "No cots."))
+}
