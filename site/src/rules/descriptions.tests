@@ -485,3 +485,26 @@ test "a cot is a crib" {
   expect is_listed(house, "No cots.")
   expect is_listed(small_inn([:queen, :crib], limit: 3), each("A cot is available.", "No cots."))
 }
+
+test "whatever is said of a crib gets the same answer when it's said of a cot" {
+  (has, is_sure) = (each(0..=2), each(false, true))
+  house = after(small_inn([Bed.queen] + List.filled(has, Bed.crib), limit: 4), [
+    :room(attic, :guarantee_cribs(is_sure)),
+    :own_cribs(2),
+  ])
+
+  for text in [
+    "Cribs are free.",
+    "Two large cribs.",
+    "A crib and a travel crib.",
+    "We guarantee a crib.",
+    "Sleeps 2 + 1 crib.",
+    "Sleeps 2 plus a baby crib.",
+    "No charge for a crib.",
+    "Sorry, no crib.",
+    "Cribs and extra beds are not available.",
+    "Bunks or cribs are not available.",
+  ] {
+    expect (text, reasons(house, text.replace("rib", "ot"))) == (text, reasons(house, text))
+  }
+}
