@@ -429,7 +429,7 @@ table names(bed: Bed) -> Str {
   :single or :zip_twins or :child_bed => "single, singles, twin, twins"
   :sofa_bed                           => "double sofa bed, double sofa beds, sofa bed, sofa beds, sofabed, sofabeds, sleeper sofa, sleeper sofas, pull out couch, pull out couches, pull out sofa, pull out sofas"
   :bunk                               => "bunk beds, bunk bed, bunks, bunk"
-  :crib                               => "crib, cribs, travel cot, travel cots, baby cot, baby cots, travel crib, travel cribs, baby crib, baby cribs"
+  :crib                               => "crib, cribs, cot, cots, travel cot, travel cots, baby cot, baby cots, travel crib, travel cribs, baby crib, baby cribs"
 }
 
 // Where the sentence says "guaranteed", or "guarantee" shortly before the word at `subject`,
@@ -474,7 +474,7 @@ fn past_paired_beds(sentence: Sentence, at: Int, reading: Reading) -> Int? {
   }
 
   next = try sentence.phrase(reading.end, "and, or, &")
-  sentence.phrase(next, "extra beds, rollaway beds, cots") else read_furniture(sentence, next)?.end
+  sentence.phrase(next, "extra beds, rollaway beds") else read_furniture(sentence, next)?.end
 }
 
 fn has_number(sentence: Sentence, at: Int) -> Bool {
