@@ -508,3 +508,16 @@ test "whatever is said of a crib gets the same answer when it's said of a cot" {
     expect (text, reasons(house, text.replace("rib", "ot"))) == (text, reasons(house, text))
   }
 }
+
+test "two bunk beds are two frames, and two bunks are two places" {
+  one_frame = small_inn([:queen, :bunk], limit: 4, advertised: 4)
+  expect titles(one_frame, "A queen bed and two bunk beds.") == ["promises “two bunk beds”"]
+  expect is_listed(
+    after(one_frame, [:room(attic, :add_bed(:bunk))]),
+    "A queen bed and two bunk beds.",
+  )
+  for house in [one_frame, after(one_frame, [:room(attic, :add_bed(:bunk))])] {
+    expect is_listed(house, "A queen bed and two bunks.")
+    expect is_listed(house, "A queen bed and bunk beds.")
+  }
+}
