@@ -521,3 +521,20 @@ test "two bunk beds are two frames, and two bunks are two places" {
     expect is_listed(house, "A queen bed and bunk beds.")
   }
 }
+
+test "a description may count any bed as the listing's own facts do, and no higher" {
+  bed = each(Bed.king, :queen, :double, :single, :sofa_bed, :bunk)
+  (has, said, more) = (each(1..=3), each(1..=4), each(0..=2))
+  house = small_inn(List.filled(has, bed), advertised: 1)
+  first = words.furniture(List.filled(said, bed))
+  text = if more == 0 { first } else { "{first} and {words.furniture(List.filled(more, bed))}" }
+  expect (text, is_listed(house, text)) == (text, said + more <= has)
+}
+
+test "each frame has two bunks, and bunk beds with no number need one frame" {
+  (frames, said) = (each(0..=2), each(1..=5))
+  house = small_inn([Bed.queen] + List.filled(frames, Bed.bunk))
+  expect is_listed(house, "{said} bunks") == (said <= 2 * frames)
+  expect is_listed(house, "A bunk bed and {said} bunks") == (2 + said <= 2 * frames)
+  expect is_listed(house, "Bunk beds") == (frames > 0)
+}
