@@ -5,6 +5,7 @@ import ./groups { Group, Kind }
 import ./inn { RoomType, Source }
 import ./sentences { Sentence }
 
+// Bunks are counted in places, of which a frame has two.
 pub type Subject =
   | guests(count: Int)
   | party(List<Group>)
@@ -400,7 +401,11 @@ fn read_furniture(sentence: Sentence, at: Int) -> Reading? {
   if start > at + 1 and sentence.has_break(at, start) { return none }
   for bed in [Bed.sofa_bed, :bunk, :crib] {
     if sentence.phrase(start, names(bed)) is some(end) {
-      return Reading { subject: :furniture(bed, count else 1), end }
+      is_frame = bed == :bunk and sentence.word(end - 1) is "bed" | "beds"
+      return Reading {
+        subject: :furniture(bed, (count else 1) * (if is_frame { 2 } else { 1 })),
+        end,
+      }
     }
   }
 

@@ -198,10 +198,11 @@ test "every name for a bed is read with its number, in the plural and after a de
   for name in names(bed).split(',').map(it => it.trim()).filter(it => not it.ends_with("s")) {
     noun = if bed is :sofa_bed | :bunk | :crib { name } else { "{name} bed" }
     plural = if noun.ends_with("ch") { "{noun}es" } else { "{noun}s" }
+    places = if name == "bunk bed" { 2 } else { 1 }
     for word in ["", "large ", "comfy new ", "extra-large ", "full-size "] {
-      expect subjects("A {word}{noun}") == [:furniture(bed, 1)]
+      expect subjects("A {word}{noun}") == [:furniture(bed, places)]
       for number in ["Three", "3", "3 x", "3x"] {
-        expect subjects("{number} {word}{plural}") == [:furniture(bed, 3)]
+        expect subjects("{number} {word}{plural}") == [:furniture(bed, 3 * places)]
       }
     }
   }
