@@ -538,3 +538,12 @@ test "each frame has two bunks, and bunk beds with no number need one frame" {
   expect is_listed(house, "A bunk bed and {said} bunks") == (2 + said <= 2 * frames)
   expect is_listed(house, "Bunk beds") == (frames > 0)
 }
+
+test "a crib in every room is a guarantee, unless it's on request" {
+  house = after(small_inn([:queen, :crib], limit: 3), [:room(attic, :count(10))])
+  text = "A crib in every room."
+  expect titles(house, text) == ["promises “A crib in every room”"]
+  expect reasons(house, text) == ["Its cribs are set to On request, in the Children step."]
+  expect is_listed(house, "A crib in every room, on request.")
+  expect is_listed(after(house, [:room(attic, :guarantee_cribs(true)), :own_cribs(10)]), text)
+}
