@@ -169,6 +169,16 @@ test "whatever the stock, a listed guarantee has a crib for every room, and a de
     "Booking guarantees you {crib}.",
     "We guarantee to have {crib}.",
     "It comes with the guarantee of {crib}.",
+    "There's {crib} in every room.",
+    "We keep {crib} ready IN EACH ROOM!",
+    "In all rooms, a kettle and {crib}.",
+    "We have {crib}, a kettle, and a TV in every room.",
+    "We have {crib} for you, free of charge, in each room.",
+    "We have {crib}; yes, one in every room.",
+    "Not only {crib} in every room, but a bath.",
+    "No charge for {crib} in every room.",
+    "We have {crib} in every room. Tea is on request.",
+    "We guarantee {crib} in every room, on request.",
   ] {
     expect is_listed(house, text) == (is_offered and is_sure)
     if is_listed(house, text) { expect owned >= 3 * cribs }
@@ -183,6 +193,15 @@ test "whatever the stock, a listed guarantee has a crib for every room, and a de
     "We are unable to guarantee {crib}.",
     "We guarantee sleep, and have {crib}.",
     "We have {crib}, and a best price guarantee.",
+    "On request, {crib} in each room.",
+    "We put {crib} in all rooms upon request.",
+    "We aim for {crib} in every room, but it's not guaranteed.",
+    "We aim for {crib} in every room, though we can’t guarantee it.",
+    "We aim for {crib} in every room (no guarantee).",
+    "We have {crib}, but not in every room.",
+    "We have {crib}. There's a TV in every room.",
+    "We have {crib}, and there's a TV in every room.",
+    "There's a TV in every room, and we have {crib}.",
   ] {
     expect is_listed(house, text) == is_offered
   }
