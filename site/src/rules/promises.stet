@@ -47,6 +47,9 @@ const false_denials = "no more than, not more than, no charge, no cost, no fee, 
   + "no extra cost, no extra fee, no additional charge, no additional cost, no additional fee, "
   + "no smoking, not only, not just, not including, not counting, not far, not to be missed, t miss"
 
+const denials_of_guarantee =
+  "not, t, cannot, unable, never, nor, no longer, no means, no guaranteed, non guaranteed"
+
 const words_of_joining = "apart, together, join, joins, joined, joinable, zip, split, splits, "
   + "separates, separated, convert, converts"
 
@@ -60,15 +63,9 @@ pub fn read(description: Str, neighbors: [Text] = []) -> List<Promise> {
     for_suite = any word in 0..sentence.word_count() { offers_a_door(sentence, word, neighbors) }
     offered = offered_in(sentence, :description)
     for phrase in offered + bed_lists(sentence, offered).flat_map(list => totals(list)) {
-      (subject, quote) = match (phrase.subject, find_guarantee(sentence, phrase.from)) {
-        (:furniture(:crib, count), some(word)) => (
-          Subject.guaranteed_cribs(count),
-          sentence.quote(min(phrase.from, word), max(phrase.to, word + 1)),
-        )
-        else => (phrase.subject, sentence.quote(phrase.from, phrase.to))
-      }
-
-      found.push(Promise { subject, quote, sentence: sentence.text, for_suite })
+      said = as_guarantee(sentence, phrase) else phrase
+      quote = sentence.quote(said.from, said.to)
+      found.push(Promise { subject: said.subject, quote, sentence: sentence.text, for_suite })
     }
   }
 
@@ -437,19 +434,62 @@ table names(bed: Bed) -> Str {
   :crib                               => "crib, cribs, cot, cots, travel cot, travel cots, baby cot, baby cots, travel crib, travel cribs, baby crib, baby cribs"
 }
 
+// If the phrase is a crib that the sentence guarantees, this reaches to the words that do so.
+fn as_guarantee(sentence: Sentence, phrase: Phrase) -> Phrase? {
+  :furniture(:crib, count) = phrase.subject else return none
+  (from, to) = try (find_guarantee(sentence, phrase.from).map(at => (at, at + 1))
+    else find_every_room(sentence, phrase))
+  Phrase { subject: :guaranteed_cribs(count), from: min(phrase.from, from), to: max(phrase.to, to) }
+}
+
 // Where the sentence says "guaranteed", or "guarantee" shortly before the word at `subject`,
 // without denying it. A plain "no" isn't enough to deny it, as in "a crib at no cost is
 // guaranteed".
 fn find_guarantee(sentence: Sentence, subject: Int) -> Int? {
-  denials = "not, t, cannot, unable, never, nor, no longer, no means, no guaranteed, non guaranteed"
   verb = find_before(sentence, subject, "guarantee, guarantees")
   for at in 0..sentence.word_count() {
-    if (sentence.word(at) == "guaranteed" or verb == at) and not follows(sentence, at, denials) {
+    if (sentence.word(at) == "guaranteed" or verb == at)
+        and not follows(sentence, at, denials_of_guarantee) {
       return at
     }
   }
 
   none
+}
+
+// Where the sentence puts this crib in every room, unless it takes that back.
+fn find_every_room(sentence: Sentence, crib: Phrase) -> (Int, Int)? {
+  for at in 0..sentence.word_count() {
+    end = sentence.phrase(at, "in every room, in each room, in all rooms") else continue
+    if is_negated(sentence, at) or is_said_of_another(sentence, crib, at, end) { continue }
+    if any word in 0..sentence.word_count() { takes_back(sentence, word) } { return none }
+    return (at, end)
+  }
+
+  none
+}
+
+fn takes_back(sentence: Sentence, at: Int) -> Bool {
+  sentence.phrase(at, "on request, upon request, no guarantee, no guarantees") is not none
+    or sentence.word(at) is "guarantee" | "guaranteed" and is_negated(sentence, at)
+}
+
+fn is_negated(sentence: Sentence, at: Int) -> Bool {
+  find_before(sentence, at, denials_of_guarantee) is some(denial)
+    and sentence.phrase(denial, false_denials) is none
+}
+
+// Whether the words from `from` up to `to` are plainly about something else, as in "a TV in every
+// room, and a crib" and "a crib, and a TV in every room". In doubt, they're about the crib.
+fn is_said_of_another(sentence: Sentence, crib: Phrase, from: Int, to: Int) -> Bool {
+  if sentence.word(from - 1) is "" | "one" or parts_clauses(sentence, from - 1) { return false }
+  if from < crib.from { return parts_clauses(sentence, to) }
+  for at in crib.to..from {
+    if sentence.word(at) is ";" | "but" { return true }
+    if sentence.word(at) == "," { return sentence.word(at + 1) is "and" | "but" }
+  }
+
+  false
 }
 
 // "Sleeps" is never denied, since that would be "doesn't sleep".
