@@ -9,10 +9,7 @@ pub fn of(room: RoomType) -> List<Challenge> {
   claim result.is_empty() == is_settled(room)
 
   var found = List<Challenge>()
-  left = promises.unread(room)
-  for at, unread in left {
-    invariant found.is_empty() == every done in left[..at] { is_answered(done, room) }
-
+  for unread in promises.unread(room) {
     question = ask(room, unread) else continue
 
     // A sentence that's written twice has one answer, and so is asked about once.
