@@ -88,10 +88,18 @@ pub fn unread(room: RoomType) -> List<Unread> {
 }
 
 fn left_over(sentence: Sentence, source: Source) -> Unread {
-  phrases = phrases_in(sentence, source)
+  by_word = List.filled_by(sentence.word_count(), at => sentence.bare_numbers(at))
+
+  // Reading is slow, and most sentences have no number.
+  phrases = if by_word.all(it => it.is_empty()) {
+    List<Phrase>()
+  } else {
+    phrases_in(sentence, source)
+  }
+
   var numbers = List<Int>()
-  for at in 0..sentence.word_count() {
-    if not phrases.any(it => it.from <= at < it.to) { numbers += sentence.bare_numbers(at) }
+  for at, found in by_word {
+    if not phrases.any(it => it.from <= at < it.to) { numbers += found }
   }
 
   Unread { source, sentence: sentence.text, numbers }
