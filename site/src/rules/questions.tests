@@ -64,6 +64,20 @@ test "advertising for fewer asks about just the numbers that weren't questioned 
 }
 
 test "a sentence that's written twice is asked about once" {
-  house = described("Cottage 7. Quiet. Cottage 7.")
+  house = described(each("Cottage 7. Quiet. Cottage 7.", "Maximum 6\nMaximum 6."))
   expect details(house).size == 1 and details(answered(house)) == []
+}
+
+test "in any text, a number is questioned, and answering ends the questions" (
+  name: Text,
+  before: Text,
+  rest: Text,
+) {
+  var house = after(described("{before}\nMaximum 6.\n{rest}"), [:room(5, :name(name))])
+  asked = of(house.rooms[0])
+  expect asked.count(it => ["6.”", "6”"].any(end => it.title.ends_with("says “Maximum {end}"))) == 1
+  for at in 0..asked.size {
+    house = answered(house)
+    expect of(house.rooms[0]) == asked[at + 1..]
+  }
 }
