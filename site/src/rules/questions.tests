@@ -75,7 +75,10 @@ test "in any text, a number is questioned, and answering ends the questions" (
 ) {
   var house = after(described("{before}\nMaximum 6.\n{rest}"), [:room(5, :name(name))])
   asked = of(house.rooms[0])
-  expect asked.count(it => ["6.”", "6”"].any(end => it.title.ends_with("says “Maximum {end}"))) == 1
+
+  // An earlier sentence may be the same one, without its full stop.
+  opening = "The description of {house.rooms[0].title()} says “Maximum 6"
+  expect asked.count(it => it.title == "{opening}.”" or it.title == "{opening}”") == 1
   for at in 0..asked.size {
     house = answered(house)
     expect of(house.rooms[0]) == asked[at + 1..]
