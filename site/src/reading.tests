@@ -1,5 +1,14 @@
 // Ways for page tests to fill in the page and read it back.
-import test_tabs { BrowserTab, css, open_tab }
+import json
+import test_tabs { BrowserTab, css, open_blank_tab, open_tab }
+import ./rules/inn { Inn }
+
+pub fn open_form(house: Inn) -> BrowserTab {
+  tab = open_blank_tab()
+  tab.store(:local, "inn", json.encode(house))
+  tab.visit("/")
+  tab
+}
 
 pub fn enter(tab: BrowserTab, label: Str, number: Int) {
   tab.type(label, "{number}")

@@ -32,6 +32,7 @@ pub fn of(house: Inn) -> List<Challenge> {
       == (is_filled_in(house) and every done in house.rooms[..at] { is_true_room(house, done) })
 
     if oversold(house, house.room_offer(room), :room(room.id)) is some(it) { found.push(it) }
+    if about_rollaways(house, room) is some(it) { found.push(it) }
     found += descriptions.challenge_name(house, room)
     found += descriptions.challenge(house, room) + questions.of(room)
   }
@@ -54,6 +55,7 @@ pub spec fn sleeps_enough(house: Inn, offer: Offer) -> Bool {
 
 pub spec fn is_true_room(house: Inn, room: RoomType) -> Bool {
   sleeps_enough(house, house.room_offer(room))
+    and room.rollaways <= house.rollaways
     and descriptions.challenge_name(house, room).is_empty()
     and descriptions.challenge(house, room).is_empty()
     and questions.is_settled(room)
@@ -131,6 +133,22 @@ fn what_limits(offer: Offer, sleeps: Int) -> Text {
   }
 
   "Some of the beds suit only children, and no party that your age rules allow can fill them."
+}
+
+fn about_rollaways(house: Inn, room: RoomType) -> Challenge? {
+  claim (result is none) == (room.rollaways <= house.rollaways)
+
+  (space, owned) = (room.rollaways, house.rollaways)
+  if space <= owned { return none }
+  Challenge {
+    topic: :room(room.id),
+    title: "{room.title()} has space for {words.rollaways(space)}, but you own {owned}",
+    detail: "A party could ask for a bed that you can't bring.",
+    fixes: [
+      Fix { label: "We own {space}", change: :own_rollaways(space) },
+      Fix { label: "Have space for {owned}", change: :room(room.id, :rollaways(owned)) },
+    ],
+  }
 }
 
 fn about_door(house: Inn, door: Door) -> Challenge? {

@@ -1,5 +1,5 @@
 import ./example { blank, heron }
-import ./helpers { after }
+import ./helpers { after, doubles }
 
 fn about(house: Inn, topic: Topic) -> List<Text> {
   of(house)
@@ -68,4 +68,27 @@ test "a door to a room that's gone is challenged, and can be removed" {
     "Remove the door",
   ]
   expect after(house, [of(house).last()?.fixes[0].change else panic("no challenge")]).doors == []
+}
+
+test "one room's space for rollaways is held to the stock, and either fix settles that" {
+  expect of(doubles(steps: [:own_rollaways(1)])) == []
+  house = doubles(steps: [:room(5, :rollaways(2)), :own_rollaways(1)])
+  expect about(house, :room(5)) == [
+    "Double has space for 2 rollaways, but you own 1",
+    "A party could ask for a bed that you can't bring.",
+    "We own 2",
+    "Have space for 1",
+  ]
+
+  mended = of(house)[0].fixes.map(fix => after(house, [fix.change]))
+  expect mended == [doubles(steps: [:room(5, :rollaways(2))]), doubles(steps: [:own_rollaways(1)])]
+  expect mended.flat_map(it => of(it)) == []
+}
+
+test "a rollaway doesn't count toward the advertised size" {
+  expect about(doubles(steps: [:room(5, :advertise(3))]), :room(5)) == [
+    "Double is advertised for 3, but sleeps 2",
+    "There are beds for 2: 1 queen bed.",
+    "Advertise for 2",
+  ]
 }

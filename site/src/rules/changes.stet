@@ -3,7 +3,7 @@
 import ./ages { Age, Band, Need, adult_age, faults }
 import ./beds { Bed }
 import ./inn {
-  Answer, CribCount, Door, Guests, Inn, NextDoorAge, RoomCount, RoomType, SuiteGuests, max_beds,
+  Answer, CribCount, Door, Guests, Inn, NextDoorAge, RollawayCount, RollawaySpace, RoomCount, RoomType, SuiteGuests, max_beds,
 }
 import ./sentences
 
@@ -13,6 +13,8 @@ pub type RoomChange =
   | add_bed(Bed)
   | remove_bed(Bed)
   | guarantee_cribs(Bool)
+  | rollaways(RollawaySpace)
+  | crib_or_rollaway(Bool)
   | limit(Guests)
   | advertise(Guests)
   | describe(Text)
@@ -25,6 +27,8 @@ pub type Change =
   | replace(Inn)
   | name(Text)
   | own_cribs(CribCount)
+  | own_rollaways(RollawayCount)
+  | rollaway_age(Age?)
   | next_door_age(NextDoorAge)
   | add_room
   | room(id: Int, change: RoomChange)
@@ -55,6 +59,8 @@ pub fn Change.apply(self, edit house: Inn) {
     :replace(other) => house = other
     :name(name) => house.name = name
     :own_cribs(count) => house.cribs = count
+    :own_rollaways(count) => house.rollaways = count
+    :rollaway_age(age) => house.rollaway_age = age
     :next_door_age(age) => house.next_door_age = age
     :add_room => house.rooms.push(RoomType { id: new_id(edit house.next_id) })
     :room(id, change) => if edit house.rooms.first_where(it => it.id == id) is some(room) {
@@ -106,6 +112,8 @@ fn RoomChange.apply(self, edit room: RoomType) {
     }
     :remove_bed(bed) => if room.beds.find(bed) is some(at) { _ = room.beds.remove(at) }
     :guarantee_cribs(is_sure) => room.guarantees_cribs = is_sure
+    :rollaways(space) => room.rollaways = space
+    :crib_or_rollaway(is_marked) => room.crib_or_rollaway = is_marked
     :limit(guests) => room.limit = guests
     :advertise(guests) => room.advertised = guests
     :describe(text) => room.description = text

@@ -36,6 +36,12 @@ pub fn after(house: Inn, steps: [Change]) -> Inn {
   changed
 }
 
+// Six rooms that have a queen and space for a rollaway, in a house that owns two.
+pub fn doubles(steps: [Change] = []) -> Inn {
+  room = RoomType { id: 5, name: "Double", count: 6, beds: [:queen], rollaways: 1, limit: 3 }
+  after(Inn { ..small_inn([]), rollaways: 2, rooms: [room] }, steps)
+}
+
 // The example, with its four mistakes put right.
 pub fn mended_heron() -> Inn {
   after(example.heron, [

@@ -2,7 +2,7 @@
 // through a mistake on her way to a true answer.
 import json { Json }
 import unicode
-import ./ages { Band, adult_age }
+import ./ages { Age, Band, adult_age }
 import ./arrangement { Room, Stay }
 import ./beds { Bed }
 
@@ -10,6 +10,7 @@ import ./beds { Bed }
 pub const max_beds = 8
 pub const max_guests = 12
 pub const max_count = 999
+pub const max_rollaways = 2
 
 pub const min_next_door_age = 6
 
@@ -17,6 +18,8 @@ pub type Guests = Int where 1 <= it <= max_guests
 pub type SuiteGuests = Int where 1 <= it <= 2 * max_guests
 pub type RoomCount = Int where 1 <= it <= max_count
 pub type CribCount = Int where 0 <= it <= max_count
+pub type RollawayCount = Int where 0 <= it <= max_count
+pub type RollawaySpace = Int where 0 <= it <= max_rollaways
 pub type NextDoorAge = Int where min_next_door_age <= it <= adult_age
 
 // The parts of a room type that the innkeeper writes in her own words.
@@ -25,13 +28,16 @@ pub type Source = name | description
 // The innkeeper's word that a number, in a sentence that's worded like this, isn't about guests.
 pub data Answer { source: Source, wording: Text, number: Int }
 
-// The house has `count` rooms like this. Its cribs are among its `beds`.
+// The house has `count` rooms like this. Its cribs are among its `beds`, and it has space for
+// `rollaways` besides. If it's marked `crib_or_rollaway`, a party can't use both kinds in it.
 pub data RoomType {
   key id: Int,
   name: Text = "",
   count: RoomCount = 1,
   beds: List<Bed> = [],
   guarantees_cribs: Bool = false,
+  rollaways: RollawaySpace = 0,
+  crib_or_rollaway: Bool = false,
   limit: Guests = 2,
   advertised: Guests = 2,
   description: Text = "",
@@ -42,12 +48,15 @@ pub data RoomType {
 pub data Door { key id: Int, first: Int, second: Int, advertised: SuiteGuests }
 
 // From `next_door_age`, a child may sleep beyond a connecting door with no adult in the room.
+// Rollaways are kept for children up to `rollaway_age`, or are for anyone if that's none.
 pub data Inn {
   name: Text = "",
   rooms: List<RoomType> = [],
   doors: List<Door> = [],
   bands: List<Band> = [],
   cribs: CribCount = 0,
+  rollaways: RollawayCount = 0,
+  rollaway_age: Age? = none,
   next_door_age: NextDoorAge = 10,
   next_id: Int = 10,
 }

@@ -45,6 +45,8 @@ pub type Listing { pub readonly house: Inn, pub readonly entries: List<Entry> }
   claim every entry in @entries {
     if entry.offer.rooms is [first, second] and first.id == second.id { first.count > 1 }
   }
+  // No room has space for more rollaways than the house owns.
+  claim every room in @house.rooms { room.rollaways <= @house.rollaways }
   // The innkeeper has answered for every number that was questioned.
   claim every room in @house.rooms { questions.is_settled(room) }
   // Each child's age is in exactly one band.

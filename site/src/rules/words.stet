@@ -34,6 +34,8 @@ pub fn furniture(items: [Bed]) -> Text {
   series(kinds.map(bed => items.count(it => it == bed).with_noun(bed.noun, bed.plural)))
 }
 
+pub fn rollaways(count: Int) -> Text { count.with_noun("rollaway", "rollaways") }
+
 fn people(adults: Int, children: [Age]) -> Text {
   grown = adults.with_noun("adult", "adults")
   if children.is_empty() { return grown }

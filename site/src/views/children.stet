@@ -1,4 +1,4 @@
-// The step for children's age bands and for cribs.
+// The step for children's age bands, for cribs and for rollaways.
 import icons { Icon }
 import widgets/range_slider { Range }
 import ../form
@@ -6,6 +6,7 @@ import ../rules/ages { Band, Need, adult_age }
 import ../rules/changes { BandChange }
 import ../rules/words
 import ./cribs { Cribs }
+import ./rollaways { Rollaways }
 
 pub view ChildrenStep() {
   <div class="stack">
@@ -27,6 +28,7 @@ pub view ChildrenStep() {
       </div>
     </section>
     <Cribs/>
+    <Rollaways/>
   </div>
 }
 

@@ -7,7 +7,7 @@ import ../plan/layout { footprint }
 import ../rules/beds { Bed }
 import ../rules/capacity
 import ../rules/changes { RoomChange }
-import ../rules/inn { RoomType, max_beds, max_count, max_guests }
+import ../rules/inn { RoomType, max_beds, max_count, max_guests, max_rollaways }
 import ./stepper { Stepper }
 
 pub view RoomForm(room: RoomType) {
@@ -37,6 +37,23 @@ pub view RoomForm(room: RoomType) {
     if room.beds.size == max_beds {
       <small class="muted">"A room can have up to {max_beds} beds and cribs."</small>
     }
+    <div class="pair">
+      <Stepper
+        label="Space for rollaways"
+        number={room.rollaways}
+        least={0}
+        most={max_rollaways}
+        on.change={set(:rollaways(value))}
+      />
+      <label class="beside">
+        <input
+          type="checkbox"
+          checked={room.crib_or_rollaway}
+          on.change={set(:crib_or_rollaway(checked))}
+        />
+        "Crib or rollaway, not both"
+      </label>
+    </div>
     <div class="pair">
       <Stepper
         label="Room limit"

@@ -1,0 +1,145 @@
+import test_tabs { css, open_blank_tab, open_tab }
+import ../reading { enter, go_to, open_form }
+import ../rules/helpers { doubles }
+
+with test_tabs
+
+const not_both = "Crib or rollaway, not both"
+
+test "a room's space and its mark are its own, and can be undone and saved" {
+  tab = open_tab("/")
+  enter(tab, "Space for rollaways", 3)
+  expect tab.is_visible("“Space for rollaways” has to be from 0 to 2.")
+  enter(tab, "Space for rollaways", 2)
+  tab.click(not_both)
+  tab.click("Undo")
+  expect not tab.is_checked(not_both) and tab.value("Space for rollaways") == "2"
+  tab.click("Redo")
+  tab.reload()
+  expect tab.is_checked(not_both) and tab.value("Space for rollaways") == "2"
+  tab.click("Harbor Twin")
+  expect not tab.is_checked(not_both) and tab.value("Space for rollaways") == "0"
+}
+
+test "the stock and the age for rollaways can be undone and saved" {
+  tab = open_tab("/")
+  go_to(tab, "Children")
+  enter(tab, "Rollaways you own", 1000)
+  expect tab.is_visible("“Rollaways you own” has to be from 0 to 999.")
+  enter(tab, "Rollaways you own", 999)
+  tab.type("Who may use one", "Children up to age 8")
+  tab.type("Who may use one", "Anyone")
+  expect tab.value("Who may use one") == ""
+  tab.click("Undo")
+  tab.reload()
+  go_to(tab, "Children")
+  expect tab.value("Rollaways you own") == "999" and tab.value("Who may use one") == "8"
+}
+
+test "raising the stock settles a challenge, which Undo brings back" {
+  tab = open_form(doubles(steps: [:room(5, :limit(4)), :room(5, :rollaways(2)), :own_rollaways(1)]))
+  tab.click("We own 2")
+  expect tab.is_visible("It all adds up")
+  tab.click("Undo")
+  expect tab.texts(css(".note .title")) == ["Double has space for 2 rollaways, but you own 1"]
+  tab.click("Redo")
+  tab.reload()
+  go_to(tab, "Children")
+  expect tab.value("Rollaways you own") == "2" and tab.is_visible("It all adds up")
+}
+
+// The settled example and its listing, as the page wrote them before there were rollaways.
+const old_form = `{"name":"The Heron Inn","rooms":[{"id":5,"name":"Garden Room","count":3,`
+  + `"beds":["queen","single","crib"],"guarantees_cribs":true,"limit":4,"advertised":3,`
+  + `"description":"Opens onto the walled garden. A queen bed, a single under the window and a `
+  + `crib.","answers":[]},{"id":6,"name":"Harbor Twin","count":4,"beds":["zip_twins"],`
+  + `"guarantees_cribs":false,"limit":2,"advertised":2,"description":"Twin beds that join into a `
+  + `king, with a view of the boats.","answers":[]},{"id":7,"name":"The Hayloft","count":1,`
+  + `"beds":["king","sofa_bed","bunk","crib"],"guarantees_cribs":false,"limit":6,"advertised":6,`
+  + `"description":"The whole top floor, under the old beams. Sleeps six, with bunks for the `
+  + `children.","answers":[]}],"doors":[{"id":8,"first":5,"second":6,"advertised":5}],`
+  + `"bands":[{"id":1,"name":"Babies","from":0,"to":1,"need":"crib"},`
+  + `{"id":2,"name":"Little ones","from":2,"to":5,"need":"low_bed"},`
+  + `{"id":3,"name":"Children","from":6,"to":12,"need":"any_bed"},`
+  + `{"id":4,"name":"Teens","from":13,"to":17,"need":"full_bed"}],`
+  + `"cribs":4,"next_door_age":10,"next_id":10}`
+
+const old_listing = """
+  The Heron Inn
+
+  Garden Room: sleeps 3
+  Opens onto the walled garden. A queen bed, a single under the window and a crib.
+  - It has 1 queen bed and 1 single bed, and a limit of 4 people.
+  - It takes up to 3 adults, or 2 if nobody shares a bed.
+  - A crib is guaranteed. One baby fits with up to 3 other guests.
+  - For 1: Garden Room, queen bed: 1 adult.
+  - For 2: Garden Room, queen bed: 2 adults.
+  - For 3: Garden Room, queen bed: 2 adults; single bed: 1 adult.
+
+  Harbor Twin: sleeps 2
+  Twin beds that join into a king, with a view of the boats.
+  - It has 1 pair of joinable twins, and a limit of 2 people.
+  - It takes up to 2 adults.
+  - Joinable twins are made up as one king or as two singles.
+  - It doesn't take a crib.
+  - For 1: Harbor Twin, left twin: 1 adult.
+  - For 2: Harbor Twin, twins, joined: 2 adults.
+
+  The Hayloft: sleeps 6
+  The whole top floor, under the old beams. Sleeps six, with bunks for the children.
+  - It has 1 king bed, 1 double sofa bed and 1 bunk bed, and a limit of 6 people.
+  - It takes up to 5 adults, or 3 if nobody shares a bed.
+  - A top bunk is only for ages 6–12.
+  - A crib is on request. One baby fits with up to 5 other guests.
+  - For 1: The Hayloft, king bed: 1 adult.
+  - For 2: The Hayloft, king bed: 2 adults.
+  - For 3: The Hayloft, king bed: 2 adults; bottom bunk: 1 adult.
+  - For 4: The Hayloft, king bed: 2 adults; sofa bed: 1 adult; bottom bunk: 1 adult.
+  - For 5: The Hayloft, king bed: 2 adults; sofa bed: 2 adults; bottom bunk: 1 adult.
+  - For 6: The Hayloft, king bed: 2 adults; sofa bed: 2 adults; bottom bunk: 1 adult; top bunk: a child aged 12.
+
+  Garden Room + Harbor Twin: sleeps 5
+  - Garden Room has 1 queen bed and 1 single bed, and a limit of 4 people.
+  - Harbor Twin has 1 pair of joinable twins, and a limit of 2 people.
+  - It takes up to 5 adults, or 4 if nobody shares a bed.
+  - Joinable twins are made up as one king or as two singles.
+  - A crib is guaranteed. One baby fits with up to 5 other guests.
+  - For 1: Garden Room, queen bed: 1 adult. Harbor Twin, nobody.
+  - For 2: Garden Room, queen bed: 2 adults. Harbor Twin, nobody.
+  - For 3: Garden Room, queen bed: 1 adult. Harbor Twin, twins, joined: 2 adults.
+  - For 4: Garden Room, queen bed: 2 adults. Harbor Twin, twins, joined: 2 adults.
+  - For 5: Garden Room, queen bed: 2 adults; single bed: 1 adult. Harbor Twin, twins, joined: 2 adults.
+
+  Children and cribs
+  - Ages 0–1 (Babies): a crib.
+  - Ages 2–5 (Little ones): any bed but a top bunk.
+  - Ages 6–12 (Children): any bed.
+  - Ages 13–17 (Teens): a full-size bed.
+  - Everyone counts toward a room's limit, babies included.
+  - Cribs on request go to whoever asks first. There's a stock of 1.
+  - In connecting rooms, a child under 10 sleeps in the same room as an adult.
+  """
+
+test "an old form opens with no rollaways, and its listing is the same until a room has space" {
+  tab = open_blank_tab()
+  tab.store(:local, "inn", old_form)
+  tab.visit("/")
+  for room in ["Harbor Twin", "The Hayloft", "Garden Room"] {
+    tab.click(room)
+    expect tab.value("Space for rollaways") == "0" and not tab.is_checked(not_both)
+  }
+
+  go_to(tab, "Listing")
+  tab.click("Copy as text")
+  expect tab.copied() == old_listing
+
+  go_to(tab, "Children")
+  expect tab.value("Rollaways you own") == "0"
+  enter(tab, "Rollaways you own", 2)
+  tab.type("Who may use one", each("Anyone", "Children up to age 8"))
+  go_to(tab, "Rooms")
+  tab.click(not_both)
+  go_to(tab, "Listing")
+  tab.click("Copy as text")
+  expect tab.copied() == old_listing
+}
