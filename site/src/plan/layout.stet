@@ -21,6 +21,7 @@ pub table footprint(bed: Bed) -> (Int, Int) {
   :bunk      => (116, 112)
   :child_bed => (46, 92)
   :crib      => (42, 68)
+  :rollaway  => (48, 108)
 }
 
 // `x` and `y` are measured from the room's corner.

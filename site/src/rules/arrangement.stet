@@ -17,12 +17,21 @@ pub data Guest {
 
 pub fn Guest.is_adult(self) -> Bool { @age is none }
 
-// `limit` is the most people that the room may hold, babies included.
-pub data Room { name: Text, beds: List<Bed>, limit: Size }
+// `limit` is the most people that the room may hold, babies included. A rollaway among its `beds`
+// is the space for one. If it's marked `crib_or_rollaway`, only one of those kinds may be used.
+pub data Room { name: Text, beds: List<Bed>, limit: Size, crib_or_rollaway: Bool = false }
 
-// What one party books, which is a room, or two that connect. `cribs` is how many the house can
-// bring, which may be fewer than the rooms have space for.
-pub data Stay { rooms: List<Room>, cribs: Size } where 1 <= rooms.size <= 2
+// What one party books, which is a room, or two that connect. `cribs` and `rollaways` are how many
+// the house can bring, which may be fewer than the rooms have space for. Rollaways are kept for
+// children up to `rollaway_age`, or are for anyone if that's none.
+pub data Stay { rooms: List<Room>, cribs: Size, rollaways: Size = 0, rollaway_age: Age? = none }
+  where 1 <= rooms.size <= 2
+
+// Whether the age for rollaways lets someone of this age have one. An adult has no age.
+pub fn Stay.lends_to(self, age: Age?) -> Bool {
+  oldest = @rollaway_age else return true
+  age is some(years) and years <= oldest
+}
 
 pub fn Stay.limit(self) -> Int { @rooms.sum(room => Int(room.limit)) }
 
@@ -69,6 +78,25 @@ pub type Arrangement {
   }
   // There are no more babies than the house can bring cribs for.
   claim @guests.count(guest => guest.need == :crib) <= @stay.cribs
+  // No more rollaways are used than the house can bring.
+  claim @spots.count(spot => @stay.bed_at(spot) == :rollaway) <= @stay.rollaways
+  // Where rollaways are kept for children, nobody older is in one.
+  claim every i, spot in @spots {
+    if @stay.bed_at(spot) == :rollaway and @stay.rollaway_age is some(oldest) {
+      @guests[i].age is some(age) and age <= oldest
+    }
+  }
+  // A room that's marked "not both" doesn't have a crib and a rollaway in use.
+  claim every a in @spots {
+    every b in @spots {
+      if a.room == b.room and @stay.bed_at(a) == :rollaway and @stay.bed_at(b) == :crib {
+        not @stay.rooms[a.room].crib_or_rollaway
+      }
+    }
+  }
+
+// How many rollaways are in use.
+pub fn Arrangement.rollaways(self) -> Size { @spots.count(spot => @stay.bed_at(spot) == :rollaway) }
 
 // Decides whether a proposal keeps every rule, so the search that made it needs no proof.
 pub fn check(stay: Stay, guests: [Guest], spots: [Spot]) -> Arrangement? {
@@ -78,6 +106,7 @@ pub fn check(stay: Stay, guests: [Guest], spots: [Spot]) -> Arrangement? {
 
   if spots.size != guests.size { return none }
   if guests.count(guest => guest.need == :crib) > stay.cribs { return none }
+  if spots.count(spot => stay.bed_at(spot) == :rollaway) > stay.rollaways { return none }
   for at, room in stay.rooms {
     if spots.count(spot => spot.room == at) > room.limit { return none }
   }
@@ -86,6 +115,9 @@ pub fn check(stay: Stay, guests: [Guest], spots: [Spot]) -> Arrangement? {
     if not can_sleep(stay, guests[i], spot, spots) { return none }
     if is_used_both_ways(spot, spots) { return none }
     if guests[i].needs_adult and not has_adult(spot.room, guests, spots) { return none }
+    if stay.bed_at(spot) == :rollaway and not may_have_rollaway(stay, guests[i], spot.room, spots) {
+      return none
+    }
   }
 
   Arrangement { stay, guests, spots }
@@ -97,6 +129,11 @@ fn can_sleep(stay: Stay, guest: Guest, spot: Spot, spots: [Spot]) -> Bool {
   suits(bed, spot.part, guest.need)
     and sharers <= places(bed, spot.part)
     and (sharers == 1 or not guest.sleeps_alone)
+}
+
+fn may_have_rollaway(stay: Stay, guest: Guest, room: Size, spots: [Spot]) -> Bool {
+  has_crib = spots.any(other => other.room == room and stay.bed_at(other) == :crib)
+  stay.lends_to(guest.age) and not (has_crib and stay.rooms[room].crib_or_rollaway)
 }
 
 fn is_used_both_ways(spot: Spot, spots: [Spot]) -> Bool {

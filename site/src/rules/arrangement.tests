@@ -45,3 +45,28 @@ test "only an older child sleeps beyond the connecting door without an adult" {
   expect check(stay, [adult, child], spots) is none
   expect check(stay, [adult, Guest { ..child, needs_adult: false }], spots) is not none
 }
+
+test "a rollaway takes one person who needs no crib, if the house can bring it" {
+  (stay, both) = (one_room([:rollaway, :rollaway]), [at(0, :whole), at(1, :whole)])
+  expect check(stay, [adult, toddler], both)?.rollaways() == 2
+  expect check(stay, [adult, baby], both) is none
+  expect check(stay, [adult, toddler], [at(0, :whole), at(0, :whole)]) is none
+  expect check(Stay { ..stay, rollaways: 1 }, [adult, toddler], both) is none
+}
+
+test "a rollaway that's kept for children takes nobody older" {
+  (stay, spots) = (one_room([:single, :rollaway]), [at(0, :whole), at(1, :whole)])
+  expect check(Stay { ..stay, rollaway_age: 8 }, [adult, child], spots) is not none
+  expect check(Stay { ..stay, rollaway_age: 7 }, [adult, child], spots) is none
+  expect check(Stay { ..stay, rollaway_age: 17 }, [adult, adult], spots) is none
+}
+
+test "a room that's marked has a crib or a rollaway, whatever is used next door" {
+  var stay = two_rooms([:single, :crib, :rollaway], [:rollaway])
+  together = [at(0, :whole), at(1, :whole), at(2, :whole)]
+  apart = [at(0, :whole), at(1, :whole), at(0, :whole, room: 1)]
+  expect check(stay, [adult, baby, adult], together) is not none
+  for edit room in stay.rooms { room.crib_or_rollaway = true }
+  expect check(stay, [adult, baby, adult], together) is none
+  expect check(stay, [adult, baby, adult], apart) is not none
+}

@@ -13,7 +13,11 @@ pub table Bed | title: Str       | noun: Str                | plural: Str       
   bunk        | "Bunk bed"       | "bunk bed"               | "bunk beds"               | 2
   child_bed   | "Child's bed"    | "child's bed"            | "children's beds"         | 1
   crib        | "Crib"           | "crib"                   | "cribs"                   | 1
+  rollaway    | "Rollaway"       | "rollaway"               | "rollaways"               | 1
 }
+
+// The kinds that a room may have as its own. A rollaway belongs to the house.
+pub const room_kinds: List<Bed> = Bed.all.filter(bed => bed != :rollaway)
 
 pub Bed is Json
 
@@ -23,10 +27,10 @@ pub type Part = whole | left | right | lower | upper
 // How many people a part of a bed takes, which is 0 if the bed has no such part.
 pub table places(bed: Bed, part: Part) -> Int {
   :king or :queen or :double or :sofa_bed or :zip_twins | :whole => 2
-  :single or :child_bed or :crib | :whole                        => 1
-  :zip_twins                     | :left or :right               => 1
-  :bunk                          | :lower or :upper              => 1
-  _                              | _                             => 0
+  :single or :child_bed or :crib or :rollaway | :whole => 1
+  :zip_twins | :left or :right                         => 1
+  :bunk      | :lower or :upper                        => 1
+  _          | _                                       => 0
 }
 
 pub table suits(bed: Bed, part: Part, need: Need) -> Bool {
@@ -57,7 +61,7 @@ pub proof fn other_beds_suit_everyone(bed: Bed, part: Part, need: Need) {
 
 // The sizes of beds are given in two tables, and this holds both to what a guest would expect.
 pub proof fn beds_have_their_sizes(bed: Bed) {
-  claim bed.sleeps == if bed is :single | :child_bed | :crib { 1 } else { 2 }
+  claim bed.sleeps == if bed is :single | :child_bed | :crib | :rollaway { 1 } else { 2 }
   claim places(bed, :whole) == if bed == :bunk { 0 } else { Int(bed.sleeps) }
   claim every part in [Part.left, :right] { places(bed, part) == Int(bed == :zip_twins) }
   claim every part in [Part.lower, :upper] { places(bed, part) == Int(bed == :bunk) }

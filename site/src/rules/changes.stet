@@ -3,7 +3,8 @@
 import ./ages { Age, Band, Need, adult_age, faults }
 import ./beds { Bed }
 import ./inn {
-  Answer, CribCount, Door, Guests, Inn, NextDoorAge, RollawayCount, RollawaySpace, RoomCount, RoomType, SuiteGuests, max_beds,
+  Answer, CribCount, Door, Guests, Inn, NextDoorAge, RollawayCount, RollawaySpace, RoomCount,
+  RoomType, SuiteGuests, max_beds,
 }
 import ./sentences
 
@@ -107,7 +108,7 @@ fn RoomChange.apply(self, edit room: RoomType) {
   match self {
     :name(name) => room.name = name
     :count(count) => room.count = count
-    :add_bed(bed) => if room.beds.size < max_beds {
+    :add_bed(bed) => if room.beds.size < max_beds and bed != :rollaway {
       room.beds = (room.beds + [bed]).sorted_by(it => Int(it))
     }
     :remove_bed(bed) => if room.beds.find(bed) is some(at) { _ = room.beds.remove(at) }

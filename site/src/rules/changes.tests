@@ -63,3 +63,7 @@ test "a cut takes the whole of the broken sentence, and leaves its neighbors as 
     }
   }
 }
+
+test "a rollaway can't be made one of a room's own beds" {
+  expect after(heron, [:room(6, :add_bed(:rollaway))]) == heron
+}

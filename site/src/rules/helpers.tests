@@ -14,13 +14,14 @@ pub const baby = Guest { age: 0, need: :crib, needs_adult: true }
 pub fn one_of<T: Copy>(edit rng: Rng, items: [T]) -> T { items[rng.below(items.size)] }
 
 pub fn one_room(beds: [Bed], limit: Size = 9) -> Stay {
-  Stay { rooms: [Room { name: "Front", beds, limit }], cribs: 9 }
+  Stay { rooms: [Room { name: "Front", beds, limit }], cribs: 9, rollaways: 9 }
 }
 
 pub fn two_rooms(front: [Bed], back: [Bed], limit: Size = 9) -> Stay {
   Stay {
     rooms: [Room { name: "Front", beds: front, limit }, Room { name: "Back", beds: back, limit }],
     cribs: 9,
+    rollaways: 9,
   }
 }
 

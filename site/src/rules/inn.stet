@@ -42,7 +42,7 @@ pub data RoomType {
   advertised: Guests = 2,
   description: Text = "",
   answers: List<Answer> = [],
-} where beds.size <= max_beds
+} where beds.size <= max_beds and not beds.has(:rollaway)
 
 // A door between a room of the type `first` and one of the type `second`, which may be the same.
 pub data Door { key id: Int, first: Int, second: Int, advertised: SuiteGuests }

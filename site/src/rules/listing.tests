@@ -1,6 +1,6 @@
 import random
 import ./ages { Need }
-import ./beds { Bed }
+import ./beds { room_kinds }
 import ./changes { Change }
 import ./example { heron }
 import ./helpers { after, mended_heron, small_inn }
@@ -43,7 +43,7 @@ test "after random edits, the listing is held back just while there's a challeng
   for _ in 0..150 {
     var house = mended_heron()
     for _ in 0..6 {
-      (room, bed) = (5 + rng.below(3), Bed.all[rng.below(Bed.all.size)])
+      (room, bed) = (5 + rng.below(3), room_kinds[rng.below(room_kinds.size)])
       step: Change = match rng.below(8) {
         0 => :room(room, :add_bed(bed))
         1 => :room(room, :remove_bed(bed))

@@ -2,7 +2,7 @@
 // known to fit without asking any of the rules, so whatever says that they don't is at fault.
 import random { Rng }
 import ./ages { Age, Band, Need }
-import ./beds { Bed }
+import ./beds { Bed, room_kinds }
 import ./capacity
 import ./descriptions
 import ./helpers { one_of }
@@ -71,7 +71,7 @@ fn draw_night(edit rng: Rng, sharing: Sharing = :anyone) -> Night {
     house.rooms.clear()
     sleepers.clear()
     for id in 5..=5 + rng.below(2) {
-      kinds = one_of(edit rng, [Bed.all[..], [Bed.single, :bunk, :child_bed, :crib][..]])
+      kinds = one_of(edit rng, [room_kinds[..], [Bed.single, :bunk, :child_bed, :crib][..]])
       furniture =
         List.filled_by(1 + rng.below(one_of(edit rng, [2, 4, 8])), _ => one_of(edit rng, kinds))
       var here = fill(edit rng, furniture, people, sharing)

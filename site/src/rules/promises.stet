@@ -439,6 +439,7 @@ table names(bed: Bed) -> Str {
   :single or :zip_twins or :child_bed => "single, singles, twin, twins"
   :sofa_bed                           => "double sofa bed, double sofa beds, sofa bed, sofa beds, sofabed, sofabeds, sleeper sofa, sleeper sofas, pull out couch, pull out couches, pull out sofa, pull out sofas"
   :bunk                               => "bunk beds, bunk bed, bunks, bunk"
+  :rollaway                           => "rollaway"
   :crib                               => "crib, cribs, cot, cots, travel cot, travel cots, baby cot, baby cots, travel crib, travel cribs, baby crib, baby cribs"
 }
 

@@ -15,17 +15,19 @@ type Choice =
   | beside_child
   | beside_adult
 
-// `cost` is lower when more guests have an early choice.
-data Proposal { spots: List<Spot>, cost: Int }
+// The places that have been `given` so far. `cost` is lower when more guests have an early choice.
+data Proposal { given: List<Spot?>, rollaways: Int = 0, cost: Int = 0 }
 
-// Returns the most comfortable arrangement that it finds, or none if the guests don't fit.
+// Returns the most comfortable arrangement that it finds among those with the fewest rollaways, or
+// none if the guests don't fit.
 pub fn arrange(stay: Stay, guests: [Guest]) -> Arrangement? {
   claim if result is some(found) { found.stay == stay and found.guests == guests }
 
   if guests.size > stay.limit() { return none }
   proposals = divisions(stay, guests).filter_map(rooms => propose(stay, guests, rooms))
-  for proposal in proposals.sorted_by(it => it.cost) {
-    if arrangement.check(stay, guests, proposal.spots) is some(found) { return found }
+  for proposal in proposals.sorted_by(it => (it.rollaways, it.cost)) {
+    spots = proposal.given.filter_map(spot => spot)
+    if arrangement.check(stay, guests, spots) is some(found) { return found }
   }
 
   none
@@ -36,7 +38,7 @@ pub fn arrange(stay: Stay, guests: [Guest]) -> Arrangement? {
 fn divisions(stay: Stay, guests: [Guest]) -> List<List<Size>> {
   var ways: List<List<Size>> = [[]]
   for at, guest in guests {
-    alike = guests[..at].find_last_where(other => are_alike(guest, other))
+    alike = guests[..at].find_last_where(other => are_alike(stay, guest, other))
     var longer = List<List<Size>>()
     for way in ways {
       first = if alike is some(earlier) { way[earlier] } else { 0 }
@@ -51,25 +53,86 @@ fn divisions(stay: Stay, guests: [Guest]) -> List<List<Size>> {
   ways
 }
 
-fn are_alike(a: Guest, b: Guest) -> Bool {
-  a.is_adult() == b.is_adult() and a == Guest { ..b, age: a.age }
+fn are_alike(stay: Stay, a: Guest, b: Guest) -> Bool {
+  a.is_adult() == b.is_adult()
+    and a == Guest { ..b, age: a.age }
+    and stay.lends_to(a.age) == stay.lends_to(b.age)
 }
 
-// Gives each guest their best free place in the room that `rooms` names. Those who won't share
-// choose first, so that they get the single beds and waste as few doubles as possible.
+// Gives each guest a place in the room that `rooms` names.
 fn propose(stay: Stay, guests: [Guest], rooms: [Size]) -> Proposal? {
-  var given: List<Spot?> = List.filled(guests.size, none), cost = 0
+  var so_far = Proposal { given: List.filled(guests.size, none) }
+  for room in 0..stay.rooms.size { so_far = try fill_room(stay, room, guests, rooms, so_far) }
+  so_far
+}
+
+// Places one room's guests, with as few rollaways as it can.
+fn fill_room(
+  stay: Stay,
+  room: Size,
+  guests: [Guest],
+  rooms: [Size],
+  so_far: Proposal,
+) -> Proposal? {
+  if give_beds(stay, room, guests, rooms, so_far) is some(found) { return found }
+
+  var tried: List<Proposal> = [copy so_far]
+  for position, bed in stay.rooms[room].beds {
+    if bed != :rollaway { continue }
+    spot = Spot { room, bed: position, part: :whole }
+    tried = tried.flat_map(start => give_rollaway(stay, spot, guests, rooms, start))
+    filled = tried.filter_map(start => give_beds(stay, room, guests, rooms, start))
+    if filled.min_by(it => it.cost) is some(found) { return found }
+  }
+
+  none
+}
+
+// Each way to give out one more rollaway. Of guests who are alike, only the last is tried in it.
+fn give_rollaway(
+  stay: Stay,
+  spot: Spot,
+  guests: [Guest],
+  rooms: [Size],
+  so_far: Proposal,
+) -> List<Proposal> {
+  var ways = List<Proposal>(), takers = List<Guest>()
+  if so_far.rollaways == stay.rollaways { return ways }
+  for at, guest in reverse guests {
+    if rooms[at] != spot.room or so_far.given[at] is not none { continue }
+    if guest.need == :crib or not stay.lends_to(guest.age) { continue }
+    if takers.any(other => are_alike(stay, guest, other)) { continue }
+    takers.push(guest)
+
+    var way = Proposal { ..so_far, rollaways: so_far.rollaways + 1 }
+    way.given[at] = spot
+    ways.push(way)
+  }
+
+  ways
+}
+
+// Gives each guest who is left in a room their best free place in its own beds. Those who won't
+// share choose first, so that they get the single beds and waste as few doubles as possible.
+fn give_beds(
+  stay: Stay,
+  room: Size,
+  guests: [Guest],
+  rooms: [Size],
+  so_far: Proposal,
+) -> Proposal? {
+  var given = copy so_far.given, cost = so_far.cost
   for is_alone in [true, false] {
     for at, guest in guests {
-      if guest.sleeps_alone != is_alone { continue }
-      options = free_spots(stay.rooms[rooms[at]], at, guests, rooms, given)
+      if rooms[at] != room or guest.sleeps_alone != is_alone or given[at] is not none { continue }
+      options = free_spots(stay.rooms[room], at, guests, rooms, given)
       (spot, choice) = try options.min_by(option => Int(option.1))
       given[at] = spot
       cost += Int(choice)
     }
   }
 
-  Proposal { spots: given.filter_map(spot => spot), cost }
+  Proposal { given, rollaways: so_far.rollaways, cost }
 }
 
 // Where the guest at position `at` could still sleep, after the places that have been `given`.
@@ -83,14 +146,16 @@ fn free_spots(
   guest = guests[at]
   var found = List<(Spot, Choice)>()
   for position, bed in room.beds {
+    if bed == :rollaway { continue }
     for part in Part.all {
       if places(bed, part) == 0 or not suits(bed, part, guest.need) { continue }
       spot = Spot { room: rooms[at], bed: position, part }
       if given.count(taken => taken == spot) == places(bed, part) { continue }
       if given.any(taken => taken is some(other) and is_other_way(spot, other)) { continue }
       match given.find(spot) {
-        none =>
-          found.push((spot, empty_bed_choice(guest, bed, part, has_partner(at, guests, rooms))))
+        none => found.push(
+          (spot, empty_bed_choice(guest, bed, part, has_partner(at, guests, rooms, given)))
+        )
         some(other) if guests[other].sleeps_alone => {}
         some(other) => found.push((spot, shared_bed_choice(guest, guests[other])))
       }
@@ -105,9 +170,11 @@ fn is_other_way(a: Spot, b: Spot) -> Bool {
 }
 
 // Whether an adult who has yet to choose could share a bed with the guest at this position.
-fn has_partner(at: Size, guests: [Guest], rooms: [Size]) -> Bool {
+fn has_partner(at: Size, guests: [Guest], rooms: [Size], given: [Spot?]) -> Bool {
   for later in at + 1..guests.size {
-    if rooms[later] == rooms[at] and is_sharing_adult(guests[later]) { return true }
+    if rooms[later] == rooms[at] and given[later] is none and is_sharing_adult(guests[later]) {
+      return true
+    }
   }
 
   false

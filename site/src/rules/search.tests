@@ -1,5 +1,7 @@
 import random
-import ./helpers { adult, baby, child, lone_adult, one_room, toddler, two_rooms }
+import ./ages { Age }
+import ./beds { room_kinds }
+import ./helpers { adult, baby, child, lone_adult, one_of, one_room, toddler, two_rooms }
 
 fn beds_of(stay: Stay, guests: [Guest]) -> Text? {
   found = try arrange(stay, guests)
@@ -63,7 +65,10 @@ test "a party is refused only if trying every place for every guest fails too" {
     room_count = 1 + rng.below(2)
     rooms = List.filled_by(room_count, _ => Room {
       name: "",
-      beds: List.filled_by(1 + rng.below(4 / room_count), _ => Bed.all[rng.below(Bed.all.size)]),
+      beds: List.filled_by(
+        1 + rng.below(4 / room_count),
+        _ => room_kinds[rng.below(room_kinds.size)],
+      ),
       limit: 2 + rng.below(4),
     })
 
@@ -79,4 +84,50 @@ test "a party is refused only if trying every place for every guest fails too" {
 
   // Both answers have to be common, or the comparison shows little.
   expect 6000 < fitted < 24_000
+}
+
+test "a rollaway is brought only when it's needed, and goes to the child and not to a parent" {
+  stay = one_room([:queen, :rollaway, :rollaway])
+  expect beds_of(stay, [adult, child]) == "queen whole, queen whole"
+  expect beds_of(stay, [adult, adult, child]) == "queen whole, queen whole, rollaway whole"
+  expect beds_of(stay, [lone_adult, lone_adult]) == "queen whole, rollaway whole"
+}
+
+test "a party gets the fewest rollaways with which trying every place for every guest succeeds" {
+  set_time_limit(120s)
+  var rng = random.new(2), outcomes = List.filled(6, 0)
+  older = Guest { age: 11, need: :any_bed }
+  kinds = [adult, adult, adult, child, older, toddler, baby, Guest { age: 15 }]
+  for _ in 0..10_000 {
+    room_count = 1 + rng.below(2)
+    rooms = List.filled_by(room_count, _ => Room {
+      name: "",
+      beds: List.filled_by(
+        1 + rng.below(4 - room_count),
+        _ => one_of(edit rng, room_kinds + [Bed.crib]),
+      ) + List.filled(one_of(edit rng, [0, 1, 2, 2, 2, 2]), Bed.rollaway),
+      limit: 3 + rng.below(6),
+      crib_or_rollaway: rng.chance(0.5),
+    })
+
+    guests = List.filled_by(3 + rng.below(3), _ => {
+      Guest { ..one_of(edit rng, kinds), sleeps_alone: rng.below(3) == 0 }
+    })
+
+    rollaway_age = one_of<Age?>(edit rng, [none, none, none, 3, 8, 11, 17])
+    stay = Stay { rooms, cribs: 2, rollaways: 1 + rng.below(6), rollaway_age }
+    match arrange(stay, guests)?.rollaways() {
+      none => {
+        expect not fits_somehow(stay, guests, [])
+        outcomes[5] += 1
+      }
+      some(used) => {
+        expect used == 0 or not fits_somehow(Stay { ..stay, rollaways: used - 1 }, guests, [])
+        outcomes[used] += 1
+      }
+    }
+  }
+
+  // Refusals, and needing none, one or two, all have to be common, or the comparison shows little.
+  expect [0, 1, 2, 5].all(at => outcomes[at] > 300) and outcomes[3] > 0
 }

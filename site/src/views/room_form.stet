@@ -4,7 +4,7 @@ import widgets/toasts
 import ../form
 import ../plan/furniture { Furniture }
 import ../plan/layout { footprint }
-import ../rules/beds { Bed }
+import ../rules/beds { Bed, room_kinds }
 import ../rules/capacity
 import ../rules/changes { RoomChange }
 import ../rules/inn { RoomType, max_beds, max_count, max_guests, max_rollaways }
@@ -30,7 +30,7 @@ pub view RoomForm(room: RoomType) {
       />
     </div>
     <ul class="bed-kinds" aria-label="Beds">
-      for bed in Bed.all {
+      for bed in room_kinds {
         <BedKind room={room} bed={bed} on.change={set(value)}/>
       }
     </ul>
@@ -105,7 +105,7 @@ pub view ReallySleeps(sleeps: Int, advertised: Int) {
 
 table hint(bed: Bed) -> Str {
   :king or :queen or :double or :sofa_bed => "For two who will share"
-  :single                                 => "For one"
+  :single or :rollaway                    => "For one"
   :zip_twins                              => "Two singles that can be joined into a king"
   :bunk                                   => "For one below, and one child on top"
   :child_bed                              => "For one child, and too short for an adult"
