@@ -8,6 +8,8 @@
 .rail { fill: none; stroke: #6b472b; stroke-width: 2.5; stroke-linecap: round }
 .bars { fill: none; stroke: #fff8ea; stroke-width: 3; stroke-dasharray: 2 4 }
 .zip { stroke: #7f918f; stroke-width: 2.5; stroke-dasharray: 1.5 2 }
+.wheels { fill: #3b4145 }
+.folding .frame { fill: #8b98a0 }
 
 /* A baby sleeps safely only in a bare crib. */
 .bare :is(.pillow, .quilt) { display: none }

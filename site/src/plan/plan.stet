@@ -5,10 +5,22 @@ import ./furniture { Furniture, Occupant, caption }
 import ./layout { BedBox, RoomBox, footprint }
 
 pub view Plan(arrangement: Arrangement) {
-  <Floor stay={arrangement.stay} arrangement={arrangement}/>
+  <Floor stay={as_made_up(arrangement.stay, arrangement)} arrangement={arrangement}/>
 }
 
-pub view EmptyPlan(stay: Stay) { <Floor stay={stay} arrangement={none}/> }
+pub view EmptyPlan(stay: Stay) { <Floor stay={as_made_up(stay, none)} arrangement={none}/> }
+
+// A rollaway that nobody sleeps in isn't brought. Those come last, so the other beds keep their
+// positions.
+fn as_made_up(take stay: Stay, arrangement: read Arrangement?) -> Stay {
+  for at, edit room in stay.rooms {
+    while room.beds.last() == :rollaway and occupants(arrangement, at, room.beds.size - 1).is_empty() {
+      room.beds.truncate(room.beds.size - 1)
+    }
+  }
+
+  stay
+}
 
 view Floor(stay: Stay, arrangement: read Arrangement?) {
   drawn = layout.of(stay)

@@ -3,7 +3,7 @@ import ./arrangement { Guest, Room, Stay }
 import ./beds { Bed }
 import ./changes { Change }
 import ./example
-import ./inn { Guests, Inn, RoomType }
+import ./inn { Door, Guests, Inn, RoomType }
 
 pub const adult = Guest {}
 pub const lone_adult = Guest { sleeps_alone: true }
@@ -42,6 +42,17 @@ pub fn doubles(steps: [Change] = []) -> Inn {
   room = RoomType { id: 5, name: "Double", count: 6, beds: [:queen], rollaways: 1, limit: 3 }
   after(Inn { ..small_inn([]), rollaways: 2, rooms: [room] }, steps)
 }
+
+// Garden has the id 5 and Harbor 6. Each is like a room of `doubles`, and their door has the id 7.
+pub fn garden_and_harbor(steps: [Change] = []) -> Inn {
+  garden = RoomType { ..doubles().rooms[0], name: "Garden", count: 1 }
+  rooms: List<RoomType> = [garden, RoomType { ..garden, id: 6, name: "Harbor" }]
+  after(Inn { ..doubles(), rooms, doors: [Door { id: 7, first: 5, second: 6, advertised: 4 }] }, steps)
+}
+
+// These give the room whose id is 5 a crib, and a limit of 4.
+pub const with_crib: List<Change> = [:room(5, :add_bed(:crib)), :room(5, :limit(4))]
+pub const not_both: List<Change> = [:room(5, :crib_or_rollaway(true))]
 
 // The example, with its four mistakes put right.
 pub fn mended_heron() -> Inn {

@@ -128,7 +128,8 @@ pub fn Inn.cribs_needed(self) -> Int {
   @guaranteed_cribs() + on_request
 }
 
-// Something that can be booked. `id` is that of its room type, or of its door.
+// Something that can be booked. `id` is that of its room type, or of its door. The offers that are
+// made here have no rollaways in their `stay`, so that nothing counts on one without asking for it.
 pub data Offer {
   key id: Int,
   name: Text,
@@ -139,6 +140,9 @@ pub data Offer {
 
 // How many cribs its rooms have space for, which may be more than the house can bring.
 pub fn Offer.cribs(self) -> Int { @rooms.sum(room => Int(room.cribs())) }
+
+// Likewise for rollaways.
+pub fn Offer.rollaways(self) -> Int { @rooms.sum(room => Int(room.rollaways)) }
 
 // Whether none of its cribs is only on request.
 pub fn Offer.guarantees_cribs(self) -> Bool {
@@ -202,6 +206,34 @@ pub fn Inn.offers(self) -> List<Offer> {
   claim every i, door in @real_doors() { result[@rooms.size + i].is_for_door(door, self) }
 
   @rooms.map(room => @room_offer(room)) + @doors.filter_map(door => @door_offer(door))
+}
+
+// Whether a stay is the offer's, with just the rollaways that the innkeeper allows in it.
+pub spec fn Offer.lends_truly(self, stay: Stay, house: Inn) -> Bool {
+  if @rollaways() == 0 { return stay == @stay }
+  stay.cribs == @stay.cribs
+    and stay.rollaways == house.rollaways
+    and stay.rollaway_age == house.rollaway_age
+    and stay.rooms.size == @rooms.size
+    and every i, room in @rooms {
+      stay.rooms[i].beds == room.beds + List.filled(room.rollaways, Bed.rollaway)
+        and stay.rooms[i].limit == room.limit
+        and stay.rooms[i].crib_or_rollaway == room.crib_or_rollaway
+    }
+}
+
+pub fn Inn.stay_with_rollaways(self, offer: Offer) -> Stay {
+  claim offer.lends_truly(result, self)
+
+  if offer.rollaways() == 0 { return offer.stay }
+  rooms = offer.rooms.map(room => Room {
+    name: room.title(),
+    beds: room.beds + List.filled(room.rollaways, Bed.rollaway),
+    limit: room.limit,
+    crib_or_rollaway: room.crib_or_rollaway,
+  })
+
+  Stay { rooms, cribs: offer.stay.cribs, rollaways: @rollaways, rollaway_age: @rollaway_age }
 }
 
 fn Inn.offer(self, id: Int, rooms: [RoomType], advertised: SuiteGuests) -> Offer {

@@ -1,6 +1,6 @@
 // The parties that come to stay, and whether each one fits.
 import ./ages { Age, Need, band_for, has_need }
-import ./arrangement { Arrangement, Guest, Stay }
+import ./arrangement { Arrangement, Guest, Room, Stay }
 import ./beds { beds_for, places_suiting }
 import ./inn { Inn, Offer }
 import ./search { arrange }
@@ -42,7 +42,11 @@ fn sample(name: Str, adults: Size, children: [Age] = [], sharing: Sharing = :any
 pub type Reason =
   | no_band(age: Int)
   | too_few_beds(places: Int)
+  | too_few_with_rollaways(places: Int)
   | too_few_cribs(cribs: Int)
+  | too_few_rollaways(owned: Int)
+  | too_old_for_rollaway(oldest: Age)
+  | crib_or_rollaway
   | over_limit(limit: Int)
   | over_advertised(guests: Int)
   | too_few_full_beds(places: Int)
@@ -147,15 +151,17 @@ pub fn Party.book(self, house: Inn, offer: Offer) -> Verdict {
   verdict
 }
 
-// What a plain count shows that there's too little of.
-pub fn shortage(stay: Stay, needs: [Need]) -> Reason? {
+// What a plain count shows that there's too little of. It counts each rollaway that there's space
+// for, but for those that are `ruled_out`.
+pub fn shortage(stay: Stay, needs: [Need], ruled_out: Int = 0) -> Reason? {
   furniture = stay.rooms.flat_map(room => room.beds)
   babies = needs.count(need => need == :crib)
   cribs = min(places_suiting(furniture, :crib), stay.cribs)
   limit = stay.limit()
-  full_beds = places_suiting(furniture, :full_bed)
+  places = beds_for(furniture) - ruled_out
+  full_beds = places_suiting(furniture, :full_bed) - ruled_out
 
-  if needs.size - babies > beds_for(furniture) { return :too_few_beds(beds_for(furniture)) }
+  if needs.size - babies > places { return :too_few_beds(places) }
   if babies > cribs { return :too_few_cribs(cribs) }
   if needs.size > limit { return :over_limit(limit) }
   if needs.count(need => need == :full_bed) > full_beds { return :too_few_full_beds(full_beds) }
@@ -165,7 +171,21 @@ pub fn shortage(stay: Stay, needs: [Need]) -> Reason? {
 
 // If there are enough beds, this finds the rule that's in the way by trying without each in turn.
 fn obstacle(stay: Stay, guests: [Guest]) -> Reason {
-  if shortage(stay, guests.map(guest => guest.need)) is some(reason) { return reason }
+  needs = guests.map(guest => guest.need)
+  space = stay.rooms.sum(room => room.beds.count(bed => bed == :rollaway))
+  if space > 0
+      and shortage(stay, needs) is none
+      and rollaway_rule(stay, space, guests) is some(rule) {
+    return rule
+  }
+
+  takers = guests.count(guest => guest.need != :crib and stay.lends_to(guest.age))
+  usable = min(min(space, stay.rollaways), takers)
+  match shortage(stay, needs, ruled_out: space - usable) {
+    some(:too_few_beds(places)) if usable > 0 => return :too_few_with_rollaways(places)
+    some(reason) => return reason
+    none => {}
+  }
 
   sharing = guests.map(guest => Guest { ..guest, sleeps_alone: false })
   climbing = guests.map(guest => Guest { ..guest, need: without_bunk_rule(guest.need) })
@@ -175,6 +195,26 @@ fn obstacle(stay: Stay, guests: [Guest]) -> Reason {
   if arrange(stay, climbing) is not none { return :too_young_for_top_bunk }
   if arrange(stay, unwatched) is not none { return :too_young_for_next_door }
   :no_way
+}
+
+// The rule for rollaways that's all that keeps these guests out, if there's one.
+fn rollaway_rule(stay: Stay, space: Size, guests: [Guest]) -> Reason? {
+  if stay.rollaway_age is some(oldest)
+      and arrange(Stay { ..stay, rollaway_age: none }, guests) is not none {
+    return :too_old_for_rollaway(oldest)
+  }
+
+  if stay.rollaways < space and arrange(Stay { ..stay, rollaways: space }, guests) is not none {
+    return :too_few_rollaways(stay.rollaways)
+  }
+
+  unmarked = Stay {
+    ..stay,
+    rooms: stay.rooms.map(room => Room { ..room, crib_or_rollaway: false }),
+  }
+
+  if unmarked != stay and arrange(unmarked, guests) is not none { return :crib_or_rollaway }
+  none
 }
 
 fn without_bunk_rule(need: Need) -> Need {

@@ -36,6 +36,11 @@ pub fn furniture(items: [Bed]) -> Text {
 
 pub fn rollaways(count: Int) -> Text { count.with_noun("rollaway", "rollaways") }
 
+// What follows any word that a party fits, such as " with 1 rollaway". It's empty if they need none.
+pub fn with_rollaways(found: Arrangement) -> Text {
+  if found.rollaways() == 0 { "" } else { " with {rollaways(found.rollaways())}" }
+}
+
 fn people(adults: Int, children: [Age]) -> Text {
   grown = adults.with_noun("adult", "adults")
   if children.is_empty() { return grown }
@@ -89,6 +94,11 @@ pub fn refusal(reason: Reason) -> Text {
     :no_band(age) => "Age {age} isn't in exactly one band"
     :too_few_beds(0) => "No beds"
     :too_few_beds(places) => "Beds for only {places}"
+    :too_few_with_rollaways(places) => "Beds for only {places}, counting rollaways"
+    :too_few_rollaways(0) => "No rollaway in stock"
+    :too_few_rollaways(owned) => "Only {rollaways(owned)} in stock"
+    :too_old_for_rollaway(oldest) => "Rollaways are only for children up to age {oldest}"
+    :crib_or_rollaway => "Crib or rollaway, not both"
     :too_few_cribs(0) => "No crib"
     :too_few_cribs(cribs) => "Only {cribs.with_noun("crib", "cribs")}"
     :over_limit(limit) => "Over the limit of {limit}"

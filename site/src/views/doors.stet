@@ -30,7 +30,7 @@ pub view DoorsStep() {
       <NextDoorRule/>
     </section>
     if place.suite is some(suite) {
-      <Trial stay={suite.stay}/>
+      <Trial stay={form.house.stay_with_rollaways(suite)}/>
     } else {
       <div class="empty">
         <Icon name={icons.door_open}/>

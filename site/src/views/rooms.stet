@@ -11,7 +11,7 @@ pub view RoomsStep() {
     <RoomPicker chosen={room.id}/>
     <div class="bench">
       <RoomForm key={room.id} room={room}/>
-      <Trial stay={form.house.room_offer(room).stay}/>
+      <Trial stay={form.house.stay_with_rollaways(form.house.room_offer(room))}/>
     </div>
   } else {
     <div class="empty">

@@ -23,7 +23,7 @@ pub view Trial(stay: Stay) {
 
   <section class="card stack trial" aria-label="Who fits">
     <header>
-      <h2>"{@verdicts.count(it => it is :fits(_))} of {samples.size} sample parties fit"</h2>
+      <h2>{tally(@verdicts)}</h2>
       <button class="small" on.click={@choice = if @choice == :own { :largest_fit } else { :own }}>
         if @choice == :own { "Back to the samples" } else { "Try your own party" }
       </button>
@@ -47,6 +47,12 @@ pub view Trial(stay: Stay) {
   </section>
 }
 
+fn tally(verdicts: [Verdict]) -> Text {
+  borrowing = verdicts.count(it => it is :fits(found) and found.rollaways() > 0)
+  "{verdicts.count(it => it is :fits(_))} of {verdicts.size} sample parties fit"
+    + if borrowing > 0 { ", {borrowing} with rollaways" } else { "" }
+}
+
 view SampleButton(sample: Sample, verdict: Verdict, ...button) {
   <button
     class="plain sample"
@@ -57,7 +63,7 @@ view SampleButton(sample: Sample, verdict: Verdict, ...button) {
     <Figures group={sample.party}/>
     <b>{sample.name}</b>
     match verdict {
-      :fits(_) => <small><Icon name={icons.check}/>"Fits"</small>
+      :fits(found) => <small><Icon name={icons.check}/>"Fits{words.with_rollaways(found)}"</small>
       :refused(reason) => <small>{words.refusal(reason)}</small>
     }
   </button>

@@ -1,5 +1,6 @@
 import test_tabs { BrowserTab, css, open_tab }
-import ../reading { enter, plan_label }
+import ../reading { enter, go_to, open_form, plan_label }
+import ../rules/helpers { doubles, garden_and_harbor }
 
 with test_tabs
 
@@ -63,4 +64,36 @@ test "a party of one's own can refuse to share" {
   tab.click("Try your own party")
   tab.type("Double beds", "Nobody shares")
   expect tab.texts(css("figcaption")) == ["Would have to share a bed. No place for a child aged 8."]
+}
+
+test "a party is told of the rollaways that it needs, and just those are drawn" {
+  tab = open_form(doubles(steps: [:room(5, :rollaways(2))]))
+  expect tab.is_visible("5 of 12 sample parties fit, 3 with rollaways")
+  expect tab.is_visible("Really sleeps 2")
+  expect tab.texts(css(".sample small"))[..6] == [
+    "Fits",
+    "Fits with 1 rollaway",
+    "Fits",
+    "No crib",
+    "Fits with 1 rollaway",
+    "Fits with 2 rollaways",
+  ]
+
+  try_sample(tab, "Family of three")
+  expect tab.texts(css("figcaption"))
+    == ["Everyone fits with 1 rollaway. 2 adults with a child aged 7."]
+  expect tab.texts(css(".plan .caption")) == ["Queen", "Rollaway"]
+  expect tab.texts(css(".bed-rollaway .sleeper text")) == ["7"]
+  try_sample(tab, "A couple")
+  expect tab.texts(css(".plan .caption")) == ["Queen"]
+}
+
+test "a pair is tried with its rollaways too" {
+  tab = open_form(garden_and_harbor())
+  go_to(tab, "Doors")
+  expect tab.is_visible("Really sleeps 4")
+  expect tab.texts(css("figcaption b")) == ["Everyone fits with 2 rollaways."]
+  for room in 0..2 {
+    expect tab.count(css(".room-{room} .bed-rollaway .sleeper")) == 1
+  }
 }
