@@ -159,6 +159,7 @@ pub spec fn cribs_kept_for(rooms: [RoomType]) -> Int {
 pub spec fn Offer.has_true_stay(self, house: Inn) -> Bool {
   spare = max(house.cribs - cribs_spoken_for(house.rooms), 0)
   @stay.cribs == min(cribs_kept_for(@rooms) + spare, house.cribs)
+    and @stay.rollaways == 0
     and @stay.rooms.size == @rooms.size
     and every i, room in @rooms {
       @stay.rooms[i].beds == room.beds and @stay.rooms[i].limit == room.limit

@@ -7,12 +7,16 @@ import ./challenges
 import ./inn { Inn, Offer }
 import ./party { Party, Verdict, keeps_age_rules }
 import ./questions
+import ./rollaways
 
-// `with_baby` is the largest advertised party that can bring a baby as well.
+// `with_baby` is the largest advertised party that can bring a baby as well. `extended` is the offer
+// with its rollaways, and `extra_sizes` has the larger parties that those let in.
 pub type Entry {
   pub readonly offer: Offer,
   pub readonly arrangements: List<Arrangement>,
   pub readonly with_baby: Arrangement?,
+  pub readonly extended: Offer,
+  pub readonly extra_sizes: List<Arrangement>,
 }
   // There's an arrangement for every party size from one up to what's advertised.
   claim @arrangements.size == @offer.advertised
@@ -20,9 +24,13 @@ pub type Entry {
   claim if @with_baby is some(found) {
     backs_a_baby(found, @offer.stay) and found.guests.size - 1 <= @offer.advertised
   }
+  // There's one for every extra size too, and each is a size that may book.
+  claim every i, found in @extra_sizes { backs(found, @extended.stay, @offer.advertised + i + 1) }
+  claim @offer.advertised + @extra_sizes.size <= @extended.advertised
 
 spec fn Entry.keeps_age_rules(self, house: Inn) -> Bool {
   (every found in @arrangements { keeps_age_rules(found, house) })
+    and (every found in @extra_sizes { keeps_age_rules(found, house) })
     and if @with_baby is some(found) { keeps_age_rules(found, house) }
 }
 
@@ -45,6 +53,8 @@ pub type Listing { pub readonly house: Inn, pub readonly entries: List<Entry> }
   claim every entry in @entries {
     if entry.offer.rooms is [first, second] and first.id == second.id { first.count > 1 }
   }
+  // Each entry has just the rollaways that the innkeeper allows it.
+  claim every entry in @entries { rollaways.extends(entry.extended, entry.offer, @house) }
   // No room has space for more rollaways than the house owns.
   claim every room in @house.rooms { room.rollaways <= @house.rollaways }
   // The innkeeper has answered for every number that was questioned.
@@ -86,6 +96,8 @@ pub fn publish(house: Inn) -> Listing? {
     invariant entries.size == at
       and every i, entry in entries { entry.offer == offers[i] and entry.keeps_age_rules(house) }
 
+    invariant every entry in entries { rollaways.extends(entry.extended, entry.offer, house) }
+
     entries.push(try entry_for(house, offer))
   }
 
@@ -95,29 +107,33 @@ pub fn publish(house: Inn) -> Listing? {
 fn entry_for(house: Inn, offer: Offer) -> Entry? {
   claim (result is not none) == challenges.sleeps_enough(house, offer)
   claim if result is some(entry) { entry.offer == offer and entry.keeps_age_rules(house) }
+  claim if result is some(entry) { rollaways.extends(entry.extended, offer, house) }
 
   var arrangements = capacity.by_size(house, offer.stay)
   if arrangements.size < offer.advertised { return none }
   arrangements.truncate(offer.advertised)
-  Entry { offer, with_baby: capacity.with_baby(house, offer.stay, arrangements), arrangements }
+  with_baby = capacity.with_baby(house, offer.stay, arrangements)
+  extended = rollaways.extend(house, offer)
+  extra_sizes = rollaways.extra_sizes(house, extended, arrangements[offer.advertised - 1])
+  Entry { offer, arrangements, with_baby, extended, extra_sizes }
 }
 
 pub fn Listing.verdict(self, entry: Entry, group: Party) -> Verdict {
-  claim if result is :fits(found) { group.is_booked_by(found, @house, entry.offer) }
+  claim if result is :fits(found) { group.is_booked_by(found, @house, entry.extended) }
 
-  group.book(@house, entry.offer)
+  group.book(@house, entry.extended)
 }
 
 // The name of each offer that a party fits in, and how they'd sleep there.
 pub fn Listing.places_for(self, group: Party) -> List<(Text, Arrangement)> {
   claim every place in result {
     any entry in @entries {
-      place.0 == entry.offer.name and group.is_booked_by(place.1, @house, entry.offer)
+      place.0 == entry.offer.name and group.is_booked_by(place.1, @house, entry.extended)
     }
   }
 
   claim every entry in @entries {
-    if group.book(@house, entry.offer) is :fits(found) { result.has((entry.offer.name, found)) }
+    if group.book(@house, entry.extended) is :fits(found) { result.has((entry.offer.name, found)) }
   }
 
   var places = List<(Text, Arrangement)>()

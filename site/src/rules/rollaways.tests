@@ -1,92 +1,104 @@
-// Tries parties in rooms that have space for rollaways.
-import ./ages { Age }
+// Reads back what the listing says of rollaways.
+import ./changes { Change }
 import ./helpers { doubles, garden_and_harbor, not_both, with_crib }
-import ./inn { Inn }
-import ./party { Party, Verdict, samples }
-import ./words
+import ./listing { Listing, publish }
+import ./statement
 
-fn sample(name: Str) -> Party {
-  samples.first_where(it => it.name == name)?.party else panic("no such sample")
+fn listed(house: Inn) -> Listing { publish(house) else panic("it was held back") }
+
+// The lines of the last entry that speak of rollaways.
+fn lines(house: Inn) -> List<Text> {
+  parts = statement.plain_text(listed(house)).split_text("\n\n").list()
+  parts[parts.size - 2].lines().filter(line => line.contains("ollaway")).map(line => "{line[2..]}")
 }
 
-fn family(children: [Age], adults: Size = 2) -> Party { Party { adults, children } }
-
-// This tries the house's pair, if it has one.
-fn verdict(house: Inn, group: Party) -> Verdict {
-  offer = house.offers().last() else panic("no offer")
-  group.try_in(house, house.stay_with_rollaways(offer))
+// How many rollaways a party needs in each offer that it can book.
+fn needed(house: Inn, group: Party) -> List<Int> {
+  listed(house).places_for(group).map(place => Int(place.1.rollaways()))
 }
 
-fn told(house: Inn, group: Party) -> Text {
-  match verdict(house, group) {
-    :fits(found) => "Fits{words.with_rollaways(found)}"
-    :refused(reason) => words.refusal(reason)
+test "a double is still listed for 2, with a line and a plan for the third guest" {
+  expect statement.plain_text(listed(doubles())).contains("""
+    Double: sleeps 2
+    - It has 1 queen bed, and a limit of 3 people.
+    - It takes up to 2 adults, or 1 if nobody shares a bed.
+    - It doesn't take a crib.
+    - A rollaway is on request. With it, this sleeps 3.
+    - For 1: Double, queen bed: 1 adult.
+    - For 2: Double, queen bed: 2 adults.
+    - For 3 with 1 rollaway: Double, queen bed: 2 adults; rollaway: 1 adult.
+    """)
+  expect lines(doubles(steps: [:room(5, :limit(2))]))
+    == ["A rollaway is on request. This still sleeps 2."]
+}
+
+test "the closing rules give the stock, and who may use one" {
+  (steps, users) = each<(List<Change>, Text)>(
+    ([], "for anyone who doesn't need a crib"),
+    ([:rollaway_age(8)], "only for ages 2–8"),
+    ([:rollaway_age(1)], "not for guests' use"),
+  )
+
+  expect statement.house_rules(listed(doubles(steps: steps)))[5..] == [
+    "Rollaways are on request. There's a stock of 2.",
+    "A rollaway takes one person, and is {users}.",
+  ]
+}
+
+test "a rollaway that's kept for children is drawn with one, and isn't offered if none could come" {
+  expect lines(doubles(steps: [:rollaway_age(8)]))[1]
+    == "For 3 with 1 rollaway: Double, queen bed: 2 adults; rollaway: a child aged 8."
+  expect lines(doubles(steps: [:rollaway_age(1)])) == []
+  expect lines(doubles(steps: [:rollaway_age(8), :room(5, :advertise(1))])) == []
+}
+
+test "a baby's company counts on no rollaway, and a marked room says that it can't have both" {
+  (marked, unmarked) = (doubles(steps: with_crib + not_both), doubles(steps: with_crib))
+  for house in [marked, unmarked] {
+    expect statement.plain_text(listed(house)).contains("One baby fits with up to 2 other guests.")
   }
+
+  expect lines(marked)[1] == "It can't have both a crib and a rollaway."
+  expect lines(marked).size == lines(unmarked).size + 1
+  expect lines(garden_and_harbor(steps: with_crib + not_both)).filter(it => it.contains("both"))
+    == ["Garden can't have both a crib and a rollaway."]
 }
 
-fn plan(house: Inn, group: Party) -> Text {
-  :fits(found) = verdict(house, group) else panic("they don't fit")
-  words.whole_stay(found)
+test "each extra size has a plan" {
+  expect lines(doubles(steps: [:room(5, :limit(4)), :room(5, :rollaways(2))])) == [
+    "Up to 2 rollaways are on request. With them, this sleeps 4.",
+    "For 3 with 1 rollaway: Double, queen bed: 2 adults; rollaway: 1 adult.",
+    "For 4 with 2 rollaways: Double, queen bed: 2 adults; rollaway: 1 adult; rollaway: 1 adult.",
+  ]
 }
 
-test "a double takes a third guest, or a friend who won't share, within its limit" {
-  expect told(doubles(), sample("A couple")) == "Fits"
-  expect told(doubles(), sample("Two friends")) == "Fits with 1 rollaway"
-  expect told(doubles(), sample("Family of three")) == "Fits with 1 rollaway"
-  expect told(doubles(), sample("Three friends")) == "Would have to share a bed"
-  expect told(doubles(), sample("Family of four")) == "Beds for only 3, counting rollaways"
+test "a pair is offered the rollaways that the house can bring to it at once" {
+  generations = Party { adults: 4, children: [10, 6] }
+  expect lines(garden_and_harbor())[0]
+    == "Up to 2 rollaways are on request. With them, this sleeps 6."
+  expect needed(garden_and_harbor(), generations) == [2]
 
-  snug = doubles(steps: [:room(5, :limit(2))])
-  expect told(snug, sample("Two friends")) == "Fits with 1 rollaway"
-  expect told(snug, sample("Family of three")) == "Over the limit of 2"
+  short = garden_and_harbor(steps: [:own_rollaways(1)])
+  expect lines(short)[0] == "A rollaway is on request. With it, this sleeps 5."
+  expect needed(short, generations) == []
 }
 
-test "a rollaway that's kept for children goes to one who is young enough, but not to a baby" {
-  house = doubles(steps: [:rollaway_age(8)])
-  expect told(house, family([8])) == "Fits with 1 rollaway"
-  for group in [family([9]), sample("Two friends")] {
-    expect told(house, group) == "Rollaways are only for children up to age 8"
-  }
+test "no larger party can book a room that's advertised for fewer than it really sleeps" {
+  steps: List<Change> = [:room(5, :add_bed(:single)), :room(5, :limit(4))]
+  full = doubles(steps: steps + [:room(5, :advertise(3))])
+  expect needed(full, Party { adults: 3 }) == [0] and needed(full, Party { adults: 4 }) == [1]
+  expect statement.plain_text(listed(full))
+    .contains("It takes up to 3 adults, or 2 if nobody shares")
 
-  expect plan(house, family([9, 3], adults: 1))
-    == "Double, queen bed: 1 adult with a child aged 9; rollaway: a child aged 3."
-  expect told(house, family([1])) == "No crib"
-  expect told(house, sample("Two couples")) == "Beds for only 2"
+  modest = doubles(steps: steps)
+  expect lines(modest) == ["A rollaway is on request. This still sleeps 2."]
+  expect needed(modest, Party { adults: each(3, 4) }) == []
 }
 
-test "a room that's marked takes a crib or a rollaway" {
-  expect told(doubles(steps: with_crib), sample("Baby and toddler")) == "Fits with 1 rollaway"
-  marked = doubles(steps: with_crib + not_both)
-  expect told(marked, sample("Baby and toddler")) == "Crib or rollaway, not both"
-  expect told(marked, sample("New parents")) == "Fits"
-  expect told(marked, sample("Family of three")) == "Fits with 1 rollaway"
-}
-
-fn roomy(owned: Int) -> Inn {
-  doubles(steps: [:room(5, :limit(4)), :room(5, :rollaways(2)), :own_rollaways(owned)])
-}
-
-test "a party is refused for the stock, and otherwise gets as few as it can" {
-  expect told(roomy(0), sample("Family of three")) == "No rollaway in stock"
-  expect told(roomy(1), sample("Family of four")) == "Only 1 rollaway in stock"
-  expect told(roomy(2), sample("Family of four")) == "Fits with 2 rollaways"
-  expect told(roomy(2), sample("Family of three")) == "Fits with 1 rollaway"
-}
-
-test "a pair's rooms share the stock, and young children still stay with an adult" {
-  house = garden_and_harbor()
-  expect told(house, sample("Three generations")) == "Fits with 2 rollaways"
-  expect told(house, family([3, 5, 12], adults: 1)) == "Fits with 1 rollaway"
-  expect told(house, family([3, 5, 7], adults: 1)) == "Needs an adult in each room"
-  expect told(garden_and_harbor(steps: [:own_rollaways(1)]), sample("Three generations"))
-    == "Only 1 rollaway in stock"
-}
-
-test "a pair may have the crib in its marked room, and a rollaway in the other" {
-  marked = garden_and_harbor(steps: with_crib + not_both)
-  expect told(marked, family([1, 6, 7, 8])) == "Fits with 1 rollaway"
-  expect plan(marked, family([1, 6, 7, 8])).cut_text("Harbor").1?.contains("rollaway") == true
-  expect told(marked, family([1, 6, 7, 8, 9])) == "Crib or rollaway, not both"
-  expect told(garden_and_harbor(steps: with_crib), family([1, 6, 7, 8, 9]))
-    == "Fits with 2 rollaways"
+test "a pair's own advertised size decides whether a larger party can book it" {
+  six = Party { adults: 6 }
+  expect needed(garden_and_harbor(steps: [:room(5, :advertise(1))]), six) == [2]
+  modest = garden_and_harbor(steps: [:advertise_door(7, 3)])
+  expect needed(modest, Party { adults: 4 }) == []
+  expect needed(modest, Party { adults: 3, sharing: :nobody }) == [1]
 }

@@ -5,6 +5,7 @@ import ./capacity
 import ./descriptions
 import ./listing { Entry, Listing }
 import ./party { Party }
+import ./rollaways
 import ./words
 
 // The lines that come straight after a room's description.
@@ -25,11 +26,13 @@ pub fn facts(listing: Listing, entry: Entry) -> List<Text> {
   })
 
   lines.push(about_adults(listing, entry))
-  lines + about_special_beds(listing, entry) + [about_babies(listing, entry)]
+  lines += about_special_beds(listing, entry) + [about_babies(listing, entry)]
+  lines + about_rollaways(listing, entry)
 }
 
+// This allows no rollaway.
 fn fits(listing: Listing, entry: Entry, group: Party) -> Bool {
-  listing.verdict(entry, group) is :fits(_)
+  group.book(listing.house, entry.offer) is :fits(_)
 }
 
 // The largest number up to `most` that passes, or else 0.
@@ -80,6 +83,35 @@ fn about_babies(listing: Listing, entry: Entry) -> Text {
   "{subject} {terms}. One baby fits with up to {others}."
 }
 
+fn about_rollaways(listing: Listing, entry: Entry) -> List<Text> {
+  var lines = List<Text>()
+  count = rollaways.usable(listing.house, entry.extended)
+  if count > 0 {
+    (subject, them) = if count > 1 {
+      ("Up to {count} rollaways are", "them")
+    } else {
+      ("A rollaway is", "it")
+    }
+
+    verb = if entry.extra_sizes.is_empty() {
+      "This still sleeps"
+    } else {
+      "With {them}, this sleeps"
+    }
+
+    lines.push("{subject} on request. {verb} {entry.offer.advertised + entry.extra_sizes.size}.")
+  }
+
+  for room in entry.offer.rooms {
+    if not room.crib_or_rollaway or room.cribs() == 0 or room.rollaways == 0 { continue }
+    subject = if entry.offer.rooms.size == 1 { "It" } else { room.title() }
+    line = "{subject} can't have both a crib and a rollaway."
+    if not lines.has(line) { lines.push(line) }
+  }
+
+  lines
+}
+
 pub fn house_rules(listing: Listing) -> List<Text> {
   house = listing.house
   var lines = house.bands.sorted_by(band => band.from).map(band => {
@@ -94,6 +126,17 @@ pub fn house_rules(listing: Listing) -> List<Text> {
     lines.push(
       "Cribs on request go to whoever asks first. There's a stock of {house.spare_cribs()}."
     )
+  }
+
+  if house.rooms.any(room => room.rollaways > 0) {
+    users = if house.rollaway_age is none {
+      "for anyone who doesn't need a crib"
+    } else {
+      for_ages(rollaways.child_ages(house))
+    }
+
+    lines.push("Rollaways are on request. There's a stock of {house.rollaways}.")
+    lines.push("A rollaway takes one person, and is {users}.")
   }
 
   if house.doors.is_empty() { return lines }
@@ -117,8 +160,8 @@ pub fn plain_text(listing: Listing) -> Text {
 
     lines += caveats(listing, entry)
     lines += facts(listing, entry).map(fact => "- {fact}")
-    for found in entry.arrangements {
-      lines.push("- For {found.guests.size}: {words.whole_stay(found)}")
+    for found in entry.arrangements + entry.extra_sizes {
+      lines.push("- {words.plan_title(found)}: {words.whole_stay(found)}")
     }
   }
 

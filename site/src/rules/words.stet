@@ -41,6 +41,8 @@ pub fn with_rollaways(found: Arrangement) -> Text {
   if found.rollaways() == 0 { "" } else { " with {rollaways(found.rollaways())}" }
 }
 
+pub fn plan_title(found: Arrangement) -> Text { "For {found.guests.size}{with_rollaways(found)}" }
+
 fn people(adults: Int, children: [Age]) -> Text {
   grown = adults.with_noun("adult", "adults")
   if children.is_empty() { return grown }

@@ -102,10 +102,13 @@ view RoomEntry(finished: Listing, entry: Entry, on.enlarge: Arrangement) {
     </div>
     <div class="gallery">
       for found in entry.arrangements.reversed() key found.guests.size {
-        <Picture found={found} title="For {found.guests.size}" on.click={on.enlarge(found)}/>
+        <Picture found={found} title={words.plan_title(found)} on.click={on.enlarge(found)}/>
       }
       if entry.with_baby is some(found) {
         <Picture found={found} title="With a baby" on.click={on.enlarge(found)}/>
+      }
+      for found in entry.extra_sizes key found.guests.size {
+        <Picture found={found} title={words.plan_title(found)} on.click={on.enlarge(found)}/>
       }
     </div>
   </section>

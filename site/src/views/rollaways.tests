@@ -1,6 +1,6 @@
-import test_tabs { css, open_blank_tab, open_tab }
+import test_tabs { css, in_row, open_blank_tab, open_tab }
 import ../reading { enter, go_to, open_form }
-import ../rules/helpers { doubles }
+import ../rules/helpers { doubles, garden_and_harbor }
 
 with test_tabs
 
@@ -46,6 +46,37 @@ test "raising the stock settles a challenge, which Undo brings back" {
   tab.reload()
   go_to(tab, "Children")
   expect tab.value("Rollaways you own") == "2" and tab.is_visible("It all adds up")
+}
+
+test "the listing has a line for rollaways, and draws them only in the plans for extra sizes" {
+  tab = open_form(garden_and_harbor())
+  go_to(tab, "Listing")
+  expect tab.texts(css(".sleeps")) == ["Sleeps 2", "Sleeps 2", "Sleeps 4"]
+  line = "Up to 2 rollaways are on request. With them, this sleeps 6."
+  expect tab.texts(css(".entry-7 .facts li")).last() == line
+  expect tab.texts(css(".entry-7 .picture b"))
+    == ["For 4", "For 3", "For 2", "For 1", "For 5 with 1 rollaway", "For 6 with 2 rollaways"]
+  for at, count in [0, 0, 0, 0, 1, 2] {
+    expect tab.count(css(".entry-7 .picture:nth-child({at + 1}) .bed-rollaway")) == count
+  }
+
+  expect tab.is_visible("Rollaways are on request. There's a stock of 2.")
+  tab.click("Copy as text")
+  expect (tab.copied() else "").contains("- {line}\n")
+  tab.click("Download")
+  expect tab.downloads() is [file] and file.body.utf8() == tab.copied()
+}
+
+test "the table, the close-up and a guest's own question all say how many rollaways are needed" {
+  tab = open_form(garden_and_harbor())
+  go_to(tab, "Listing")
+  expect tab.texts(css("tbody tr:nth-child(2) .matches button"))
+    == ["Garden with 1 rollaway", "Harbor with 1 rollaway", "Garden + Harbor"]
+  enter(tab, "Adults", 4)
+  expect tab.texts(css(".will-we-fit .matches button")) == ["Garden + Harbor with 1 rollaway"]
+  tab.click(in_row("Three generations", "Garden + Harbor with 2 rollaways"))
+  expect tab.is_visible("This needs 2 rollaways, on request.")
+  expect tab.texts(css("dialog .caption")) == ["Queen", "Rollaway", "Queen", "Rollaway"]
 }
 
 // The settled example and its listing, as the page wrote them before there were rollaways.

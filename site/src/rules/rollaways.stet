@@ -1,0 +1,108 @@
+// What the house's rollaways add to a room or a pair.
+import ./ages { Age, Need, ages_needing }
+import ./arrangement { Arrangement, Guest, Room, Stay }
+import ./beds { Bed, places_suiting }
+import ./capacity { backs }
+import ./inn { Inn, Offer, max_guests }
+import ./party { Party, child_guest, is_true_to, keeps_age_rules }
+import ./search { arrange }
+
+// The offer as a party that asks for rollaways may book it. Its stay has them, and its `advertised`
+// is raised to let a larger party in, unless that's already held below what it really sleeps.
+pub fn extend(house: Inn, offer: Offer) -> Offer {
+  claim extends(result, offer, house)
+
+  if offer.rollaways() == 0 { return offer }
+  is_held_down = offer.advertised < capacity.by_size(house, offer.stay).size
+  most = offer.advertised + if is_held_down { 0 } else { offer.rollaways() }
+  Offer { ..offer, stay: house.stay_with_rollaways(offer), advertised: min(most, 2 * max_guests) }
+}
+
+pub spec fn extends(extended: Offer, offer: Offer, house: Inn) -> Bool {
+  extended == Offer { ..offer, stay: extended.stay, advertised: extended.advertised }
+    and offer.lends_truly(extended.stay, house)
+    and if offer.rollaways() == 0 or offer.advertised < capacity.by_size(house, offer.stay).size {
+      extended.advertised == offer.advertised
+    } else {
+      extended.advertised == min(offer.advertised + offer.rollaways(), 24)
+    }
+}
+
+// The ages of the children who may have a rollaway, from the youngest.
+pub fn child_ages(house: Inn) -> List<Age> {
+  [Need.low_bed, :any_bed, :full_bed]
+    .flat_map(need => ages_needing(house.bands, need))
+    .filter(age => age <= (house.rollaway_age else age))
+    .sorted()
+}
+
+// An arrangement for each larger party that can book an extended offer, as one guest after another
+// joins those of `fullest`. They're adults, unless rollaways are kept for children.
+pub fn extra_sizes(house: Inn, offer: Offer, fullest: Arrangement) -> List<Arrangement> {
+  proved require backs(fullest, fullest.stay, fullest.guests.size), keeps_age_rules(fullest, house)
+  claim result.is_empty() or fullest.guests.size + result.size <= offer.advertised
+  claim every i, found in result { backs(found, offer.stay, fullest.guests.size + i + 1) }
+  claim every found in result { keeps_age_rules(found, house) }
+
+  newcomer = sleeper(house) else return []
+  var found = List<Arrangement>(), guests = copy fullest.guests
+  while guests.size < offer.advertised {
+    guests.insert(if newcomer.is_adult() { 0 } else { guests.size }, newcomer)
+    found.push(arrange(offer.stay, guests) else break)
+  }
+
+  found
+}
+
+// Of those who may have a rollaway, the one who least needs an adult beside them.
+fn sleeper(house: Inn) -> Guest? {
+  claim if result is some(guest) { guest.need != :crib and is_true_to(guest, house) }
+
+  if house.rollaway_age is none { return Guest {} }
+  child_guest(house, try child_ages(house).last())
+}
+
+// The most rollaways that one party can fill in an extended offer.
+pub fn usable(house: Inn, offer: Offer) -> Int {
+  for count in reverse 1..=offer.rollaways() {
+    if can_fill(house, offer, count) { return count }
+  }
+
+  0
+}
+
+// Whether a party with an adult can book an extended offer, and fill all these at once. The search
+// uses as few rollaways as it can, so it's left no other bed but one for each adult who's needed to
+// mind the children.
+pub fn can_fill(house: Inn, offer: Offer, rollaways: Size, cribs: Size = 0) -> Bool {
+  if rollaways > offer.rollaways() or cribs > offer.cribs() { return false }
+
+  var group = Party { adults: 0 }
+  guest = sleeper(house) else return rollaways == 0
+  if guest.age is some(age) {
+    group.children = List.filled(rollaways, age)
+  } else {
+    group.adults = rollaways
+  }
+
+  for _ in 0..cribs {
+    group.children.push(ages_needing(house.bands, :crib).last() else return false)
+  }
+
+  choices: List<List<Int>> = [[], [0], [1], [0, 1]]
+  choices.any(minded => {
+    whole = Party { adults: group.adults + minded.size, children: copy group.children }
+    whole.adults > 0 and whole.book(house, stripped(copy offer, minded)) is :fits(_)
+  })
+}
+
+// Leaves only cribs and rollaways, and one place for an adult in each `minded` room that has one.
+fn stripped(take offer: Offer, minded: [Int]) -> Offer {
+  for at, edit room in offer.stay.rooms {
+    has_place = minded.has(at) and places_suiting(offer.rooms[at].beds, :full_bed) > 0
+    room.beds.retain(bed => bed is :crib | :rollaway)
+    if has_place { room.beds.push(:single) }
+  }
+
+  offer
+}
