@@ -7,6 +7,7 @@ import ./challenges { Challenge, Fix }
 import ./groups { Group }
 import ./inn { Inn, Offer, RoomType }
 import ./promises { Promise, Subject }
+import ./rollaways
 import ./words
 
 // Words of a description that the room doesn't keep alone, and the pairs that do keep them, in the
@@ -259,9 +260,13 @@ fn keeps(house: Inn, offer: Offer, subject: Subject) -> Bool {
       count <= offer.advertised and count <= capacity.by_size(house, offer.stay).size
     :party(members) => groups.fit(members, house, offer)
     :furniture(:crib, count) => count <= capacity.usable_cribs(house, stocked(offer))
+    :furniture(:rollaway, count) => count <= rollaways.usable(house, rollaways.extend(house, offer))
     :furniture(bed, count) => count <= offer.rooms.sum(room => supply(room, bed))
     :guaranteed_cribs(count) =>
       offer.guarantees_cribs() and keeps(house, offer, :furniture(:crib, count))
+    :guaranteed_rollaways => false
+    :cribs_and_rollaways(cribs, count) =>
+      rollaways.can_fill(house, rollaways.extend(house, stocked(offer)), count, cribs: cribs)
     :connecting_door => offer.rooms.size > 1
   }
 }
@@ -318,6 +323,9 @@ fn the_truth(house: Inn, offer: Offer, subject: Subject) -> Text {
       "Its cribs are set to On request, in the Children step."
     :furniture(:crib, count) | :guaranteed_cribs(count) if count <= offer.cribs() =>
       about_cribs(house, offer, count)
+    :furniture(:rollaway, count) => about_rollaways(house, offer, count)
+    :guaranteed_rollaways => "Rollaways are always on request."
+    :cribs_and_rollaways(cribs, count) => about_both(house, offer, cribs, count)
     :furniture(_, _) | :guaranteed_cribs(_) =>
       "The {noun(offer)} has {words.furniture(offer.rooms.flat_map(room => room.beds))}."
     :connecting_door => "No connecting door opens on this room."
@@ -347,6 +355,35 @@ fn about_cribs(house: Inn, offer: Offer, count: Int) -> Text {
   usable = capacity.usable_cribs(house, stocked(offer))
   babies = if usable == 0 { "no baby" } else { "only {usable.with_noun("baby", "babies")}" }
   "With an adult, there's a place for {babies}."
+}
+
+fn about_rollaways(house: Inn, offer: Offer, count: Int) -> Text {
+  space = offer.rollaways()
+  if space == 0 { return "The {noun(offer)} has no space for a rollaway." }
+  if count > space {
+    return "The {noun(offer)} has space for only {words.rollaways(space)}."
+  }
+
+  if count > house.rollaways { return "You own {words.rollaways(house.rollaways)}." }
+  usable = rollaways.usable(house, rollaways.extend(house, offer))
+  "A party that can book it could fill {if usable == 0 { "none" } else { "only {usable}" }}."
+}
+
+fn about_both(house: Inn, offer: Offer, cribs: Int, count: Int) -> Text {
+  for each_kind in [Subject.furniture(:crib, cribs), :furniture(:rollaway, count)] {
+    if not keeps(house, offer, each_kind) { return the_truth(house, offer, each_kind) }
+  }
+
+  unmarked = Offer {
+    ..offer,
+    rooms: offer.rooms.map(room => RoomType { ..room, crib_or_rollaway: false }),
+  }
+
+  if keeps(house, unmarked, :cribs_and_rollaways(cribs, count)) {
+    "“Crib or rollaway, not both” rules that out. Say “or”."
+  } else {
+    "No party could fill them all at once."
+  }
 }
 
 fn about_party(house: Inn, offer: Offer, members: [Group]) -> Text {

@@ -11,6 +11,8 @@ pub type Subject =
   | party(List<Group>)
   | furniture(bed: Bed, count: Int)
   | guaranteed_cribs(count: Int)
+  | guaranteed_rollaways
+  | cribs_and_rollaways(cribs: Int, rollaways: Int)
   | connecting_door
 
 // `sentence` is the one that `quote` is from. If that speaks of a connecting door, the promise is
@@ -184,6 +186,18 @@ fn totals(list: [Listed]) -> List<Phrase> {
       subject = Subject.furniture(kind, rivals.sum(it => it.count))
       found.push(Phrase { subject, from: first.from, to: last.to })
     }
+  }
+
+  // A room may have a crib, and have a rollaway, and yet not have both.
+  brought = list.filter(it => it.bed is :crib | :rollaway)
+  cribs = brought.sum(it => if it.bed == :crib { it.count } else { 0 })
+  rollaways = brought.sum(it => it.count) - cribs
+  if cribs > 0 and rollaways > 0 and brought is [first, .., last] {
+    found.push(Phrase {
+      subject: :cribs_and_rollaways(cribs, rollaways),
+      from: first.from,
+      to: last.to,
+    })
   }
 
   found
@@ -401,6 +415,8 @@ fn is_a_thing(sentence: Sentence, noun: Int) -> Bool {
 
 // Such as "two queen beds", "a king" or "bunks".
 fn read_furniture(sentence: Sentence, at: Int) -> Reading? {
+  if read_rollaways(sentence, at) is some(reading) { return reading }
+
   count = if sentence.word(at) == "a" { some(1) } else { sentence.number(at) }
   start = if count is none { at } else { past(sentence, at + 1, describing_words) }
   if start > at + 1 and sentence.has_break(at, start) { return none }
@@ -432,6 +448,24 @@ fn read_furniture(sentence: Sentence, at: Int) -> Reading? {
   }
 }
 
+// Such as "an extra bed" or "two single rollaways". "Extra" may describe a bed or begin its name,
+// so the name is looked for before each describing word is passed.
+fn read_rollaways(sentence: Sentence, at: Int) -> Reading? {
+  count = if sentence.word(at) is "a" | "an" { some(1) } else { sentence.number(at) }
+  var start = if count is none { at } else { at + 1 }
+  loop {
+    if sentence.phrase(start, names(:rollaway)) is some(end) {
+      is_verb = count is none and sentence.quote(at, end).lower_ascii() == "roll away"
+      if is_verb or sentence.has_break(at, end) { return none }
+      return Reading { subject: :furniture(:rollaway, count else 1), end }
+    }
+
+    if count is none { return none }
+    start = try (sentence.phrase(start, describing_words)
+      else sentence.phrase(start, "single, twin, folding"))
+  }
+}
+
 table names(bed: Bed) -> Str {
   :king                               => "king, kings"
   :queen                              => "queen, queens"
@@ -439,16 +473,22 @@ table names(bed: Bed) -> Str {
   :single or :zip_twins or :child_bed => "single, singles, twin, twins"
   :sofa_bed                           => "double sofa bed, double sofa beds, sofa bed, sofa beds, sofabed, sofabeds, sleeper sofa, sleeper sofas, pull out couch, pull out couches, pull out sofa, pull out sofas"
   :bunk                               => "bunk beds, bunk bed, bunks, bunk"
-  :rollaway                           => "rollaway"
+  :rollaway                           => "rollaway bed, rollaway beds, rollaway, rollaways, roll away bed, roll away beds, roll away, roll aways, extra bed, extra beds, folding bed, folding beds"
   :crib                               => "crib, cribs, cot, cots, travel cot, travel cots, baby cot, baby cots, travel crib, travel cribs, baby crib, baby cribs"
 }
 
-// If the phrase is a crib that the sentence guarantees, this reaches to the words that do so.
+// If the phrase is a crib or a rollaway that the sentence guarantees, this reaches to the words
+// that do so.
 fn as_guarantee(sentence: Sentence, phrase: Phrase) -> Phrase? {
-  :furniture(:crib, count) = phrase.subject else return none
+  subject: Subject = match phrase.subject {
+    :furniture(:crib, count) => :guaranteed_cribs(count)
+    :furniture(:rollaway, _) => :guaranteed_rollaways
+    else => return none
+  }
+
   (from, to) = try (find_guarantee(sentence, phrase.from).map(at => (at, at + 1))
     else find_every_room(sentence, phrase))
-  Phrase { subject: :guaranteed_cribs(count), from: min(phrase.from, from), to: max(phrase.to, to) }
+  Phrase { subject, from: min(phrase.from, from), to: max(phrase.to, to) }
 }
 
 // Where the sentence says "guaranteed", or "guarantee" shortly before the word at `subject`,
@@ -466,11 +506,11 @@ fn find_guarantee(sentence: Sentence, subject: Int) -> Int? {
   none
 }
 
-// Where the sentence puts this crib in every room, unless it takes that back.
-fn find_every_room(sentence: Sentence, crib: Phrase) -> (Int, Int)? {
+// Where the sentence puts this bed in every room, unless it takes that back.
+fn find_every_room(sentence: Sentence, bed: Phrase) -> (Int, Int)? {
   for at in 0..sentence.word_count() {
     end = sentence.phrase(at, "in every room, in each room, in all rooms") else continue
-    if is_negated(sentence, at) or is_said_of_another(sentence, crib, at, end) { continue }
+    if is_negated(sentence, at) or is_said_of_another(sentence, bed, at, end) { continue }
     if any word in 0..sentence.word_count() { takes_back(sentence, word) } { return none }
     return (at, end)
   }
@@ -489,11 +529,11 @@ fn is_negated(sentence: Sentence, at: Int) -> Bool {
 }
 
 // Whether the words from `from` up to `to` are plainly about something else, as in "a TV in every
-// room, and a crib" and "a crib, and a TV in every room". In doubt, they're about the crib.
-fn is_said_of_another(sentence: Sentence, crib: Phrase, from: Int, to: Int) -> Bool {
+// room, and a crib" and "a crib, and a TV in every room". In doubt, they're about the bed.
+fn is_said_of_another(sentence: Sentence, bed: Phrase, from: Int, to: Int) -> Bool {
   if sentence.word(from - 1) is "" | "one" or parts_clauses(sentence, from - 1) { return false }
-  if from < crib.from { return parts_clauses(sentence, to) }
-  for at in crib.to..from {
+  if from < bed.from { return parts_clauses(sentence, to) }
+  for at in bed.to..from {
     if sentence.word(at) is ";" | "but" { return true }
     if sentence.word(at) == "," { return sentence.word(at + 1) is "and" | "but" }
   }
@@ -528,11 +568,11 @@ fn past_paired_beds(sentence: Sentence, at: Int, reading: Reading) -> Int? {
   }
 
   next = try sentence.phrase(reading.end, "and, or, &")
-  sentence.phrase(next, "extra beds, rollaway beds") else read_furniture(sentence, next)?.end
+  read_furniture(sentence, next)?.end
 }
 
 fn has_number(sentence: Sentence, at: Int) -> Bool {
-  sentence.word(at) == "a" or sentence.number(at) is not none
+  sentence.word(at) is "a" | "an" or sentence.number(at) is not none
 }
 
 fn follows(sentence: Sentence, at: Int, words: Str) -> Bool {

@@ -126,7 +126,7 @@ test "any text can be read, and its sentences add up to it" (before: Text, after
 }
 
 test "a denial covers both beds in a pair, and no bed that's offered before it" {
-  first = each("cribs", "sofa beds", "bunks", "twin beds")
+  first = each("extra beds", "cribs", "sofa beds", "bunks", "twin beds")
   link = each("and", "or", "&")
   denial = each("are not available", "aren't provided", "not available")
   for second in ["extra beds", "rollaway beds", "cots", "cribs", "king-size beds"] {
@@ -194,9 +194,9 @@ test "every kind of promise is cancelled by its own refusal, and by no other" {
 }
 
 test "every name for a bed is read with its number, in the plural and after a describing word" {
-  bed = each(Bed.king, :queen, :double, :single, :sofa_bed, :bunk, :crib)
+  bed = each(Bed.king, :queen, :double, :single, :sofa_bed, :bunk, :crib, :rollaway)
   for name in names(bed).split(',').map(it => it.trim()).filter(it => not it.ends_with("s")) {
-    noun = if bed is :sofa_bed | :bunk | :crib { name } else { "{name} bed" }
+    noun = if bed is :sofa_bed | :bunk | :crib | :rollaway { name } else { "{name} bed" }
     plural = if noun.ends_with("ch") { "{noun}es" } else { "{noun}s" }
     places = if name == "bunk bed" { 2 } else { 1 }
     for word in ["", "large ", "comfy new ", "extra-large ", "full-size "] {
@@ -219,4 +219,15 @@ test "a number before a colon or a dash doesn't count the bed that's described n
 
 test "a count isn't lost if the next sentence begins with a number and no space" {
   expect subjects("Sleeps 6.2 bathrooms") == [:guests(6)]
+}
+
+test "an extra bed is a rollaway, but an extra-large bed or an extra single isn't" {
+  expect subjects(each("An extra bed", "An extra roll-away bed", "Room 2: extra bed"))
+    == [:furniture(:rollaway, 1)]
+  expect subjects(
+    each("Room for 2 extra beds", "Two single rollaways", "Two folding rollaway beds")
+  ) == [:furniture(:rollaway, 2)]
+  expect subjects("An extra-large bed, and extra bedding") == []
+  expect subjects("Let your cares roll away") == []
+  expect subjects("An extra single bed") == [:furniture(:single, 1)]
 }
