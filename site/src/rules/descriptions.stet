@@ -49,7 +49,7 @@ pub fn challenge(house: Inn, room: RoomType) -> List<Challenge> {
     detail = if promise.for_suite and not suites.is_empty() {
       suites.map(suite => "{suite.name}: {the_truth(house, suite, promise.subject)}").join(" ")
     } else {
-      the_truth(house, alone, promise.subject)
+      the_truth(house, alone, promise.subject) + rollaway_hint(house, alone, promise.subject)
     }
 
     cut = Fix { label: "Cut that sentence", change: :room(room.id, :cut(promise.sentence)) }
@@ -233,6 +233,7 @@ spec fn has_place_for(subject: Subject, house: Inn, offer: Offer) -> Bool {
   match subject {
     :guests(count) => count <= offer.advertised
     :party(members) => groups.is_honest(members, house, offer)
+    :with_rollaways(members) => groups.is_honest(members, house, rollaways.extend(house, offer))
     else => true
   }
 }
@@ -259,6 +260,7 @@ fn keeps(house: Inn, offer: Offer, subject: Subject) -> Bool {
     :guests(count) =>
       count <= offer.advertised and count <= capacity.by_size(house, offer.stay).size
     :party(members) => groups.fit(members, house, offer)
+    :with_rollaways(members) => groups.fit(members, house, rollaways.extend(house, offer))
     :furniture(:crib, count) => count <= capacity.usable_cribs(house, stocked(offer))
     :furniture(:rollaway, count) => count <= rollaways.usable(house, rollaways.extend(house, offer))
     :furniture(bed, count) => count <= offer.rooms.sum(room => supply(room, bed))
@@ -319,6 +321,7 @@ fn the_truth(house: Inn, offer: Offer, subject: Subject) -> Text {
   match subject {
     :guests(count) => about_size(house, offer, count)
     :party(members) => about_party(house, offer, members)
+    :with_rollaways(members) => about_party(house, rollaways.extend(house, offer), members)
     :guaranteed_cribs(count) if keeps(house, offer, :furniture(:crib, count)) =>
       "Its cribs are set to On request, in the Children step."
     :furniture(:crib, count) | :guaranteed_cribs(count) if count <= offer.cribs() =>
@@ -330,6 +333,14 @@ fn the_truth(house: Inn, offer: Offer, subject: Subject) -> Text {
       "The {noun(offer)} has {words.furniture(offer.rooms.flat_map(room => room.beds))}."
     :connecting_door => "No connecting door opens on this room."
   }
+}
+
+fn rollaway_hint(house: Inn, offer: Offer, broken: Subject) -> Text {
+  if offer.rollaways() == 0 or not keeps(house, offer, promises.counting_rollaways(broken)) {
+    return ""
+  }
+
+  " Rollaways count only if the same sentence promises one."
 }
 
 fn noun(offer: Offer) -> Str {
@@ -391,6 +402,8 @@ fn about_party(house: Inn, offer: Offer, members: [Group]) -> Text {
     else return "Your age bands give some of them nowhere to sleep."
 
   match reason {
+    :too_few_beds(places) if offer.stay.rooms.any(room => room.beds.has(:rollaway)) =>
+      "{words.refusal(:too_few_with_rollaways(places))}."
     :too_few_beds(places) => about_size(house, offer, places + 1)
     :over_advertised(most) => "You advertise it for only {most}."
     :over_limit(limit) => "That's {groups.size(members)} people, over the limit of {limit}."

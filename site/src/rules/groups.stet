@@ -1,7 +1,7 @@
 // The groups in a promised party, such as "two toddlers", and whether an offer takes them at any of
 // the ages that those words could mean.
-import ./ages { Age, Need, ages_needing, band_for, has_need }
-import ./arrangement { Arrangement, Guest, Room, guests_in }
+import ./ages { Age, Need, adult_age, ages_needing, band_for, has_need }
+import ./arrangement { Arrangement, Guest, Room, Stay, guests_in }
 import ./beds { beds_for, can_stand_in, places_suiting }
 import ./inn { Inn, Offer, max_guests }
 import ./party { Party, Reason, has_one_band, is_true_to, shortage }
@@ -184,7 +184,8 @@ pub fn refusal(groups: [Group], house: Inn, offer: Offer) -> Reason? {
       shortages.push(reason)
     } else if (found is none or might_fit(party, house, unlimited))
         and party.book(house, offer) is :refused(reason) {
-      if reason is :over_advertised(_) { return reason }
+      // Each of these is all that's in the way, so no other ages come nearer.
+      if reason is :over_advertised(_) | :too_few_rollaways(_) | :too_old_for_rollaway(_) | :crib_or_rollaway { return reason }
       found = found else reason
     }
   }
@@ -212,17 +213,17 @@ fn parties(groups: [Group], house: Inn, offer: Offer) -> List<Party> {
   for unnamed in numbers {
     invariant every party in found { could_mean(groups, party, house) }
     invariant every done in numbers {
-      _rest.has(done) or has_every_party(found, groups, number_of(groups, :adult) + done, house)
+      _rest.has(done) or has_every_party(found, groups, number_of(groups, :adult) + done, house, offer.stay)
     }
 
-    found += parties_with(unnamed, groups, house)
+    found += parties_with(unnamed, groups, house, offer.stay)
   }
 
   proof nothing_is_left_out(found, groups, house, offer)
   found
 }
 
-fn parties_with(unnamed: Int, groups: [Group], house: Inn) -> List<Party> {
+fn parties_with(unnamed: Int, groups: [Group], house: Inn, stay: Stay) -> List<Party> {
   require unnamed >= 0
   spec adults = number_of(groups, :adult) + unnamed
   claim every party in result {
@@ -231,7 +232,7 @@ fn parties_with(unnamed: Int, groups: [Group], house: Inn) -> List<Party> {
       and are_ages_of(kinds_of(groups, plain_children(groups, adults)), party.children, house)
   }
 
-  claim has_every_party(result, groups, adults, house)
+  claim has_every_party(result, groups, adults, house, stay)
 
   children = count(groups, :child) + max(count(groups, :anyone) - unnamed, 0)
   young = [
@@ -242,20 +243,20 @@ fn parties_with(unnamed: Int, groups: [Group], house: Inn) -> List<Party> {
   ]
 
   prove each_kind(young) == kinds_of(groups, children)
-  ways_to_age(young, house)
+  ways_to_age(young, house, stay)
     .map(way => Party { adults: count(groups, :adult) + unnamed, children: way })
 }
 
 // Each way to give the easiest ages to these groups of children, in their order.
-fn ways_to_age(children: [Group], house: Inn) -> List<List<Age>> {
+fn ways_to_age(children: [Group], house: Inn, stay: Stay) -> List<List<Age>> {
   claim every way in result { are_ages_of(each_kind(children), way, house) }
-  claim has_every_way(result, each_kind(children), house)
+  claim has_every_way(result, each_kind(children), house, stay)
 
   last = children.last() else return [[]]
-  starts = ways_to_age(children[..children.size - 1], house)
-  ends = choices(easiest_ages(house, last.kind), last.count)
+  starts = ways_to_age(children[..children.size - 1], house, stay)
+  ends = choices(easiest_ages(house, stay, last.kind), last.count)
   ways = joined(starts, ends)
-  proof last_group_is_added(ways, starts, ends, children, house)
+  proof last_group_is_added(ways, starts, ends, children, house, stay)
   ways
 }
 
@@ -287,24 +288,47 @@ fn unnamed_adults(groups: [Group], offer: Offer) -> Set<Int> {
   )
 }
 
-// A child is easiest to place in a crib, or at the age that suits the most beds, or at the one that
-// does among those that may sleep next door.
-fn easiest_ages(house: Inn, kind: Kind) -> List<Age> {
+// A child is easiest to place in a crib, or at the age that's easiest in a bed, or at the one that
+// is among those that may have a rollaway.
+fn easiest_ages(house: Inn, stay: Stay, kind: Kind) -> List<Age> {
   claim every age in result { is_age_of(kind, age, house) }
   claim every age: Age {
     if is_age_of(kind, age, house) {
+      any easy in result { can_replace(easy, age, house, stay) }
+    }
+  }
+
+  var found = easiest_in_beds(house, kind, adult_age - 1)
+  if stay.rollaway_age is some(most) {
+    found += easiest_in_beds(house, kind, most).filter(age => not found.has(age))
+  }
+
+  if oldest(house, kind, :crib, adult_age - 1) is some(age) { found.push(age) }
+  found
+}
+
+// Of the ages up to `most`, the one that suits the most beds, and the one that does among those that
+// may sleep next door.
+fn easiest_in_beds(house: Inn, kind: Kind, most: Age) -> List<Age> {
+  claim every age in result { is_age_of(kind, age, house) and age <= most }
+  claim every age: Age {
+    if is_age_of(kind, age, house) and age <= most and need_at(age, house) != :crib {
       any easy in result { is_as_easy(easy, age, house) }
     }
   }
 
-  in_beds = [Need.any_bed, :low_bed, :full_bed].filter_map(need => oldest(house, kind, need))
+  in_beds = [Need.any_bed, :low_bed, :full_bed].filter_map(need => oldest(house, kind, need, most))
   next_door = in_beds.first_where(age => age >= house.next_door_age)
-  var found = in_beds.filter(age => age == in_beds[0] or age == next_door)
-  if oldest(house, kind, :crib) is some(age) { found.push(age) }
-  found
+  in_beds.filter(age => age == in_beds[0] or age == next_door)
 }
 
-// Whether a child of this age could have any place that suits one of the `other`.
+// Whether a child of this age could have any place in the stay that one of the `other` could.
+spec fn can_replace(age: Age, other: Age, house: Inn, stay: Stay) -> Bool {
+  is_as_easy(age, other, house)
+    and (stay.lends_to(age) or not stay.lends_to(other) or need_at(other, house) == :crib)
+}
+
+// Whether a child of this age could have any place that suits one of the `other`, rollaways apart.
 spec fn is_as_easy(age: Age, other: Age, house: Inn) -> Bool {
   can_stand_in(need_at(age, house), need_at(other, house))
     and (age >= house.next_door_age or other < house.next_door_age)
@@ -318,18 +342,18 @@ spec fn need_at(age: Age, house: Inn) -> Need {
   house.bands.first_where(band => band.from <= age <= band.to)?.need else :full_bed
 }
 
-fn oldest(house: Inn, kind: Kind, need: Need) -> Age? {
+fn oldest(house: Inn, kind: Kind, need: Need, most: Age) -> Age? {
   claim if result is some(age) {
-    is_age_of(kind, age, house) and has_need(house.bands, age, need)
+    is_age_of(kind, age, house) and has_need(house.bands, age, need) and age <= most
   }
 
   claim every age: Age {
-    if is_age_of(kind, age, house) and has_need(house.bands, age, need) {
+    if is_age_of(kind, age, house) and has_need(house.bands, age, need) and age <= most {
       result is some(found) and age <= found
     }
   }
 
-  ages_needing(house.bands, need).last_where(age => may_be(kind, age, need))
+  ages_needing(house.bands, need).last_where(age => age <= most and may_be(kind, age, need))
 }
 
 // Each way to give these ages to this many children, who are alike.

@@ -20,7 +20,7 @@ table Who | one: Str        | many: Str {
 }
 
 // An inn with one room type, which may connect to another of its kind.
-fn draw_inn(edit rng: Rng, has_door: Bool) -> Inn {
+fn draw_inn(edit rng: Rng, has_door: Bool, has_rollaways: Bool = false) -> Inn {
   var beds: List<Bed> = [one_of(edit rng, [Bed.queen, :single, :bunk])]
   for _ in 0..rng.below(if has_door { 2 } else { 4 }) {
     beds.push(one_of(edit rng, [Bed.zip_twins, :bunk, :child_bed, :crib, :crib]))
@@ -40,6 +40,16 @@ fn draw_inn(edit rng: Rng, has_door: Bool) -> Inn {
         house = after(house, [:band(id, :need(one_of(edit rng, Need.all)))])
       }
     }
+  }
+
+  if has_rollaways {
+    space = 1 + rng.below(2)
+    house = after(house, [
+      :room(5, :rollaways(space)),
+      :room(5, :crib_or_rollaway(rng.chance(0.5))),
+      :own_rollaways(space + rng.below(3)),
+      :rollaway_age(if rng.chance(0.3) { none } else { rng.below(18) }),
+    ])
   }
 
   if has_door { house = after(house, [:add_door(5, 5)]) }
@@ -109,7 +119,10 @@ fn takes(finished: Listing, entry: Entry, members: [Who], so_far: Party) -> Bool
   var is_first = true
   for age in 0..18 {
     if not may_be(house, who, age) { continue }
-    if is_first or age == house.next_door_age or house.bands.any(band => band.from == age) {
+    if is_first
+        or age == house.next_door_age
+        or age == (house.rollaway_age else 18) + 1
+        or house.bands.any(band => band.from == age) {
       ways.push(Party { ..so_far, children: so_far.children + [age] })
     }
 
@@ -143,4 +156,36 @@ test "a promised party is challenged, and quoted whole, unless the finished list
 
   // Both answers have to be common, or the comparison shows little.
   expect 600 < taken < 2400
+}
+
+test "a party that's promised with a rollaway is challenged unless the listing takes it with any" {
+  set_time_limit(120s)
+  var rng = random.new(6), taken = 0, only_with_rollaways = 0
+  for _ in 0..1500 {
+    has_door = rng.chance(0.3)
+    house = draw_inn(edit rng, has_door, has_rollaways: true)
+    var members: List<Who> = [one_of(edit rng, [Who.adult, :anyone])]
+    for _ in 0..=rng.below(4) { members.push(one_of(edit rng, Who.all)) }
+
+    promise = "Sleeps {describe(edit rng, members)}"
+    door = if has_door { " with the connecting room" } else { "" }
+    fits = is_taken(house, members)
+    fits_without = is_taken(after(house, [:room(5, :rollaways(0))]), members)
+    expect is_kept(house, promise, "{promise}{door}, with a rollaway.") == fits
+    expect is_kept(house, promise, "{promise}{door}. With a rollaway.") == fits_without
+    if fits { taken += 1 }
+    if fits and not fits_without { only_with_rollaways += 1 }
+  }
+
+  expect 300 < taken < 1200 and only_with_rollaways > 100
+}
+
+fn is_taken(house: Inn, members: [Who]) -> Bool {
+  finished = publish(house) else panic("the inn has a mistake of its own")
+  finished.entries.any(entry => takes(finished, entry, members, Party { adults: 0 }))
+}
+
+fn is_kept(house: Inn, promise: Str, text: Str) -> Bool {
+  room = after(house, [:room(5, :describe(text))]).rooms[0]
+  not descriptions.challenge(house, room).any(it => it.title.ends_with("“{promise}”"))
 }

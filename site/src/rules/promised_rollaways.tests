@@ -85,3 +85,73 @@ test "rollaways that only a pair has are listed as needing two rooms" {
     "Two rollaways with the connecting room.",
   ) == ["Garden + Harbor: You own 1 rollaway."]
 }
+
+test "people may count on a rollaway only if their own sentence promises one" {
+  expect reasons(
+    doubles(),
+    each("Sleeps 3 with a rollaway.", "An extra bed makes room for 3 adults."),
+  ) == []
+  for text in [
+    "Sleeps 3.",
+    "Sleeps 3. A rollaway is on request.",
+    "Sleeps 3 without a rollaway.",
+    "Sleeps 3, with 0 rollaways.",
+    "Sleeps two adults and a child.",
+  ] {
+    expect reasons(doubles(), text)
+      == ["The room sleeps 2. Rollaways count only if the same sentence promises one."]
+  }
+
+  expect reasons(doubles(), "Sleeps 4 with a rollaway.") == ["Beds for only 3, counting rollaways."]
+  expect reasons(doubles(steps: [:room(5, :limit(2))]), "Sleeps 3 with a rollaway.")
+    == ["That's 3 people, over the limit of 2."]
+}
+
+test "a room's name never counts on a rollaway" {
+  house = doubles(steps: [:room(5, :name("Suite for 3 with a rollaway"))])
+  expect reasons(house, each("", "Sleeps 3 with a rollaway.")) == ["The room sleeps 2."]
+}
+
+test "a promised child may be of any age that gets a rollaway, and a teen is too old" {
+  house = doubles(steps: [:rollaway_age(8)])
+  expect reasons(house, "Sleeps two adults and a child with a rollaway.") == []
+  expect reasons(house, "Sleeps two adults and a teen with a rollaway.")
+    == ["Rollaways are only for children up to age 8."]
+}
+
+test "a promised party is told of the one rule that's in its way, at the ages that come nearest" {
+  house = doubles(steps: with_crib + [:rollaway_age(8)])
+  text = "Sleeps 2 adults, a child and a baby with a rollaway."
+  expect reasons(house, text) == []
+  expect reasons(after(house, not_both), text) == ["Crib or rollaway, not both."]
+  expect reasons(after(house, [:own_rollaways(0)]), text).has("No rollaway in stock.")
+}
+
+test "a room that's advertised for fewer than it sleeps can't promise more with a rollaway" {
+  house = doubles(steps: [:room(5, :add_bed(:single)), :room(5, :limit(4))])
+  [found] = challenges.of(described(house, "Sleeps 4 with a rollaway.")) else panic("not one")
+  expect found.detail == "You advertise it for only 2."
+  expect found.fixes.map(fix => fix.label) == ["Advertise for 3", "Cut that sentence"]
+  expect reasons(after(house, [found.fixes[0].change]), "Sleeps 4 with a rollaway.") == []
+}
+
+test "a pair's rollaways count only in a sentence that offers both them and the door" {
+  house = garden_and_harbor()
+  text = "Sleeps 6 with rollaways and the connecting room."
+  finished = publish(described(house, text)) else panic("it was held back")
+  expect statement.caveats(finished, finished.entries[0])
+    == ["“Sleeps 6” needs two rooms: Garden + Harbor."]
+  expect reasons(house, each("Sleeps 6 with rollaways.", "Sleeps 6 with the connecting room.")).size
+    == 1
+  expect reasons(after(house, [:own_rollaways(1)]), text)
+    == ["Garden + Harbor: Only 1 rollaway in stock."]
+}
+
+test "a number that's added to a total counts both the people and the rollaways" {
+  house =
+    doubles(steps: [:room(5, :add_bed(:single)), :room(5, :limit(4)), :room(5, :advertise(3))])
+  expect reasons(house, "Sleeps 3 + 1 rollaway.") == []
+  expect reasons(house, "Sleeps 2 plus 2 extra beds.")
+    == ["The room has space for only 1 rollaway."]
+  expect reasons(house, "Sleeps 4 + 1 rollaway.") == ["Beds for only 4, counting rollaways."]
+}

@@ -5,10 +5,12 @@ import ./groups { Group, Kind }
 import ./inn { RoomType, Source }
 import ./sentences { Sentence }
 
-// Bunks are counted in places, of which a frame has two.
+// Bunks are counted in places, of which a frame has two. People are `with_rollaways` if their own
+// sentence promises one.
 pub type Subject =
   | guests(count: Int)
   | party(List<Group>)
+  | with_rollaways(List<Group>)
   | furniture(bed: Bed, count: Int)
   | guaranteed_cribs(count: Int)
   | guaranteed_rollaways
@@ -64,14 +66,24 @@ pub fn read(description: Str, neighbors: [Text] = []) -> List<Promise> {
   for sentence in sentences.split(description) {
     for_suite = any word in 0..sentence.word_count() { offers_a_door(sentence, word, neighbors) }
     offered = offered_in(sentence, :description)
+    has_rollaway = offered.any(it => it.subject is :furniture(:rollaway, 1..))
     for phrase in offered + bed_lists(sentence, offered).flat_map(list => totals(list)) {
       said = as_guarantee(sentence, phrase) else phrase
       quote = sentence.quote(said.from, said.to)
-      found.push(Promise { subject: said.subject, quote, sentence: sentence.text, for_suite })
+      subject = if has_rollaway { counting_rollaways(said.subject) } else { said.subject }
+      found.push(Promise { subject, quote, sentence: sentence.text, for_suite })
     }
   }
 
   found
+}
+
+pub fn counting_rollaways(subject: Subject) -> Subject {
+  match subject {
+    :guests(count) => :with_rollaways([Group { kind: :anyone, count }])
+    :party(members) => :with_rollaways(members)
+    else => subject
+  }
 }
 
 pub fn read_name(name: Str) -> List<Promise> {
@@ -147,7 +159,12 @@ fn phrases_in(sentence: Sentence, source: Source) -> List<Phrase> {
       found.push(Phrase { subject: reading.subject, from: at, to: reading.end, is_refusal })
     }
 
-    at = reading.end
+    // The 2 in "sleeps 3 + 2 rollaways" counts the beds as well as the people.
+    last = reading.end - 1
+    is_shared = sentence.word(last - 1) is "+" | "plus"
+      and sentence.number(last) is not none
+      and read_rollaways(sentence, last) is not none
+    at = if is_shared { last } else { reading.end }
   }
 
   found

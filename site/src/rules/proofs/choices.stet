@@ -58,14 +58,14 @@ proof fn is_in_one_half(wanted: List<Age>, years: [Age], fewer: [List<Age>], oth
   }
 }
 
-spec fn are_easiest(kinds: [Kind], years: [Age], house: Inn) -> Bool {
-  years.size == kinds.size and every i, age in years { easiest_ages(house, kinds[i]).has(age) }
+spec fn are_easiest(kinds: [Kind], years: [Age], house: Inn, stay: Stay) -> Bool {
+  years.size == kinds.size and every i, age in years { easiest_ages(house, stay, kinds[i]).has(age) }
 }
 
-spec fn has_every_way(ways: [List<Age>], kinds: [Kind], house: Inn) -> Bool {
+spec fn has_every_way(ways: [List<Age>], kinds: [Kind], house: Inn, stay: Stay) -> Bool {
   opaque
   every wanted: List<Age> {
-    if are_easiest(kinds, wanted, house) { has_in_some_order(ways, wanted) }
+    if are_easiest(kinds, wanted, house, stay) { has_in_some_order(ways, wanted) }
   }
 }
 
@@ -75,26 +75,27 @@ proof fn last_group_is_added(
   ends: [List<Age>],
   children: [Group],
   house: Inn,
+  stay: Stay,
 ) {
   require children.size > 0
 
   spec last = children[children.size - 1]
   spec earlier = each_kind(children[..children.size - 1])
 
-  require has_every_way(starts, earlier, house),
-    has_every_choice(ends, easiest_ages(house, last.kind), last.count)
+  require has_every_way(starts, earlier, house, stay),
+    has_every_choice(ends, easiest_ages(house, stay, last.kind), last.count)
   require every start in starts {
     every end in ends { ways.has(start + end) }
   }
 
-  claim has_every_way(ways, each_kind(children), house)
+  claim has_every_way(ways, each_kind(children), house, stay)
 
   added = several(last.kind, last.count)
 
   prove every wanted: List<Age> {
-    if are_easiest(earlier + added, wanted, house) { has_in_some_order(ways, wanted) }
+    if are_easiest(earlier + added, wanted, house, stay) { has_in_some_order(ways, wanted) }
   } by {
-    is_among_joined(wanted, ways, starts, earlier, ends, added, house)
+    is_among_joined(wanted, ways, starts, earlier, ends, added, house, stay)
   }
 }
 
@@ -106,17 +107,18 @@ proof fn is_among_joined(
   ends: [List<Age>],
   second: [Kind],
   house: Inn,
+  stay: Stay,
 ) {
-  require has_every_way(starts, first, house), has_every_way(ends, second, house)
+  require has_every_way(starts, first, house, stay), has_every_way(ends, second, house, stay)
   require every start in starts {
     every end in ends { ways.has(start + end) }
   }
 
-  require are_easiest(first + second, wanted, house)
+  require are_easiest(first + second, wanted, house, stay)
   claim has_in_some_order(ways, wanted)
 
   (head, tail) = (wanted[..first.size], wanted[first.size..])
-  prove are_easiest(first, head, house) and are_easiest(second, tail, house)
+  prove are_easiest(first, head, house, stay) and are_easiest(second, tail, house, stay)
   if starts.first_where(way => is_permutation(way, head)) is some(start)
       and ends.first_where(way => is_permutation(way, tail)) is some(end) {
     prove is_permutation(start + end, wanted)

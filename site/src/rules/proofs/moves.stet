@@ -12,6 +12,10 @@ pub spec fn Arrangement.given_to(self, others: [Guest]) -> Arrangement {
   }
 
   require every i, other in others {
+    if @stay.bed_at(@spots[i]) == :rollaway { @stay.lends_to(other.age) }
+  }
+
+  require every i, other in others {
     if other.needs_adult {
       any j in 0..others.size { @spots[j].room == @spots[i].room and others[j].age is none }
     }

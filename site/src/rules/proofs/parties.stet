@@ -10,10 +10,10 @@ spec fn is_tried(adults: Int, groups: [Group], offer: Offer) -> Bool {
     and (adults == named or adults == named + anyone or adults <= offer.stay.rooms.size)
 }
 
-spec fn has_every_party(tried: [Party], groups: [Group], adults: Int, house: Inn) -> Bool {
+spec fn has_every_party(tried: [Party], groups: [Group], adults: Int, house: Inn, stay: Stay) -> Bool {
   opaque
   every years: List<Age> {
-    if are_easiest(kinds_of(groups, plain_children(groups, adults)), years, house) {
+    if are_easiest(kinds_of(groups, plain_children(groups, adults)), years, house, stay) {
       any party in tried {
         party.adults == adults and is_permutation(party.children, years)
       }
@@ -23,7 +23,7 @@ spec fn has_every_party(tried: [Party], groups: [Group], adults: Int, house: Inn
 
 spec fn has_all_that_are_tried(tried: [Party], groups: [Group], house: Inn, offer: Offer) -> Bool {
   (every party in tried { party.sharing == :anyone }) and every adults: Size {
-    if is_tried(adults, groups, offer) { has_every_party(tried, groups, adults, house) }
+    if is_tried(adults, groups, offer) { has_every_party(tried, groups, adults, house, offer.stay) }
   }
 }
 
@@ -127,7 +127,7 @@ proof fn some_ages_are_tried(
   claim any party in tried { party.could_book(house, offer) }
 
   kinds = kinds_of(groups, plain_children(groups, wanted.adults))
-  easier = Party { adults: wanted.adults, children: eased(wanted.children, kinds, house) }
+  easier = Party { adults: wanted.adults, children: eased(wanted.children, kinds, house, offer.stay) }
   other = with_easier_ages(found, wanted, easier, house, offer)
 
   if tried.first_where(
@@ -141,17 +141,17 @@ proof fn some_ages_are_tried(
   }
 }
 
-spec fn eased(years: [Age], kinds: [Kind], house: Inn) -> [Age] {
+spec fn eased(years: [Age], kinds: [Kind], house: Inn, stay: Stay) -> [Age] {
   opaque
 
   require are_ages_of(kinds, years, house)
-  claim are_easiest(kinds, result, house)
+  claim are_easiest(kinds, result, house, stay)
   claim every i, age in result {
-    is_as_easy(age, years[i], house) and has_one_band(house, age)
+    can_replace(age, years[i], house, stay) and has_one_band(house, age)
   }
 
   range_list(0, years.size).map(
-    i => easiest_ages(house, kinds[i]).first_where(age => is_as_easy(age, years[i], house))
+    i => easiest_ages(house, stay, kinds[i]).first_where(age => can_replace(age, years[i], house, stay))
       else years[i]
   )
 }
@@ -175,7 +175,7 @@ spec fn with_easier_ages(
   require party.is_booked_by(found, house, offer), easier.sharing == :anyone
   require easier.adults == party.adults, easier.children.size == party.children.size
   require every i, age in easier.children {
-    is_as_easy(age, party.children[i], house) and has_one_band(house, age)
+    can_replace(age, party.children[i], house, offer.stay) and has_one_band(house, age)
   }
 
   claim easier.is_booked_by(result, house, offer)
