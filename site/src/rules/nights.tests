@@ -10,6 +10,7 @@ import ./inn { Door, Inn, Offer, RoomType }
 import ./listing
 import ./party { Party, Sharing }
 import ./promises
+import ./rollaways
 import ./statement
 
 // `offer` is the house's one room, or its pair, and is advertised for those who are in beds.
@@ -188,4 +189,176 @@ test "the listing's figures for adults, cribs and a baby's company are no lower 
   }
 
   expect with_babies > 200
+}
+
+// Gives a night's house rollaways under any rules, and lifts its limits to let some be used.
+fn with_rollaways(edit rng: Rng, take house: Inn) -> Inn {
+  house.rollaways = 2 + rng.below(3)
+  house.rollaway_age = if rng.chance(0.3) { none } else { rng.below(18) }
+  for edit room in house.rooms {
+    room.rollaways = one_of(edit rng, [0, 1, 2, 2])
+    room.crib_or_rollaway = rng.chance(0.4)
+    room.limit = min(room.limit + rng.below(3), 12)
+  }
+
+  house
+}
+
+fn everyone(house: Inn) -> List<Person> {
+  var people: List<Person> = [Person { age: none, need: :full_bed }]
+  for band in house.bands {
+    for age in band.from..=band.to { people.push(Person { age, need: band.need }) }
+  }
+
+  people
+}
+
+fn may_borrow(person: Person, house: Inn) -> Bool {
+  person.need != :crib and (person.age else 18) <= (house.rollaway_age else 18)
+}
+
+test "a party that was put into beds and rollaways fits, with no more rollaways than that" {
+  set_time_limit(120s)
+  var rng = random.new(13), borrowed = 0
+  for _ in 0..1500 {
+    night = draw_night(edit rng, sharing: one_of(edit rng, Sharing.all))
+    :fits(before) = night.party.book(night.house, night.offer) else panic("they don't fit")
+    house = with_rollaways(edit rng, night.house)
+    people = everyone(house).filter(person => may_borrow(person, house))
+    var group = copy night.party, given = 0
+    for at, room in house.rooms {
+      here = before.spots.filter(spot => spot.room == at)
+      has_adult = before.spots[..night.party.adults].any(spot => spot.room == at)
+      has_crib = here.any(spot => room.beds[spot.bed] == :crib)
+      if people.is_empty() or not has_adult or has_crib and room.crib_or_rollaway { continue }
+      for _ in 0..min(min(room.rollaways, room.limit - here.size), house.rollaways - given) {
+        person = if house.rollaway_age is none and rng.chance(0.5) {
+          people[0]
+        } else {
+          one_of(edit rng, people)
+        }
+
+        if person.age is some(age) {
+          group.children.insert(rng.below(group.children.size + 1), age)
+        } else {
+          group.adults += 1
+        }
+
+        given += 1
+      }
+    }
+
+    offer = house.offers().last() else panic("no offer")
+    :fits(found) = group.try_in(house, house.stay_with_rollaways(offer)) else panic("refused")
+    expect found.rollaways() <= given
+    if found.rollaways() > 0 { borrowed += 1 }
+  }
+
+  expect borrowed > 200
+}
+
+// How many sleep in each kind of bed, and whether any is an adult or has to be with one.
+data Tally {
+  own: Int = 0,
+  lent: Int = 0,
+  cribs: Int = 0,
+  has_adult: Bool = false,
+  has_young: Bool = false,
+}
+
+// The slow model, which leaves each place in a room empty or gives it to anyone who may have it.
+fn tallies(house: Inn, room: RoomType) -> List<Tally> {
+  var found = Set.of([Tally {}])
+  for bed in room.beds + List.filled(room.rollaways, Bed.rollaway) {
+    for place in 0..if bed is :single | :child_bed | :crib | :rollaway { 1 } else { 2 } {
+      suited = everyone(house).filter(person => {
+        if bed == :rollaway {
+          may_borrow(person, house)
+        } else {
+          may_use(person, bed, bed == :bunk and place == 1)
+        }
+      })
+
+      kinds = Set.of(suited.map(it => (it.age is none, (it.age else 18) < house.next_door_age)))
+      for was in copy found {
+        for (is_adult, is_young) in kinds {
+          found.add(Tally {
+            own: was.own + Int(bed is not :crib | :rollaway),
+            lent: was.lent + Int(bed == :rollaway),
+            cribs: was.cribs + Int(bed == :crib),
+            has_adult: was.has_adult or is_adult,
+            has_young: was.has_young or is_young,
+          })
+        }
+      }
+    }
+  }
+
+  var allowed = List<Tally>()
+  for it in found {
+    if it.own + it.lent + it.cribs > room.limit or it.has_young and not it.has_adult { continue }
+    if not room.crib_or_rollaway or it.lent == 0 or it.cribs == 0 { allowed.push(it) }
+  }
+
+  allowed
+}
+
+// Every party with an adult that the beds, the limits and the stocks allow.
+fn possible(house: Inn) -> List<Tally> {
+  others: List<Tally> = if house.rooms is [_, second] { tallies(house, second) } else { [Tally {}] }
+  var found = List<Tally>()
+  for a in tallies(house, house.rooms[0]) {
+    for b in others {
+      sum = Tally { own: a.own + b.own, lent: a.lent + b.lent, cribs: a.cribs + b.cribs }
+      if (a.has_adult or b.has_adult) and sum.lent <= house.rollaways and sum.cribs <= house.cribs {
+        found.push(sum)
+      }
+    }
+  }
+
+  found
+}
+
+test "the listing's figures for rollaways are those of filling the beds in every way" {
+  set_time_limit(120s)
+  var rng = random.new(14), larger = 0, held_down = 0
+  for _ in 0..800 {
+    var house = with_rollaways(edit rng, draw_night(edit rng).house)
+    parties = possible(house)
+    sleeps = parties.map(it => if it.lent == 0 { it.own } else { 0 }).max() else 0
+    advertised = if rng.chance(0.7) { sleeps } else { 1 + rng.below(sleeps) }
+    if house.doors.is_empty() {
+      house.rooms[0].advertised = advertised
+    } else {
+      house.doors[0].advertised = advertised
+    }
+
+    finished = listing.publish(house) else continue
+    entry = finished.entries.last() else panic("no entry")
+    booking = parties.filter(it => advertised == sleeps or it.own + it.lent <= advertised)
+    count = booking.map(it => it.lent).max() else 0
+    size = booking.map(it => if it.cribs == 0 { it.own + it.lent } else { 0 }).max() else 0
+
+    lines = statement.facts(finished, entry).filter(it => it.contains(" sleeps "))
+    expect lines.size == Int(count > 0) and entry.extra_sizes.size == size - advertised
+    for line in lines {
+      expect line.starts_with(if count == 1 { "A rollaway is" } else { "Up to {count} rollaways" })
+      expect line.ends_with(
+        if size > advertised { "this sleeps {size}." } else { "still sleeps {size}." }
+      )
+    }
+
+    for at, found in entry.extra_sizes { expect found.rollaways() == at + 1 }
+    for lent in 1..=3 {
+      for cribs in 1..=2 {
+        expect rollaways.can_fill(house, entry.extended, lent, cribs: cribs)
+          == booking.any(it => it.lent >= lent and it.cribs >= cribs)
+      }
+    }
+
+    if size > advertised { larger += 1 }
+    if count > 0 and advertised < sleeps { held_down += 1 }
+  }
+
+  expect larger > 100 and held_down > 40
 }
