@@ -49,7 +49,9 @@ pub view Furniture(bed: Bed, occupants: [Occupant] = []) {
       <rect class="bars" x="1.5" y="1.5" width={width - 3} height={height - 3} rx="4"/>
     }
     :rollaway => {
-      for y in [14, height - 26] { <rect class="wheels" x="-4" y={y} width={width + 8} height="12" rx="3"/> }
+      for y in [14, height - 26] {
+        <rect class="wheels" x="-4" y={y} width={width + 8} height="12" rx="3"/>
+      }
       <g class="folding"><Mattress width={width} height={height} occupants={occupants}/></g>
     }
     else => <Mattress width={width} height={height} occupants={occupants}/>

@@ -185,7 +185,13 @@ pub fn refusal(groups: [Group], house: Inn, offer: Offer) -> Reason? {
     } else if (found is none or might_fit(party, house, unlimited))
         and party.book(house, offer) is :refused(reason) {
       // Each of these is all that's in the way, so no other ages come nearer.
-      if reason is :over_advertised(_) | :too_few_rollaways(_) | :too_old_for_rollaway(_) | :crib_or_rollaway { return reason }
+      if reason is :over_advertised(_)
+          | :too_few_rollaways(_)
+          | :too_old_for_rollaway(_)
+          | :crib_or_rollaway {
+        return reason
+      }
+
       found = found else reason
     }
   }
@@ -213,7 +219,8 @@ fn parties(groups: [Group], house: Inn, offer: Offer) -> List<Party> {
   for unnamed in numbers {
     invariant every party in found { could_mean(groups, party, house) }
     invariant every done in numbers {
-      _rest.has(done) or has_every_party(found, groups, number_of(groups, :adult) + done, house, offer.stay)
+      _rest.has(done)
+        or has_every_party(found, groups, number_of(groups, :adult) + done, house, offer.stay)
     }
 
     found += parties_with(unnamed, groups, house, offer.stay)
@@ -307,8 +314,8 @@ fn easiest_ages(house: Inn, stay: Stay, kind: Kind) -> List<Age> {
   found
 }
 
-// Of the ages up to `most`, the one that suits the most beds, and the one that does among those that
-// may sleep next door.
+// Of the ages up to `most`, the one that suits the most beds, and the one that does among those
+// that may sleep next door.
 fn easiest_in_beds(house: Inn, kind: Kind, most: Age) -> List<Age> {
   claim every age in result { is_age_of(kind, age, house) and age <= most }
   claim every age: Age {

@@ -47,7 +47,10 @@ pub fn doubles(steps: [Change] = []) -> Inn {
 pub fn garden_and_harbor(steps: [Change] = []) -> Inn {
   garden = RoomType { ..doubles().rooms[0], name: "Garden", count: 1 }
   rooms: List<RoomType> = [garden, RoomType { ..garden, id: 6, name: "Harbor" }]
-  after(Inn { ..doubles(), rooms, doors: [Door { id: 7, first: 5, second: 6, advertised: 4 }] }, steps)
+  after(
+    Inn { ..doubles(), rooms, doors: [Door { id: 7, first: 5, second: 6, advertised: 4 }] },
+    steps,
+  )
 }
 
 // These give the room whose id is 5 a crib, and a limit of 4.

@@ -9,8 +9,8 @@ import ./party { Party, Verdict, keeps_age_rules }
 import ./questions
 import ./rollaways
 
-// `with_baby` is the largest advertised party that can bring a baby as well. `extended` is the offer
-// with its rollaways, and `extra_sizes` has the larger parties that those let in.
+// `with_baby` is the largest advertised party that can bring a baby as well. `extended` is the
+// offer with its rollaways, and `extra_sizes` has the larger parties that those let in.
 pub type Entry {
   pub readonly offer: Offer,
   pub readonly arrangements: List<Arrangement>,

@@ -36,7 +36,8 @@ pub fn furniture(items: [Bed]) -> Text {
 
 pub fn rollaways(count: Int) -> Text { count.with_noun("rollaway", "rollaways") }
 
-// What follows any word that a party fits, such as " with 1 rollaway". It's empty if they need none.
+// What follows any word that a party fits, such as " with 1 rollaway". It's empty if they need
+// none.
 pub fn with_rollaways(found: Arrangement) -> Text {
   if found.rollaways() == 0 { "" } else { " with {rollaways(found.rollaways())}" }
 }

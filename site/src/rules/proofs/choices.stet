@@ -59,7 +59,8 @@ proof fn is_in_one_half(wanted: List<Age>, years: [Age], fewer: [List<Age>], oth
 }
 
 spec fn are_easiest(kinds: [Kind], years: [Age], house: Inn, stay: Stay) -> Bool {
-  years.size == kinds.size and every i, age in years { easiest_ages(house, stay, kinds[i]).has(age) }
+  years.size == kinds.size
+    and every i, age in years { easiest_ages(house, stay, kinds[i]).has(age) }
 }
 
 spec fn has_every_way(ways: [List<Age>], kinds: [Kind], house: Inn, stay: Stay) -> Bool {

@@ -10,7 +10,13 @@ spec fn is_tried(adults: Int, groups: [Group], offer: Offer) -> Bool {
     and (adults == named or adults == named + anyone or adults <= offer.stay.rooms.size)
 }
 
-spec fn has_every_party(tried: [Party], groups: [Group], adults: Int, house: Inn, stay: Stay) -> Bool {
+spec fn has_every_party(
+  tried: [Party],
+  groups: [Group],
+  adults: Int,
+  house: Inn,
+  stay: Stay,
+) -> Bool {
   opaque
   every years: List<Age> {
     if are_easiest(kinds_of(groups, plain_children(groups, adults)), years, house, stay) {
@@ -127,7 +133,11 @@ proof fn some_ages_are_tried(
   claim any party in tried { party.could_book(house, offer) }
 
   kinds = kinds_of(groups, plain_children(groups, wanted.adults))
-  easier = Party { adults: wanted.adults, children: eased(wanted.children, kinds, house, offer.stay) }
+  easier = Party {
+    adults: wanted.adults,
+    children: eased(wanted.children, kinds, house, offer.stay),
+  }
+
   other = with_easier_ages(found, wanted, easier, house, offer)
 
   if tried.first_where(
@@ -151,7 +161,8 @@ spec fn eased(years: [Age], kinds: [Kind], house: Inn, stay: Stay) -> [Age] {
   }
 
   range_list(0, years.size).map(
-    i => easiest_ages(house, stay, kinds[i]).first_where(age => can_replace(age, years[i], house, stay))
+    i => easiest_ages(house, stay, kinds[i])
+        .first_where(age => can_replace(age, years[i], house, stay))
       else years[i]
   )
 }
