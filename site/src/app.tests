@@ -115,3 +115,30 @@ test "in every step, Tab changes nothing that's chosen, and reaches every tip" {
   expect tab.count(css("[data-tip]:not(button):not(.ages li)"))
     == tab.count(css("[data-tip]:has(button[data-tip])"))
 }
+
+test "“Really sleeps” is level with the stepper beside it" {
+  tab = open_tab("/")
+  tab.resize(each(360, 1400), 900)
+  go_to(tab, each("Rooms", "Doors"))
+  (badge, field) = (tab.bounding_box(css(".really")), tab.bounding_box("Advertised for"))
+  expect (badge.y + badge.height / 2.0 - field.y - field.height / 2.0).abs() < 0.6
+}
+
+test "a bed's label in the listing is large enough to read, or is left to the close-up" {
+  set_time_limit(120s)
+  tab = open_tab("/")
+  tab.resize(each(360, 1400), 900)
+  settle_example(tab)
+  go_to(tab, "Listing")
+  var heights = List<F64>()
+  for (id, pictures) in [(5, 4), (6, 2), (7, 7), (8, 6)] {
+    for at in 1..=pictures {
+      first_bed = ".entry-{id} .picture:nth-child({at}) .room-0 :nth-child(1 of .bed)"
+      heights.push(tab.bounding_box(css("{first_bed} .caption")).height)
+    }
+  }
+
+  expect heights.all(it => it == 0.0 or it >= 10.0) and heights.any(it => it > 0.0)
+  tab.click(css(".entry-8 .picture:last-child"))
+  expect tab.bounding_box(css("dialog .bed-crib .caption")).height > 0.0
+}

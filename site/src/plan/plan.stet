@@ -8,13 +8,16 @@ pub view Plan(arrangement: Arrangement) {
   <Floor stay={as_made_up(arrangement.stay, arrangement)} arrangement={arrangement}/>
 }
 
-pub view EmptyPlan(stay: Stay) { <Floor stay={as_made_up(stay, none)} arrangement={none}/> }
+pub view EmptyPlan(stay: Stay) {
+  <Floor stay={as_made_up(stay, none)} arrangement={none}/>
+}
 
 // A rollaway that nobody sleeps in isn't brought. Those come last, so the other beds keep their
 // positions.
 fn as_made_up(take stay: Stay, arrangement: read Arrangement?) -> Stay {
   for at, edit room in stay.rooms {
-    while room.beds.last() == :rollaway and occupants(arrangement, at, room.beds.size - 1).is_empty() {
+    while room.beds.last() == :rollaway
+        and occupants(arrangement, at, room.beds.size - 1).is_empty() {
       room.beds.truncate(room.beds.size - 1)
     }
   }
@@ -28,6 +31,8 @@ view Floor(stay: Stay, arrangement: read Arrangement?) {
   <svg
     class="plan"
     viewBox="-4 -4 {drawn.width + 8} {drawn.height + 8}"
+    style.--across={drawn.width + 8}
+    style.--down={drawn.height + 8}
     role="img"
     aria-label={describe(stay, arrangement)}
   >

@@ -62,16 +62,15 @@ view DoorRow(suite: Offer, is_shown: Bool) {
         <Icon name={icons.trash_2}/>
       </button>
     </header>
-    <div class="pair">
-      <Stepper
-        label="Advertised for"
-        number={suite.advertised}
-        least={1}
-        most={2 * max_guests}
-        on.change={advertise(value)}
-      />
+    <Stepper
+      label="Advertised for"
+      number={suite.advertised}
+      least={1}
+      most={2 * max_guests}
+      on.change={advertise(value)}
+    >
       <ReallySleeps sleeps={@sleeps} advertised={suite.advertised}/>
-    </div>
+    </Stepper>
   </div>
 }
 

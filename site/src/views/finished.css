@@ -30,6 +30,14 @@ ul { padding-inline-start: 1.1rem }
 .picture:first-child { width: 100% }
 .picture :global(.plan) { max-height: 16rem; margin-bottom: 0.2rem }
 
+/* A bed's label is enlarged, and is left to the close-up if it would still be drawn under 10px. A
+   plan is `--across` by `--down` units, each of which is drawn `--scale` long. */
+.picture { container-type: inline-size }
+.picture :global(.caption) {
+  --scale: min(100cqw / var(--across), 16rem / var(--down));
+  font-size: clamp(0px, (13 * var(--scale) - 10px) * 1e6, 13px);
+}
+
 @media (width >= 54rem), print {
   .entry { grid-template-columns: 2fr 3fr }
   .entry:not(.suite) .picture + .picture { width: calc(33.3% - 0.5rem) }

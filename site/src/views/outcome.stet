@@ -14,7 +14,9 @@ pub view Outcome(group: Party, stay: Stay, verdict: Verdict) {
         <Plan arrangement={found}/>
         <figcaption class="fits">
           <Icon name={icons.check}/>
-          <span><b>"Everyone fits{words.with_rollaways(found)}. "</b>"{words.members(group)}."</span>
+          <span>
+            <b>"Everyone fits{words.with_rollaways(found)}. "</b>"{words.members(group)}."
+          </span>
         </figcaption>
       }
       :refused(reason) => {

@@ -16,6 +16,4 @@
 .bed-kinds li:not(.present) b { color: var(--muted-foreground); font-weight: 400 }
 
 .tally { display: flex; align-items: center; gap: 0.4rem }
-.beside { min-height: 2rem }
-.really { margin-bottom: 0.45rem }
 .remove { align-self: start; justify-self: start; color: var(--muted-foreground) }

@@ -37,15 +37,14 @@ pub view RoomForm(room: RoomType) {
     if room.beds.size == max_beds {
       <small class="muted">"A room can have up to {max_beds} beds and cribs."</small>
     }
-    <div class="pair">
-      <Stepper
-        label="Space for rollaways"
-        number={room.rollaways}
-        least={0}
-        most={max_rollaways}
-        on.change={set(:rollaways(value))}
-      />
-      <label class="beside">
+    <Stepper
+      label="Space for rollaways"
+      number={room.rollaways}
+      least={0}
+      most={max_rollaways}
+      on.change={set(:rollaways(value))}
+    >
+      <label>
         <input
           type="checkbox"
           checked={room.crib_or_rollaway}
@@ -53,7 +52,7 @@ pub view RoomForm(room: RoomType) {
         />
         "Crib or rollaway, not both"
       </label>
-    </div>
+    </Stepper>
     <div class="pair">
       <Stepper
         label="Room limit"
@@ -68,8 +67,9 @@ pub view RoomForm(room: RoomType) {
         least={1}
         most={max_guests}
         on.change={set(:advertise(value))}
-      />
-      <ReallySleeps sleeps={@sleeps} advertised={room.advertised}/>
+      >
+        <ReallySleeps sleeps={@sleeps} advertised={room.advertised}/>
+      </Stepper>
     </div>
     <small class="muted">"The limit is the most people you allow, babies included."</small>
     <label>

@@ -52,7 +52,9 @@ view Matches(finished: Listing, group: Party, on.enlarge: Arrangement) {
 
   <div class="row matches">
     for at, (name, arrangement) in @found key at {
-      <button class="small" on.click={on.enlarge(arrangement)}>"{name}{words.with_rollaways(arrangement)}"</button>
+      <button class="small" on.click={on.enlarge(arrangement)}>
+        "{name}{words.with_rollaways(arrangement)}"
+      </button>
     }
     if @found.is_empty() { <span class="muted">"No one booking fits this party"</span> }
   </div>
