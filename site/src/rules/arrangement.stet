@@ -21,6 +21,9 @@ pub fn Guest.is_adult(self) -> Bool { @age is none }
 // is the space for one. If it's marked `crib_or_rollaway`, only one of those kinds may be used.
 pub data Room { name: Text, beds: List<Bed>, limit: Size, crib_or_rollaway: Bool = false }
 
+// How many it has space for.
+pub fn Room.rollaways(self) -> Size { @beds.count(bed => bed == :rollaway) }
+
 // What one party books, which is a room, or two that connect. `cribs` and `rollaways` are how many
 // the house can bring, which may be fewer than the rooms have space for. Rollaways are kept for
 // children up to `rollaway_age`, or are for anyone if that's none.

@@ -402,7 +402,7 @@ fn about_party(house: Inn, offer: Offer, members: [Group]) -> Text {
     else return "Your age bands give some of them nowhere to sleep."
 
   match reason {
-    :too_few_beds(places) if offer.stay.rooms.any(room => room.beds.has(:rollaway)) =>
+    :too_few_beds(places) if offer.stay.rooms.any(room => room.rollaways() > 0) =>
       "{words.refusal(:too_few_with_rollaways(places))}."
     :too_few_beds(places) => about_size(house, offer, places + 1)
     :over_advertised(most) => "You advertise it for only {most}."

@@ -4,7 +4,8 @@ import ./ages { Age, Need, adult_age, ages_needing, band_for, has_need }
 import ./arrangement { Arrangement, Guest, Room, Stay, guests_in }
 import ./beds { beds_for, can_stand_in, places_suiting }
 import ./inn { Inn, Offer, max_guests }
-import ./party { Party, Reason, has_one_band, is_true_to, shortage }
+import ./party { Party, Reason, has_one_band, is_true_to, shortage, without_each_rule }
+import ./search { rollaways_suffice }
 
 part proofs/choices
 part proofs/counts
@@ -126,7 +127,11 @@ pub fn fit(groups: [Group], house: Inn, offer: Offer) -> Bool {
     }
 
     proof might_fit_keeps_every_party(party, house, offer)
-    if might_fit(party, house, offer) and party.book(house, offer) is :fits(_) { return true }
+    if might_fit(party, house, offer)
+        and rollaways_suffice(offer.stay, party.guests(house))
+        and party.book(house, offer) is :fits(_) {
+      return true
+    }
   }
 
   false
@@ -182,7 +187,8 @@ pub fn refusal(groups: [Group], house: Inn, offer: Offer) -> Reason? {
   for party in parties(groups, house, offer) {
     if shortage(offer.stay, needs_of(party, house)) is some(reason) {
       shortages.push(reason)
-    } else if (found is none or might_fit(party, house, unlimited))
+    } else if (found is none
+          or might_fit(party, house, unlimited) and is_near(party, house, offer.stay))
         and party.book(house, offer) is :refused(reason) {
       // Each of these is all that's in the way, so no other ages come nearer.
       if reason is :over_advertised(_)
@@ -197,6 +203,13 @@ pub fn refusal(groups: [Group], house: Inn, offer: Offer) -> Reason? {
   }
 
   found else shortages.max_by(nearness)
+}
+
+// Whether counts show enough rollaways for the party, if need be without one of the rules for them.
+fn is_near(party: Party, house: Inn, stay: Stay) -> Bool {
+  guests = party.guests(house)
+  rollaways_suffice(stay, guests)
+    or without_each_rule(stay).any(it => rollaways_suffice(it.0, guests))
 }
 
 // Cribs are only to blame for those who can't have a bed instead.

@@ -108,6 +108,14 @@ pub fn child_guest(house: Inn, age: Age, sleeps_alone: Bool = false) -> Guest? {
   Guest { age, need: band.need, sleeps_alone, needs_adult: age < house.next_door_age }
 }
 
+// This leaves out a child whose age isn't in exactly one band.
+pub fn Party.guests(self, house: Inn) -> List<Guest> {
+  claim if (every age in @children { has_one_band(house, age) }) { @is_made_of(result, house) }
+
+  List.filled(@adults, Guest { sleeps_alone: @sharing == :nobody })
+    + @children.filter_map(age => child_guest(house, age, sleeps_alone: @sharing != :anyone))
+}
+
 pub fn Party.try_in(self, house: Inn, stay: Stay) -> Verdict {
   // Nobody is left out to make a party fit.
   claim if result is :fits(found) {
@@ -121,13 +129,13 @@ pub fn Party.try_in(self, house: Inn, stay: Stay) -> Verdict {
     if @is_made_of(guests, house) { (result is :fits(_)) == (arrange(stay, guests) is not none) }
   }
 
-  var guests = List.filled(@adults, Guest { sleeps_alone: @sharing == :nobody })
-  for age in @children {
-    guests.push(
-      child_guest(house, age, sleeps_alone: @sharing != :anyone) else return :refused(:no_band(age))
-    )
+  claim if result is :fits(_) { arrange(stay, @guests(house)) is not none }
+
+  if @children.first_where(age => child_guest(house, age) is none) is some(age) {
+    return :refused(:no_band(age))
   }
 
+  guests = @guests(house)
   :fits(arrange(stay, guests) else return :refused(obstacle(stay, guests)))
 }
 
@@ -171,17 +179,14 @@ pub fn shortage(stay: Stay, needs: [Need], ruled_out: Int = 0) -> Reason? {
 
 // If there are enough beds, this finds the rule that's in the way by trying without each in turn.
 fn obstacle(stay: Stay, guests: [Guest]) -> Reason {
-  needs = guests.map(guest => guest.need)
-  space = stay.rooms.sum(room => room.beds.count(bed => bed == :rollaway))
-  if space > 0
-      and shortage(stay, needs) is none
-      and rollaway_rule(stay, space, guests) is some(rule) {
-    return rule
+  for (eased, rule) in without_each_rule(stay) {
+    if arrange(eased, guests) is not none { return rule }
   }
 
+  space = stay.rooms.sum(room => room.rollaways())
   takers = guests.count(guest => guest.need != :crib and stay.lends_to(guest.age))
   usable = min(min(space, stay.rollaways), takers)
-  match shortage(stay, needs, ruled_out: space - usable) {
+  match shortage(stay, guests.map(guest => guest.need), ruled_out: space - usable) {
     some(:too_few_beds(places)) if usable > 0 => return :too_few_with_rollaways(places)
     some(reason) => return reason
     none => {}
@@ -197,24 +202,24 @@ fn obstacle(stay: Stay, guests: [Guest]) -> Reason {
   :no_way
 }
 
-// The rule for rollaways that's all that keeps these guests out, if there's one.
-fn rollaway_rule(stay: Stay, space: Size, guests: [Guest]) -> Reason? {
-  if stay.rollaway_age is some(oldest)
-      and arrange(Stay { ..stay, rollaway_age: none }, guests) is not none {
-    return :too_old_for_rollaway(oldest)
+// The stay without each one of its rules for rollaways, and the reason that blames that rule.
+pub fn without_each_rule(stay: Stay) -> List<(Stay, Reason)> {
+  var found = List<(Stay, Reason)>()
+  space = stay.rooms.sum(room => room.rollaways())
+  if stay.rollaway_age is some(oldest) {
+    found.push((Stay { ..stay, rollaway_age: none }, :too_old_for_rollaway(oldest)))
   }
 
-  if stay.rollaways < space and arrange(Stay { ..stay, rollaways: space }, guests) is not none {
-    return :too_few_rollaways(stay.rollaways)
+  if stay.rollaways < space {
+    found.push((Stay { ..stay, rollaways: space }, :too_few_rollaways(stay.rollaways)))
   }
 
-  unmarked = Stay {
-    ..stay,
-    rooms: stay.rooms.map(room => Room { ..room, crib_or_rollaway: false }),
+  if stay.rooms.any(room => room.crib_or_rollaway) {
+    rooms = stay.rooms.map(room => Room { ..room, crib_or_rollaway: false })
+    found.push((Stay { ..stay, rooms }, :crib_or_rollaway))
   }
 
-  if unmarked != stay and arrange(unmarked, guests) is not none { return :crib_or_rollaway }
-  none
+  found
 }
 
 fn without_bunk_rule(need: Need) -> Need {

@@ -1,6 +1,7 @@
 // Looks for somewhere for everyone to sleep. This only proposes, and `arrangement.check` decides.
+import ./ages { Need }
 import ./arrangement { Arrangement, Guest, Room, Spot, Stay }
-import ./beds { Bed, Part, places, suits }
+import ./beds { Bed, Part, beds_for, places, places_suiting, suits }
 
 // The places that someone might be given, from the first choice to the last. Beds that few guests
 // can use come first, which leaves the others free for those who need them.
@@ -22,8 +23,9 @@ data Proposal { given: List<Spot?>, rollaways: Int = 0, cost: Int = 0 }
 // none if the guests don't fit.
 pub fn arrange(stay: Stay, guests: [Guest]) -> Arrangement? {
   claim if result is some(found) { found.stay == stay and found.guests == guests }
+  claim if result is not none { rollaways_suffice(stay, guests) }
 
-  if guests.size > stay.limit() { return none }
+  if guests.size > stay.limit() or not rollaways_suffice(stay, guests) { return none }
   proposals = divisions(stay, guests).filter_map(rooms => propose(stay, guests, rooms))
   for proposal in proposals.sorted_by(it => (it.rollaways, it.cost)) {
     spots = proposal.given.filter_map(spot => spot)
@@ -31,6 +33,59 @@ pub fn arrange(stay: Stay, guests: [Guest]) -> Arrangement? {
   }
 
   none
+}
+
+// Whether plain counts leave any hope, with some share of the rollaways in each room. That's far
+// quicker than trying each guest in them. It's true of a stay that has no space for one.
+pub fn rollaways_suffice(stay: Stay, guests: [Guest]) -> Bool {
+  spaces = stay.rooms.map(room => room.rollaways())
+  if spaces.all(space => space == 0) { return true }
+
+  // Those whom the rooms' own beds can't take have to be among those who may have a rollaway.
+  furniture = stay.rooms.flat_map(room => room.beds).filter(bed => bed != :rollaway)
+  var least = 0
+  for need in [Need.full_bed, :low_bed, :any_bed] {
+    bound = guests.filter(
+      guest => guest.need == need
+        or guest.need == :full_bed
+        or need == :any_bed and guest.need == :low_bed
+    )
+    left_over = bound.size - places_suiting(furniture, need)
+    if left_over > bound.count(guest => stay.lends_to(guest.age)) { return false }
+    least = max(least, left_over)
+  }
+
+  most =
+    min(stay.rollaways, guests.count(guest => guest.need != :crib and stay.lends_to(guest.age)))
+  for first in 0..=spaces[0] {
+    for second in 0..=(spaces.get(1) else 0) {
+      if least <= first + second <= most and has_places(stay, guests, [first, second]) {
+        return true
+      }
+    }
+  }
+
+  false
+}
+
+// Whether the limits and the cribs allow the guests, if each room has this `share` of rollaways.
+fn has_places(stay: Stay, guests: [Guest], share: [Int]) -> Bool {
+  var in_beds = 0, in_cribs = 0, in_all = 0
+  for at, room in stay.rooms {
+    beds = beds_for(room.beds) - room.rollaways() + share[at]
+    cribs = if room.crib_or_rollaway and share[at] > 0 {
+      0
+    } else {
+      room.beds.count(bed => bed == :crib)
+    }
+
+    in_beds += min(beds, room.limit)
+    in_cribs += cribs
+    in_all += min(beds + cribs, room.limit)
+  }
+
+  babies = guests.count(guest => guest.need == :crib)
+  guests.size - babies <= in_beds and babies <= in_cribs and guests.size <= in_all
 }
 
 // Each way to give every guest a room. Guests who are alike can swap places, so of those it only
@@ -74,6 +129,16 @@ fn fill_room(
   rooms: [Size],
   so_far: Proposal,
 ) -> Proposal? {
+  if stay.rooms[room].rollaways() > 0 {
+    var here = List<Guest>()
+    for at, guest in guests {
+      if rooms[at] == room { here.push(guest) }
+    }
+
+    alone = Stay { ..stay, rooms: [stay.rooms[room]], rollaways: stay.rollaways - so_far.rollaways }
+    if not rollaways_suffice(alone, here) { return none }
+  }
+
   if give_beds(stay, room, guests, rooms, so_far) is some(found) { return found }
 
   var tried: List<Proposal> = [copy so_far]
