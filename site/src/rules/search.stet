@@ -41,25 +41,11 @@ pub fn rollaways_suffice(stay: Stay, guests: [Guest]) -> Bool {
   spaces = stay.rooms.map(room => room.rollaways())
   if spaces.all(space => space == 0) { return true }
 
-  // Those whom the rooms' own beds can't take have to be among those who may have a rollaway.
-  furniture = stay.rooms.flat_map(room => room.beds).filter(bed => bed != :rollaway)
-  var least = 0
-  for need in [Need.full_bed, :low_bed, :any_bed] {
-    bound = guests.filter(
-      guest => guest.need == need
-        or guest.need == :full_bed
-        or need == :any_bed and guest.need == :low_bed
-    )
-    left_over = bound.size - places_suiting(furniture, need)
-    if left_over > bound.count(guest => stay.lends_to(guest.age)) { return false }
-    least = max(least, left_over)
-  }
-
-  most =
-    min(stay.rollaways, guests.count(guest => guest.need != :crib and stay.lends_to(guest.age)))
+  takers = guests.count(guest => guest.need != :crib and stay.lends_to(guest.age))
   for first in 0..=spaces[0] {
     for second in 0..=(spaces.get(1) else 0) {
-      if least <= first + second <= most and has_places(stay, guests, [first, second]) {
+      if first + second <= min(stay.rollaways, takers)
+          and has_places(stay, guests, [first, second]) {
         return true
       }
     }
@@ -68,24 +54,40 @@ pub fn rollaways_suffice(stay: Stay, guests: [Guest]) -> Bool {
   false
 }
 
-// Whether the limits and the cribs allow the guests, if each room has this `share` of rollaways.
+// Whether there are places of each kind within the limits, if each room has this `share` of
+// rollaways.
 fn has_places(stay: Stay, guests: [Guest], share: [Int]) -> Bool {
-  var in_beds = 0, in_cribs = 0, in_all = 0
+  var cribs = 0, in_all = 0
   for at, room in stay.rooms {
-    beds = beds_for(room.beds) - room.rollaways() + share[at]
-    cribs = if room.crib_or_rollaway and share[at] > 0 {
+    usable = if room.crib_or_rollaway and share[at] > 0 {
       0
     } else {
       room.beds.count(bed => bed == :crib)
     }
 
-    in_beds += min(beds, room.limit)
-    in_cribs += cribs
-    in_all += min(beds + cribs, room.limit)
+    cribs += usable
+    in_all += min(beds_for(room.beds) - room.rollaways() + share[at] + usable, room.limit)
   }
 
-  babies = guests.count(guest => guest.need == :crib)
-  guests.size - babies <= in_beds and babies <= in_cribs and guests.size <= in_all
+  if guests.size > in_all or guests.count(guest => guest.need == :crib) > cribs { return false }
+
+  // Each of these needs suits every place that the one before does.
+  var in_line = 0, too_old = 0
+  for need in [Need.full_bed, :low_bed, :any_bed] {
+    in_line += guests.count(guest => guest.need == need)
+    too_old += guests.count(guest => guest.need == need and not stay.lends_to(guest.age))
+
+    var own = 0, with_share = 0
+    for at, room in stay.rooms {
+      suited = places_suiting(room.beds, need) - room.rollaways()
+      own += min(suited, room.limit)
+      with_share += min(suited + share[at], room.limit)
+    }
+
+    if too_old > own or in_line > with_share { return false }
+  }
+
+  true
 }
 
 // Each way to give every guest a room. Guests who are alike can swap places, so of those it only
@@ -129,23 +131,29 @@ fn fill_room(
   rooms: [Size],
   so_far: Proposal,
 ) -> Proposal? {
-  if stay.rooms[room].rollaways() > 0 {
-    var here = List<Guest>()
-    for at, guest in guests {
-      if rooms[at] == room { here.push(guest) }
-    }
-
-    alone = Stay { ..stay, rooms: [stay.rooms[room]], rollaways: stay.rollaways - so_far.rollaways }
-    if not rollaways_suffice(alone, here) { return none }
+  var here = List<Guest>()
+  for at, guest in guests {
+    if rooms[at] == room { here.push(guest) }
   }
 
-  if give_beds(stay, room, guests, rooms, so_far) is some(found) { return found }
+  if here.any(guest => guest.needs_adult) and not here.any(guest => guest.is_adult()) {
+    return none
+  }
+
+  var alone = Stay { rooms: [stay.rooms[room]], cribs: stay.cribs, rollaway_age: stay.rollaway_age }
+  if rollaways_suffice(alone, here)
+      and give_beds(stay, room, guests, rooms, so_far) is some(found) {
+    return found
+  }
 
   var tried: List<Proposal> = [copy so_far]
   for position, bed in stay.rooms[room].beds {
     if bed != :rollaway { continue }
     spot = Spot { room, bed: position, part: :whole }
     tried = tried.flat_map(start => give_rollaway(stay, spot, guests, rooms, start))
+    alone.rollaways += 1
+    if not rollaways_suffice(alone, here) { continue }
+
     filled = tried.filter_map(start => give_beds(stay, room, guests, rooms, start))
     if filled.min_by(it => it.cost) is some(found) { return found }
   }
