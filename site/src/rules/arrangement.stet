@@ -194,6 +194,31 @@ pub proof fn no_stay_is_over_its_limits(found: Arrangement) {
   claim found.guests.size <= found.stay.rooms[0].limit + (found.stay.rooms.get(1)?.limit else 0)
 }
 
+// A room that has its `own` beds and then this much `space` has no more rollaways in use than that.
+pub proof fn rollaways_are_within_the_space(
+  found: Arrangement,
+  room: Size,
+  own: [Bed],
+  space: Size,
+) {
+  require room < found.stay.rooms.size, space <= 2, not own.has(:rollaway)
+  require found.stay.rooms[room].beds == own + List.filled(space, Bed.rollaway)
+  claim found.spots.count(it => it.room == room and found.stay.bed_at(it) == :rollaway) <= space
+
+  first = Spot { room, bed: own.size, part: :whole }
+  second = Spot { ..first, bed: own.size + 1 }
+  prove every it in found.spots {
+    if it.room == room and found.stay.bed_at(it) == :rollaway { it == first or it == second }
+  }
+
+  prove found.spots.count(it => it.room == room and found.stay.bed_at(it) == :rollaway)
+    <= found.spots.count(it => it == first or it == second)
+  prove found.spots.count(it => it == first or it == second)
+    <= found.spots.count(it => it == first) + found.spots.count(it => it == second)
+  prove found.spots.count(it => it == first) <= Int(space >= 1)
+  prove found.spots.count(it => it == second) <= Int(space >= 2)
+}
+
 // A check that refused everything would keep every rule, so this says that it refuses nothing that
 // keeps them.
 pub proof fn check_accepts_every_arrangement(found: Arrangement) {

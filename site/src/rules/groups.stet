@@ -93,11 +93,13 @@ pub spec fn is_honest(groups: [Group], house: Inn, offer: Offer) -> Bool {
   }
 }
 
-// Whether each party that has an arrangement is found to. That's only tested.
+// Whether each party that has an arrangement is found to. That's only tested. The search begins by
+// counting rollaways, so a party that failed that count would be one that it misses.
 spec fn search_misses_nothing(house: Inn, offer: Offer) -> Bool {
   every party: Party {
     if party.could_book(house, offer) {
-      if party.book(house, offer) returns verdict { verdict is :fits(_) }
+      (if rollaways_suffice(offer.stay, party.guests(house)) returns is_enough { is_enough })
+        and if party.book(house, offer) returns verdict { verdict is :fits(_) }
     }
   }
 }

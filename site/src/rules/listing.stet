@@ -179,3 +179,42 @@ pub proof fn no_crib_is_promised_twice(finished: Listing, at: Size) {
   claim offer.stay.cribs >= inn.cribs_kept_for(offer.rooms)
   claim every room in offer.rooms { offer.stay.cribs >= room.beds.count(bed => bed == :crib) }
 }
+
+// The harm in a rollaway is that it's sold as one of the room's beds, or where it can't be had.
+pub proof fn no_advertised_size_needs_a_rollaway(finished: Listing, at: Size) {
+  require at < finished.entries.size
+
+  spec entry = finished.entries[at]
+  claim every found in entry.arrangements { found.rollaways() == 0 }
+  claim if entry.with_baby is some(found) { found.rollaways() == 0 }
+}
+
+// This holds an entry's arrangements to what the innkeeper entered, and not just to their stay. It
+// covers the plans for extra sizes, and each party that's told it fits.
+pub proof fn no_rollaway_is_misused(finished: Listing, at: Size, found: Arrangement, guest: Size) {
+  require at < finished.entries.size, found.stay == finished.entries[at].extended.stay
+  require guest < found.guests.size, found.stay.bed_at(found.spots[guest]) == :rollaway
+
+  spec house = finished.house
+  spec spot = found.spots[guest]
+  spec room = finished.entries[at].offer.rooms[spot.room]
+  claim found.rollaways() <= house.rollaways
+  claim found.spots.count(it => it.room == spot.room and found.stay.bed_at(it) == :rollaway)
+    <= room.rollaways
+
+  // It has one sleeper, who needs no crib and isn't too old for it.
+  claim found.spots.count(it => it.is_in_bed(spot.room, spot.bed)) == 1
+  claim found.guests[guest].need != :crib
+  claim if house.rollaway_age is some(oldest) {
+    found.guests[guest].age is some(age) and age <= oldest
+  }
+
+  claim if room.crib_or_rollaway {
+    every it in found.spots { it.room != spot.room or found.stay.bed_at(it) != :crib }
+  }
+
+  prove finished.entries[at].offer.has_true_stay(house)
+  prove finished.entries[at].offer.rollaways() > 0
+  arrangement.no_bed_is_oversold(found, spot)
+  arrangement.rollaways_are_within_the_space(found, spot.room, room.beds, room.rollaways)
+}

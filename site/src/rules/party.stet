@@ -129,8 +129,6 @@ pub fn Party.try_in(self, house: Inn, stay: Stay) -> Verdict {
     if @is_made_of(guests, house) { (result is :fits(_)) == (arrange(stay, guests) is not none) }
   }
 
-  claim if result is :fits(_) { arrange(stay, @guests(house)) is not none }
-
   if @children.first_where(age => child_guest(house, age) is none) is some(age) {
     return :refused(:no_band(age))
   }
