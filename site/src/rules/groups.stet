@@ -193,12 +193,7 @@ pub fn refusal(groups: [Group], house: Inn, offer: Offer) -> Reason? {
           or might_fit(party, house, unlimited) and is_near(party, house, offer.stay))
         and party.book(house, offer) is :refused(reason) {
       // Each of these is all that's in the way, so no other ages come nearer.
-      if reason is :over_advertised(_)
-          | :too_few_rollaways(_)
-          | :too_old_for_rollaway(_)
-          | :crib_or_rollaway {
-        return reason
-      }
+      if reason is :over_advertised(_) or reason.is_rollaway_rule() { return reason }
 
       found = found else reason
     }

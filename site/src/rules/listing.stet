@@ -5,7 +5,7 @@ import ./arrangement { Arrangement }
 import ./capacity { backs, backs_a_baby }
 import ./challenges
 import ./inn { Inn, Offer }
-import ./party { Party, Verdict, keeps_age_rules }
+import ./party { Party, Reason, Verdict, keeps_age_rules }
 import ./questions
 import ./rollaways
 
@@ -142,6 +142,20 @@ pub fn Listing.places_for(self, group: Party) -> List<(Text, Arrangement)> {
   }
 
   places
+}
+
+// The name of each offer that only one of the rules for rollaways keeps a party out of, and which.
+pub fn Listing.near_misses(self, group: Party) -> List<(Text, Reason)> {
+  in_beds = group.guests(@house).count(guest => guest.need != :crib)
+  var found = List<(Text, Reason)>()
+  for entry in @entries {
+    if entry.offer.rollaways() == 0 or in_beds > entry.extended.advertised { continue }
+    if @verdict(entry, group) is :refused(reason) and reason.is_rollaway_rule() {
+      found.push((entry.offer.name, reason))
+    }
+  }
+
+  found
 }
 
 // The harm to rule out is a party that books what was advertised, and is turned away at the door.

@@ -55,6 +55,11 @@ pub type Reason =
   | too_young_for_next_door
   | no_way
 
+// One of these is given only if the party would have an arrangement without that rule.
+pub fn Reason.is_rollaway_rule(self) -> Bool {
+  self is :too_few_rollaways(_) | :too_old_for_rollaway(_) | :crib_or_rollaway
+}
+
 pub type Verdict = fits(Arrangement) | refused(Reason)
 
 // Whether a guest is treated as the house's rules say for their age. A child has the need of the

@@ -102,3 +102,12 @@ test "a pair's own advertised size decides whether a larger party can book it" {
   expect needed(modest, Party { adults: 4 }) == []
   expect needed(modest, Party { adults: 3, sharing: :nobody }) == [1]
 }
+
+test "a rule for rollaways isn't blamed where the advertised size is in the way too" {
+  six = Party { adults: 6 }
+  expect listed(garden_and_harbor(steps: [:own_rollaways(1)])).near_misses(six)
+    == [("Garden + Harbor", :too_few_rollaways(1))]
+  expect listed(garden_and_harbor(steps: [:own_rollaways(1), :advertise_door(7, 3)]))
+      .near_misses(six)
+    == []
+}

@@ -1,5 +1,6 @@
 import test_tabs { css, in_row, open_blank_tab, open_tab }
 import ../reading { enter, go_to, open_form }
+import ../rules/changes { Change }
 import ../rules/helpers { doubles, garden_and_harbor }
 
 with test_tabs
@@ -77,6 +78,25 @@ test "the table, the close-up and a guest's own question all say how many rollaw
   tab.click(in_row("Three generations", "Garden + Harbor with 2 rollaways"))
   expect tab.is_visible("This needs 2 rollaways, on request.")
   expect tab.texts(css("dialog .caption")) == ["Queen", "Rollaway", "Queen", "Rollaway"]
+}
+
+test "a guest who fits nowhere is told if a rule for rollaways is all that's in the way" {
+  tab = open_form(doubles(steps: [:rollaway_age(7)]))
+  go_to(tab, "Listing")
+  told = css(".will-we-fit .near-miss")
+  expect tab.is_visible("No one booking fits this party")
+  expect tab.texts(told) == ["Double: Rollaways are only for children up to age 7."]
+  enter(tab, "Adults", 3)
+  expect tab.texts(told) == []
+}
+
+test "a room that has eight beds has space for two rollaways besides" {
+  steps = List.filled(7, Change.room(5, :add_bed(:single)))
+  tab = open_form(doubles(steps: steps + [:room(5, :limit(12)), :room(5, :advertise(9))]))
+  tab.click("Space for rollaways: one more")
+  go_to(tab, "Listing")
+  expect tab.texts(css(".picture:last-child b")) == ["For 11 with 2 rollaways"]
+  expect tab.count(css(".picture:last-child .bed")) == 10
 }
 
 // The settled example and its listing, as the page wrote them before there were rollaways.

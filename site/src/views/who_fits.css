@@ -3,3 +3,4 @@
 .matches { --gap: 0.3rem }
 .matches button { max-width: 100%; height: auto; background: var(--success-soft); color: var(--success); cursor: zoom-in; white-space: normal }
 .matches button:hover { text-decoration: underline }
+.near-miss { flex-basis: 100% }

@@ -56,6 +56,11 @@ view Matches(finished: Listing, group: Party, on.enlarge: Arrangement) {
         "{name}{words.with_rollaways(arrangement)}"
       </button>
     }
-    if @found.is_empty() { <span class="muted">"No one booking fits this party"</span> }
+    if @found.is_empty() {
+      <span class="muted">"No one booking fits this party"</span>
+      for at, (name, reason) in finished.near_misses(group) key at {
+        <small class="muted near-miss">"{name}: {words.refusal(reason)}."</small>
+      }
+    }
   </div>
 }
