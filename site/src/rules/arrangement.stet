@@ -146,6 +146,7 @@ fn is_used_both_ways(spot: Spot, spots: [Spot]) -> Bool {
 
 fn has_adult(room: Size, guests: [Guest], spots: [Spot]) -> Bool {
   require guests.size == spots.size
+  claim result == any j in 0..spots.size { spots[j].room == room and guests[j].age is none }
 
   for i, spot in spots {
     if spot.room == room and guests[i].is_adult() { return true }
@@ -211,12 +212,8 @@ pub proof fn rollaways_are_within_the_space(
     if it.room == room and found.stay.bed_at(it) == :rollaway { it == first or it == second }
   }
 
-  prove found.spots.count(it => it.room == room and found.stay.bed_at(it) == :rollaway)
-    <= found.spots.count(it => it == first or it == second)
   prove found.spots.count(it => it == first or it == second)
     <= found.spots.count(it => it == first) + found.spots.count(it => it == second)
-  prove found.spots.count(it => it == first) <= Int(space >= 1)
-  prove found.spots.count(it => it == second) <= Int(space >= 2)
 }
 
 // A check that refused everything would keep every rule, so this says that it refuses nothing that

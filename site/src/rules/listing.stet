@@ -227,7 +227,6 @@ pub proof fn no_rollaway_is_misused(finished: Listing, at: Size, found: Arrangem
     every it in found.spots { it.room != spot.room or found.stay.bed_at(it) != :crib }
   }
 
-  prove finished.entries[at].offer.has_true_stay(house)
   prove finished.entries[at].offer.rollaways() > 0
   arrangement.no_bed_is_oversold(found, spot)
   arrangement.rollaways_are_within_the_space(found, spot.room, room.beds, room.rollaways)

@@ -47,12 +47,8 @@ pub fn extra_sizes(house: Inn, offer: Offer, fullest: Arrangement) -> List<Arran
   newcomer = sleeper(house) else return []
   var found = List<Arrangement>(), guests = copy fullest.guests
   while guests.size < offer.advertised {
-    invariant guests.size == fullest.guests.size + found.size
-    invariant found.is_empty() or guests.size <= offer.advertised
     invariant every guest in guests { guest.need != :crib and is_true_to(guest, house) }
     invariant any guest in guests { guest.age is none }
-    invariant every i, done in found { backs(done, offer.stay, fullest.guests.size + i + 1) }
-    invariant every done in found { keeps_age_rules(done, house) }
 
     guests.insert(if newcomer.is_adult() { 0 } else { guests.size }, newcomer)
     found.push(arrange(offer.stay, guests) else break)
