@@ -4,6 +4,7 @@ import ./ages { adult_age, band_for }
 import ./arrangement { Arrangement }
 import ./capacity { backs, backs_a_baby }
 import ./challenges
+import ./families
 import ./inn { Inn, Offer }
 import ./party { Party, Reason, Verdict, keeps_age_rules }
 import ./questions
@@ -115,7 +116,15 @@ fn entry_for(house: Inn, offer: Offer) -> Entry? {
   with_baby = capacity.with_baby(house, offer.stay, arrangements)
   extended = rollaways.extend(house, offer)
   extra_sizes = rollaways.extra_sizes(house, extended, arrangements[offer.advertised - 1])
-  Entry { offer, arrangements, with_baby, extended, extra_sizes }
+
+  // Families come last, since the sizes above are found by starting from the most adults.
+  Entry {
+    offer,
+    arrangements: arrangements.map(plan => families.favor(house, extended, plan)),
+    with_baby: with_baby.map(plan => families.favor(house, extended, plan)),
+    extended,
+    extra_sizes: extra_sizes.map(plan => families.favor(house, extended, plan)),
+  }
 }
 
 pub fn Listing.verdict(self, entry: Entry, group: Party) -> Verdict {

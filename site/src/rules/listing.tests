@@ -85,5 +85,5 @@ test "a baby may come with more guests if one of them is a child" {
 
   // Three adults would leave no place for the baby within the Attic's limit.
   pair = published(house).entries[2]
-  expect pair.with_baby?.guests.map(guest => guest.age) == [none, none, 12, 1]
+  expect pair.with_baby?.guests.map(guest => guest.age) == [none, none, 8, 1]
 }

@@ -2,6 +2,7 @@
 // known to fit without asking any of the rules, so whatever says that they don't is at fault.
 import random { Rng }
 import ./ages { Age, Band, Need }
+import ./arrangement { Arrangement }
 import ./beds { Bed, room_kinds }
 import ./capacity
 import ./descriptions
@@ -361,4 +362,55 @@ test "the listing's figures for rollaways are those of filling the beds in every
   }
 
   expect larger > 100 and held_down > 40
+}
+
+// Each of an entry's plans, beside the one that it would have if no family were drawn.
+fn plans_of(house: Inn, entry: listing.Entry) -> List<(Arrangement, Arrangement)> {
+  plain = capacity.by_size(house, entry.offer.stay)[..entry.offer.advertised]
+  before = plain
+    + rollaways.extra_sizes(house, entry.extended, plain[plain.size - 1])
+    + [capacity.with_baby(house, entry.offer.stay, plain)].filter_map(it => it)
+  drawn = entry.arrangements + entry.extra_sizes + [entry.with_baby].filter_map(it => it)
+  expect drawn.size == before.size
+  List.filled_by(drawn.size, at => (drawn[at], before[at]))
+}
+
+test "a plan has the family where “Will we fit?” puts them, if they need just what it has" {
+  set_time_limit(120s)
+  var rng = random.new(15), families = 0, others = 0
+  for _ in 0..600 {
+    var house = with_rollaways(edit rng, draw_night(edit rng).house)
+    if rng.chance(0.5) { house.bands = ages.usual_bands }
+    for at, room in copy house.rooms {
+      house.rooms[at].advertised = max(capacity.by_size(house, house.room_offer(room).stay).size, 1)
+    }
+
+    finished = listing.publish(house) else continue
+    for entry in finished.entries {
+      for (drawn, before) in plans_of(house, entry) {
+        babies = before.guests.filter(it => it.need == :crib).filter_map(it => it.age)
+        children: List<Age> = match before.guests.size - babies.size {
+          3 => [8]
+          4 => [8, 10]
+          5 => [8, 10, 6]
+          6 => [8, 10, 6, 12]
+          else => []
+        }
+
+        if not children.is_empty()
+            and finished.verdict(entry, Party { adults: 2, children: children + babies })
+              is :fits(told)
+            and told.rollaways() == before.rollaways()
+            and told.guests.count(it => it.need == :crib) == babies.size {
+          expect drawn.guests == told.guests and drawn.spots == told.spots
+          families += 1
+        } else {
+          expect drawn == before
+          if not children.is_empty() { others += 1 }
+        }
+      }
+    }
+  }
+
+  expect families > 500 and others > 100
 }

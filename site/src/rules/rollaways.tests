@@ -26,7 +26,7 @@ test "a double is still listed for 2, with a line and a plan for the third guest
     - A rollaway is on request. With it, this sleeps 3.
     - For 1: Double, queen bed: 1 adult.
     - For 2: Double, queen bed: 2 adults.
-    - For 3 with 1 rollaway: Double, queen bed: 2 adults; rollaway: 1 adult.
+    - For 3 with 1 rollaway: Double, queen bed: 2 adults; rollaway: a child aged 8.
     """)
   expect lines(doubles(steps: [:room(5, :limit(2))]))
     == ["A rollaway is on request. This still sleeps 2."]
@@ -67,8 +67,9 @@ test "a baby's company counts on no rollaway, and a marked room says that it can
 test "each extra size has a plan" {
   expect lines(doubles(steps: [:room(5, :limit(4)), :room(5, :rollaways(2))])) == [
     "Up to 2 rollaways are on request. With them, this sleeps 4.",
-    "For 3 with 1 rollaway: Double, queen bed: 2 adults; rollaway: 1 adult.",
-    "For 4 with 2 rollaways: Double, queen bed: 2 adults; rollaway: 1 adult; rollaway: 1 adult.",
+    "For 3 with 1 rollaway: Double, queen bed: 2 adults; rollaway: a child aged 8.",
+    "For 4 with 2 rollaways: Double, queen bed: 2 adults; rollaway: a child aged 10; "
+      + "rollaway: a child aged 8.",
   ]
 }
 

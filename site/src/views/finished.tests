@@ -1,5 +1,6 @@
 import test_tabs { css, open_tab }
-import ../reading { enter, go_to, open_listing, settle_example }
+import ../reading { enter, go_to, open_form, open_listing, settle_example }
+import ../rules/helpers { doubles }
 
 with test_tabs
 
@@ -23,6 +24,32 @@ test "every advertised party size is drawn, with that many people in bed" {
       expect tab.count(css("{picture} .sleeper")) == size
     }
   }
+}
+
+test "a plan's caption, its close-up and its copied line give the same family and rollaways" {
+  tab = open_form(doubles(steps: [
+    :room(5, :add_bed(:bunk)), :room(5, :limit(5)), :room(5, :advertise(4)),
+  ]))
+  go_to(tab, "Listing")
+  four = "Double, queen bed: 2 adults; bottom bunk: a child aged 10; top bunk: a child aged 8"
+  (picture, title, people, places, needs) = each<(Text, Text, Text, Text, List<Text>)>(
+    (".picture:first-child", "For 4", "2 adults with children aged 8 and 10", "{four}.", []),
+    (
+      ".picture:last-child",
+      "For 5 with 1 rollaway",
+      "2 adults with children aged 8, 10 and 6",
+      "{four}; rollaway: a child aged 6.",
+      ["This needs 1 rollaway, on request."],
+    ),
+  )
+
+  expect tab.texts(css("{picture} small")) == ["{title} · {people}"]
+  tab.click("Copy as text")
+  expect (tab.copied() else "").contains("\n- {title}: {places}\n")
+  tab.click(css(picture))
+  expect tab.texts(css("dialog h2")) == [people]
+    and tab.texts(css("dialog > p")) == [places] + needs
+  expect tab.texts(css("dialog .sleeper")) == tab.texts(css("{picture} .sleeper"))
 }
 
 test "a room's facts and the house's rules are stated" {

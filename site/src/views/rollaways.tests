@@ -99,7 +99,8 @@ test "a room that has eight beds has space for two rollaways besides" {
   expect tab.count(css(".picture:last-child .bed")) == 10
 }
 
-// The settled example and its listing, as the page wrote them before there were rollaways.
+// The settled example and its listing, as the page wrote them before there were rollaways. Only the
+// lines for 3 to 6 have changed since, to show families.
 const old_form = `{"name":"The Heron Inn","rooms":[{"id":5,"name":"Garden Room","count":3,`
   + `"beds":["queen","single","crib"],"guarantees_cribs":true,"limit":4,"advertised":3,`
   + `"description":"Opens onto the walled garden. A queen bed, a single under the window and a `
@@ -125,7 +126,7 @@ const old_listing = """
   - A crib is guaranteed. One baby fits with up to 3 other guests.
   - For 1: Garden Room, queen bed: 1 adult.
   - For 2: Garden Room, queen bed: 2 adults.
-  - For 3: Garden Room, queen bed: 2 adults; single bed: 1 adult.
+  - For 3: Garden Room, queen bed: 2 adults; single bed: a child aged 8.
 
   Harbor Twin: sleeps 2
   Twin beds that join into a king, with a view of the boats.
@@ -144,10 +145,10 @@ const old_listing = """
   - A crib is on request. One baby fits with up to 5 other guests.
   - For 1: The Hayloft, king bed: 1 adult.
   - For 2: The Hayloft, king bed: 2 adults.
-  - For 3: The Hayloft, king bed: 2 adults; bottom bunk: 1 adult.
-  - For 4: The Hayloft, king bed: 2 adults; sofa bed: 1 adult; bottom bunk: 1 adult.
-  - For 5: The Hayloft, king bed: 2 adults; sofa bed: 2 adults; bottom bunk: 1 adult.
-  - For 6: The Hayloft, king bed: 2 adults; sofa bed: 2 adults; bottom bunk: 1 adult; top bunk: a child aged 12.
+  - For 3: The Hayloft, king bed: 2 adults; top bunk: a child aged 8.
+  - For 4: The Hayloft, king bed: 2 adults; bottom bunk: a child aged 10; top bunk: a child aged 8.
+  - For 5: The Hayloft, king bed: 2 adults; sofa bed: a child aged 6; bottom bunk: a child aged 10; top bunk: a child aged 8.
+  - For 6: The Hayloft, king bed: 2 adults; sofa bed: children aged 6 and 12; bottom bunk: a child aged 10; top bunk: a child aged 8.
 
   Garden Room + Harbor Twin: sleeps 5
   - Garden Room has 1 queen bed and 1 single bed, and a limit of 4 people.
@@ -157,9 +158,9 @@ const old_listing = """
   - A crib is guaranteed. One baby fits with up to 5 other guests.
   - For 1: Garden Room, queen bed: 1 adult. Harbor Twin, nobody.
   - For 2: Garden Room, queen bed: 2 adults. Harbor Twin, nobody.
-  - For 3: Garden Room, queen bed: 1 adult. Harbor Twin, twins, joined: 2 adults.
-  - For 4: Garden Room, queen bed: 2 adults. Harbor Twin, twins, joined: 2 adults.
-  - For 5: Garden Room, queen bed: 2 adults; single bed: 1 adult. Harbor Twin, twins, joined: 2 adults.
+  - For 3: Garden Room, queen bed: 2 adults; single bed: a child aged 8. Harbor Twin, nobody.
+  - For 4: Garden Room, queen bed: 2 adults; single bed: a child aged 8. Harbor Twin, left twin: a child aged 10.
+  - For 5: Garden Room, queen bed: 1 adult with a child aged 10; single bed: a child aged 8. Harbor Twin, left twin: 1 adult; right twin: a child aged 6.
 
   Children and cribs
   - Ages 0–1 (Babies): a crib.
