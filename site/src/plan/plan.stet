@@ -3,30 +3,32 @@ import ../rules/arrangement { Arrangement, Stay }
 import ../rules/words
 import ./furniture { Furniture, Occupant, caption }
 import ./layout { BedBox, RoomBox, footprint }
+import ./made_up
 
 pub view Plan(arrangement: Arrangement) {
-  <Floor stay={as_made_up(arrangement.stay, arrangement)} arrangement={arrangement}/>
+  <Floor stay={arrangement.stay} arrangement={arrangement}/>
 }
 
 pub view EmptyPlan(stay: Stay) {
-  <Floor stay={as_made_up(stay, none)} arrangement={none}/>
+  <Floor stay={stay} arrangement={none}/>
 }
 
-// A rollaway that nobody sleeps in isn't brought. Those come last, so the other beds keep their
-// positions.
-fn as_made_up(take stay: Stay, arrangement: read Arrangement?) -> Stay {
+// The stay with only the beds at these positions in each room.
+fn as_made_up(take stay: Stay, positions: [List<Size>]) -> Stay {
   for at, edit room in stay.rooms {
-    while room.beds.last() == :rollaway
-        and occupants(arrangement, at, room.beds.size - 1).is_empty() {
-      room.beds.truncate(room.beds.size - 1)
-    }
+    room.beds = positions[at].map(position => room.beds[position])
   }
 
   stay
 }
 
 view Floor(stay: Stay, arrangement: read Arrangement?) {
-  drawn = layout.of(stay)
+  positions = List.filled_by(stay.rooms.size, at => {
+    made_up.beds(stay.rooms[at], at, arrangement?.spots else [])
+  })
+
+  shown = as_made_up(stay, positions)
+  drawn = layout.of(shown)
 
   <svg
     class="plan"
@@ -34,13 +36,13 @@ view Floor(stay: Stay, arrangement: read Arrangement?) {
     style.--across={drawn.width + 8}
     style.--down={drawn.height + 8}
     role="img"
-    aria-label={describe(stay, arrangement)}
+    aria-label={describe(shown, arrangement)}
   >
     for at, room in drawn.rooms key at {
       <g class="room room-{at}" transform="translate({room.x} 0)">
         <Boards room={room} height={drawn.height}/>
-        for position, box in room.beds key position {
-          <PlacedBed box={box} occupants={occupants(arrangement, at, position)}/>
+        for i, box in room.beds key i {
+          <PlacedBed box={box} occupants={occupants(arrangement, at, positions[at][i])}/>
         }
         if stay.rooms.size > 1 {
           <text class="room-name" x={room.width / 2} y={drawn.height - 20}>

@@ -1,7 +1,7 @@
 import test_tabs { css, in_row, open_blank_tab, open_tab }
 import ../reading { enter, go_to, open_form }
 import ../rules/changes { Change }
-import ../rules/helpers { doubles, garden_and_harbor }
+import ../rules/helpers { doubles, garden_and_harbor, with_crib }
 
 with test_tabs
 
@@ -88,6 +88,57 @@ test "a guest who fits nowhere is told if a rule for rollaways is all that's in 
   expect tab.texts(told) == ["Double: Rollaways are only for children up to age 7."]
   enter(tab, "Adults", 3)
   expect tab.texts(told) == []
+}
+
+test "a marked room is drawn with no crib beside its rollaway, in the form and in the listing" {
+  tab = open_form(doubles(steps: with_crib))
+  beds = css(".outcome .caption")
+  tab.click(css(".sample b", text: "Family of three"))
+  expect tab.texts(beds) == ["Queen", "Crib", "Rollaway"]
+  tab.click(not_both)
+  expect tab.texts(beds) == ["Queen", "Rollaway"]
+  expect tab.texts(css(".outcome .bed-rollaway .sleeper")) == ["7"]
+  tab.click(css(".sample b", text: "A couple"))
+  expect tab.texts(beds) == ["Queen", "Crib"]
+
+  // This party is refused, and is drawn as far as it fits.
+  tab.click(css(".sample b", text: "Family of four"))
+  expect tab.texts(beds) == ["Queen", "Rollaway"]
+
+  go_to(tab, "Listing")
+  expect tab.texts(css(".picture small")) == [
+    "For 2 · 2 adults",
+    "For 1 · 1 adult",
+    "With a baby · 2 adults with a child aged 1",
+    "For 3 with 1 rollaway · 2 adults with a child aged 8",
+  ]
+  expect tab.texts(css(".picture:first-child .caption")) == ["Queen", "Crib"]
+  expect tab.texts(css(".picture:last-child .caption")) == ["Queen", "Rollaway"]
+  tab.click(css(".picture:last-child"))
+  expect tab.texts(css("dialog .caption")) == ["Queen", "Rollaway"]
+  expect tab.texts(css("dialog .bed-rollaway .sleeper")) == ["8"]
+}
+
+test "a pair's plan leaves out only the cribs of the room that has the rollaway" {
+  tab = open_form(garden_and_harbor(steps: [
+    :own_cribs(2),
+    :room(5, :add_bed(:crib)),
+    :room(5, :add_bed(:crib)),
+    :room(5, :add_bed(:single)),
+    :room(5, :limit(4)),
+    :room(5, :crib_or_rollaway(true)),
+    :room(6, :add_bed(:crib)),
+    :room(6, :rollaways(0)),
+    :room(6, :crib_or_rollaway(true)),
+  ]))
+
+  go_to(tab, "Doors")
+  tab.click(css(".sample b", text: "Three generations"))
+  expect tab.texts(css(".outcome .room-0 .caption")) == ["Queen", "Single", "Rollaway"]
+  expect tab.texts(css(".outcome .room-1 .caption")) == ["Queen", "Crib"]
+  for (bed, sleepers) in [("queen", 4), ("single", 1), ("rollaway", 1), ("crib", 0)] {
+    expect tab.count(css(".outcome .bed-{bed} .sleeper")) == sleepers
+  }
 }
 
 test "a room that has eight beds has space for two rollaways besides" {
