@@ -233,7 +233,8 @@ spec fn has_place_for(subject: Subject, house: Inn, offer: Offer) -> Bool {
   match subject {
     :guests(count) => count <= offer.advertised
     :party(members) => groups.is_honest(members, house, offer)
-    :with_rollaways(members) => groups.is_honest(members, house, rollaways.extend(house, offer))
+    :with_rollaways(members, most) =>
+      groups.is_honest(members, house, rollaways.at_most(rollaways.extend(house, offer), most))
     else => true
   }
 }
@@ -260,7 +261,8 @@ fn keeps(house: Inn, offer: Offer, subject: Subject) -> Bool {
     :guests(count) =>
       count <= offer.advertised and count <= capacity.by_size(house, offer.stay).size
     :party(members) => groups.fit(members, house, offer)
-    :with_rollaways(members) => groups.fit(members, house, rollaways.extend(house, offer))
+    :with_rollaways(members, most) =>
+      groups.fit(members, house, rollaways.at_most(rollaways.extend(house, offer), most))
     :furniture(:crib, count) => count <= capacity.usable_cribs(house, stocked(offer))
     :furniture(:rollaway, count) => count <= rollaways.usable(house, rollaways.extend(house, offer))
     :furniture(bed, count) => count <= offer.rooms.sum(room => supply(room, bed))
@@ -321,7 +323,7 @@ fn the_truth(house: Inn, offer: Offer, subject: Subject) -> Text {
   match subject {
     :guests(count) => about_size(house, offer, count)
     :party(members) => about_party(house, offer, members)
-    :with_rollaways(members) => about_party(house, rollaways.extend(house, offer), members)
+    :with_rollaways(members, most) => about_borrowers(house, offer, members, most)
     :guaranteed_cribs(count) if keeps(house, offer, :furniture(:crib, count)) =>
       "Its cribs are set to On request, in the Children step."
     :furniture(:crib, count) | :guaranteed_cribs(count) if count <= offer.cribs() =>
@@ -336,7 +338,7 @@ fn the_truth(house: Inn, offer: Offer, subject: Subject) -> Text {
 }
 
 fn rollaway_hint(house: Inn, offer: Offer, broken: Subject) -> Text {
-  if offer.rollaways() == 0 or not keeps(house, offer, promises.counting_rollaways(broken)) {
+  if offer.rollaways() == 0 or not keeps(house, offer, promises.counting_rollaways(broken, none)) {
     return ""
   }
 
@@ -395,6 +397,20 @@ fn about_both(house: Inn, offer: Offer, cribs: Int, count: Int) -> Text {
   } else {
     "No party could fill them all at once."
   }
+}
+
+// If more rollaways than were `promised` would let the party in, this gives the fewest that do.
+fn about_borrowers(house: Inn, offer: Offer, members: [Group], promised: Size?) -> Text {
+  extended = rollaways.extend(house, offer)
+  if promised is some(most) {
+    for count in most + 1..=min(offer.rollaways(), house.rollaways) {
+      if groups.fit(members, house, rollaways.at_most(copy extended, count)) {
+        return "It takes {words.rollaways(count)}, but the sentence promises only {most}."
+      }
+    }
+  }
+
+  about_party(house, extended, members)
 }
 
 fn about_party(house: Inn, offer: Offer, members: [Group]) -> Text {

@@ -109,9 +109,17 @@ fn may_be(house: Inn, who: Who, age: Age) -> Bool {
 
 // The slow model, which asks the listing about each way to give the members their ages. It skips an
 // age only if the year before was tried, and no rule of the house tells the two apart.
-fn takes(finished: Listing, entry: Entry, members: [Who], so_far: Party) -> Bool {
+fn takes(
+  finished: Listing,
+  entry: Entry,
+  members: [Who],
+  so_far: Party,
+  rollaways: Int = 4,
+) -> Bool {
   who = members.first()
-    else return so_far.adults > 0 and finished.verdict(entry, so_far) is :fits(_)
+    else return so_far.adults > 0
+      and finished.verdict(entry, so_far) is :fits(found)
+      and found.rollaways() <= rollaways
 
   house = finished.house
   var ways = List<Party>()
@@ -129,7 +137,7 @@ fn takes(finished: Listing, entry: Entry, members: [Who], so_far: Party) -> Bool
     is_first = false
   }
 
-  ways.any(way => takes(finished, entry, members[1..], way))
+  ways.any(way => takes(finished, entry, members[1..], way, rollaways: rollaways))
 }
 
 test "a promised party is challenged, and quoted whole, unless the finished listing takes it" {
@@ -158,9 +166,9 @@ test "a promised party is challenged, and quoted whole, unless the finished list
   expect 600 < taken < 2400
 }
 
-test "a party that's promised with a rollaway is challenged unless the listing takes it with any" {
+test "a party that's promised with rollaways is challenged unless the listing takes it with so many" {
   set_time_limit(120s)
-  var rng = random.new(6), taken = 0, only_with_rollaways = 0
+  var rng = random.new(6), taken = 0, only_with_rollaways = 0, only_with_several = 0
   for _ in 0..1500 {
     has_door = rng.chance(0.3)
     house = draw_inn(edit rng, has_door, has_rollaways: true)
@@ -171,18 +179,26 @@ test "a party that's promised with a rollaway is challenged unless the listing t
     door = if has_door { " with the connecting room" } else { "" }
     fits = is_taken(house, members)
     fits_without = is_taken(after(house, [:room(5, :rollaways(0))]), members)
-    expect is_kept(house, promise, "{promise}{door}, with a rollaway.") == fits
+    expect is_kept(house, promise, "{promise}{door}, with rollaways.") == fits
+    for (number, beds) in [(1, "a rollaway"), (2, "two extra beds")] {
+      is_enough = fits and is_taken(house, members, rollaways: number)
+      expect is_kept(house, promise, "{promise}{door}, with {beds}.") == is_enough
+      if fits and not is_enough { only_with_several += 1 }
+    }
+
     expect is_kept(house, promise, "{promise}{door}. With a rollaway.") == fits_without
     if fits { taken += 1 }
     if fits and not fits_without { only_with_rollaways += 1 }
   }
 
-  expect 300 < taken < 1200 and only_with_rollaways > 100
+  expect 300 < taken < 1200 and only_with_rollaways > 100 and only_with_several > 20
 }
 
-fn is_taken(house: Inn, members: [Who]) -> Bool {
+fn is_taken(house: Inn, members: [Who], rollaways: Int = 4) -> Bool {
   finished = publish(house) else panic("the inn has a mistake of its own")
-  finished.entries.any(entry => takes(finished, entry, members, Party { adults: 0 }))
+  finished.entries.any(
+    entry => takes(finished, entry, members, Party { adults: 0 }, rollaways: rollaways)
+  )
 }
 
 fn is_kept(house: Inn, promise: Str, text: Str) -> Bool {

@@ -107,6 +107,77 @@ test "people may count on a rollaway only if their own sentence promises one" {
     == ["That's 3 people, over the limit of 2."]
 }
 
+const takes_two = "It takes 2 rollaways, but the sentence promises only 1."
+
+fn roomy() -> Inn {
+  doubles(steps: [:room(5, :limit(4)), :room(5, :rollaways(2))])
+}
+
+test "people may count on only as many rollaways as their sentence promises" {
+  for text in [
+    "Sleeps 4 with a rollaway.",
+    "Sleeps 4 with one extra bed.",
+    "Sleeps two adults and two children with an extra bed.",
+    "Sleeps 3 + 1 rollaway.",
+    "Sleeps 3 plus 1 free rollaway.",
+    "Sleeps 4 with a rollaway. Two rollaways are on request.",
+    "Sleeps 4 with a rollaway (an extra bed).",
+    "Sleeps 4 with a rollaway, and rollaways are free.",
+    "Rollaways are free, so it sleeps 4 with a rollaway.",
+    "Rollaways are free, and a rollaway makes room for 4.",
+    "Sleeps 4 with a rollaway, but not two rollaways.",
+    "Sleeps 4 with an optional rollaway.",
+    "Sleeps 4 with 1 free, portable extra bed.",
+    "Sleeps 4 with a child's folding bed.",
+  ] {
+    expect (text, reasons(roomy(), text)) == (text, [takes_two])
+  }
+
+  for text in [
+    "Sleeps 3 with a rollaway.",
+    "Sleeps 3 with two rollaways.",
+    "Sleeps 4 with two rollaways.",
+    "Sleeps 4 with extra beds.",
+    "Sleeps 2 + 2 rollaways.",
+    "Sleeps 4 with one or two rollaways.",
+    "Sleeps 4 with a rollaway and an extra bed.",
+    "Sleeps 4 with a free rollaway and an extra bed.",
+    "Sleeps 4 with a couple of rollaways.",
+    "Sleeps 4 in one room using rollaways.",
+  ] {
+    expect (text, reasons(roomy(), text)) == (text, [])
+  }
+}
+
+test "the number of rollaways is blamed only if more would keep the promise" {
+  expect reasons(roomy(), "Sleeps 5 with a rollaway.") == ["Beds for only 4, counting rollaways."]
+  expect reasons(after(roomy(), [:rollaway_age(8)]), "Sleeps 4 adults with a rollaway.")
+    == ["Rollaways are only for children up to age 8."]
+}
+
+test "a pair is told the fewest rollaways that its promise takes" {
+  house = garden_and_harbor(
+    steps: [Change.own_rollaways(4)]
+      + [5, 6].flat_map(id => { [Change.room(id, :limit(4)), :room(id, :rollaways(2))] })
+  )
+
+  expect reasons(house, "Sleeps 7 with a rollaway and the connecting room.")
+    == ["Garden + Harbor: It takes 3 rollaways, but the sentence promises only 1."]
+  expect reasons(house, "Sleeps 8 with the connecting room and two free rollaways.")
+    == ["Garden + Harbor: It takes 4 rollaways, but the sentence promises only 2."]
+  expect reasons(house, "Sleeps 7 with the connecting room and three rollaways.") == []
+  expect reasons(house, "With the connecting room, it sleeps 7 in two rooms, using rollaways.")
+    == []
+  expect reasons(house, "With the connecting room, it sleeps 2 adults and 5 kids using rollaways.")
+    == []
+
+  // The room alone would need two.
+  finished = publish(described(house, "Sleeps 4 with a rollaway and the connecting room."))
+    else panic("it was held back")
+  expect statement.caveats(finished, finished.entries[0])
+    == ["“Sleeps 4” needs two rooms: Garden + Harbor."]
+}
+
 test "a room's name never counts on a rollaway" {
   house = doubles(steps: [:room(5, :name("Suite for 3 with a rollaway"))])
   expect reasons(house, each("", "Sleeps 3 with a rollaway.")) == ["The room sleeps 2."]

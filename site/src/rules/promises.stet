@@ -6,11 +6,11 @@ import ./inn { RoomType, Source }
 import ./sentences { Sentence }
 
 // Bunks are counted in places, of which a frame has two. People are `with_rollaways` if their own
-// sentence promises one.
+// sentence promises one, and `most` is how many it does, or none if it gives no number.
 pub type Subject =
   | guests(count: Int)
   | party(List<Group>)
-  | with_rollaways(List<Group>)
+  | with_rollaways(members: List<Group>, most: Size?)
   | furniture(bed: Bed, count: Int)
   | guaranteed_cribs(count: Int)
   | guaranteed_rollaways
@@ -67,10 +67,12 @@ pub fn read(description: Str, neighbors: [Text] = []) -> List<Promise> {
     for_suite = any word in 0..sentence.word_count() { offers_a_door(sentence, word, neighbors) }
     offered = offered_in(sentence, :description)
     has_rollaway = offered.any(it => it.subject is :furniture(:rollaway, 1..))
-    for phrase in offered + bed_lists(sentence, offered).flat_map(list => totals(list)) {
+    phrases = offered + bed_lists(sentence, offered).flat_map(list => totals(list))
+    most = phrases.filter_map(phrase => numbered_rollaways(sentence, phrase, offered)).max()
+    for phrase in phrases {
       said = as_guarantee(sentence, phrase) else phrase
       quote = sentence.quote(said.from, said.to)
-      subject = if has_rollaway { counting_rollaways(said.subject) } else { said.subject }
+      subject = if has_rollaway { counting_rollaways(said.subject, most) } else { said.subject }
       found.push(Promise { subject, quote, sentence: sentence.text, for_suite })
     }
   }
@@ -78,12 +80,33 @@ pub fn read(description: Str, neighbors: [Text] = []) -> List<Promise> {
   found
 }
 
-pub fn counting_rollaways(subject: Subject) -> Subject {
+pub fn counting_rollaways(subject: Subject, most: Size?) -> Subject {
   match subject {
-    :guests(count) => :with_rollaways([Group { kind: :anyone, count }])
-    :party(members) => :with_rollaways(members)
+    :guests(count) => :with_rollaways([Group { kind: :anyone, count }], most)
+    :party(members) => :with_rollaways(members, most)
     else => subject
   }
+}
+
+// How many rollaways a phrase promises, if it gives a number. Missing one would let people count on
+// them all, so other words may come between, as in "an optional rollaway". Such a number has to
+// agree with the noun, and be no part of what else is `offered`, but for the 1 in "sleeps 3 + 1".
+fn numbered_rollaways(sentence: Sentence, phrase: Phrase, offered: [Phrase]) -> Size? {
+  :furniture(:rollaway, count) = phrase.subject else return none
+  if has_number(sentence, phrase.from) { return count }
+
+  is_plural = sentence.word(phrase.to - 1).ends_with("s")
+  for at in reverse 0..phrase.from {
+    is_added = sentence.word(at - 1) is "+" | "plus"
+    if not is_added and offered.any(it => it.from <= at < it.to) { break }
+
+    // Further off, it may count something else, as in "in two rooms, using rollaways".
+    if is_plural and (parts_clauses(sentence, at) or at < phrase.from - 3) { break }
+    number = sentence.number(at) else 1
+    if has_number(sentence, at) and is_plural == (number > 1) { return max(number, count) }
+  }
+
+  none
 }
 
 pub fn read_name(name: Str) -> List<Promise> {

@@ -28,6 +28,12 @@ pub spec fn extends(extended: Offer, offer: Offer, house: Inn) -> Bool {
     }
 }
 
+// An extended offer as it is for a party that asks for at `most` this many, if that's given.
+pub fn at_most(take offer: Offer, most: Size?) -> Offer {
+  if most is some(count) { offer.stay.rollaways = min(offer.stay.rollaways, count) }
+  offer
+}
+
 // The ages of the children who may have a rollaway, from the youngest.
 pub fn child_ages(house: Inn) -> List<Age> {
   [Need.low_bed, :any_bed, :full_bed]

@@ -49,6 +49,15 @@ test "raising the stock settles a challenge, which Undo brings back" {
   expect tab.value("Rollaways you own") == "2" and tab.is_visible("It all adds up")
 }
 
+test "a promise that takes more rollaways than it says holds back the listing, and says how many" {
+  tab = open_form(doubles(steps: [:room(5, :limit(4)), :room(5, :rollaways(2))]))
+  tab.type("Description", "Sleeps 4 with a rollaway.")
+  expect tab.texts(css(".note .title")) == ["The description of Double promises “Sleeps 4”"]
+  expect tab.is_visible("It takes 2 rollaways, but the sentence promises only 1.")
+  tab.type("Description", "Sleeps 4 with two rollaways.")
+  expect tab.is_visible("It all adds up")
+}
+
 test "the listing has a line for rollaways, and draws them only in the plans for extra sizes" {
   tab = open_form(garden_and_harbor())
   go_to(tab, "Listing")
