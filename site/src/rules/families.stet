@@ -2,7 +2,7 @@
 import ./ages { Age }
 import ./arrangement { Arrangement }
 import ./inn { Inn, Offer }
-import ./party { Party }
+import ./party { Party, keeps_age_rules }
 
 const parents = 2
 const child_ages: List<Age> = [8, 10, 6, 12]
@@ -11,12 +11,30 @@ const child_ages: List<Age> = [8, 10, 6, 12]
 // It's left as it is unless they can use just as many rollaways and cribs, so that it shows no
 // less.
 pub fn favor(house: Inn, extended: Offer, plan: Arrangement) -> Arrangement {
+  // Whoever is drawn, it's a plan for as many people, in the same rooms.
+  claim result.stay == plan.stay and result.guests.size == plan.guests.size
+  claim result.rollaways() == plan.rollaways()
+  claim every i, guest in plan.guests { (result.guests[i].need == :crib) == (guest.need == :crib) }
+
+  // Nobody new is drawn but a party with an adult, in the places that it's told when it books.
+  claim result == plan
+    or result.guests[0].age is none
+      and keeps_age_rules(result, house)
+      and family_for(plan) is some(group)
+      and group.book(house, extended) is :fits(told)
+      and result.guests == told.guests
+      and result.spots == told.spots
+
   family = family_for(plan) else return plan
   :fits(found) = family.book(house, extended) else return plan
-  if found.rollaways() != plan.rollaways() or in_cribs(found) != in_cribs(plan) { return plan }
 
-  // The stay of a plan for an advertised size has no rollaways.
-  arrangement.check(plan.stay, found.guests, found.spots) else plan
+  // A plan for an advertised size has a stay with no rollaways, and keeps it.
+  drawn = arrangement.check(plan.stay, found.guests, found.spots) else return plan
+  if drawn.rollaways() == plan.rollaways() and in_cribs(drawn) == in_cribs(plan) {
+    drawn
+  } else {
+    plan
+  }
 }
 
 // As many as the plan has in beds, and then its babies.
