@@ -7,9 +7,8 @@ import ./party { Party, keeps_age_rules }
 const parents = 2
 const child_ages: List<Age> = [8, 10, 6, 12]
 
-// The plan with a family in it, who sleep where they would if they booked the `extended` offer.
-// It's left as it is unless they can use just as many rollaways and cribs, so that it shows no
-// less.
+// The plan with a family in it, who sleep where they would if they booked the `extended` offer. It
+// stays as it is if they don't fit, or if they'd need another number of rollaways or cribs.
 pub fn favor(house: Inn, extended: Offer, plan: Arrangement) -> Arrangement {
   // Whoever is drawn, it's a plan for as many people, in the same rooms.
   claim result.stay == plan.stay and result.guests.size == plan.guests.size
