@@ -1,5 +1,6 @@
 // Reads what a description or a name promises. It goes by common English phrases, and can miss
 // others.
+import unicode
 import ./beds { Bed }
 import ./groups { Group, Kind }
 import ./inn { RoomType, Source }
@@ -63,7 +64,7 @@ const words_of_choice =
 // `neighbors` are the names of the rooms that this one has doors to.
 pub fn read(description: Str, neighbors: [Text] = []) -> List<Promise> {
   var found = List<Promise>()
-  for sentence in sentences.split(description) {
+  for sentence in sentences_in(description) {
     for_suite = any word in 0..sentence.word_count() { offers_a_door(sentence, word, neighbors) }
     offered = offered_in(sentence, :description)
     has_rollaway = offered.any(it => it.subject is :furniture(:rollaway, 1..))
@@ -78,6 +79,29 @@ pub fn read(description: Str, neighbors: [Text] = []) -> List<Promise> {
   }
 
   found
+}
+
+// A word such as "accommodates" is left out where it leads to beds, so that their number isn't
+// taken for people.
+fn sentences_in(description: Str) -> List<Sentence> {
+  sentences.split(description).map(whole => whole.without_words(at => leads_to_beds(whole, at)))
+}
+
+fn leads_to_beds(sentence: Sentence, at: Int) -> Bool {
+  if sentence.word(at) is not "accommodate" | "accommodates" | "sleeping" { return false }
+  if follows_a_denial(sentence, at) { return false }
+
+  start = past(sentence, at + 1, fillers)
+  beds = match read_range(sentence, start) {
+    some((top, end)) if sentence.number(start) != top => end - 1
+    else => start
+  }
+
+  if read_furniture(sentence, beds) is none { return false }
+
+  // The numbers in "room 7 accommodates cribs" and "accommodates 4 - queen bed" count no beds.
+  if not has_number(sentence, beds) { return not has_number(sentence, at - 1) }
+  unicode.trim(sentence.gap_before(beds + 1)) is "" | "×"
 }
 
 pub fn counting_rollaways(subject: Subject, most: Size?) -> Subject {
@@ -121,7 +145,7 @@ pub fn read_name(name: Str) -> List<Promise> {
 
 pub fn unread(room: RoomType) -> List<Unread> {
   [left_over(sentences.of_name(room.name), :name)]
-    + sentences.split(room.description).map(sentence => left_over(sentence, :description))
+    + sentences_in(room.description).map(sentence => left_over(sentence, :description))
 }
 
 fn left_over(sentence: Sentence, source: Source) -> Unread {
@@ -245,7 +269,7 @@ fn totals(list: [Listed]) -> List<Phrase> {
 
 // Whether a sentence that names one of these beds offers a choice, as "a king or two singles" does.
 pub fn offers_a_choice(description: Str, beds: [Bed]) -> Bool {
-  sentences.split(description).any(sentence => {
+  sentences_in(description).any(sentence => {
     offered_in(sentence, :description).any(phrase => {
       phrase.subject is :furniture(bed, _)
         and beds.has(bed)

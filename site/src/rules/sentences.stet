@@ -26,14 +26,20 @@ pub fn split(text: Str) -> List<Sentence> {
 // that it isn't taken to refuse what follows.
 pub fn of_name(name: Str) -> Sentence {
   whole = Sentence { text: name, words: words_in(name) }
-  var kept = List<Word>()
-  for at, word in whole.words {
+  whole.without_words(at => {
     next = whole.word(at + 1)
-    is_numbered = number_words.has(next) or next.bytes.first() is some('0'..='9')
-    if word.text != "no" or not is_numbered { kept.push(word) }
+    whole.word(at) == "no" and (number_words.has(next) or next.bytes.first() is some('0'..='9'))
+  })
+}
+
+// The words that are left out aren't read, but are still there in a quote.
+pub fn Sentence.without_words(self, is_left_out: fn(Int) -> Bool) -> Sentence {
+  var kept = List<Word>()
+  for at, word in @words {
+    if not is_left_out(at) { kept.push(word) }
   }
 
-  Sentence { text: name, words: kept }
+  Sentence { text: @text, words: kept }
 }
 
 // The text with this sentence cut. If that ended a line, the line still ends there.
@@ -108,6 +114,11 @@ pub fn Sentence.word(self, at: Int) -> Str {
 // The words from `from` up to `to`, as they were written.
 pub fn Sentence.quote(self, from: Int, to: Int) -> Text {
   @text[@words[from].from..@words[to - 1].to]
+}
+
+// What's written between this word and the one before it. The last gap comes after the last word.
+pub fn Sentence.gap_before(self, at: Int) -> Str {
+  @text[(@words.get(at - 1)?.to else 0)..(@words.get(at)?.from else @text.size)]
 }
 
 // Whether a colon, a dash or the like comes among the words from `from` up to `to`.
