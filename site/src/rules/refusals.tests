@@ -2,6 +2,7 @@
 import ./challenges
 import ./helpers { after, doubles, small_inn }
 import ./inn { Inn }
+import ./promises { Subject }
 
 fn reasons(house: Inn, text: Str) -> List<Text> {
   challenges.of(after(house, [:room(5, :describe(text))])).map(it => it.detail)
@@ -32,4 +33,98 @@ test "a real refusal still promises nothing" {
     "Not suitable for a family of four.",
   )
   expect reasons(small_inn([:queen]), text) == []
+}
+
+fn subjects(text: Str) -> List<Subject> { promises.read(text).map(promise => promise.subject) }
+
+const marks = [" - ", " – ", "–", "—", " -- ", "--", "- ", " -", ": ", " | ", " • "]
+
+const offers = [
+  "can sleep six",
+  "6 guests",
+  "4 adults",
+  "2 adults and a baby",
+  "a family of five",
+  "two queen beds",
+  "bunks and cribs",
+  "an extra bed",
+  "a connecting door",
+  "crib guaranteed",
+  "guaranteed crib",
+  "a crib in every room",
+  "in every room, a crib",
+]
+
+const wordings = [
+  "not available", "not provided", "not included", "not allowed", "not possible", "unavailable",
+]
+
+// The harm is a promise that's listed unchecked, because something else was refused beside it.
+test "a promise is read just as it is alone, whatever is refused on the other side of a mark" {
+  (offer, mark) = (each(offers), each(marks))
+  alone = subjects(offer)
+  expect not alone.is_empty()
+  others: List<Text> = [
+    "no pets",
+    "not for pets",
+    "pets aren't allowed",
+    "aren't pets a bore",
+    "is not far",
+    "are not for pets",
+    "without stairs",
+    "we cannot park",
+    "never noisy",
+    "not for a child",
+    "a child is not allowed",
+    "no children under 5",
+    "parking not guaranteed",
+    "can't guarantee parking",
+    "no guarantee of parking",
+  ]
+
+  for other in others + wordings.map(it => "parking {it}") {
+    for text in ["{offer}{mark}{other}.", "{other}{mark}{offer}."] {
+      // This is the range of guests "5–6".
+      if text.contains("5–") and offer[0].is_digit() { continue }
+      expect (text, subjects(text)) == (text, alone)
+    }
+  }
+}
+
+test "the six wordings cross one mark, if they come first after it or are the whole clause before" {
+  (wording, mark) = (each(wordings), each(marks))
+  for offer in [
+    "6 guests", "groups of 5–6", "two queen beds", "cribs or cots", "a connecting door",
+  ] {
+    for text in [
+      "{offer}{mark}{wording}.",
+      "{offer}{mark}{wording} in this room.",
+      "{wording}{mark}{offer}.",
+      "Sorry, {wording}{mark}{offer}.",
+      "Quiet – {wording}: {offer}.",
+    ] {
+      expect (text, subjects(text)) == (text, [])
+    }
+
+    for text in [
+      "{offer}{mark}are {wording}.",
+      "{offer}{mark}parking{mark}{wording}.",
+      "{wording} today{mark}{offer}.",
+      "{wording}{mark}parking{mark}{offer}.",
+      "Parking{mark}{wording} – {offer}.",
+      "Parking is near but {wording} – {offer}.",
+    ] {
+      expect (text, subjects(text)) == (text, subjects(offer))
+    }
+  }
+}
+
+test "a crib in every room may still be called not guaranteed, straight after a mark" {
+  text = "A crib in every room{each(marks)}{each("not guaranteed", "but not guaranteed")}."
+  expect subjects(text) == [:furniture(:crib, 1)]
+}
+
+test "a not across a mark hides no promise in a name either" {
+  name = "Suite for 6{each(marks)}Not for Pets"
+  expect promises.read_name(name).map(it => it.subject) == [:guests(6)]
 }
