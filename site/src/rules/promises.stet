@@ -52,6 +52,10 @@ const false_denials = "no more than, not more than, no charge, no cost, no fee, 
   + "no extra cost, no extra fee, no additional charge, no additional cost, no additional fee, "
   + "no smoking, not only, not just, not including, not counting, not far, not to be missed, t miss"
 
+// Only these refuse a promise that's on the other side of a dash or a colon.
+const plain_refusals =
+  "not available, not provided, not included, not allowed, not possible, unavailable"
+
 const denials_of_guarantee =
   "not, t, cannot, unable, never, nor, no longer, no means, no guaranteed, non guaranteed"
 
@@ -196,7 +200,7 @@ fn offered_in(sentence: Sentence, source: Source) -> List<Phrase> {
 fn phrases_in(sentence: Sentence, source: Source) -> List<Phrase> {
   var found = List<Phrase>(), at = 0
   while at < sentence.word_count() {
-    reading = read_phrase(sentence, at, source) else {
+    reading = read_to_break(sentence, at, source) else {
       at += 1
       continue
     }
@@ -215,6 +219,24 @@ fn phrases_in(sentence: Sentence, source: Source) -> List<Phrase> {
   }
 
   found
+}
+
+// A phrase may run over a dash or a colon, but then a refusal would too, as in "not for a child -
+// 6 adults". So one that's refused ends there, unless that's the dash of a range such as "5–6".
+fn read_to_break(sentence: Sentence, at: Int, source: Source) -> Reading? {
+  reading = try read_phrase(sentence, at, source)
+  for next in at + 1..reading.end {
+    is_range = sentence.gap_before(next) == "–"
+      and sentence.number(next - 1) is not none
+      and sentence.number(next) is not none
+    if sentence.has_break(next - 1, next + 1)
+        and not is_range
+        and is_denied(sentence, at, reading) {
+      return read_phrase(sentence.without_words(word => word >= next), at, source)
+    }
+  }
+
+  reading
 }
 
 // A bed that follows a comma or a word such as "and" is in the same list as the one before, unless
@@ -562,7 +584,7 @@ fn find_guarantee(sentence: Sentence, subject: Int) -> Int? {
   verb = find_before(sentence, subject, "guarantee, guarantees")
   for at in 0..sentence.word_count() {
     if (sentence.word(at) == "guaranteed" or verb == at)
-        and not follows(sentence, at, denials_of_guarantee) {
+        and find_denial(sentence, at, denials_of_guarantee) is none {
       return at
     }
   }
@@ -575,20 +597,33 @@ fn find_every_room(sentence: Sentence, bed: Phrase) -> (Int, Int)? {
   for at in 0..sentence.word_count() {
     end = sentence.phrase(at, "in every room, in each room, in all rooms") else continue
     if is_negated(sentence, at) or is_said_of_another(sentence, bed, at, end) { continue }
-    if any word in 0..sentence.word_count() { takes_back(sentence, word) } { return none }
+    if any word in 0..sentence.word_count() { takes_back(sentence, word, bed, at) } { return none }
     return (at, end)
   }
 
   none
 }
 
-fn takes_back(sentence: Sentence, at: Int) -> Bool {
-  sentence.phrase(at, "on request, upon request, no guarantee, no guarantees") is not none
+// Whether the word at this position takes back a bed that the words at `every_room` promise. Across
+// a dash or a colon, a denied guarantee may be about something else, unless that's all that's said.
+fn takes_back(sentence: Sentence, at: Int, bed: Phrase, every_room: Int) -> Bool {
+  if sentence.phrase(at, "on request, upon request") is not none { return true }
+  if sentence.phrase(at, "not guaranteed, but not guaranteed, no guarantee, no guarantees")
+        is some(end)
+      and ends_a_count(sentence, end)
+      and every_room < at
+      and not sentence.has_break(every_room, at) {
+    return true
+  }
+
+  is_denial = sentence.phrase(at, "no guarantee, no guarantees") is not none
     or sentence.word(at) is "guarantee" | "guaranteed" and is_negated(sentence, at)
+  is_denial
+    and [bed.from, every_room].any(it => not sentence.has_break(min(at, it), max(at, it) + 1))
 }
 
 fn is_negated(sentence: Sentence, at: Int) -> Bool {
-  find_before(sentence, at, denials_of_guarantee) is some(denial)
+  find_denial(sentence, at, denials_of_guarantee) is some(denial)
     and sentence.phrase(denial, false_denials) is none
 }
 
@@ -596,7 +631,11 @@ fn is_negated(sentence: Sentence, at: Int) -> Bool {
 // room, and a crib" and "a crib, and a TV in every room". In doubt, they're about the bed.
 fn is_said_of_another(sentence: Sentence, bed: Phrase, from: Int, to: Int) -> Bool {
   if sentence.word(from - 1) is "" | "one" or parts_clauses(sentence, from - 1) { return false }
-  if from < bed.from { return parts_clauses(sentence, to) }
+  if from < bed.from {
+    opens_on_the_bed = sentence.has_break(from - 1, from + 1) and bed.from == to + 1
+    return parts_clauses(sentence, to) and not opens_on_the_bed
+  }
+
   for at in bed.to..from {
     if sentence.word(at) is ";" | "but" { return true }
     if sentence.word(at) == "," { return sentence.word(at + 1) is "and" | "but" }
@@ -608,19 +647,37 @@ fn is_said_of_another(sentence: Sentence, bed: Phrase, from: Int, to: Int) -> Bo
 // "Sleeps" is never denied, since that would be "doesn't sleep".
 fn is_denied(sentence: Sentence, at: Int, reading: Reading) -> Bool {
   if sentence.word(at) is "sleeps" | "accommodates" { return false }
-  end = past_paired_beds(sentence, at, reading) else reading.end
-  follows_a_denial(sentence, at)
-    or sentence.phrase(end, "not, are not, is not, aren t, isn t, unavailable") is not none
-      and sentence.phrase(end, false_denials) is none
+  follows_a_denial(sentence, at) or precedes_a_denial(sentence, at, reading)
 }
 
-// A denial stops at a dash or a colon, as in "no pets - two queen beds", unless it's a heading such
-// as "not available:".
 fn follows_a_denial(sentence: Sentence, at: Int) -> Bool {
-  denial = find_before(sentence, at, "no, not, t, cannot, without, unsuitable") else return false
-  sentence.phrase(denial, false_denials) is none
-    and (not sentence.has_break(denial, at + 1)
-      or sentence.word(denial + 1) is "available" | "provided" | "included")
+  follows_a_heading(sentence, at)
+    or find_denial(sentence, at, "no, not, t, cannot, without, unsuitable") is some(denial)
+      and sentence.phrase(denial, false_denials) is none
+}
+
+// Whether a plain refusal is the whole clause before a dash or a colon, as in "not available:
+// cribs".
+fn follows_a_heading(sentence: Sentence, at: Int) -> Bool {
+  start = find_before(sentence, at, plain_refusals) else return false
+  end = sentence.phrase(start, plain_refusals) else panic("it was just found")
+  if not sentence.has_break(end - 1, end + 1) or sentence.has_break(end, at + 1) { return false }
+  if sentence.word(start - 1) is "" | "," | ";" | "(" { return true }
+
+  // Before a dash, it's about what came earlier, as in "parking: not available - two queen beds".
+  (sentence.has_break(start - 1, start + 1) or parts_clauses(sentence, start - 1))
+    and sentence.gap_before(end).has(':')
+}
+
+// After a dash or a colon, a plain refusal has to come first, as in "cribs - not available".
+fn precedes_a_denial(sentence: Sentence, at: Int, reading: Reading) -> Bool {
+  start = past_paired_beds(sentence, at, reading) else reading.end
+  end = sentence.phrase(start, "not, are not, is not, aren t, isn t, unavailable") else return false
+  if sentence.phrase(start, false_denials) is not none { return false }
+  not sentence.has_break(reading.end - 1, end) or any word in start..end {
+    sentence.phrase(word, plain_refusals) is not none
+      and not sentence.has_break(reading.end - 1, word)
+  }
 }
 
 // Two kinds of bed share a verb if they open a clause with no number, as in "cribs and extra beds
@@ -641,6 +698,12 @@ fn has_number(sentence: Sentence, at: Int) -> Bool {
 
 fn follows(sentence: Sentence, at: Int, words: Str) -> Bool {
   find_before(sentence, at, words) is not none
+}
+
+// A denial stops at a dash or a colon, as in "no pets - two queen beds".
+fn find_denial(sentence: Sentence, at: Int, denials: Str) -> Int? {
+  denial = try find_before(sentence, at, denials)
+  if sentence.has_break(denial, at + 1) { none } else { denial }
 }
 
 // Where one of the words comes shortly before this position, in the same clause.

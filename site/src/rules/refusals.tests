@@ -79,7 +79,6 @@ test "a promise is read just as it is alone, whatever is refused on the other si
     "no children under 5",
     "parking not guaranteed",
     "can't guarantee parking",
-    "no guarantee of parking",
   ]
 
   for other in others + wordings.map(it => "parking {it}") {
@@ -120,11 +119,18 @@ test "the six wordings cross one mark, if they come first after it or are the wh
 }
 
 test "a crib in every room may still be called not guaranteed, straight after a mark" {
-  text = "A crib in every room{each(marks)}{each("not guaranteed", "but not guaranteed")}."
-  expect subjects(text) == [:furniture(:crib, 1)]
+  start = "A crib in every room{each(marks)}"
+  expect subjects(start + each("not guaranteed.", "but not guaranteed.", "no guarantee."))
+    == [:furniture(:crib, 1)]
+  expect subjects("{start}no guarantee of parking.") == [:guaranteed_cribs(1)]
 }
 
 test "a not across a mark hides no promise in a name either" {
-  name = "Suite for 6{each(marks)}Not for Pets"
+  name = "Suite for 6 Guests{each(marks)}Not for Pets"
   expect promises.read_name(name).map(it => it.subject) == [:guests(6)]
+}
+
+test "a number that isn't read before a mark is questioned, though a not follows" {
+  expect reasons(small_inn([:queen]), "Room for six{each(marks)}not for pets.")
+    == ["Is 6 about guests? The room is advertised for 2."]
 }

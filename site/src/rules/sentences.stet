@@ -123,7 +123,7 @@ pub fn Sentence.gap_before(self, at: Int) -> Str {
 
 // Whether a colon, a dash or the like comes among the words from `from` up to `to`.
 pub fn Sentence.has_break(self, from: Int, to: Int) -> Bool {
-  [":", " - ", "–", "—", "|", "•"].any(mark => @quote(from, to).contains(mark))
+  [":", " -", "- ", "--", "–", "—", "|", "•"].any(mark => @quote(from, to).contains(mark))
 }
 
 // If one of the phrases starts at this word, returns where the first such one ends. They're parted
