@@ -226,3 +226,27 @@ test "a number that's added to a total counts both the people and the rollaways"
     == ["The room has space for only 1 rollaway."]
   expect reasons(house, "Sleeps 4 + 1 rollaway.") == ["Beds for only 4, counting rollaways."]
 }
+
+test "a rollaway that plus joins on is for one more person" {
+  for text in [
+    "Sleeps 3 plus an extra bed.",
+    "Sleeps 3 plus extra bed.",
+    "Sleeps 3 adults + 1 extra bed.",
+    "Sleeps 3 guests plus one extra bed.",
+  ] {
+    expect (text, reasons(doubles(), text)) == (text, ["Beds for only 3, counting rollaways."])
+  }
+
+  for text in [
+    "Sleeps 2 plus an extra bed.",
+    "Sleeps 2 adults + 1 extra bed.",
+    "Sleeps 3 with an extra bed.",
+  ] {
+    expect reasons(doubles(), text) == []
+    expect reasons(doubles(steps: [:rollaway_age(8)]), text) == []
+  }
+
+  expect reasons(roomy(), "Sleeps 2 adults plus two extra beds.") == []
+  expect reasons(roomy(), "Sleeps 3 adults plus two extra beds.")
+    == ["Beds for only 4, counting rollaways."]
+}
