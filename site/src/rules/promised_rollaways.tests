@@ -250,3 +250,68 @@ test "a rollaway that plus joins on is for one more person" {
   expect reasons(roomy(), "Sleeps 3 adults plus two extra beds.")
     == ["Beds for only 4, counting rollaways."]
 }
+
+// The harm is a guest who comes for the extra bed, and finds that it was already counted.
+test "however people and rollaways are added, the sentence passes just if they all have a bed" {
+  people =
+    each("Sleeps #", "Room for #", "Sleeps # max", "Sleeps # adults", "# guests", "A family of #")
+  (added, count) = each(
+    ("an extra bed", 1),
+    ("rollaway", 1),
+    ("extra beds", 1),
+    ("1 roll-away", 1),
+    ("an optional folding bed", 1),
+    ("a one-person rollaway", 1),
+    ("two extra beds", 2),
+    ("2 x rollaway", 2),
+    ("up to 2 rollaways", 2),
+    ("1 or 2 extra beds", 2),
+    ("two free rollaways", 2),
+    ("a rollaway and an extra bed", 2),
+    ("1 rollaway + 1 extra bed", 2),
+  )
+
+  // It's advertised for 3, so that no question stands in for a challenge.
+  house = doubles(steps: [
+    :room(5, :add_bed(:single)),
+    :room(5, :advertise(3)),
+    :room(5, :rollaways(count)),
+  ])
+  for size in 2..=4 {
+    for limit in 3..=6 {
+      for link in [" plus ", " + ", ", plus "] {
+        text = "{people.replace("#", "{size}")}{link}{added}."
+        found = challenges.of(described(after(house, [:room(5, :limit(limit))]), text))
+        is_true = size <= 3 and size + count <= limit
+        expect (text, found.map(it => it.title.contains(" promises ")))
+          == (text, List.filled(Int(not is_true), true))
+      }
+    }
+  }
+}
+
+test "a rollaway adds nobody unless plus joins it straight on to the people" {
+  for text in [
+    "Sleeps 3 with an extra bed.",
+    "Sleeps 3 in a queen plus an extra bed.",
+    "Sleeps 3: a queen bed + 1 rollaway.",
+    "Sleeps 3 plus a dog, with an extra bed.",
+    "Sleeps 2 plus a child on a rollaway.",
+    "Sleeps 2 + 1 on a rollaway.",
+  ] {
+    expect (text, reasons(doubles(), text)) == (text, [])
+  }
+
+  for text in [
+    "Sleeps 2 + 1 extra bed not available.",
+    "Sleeps 2 plus no extra beds.",
+    "It can't sleep 4 + 1 extra bed.",
+  ] {
+    expect (text, reasons(doubles(steps: [:room(5, :rollaways(0))]), text)) == (text, [])
+  }
+}
+
+test "a rollaway that's joined on in a name adds a person too" {
+  name = each("Suite for 2 + 1 Extra Bed", "Sleeps 2 Plus Rollaway")
+  expect reasons(doubles(steps: [:room(5, :name(name))]), "") == ["The room sleeps 2."]
+}
