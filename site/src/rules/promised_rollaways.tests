@@ -311,6 +311,11 @@ test "a rollaway adds nobody unless plus joins it straight on to the people" {
   }
 }
 
+test "a sum of people is kept whole, whatever is said of rollaways next" {
+  expect reasons(doubles(), "Sleeps 2+2 without extra beds.") == ["The room sleeps 2."]
+  expect reasons(doubles(), "Sleeps 2+1 plus rollaway.") == ["Beds for only 3, counting rollaways."]
+}
+
 test "a rollaway that's joined on in a name adds a person too" {
   name = each("Suite for 2 + 1 Extra Bed", "Sleeps 2 Plus Rollaway")
   expect reasons(doubles(steps: [:room(5, :name(name))]), "") == ["The room sleeps 2."]

@@ -32,6 +32,8 @@ data Reading { subject: Subject, end: Int }
 data Phrase { subject: Subject, from: Int, to: Int, is_refusal: Bool = false }
 data Listed { bed: Bed, count: Int, from: Int, to: Int }
 
+data Joined { count: Int, has_number: Bool, is_refused: Bool, end: Int }
+
 const door_phrases =
   "connecting door, connecting doors, connecting room, connecting rooms, interconnecting"
 
@@ -47,6 +49,7 @@ const describing_words = "x, large, big, small, extra, super, full size, comfort
   + "luxury, new, separate"
 
 const links = "and, &, plus, +, as well as"
+const pluses = "plus, +"
 
 const false_denials = "no more than, not more than, no charge, no cost, no fee, no extra charge, "
   + "no extra cost, no extra fee, no additional charge, no additional cost, no additional fee, "
@@ -125,8 +128,9 @@ fn numbered_rollaways(sentence: Sentence, phrase: Phrase, offered: [Phrase]) -> 
 
   is_plural = sentence.word(phrase.to - 1).ends_with("s")
   for at in reverse 0..phrase.from {
+    if sentence.word(at) is "+" | "plus" { break }
     is_added = sentence.word(at - 1) is "+" | "plus"
-    if not is_added and offered.any(it => it.from <= at < it.to) { break }
+    if not is_added and offered.any(it => it.from <= at < it.to <= phrase.from) { break }
 
     // Further off, it may count something else, as in "in two rooms, using rollaways".
     if is_plural and (parts_clauses(sentence, at) or at < phrase.from - 3) { break }
@@ -206,19 +210,62 @@ fn phrases_in(sentence: Sentence, source: Source) -> List<Phrase> {
     }
 
     is_refusal = is_denied(sentence, at, reading)
-    if is_refusal or not is_aside(sentence, at, reading) {
-      found.push(Phrase { subject: reading.subject, from: at, to: reading.end, is_refusal })
+    phrase = Phrase { subject: reading.subject, from: at, to: reading.end, is_refusal }
+    if is_refusal {
+      found.push(phrase)
+    } else if not is_aside(sentence, at, reading) {
+      found.push(with_extra_sleepers(sentence, phrase))
     }
 
-    // The 2 in "sleeps 3 + 2 rollaways" counts the beds as well as the people.
-    last = reading.end - 1
-    is_shared = sentence.word(last - 1) is "+" | "plus"
-      and sentence.number(last) is not none
-      and read_rollaways(sentence, last) is not none
-    at = if is_shared { last } else { reading.end }
+    at = reading.end
   }
 
   found
+}
+
+// Each rollaway that "plus" joins on to people is for one more person, so the words "plus an extra
+// bed" are part of this phrase as well as being one of their own.
+fn with_extra_sleepers(sentence: Sentence, people: Phrase) -> Phrase {
+  var count = 0, to = people.to
+  while read_joined(sentence, to, if to == people.to { pluses } else { links }) is some(beds) {
+    if beds.is_refused or to > people.to and not beds.has_number { break }
+    (count, to) = (count + beds.count, beds.end)
+  }
+
+  match people.subject {
+    :guests(size) => Phrase { ..people, subject: :guests(size + count), to }
+    :party(members) if count > 0 => Phrase {
+      ..people,
+      subject: :party(members + [Group { kind: :anyone, count }]),
+      to,
+    }
+    else => people
+  }
+}
+
+// Rollaways straight after one of these links. Up to two other words may come before their name, as
+// in "plus an optional rollaway".
+fn read_joined(sentence: Sentence, at: Int, wanted: Str) -> Joined? {
+  start = past(sentence, try past_link(sentence, at, wanted), fillers)
+  is_numbered = has_number(sentence, start)
+  (count, rest) = read_range(sentence, start) else (1, start + Int(is_numbered))
+  for from in start..=rest + 2 {
+    if from >= rest
+        and (ends_a_count(sentence, from)
+          or sentence.phrase(from, "for, but, plus, +, &") is not none) {
+      break
+    }
+
+    beds = read_rollaways(sentence, from) else continue
+    is_refused = is_denied(sentence, from, beds)
+
+    // Then the number isn't theirs, as in "sleeps 2 + 2 without extra beds".
+    if from >= rest and (is_refused or has_number(sentence, from)) { break }
+    if sentence.has_break(rest - 1, beds.end) { break }
+    return Joined { count, has_number: is_numbered, is_refused, end: beds.end }
+  }
+
+  none
 }
 
 // A phrase may run over a dash or a colon, but then a refusal would too, as in "not for a child -
@@ -342,14 +389,23 @@ fn read_introduced(sentence: Sentence, at: Int) -> Reading? {
 
   (count, end) = try read_count(sentence, start)
   reading = read_party(sentence, Group { kind: :anyone, count }, end)
-  if sure is none and reading.end == end and not ends_a_count(sentence, end) { return none }
-  reading
+  is_people = sure is not none
+    or reading.end > end
+    or ends_a_count(sentence, end)
+    or read_joined(sentence, end, pluses) is not none
+  if is_people { reading } else { none }
 }
 
 fn past(sentence: Sentence, at: Int, phrases: Str) -> Int {
   var end = at
   while sentence.phrase(end, phrases) is some(next) { end = next }
   end
+}
+
+// Where one of the links ends, if it comes next, as it does in "max, plus".
+fn past_link(sentence: Sentence, at: Int, wanted: Str) -> Int? {
+  mark = past(sentence, at, fillers)
+  sentence.phrase(if sentence.word(mark) is "," | "(" { mark + 1 } else { mark }, wanted)
 }
 
 // "Room for two" is about people, but "room for two suitcases" isn't.
@@ -388,9 +444,7 @@ fn read_party(sentence: Sentence, first: Group, at: Int) -> Reading {
 // Such as "plus a baby" or ", and up to two teens". This and the next five return what they read,
 // and the position of the word after it.
 fn read_added(sentence: Sentence, at: Int, earlier: [Group]) -> (Group, Int)? {
-  mark = past(sentence, at, fillers)
-  link = if sentence.word(mark) is "," | "(" { mark + 1 } else { mark }
-  after = try sentence.phrase(link, links)
+  after = try past_link(sentence, at, links)
   start = past(sentence, sentence.phrase(after, "their") else after, fillers)
   if sentence.phrase(start, "baby, infant, toddler, child, kid, teen, teenager, adult") is some(end)
       and ends_a_count(sentence, end) {
@@ -400,7 +454,7 @@ fn read_added(sentence: Sentence, at: Int, earlier: [Group]) -> (Group, Int)? {
   (group, end) = try read_group(sentence, start)
 
   // After a total, "and" may only begin a clause, as in "sleeps 4, and two children can share".
-  if earlier.last()?.kind == :anyone and sentence.word(link) == "and" {
+  if earlier.last()?.kind == :anyone and sentence.word(after - 1) == "and" {
     if not ends_a_count(sentence, end) and sentence.phrase(end, links) is none { return none }
   }
 
@@ -452,7 +506,8 @@ fn read_count(sentence: Sentence, at: Int) -> (Int, Int)? {
   if sentence.word(end) is "+" | "plus"
       and read_range(sentence, end + 1) is some((second, noun))
       and read_kind(sentence, noun) is none | some((:anyone, _))
-      and sentence.phrase(noun, "crib, cot") is none {
+      and sentence.phrase(noun, "crib, cot") is none
+      and read_joined(sentence, end, pluses) is none {
     return (first + second, noun)
   }
 
