@@ -149,6 +149,28 @@ test "people may count on only as many rollaways as their sentence promises" {
   }
 }
 
+test "a rollaway in the singular is one, unless a number counts more" {
+  for text in [
+    "Sleeps 4 with the rollaway.",
+    "Sleeps 4 with rollaway.",
+    "Sleeps 4 with an adult-size rollaway.",
+    "Sleeps 4 with a one-person rollaway.",
+    "Sleeps 4 with a rollaway ($20 for extra beds).",
+    "It can accommodate one extra bed, and then sleeps 4.",
+  ] {
+    expect (text, reasons(roomy(), text)) == (text, [takes_two])
+  }
+
+  for text in [
+    "Sleeps 3 with the rollaway.",
+    "Sleeps 4 with extra beds.",
+    "Sleeps 4 with 2 x rollaway.",
+    "Sleeps 4 with two extra beds ($20 per rollaway).",
+  ] {
+    expect (text, reasons(roomy(), text)) == (text, [])
+  }
+}
+
 test "the number of rollaways is blamed only if more would keep the promise" {
   expect reasons(roomy(), "Sleeps 5 with a rollaway.") == ["Beds for only 4, counting rollaways."]
   expect reasons(after(roomy(), [:rollaway_age(8)]), "Sleeps 4 adults with a rollaway.")
