@@ -76,7 +76,7 @@ pub fn read(description: Str, neighbors: [Text] = []) -> List<Promise> {
     offered = offered_in(sentence, :description)
     has_rollaway = offered.any(it => it.subject is :furniture(:rollaway, 1..))
     phrases = offered + bed_lists(sentence, offered).flat_map(list => totals(list))
-    most = phrases.filter_map(phrase => numbered_rollaways(sentence, phrase, offered)).max()
+    most = promised_rollaways(sentence, phrases, offered)
     for phrase in phrases {
       said = as_guarantee(sentence, phrase) else phrase
       quote = sentence.quote(said.from, said.to)
@@ -119,27 +119,58 @@ pub fn counting_rollaways(subject: Subject, most: Size?) -> Subject {
   }
 }
 
+// How many rollaways a sentence promises. It's none if they're only in the plural, with no number.
+fn promised_rollaways(sentence: Sentence, phrases: [Phrase], offered: [Phrase]) -> Size? {
+  named = offered.filter(it => it.subject is :furniture(:rollaway, _))
+  var counts = phrases.filter_map(phrase => numbered_rollaways(sentence, phrase, offered))
+  if not named.all(it => is_plural(sentence, it)) { counts.push(1) }
+
+  // A number after the noun may count something else, so it's used only in place of "all".
+  counts.max() else named.filter_map(it => number_after(sentence, it)).max()
+}
+
 // How many rollaways a phrase promises, if it gives a number. Missing one would let people count on
-// them all, so other words may come between, as in "an optional rollaway". Such a number has to
-// agree with the noun, and be no part of what else is `offered`, but for the 1 in "sleeps 3 + 1".
+// them all, so other words may come between, as in "two free rollaways". Such a number has to agree
+// with the noun, and be no part of what else is `offered`, but for the 1 in "sleeps 3 + 1".
 fn numbered_rollaways(sentence: Sentence, phrase: Phrase, offered: [Phrase]) -> Size? {
   :furniture(:rollaway, count) = phrase.subject else return none
   if has_number(sentence, phrase.from) { return count }
 
-  is_plural = sentence.word(phrase.to - 1).ends_with("s")
+  are_several = is_plural(sentence, phrase)
   for at in reverse 0..phrase.from {
     if sentence.word(at) is "+" | "plus" { break }
     is_added = sentence.word(at - 1) is "+" | "plus"
     if not is_added and offered.any(it => it.from <= at < it.to <= phrase.from) { break }
 
     // Further off, it may count something else, as in "in two rooms, using rollaways".
-    if is_plural and (parts_clauses(sentence, at) or at < phrase.from - 3) { break }
-    number = sentence.number(at) else 1
-    if has_number(sentence, at) and is_plural == (number > 1) { return max(number, count) }
+    is_far = parts_clauses(sentence, at) or sentence.word(at) == "for" or at < phrase.from - 3
+    if are_several and is_far { break }
+
+    number = loose_count(sentence, at) else continue
+    agrees = if are_several { number > 1 or sentence.word(at + 1) == "of" } else { number <= 1 }
+    if agrees { return max(number, count) }
   }
 
   none
 }
+
+// The number at this position, unless it's a price or a measure.
+fn loose_count(sentence: Sentence, at: Int) -> Int? {
+  if sentence.word(at) is "a" | "an" { return 1 }
+  if sentence.phrase(at, "couple of, pair of") is not none { return 2 }
+  if sentence.is_price(at) or sentence.bare_numbers(at).is_empty() { return none }
+  sentence.number(at)
+}
+
+// Such as the 1 in "extra beds (max 1)".
+fn number_after(sentence: Sentence, beds: Phrase) -> Size? {
+  start = past(sentence, beds.to, "(, x, {fillers}")
+  (count, end) = try read_range(sentence, start)
+  is_alone = sentence.word(end) is "" | "," | ";" | "(" | ")" | "max"
+  if is_alone and not sentence.is_price(start) { count } else { none }
+}
+
+fn is_plural(sentence: Sentence, beds: Phrase) -> Bool { sentence.word(beds.to - 1).ends_with("s") }
 
 pub fn read_name(name: Str) -> List<Promise> {
   sentence = sentences.of_name(name)
@@ -247,8 +278,13 @@ fn with_extra_sleepers(sentence: Sentence, people: Phrase) -> Phrase {
 // in "plus an optional rollaway".
 fn read_joined(sentence: Sentence, at: Int, wanted: Str) -> Joined? {
   start = past(sentence, try past_link(sentence, at, wanted), fillers)
-  is_numbered = has_number(sentence, start)
-  (count, rest) = read_range(sentence, start) else (1, start + Int(is_numbered))
+  is_numbered = has_number(sentence, start) and not sentence.is_price(start)
+  (count, rest) = if is_numbered {
+    read_range(sentence, start) else (1, start + 1)
+  } else {
+    (1, start)
+  }
+
   for from in start..=rest + 2 {
     if from >= rest
         and (ends_a_count(sentence, from)
@@ -592,6 +628,8 @@ fn read_furniture(sentence: Sentence, at: Int) -> Reading? {
 // Such as "an extra bed" or "two single rollaways". "Extra" may describe a bed or begin its name,
 // so the name is looked for before each describing word is passed.
 fn read_rollaways(sentence: Sentence, at: Int) -> Reading? {
+  if sentence.is_price(at) { return none }
+
   count = if sentence.word(at) is "a" | "an" { some(1) } else { sentence.number(at) }
   var start = if count is none { at } else { at + 1 }
   loop {
@@ -602,8 +640,12 @@ fn read_rollaways(sentence: Sentence, at: Int) -> Reading? {
     }
 
     if count is none { return none }
-    start = try (sentence.phrase(start, describing_words)
-      else sentence.phrase(start, "single, twin, folding"))
+    start = if sentence.is_price(start) {
+      start + 1
+    } else {
+      try (sentence.phrase(start, describing_words)
+        else sentence.phrase(start, "single, twin, folding"))
+    }
   }
 }
 

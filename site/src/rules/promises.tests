@@ -254,7 +254,8 @@ test "people count on the rollaways that are named, whatever they cost and whate
     ("#(s)", 1),
     ("one of our #s", 1),
     ("#s (max 1)", 1),
-    ("#s: 2", 2),
+    ("#s (x 1)", 1),
+    ("2 of them using the #", 1),
     ("2 x #", 2),
     ("two #s", 2),
     ("two $20 #s", 2),
@@ -285,6 +286,11 @@ test "people count on the rollaways that are named, whatever they cost and whate
       expect (start, counted_on("{start} ($20 per rollaway).")) == (start, count else 1)
     }
   }
+}
+
+test "a number after the noun is read only in place of all, since it may count something else" {
+  expect counted_on("Sleeps 7 with rollaways: 2.") == 2
+  expect counted_on("Sleeps 7 with a rollaway (extra beds: 20).") == 1
 }
 
 test "a price isn't a number of rollaways to find space for, or of people to put in them" {

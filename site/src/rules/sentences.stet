@@ -150,6 +150,19 @@ pub fn Sentence.number(self, at: Int) -> Int? {
   (word.strip_suffix("x") else word).to_int()
 }
 
+const currency_signs = ["$", "€", "£", "¥"]
+
+// Whether the word is a sum of money, as in "$20", "20 €" and "USD 20". The "two" of "two $20 beds"
+// isn't.
+pub fn Sentence.is_price(self, at: Int) -> Bool {
+  if @number(at) is none { return false }
+  (before, after) = (unicode.trim(@gap_before(at)), unicode.trim(@gap_before(at + 1)))
+  currency_signs.any(sign => before.ends_with(sign))
+    or @phrase(at - 1, "usd, eur, gbp") is not none
+    or @phrase(at + 1, "usd, eur, gbp") is not none and @number(at + 2) is none
+    or currency_signs.any(sign => after.starts_with(sign)) and @number(at + 1) is none
+}
+
 // README.md lists these. "In" isn't one, because of "six in all".
 const units = [
   "second", "seconds", "min", "mins", "minute", "minutes", "hr", "hrs", "hour", "hours", "day",
