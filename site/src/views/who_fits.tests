@@ -1,5 +1,6 @@
-import test_tabs { css, in_row }
-import ../reading { enter, open_listing }
+import test_tabs { BrowserTab, css, in_row }
+import ../reading { enter, go_to, open_form, open_listing }
+import ../rules/helpers { after, mended_heron }
 
 with test_tabs
 
@@ -38,4 +39,43 @@ test "a guest can ask about their own party" {
   expect tab.texts(css(".will-we-fit .matches button")) == [hayloft]
   tab.type("Age of child 1", "Age 5")
   expect tab.is_visible("No one booking fits this party")
+}
+
+// The widths of A4 and Letter, in pixels, inside Chromium's usual margins.
+const a4 = 718
+const letter = 740
+
+fn rooms_by_row(tab: BrowserTab) -> List<List<Text>> {
+  List.filled_by(samples.size, at => tab.texts(css("tbody tr:nth-child({at + 1}) .matches button")))
+}
+
+// A word is broken only if it's wider than its column. The names share a column, and the widest
+// word is "generations", so if any is broken, that name has more lines than words.
+fn broken_names(tab: BrowserTab) -> List<Text> {
+  boxes = tab.bounding_boxes(css(".party b"))
+  expect boxes.size == samples.size
+
+  tab.resize(4000, 1000)
+  line = tab.bounding_boxes(css(".party b")).map(box => box.height).min() else panic("no names")
+  var broken = List<Text>()
+  for at, sample in samples {
+    if (boxes[at].height / line).round() > F64(sample.name.words().list().size) {
+      broken.push(sample.name)
+    }
+  }
+
+  broken
+}
+
+test "in print, the parties' names are whole, and each row has the rooms that it has on the screen" {
+  set_time_limit(120s)
+  tab = open_form(after(mended_heron(), [:add_door(7, 5), :add_door(7, 6)]))
+  go_to(tab, "Listing")
+  on_screen = rooms_by_row(tab)
+  expect on_screen[0].size == 6
+
+  tab.set_printing(true)
+  tab.resize(each(a4, letter), 1000)
+  expect rooms_by_row(tab) == on_screen
+  expect broken_names(tab) == []
 }
