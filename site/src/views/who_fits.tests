@@ -1,6 +1,7 @@
 import test_tabs { BrowserTab, css, in_row }
 import ../reading { enter, go_to, open_form, open_listing }
-import ../rules/helpers { after, mended_heron }
+import ../rules/helpers { after, doubles, mended_heron }
+import ../rules/inn { Door, Inn, RoomType }
 
 with test_tabs
 
@@ -78,4 +79,30 @@ test "in print, the parties' names are whole, and each row has the rooms that it
   tab.resize(each(a4, letter), 1000)
   expect rooms_by_row(tab) == on_screen
   expect broken_names(tab) == []
+}
+
+// Each room type has a door to the next.
+fn row_of_rooms(count: Size, name: Str) -> Inn {
+  rooms = List.filled_by(count, id => RoomType { ..doubles().rooms[0], id, name })
+  doors = List.filled_by(count - 1, at => {
+    Door { id: count + at, first: at, second: at + 1, advertised: 4 }
+  })
+
+  Inn { ..doubles(), rooms, doors, next_id: 2 * count }
+}
+
+// The harm is a sheet that a guest can't read, because the rooms have taken up its width.
+test "whatever the rooms and the margins, no printed name is broken and nothing runs off the page" {
+  set_time_limit(120s)
+  (count, name) =
+    each<(Size, Text)>((1, "Attic"), (12, "The Old Coach House Garden Suite"), (3, "W".repeat(60)))
+  tab = open_form(row_of_rooms(count, name))
+  go_to(tab, "Listing")
+  tab.set_printing(true)
+  for width in [600, 660, a4, letter, 1050] {
+    tab.resize(width, 1000)
+    expect not tab.overflows_horizontally(css("html, .listing section, table, td"))
+    expect tab.bounding_boxes(css("td, td button")).all(box => box.x + box.width <= F64(width))
+    expect (width, broken_names(tab)) == (width, [])
+  }
 }
