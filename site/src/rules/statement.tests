@@ -1,5 +1,5 @@
 import ./changes { Change }
-import ./helpers { after, mended_heron }
+import ./helpers { after, garden_and_harbor, mended_heron }
 
 fn listed(steps: [Change]) -> Listing {
   listing.publish(after(mended_heron(), steps)) else panic("it was held back")
@@ -66,7 +66,37 @@ test "the text has an arrangement for each advertised size" {
     """)
 }
 
-test "a pair's cribs aren't called guaranteed if one of them is only on request" {
+test "a pair's cribs aren't all called guaranteed if one of them is only on request" {
   expect facts_of(4, [:add_door(5, 7)]).last()
-    == "Up to 2 cribs are on request. One baby fits with up to 9 other guests."
+    == "A crib is guaranteed, and 1 more is on request. One baby fits with up to 9 other guests."
+}
+
+// What's said of babies for Garden and Harbor, which each have a queen and a crib. Garden's is
+// guaranteed, and two are owned.
+fn pair_says(steps: [Change]) -> Text {
+  nursery = [5, 6].flat_map(id => [Change.room(id, :rollaways(0)), :room(id, :add_bed(:crib))])
+    + [:room(5, :guarantee_cribs(true)), :own_cribs(2)]
+  finished =
+    listing.publish(garden_and_harbor(steps: nursery + steps)) else panic("it was held back")
+  about_babies(finished, finished.entries[2])
+}
+
+test "a pair says how many of its cribs are guaranteed, and how many more are on request" {
+  expect pair_says([])
+    == "A crib is guaranteed, and 1 more is on request. One baby fits with up to 4 other guests."
+  larger = [5, 6].flat_map(id => [Change.room(id, :limit(4)), :room(id, :add_bed(:crib))])
+  expect pair_says(larger + [:own_cribs(4)])
+    .starts_with("Up to 2 cribs are guaranteed, and 2 more are on request.")
+}
+
+test "a pair whose cribs are all of one kind names only that kind" {
+  expect pair_says([:room(6, :guarantee_cribs(true))]).starts_with("Up to 2 cribs are guaranteed.")
+  expect pair_says([:room(5, :guarantee_cribs(false))]).starts_with("Up to 2 cribs are on request.")
+  expect pair_says([:room(6, :remove_bed(:crib))]).starts_with("A crib is guaranteed.")
+}
+
+test "a crib that no guest could fill isn't counted, of either kind" {
+  (full, line) = each((5, "A crib is on request."), (6, "A crib is guaranteed."))
+  expect pair_says([:room(full, :limit(1)), :room(full, :advertise(1)), :advertise_door(7, 3)])
+    .starts_with(line)
 }

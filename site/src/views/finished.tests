@@ -1,6 +1,6 @@
 import test_tabs { css, open_tab }
 import ../reading { enter, go_to, open_form, open_listing, settle_example }
-import ../rules/helpers { doubles }
+import ../rules/helpers { doubles, garden_and_harbor }
 
 with test_tabs
 
@@ -61,6 +61,18 @@ test "a room's facts and the house's rules are stated" {
   ]
   expect tab.texts(css(".entry-5 .bed-crib .sleeper")) == ["1"]
   expect tab.texts(css(".house-rules li"))[2] == "Ages 6–12 (Children): any bed."
+}
+
+test "a pair's guaranteed crib is told from the one on request, on the page and in the text" {
+  tab = open_form(garden_and_harbor(steps: [
+    :room(5, :add_bed(:crib)), :room(6, :add_bed(:crib)), :room(5, :guarantee_cribs(true)),
+    :own_cribs(2),
+  ]))
+  go_to(tab, "Listing")
+  line = "A crib is guaranteed, and 1 more is on request. One baby fits with up to 4 other guests."
+  expect tab.texts(css(".entry-7 .facts li")).has(line)
+  tab.click("Copy as text")
+  expect (tab.copied() else "").contains("\n- {line}\n")
 }
 
 test "the listing can be copied or downloaded" {
