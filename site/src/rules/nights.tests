@@ -364,6 +364,60 @@ test "the listing's figures for rollaways are those of filling the beds in every
   expect larger > 100 and held_down > 40
 }
 
+// The most cribs that a party can fill in these rooms, and the most among those that are
+// guaranteed.
+fn fillable_cribs(house: Inn, offer: Offer) -> (Int, Int) {
+  (first, last) = (offer.rooms[0], offer.rooms[offer.rooms.size - 1])
+  others: List<Tally> = if offer.rooms.size == 2 { tallies(house, last) } else { [Tally {}] }
+  var total = 0, sure = 0
+  for a in tallies(house, first) {
+    for b in others {
+      if not a.has_adult and not b.has_adult or a.own + b.own > offer.advertised { continue }
+      kept = a.cribs * Int(first.guarantees_cribs) + b.cribs * Int(last.guarantees_cribs)
+      if a.cribs + b.cribs - kept > house.spare_cribs() { continue }
+      (total, sure) = (max(total, a.cribs + b.cribs), max(sure, kept))
+    }
+  }
+
+  (total, sure)
+}
+
+// How many cribs the facts call guaranteed, and how many on request.
+fn stated_cribs(facts: [Text]) -> (Int, Int) {
+  line = facts.first_where(it => it.contains("One baby"))?.cut('.').0 else return (0, 0)
+  first = if line.starts_with("A crib is") { 1 } else { figure([line], "Up to ") }
+  if line.contains("guaranteed") { (first, figure([line], ", and ")) } else { (0, first) }
+}
+
+test "the listing's cribs, guaranteed and on request, are those of filling the beds in every way" {
+  set_time_limit(120s)
+  var rng = random.new(16), of_both_kinds = 0
+  for _ in 0..800 {
+    var house = draw_night(edit rng).house
+    for edit room in house.rooms {
+      if room.beds.size < 8 { room.beds.push(:crib) }
+      room.guarantees_cribs = rng.chance(0.5)
+      room.count = 1 + rng.below(2)
+    }
+
+    house.cribs = house.cribs_needed() + rng.below(2)
+    finished = listing.publish(house) else continue
+    stock = statement.house_rules(finished).join(" ").cut_text("a stock of ").1?.cut('.').0.to_int()
+    for entry in finished.entries {
+      (guaranteed, on_request) = stated_cribs(statement.facts(finished, entry))
+
+      // The harm is parents who count on a crib that isn't kept for them, or that isn't in stock.
+      expect on_request <= (stock else 0)
+      expect guaranteed <= entry.offer.rooms.sum(room => room.cribs() * Int(room.guarantees_cribs))
+
+      expect (guaranteed + on_request, guaranteed) == fillable_cribs(house, entry.offer)
+      if guaranteed > 0 and on_request > 0 { of_both_kinds += 1 }
+    }
+  }
+
+  expect of_both_kinds > 20
+}
+
 // Each of an entry's plans, beside the one that it would have if no family were drawn.
 fn plans_of(house: Inn, entry: listing.Entry) -> List<(Arrangement, Arrangement)> {
   plain = capacity.by_size(house, entry.offer.stay)[..entry.offer.advertised]
