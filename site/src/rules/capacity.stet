@@ -62,6 +62,8 @@ pub spec fn backs_a_baby(found: Arrangement, stay: Stay) -> Bool {
 // The most cribs that one party can fill, which the limit or the stock may hold below the number
 // that there's space for. It may take an adult in each room.
 pub fn usable_cribs(house: Inn, offer: Offer) -> Int {
+  claim 0 <= result <= offer.cribs()
+
   age = ages_needing(house.bands, :crib).last() else return 0
   for count in reverse 1..=offer.cribs() {
     for adults in 1..=offer.rooms.size {
@@ -71,6 +73,14 @@ pub fn usable_cribs(house: Inn, offer: Offer) -> Int {
   }
 
   0
+}
+
+// The most cribs that one party can fill in the rooms that guarantee them.
+pub fn guaranteed_cribs(house: Inn, offer: Offer) -> Int {
+  // The harm is a guarantee of a crib that isn't kept for these rooms.
+  claim result <= inn.cribs_kept_for(offer.rooms)
+
+  usable_cribs(house, house.without_requested_cribs(offer))
 }
 
 // Arranges `size` guests, with as many adults as fit up to `most_adults`, and then the babies.

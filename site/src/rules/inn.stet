@@ -209,6 +209,18 @@ pub fn Inn.offers(self) -> List<Offer> {
   @rooms.map(room => @room_offer(room)) + @doors.filter_map(door => @door_offer(door))
 }
 
+// The offer without the cribs that are only on request.
+pub fn Inn.without_requested_cribs(self, offer: Offer) -> Offer {
+  claim result.cribs() == cribs_kept_for(offer.rooms)
+
+  rooms = offer.rooms.map(room => RoomType {
+    ..room,
+    beds: room.beds.filter(bed => room.guarantees_cribs or bed != :crib),
+  })
+
+  @offer(offer.id, rooms, offer.advertised)
+}
+
 // Whether a stay is the offer's, with just the rollaways that the innkeeper allows in it.
 pub spec fn Offer.lends_truly(self, stay: Stay, house: Inn) -> Bool {
   if @rollaways() == 0 { return stay == @stay }

@@ -76,11 +76,20 @@ fn for_ages(years: [ages.Age]) -> Text {
 
 fn about_babies(listing: Listing, entry: Entry) -> Text {
   with_baby = entry.with_baby else return "It doesn't take a crib."
-  cribs = capacity.usable_cribs(listing.house, entry.offer)
-  subject = if cribs > 1 { "Up to {cribs} cribs are" } else { "A crib is" }
-  terms = if entry.offer.guarantees_cribs() { "guaranteed" } else { "on request" }
   others = (with_baby.guests.size - 1).with_noun("other guest", "other guests")
-  "{subject} {terms}. One baby fits with up to {others}."
+  "{about_cribs(listing, entry)}. One baby fits with up to {others}."
+}
+
+fn about_cribs(listing: Listing, entry: Entry) -> Text {
+  guaranteed = capacity.guaranteed_cribs(listing.house, entry.offer)
+  on_request = capacity.usable_cribs(listing.house, entry.offer) - guaranteed
+  if guaranteed == 0 { return "{cribs_are(on_request)} on request" }
+  if on_request == 0 { return "{cribs_are(guaranteed)} guaranteed" }
+  "{cribs_are(guaranteed)} guaranteed, and {on_request.with_noun("more is", "more are")} on request"
+}
+
+fn cribs_are(count: Int) -> Text {
+  if count > 1 { "Up to {count} cribs are" } else { "A crib is" }
 }
 
 fn about_rollaways(listing: Listing, entry: Entry) -> List<Text> {
