@@ -79,8 +79,10 @@ test "a room's number doesn't count the beds that it accommodates" {
   expect subjects("Room 7 accommodates cribs.") == [:furniture(:crib, 1)]
 }
 
-test "a refusal to accommodate beds promises none, and a name is still read for people" {
+test "a refusal to accommodate beds passes, and a name is still read for people" {
   expect subjects(each("We can't accommodate four cribs.", "We cannot accommodate 2 extra beds."))
+    == []
+  expect reasons(small_inn([:queen, :crib], limit: 3), "We are unable to accommodate two cribs.")
     == []
   expect promises.read_name("Sleeping 3 Queen Beds").map(it => it.subject) == [:guests(3)]
 }

@@ -96,7 +96,7 @@ fn sentences_in(description: Str) -> List<Sentence> {
 
 fn leads_to_beds(sentence: Sentence, at: Int) -> Bool {
   if sentence.word(at) is not "accommodate" | "accommodates" | "sleeping" { return false }
-  if follows_a_denial(sentence, at) { return false }
+  if follows_a_denial(sentence, at) or sentence.word(at - 2) == "unable" { return false }
 
   start = past(sentence, at + 1, fillers)
   beds = match read_range(sentence, start) {
