@@ -140,7 +140,12 @@ fn numbered_rollaways(sentence: Sentence, phrase: Phrase, offered: [Phrase]) -> 
   for at in reverse 0..phrase.from {
     if sentence.word(at) is "+" | "plus" { break }
     is_added = sentence.word(at - 1) is "+" | "plus"
-    if not is_added and offered.any(it => it.from <= at < it.to <= phrase.from) { break }
+    if not is_added
+        and offered.any(
+          it => it.from <= at < it.to <= phrase.from and not is_a_size(sentence, it)
+        ) {
+      break
+    }
 
     // Further off, it may count something else, as in "in two rooms, using rollaways".
     is_far = parts_clauses(sentence, at) or sentence.word(at) == "for" or at < phrase.from - 3
@@ -154,10 +159,15 @@ fn numbered_rollaways(sentence: Sentence, phrase: Phrase, offered: [Phrase]) -> 
   none
 }
 
+// Whether what was read as people may only describe a bed, as in "two adult-size rollaways".
+fn is_a_size(sentence: Sentence, people: Phrase) -> Bool {
+  sentence.word(people.to - 1) is "adult" | "child" | "person"
+}
+
 // The number at this position, unless it's a price or a measure.
 fn loose_count(sentence: Sentence, at: Int) -> Int? {
   if sentence.word(at) is "a" | "an" { return 1 }
-  if sentence.phrase(at, "couple of, pair of") is not none { return 2 }
+  if sentence.phrase(at, "both, couple of, pair of") is not none { return 2 }
   if sentence.is_price(at) or sentence.bare_numbers(at).is_empty() { return none }
   sentence.number(at)
 }
@@ -309,12 +319,8 @@ fn read_joined(sentence: Sentence, at: Int, wanted: Str) -> Joined? {
 fn read_to_break(sentence: Sentence, at: Int, source: Source) -> Reading? {
   reading = try read_phrase(sentence, at, source)
   for next in at + 1..reading.end {
-    is_range = sentence.gap_before(next) == "–"
-      and sentence.number(next - 1) is not none
-      and sentence.number(next) is not none
-    if sentence.has_break(next - 1, next + 1)
-        and not is_range
-        and is_denied(sentence, at, reading) {
+    is_break = sentence.has_break(next - 1, next + 1) and not sentence.is_range_dash(next)
+    if is_break and is_denied(sentence, at, reading) {
       return read_phrase(sentence.without_words(word => word >= next), at, source)
     }
   }

@@ -262,6 +262,9 @@ test "people count on the rollaways that are named, whatever they cost and whate
     ("two 6 ft #s", 2),
     ("two of our #s", 2),
     ("a couple of #s", 2),
+    ("both #s", 2),
+    ("two adult-size #s", 2),
+    ("two one-person #s", 2),
     ("#s", none),
     ("our free #s", none),
     ("$3 #s", none),
@@ -277,6 +280,8 @@ test "people count on the rollaways that are named, whatever they cost and whate
         " (20 for extra beds).",
         "; £15 rollaways.",
         "; 15€ rollaways.",
+        "; $15-20 rollaways.",
+        "; 15–20 EUR rollaways.",
         " (we charge 20 euros nightly, rollaways included).",
         " (rollaways: $20).",
       ] {

@@ -151,16 +151,23 @@ pub fn Sentence.number(self, at: Int) -> Int? {
 }
 
 const currency_signs = ["$", "€", "£", "¥"]
+const currency_codes = ["usd", "eur", "gbp"]
 
-// Whether the word is a sum of money, as in "$20", "20 €" and "USD 20". The "two" of "two $20 beds"
-// isn't.
+// Whether the word is a sum of money, as in "$20", "15–20 €" and "USD 20". The "two" of "two $20
+// beds" isn't.
 pub fn Sentence.is_price(self, at: Int) -> Bool {
   if @number(at) is none { return false }
-  (before, after) = (unicode.trim(@gap_before(at)), unicode.trim(@gap_before(at + 1)))
-  currency_signs.any(sign => before.ends_with(sign))
-    or @phrase(at - 1, "usd, eur, gbp") is not none
-    or @phrase(at + 1, "usd, eur, gbp") is not none and @number(at + 2) is none
-    or currency_signs.any(sign => after.starts_with(sign)) and @number(at + 1) is none
+  (from, to) = (at - Int(@is_range_dash(at)), at + 1 + Int(@is_range_dash(at + 1)))
+  currency_signs.any(sign => unicode.trim(@gap_before(from)).ends_with(sign))
+    or currency_signs.any(sign => unicode.trim(@gap_before(to)).starts_with(sign))
+      and @number(to) is none
+    or currency_codes.has(@word(from - 1))
+    or currency_codes.has(@word(to)) and @number(to + 1) is none
+}
+
+// Whether only a dash joins this number to the one before it, as in "5–6".
+pub fn Sentence.is_range_dash(self, at: Int) -> Bool {
+  @number(at - 1) is not none and @number(at) is not none and @gap_before(at) is "-" | "–"
 }
 
 // README.md lists these. "In" isn't one, because of "six in all".
