@@ -1,3 +1,6 @@
+import random
+import ./helpers { one_of }
+
 fn subjects(text: Str) -> List<Subject> { read(text).map(promise => promise.subject) }
 
 test "the usual ways to promise four guests are all read" {
@@ -303,4 +306,24 @@ test "a price isn't a number of rollaways to find space for, or of people to put
   expect subjects("Two £20 rollaways") == [:furniture(:rollaway, 2)]
   expect subjects("Sleeps 2 + $20 extra bed") == subjects("Sleeps 2 + 1 extra bed")
   expect subjects("Sleeps 2 plus a $20 extra bed") == subjects("Sleeps 2 + 1 extra bed")
+}
+
+test "the words that the reader knows can be read in any order, and each quote is part of the text" {
+  set_time_limit(120s)
+  pieces = (
+    "sleeps, accommodate, sleeping, room for, 2, 20, one, a, an, adults, child, plus, +, "
+      + "and, or, of, up to, with, x, rollaway, extra beds, cribs, queen bed, no, not, but, available, "
+      + "unavailable, guaranteed, in every room, connecting, USD, (, ), ;"
+  ).split(',').map(it => it.trim())
+  var rng = random.new(17)
+  for _ in 0..5000 {
+    var text = ""
+    for _ in 0..=rng.below(8) {
+      text.add(one_of(edit rng, [" ", " ", " ", " ", ", ", ": ", " - ", "–", "--", " $", "€ "]))
+      text.add(one_of(edit rng, pieces))
+    }
+
+    expect (read(text) + read_name(text)).all(promise => text.contains(promise.quote))
+    expect unread(RoomType { id: 1, description: text }).size == 2
+  }
 }
