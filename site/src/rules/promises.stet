@@ -269,7 +269,8 @@ fn phrases_in(sentence: Sentence, source: Source) -> List<Phrase> {
 fn with_extra_sleepers(sentence: Sentence, people: Phrase) -> Phrase {
   var count = 0, to = people.to
   while read_joined(sentence, to, if to == people.to { pluses } else { links }) is some(beds) {
-    if beds.is_refused or to > people.to and not beds.has_number { break }
+    is_another = beds.has_number and not begins_a_price(sentence, beds.end)
+    if beds.is_refused or to > people.to and not is_another { break }
     (count, to) = (count + beds.count, beds.end)
   }
 
@@ -336,15 +337,21 @@ fn bed_lists(sentence: Sentence, offered: [Phrase]) -> List<List<Listed>> {
     :furniture(bed, count) = phrase.subject else continue
     item = Listed { bed, count, from: phrase.from, to: phrase.to }
     if lists.last() is some(list) and is_linked(sentence, item.from) {
-      if has_number(sentence, item.from) or not list.any(it => it.bed == bed) {
-        lists[lists.size - 1].push(item)
-      }
+      is_another = has_number(sentence, item.from)
+        and not (bed == :rollaway and begins_a_price(sentence, item.to))
+      if is_another or not list.any(it => it.bed == bed) { lists[lists.size - 1].push(item) }
     } else {
       lists.push([item])
     }
   }
 
   lists
+}
+
+// Whether the words from here say what a rollaway costs, as in "and a rollaway is $20".
+fn begins_a_price(sentence: Sentence, at: Int) -> Bool {
+  sentence.word(at) is "costs" | "fee" | "charge"
+    or sentence.word(at) == "is" and sentence.is_price(at + 1)
 }
 
 fn is_linked(sentence: Sentence, at: Int) -> Bool {

@@ -301,6 +301,14 @@ test "a number after the noun is read only in place of all, since it may count s
   expect counted_on("Sleeps 7 with a rollaway (extra beds: 20).") == 1
 }
 
+test "a rollaway that's named again for its price isn't a second one" {
+  again = each("a rollaway costs $20", "an extra bed is $20", "a $20 rollaway fee")
+  expect counted_on("Sleeps 4 with a rollaway, and {again}.") == 1
+  expect subjects("Sleeps 2 plus a rollaway, and {again}.")[0]
+    == subjects("Sleeps 3 with a rollaway.")[0]
+  expect counted_on("Sleeps 4 when a rollaway and an extra bed is added.") == 2
+}
+
 test "a price isn't a number of rollaways to find space for, or of people to put in them" {
   expect subjects("A $20 rollaway") == [:furniture(:rollaway, 1)]
   expect subjects("Two £20 rollaways") == [:furniture(:rollaway, 2)]
