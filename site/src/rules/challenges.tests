@@ -1,5 +1,5 @@
 import ./example { blank, heron }
-import ./helpers { after, doubles }
+import ./helpers { after, doubles, small_inn }
 
 fn about(house: Inn, topic: Topic) -> List<Text> {
   of(house)
@@ -91,4 +91,35 @@ test "a rollaway doesn't count toward the advertised size" {
     "There are beds for 2: 1 queen bed.",
     "Advertise for 2",
   ]
+}
+
+// Each challenge's title, detail and fixes.
+fn said(house: Inn) -> List<Text> {
+  of(house).flat_map(it => [it.title, it.detail] + it.fixes.map(fix => fix.label))
+}
+
+test "a room type that has just been added has no beds yet, and no fix" {
+  expect said(after(blank, [:name("The Swan"), :add_room]))
+    == ["Unnamed room is advertised for 2, but sleeps 0", "There are no beds yet."]
+}
+
+test "joinable twins can't be advertised for three" {
+  expect said(small_inn([:zip_twins], limit: 3, advertised: 3)) == [
+    "Attic is advertised for 3, but sleeps 2",
+    "There are beds for 2: 1 pair of joinable twins. Joinable twins sleep two, whether joined or apart.",
+    "Advertise for 2",
+  ]
+}
+
+test "a top bunk that no band may use can't be advertised" {
+  expect said(after(small_inn([:bunk]), [:band(3, :need(:low_bed))])) == [
+    "Attic is advertised for 2, but sleeps 1",
+    "Some of the beds suit only children, and no party that your age rules allow can fill them.",
+    "Advertise for 1",
+  ]
+}
+
+test "a band that lies inside another can only be dropped" {
+  expect said(after(small_inn([:queen]), [:add_band, :band(10, :ages(8, 9))]))
+    == ["Ages 8–9 are in 2 bands", "Children and Unnamed band overlap.", "Drop Unnamed band"]
 }

@@ -1,7 +1,7 @@
 import ./ages { Need }
 import ./changes { Change }
 import ./example { heron }
-import ./helpers { after, small_inn }
+import ./helpers { after, mixed_cribs, small_inn }
 import ./listing { publish }
 import ./statement
 
@@ -565,4 +565,11 @@ test "a crib in every room is a guarantee, unless it's on request" {
   expect reasons(house, text) == ["Its cribs are set to On request, in the Children step."]
   expect is_listed(house, "A crib in every room, on request.")
   expect is_listed(after(house, [:room(attic, :guarantee_cribs(true)), :own_cribs(10)]), text)
+}
+
+test "a pair backs no guarantee if one of its cribs is on request, though the other is guaranteed" {
+  text = "A crib is guaranteed with the connecting room."
+  expect is_listed(mixed_cribs(), text)
+  expect challenged(harbor, text, house: mixed_cribs()).map(it => it.detail)
+    == ["Garden + Harbor: Its cribs are set to On request, in the Children step."]
 }

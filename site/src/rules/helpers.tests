@@ -53,6 +53,14 @@ pub fn garden_and_harbor(steps: [Change] = []) -> Inn {
   )
 }
 
+// Garden and Harbor each have a queen and a crib, and no rollaway. Garden's crib is guaranteed,
+// Harbor's is on request, and two are owned.
+pub fn mixed_cribs(steps: [Change] = []) -> Inn {
+  nursery = [5, 6].flat_map(id => [Change.room(id, :rollaways(0)), :room(id, :add_bed(:crib))])
+    + [:room(5, :guarantee_cribs(true)), :own_cribs(2), :own_rollaways(0)]
+  garden_and_harbor(steps: nursery + steps)
+}
+
 // These give the room whose id is 5 a crib, and a limit of 4.
 pub const with_crib: List<Change> = [:room(5, :add_bed(:crib)), :room(5, :limit(4))]
 pub const not_both: List<Change> = [:room(5, :crib_or_rollaway(true))]

@@ -1,5 +1,6 @@
 import ./changes { Change }
-import ./helpers { after, garden_and_harbor, mended_heron }
+import ./helpers { after, garden_and_harbor, mended_heron, mixed_cribs, small_inn }
+import ./inn { Inn }
 
 fn listed(steps: [Change]) -> Listing {
   listing.publish(after(mended_heron(), steps)) else panic("it was held back")
@@ -71,13 +72,9 @@ test "a pair's cribs aren't all called guaranteed if one of them is only on requ
     == "A crib is guaranteed, and 1 more is on request. One baby fits with up to 9 other guests."
 }
 
-// What's said of babies for Garden and Harbor, which each have a queen and a crib. Garden's is
-// guaranteed, and two are owned.
+// What's said of babies for Garden and Harbor together.
 fn pair_says(steps: [Change]) -> Text {
-  nursery = [5, 6].flat_map(id => [Change.room(id, :rollaways(0)), :room(id, :add_bed(:crib))])
-    + [:room(5, :guarantee_cribs(true)), :own_cribs(2)]
-  finished =
-    listing.publish(garden_and_harbor(steps: nursery + steps)) else panic("it was held back")
+  finished = listing.publish(mixed_cribs(steps: steps)) else panic("it was held back")
   about_babies(finished, finished.entries[2])
 }
 
@@ -99,4 +96,49 @@ test "a crib that no guest could fill isn't counted, of either kind" {
   (full, line) = each((5, "A crib is on request."), (6, "A crib is guaranteed."))
   expect pair_says([:room(full, :limit(1)), :room(full, :advertise(1)), :advertise_door(7, 3)])
     .starts_with(line)
+}
+
+fn text_of(house: Inn) -> Text {
+  plain_text(listing.publish(house) else panic("it was held back"))
+}
+
+test "a top bunk that no band may use is said to be for nobody" {
+  house = after(small_inn([:bunk], advertised: 1), [:band(3, :need(:low_bed))])
+  expect text_of(house).lines().has("- A top bunk is not for guests' use.")
+}
+
+test "a band of one age, with no name, is given by that age" {
+  house =
+    after(small_inn([:bunk]), [:band(3, :name("")), :band(3, :ages(6, 6)), :band(4, :ages(7, 17))])
+  line = each(
+    "- A top bunk is only for age 6.",
+    "- Age 6: any bed.",
+    "- For 2: Attic, bottom bunk: 1 adult; top bunk: a child aged 6.",
+  )
+  expect text_of(house).lines().has(line)
+}
+
+test "if children may never sleep next door, the listing ends by saying so" {
+  expect text_of(mixed_cribs(steps: [:next_door_age(18)]))
+    .ends_with("\n- In connecting rooms, every child sleeps in the same room as an adult.")
+}
+
+test "a pair goes by its rooms' limits, and not by their advertised sizes" {
+  text = text_of(garden_and_harbor(steps: [
+    :own_rollaways(0),
+    :room(5, :rollaways(0)),
+    :room(5, :add_bed(:queen)),
+    :room(5, :limit(4)),
+    :room(6, :rollaways(0)),
+    :room(6, :limit(2)),
+    :advertise_door(7, 6),
+  ]))
+
+  expect text.lines().has("Garden: sleeps 2")
+  expect text.contains("""
+    Garden + Harbor: sleeps 6
+    - Garden has 2 queen beds, and a limit of 4 people.
+    - Harbor has 1 queen bed, and a limit of 2 people.
+    - It takes up to 6 adults, or 3 if nobody shares a bed.
+    """)
 }
