@@ -1,5 +1,5 @@
 import ./example { blank, heron }
-import ./helpers { after, doubles, small_inn }
+import ./helpers { after, doubles, said, small_inn }
 
 fn about(house: Inn, topic: Topic) -> List<Text> {
   of(house)
@@ -91,11 +91,6 @@ test "a rollaway doesn't count toward the advertised size" {
     "There are beds for 2: 1 queen bed.",
     "Advertise for 2",
   ]
-}
-
-// Each challenge's title, detail and fixes.
-fn said(house: Inn) -> List<Text> {
-  of(house).flat_map(it => [it.title, it.detail] + it.fixes.map(fix => fix.label))
 }
 
 test "a room type that has just been added has no beds yet, and no fix" {

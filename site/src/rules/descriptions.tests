@@ -1,7 +1,7 @@
 import ./ages { Need }
 import ./changes { Change }
 import ./example { heron }
-import ./helpers { after, mixed_cribs, small_inn }
+import ./helpers { after, mixed_cribs, published, small_inn }
 import ./listing { publish }
 import ./statement
 
@@ -384,7 +384,7 @@ test "a description may offer just as many cribs as the listing's own facts do" 
   )
 
   if has_door { house = after(house, [:add_door(attic, attic)]) }
-  finished = publish(house) else panic("the inn has a mistake of its own")
+  finished = published(house)
   facts = statement.facts(finished, finished.entries[Int(has_door)]).join(" ")
   for count in 1..=6 {
     is_offered = count == 1 and facts.contains("A crib is")

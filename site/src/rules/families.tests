@@ -1,23 +1,16 @@
 // Reads back who is in the listing's plans.
 import ./beds { Bed }
 import ./changes { Change }
-import ./helpers { after, doubles, garden_and_harbor, mended_heron, small_inn }
+import ./helpers {
+  after, doubles, garden_and_harbor, listing_text, mended_heron, published, small_inn,
+}
 import ./inn { Guests }
-import ./listing { Entry, publish }
-import ./statement
+import ./listing { Entry }
 import ./words
 
 // One room type that's advertised for `guests`, in a house that owns a crib and two rollaways.
 fn room_of(beds: [Bed], guests: Guests, steps: [Change] = []) -> Inn {
   after(Inn { ..small_inn(beds, limit: guests, advertised: guests), rollaways: 2 }, steps)
-}
-
-fn entry_of(house: Inn, at: Size = 0) -> Entry {
-  publish(house)?.entries.get(at) else panic("it was held back")
-}
-
-fn text_of(house: Inn) -> Text {
-  statement.plain_text(publish(house) else panic("it was held back"))
 }
 
 fn captions(entry: Entry) -> List<Text> {
@@ -33,8 +26,9 @@ fn family_room(steps: [Change] = []) -> Inn {
 }
 
 test "a king and a bunk are drawn with a family, and still take three adults" {
-  expect captions(entry_of(family_room())).last() == "For 4 · 2 adults with children aged 8 and 10"
-  expect text_of(family_room()).contains("""
+  expect captions(published(family_room()).entries[0]).last()
+    == "For 4 · 2 adults with children aged 8 and 10"
+  expect listing_text(family_room()).contains("""
     - It takes up to 3 adults, or 2 if nobody shares a bed.
     - A top bunk is only for ages 6–12.
     - It doesn't take a crib.
@@ -46,7 +40,7 @@ test "a king and a bunk are drawn with a family, and still take three adults" {
 }
 
 test "the extra sizes put the family's later children in the rollaways" {
-  text = text_of(family_room(steps: [:room(5, :limit(6)), :room(5, :rollaways(2))]))
+  text = listing_text(family_room(steps: [:room(5, :limit(6)), :room(5, :rollaways(2))]))
   four = "Family Room, king bed: 2 adults; bottom bunk: a child aged 10; top bunk: a child aged 8"
   expect text.contains("- Up to 2 rollaways are on request. With them, this sleeps 6.\n")
   expect text.contains("""
@@ -56,8 +50,9 @@ test "the extra sizes put the family's later children in the rollaways" {
 }
 
 test "a baby joins the family, unless it's with fewer than three others or more than six" {
-  expect with_baby(entry_of(mended_heron(), at: 2)) == "2 adults with children aged 8, 10, 6 and 1"
-  expect with_baby(entry_of(mended_heron(), at: 0)) == "2 adults with children aged 8 and 1"
+  expect with_baby(published(mended_heron()).entries[2])
+    == "2 adults with children aged 8, 10, 6 and 1"
+  expect with_baby(published(mended_heron()).entries[0]) == "2 adults with children aged 8 and 1"
 
   (others, drawn) = each<(Guests, Text)>(
     (2, "2 adults with a child aged 1"),
@@ -65,13 +60,14 @@ test "a baby joins the family, unless it's with fewer than three others or more 
     (7, "7 adults with a child aged 1"),
   )
   beds: List<Bed> = [:queen, :queen, :queen, :queen, :crib]
-  expect with_baby(entry_of(room_of(beds, others, steps: [:room(5, :limit(8))]))) == drawn
+  expect with_baby(published(room_of(beds, others, steps: [:room(5, :limit(8))])).entries[0])
+    == drawn
 }
 
 test "a pair's family has an adult in each room, and it still takes four adults" {
   steps: List<Change> =
     [5, 6].flat_map(id => [Change.room(id, :rollaways(0)), :room(id, :limit(2))])
-  text = text_of(garden_and_harbor(steps: steps))
+  text = listing_text(garden_and_harbor(steps: steps))
   expect text.contains("- It takes up to 4 adults, or 2 if nobody shares a bed.\n")
   expect text.contains(
     "- For 4: Garden, queen bed: 1 adult with a child aged 8. "
@@ -80,7 +76,7 @@ test "a pair's family has an adult in each room, and it still takes four adults"
 }
 
 test "plans for one, for two and for more than six are of adults" {
-  expect captions(entry_of(room_of([:queen, :queen, :queen, :queen], 8))) == [
+  expect captions(published(room_of([:queen, :queen, :queen, :queen], 8)).entries[0]) == [
     "For 1 · 1 adult",
     "For 2 · 2 adults",
     "For 3 · 2 adults with a child aged 8",
@@ -93,9 +89,9 @@ test "plans for one, for two and for more than six are of adults" {
 }
 
 test "a plan keeps its party if the family doesn't fit" {
-  expect captions(entry_of(room_of([:single, :child_bed, :child_bed], 3))).last()
+  expect captions(published(room_of([:single, :child_bed, :child_bed], 3)).entries[0]).last()
     == "For 3 · 1 adult with children aged 12 and 12"
-  expect captions(entry_of(doubles(steps: [:rollaway_age(5)]))).last()
+  expect captions(published(doubles(steps: [:rollaway_age(5)])).entries[0]).last()
     == "For 3 with 1 rollaway · 2 adults with a child aged 5"
 }
 
@@ -106,14 +102,14 @@ test "a family isn't drawn with a rollaway that the size can do without" {
     :room(5, :rollaways(2)),
   ])
 
-  expect captions(entry_of(house))[2..] == [
+  expect captions(published(house).entries[0])[2..] == [
     "For 3 · 2 adults with a child aged 5",
     "For 4 with 1 rollaway · 3 adults with a child aged 5",
   ]
-  expect with_baby(entry_of(house)) == "2 adults with children aged 5 and 1"
+  expect with_baby(published(house).entries[0]) == "2 adults with children aged 5 and 1"
 }
 
 test "a family isn't drawn if its child would be in a crib" {
   house = room_of([:queen, :single, :crib], 3, steps: [:band(3, :need(:crib))])
-  expect captions(entry_of(house)).last() == "For 3 · 3 adults"
+  expect captions(published(house).entries[0]).last() == "For 3 · 3 adults"
 }

@@ -1,9 +1,12 @@
 import random { Rng }
 import ./arrangement { Guest, Room, Stay }
 import ./beds { Bed }
+import ./challenges
 import ./changes { Change }
 import ./example
 import ./inn { Door, Guests, Inn, RoomType }
+import ./listing { Listing, publish }
+import ./statement
 
 pub const adult = Guest {}
 pub const lone_adult = Guest { sleeps_alone: true }
@@ -43,6 +46,11 @@ pub fn doubles(steps: [Change] = []) -> Inn {
   after(Inn { ..small_inn([]), rollaways: 2, rooms: [room] }, steps)
 }
 
+// Like `doubles`, with space for two rollaways and a limit of 4.
+pub fn roomy(owned: Int = 2) -> Inn {
+  doubles(steps: [:room(5, :limit(4)), :room(5, :rollaways(2)), :own_rollaways(owned)])
+}
+
 // Garden has the id 5 and Harbor 6. Each is like a room of `doubles`, and their door has the id 7.
 pub fn garden_and_harbor(steps: [Change] = []) -> Inn {
   garden = RoomType { ..doubles().rooms[0], name: "Garden", count: 1 }
@@ -73,4 +81,13 @@ pub fn mended_heron() -> Inn {
     :band(3, :ages(6, 12)),
     :own_cribs(4),
   ])
+}
+
+pub fn published(house: Inn) -> Listing { publish(house) else panic("it was held back") }
+
+pub fn listing_text(house: Inn) -> Text { statement.plain_text(published(house)) }
+
+// Each challenge's title, detail and fixes.
+pub fn said(house: Inn) -> List<Text> {
+  challenges.of(house).flat_map(it => [it.title, it.detail] + it.fixes.map(fix => fix.label))
 }

@@ -3,9 +3,7 @@ import ./ages { Need }
 import ./beds { room_kinds }
 import ./changes { Change }
 import ./example { heron }
-import ./helpers { after, mended_heron, small_inn }
-
-fn published(house: Inn) -> Listing { publish(house) else panic("it was held back") }
+import ./helpers { after, mended_heron, published, small_inn }
 
 test "the mended example is published, with every party size arranged" {
   expect publish(heron) is none

@@ -1,17 +1,12 @@
 // Tries rooms' names, through the challenges that the innkeeper sees.
 import ./challenges
-import ./helpers { after, small_inn }
+import ./helpers { after, said, small_inn }
 import ./inn { Inn }
 import ./listing { publish }
 
 // A queen and a single, advertised for 3.
 fn named(name: Str) -> Inn {
   after(small_inn([:queen, :single], limit: 3, advertised: 3), [:room(5, :name(name))])
-}
-
-// Each challenge's title, detail and fixes.
-fn said(house: Inn) -> List<Text> {
-  challenges.of(house).flat_map(it => [it.title, it.detail] + it.fixes.map(fix => fix.label))
 }
 
 test "a name that promises too many is challenged, and can't be cut or answered away" {

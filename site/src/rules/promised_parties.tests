@@ -5,9 +5,9 @@ import ./ages { Age, Need }
 import ./beds { Bed }
 import ./capacity
 import ./descriptions
-import ./helpers { after, one_of, small_inn }
+import ./helpers { after, one_of, published, small_inn }
 import ./inn { Inn }
-import ./listing { Entry, Listing, publish }
+import ./listing { Entry, Listing }
 import ./party { Party }
 
 table Who | one: Str        | many: Str {
@@ -146,7 +146,7 @@ test "a promised party is challenged, and quoted whole, unless the finished list
   for _ in 0..3000 {
     has_door = rng.chance(0.3)
     house = draw_inn(edit rng, has_door)
-    finished = publish(house) else panic("the inn has a mistake of its own")
+    finished = published(house)
     var members: List<Who> = [one_of(edit rng, [Who.adult, :anyone])]
     for _ in 0..=rng.below(4) { members.push(one_of(edit rng, Who.all)) }
 
@@ -195,7 +195,7 @@ test "a party that's promised with rollaways is challenged unless the listing ta
 }
 
 fn is_taken(house: Inn, members: [Who], rollaways: Int = 4) -> Bool {
-  finished = publish(house) else panic("the inn has a mistake of its own")
+  finished = published(house)
   finished.entries.any(
     entry => takes(finished, entry, members, Party { adults: 0 }, rollaways: rollaways)
   )

@@ -1,9 +1,8 @@
 // Tries descriptions that speak of rollaways, through the challenges that the innkeeper sees.
 import ./challenges
 import ./changes { Change }
-import ./helpers { after, doubles, garden_and_harbor, not_both, with_crib }
+import ./helpers { after, doubles, garden_and_harbor, not_both, published, roomy, with_crib }
 import ./inn { Inn }
-import ./listing { publish }
 import ./statement
 
 fn described(house: Inn, text: Str) -> Inn { after(house, [:room(5, :describe(text))]) }
@@ -77,7 +76,7 @@ test "rollaways that only a pair has are listed as needing two rooms" {
   promise = each("Two rollaways", "A crib and a rollaway")
   house =
     described(garden_and_harbor(steps: with_crib + not_both), "{promise} with the connecting room.")
-  finished = publish(house) else panic("it was held back")
+  finished = published(house)
   expect statement.caveats(finished, finished.entries[0])
     == ["“{promise}” needs two rooms: Garden + Harbor."]
   expect reasons(
@@ -108,10 +107,6 @@ test "people may count on a rollaway only if their own sentence promises one" {
 }
 
 const takes_two = "It takes 2 rollaways, but the sentence promises only 1."
-
-fn roomy() -> Inn {
-  doubles(steps: [:room(5, :limit(4)), :room(5, :rollaways(2))])
-}
 
 test "people may count on only as many rollaways as their sentence promises" {
   for text in [
@@ -194,8 +189,7 @@ test "a pair is told the fewest rollaways that its promise takes" {
     == []
 
   // The room alone would need two.
-  finished = publish(described(house, "Sleeps 4 with a rollaway and the connecting room."))
-    else panic("it was held back")
+  finished = published(described(house, "Sleeps 4 with a rollaway and the connecting room."))
   expect statement.caveats(finished, finished.entries[0])
     == ["“Sleeps 4” needs two rooms: Garden + Harbor."]
 }
@@ -231,7 +225,7 @@ test "a room that's advertised for fewer than it sleeps can't promise more with 
 test "a pair's rollaways count only in a sentence that offers both them and the door" {
   house = garden_and_harbor()
   text = "Sleeps 6 with rollaways and the connecting room."
-  finished = publish(described(house, text)) else panic("it was held back")
+  finished = published(described(house, text))
   expect statement.caveats(finished, finished.entries[0])
     == ["“Sleeps 6” needs two rooms: Garden + Harbor."]
   expect reasons(house, each("Sleeps 6 with rollaways.", "Sleeps 6 with the connecting room.")).size

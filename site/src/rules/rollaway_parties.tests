@@ -1,6 +1,6 @@
 // Tries parties in rooms that have space for rollaways.
 import ./ages { Age }
-import ./helpers { doubles, garden_and_harbor, not_both, with_crib }
+import ./helpers { doubles, garden_and_harbor, not_both, roomy, with_crib }
 import ./inn { Inn }
 import ./party { Party, Verdict, samples }
 import ./words
@@ -62,15 +62,11 @@ test "a room that's marked takes a crib or a rollaway" {
   expect told(marked, sample("Family of three")) == "Fits with 1 rollaway"
 }
 
-fn roomy(owned: Int) -> Inn {
-  doubles(steps: [:room(5, :limit(4)), :room(5, :rollaways(2)), :own_rollaways(owned)])
-}
-
 test "a party is refused for the stock, and otherwise gets as few as it can" {
-  expect told(roomy(0), sample("Family of three")) == "No rollaway in stock"
-  expect told(roomy(1), sample("Family of four")) == "Only 1 rollaway in stock"
-  expect told(roomy(2), sample("Family of four")) == "Fits with 2 rollaways"
-  expect told(roomy(2), sample("Family of three")) == "Fits with 1 rollaway"
+  expect told(roomy(owned: 0), sample("Family of three")) == "No rollaway in stock"
+  expect told(roomy(owned: 1), sample("Family of four")) == "Only 1 rollaway in stock"
+  expect told(roomy(owned: 2), sample("Family of four")) == "Fits with 2 rollaways"
+  expect told(roomy(owned: 2), sample("Family of three")) == "Fits with 1 rollaway"
 }
 
 test "a pair's rooms share the stock, and young children still stay with an adult" {

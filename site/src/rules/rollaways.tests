@@ -1,24 +1,21 @@
 // Reads back what the listing says of rollaways.
 import ./changes { Change }
-import ./helpers { doubles, garden_and_harbor, not_both, with_crib }
-import ./listing { Listing, publish }
+import ./helpers { doubles, garden_and_harbor, listing_text, not_both, published, roomy, with_crib }
 import ./statement
-
-fn listed(house: Inn) -> Listing { publish(house) else panic("it was held back") }
 
 // The lines of the last entry that speak of rollaways.
 fn lines(house: Inn) -> List<Text> {
-  parts = statement.plain_text(listed(house)).split_text("\n\n").list()
+  parts = listing_text(house).split_text("\n\n").list()
   parts[parts.size - 2].lines().filter(line => line.contains("ollaway")).map(line => "{line[2..]}")
 }
 
 // How many rollaways a party needs in each offer that it can book.
 fn needed(house: Inn, group: Party) -> List<Int> {
-  listed(house).places_for(group).map(place => Int(place.1.rollaways()))
+  published(house).places_for(group).map(place => Int(place.1.rollaways()))
 }
 
 test "a double is still listed for 2, with a line and a plan for the third guest" {
-  expect statement.plain_text(listed(doubles())).contains("""
+  expect listing_text(doubles()).contains("""
     Double: sleeps 2
     - It has 1 queen bed, and a limit of 3 people.
     - It takes up to 2 adults, or 1 if nobody shares a bed.
@@ -39,7 +36,7 @@ test "the closing rules give the stock, and who may use one" {
     ([:rollaway_age(1)], "not for guests' use"),
   )
 
-  expect statement.house_rules(listed(doubles(steps: steps)))[5..] == [
+  expect statement.house_rules(published(doubles(steps: steps)))[5..] == [
     "Rollaways are on request. There's a stock of 2.",
     "A rollaway takes one person, and is {users}.",
   ]
@@ -55,7 +52,7 @@ test "a rollaway that's kept for children is drawn with one, and isn't offered i
 test "a baby's company counts on no rollaway, and a marked room says that it can't have both" {
   (marked, unmarked) = (doubles(steps: with_crib + not_both), doubles(steps: with_crib))
   for house in [marked, unmarked] {
-    expect statement.plain_text(listed(house)).contains("One baby fits with up to 2 other guests.")
+    expect listing_text(house).contains("One baby fits with up to 2 other guests.")
   }
 
   expect lines(marked)[1] == "It can't have both a crib and a rollaway."
@@ -65,7 +62,7 @@ test "a baby's company counts on no rollaway, and a marked room says that it can
 }
 
 test "each extra size has a plan" {
-  expect lines(doubles(steps: [:room(5, :limit(4)), :room(5, :rollaways(2))])) == [
+  expect lines(roomy()) == [
     "Up to 2 rollaways are on request. With them, this sleeps 4.",
     "For 3 with 1 rollaway: Double, queen bed: 2 adults; rollaway: a child aged 8.",
     "For 4 with 2 rollaways: Double, queen bed: 2 adults; rollaway: a child aged 10; "
@@ -88,8 +85,7 @@ test "no larger party can book a room that's advertised for fewer than it really
   steps: List<Change> = [:room(5, :add_bed(:single)), :room(5, :limit(4))]
   full = doubles(steps: steps + [:room(5, :advertise(3))])
   expect needed(full, Party { adults: 3 }) == [0] and needed(full, Party { adults: 4 }) == [1]
-  expect statement.plain_text(listed(full))
-    .contains("It takes up to 3 adults, or 2 if nobody shares")
+  expect listing_text(full).contains("It takes up to 3 adults, or 2 if nobody shares")
 
   modest = doubles(steps: steps)
   expect lines(modest) == ["A rollaway is on request. This still sleeps 2."]
@@ -106,9 +102,9 @@ test "a pair's own advertised size decides whether a larger party can book it" {
 
 test "a rule for rollaways isn't blamed where the advertised size is in the way too" {
   six = Party { adults: 6 }
-  expect listed(garden_and_harbor(steps: [:own_rollaways(1)])).near_misses(six)
+  expect published(garden_and_harbor(steps: [:own_rollaways(1)])).near_misses(six)
     == [("Garden + Harbor", :too_few_rollaways(1))]
-  expect listed(garden_and_harbor(steps: [:own_rollaways(1), :advertise_door(7, 3)]))
+  expect published(garden_and_harbor(steps: [:own_rollaways(1), :advertise_door(7, 3)]))
       .near_misses(six)
     == []
 }

@@ -1,13 +1,10 @@
 import ./changes { Change }
-import ./helpers { after, garden_and_harbor, mended_heron, mixed_cribs, small_inn }
-import ./inn { Inn }
-
-fn listed(steps: [Change]) -> Listing {
-  listing.publish(after(mended_heron(), steps)) else panic("it was held back")
+import ./helpers {
+  after, garden_and_harbor, listing_text, mended_heron, mixed_cribs, published, small_inn,
 }
 
 fn facts_of(at: Size, steps: [Change]) -> List<Text> {
-  finished = listed(steps)
+  finished = published(after(mended_heron(), steps))
   facts(finished, finished.entries[at])
 }
 
@@ -43,7 +40,7 @@ test "a child's bed is for both of the bands that may use it" {
 }
 
 test "the house's rules give every band, the spare cribs and the rule for next door" {
-  expect house_rules(listed([])) == [
+  expect house_rules(published(mended_heron())) == [
     "Ages 0–1 (Babies): a crib.",
     "Ages 2–5 (Little ones): any bed but a top bunk.",
     "Ages 6–12 (Children): any bed.",
@@ -55,7 +52,7 @@ test "the house's rules give every band, the spare cribs and the rule for next d
 }
 
 test "the text has an arrangement for each advertised size" {
-  expect plain_text(listed([])).contains("""
+  expect listing_text(mended_heron()).contains("""
     Harbor Twin: sleeps 2
     Twin beds that join into a king.
     - It has 1 pair of joinable twins, and a limit of 2 people.
@@ -74,7 +71,7 @@ test "a pair's cribs aren't all called guaranteed if one of them is only on requ
 
 // What's said of babies for Garden and Harbor together.
 fn pair_says(steps: [Change]) -> Text {
-  finished = listing.publish(mixed_cribs(steps: steps)) else panic("it was held back")
+  finished = published(mixed_cribs(steps: steps))
   about_babies(finished, finished.entries[2])
 }
 
@@ -98,13 +95,9 @@ test "a crib that no guest could fill isn't counted, of either kind" {
     .starts_with(line)
 }
 
-fn text_of(house: Inn) -> Text {
-  plain_text(listing.publish(house) else panic("it was held back"))
-}
-
 test "a top bunk that no band may use is said to be for nobody" {
   house = after(small_inn([:bunk], advertised: 1), [:band(3, :need(:low_bed))])
-  expect text_of(house).lines().has("- A top bunk is not for guests' use.")
+  expect listing_text(house).lines().has("- A top bunk is not for guests' use.")
 }
 
 test "a band of one age, with no name, is given by that age" {
@@ -115,16 +108,16 @@ test "a band of one age, with no name, is given by that age" {
     "- Age 6: any bed.",
     "- For 2: Attic, bottom bunk: 1 adult; top bunk: a child aged 6.",
   )
-  expect text_of(house).lines().has(line)
+  expect listing_text(house).lines().has(line)
 }
 
 test "if children may never sleep next door, the listing ends by saying so" {
-  expect text_of(mixed_cribs(steps: [:next_door_age(18)]))
+  expect listing_text(mixed_cribs(steps: [:next_door_age(18)]))
     .ends_with("\n- In connecting rooms, every child sleeps in the same room as an adult.")
 }
 
 test "a pair goes by its rooms' limits, and not by their advertised sizes" {
-  text = text_of(garden_and_harbor(steps: [
+  text = listing_text(garden_and_harbor(steps: [
     :own_rollaways(0),
     :room(5, :rollaways(0)),
     :room(5, :add_bed(:queen)),
