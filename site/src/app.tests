@@ -1,6 +1,6 @@
 import json
 import test_tabs { css, open_blank_tab, open_tab }
-import ./reading { go_to, settle_example }
+import ./page_helpers { go_to, settle_example }
 import ./rules/example
 import ./rules/helpers { after, mended_heron }
 import ./rules/inn { Door, Inn, RoomType }

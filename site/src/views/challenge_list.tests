@@ -1,5 +1,5 @@
 import test_tabs { css, open_tab }
-import ../reading { enter, go_to, settle_example }
+import ../page_helpers { enter, go_to, settle_example }
 
 with test_tabs
 

@@ -1,5 +1,5 @@
 import test_tabs { BrowserTab, css, open_tab }
-import ../reading { enter, go_to }
+import ../page_helpers { enter, go_to }
 
 with test_tabs
 

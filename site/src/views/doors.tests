@@ -1,5 +1,5 @@
 import test_tabs { BrowserTab, css, open_tab }
-import ../reading { go_to, plan_label }
+import ../page_helpers { go_to, plan_label }
 
 with test_tabs
 

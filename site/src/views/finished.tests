@@ -1,5 +1,5 @@
 import test_tabs { css, open_tab }
-import ../reading { enter, go_to, open_form, open_listing, settle_example }
+import ../page_helpers { enter, go_to, open_form, open_listing, settle_example }
 import ../rules/helpers { doubles, garden_and_harbor }
 
 with test_tabs

@@ -1,5 +1,5 @@
 import test_tabs { css, open_tab, wait }
-import ../reading { go_to }
+import ../page_helpers { go_to }
 
 with test_tabs
 

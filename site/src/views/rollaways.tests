@@ -1,5 +1,5 @@
 import test_tabs { css, in_row, open_blank_tab, open_tab }
-import ../reading { enter, go_to, open_form }
+import ../page_helpers { enter, go_to, open_form }
 import ../rules/changes { Change }
 import ../rules/helpers { doubles, garden_and_harbor, with_crib }
 

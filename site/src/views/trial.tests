@@ -1,5 +1,5 @@
 import test_tabs { BrowserTab, css, open_tab }
-import ../reading { enter, go_to, open_form, plan_label }
+import ../page_helpers { enter, go_to, open_form, plan_label }
 import ../rules/helpers { doubles, garden_and_harbor }
 
 with test_tabs

@@ -1,5 +1,5 @@
 import test_tabs { BrowserTab, css, in_row }
-import ../reading { enter, go_to, open_form, open_listing }
+import ../page_helpers { enter, go_to, open_form, open_listing }
 import ../rules/helpers { after, doubles, mended_heron }
 import ../rules/inn { Door, Inn, RoomType }
 
