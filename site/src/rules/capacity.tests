@@ -1,6 +1,8 @@
+import random
 import ./ages { Band }
 import ./example { blank }
 import ./helpers { one_room, two_rooms }
+import ./nights { draw_night }
 
 fn adults_by_size(house: Inn, stay: Stay) -> List<Int> {
   by_size(house, stay).map(found => Int(found.guests.count(guest => guest.is_adult())))
@@ -38,4 +40,16 @@ test "it may take children of two bands to fill a pair, if the younger ones have
   }
 
   expect adults_by_size(house, two_rooms([:bunk], [:child_bed])) == [1, 1, 1]
+}
+
+test "a stay is found to sleep as many people, and adults, as were put into its beds" {
+  set_time_limit(120s)
+  var rng = random.new(8)
+  for _ in 0..3000 {
+    night = draw_night(edit rng)
+    found = by_size(night.house, night.offer.stay)
+    expect found.size >= night.offer.advertised
+    expect found[night.offer.advertised - 1].guests.count(guest => guest.age is none)
+      >= night.party.adults
+  }
 }

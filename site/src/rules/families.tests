@@ -1,11 +1,15 @@
 // Reads back who is in the listing's plans.
+import random
 import ./beds { Bed }
+import ./capacity
 import ./changes { Change }
 import ./helpers {
   after, doubles, garden_and_harbor, listing_text, mended_heron, published, small_inn,
 }
 import ./inn { Guests }
 import ./listing { Entry }
+import ./nights { draw_night, with_rollaways }
+import ./rollaways
 import ./words
 
 // One room type that's advertised for `guests`, in a house that owns a crib and two rollaways.
@@ -112,4 +116,55 @@ test "a family isn't drawn with a rollaway that the size can do without" {
 test "a family isn't drawn if its child would be in a crib" {
   house = room_of([:queen, :single, :crib], 3, steps: [:band(3, :need(:crib))])
   expect captions(published(house).entries[0]).last() == "For 3 · 3 adults"
+}
+
+// Each of an entry's plans, beside the one that it would have if no family were drawn.
+fn plans_of(house: Inn, entry: Entry) -> List<(Arrangement, Arrangement)> {
+  plain = capacity.by_size(house, entry.offer.stay)[..entry.offer.advertised]
+  before = plain
+    + rollaways.extra_sizes(house, entry.extended, plain[plain.size - 1])
+    + [capacity.with_baby(house, entry.offer.stay, plain)].filter_map(it => it)
+  drawn = entry.arrangements + entry.extra_sizes + [entry.with_baby].filter_map(it => it)
+  expect drawn.size == before.size
+  List.filled_by(drawn.size, at => (drawn[at], before[at]))
+}
+
+test "a plan has the family where “Will we fit?” puts them, if they need just what it has" {
+  set_time_limit(120s)
+  var rng = random.new(15), families = 0, others = 0
+  for _ in 0..600 {
+    var house = with_rollaways(edit rng, draw_night(edit rng).house)
+    if rng.chance(0.5) { house.bands = ages.usual_bands }
+    for at, room in copy house.rooms {
+      house.rooms[at].advertised = max(capacity.by_size(house, house.room_offer(room).stay).size, 1)
+    }
+
+    finished = listing.publish(house) else continue
+    for entry in finished.entries {
+      for (drawn, before) in plans_of(house, entry) {
+        babies = before.guests.filter(it => it.need == :crib).filter_map(it => it.age)
+        children: List<Age> = match before.guests.size - babies.size {
+          3 => [8]
+          4 => [8, 10]
+          5 => [8, 10, 6]
+          6 => [8, 10, 6, 12]
+          else => []
+        }
+
+        if not children.is_empty()
+            and finished.verdict(entry, Party { adults: 2, children: children + babies })
+              is :fits(told)
+            and told.rollaways() == before.rollaways()
+            and told.guests.count(it => it.need == :crib) == babies.size {
+          expect drawn.guests == told.guests and drawn.spots == told.spots
+          families += 1
+        } else {
+          expect drawn == before
+          if not children.is_empty() { others += 1 }
+        }
+      }
+    }
+  }
+
+  expect families > 500 and others > 100
 }

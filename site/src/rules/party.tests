@@ -1,12 +1,13 @@
 import ./example { blank, heron }
-import ./helpers { one_room, two_rooms }
+import ./helpers { doubles, garden_and_harbor, not_both, one_room, roomy, two_rooms, with_crib }
+import ./words
 
 fn reason(party: Party, stay: Stay) -> Reason? {
   :refused(why) = party.try_in(blank, stay) else return none
   why
 }
 
-fn family(children: [Age]) -> Party { Party { adults: 2, children } }
+fn family(children: [Age], adults: Size = 2) -> Party { Party { adults, children } }
 
 test "a refusal names what there's too little of" {
   expect reason(family([9, 5]), one_room([:queen, :single, :crib])) == :too_few_beds(3)
@@ -43,4 +44,84 @@ test "an attempt leaves out just those who have no place" {
   expect tried.left_out == Party { adults: 0, children: [5] } and tried.placed?.guests.size == 4
   expect family([4]).attempt(blank, one_room([:child_bed]))
     == Attempt { placed: none, left_out: family([4]) }
+}
+
+fn sample_named(name: Str) -> Party {
+  samples.first_where(it => it.name == name)?.party else panic("no such sample")
+}
+
+// This tries the house's pair, if it has one.
+fn verdict(house: Inn, group: Party) -> Verdict {
+  offer = house.offers().last() else panic("no offer")
+  group.try_in(house, house.stay_with_rollaways(offer))
+}
+
+fn told(house: Inn, group: Party) -> Text {
+  match verdict(house, group) {
+    :fits(found) => "Fits{words.with_rollaways(found)}"
+    :refused(reason) => words.refusal(reason)
+  }
+}
+
+fn plan(house: Inn, group: Party) -> Text {
+  :fits(found) = verdict(house, group) else panic("they don't fit")
+  words.whole_stay(found)
+}
+
+test "a double takes a third guest, or a friend who won't share, within its limit" {
+  expect told(doubles(), sample_named("A couple")) == "Fits"
+  expect told(doubles(), sample_named("Two friends")) == "Fits with 1 rollaway"
+  expect told(doubles(), sample_named("Family of three")) == "Fits with 1 rollaway"
+  expect told(doubles(), sample_named("Three friends")) == "Would have to share a bed"
+  expect told(doubles(), sample_named("Family of four")) == "Beds for only 3, counting rollaways"
+
+  snug = doubles(steps: [:room(5, :limit(2))])
+  expect told(snug, sample_named("Two friends")) == "Fits with 1 rollaway"
+  expect told(snug, sample_named("Family of three")) == "Over the limit of 2"
+}
+
+test "a rollaway that's kept for children goes to one who is young enough, but not to a baby" {
+  house = doubles(steps: [:rollaway_age(8)])
+  expect told(house, family([8])) == "Fits with 1 rollaway"
+  for group in [family([9]), sample_named("Two friends")] {
+    expect told(house, group) == "Rollaways are only for children up to age 8"
+  }
+
+  expect plan(house, family([9, 3], adults: 1))
+    == "Double, queen bed: 1 adult with a child aged 9; rollaway: a child aged 3."
+  expect told(house, family([1])) == "No crib"
+  expect told(house, sample_named("Two couples")) == "Beds for only 2"
+}
+
+test "a room that's marked takes a crib or a rollaway" {
+  expect told(doubles(steps: with_crib), sample_named("Baby and toddler")) == "Fits with 1 rollaway"
+  marked = doubles(steps: with_crib + not_both)
+  expect told(marked, sample_named("Baby and toddler")) == "Crib or rollaway, not both"
+  expect told(marked, sample_named("New parents")) == "Fits"
+  expect told(marked, sample_named("Family of three")) == "Fits with 1 rollaway"
+}
+
+test "a party is refused for the stock, and otherwise gets as few as it can" {
+  expect told(roomy(owned: 0), sample_named("Family of three")) == "No rollaway in stock"
+  expect told(roomy(owned: 1), sample_named("Family of four")) == "Only 1 rollaway in stock"
+  expect told(roomy(owned: 2), sample_named("Family of four")) == "Fits with 2 rollaways"
+  expect told(roomy(owned: 2), sample_named("Family of three")) == "Fits with 1 rollaway"
+}
+
+test "a pair's rooms share the stock, and young children still stay with an adult" {
+  house = garden_and_harbor()
+  expect told(house, sample_named("Three generations")) == "Fits with 2 rollaways"
+  expect told(house, family([3, 5, 12], adults: 1)) == "Fits with 1 rollaway"
+  expect told(house, family([3, 5, 7], adults: 1)) == "Needs an adult in each room"
+  expect told(garden_and_harbor(steps: [:own_rollaways(1)]), sample_named("Three generations"))
+    == "Only 1 rollaway in stock"
+}
+
+test "a pair may have the crib in its marked room, and a rollaway in the other" {
+  marked = garden_and_harbor(steps: with_crib + not_both)
+  expect told(marked, family([1, 6, 7, 8])) == "Fits with 1 rollaway"
+  expect plan(marked, family([1, 6, 7, 8])).cut_text("Harbor").1?.contains("rollaway") == true
+  expect told(marked, family([1, 6, 7, 8, 9])) == "Crib or rollaway, not both"
+  expect told(garden_and_harbor(steps: with_crib), family([1, 6, 7, 8, 9]))
+    == "Fits with 2 rollaways"
 }

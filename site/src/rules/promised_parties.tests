@@ -6,9 +6,11 @@ import ./beds { Bed }
 import ./capacity
 import ./descriptions
 import ./helpers { after, one_of, published, small_inn }
-import ./inn { Inn }
+import ./inn { Inn, RoomType }
 import ./listing { Entry, Listing }
+import ./nights { draw_night }
 import ./party { Party }
+import ./promises
 
 table Who | one: Str        | many: Str {
   anyone  | "guest person"  | "guests people"
@@ -204,4 +206,39 @@ fn is_taken(house: Inn, members: [Who], rollaways: Int = 4) -> Bool {
 fn is_kept(house: Inn, promise: Str, text: Str) -> Bool {
   room = after(house, [:room(5, :describe(text))]).rooms[0]
   not descriptions.challenge(house, room).any(it => it.title.ends_with("“{promise}”"))
+}
+
+// A word that a description could fairly use for a child of this age.
+fn word_for(edit rng: Rng, house: Inn, age: Age) -> Text {
+  var fair = List<Text>()
+  if age <= 1 { fair.push("babies") }
+  if 1 <= age <= 3 { fair.push("toddlers") }
+  if age >= 13 { fair.push("teens") }
+  if house.bands.any(band => band.from <= age <= band.to and band.need != :crib) {
+    fair += ["children", "guests"]
+  }
+
+  if fair.is_empty() { "" } else { one_of(edit rng, fair) }
+}
+
+test "a description may promise a party that was put into beds" {
+  set_time_limit(120s)
+  var rng = random.new(10)
+  for _ in 0..1000 {
+    night = draw_night(edit rng)
+    var nouns: List<Text> =
+      List.filled_by(night.party.adults, _ => one_of(edit rng, ["adults", "guests"]))
+
+    // A child of 4 to 12 who needs a crib has no word, and stays at home.
+    for age in night.party.children { nouns.push(word_for(edit rng, night.house, age)) }
+    counted = ["guests", "adults", "teens", "children", "toddlers", "babies"].filter(
+      noun => nouns.has(noun)
+    )
+    promise = counted.map(noun => "{nouns.count(it => it == noun)} {noun}").join(" plus ")
+    description =
+      "Sleeps {promise}{if night.offer.rooms.size > 1 { " with the connecting room" } else { "" }}."
+    expect promises.read(description).size == night.offer.rooms.size
+    expect descriptions.challenge(night.house, RoomType { ..night.house.rooms[0], description })
+      == []
+  }
 }

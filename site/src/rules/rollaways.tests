@@ -1,7 +1,11 @@
 // Reads back what the listing says of rollaways.
+import random
 import ./changes { Change }
 import ./helpers { doubles, garden_and_harbor, listing_text, not_both, published, roomy, with_crib }
+import ./listing
+import ./nights { draw_night, with_rollaways }
 import ./statement
+import ./tallies { possible }
 
 // The lines of the last entry that speak of rollaways.
 fn lines(house: Inn) -> List<Text> {
@@ -107,4 +111,48 @@ test "a rule for rollaways isn't blamed where the advertised size is in the way 
   expect published(garden_and_harbor(steps: [:own_rollaways(1), :advertise_door(7, 3)]))
       .near_misses(six)
     == []
+}
+
+test "the listing's figures for rollaways are those of filling the beds in every way" {
+  set_time_limit(120s)
+  var rng = random.new(14), larger = 0, held_down = 0
+  for _ in 0..800 {
+    var house = with_rollaways(edit rng, draw_night(edit rng).house)
+    parties = possible(house)
+    sleeps = parties.map(it => if it.lent == 0 { it.own } else { 0 }).max() else 0
+    advertised = if rng.chance(0.7) { sleeps } else { 1 + rng.below(sleeps) }
+    if house.doors.is_empty() {
+      house.rooms[0].advertised = advertised
+    } else {
+      house.doors[0].advertised = advertised
+    }
+
+    finished = listing.publish(house) else continue
+    entry = finished.entries.last() else panic("no entry")
+    booking = parties.filter(it => advertised == sleeps or it.own + it.lent <= advertised)
+    count = booking.map(it => it.lent).max() else 0
+    size = booking.map(it => if it.cribs == 0 { it.own + it.lent } else { 0 }).max() else 0
+
+    stated = statement.facts(finished, entry).filter(it => it.contains(" sleeps "))
+    expect stated.size == Int(count > 0) and entry.extra_sizes.size == size - advertised
+    for line in stated {
+      expect line.starts_with(if count == 1 { "A rollaway is" } else { "Up to {count} rollaways" })
+      expect line.ends_with(
+        if size > advertised { "this sleeps {size}." } else { "still sleeps {size}." }
+      )
+    }
+
+    for at, found in entry.extra_sizes { expect found.rollaways() == at + 1 }
+    for lent in 1..=3 {
+      for cribs in 1..=2 {
+        expect can_fill(house, entry.extended, lent, cribs: cribs)
+          == booking.any(it => it.lent >= lent and it.cribs >= cribs)
+      }
+    }
+
+    if size > advertised { larger += 1 }
+    if count > 0 and advertised < sleeps { held_down += 1 }
+  }
+
+  expect larger > 100 and held_down > 40
 }

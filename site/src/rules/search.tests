@@ -2,6 +2,8 @@ import random
 import ./ages { Age }
 import ./beds { room_kinds }
 import ./helpers { adult, baby, child, lone_adult, one_of, one_room, toddler, two_rooms }
+import ./nights { draw_night, everyone, may_borrow, with_rollaways }
+import ./party { Sharing }
 
 fn beds_of(stay: Stay, guests: [Guest]) -> Text? {
   found = try arrange(stay, guests)
@@ -130,4 +132,57 @@ test "a party gets the fewest rollaways with which trying every place for every 
 
   // Refusals, and needing none, one or two, all have to be common, or the comparison shows little.
   expect [0, 1, 2, 5].all(at => outcomes[at] > 300) and outcomes[3] > 0
+}
+
+test "a party that was put into beds can book them" {
+  set_time_limit(120s)
+  var rng = random.new(7), large = 0
+  for _ in 0..3000 {
+    night = draw_night(edit rng, sharing: one_of(edit rng, Sharing.all))
+    expect night.party.book(night.house, night.offer) is :fits(_)
+    if night.offer.advertised > 12 { large += 1 }
+  }
+
+  // The slow model above stops at five guests, so large parties have to be common here.
+  expect large > 50
+}
+
+test "a party that was put into beds and rollaways fits, with no more rollaways than that" {
+  set_time_limit(120s)
+  var rng = random.new(13), borrowed = 0
+  for _ in 0..1500 {
+    night = draw_night(edit rng, sharing: one_of(edit rng, Sharing.all))
+    :fits(before) = night.party.book(night.house, night.offer) else panic("they don't fit")
+    house = with_rollaways(edit rng, night.house)
+    people = everyone(house).filter(person => may_borrow(person, house))
+    var group = copy night.party, given = 0
+    for at, room in house.rooms {
+      here = before.spots.filter(spot => spot.room == at)
+      has_adult = before.spots[..night.party.adults].any(spot => spot.room == at)
+      has_crib = here.any(spot => room.beds[spot.bed] == :crib)
+      if people.is_empty() or not has_adult or has_crib and room.crib_or_rollaway { continue }
+      for _ in 0..min(min(room.rollaways, room.limit - here.size), house.rollaways - given) {
+        person = if house.rollaway_age is none and rng.chance(0.5) {
+          people[0]
+        } else {
+          one_of(edit rng, people)
+        }
+
+        if person.age is some(age) {
+          group.children.insert(rng.below(group.children.size + 1), age)
+        } else {
+          group.adults += 1
+        }
+
+        given += 1
+      }
+    }
+
+    offer = house.offers().last() else panic("no offer")
+    :fits(found) = group.try_in(house, house.stay_with_rollaways(offer)) else panic("refused")
+    expect found.rollaways() <= given
+    if found.rollaways() > 0 { borrowed += 1 }
+  }
+
+  expect borrowed > 200
 }

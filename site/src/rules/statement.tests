@@ -1,7 +1,11 @@
+import random
 import ./changes { Change }
 import ./helpers {
-  after, garden_and_harbor, listing_text, mended_heron, mixed_cribs, published, small_inn,
+  after, garden_and_harbor, listing_text, mended_heron, mixed_cribs, one_of, published, small_inn,
 }
+import ./nights { draw_night }
+import ./party { Sharing }
+import ./tallies { fillable_cribs }
 
 fn facts_of(at: Size, steps: [Change]) -> List<Text> {
   finished = published(after(mended_heron(), steps))
@@ -134,4 +138,71 @@ test "a pair goes by its rooms' limits, and not by their advertised sizes" {
     - Harbor has 1 queen bed, and a limit of 2 people.
     - It takes up to 6 adults, or 3 if nobody shares a bed.
     """)
+}
+
+// The number that follows these words in an entry's facts, or 0 if they aren't there.
+fn figure(stated: [Text], lead: Str) -> Int {
+  rest = stated.join(" ").cut_text(lead).1 else return 0
+  rest.cut(' ').0.to_int() else panic("no number follows")
+}
+
+test "the listing's figures for adults, cribs and a baby's company are no lower than a night's" {
+  set_time_limit(120s)
+  var rng = random.new(9), with_babies = 0
+  for _ in 0..1500 {
+    night = draw_night(edit rng, sharing: one_of(edit rng, [Sharing.anyone, :anyone, :nobody]))
+    finished = listing.publish(night.house) else continue
+    stated = facts(finished, finished.entries.last() else panic("no entry"))
+    babies = night.party.adults + night.party.children.size - night.offer.advertised
+
+    adults = figure(stated, "It takes up to ")
+    expect adults >= night.party.adults
+    if night.party.sharing == :nobody and figure(stated, ", or ") > 0 {
+      expect figure(stated, ", or ") >= night.party.adults
+    }
+
+    if babies > 1 { expect figure(stated, "Up to ") >= babies }
+    if babies > 0 {
+      expect figure(stated, "One baby fits with up to ") == night.offer.advertised
+      with_babies += 1
+    }
+  }
+
+  expect with_babies > 200
+}
+
+// How many cribs the facts call guaranteed, and how many on request.
+fn stated_cribs(stated: [Text]) -> (Int, Int) {
+  line = stated.first_where(it => it.contains("One baby"))?.cut('.').0 else return (0, 0)
+  first = if line.starts_with("A crib is") { 1 } else { figure([line], "Up to ") }
+  if line.contains("guaranteed") { (first, figure([line], ", and ")) } else { (0, first) }
+}
+
+test "the listing's cribs, guaranteed and on request, are those of filling the beds in every way" {
+  set_time_limit(120s)
+  var rng = random.new(16), of_both_kinds = 0
+  for _ in 0..800 {
+    var house = draw_night(edit rng).house
+    for edit room in house.rooms {
+      if room.beds.size < 8 { room.beds.push(:crib) }
+      room.guarantees_cribs = rng.chance(0.5)
+      room.count = 1 + rng.below(2)
+    }
+
+    house.cribs = house.cribs_needed() + rng.below(2)
+    finished = listing.publish(house) else continue
+    stock = house_rules(finished).join(" ").cut_text("a stock of ").1?.cut('.').0.to_int()
+    for entry in finished.entries {
+      (guaranteed, on_request) = stated_cribs(facts(finished, entry))
+
+      // The harm is parents who count on a crib that isn't kept for them, or that isn't in stock.
+      expect on_request <= (stock else 0)
+      expect guaranteed <= entry.offer.rooms.sum(room => room.cribs() * Int(room.guarantees_cribs))
+
+      expect (guaranteed + on_request, guaranteed) == fillable_cribs(house, entry.offer)
+      if guaranteed > 0 and on_request > 0 { of_both_kinds += 1 }
+    }
+  }
+
+  expect of_both_kinds > 20
 }
