@@ -4,10 +4,10 @@ import ./ages { Band, Fault, adult_age, faults }
 import ./beds { beds_for }
 import ./capacity
 import ./changes { Change }
-import ./descriptions
+import ./descriptions/descriptions
 import ./inn { Door, Guests, Inn, Offer, RoomType, SuiteGuests, CribCount }
 import ./party { has_one_band }
-import ./questions
+import ./descriptions/questions
 import ./words
 
 // The part of the form that a challenge is about.

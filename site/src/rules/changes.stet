@@ -6,7 +6,7 @@ import ./inn {
   Answer, CribCount, Door, Guests, Inn, NextDoorAge, RollawayCount, RollawaySpace, RoomCount,
   RoomType, SuiteGuests, max_beds,
 }
-import ./sentences
+import ./descriptions/sentences
 
 pub type RoomChange =
   | name(Text)

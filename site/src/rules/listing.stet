@@ -7,7 +7,7 @@ import ./challenges
 import ./families
 import ./inn { Inn, Offer }
 import ./party { Party, Reason, Verdict, keeps_age_rules }
-import ./questions
+import ./descriptions/questions
 import ./rollaways
 
 // `with_baby` is the largest advertised party that can bring a baby as well. `extended` is the

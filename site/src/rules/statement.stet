@@ -2,7 +2,7 @@
 import unicode
 import ./ages { adult_age, ages_needing }
 import ./capacity
-import ./descriptions
+import ./descriptions/descriptions
 import ./listing { Entry, Listing }
 import ./party { Party }
 import ./rollaways

@@ -1,9 +1,9 @@
-import ./ages { Need }
-import ./changes { Change }
-import ./example { heron }
-import ./helpers { after, mixed_cribs, published, small_inn }
-import ./listing { publish }
-import ./statement
+import ../ages { Need }
+import ../changes { Change }
+import ../example { heron }
+import ../helpers { after, mixed_cribs, published, small_inn }
+import ../listing { publish }
+import ../statement
 
 const attic = 5
 const garden = 5

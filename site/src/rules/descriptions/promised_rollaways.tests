@@ -1,9 +1,9 @@
 // Tries descriptions that speak of rollaways, through the challenges that the innkeeper sees.
-import ./challenges
-import ./changes { Change }
-import ./helpers { after, doubles, garden_and_harbor, not_both, published, roomy, with_crib }
-import ./inn { Inn }
-import ./statement
+import ../challenges
+import ../changes { Change }
+import ../helpers { after, doubles, garden_and_harbor, not_both, published, roomy, with_crib }
+import ../inn { Inn }
+import ../statement
 
 fn described(house: Inn, text: Str) -> Inn { after(house, [:room(5, :describe(text))]) }
 

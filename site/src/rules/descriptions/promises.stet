@@ -1,9 +1,9 @@
 // Reads what a description or a name promises. It goes by common English phrases, and can miss
 // others.
 import unicode
-import ./beds { Bed }
-import ./groups { Group, Kind }
-import ./inn { RoomType, Source }
+import ../beds { Bed }
+import ../groups { Group, Kind }
+import ../inn { RoomType, Source }
 import ./sentences { Sentence }
 
 // Bunks are counted in places, of which a frame has two. People are `with_rollaways` if their own

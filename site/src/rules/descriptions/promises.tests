@@ -1,5 +1,5 @@
 import random
-import ./helpers { one_of }
+import ../helpers { one_of }
 
 fn subjects(text: Str) -> List<Subject> { read(text).map(promise => promise.subject) }
 

@@ -1,11 +1,11 @@
 // Reads back what the listing says of promises that only a pair of rooms keeps.
-import ./beds { Bed }
-import ./changes { Change }
-import ./example
-import ./helpers { after }
-import ./inn { Door, Inn, RoomType }
-import ./listing { publish }
-import ./statement
+import ../beds { Bed }
+import ../changes { Change }
+import ../example
+import ../helpers { after }
+import ../inn { Door, Inn, RoomType }
+import ../listing { publish }
+import ../statement
 
 const garden = RoomType { id: 1, name: "Garden", beds: [:queen] }
 const harbor = RoomType { id: 2, name: "Harbor", beds: [:queen, :single], limit: 3, advertised: 3 }

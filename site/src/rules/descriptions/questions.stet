@@ -1,9 +1,9 @@
 // Asks the innkeeper about each number that wasn't read, and that could be too many guests.
 import unicode
-import ./challenges { Challenge, Fix }
-import ./inn { Answer, RoomType, max_guests }
+import ../challenges { Challenge, Fix }
+import ../inn { Answer, RoomType, max_guests }
 import ./promises { Unread }
-import ./words
+import ../words
 
 pub fn of(room: RoomType) -> List<Challenge> {
   claim result.is_empty() == is_settled(room)

@@ -1,12 +1,12 @@
 // Draws rooms and lists of beds, and compares a description's challenge with handing out the real
 // furniture, a piece at a time.
 import random { Rng }
-import ./beds { Bed }
+import ../beds { Bed }
 import ./descriptions
-import ./helpers { after, one_of, small_inn }
-import ./inn { Door, Inn, RoomType }
-import ./listing { publish }
-import ./statement
+import ../helpers { after, one_of, small_inn }
+import ../inn { Door, Inn, RoomType }
+import ../listing { publish }
+import ../statement
 
 fn is_challenged(furniture: [Bed], text: Str) -> Bool {
   house = after(small_inn(furniture, limit: 12), [:room(5, :describe(text))])

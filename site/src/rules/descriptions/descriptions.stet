@@ -1,14 +1,14 @@
 // Challenges a description or a name that promises more than its room has.
-import ./ages { ages_needing }
-import ./arrangement { Stay }
-import ./beds { Bed }
-import ./capacity
-import ./challenges { Challenge, Fix }
-import ./groups { Group }
-import ./inn { Inn, Offer, RoomType }
+import ../ages { ages_needing }
+import ../arrangement { Stay }
+import ../beds { Bed }
+import ../capacity
+import ../challenges { Challenge, Fix }
+import ../groups { Group }
+import ../inn { Inn, Offer, RoomType }
 import ./promises { Promise, Subject }
-import ./rollaways
-import ./words
+import ../rollaways
+import ../words
 
 // Words of a description that the room doesn't keep alone, and the pairs that do keep them, in the
 // listing's order.

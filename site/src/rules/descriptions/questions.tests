@@ -1,6 +1,6 @@
-import ./changes { Change }
-import ./helpers { after, small_inn }
-import ./inn { Inn }
+import ../changes { Change }
+import ../helpers { after, small_inn }
+import ../inn { Inn }
 
 // A queen and a single, advertised for 3.
 fn described(text: Str) -> Inn {

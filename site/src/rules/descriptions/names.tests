@@ -1,8 +1,8 @@
 // Tries rooms' names, through the challenges that the innkeeper sees.
-import ./challenges
-import ./helpers { after, said, small_inn }
-import ./inn { Inn }
-import ./listing { publish }
+import ../challenges
+import ../helpers { after, said, small_inn }
+import ../inn { Inn }
+import ../listing { publish }
 
 // A queen and a single, advertised for 3.
 fn named(name: Str) -> Inn {

@@ -1,15 +1,15 @@
 // Draws inns and parties, and compares a description's challenge with what the listing tells
 // guests.
 import random { Rng }
-import ./ages { Age, Need }
-import ./beds { Bed }
-import ./capacity
+import ../ages { Age, Need }
+import ../beds { Bed }
+import ../capacity
 import ./descriptions
-import ./helpers { after, one_of, published, small_inn }
-import ./inn { Inn, RoomType }
-import ./listing { Entry, Listing }
-import ./nights { draw_night }
-import ./party { Party }
+import ../helpers { after, one_of, published, small_inn }
+import ../inn { Inn, RoomType }
+import ../listing { Entry, Listing }
+import ../nights { draw_night }
+import ../party { Party }
 import ./promises
 
 table Who | one: Str        | many: Str {

@@ -1,7 +1,7 @@
 // Tries refusals that are parted from a promise by a dash or a colon.
-import ./challenges
-import ./helpers { after, doubles, small_inn }
-import ./inn { Inn }
+import ../challenges
+import ../helpers { after, doubles, small_inn }
+import ../inn { Inn }
 import ./promises { Subject }
 
 fn reasons(house: Inn, text: Str) -> List<Text> {

@@ -1,8 +1,8 @@
 // Tries numbers in words that aren't read, through the challenges that the innkeeper sees.
-import ./challenges
-import ./helpers { after, small_inn }
-import ./inn { Inn }
-import ./listing { publish }
+import ../challenges
+import ../helpers { after, small_inn }
+import ../inn { Inn }
+import ../listing { publish }
 
 // A queen and a single, advertised for 3.
 fn described(text: Str) -> Inn {

@@ -1,7 +1,7 @@
 // Tries beds after words such as "accommodates", which may also lead to a number of people.
-import ./challenges
-import ./helpers { after, doubles, small_inn }
-import ./inn { Inn }
+import ../challenges
+import ../helpers { after, doubles, small_inn }
+import ../inn { Inn }
 import ./promises { Subject }
 
 fn reasons(house: Inn, text: Str) -> List<Text> {
