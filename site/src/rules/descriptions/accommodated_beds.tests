@@ -1,12 +1,7 @@
 // Tries beds after words such as "accommodates", which may also lead to a number of people.
-import ../challenges
-import ../helpers { after, doubles, small_inn }
-import ../inn { Inn }
+import ./description_helpers { reasons, subjects }
 import ./promises { Subject }
-
-fn reasons(house: Inn, text: Str) -> List<Text> {
-  challenges.of(after(house, [:room(5, :describe(text))])).map(it => it.detail)
-}
+import ../helpers { after, doubles, small_inn }
 
 test "a room can't accommodate more cribs than it has" {
   house = small_inn([:queen, :crib], limit: 3)
@@ -36,8 +31,6 @@ test "a room can't accommodate more beds or rollaways than it has" {
   expect reasons(small_inn([:queen, :queen], limit: 4, advertised: 4), "Sleeping: 3 queen beds.")
     == ["The room has 2 queen beds."]
 }
-
-fn subjects(text: Str) -> List<Subject> { promises.read(text).map(promise => promise.subject) }
 
 const leads = ["accommodate", "Accommodates", "sleeping", "Sleeping:"]
 

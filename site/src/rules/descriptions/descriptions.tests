@@ -1,66 +1,49 @@
+import ./description_helpers {
+  attic, garden, harbor, hayloft, is_listed, own_challenges, own_reasons, own_titles,
+}
 import ../ages { Need }
 import ../changes { Change }
 import ../example { heron }
 import ../helpers { after, mixed_cribs, published, small_inn }
-import ../listing { publish }
 import ../statement
 
-const attic = 5
-const garden = 5
-const harbor = 6
-const hayloft = 7
-
-fn challenged(id: Int, text: Str, house: Inn = heron) -> List<Challenge> {
-  challenge(house, RoomType { ..(house.room(id) else panic("no such room")), description: text })
-}
-
-fn details(id: Int, text: Str) -> List<Text> { challenged(id, text).map(it => it.detail) }
-
-fn reasons(house: Inn, text: Str) -> List<Text> {
-  challenged(attic, text, house: house).map(it => it.detail)
-}
-
-fn titles(house: Inn, text: Str) -> List<Text> {
-  challenged(attic, text, house: house).map(it => it.title.replace("The description of Attic ", ""))
-}
-
-fn is_listed(house: Inn, text: Str) -> Bool {
-  publish(after(house, [:room(attic, :describe(text))])) is not none
-}
-
 test "a description may promise what the room sleeps, and no more" {
-  expect details(hayloft, "Sleeps six").is_empty()
-  expect details(hayloft, "Sleeps seven") == ["The room sleeps 6."]
-  expect details(garden, "Sleeps four") == ["The room sleeps 3."]
+  expect own_reasons(heron, "Sleeps six", room: hayloft).is_empty()
+  expect own_reasons(heron, "Sleeps seven", room: hayloft) == ["The room sleeps 6."]
+  expect own_reasons(heron, "Sleeps four", room: garden) == ["The room sleeps 3."]
 }
 
 test "adults can't be promised a top bunk" {
-  expect details(hayloft, "Five adults and one child").is_empty()
-  expect details(hayloft, "Three couples") == ["Some of the room's beds suit only children."]
+  expect own_reasons(heron, "Five adults and one child", room: hayloft).is_empty()
+  expect own_reasons(heron, "Three couples", room: hayloft)
+    == ["Some of the room's beds suit only children."]
 }
 
 test "a bed that's promised has to be there" {
-  expect details(garden, "A double bed and a crib").is_empty()
-  expect details(harbor, "A sofa bed") == ["The room has 1 pair of joinable twins."]
-  expect details(garden, "Two queens").size == 1
+  expect own_reasons(heron, "A double bed and a crib", room: garden).is_empty()
+  expect own_reasons(heron, "A sofa bed", room: harbor)
+    == ["The room has 1 pair of joinable twins."]
+  expect own_reasons(heron, "Two queens", room: garden).size == 1
 }
 
 test "joinable twins are a king or two singles" {
-  expect details(harbor, "A king or two single beds").is_empty()
-  expect challenged(harbor, "A king and two single beds").map(it => it.title)
+  expect own_reasons(heron, "A king or two single beds", room: harbor).is_empty()
+  expect own_challenges(heron, "A king and two single beds", room: harbor).map(it => it.title)
     == ["The description of Harbor Twin counts its twins twice"]
 }
 
 test "a sentence about the connecting door may count the room next door" {
-  expect details(harbor, "Sleeps five with the connecting room.").is_empty()
-  expect details(harbor, "Sleeps six with the connecting room.").size == 1
-  expect details(harbor, "Sleeps five. Has a connecting door.") == ["The room sleeps 2."]
-  expect details(hayloft, "Has a connecting door.") == ["No connecting door opens on this room."]
+  expect own_reasons(heron, "Sleeps five with the connecting room.", room: harbor).is_empty()
+  expect own_reasons(heron, "Sleeps six with the connecting room.", room: harbor).size == 1
+  expect own_reasons(heron, "Sleeps five. Has a connecting door.", room: harbor)
+    == ["The room sleeps 2."]
+  expect own_reasons(heron, "Has a connecting door.", room: hayloft)
+    == ["No connecting door opens on this room."]
 }
 
 test "a true promise that's more than is advertised can be settled either way" {
   modest = after(heron, [:room(hayloft, :advertise(4))])
-  [found] = challenged(hayloft, "Airy. Sleeps five! Quiet.", house: modest) else panic("not one")
+  [found] = own_challenges(modest, "Airy. Sleeps five! Quiet.", room: hayloft) else panic("not one")
   expect found.detail == "You advertise it for only 4."
   expect found.fixes.map(fix => fix.change)
     == [:room(hayloft, :advertise(5)), :room(hayloft, :cut(" Sleeps five!"))]
@@ -73,16 +56,16 @@ test "a true promise that's more than is advertised can be settled either way" {
 
 test "a promised baby needs a crib and counts toward the limit, but isn't advertised" {
   text = each("Sleeps two adults and a baby.", "Sleeps 2 plus a baby.")
-  expect reasons(small_inn([:queen, :crib]), text) == ["That's 3 people, over the limit of 2."]
-  expect reasons(small_inn([:queen, :crib], limit: 3), text).is_empty()
-  expect reasons(small_inn([:queen], limit: 3), text) == ["The room has no crib."]
+  expect own_reasons(small_inn([:queen, :crib]), text) == ["That's 3 people, over the limit of 2."]
+  expect own_reasons(small_inn([:queen, :crib], limit: 3), text).is_empty()
+  expect own_reasons(small_inn([:queen], limit: 3), text) == ["The room has no crib."]
 }
 
 test "every group in a party is counted, and quoted" {
   house = small_inn([:queen, :single], limit: 3, advertised: 3)
   text = each("Sleeps two adults and two toddlers", "Sleeps 2 adults, 1 child and 2 teens")
-  expect titles(house, "{text}.") == ["promises “{text}”"]
-  expect reasons(house, "{text}.") == ["The room sleeps 3."]
+  expect own_titles(house, "{text}.") == ["promises “{text}”"]
+  expect own_reasons(house, "{text}.") == ["The room sleeps 3."]
 }
 
 test "a party isn't added to its total, or to another choice" {
@@ -91,62 +74,63 @@ test "a party isn't added to its total, or to another choice" {
     "Sleeps 3 (2 adults + 1 child).",
     "Sleeps 3 adults, or 2 adults and a teenager.",
   )
-  expect reasons(small_inn([:queen, :single], limit: 3, advertised: 3), text).is_empty()
+  expect own_reasons(small_inn([:queen, :single], limit: 3, advertised: 3), text).is_empty()
 }
 
 test "one toddler may have the crib, and another a bed" {
   text = each("Sleeps 2 adults, 1 child and 1 infant.", "Sleeps two adults and two toddlers.")
   house = small_inn([:queen, :single, :crib], limit: 3, advertised: 3)
-  expect reasons(house, text) == ["That's 4 people, over the limit of 3."]
-  expect reasons(after(house, [:room(attic, :limit(4))]), text).is_empty()
+  expect own_reasons(house, text) == ["That's 4 people, over the limit of 3."]
+  expect own_reasons(after(house, [:room(attic, :limit(4))]), text).is_empty()
 }
 
 test "a teen is promised a top bunk only if the bands allow it" {
   strict = small_inn([:queen, :bunk], limit: 4, advertised: 4)
   easy = after(strict, [:band(4, :need(:any_bed))])
-  expect reasons(strict, "Sleeps two adults and two teenagers.") == [
+  expect own_reasons(strict, "Sleeps two adults and two teenagers.") == [
     "The room has full-size beds for only 3, and your age bands rule out a top bunk or a child's bed.",
   ]
-  expect reasons(easy, "Sleeps two adults and two teenagers.").is_empty()
-  expect reasons(each(strict, easy), "Sleeps two adults and two children.").is_empty()
+  expect own_reasons(easy, "Sleeps two adults and two teenagers.").is_empty()
+  expect own_reasons(each(strict, easy), "Sleeps two adults and two children.").is_empty()
 }
 
 test "a party is refused for what's really in its way" {
   nursery = small_inn([:queen, :crib], limit: 4)
-  expect reasons(nursery, "Sleeps 2 plus 2 babies") == ["Only 1 crib."]
-  expect reasons(after(nursery, [:own_cribs(0)]), "Sleeps 2 plus a baby")
+  expect own_reasons(nursery, "Sleeps 2 plus 2 babies") == ["Only 1 crib."]
+  expect own_reasons(after(nursery, [:own_cribs(0)]), "Sleeps 2 plus a baby")
     == ["You have 0 cribs to spare for this room."]
-  expect reasons(after(nursery, [:remove_band(1)]), "Sleeps 2 plus a baby")
+  expect own_reasons(after(nursery, [:remove_band(1)]), "Sleeps 2 plus a baby")
     == ["Your age bands give some of them nowhere to sleep."]
-  expect reasons(nursery, "Sleeps 999 plus 999 toddlers")
+  expect own_reasons(nursery, "Sleeps 999 plus 999 toddlers")
     == ["That's 1998 people, over the limit of 4."]
-  expect reasons(small_inn([:bunk]), "An adult and a toddler") == ["Too young for a top bunk."]
+  expect own_reasons(small_inn([:bunk]), "An adult and a toddler") == ["Too young for a top bunk."]
 }
 
 test "only those in beds have to be advertised" {
   house = small_inn([:queen, :single, :crib], limit: 4)
-  [found] = challenged(attic, "Sleeps 3 plus a baby", house: house) else panic("not one")
+  [found] = own_challenges(house, "Sleeps 3 plus a baby") else panic("not one")
   expect found.detail == "You advertise it for only 2."
   expect found.fixes.map(fix => fix.label) == ["Advertise for 3", "Cut that sentence"]
 }
 
 test "children who are named alone need a place for an adult, if they're too young to be left" {
   house = small_inn([:queen, :crib])
-  expect reasons(house, "The crib sleeps one baby.").is_empty()
-  expect reasons(house, "Sleeps two teens.").is_empty()
-  expect reasons(house, "Sleeps two teens and a baby.") == ["That's 3 people, over the limit of 2."]
-  expect reasons(house, "Sleeps two toddlers.")
+  expect own_reasons(house, "The crib sleeps one baby.").is_empty()
+  expect own_reasons(house, "Sleeps two teens.").is_empty()
+  expect own_reasons(house, "Sleeps two teens and a baby.")
+    == ["That's 3 people, over the limit of 2."]
+  expect own_reasons(house, "Sleeps two toddlers.")
     == ["They need an adult with them, and there's no place for one."]
 }
 
 test "a description may guarantee a crib only if the form does" {
   house = after(small_inn([:queen, :crib], limit: 3), [:room(attic, :count(10))])
   text = "A crib is guaranteed in every room."
-  expect titles(house, text) == ["promises “A crib is guaranteed”"]
-  expect reasons(house, text) == ["Its cribs are set to On request, in the Children step."]
-  expect reasons(house, "A crib is available on request, but not guaranteed.").is_empty()
+  expect own_titles(house, text) == ["promises “A crib is guaranteed”"]
+  expect own_reasons(house, text) == ["Its cribs are set to On request, in the Children step."]
+  expect own_reasons(house, "A crib is available on request, but not guaranteed.").is_empty()
   stocked = after(house, [:room(attic, :guarantee_cribs(true)), :own_cribs(10)])
-  expect reasons(stocked, text).is_empty()
+  expect own_reasons(stocked, text).is_empty()
 }
 
 test "whatever the stock, a listed guarantee has a crib for every room, and a denied one needs none" {
@@ -215,7 +199,7 @@ test "words of choice count only in a sentence about the twins" {
     "A king bed as well as two single beds.",
     "A king as well as two singles.",
   ] {
-    expect titles(house, text) == ["counts its twins twice"]
+    expect own_titles(house, text) == ["counts its twins twice"]
   }
 
   for text in [
@@ -224,7 +208,7 @@ test "words of choice count only in a sentence about the twins" {
     "A king bed and two single beds. The twin beds join up to form it.",
     "A desk as well as twin beds, set up as a king bed if you like.",
   ] {
-    expect titles(house, text) == []
+    expect own_titles(house, text) == []
   }
 }
 
@@ -233,7 +217,7 @@ test "a sentence that doesn't name a challenge's beds changes nothing about it" 
   beds =
     each("A king bed and two single beds", "Twin beds, a double", "A king or two singles", "Bunks")
   stop = each(". ", "! ", "\n", ", for 2 max. ")
-  alone = titles(house, beds)
+  alone = own_titles(house, beds)
   expect alone.is_empty() == beds.contains(" or ")
 
   choices =
@@ -243,23 +227,23 @@ test "a sentence that doesn't name a challenge's beds changes nothing about it" 
   ] {
     for choice in choices.split(',') {
       other = "{topic} {choice} coffee"
-      expect titles(house, "{beds}{stop}{other}") == alone
-      expect titles(house, "{other}{stop}{beds}") == alone
+      expect own_titles(house, "{beds}{stop}{other}") == alone
+      expect own_titles(house, "{other}{stop}{beds}") == alone
     }
   }
 }
 
 test "a refusal of cribs and extra beds promises neither" {
   house = small_inn([:queen])
-  expect titles(house, "Cribs and extra beds are not available.") == []
-  expect titles(house, "A crib is available and pets are not allowed.") == ["promises “A crib”"]
+  expect own_titles(house, "Cribs and extra beds are not available.") == []
+  expect own_titles(house, "A crib is available and pets are not allowed.") == ["promises “A crib”"]
 }
 
 test "a pair of rooms can't be promised more cribs than the house can bring to it" {
   house =
     after(small_inn([:queen, :crib], limit: 3), [:room(attic, :count(2)), :add_door(attic, attic)])
   text = "Two cribs with the connecting room."
-  expect titles(house, text) == ["promises “Two cribs”"]
+  expect own_titles(house, text) == ["promises “Two cribs”"]
   expect is_listed(house, "A crib with the connecting room.")
   expect is_listed(after(house, [:own_cribs(2)]), text)
   expect not is_listed(after(house, [:own_cribs(3)]), "Three cribs with the connecting room.")
@@ -272,7 +256,7 @@ test "speaking of the connecting door doesn't let twins be counted both ways" {
     "A king bed and two single beds, with a connecting door.",
     "A king bed. With the connecting room, three single beds.",
   ] {
-    expect challenged(harbor, text).map(it => it.title)
+    expect own_challenges(heron, text, room: harbor).map(it => it.title)
       == ["The description of Harbor Twin counts its twins twice"]
   }
 
@@ -281,25 +265,25 @@ test "speaking of the connecting door doesn't let twins be counted both ways" {
     "With the connecting room, a double bed and three single beds.",
     "With the connecting room, a king bed or three single beds.",
   ] {
-    expect details(harbor, text) == []
+    expect own_reasons(heron, text, room: harbor) == []
   }
 
   twins_next_door = after(heron, [:add_door(harbor, harbor)])
-  expect challenged(
-    harbor,
+  expect own_challenges(
+    twins_next_door,
     "With the connecting room, a king bed and two single beds.",
-    house: twins_next_door,
+    room: harbor,
   ) == []
 }
 
 test "one bed doesn't pass for two of those in a list" {
   text = each("A queen bed and a double bed", "A queen bed downstairs and a queen bed")
-  expect titles(small_inn([:queen]), text) == ["promises “{text}”"]
-  expect titles(small_inn([:queen, :queen]), text) == []
+  expect own_titles(small_inn([:queen]), text) == ["promises “{text}”"]
+  expect own_titles(small_inn([:queen, :queen]), text) == []
 }
 
 test "a king doesn't pass for a double as well, while the twins that would make one are apart" {
-  expect titles(small_inn([:king, :zip_twins]), "A king bed, a double bed and two single beds.")
+  expect own_titles(small_inn([:king, :zip_twins]), "A king bed, a double bed and two single beds.")
     == ["counts its twins twice"]
 }
 
@@ -310,7 +294,7 @@ test "a bed that's named again, or offered in place of another, isn't added to i
     "A king bed or a double bed.",
     "We have a crib, and cribs are free.",
   )
-  expect titles(small_inn([:king, :crib]), text) == []
+  expect own_titles(small_inn([:king, :crib]), text) == []
 }
 
 test "a sentence about the Wi-Fi, or about the room by itself, can't count the room next door" {
@@ -318,7 +302,7 @@ test "a sentence about the Wi-Fi, or about the room by itself, can't count the r
     "Sleeps five, and you can connect to the Wi-Fi.",
     "Sleeps five without the connecting room.",
   )
-  expect details(harbor, text) == ["The room sleeps 2."]
+  expect own_reasons(heron, text, room: harbor) == ["The room sleeps 2."]
 }
 
 test "a door changes what a sentence may promise only if the sentence offers that door" {
@@ -337,8 +321,9 @@ test "a door changes what a sentence may promise only if the sentence offers tha
     "the connecting room is not available",
   ] {
     for text in ["{promise}; {other}.", "{other}; {promise}."] {
-      expect challenged(harbor, text).size == 1
-      expect challenged(harbor, text) == challenged(harbor, text, house: doorless)
+      expect own_challenges(heron, text, room: harbor).size == 1
+      expect own_challenges(heron, text, room: harbor)
+        == own_challenges(doorless, text, room: harbor)
     }
   }
 
@@ -352,21 +337,22 @@ test "a door changes what a sentence may promise only if the sentence offers tha
     "no stairs, and a connecting door",
   ] {
     for text in ["{promise}; {door}.", "{door}; {promise}."] {
-      expect challenged(harbor, text) == []
-      expect challenged(harbor, text, house: doorless) != []
+      expect own_challenges(heron, text, room: harbor) == []
+      expect own_challenges(doorless, text, room: harbor) != []
     }
   }
 
   lofty = after(heron, [:room(garden, :name("The Loft"))])
-  expect challenged(harbor, "Connects to the loft; {promise}.", house: lofty) == []
+  expect own_challenges(lofty, "Connects to the loft; {promise}.", room: harbor) == []
 }
 
 test "a description can't offer cribs that no party could use" {
   no_crib_band = after(small_inn([:queen, :crib], limit: 3), [:band(1, :need(:low_bed))])
-  expect reasons(no_crib_band, "A crib is available.") == ["No age is in a band that needs a crib."]
-  expect reasons(small_inn([:single, :crib], limit: 1, advertised: 1), "A crib is available.")
+  expect own_reasons(no_crib_band, "A crib is available.")
+    == ["No age is in a band that needs a crib."]
+  expect own_reasons(small_inn([:single, :crib], limit: 1, advertised: 1), "A crib is available.")
     == ["With an adult, there's a place for no baby."]
-  expect reasons(after(small_inn([:queen, :crib, :crib]), [:own_cribs(2)]), "Two cribs.")
+  expect own_reasons(after(small_inn([:queen, :crib, :crib]), [:own_cribs(2)]), "Two cribs.")
     == ["With an adult, there's a place for only 1 baby."]
 }
 
@@ -402,23 +388,23 @@ test "a no that's about something else doesn't hide a promise" {
     "No charge for a crib.",
     "No pets - two queen beds.",
   )
-  expect titles(small_inn([:queen]), text).size == 1
+  expect own_titles(small_inn([:queen]), text).size == 1
 }
 
 test "beds keep their number, whatever they're called" {
   text =
     each("Two travel cots", "Two sleeper sofas", "Three comfortable single beds", "3 x single beds")
-  expect titles(small_inn([:single, :single, :sofa_bed, :crib], limit: 4), text)
+  expect own_titles(small_inn([:single, :single, :sofa_bed, :crib], limit: 4), text)
     == ["promises “{text}”"]
 }
 
 test "to guarantee a crib is the same as to call it guaranteed" {
   house = after(small_inn([:queen, :crib], limit: 3), [:room(attic, :count(10))])
-  expect titles(house, "We guarantee a crib.") == ["promises “guarantee a crib”"]
+  expect own_titles(house, "We guarantee a crib.") == ["promises “guarantee a crib”"]
 }
 
 test "tea or coffee in the same sentence isn't a choice of beds" {
-  expect titles(small_inn([:zip_twins]), "A king bed and two single beds, with tea or coffee.")
+  expect own_titles(small_inn([:zip_twins]), "A king bed and two single beds, with tea or coffee.")
     == ["counts its twins twice"]
 }
 
@@ -435,7 +421,7 @@ test "a clause about something else changes nothing about the twins" {
     "a sofa that becomes a bed",
     "a view that makes the trip",
   ] {
-    expect titles(house, "A king bed and two single beds{link}{other}.")
+    expect own_titles(house, "A king bed and two single beds{link}{other}.")
       == ["counts its twins twice"]
     for honest in [
       "A king bed or two single beds",
@@ -447,13 +433,13 @@ test "a clause about something else changes nothing about the twins" {
       "Two single beds, pushed together, give a king bed",
       "Twin beds, which we can set up for you as a king bed",
     ] {
-      expect titles(house, "{honest}{link}{other}.") == []
+      expect own_titles(house, "{honest}{link}{other}.") == []
     }
   }
 }
 
 test "a promise that counts on the room next door is answered with what the pair has" {
-  expect details(harbor, "Sleeps six with the connecting room.")
+  expect own_reasons(heron, "Sleeps six with the connecting room.", room: harbor)
     == ["Garden Room + Harbor Twin: The pair sleeps 5."]
 }
 
@@ -481,26 +467,24 @@ test "each way for a pair to fall short is told of that pair, from either of its
     ),
   )
 
-  found = challenged(
-    each(garden, harbor),
+  found = own_challenges(
+    after(heron, steps),
     "{promise} with the connecting room.",
-    house: after(heron, steps),
+    room: each(garden, harbor),
   )
   expect found.map(it => it.detail) == ["Garden Room + Harbor Twin: {reason}"]
 }
 
 test "a room that has two doors is told what each of its pairs has" {
   house = after(heron, [:add_door(harbor, hayloft)])
-  expect challenged(harbor, "Sleeps nine with the connecting room.", house: house)
-      .map(it => it.detail)
-    == [
-      "Garden Room + Harbor Twin: The pair sleeps 5. Harbor Twin + The Hayloft: The pair sleeps 8.",
-    ]
+  expect own_reasons(house, "Sleeps nine with the connecting room.", room: harbor) == [
+    "Garden Room + Harbor Twin: The pair sleeps 5. Harbor Twin + The Hayloft: The pair sleeps 8.",
+  ]
 }
 
 test "a cot is a crib" {
   house = small_inn([:queen])
-  expect titles(house, "A cot is available.") == ["promises “A cot”"]
+  expect own_titles(house, "A cot is available.") == ["promises “A cot”"]
   expect is_listed(house, "No cots.")
   expect is_listed(small_inn([:queen, :crib], limit: 3), each("A cot is available.", "No cots."))
 }
@@ -524,13 +508,13 @@ test "whatever is said of a crib gets the same answer when it's said of a cot" {
     "Cribs and extra beds are not available.",
     "Bunks or cribs are not available.",
   ] {
-    expect (text, reasons(house, text.replace("rib", "ot"))) == (text, reasons(house, text))
+    expect (text, own_reasons(house, text.replace("rib", "ot"))) == (text, own_reasons(house, text))
   }
 }
 
 test "two bunk beds are two frames, and two bunks are two places" {
   one_frame = small_inn([:queen, :bunk], limit: 4, advertised: 4)
-  expect titles(one_frame, "A queen bed and two bunk beds.") == ["promises “two bunk beds”"]
+  expect own_titles(one_frame, "A queen bed and two bunk beds.") == ["promises “two bunk beds”"]
   expect is_listed(
     after(one_frame, [:room(attic, :add_bed(:bunk))]),
     "A queen bed and two bunk beds.",
@@ -561,8 +545,8 @@ test "each frame has two bunks, and bunk beds with no number need one frame" {
 test "a crib in every room is a guarantee, unless it's on request" {
   house = after(small_inn([:queen, :crib], limit: 3), [:room(attic, :count(10))])
   text = "A crib in every room."
-  expect titles(house, text) == ["promises “A crib in every room”"]
-  expect reasons(house, text) == ["Its cribs are set to On request, in the Children step."]
+  expect own_titles(house, text) == ["promises “A crib in every room”"]
+  expect own_reasons(house, text) == ["Its cribs are set to On request, in the Children step."]
   expect is_listed(house, "A crib in every room, on request.")
   expect is_listed(after(house, [:room(attic, :guarantee_cribs(true)), :own_cribs(10)]), text)
 }
@@ -570,6 +554,6 @@ test "a crib in every room is a guarantee, unless it's on request" {
 test "a pair backs no guarantee if one of its cribs is on request, though the other is guaranteed" {
   text = "A crib is guaranteed with the connecting room."
   expect is_listed(mixed_cribs(), text)
-  expect challenged(harbor, text, house: mixed_cribs()).map(it => it.detail)
+  expect own_reasons(mixed_cribs(), text, room: harbor)
     == ["Garden + Harbor: Its cribs are set to On request, in the Children step."]
 }

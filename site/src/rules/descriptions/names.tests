@@ -1,13 +1,11 @@
 // Tries rooms' names, through the challenges that the innkeeper sees.
+import ./description_helpers { described, triple }
 import ../challenges
 import ../helpers { after, said, small_inn }
 import ../inn { Inn }
 import ../listing { publish }
 
-// A queen and a single, advertised for 3.
-fn named(name: Str) -> Inn {
-  after(small_inn([:queen, :single], limit: 3, advertised: 3), [:room(5, :name(name))])
-}
+fn named(name: Str) -> Inn { after(triple, [:room(5, :name(name))]) }
 
 test "a name that promises too many is challenged, and can't be cut or answered away" {
   (name, quote) =
@@ -49,7 +47,7 @@ test "a name is held to the room alone, just as a description without a door wou
     "The # Mile House",
   ] {
     text = wording.replace("#", "{number}")
-    as_description = challenges.of(after(lone, [:room(5, :describe(text))]))
+    as_description = challenges.of(described(lone, text))
     for name in [text, "St. Ives {text}", "No. 1 {text}", "Connecting Room, {text}"] {
       found = challenges.of(after(paired, [:room(5, :name(name))]))
       expect (name, found.map(it => it.detail)) == (name, as_description.map(it => it.detail))
@@ -66,7 +64,7 @@ test "a name is one sentence, in which only people are read" {
 }
 
 test "a name and a description each need their own answer, though they're worded alike" {
-  house = after(named("Room 12"), [:room(5, :describe("Room 12"))])
+  house = described(named("Room 12"), "Room 12")
   [first, second] = challenges.of(house) else panic("not two")
   for (taken, left) in [(first, second), (second, first)] {
     expect challenges.of(after(house, [taken.fixes[taken.fixes.size - 1].change])) == [left]

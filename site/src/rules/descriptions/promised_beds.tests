@@ -1,16 +1,15 @@
 // Draws rooms and lists of beds, and compares a description's challenge with handing out the real
 // furniture, a piece at a time.
 import random { Rng }
+import ./description_helpers { own_challenges }
 import ../beds { Bed }
-import ./descriptions
-import ../helpers { after, one_of, small_inn }
+import ../helpers { one_of, small_inn }
 import ../inn { Door, Inn, RoomType }
 import ../listing { publish }
 import ../statement
 
 fn is_challenged(furniture: [Bed], text: Str) -> Bool {
-  house = after(small_inn(furniture, limit: 12), [:room(5, :describe(text))])
-  not descriptions.challenge(house, house.rooms[0]).is_empty()
+  not own_challenges(small_inn(furniture, limit: 12), text).is_empty()
 }
 
 // The slow model. Twins are first made up one way or the other, and then each bed that's wanted

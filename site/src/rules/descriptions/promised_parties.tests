@@ -1,16 +1,17 @@
 // Draws inns and parties, and compares a description's challenge with what the listing tells
 // guests.
 import random { Rng }
+import ./description_helpers { own_challenges }
+import ./descriptions
+import ./promises
 import ../ages { Age, Need }
 import ../beds { Bed }
 import ../capacity
-import ./descriptions
 import ../helpers { after, one_of, published, small_inn }
 import ../inn { Inn, RoomType }
 import ../listing { Entry, Listing }
 import ../nights { draw_night }
 import ../party { Party }
-import ./promises
 
 table Who | one: Str        | many: Str {
   anyone  | "guest person"  | "guests people"
@@ -154,8 +155,7 @@ test "a promised party is challenged, and quoted whole, unless the finished list
 
     promise = "Sleeps {describe(edit rng, members)}"
     text = if has_door { "{promise} with the connecting room." } else { "{promise}." }
-    room = after(house, [:room(5, :describe(text))]).rooms[0]
-    titles = descriptions.challenge(house, room).map(it => it.title)
+    titles = own_challenges(house, text).map(it => it.title)
     if finished.entries.any(entry => takes(finished, entry, members, Party { adults: 0 })) {
       expect titles == []
       taken += 1
@@ -204,8 +204,7 @@ fn is_taken(house: Inn, members: [Who], rollaways: Int = 4) -> Bool {
 }
 
 fn is_kept(house: Inn, promise: Str, text: Str) -> Bool {
-  room = after(house, [:room(5, :describe(text))]).rooms[0]
-  not descriptions.challenge(house, room).any(it => it.title.ends_with("“{promise}”"))
+  not own_challenges(house, text).any(it => it.title.ends_with("“{promise}”"))
 }
 
 // A word that a description could fairly use for a child of this age.

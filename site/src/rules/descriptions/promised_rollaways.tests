@@ -1,15 +1,9 @@
 // Tries descriptions that speak of rollaways, through the challenges that the innkeeper sees.
+import ./description_helpers { described, reasons }
 import ../challenges
 import ../changes { Change }
 import ../helpers { after, doubles, garden_and_harbor, not_both, published, roomy, with_crib }
-import ../inn { Inn }
 import ../statement
-
-fn described(house: Inn, text: Str) -> Inn { after(house, [:room(5, :describe(text))]) }
-
-fn reasons(house: Inn, text: Str) -> List<Text> {
-  challenges.of(described(house, text)).map(it => it.detail)
-}
 
 test "a description may offer the rollaways that the room has space for" {
   expect reasons(doubles(), "An extra bed can be added.") == []

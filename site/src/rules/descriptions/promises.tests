@@ -1,7 +1,6 @@
 import random
+import ./description_helpers { subjects }
 import ../helpers { one_of }
-
-fn subjects(text: Str) -> List<Subject> { read(text).map(promise => promise.subject) }
 
 test "the usual ways to promise four guests are all read" {
   text = each(

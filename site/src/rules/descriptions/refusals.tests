@@ -1,12 +1,7 @@
 // Tries refusals that are parted from a promise by a dash or a colon.
-import ../challenges
-import ../helpers { after, doubles, small_inn }
-import ../inn { Inn }
-import ./promises { Subject }
-
-fn reasons(house: Inn, text: Str) -> List<Text> {
-  challenges.of(after(house, [:room(5, :describe(text))])).map(it => it.detail)
-}
+import ./description_helpers { reasons, subjects }
+import ./promises
+import ../helpers { doubles, small_inn }
 
 test "a not about something else, across a dash or a colon, hides no people" {
   text = each(
@@ -34,8 +29,6 @@ test "a real refusal still promises nothing" {
   )
   expect reasons(small_inn([:queen]), text) == []
 }
-
-fn subjects(text: Str) -> List<Subject> { promises.read(text).map(promise => promise.subject) }
 
 const marks = [" - ", " – ", "–", "—", " -- ", "--", "- ", " -", ": ", " | ", " • "]
 

@@ -1,22 +1,16 @@
 // Tries numbers in words that aren't read, through the challenges that the innkeeper sees.
+import ./description_helpers { described, is_listed, triple }
 import ../challenges
-import ../helpers { after, small_inn }
+import ../helpers { small_inn }
 import ../inn { Inn }
 import ../listing { publish }
-
-// A queen and a single, advertised for 3.
-fn described(text: Str) -> Inn {
-  after(small_inn([:queen, :single], limit: 3, advertised: 3), [:room(5, :describe(text))])
-}
-
-fn is_listed(house: Inn) -> Bool { publish(house) is not none }
 
 fn titles(house: Inn) -> List<Text> { challenges.of(house).map(it => it.title) }
 
 test "a size in unread words gets one question, and holds back the listing" {
   text = each("Six can sleep here.", "Maximum 6.")
-  expect titles(described(text)) == ["The description of Attic says “{text}”"]
-  expect publish(described(text)) is none
+  expect titles(described(triple, text)) == ["The description of Attic says “{text}”"]
+  expect publish(described(triple, text)) is none
 }
 
 test "a number that the room has beds for, a measure and a year aren't questioned" {
@@ -25,11 +19,11 @@ test "a number that the room has beds for, a measure and a year aren't questione
     "The beach is 5 minutes away.",
     "Built in 1890, with a 42 inch TV.",
   )
-  expect titles(described(text)) == []
+  expect titles(described(triple, text)) == []
 }
 
 test "a size that was read is challenged as a promise, and can't be answered away" {
-  [broken] = challenges.of(described("Sleeps 6.")) else panic("not one")
+  [broken] = challenges.of(described(triple, "Sleeps 6.")) else panic("not one")
   expect broken.title == "The description of Attic promises “Sleeps 6”"
   expect broken.fixes.map(fix => fix.label) == ["Cut that sentence"]
 }
@@ -64,7 +58,7 @@ test "wherever a number stands unread, it holds back the listing just if it coul
   ] {
     for written in ["{number}", spelled[number], spelled[number].upper_ascii()] {
       text = wording.replace("#", written)
-      found = titles(after(house, [:room(5, :describe(text))]))
+      found = titles(described(house, text))
       expect (text, found.size) == (text, Int(advertised < number <= 12))
     }
   }
@@ -72,7 +66,7 @@ test "wherever a number stands unread, it holds back the listing just if it coul
 
 test "a number is seen though it touches a word or a mark, or is called a dozen" {
   text = each("6pax", "Max6", "6x", "Takes 2/6", "Takes 4,5,6", "Max.6", "$6", "A dozen fit")
-  expect not is_listed(described(text))
+  expect not is_listed(triple, text)
 }
 
 test "a number that's part of a promise or a refusal isn't questioned" {
@@ -84,19 +78,20 @@ test "a number that's part of a promise or a refusal isn't questioned" {
     "We can't take four children.",
     "Six guests are not allowed.",
   )
-  expect titles(after(house, [:room(5, :describe(text))])) == []
+  expect titles(described(house, text)) == []
 }
 
 test "a measure isn't questioned" {
   unit = each("minutes", "min.", "hour", "nights", "years", "km", "m²", "sq. ft.", "pm", "euros")
   for text in ["Just 5 {unit}", "A five-{unit} thing", "5{unit}", "FIVE {unit.upper_ascii()}"] {
-    expect titles(described(text)) == []
+    expect titles(described(triple, text)) == []
   }
 }
 
 test "a time isn't questioned, unless a capital makes its full stop end the sentence" {
-  expect titles(described("Come at 5 p.m.")) == []
-  expect titles(described("Come at 5 P.M.")) == ["The description of Attic says “Come at 5 P.”"]
+  expect titles(described(triple, "Come at 5 p.m.")) == []
+  expect titles(described(triple, "Come at 5 P.M."))
+    == ["The description of Attic says “Come at 5 P.”"]
 }
 
 test "a piece of a longer number isn't questioned" {
@@ -110,5 +105,5 @@ test "a piece of a longer number isn't questioned" {
     "Call 99999999999999999999995.",
     "Often a tent, and sixteen ducks.",
   )
-  expect titles(described(text)) == []
+  expect titles(described(triple, text)) == []
 }
