@@ -17,7 +17,7 @@ live saved = storage.slot("inn", example.heron, on.outside_change: forget_histor
 
 pub live house = @saved.value
 pub live is_unreadable = @saved.is_unreadable
-pub live suites = @house.doors.filter_map(door => @house.door_offer(door))
+pub live pairs = @house.doors.filter_map(door => @house.door_offer(door))
 pub live unsettled = challenges.of(@house)
 pub live can_undo = @history.can_undo()
 pub live can_redo = @history.can_redo()

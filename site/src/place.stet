@@ -15,7 +15,7 @@ var door_id: Int? = none
 
 // The first room or door stands in for one that has been removed.
 pub live room = form.house.rooms.first_where(it => it.id == @room_id) else form.house.rooms.first()
-pub live suite = form.suites.first_where(it => it.id == @door_id) else form.suites.first()
+pub live pair = form.pairs.first_where(it => it.id == @door_id) else form.pairs.first()
 
 pub fn show_step(chosen: Step) { @step = chosen }
 

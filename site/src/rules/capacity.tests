@@ -21,9 +21,9 @@ test "children fill only the places that adults can't" {
 
 test "a room with no bed for an adult sleeps nobody, unless it connects to one that has" {
   expect by_size(blank, one_room([:child_bed])).size == 0
-  suite = two_rooms([:king], [:child_bed])
-  expect by_size(blank, suite).size == 3
-  expect by_size(Inn { ..blank, next_door_age: 18 }, suite).size == 2
+  pair = two_rooms([:king], [:child_bed])
+  expect by_size(blank, pair).size == 3
+  expect by_size(Inn { ..blank, next_door_age: 18 }, pair).size == 2
 }
 
 test "a top bunk that no age band may use sleeps nobody" {

@@ -5,7 +5,7 @@ import ./beds { beds_for }
 import ./capacity
 import ./changes { Change }
 import ./descriptions/descriptions
-import ./inn { Door, Guests, Inn, Offer, RoomType, SuiteGuests, CribCount }
+import ./inn { Door, Guests, Inn, Offer, RoomType, PairGuests, CribCount }
 import ./party { has_one_band }
 import ./descriptions/questions
 import ./words
@@ -107,7 +107,7 @@ fn oversold(house: Inn, offer: Offer, topic: Topic) -> Challenge? {
 fn advertise(topic: Topic, guests: Int) -> Change? {
   match topic {
     :room(id) => Change.room(id, :advertise(try Guests.of(guests)))
-    :door(id) => Change.advertise_door(id, try SuiteGuests.of(guests))
+    :door(id) => Change.advertise_door(id, try PairGuests.of(guests))
     else => none
   }
 }
@@ -115,7 +115,7 @@ fn advertise(topic: Topic, guests: Int) -> Change? {
 // Why an offer sleeps no more than it does.
 fn what_limits(offer: Offer, sleeps: Int) -> Text {
   furniture = offer.stay.rooms.flat_map(room => room.beds)
-  is_suite = offer.rooms.size > 1
+  is_pair = offer.rooms.size > 1
   if beds_for(furniture) == 0 { return "There are no beds yet." }
   if beds_for(furniture) == sleeps {
     var detail =
@@ -129,7 +129,7 @@ fn what_limits(offer: Offer, sleeps: Int) -> Text {
   }
 
   if sleeps == offer.stay.rooms.sum(room => min(beds_for(room.beds), room.limit)) {
-    return if is_suite { "Each room keeps its own limit." } else { "The room's limit is {sleeps}." }
+    return if is_pair { "Each room keeps its own limit." } else { "The room's limit is {sleeps}." }
   }
 
   "Some of the beds suit only children, and no party that your age rules allow can fill them."

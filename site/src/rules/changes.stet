@@ -4,7 +4,7 @@ import ./ages { Age, Band, Need, adult_age, faults }
 import ./beds { Bed }
 import ./inn {
   Answer, CribCount, Door, Guests, Inn, NextDoorAge, RollawayCount, RollawaySpace, RoomCount,
-  RoomType, SuiteGuests, max_beds,
+  RoomType, PairGuests, max_beds,
 }
 import ./descriptions/sentences
 
@@ -39,7 +39,7 @@ pub type Change =
   | band(id: Int, change: BandChange)
   | remove_band(id: Int)
   | add_door(first: Int, second: Int)
-  | advertise_door(id: Int, guests: SuiteGuests)
+  | advertise_door(id: Int, guests: PairGuests)
   | remove_door(id: Int)
 
 pub fn Change.apply(self, edit house: Inn) {

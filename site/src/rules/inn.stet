@@ -15,7 +15,7 @@ pub const max_rollaways = 2
 pub const min_next_door_age = 6
 
 pub type Guests = Int where 1 <= it <= max_guests
-pub type SuiteGuests = Int where 1 <= it <= 2 * max_guests
+pub type PairGuests = Int where 1 <= it <= 2 * max_guests
 pub type RoomCount = Int where 1 <= it <= max_count
 pub type CribCount = Int where 0 <= it <= max_count
 pub type RollawayCount = Int where 0 <= it <= max_count
@@ -45,7 +45,7 @@ pub data RoomType {
 } where beds.size <= max_beds and not beds.has(:rollaway)
 
 // A door between a room of the type `first` and one of the type `second`, which may be the same.
-pub data Door { key id: Int, first: Int, second: Int, advertised: SuiteGuests }
+pub data Door { key id: Int, first: Int, second: Int, advertised: PairGuests }
 
 // From `next_door_age`, a child may sleep beyond a connecting door with no adult in the room.
 // Rollaways are kept for children up to `rollaway_age`, or are for anyone if that's none.
@@ -134,7 +134,7 @@ pub data Offer {
   key id: Int,
   name: Text,
   stay: Stay,
-  advertised: SuiteGuests,
+  advertised: PairGuests,
   rooms: List<RoomType>,
 }
 
@@ -249,7 +249,7 @@ pub fn Inn.stay_with_rollaways(self, offer: Offer) -> Stay {
   Stay { rooms, cribs: offer.stay.cribs, rollaways: @rollaways, rollaway_age: @rollaway_age }
 }
 
-fn Inn.offer(self, id: Int, rooms: [RoomType], advertised: SuiteGuests) -> Offer {
+fn Inn.offer(self, id: Int, rooms: [RoomType], advertised: PairGuests) -> Offer {
   guaranteed = rooms.sum(room => if room.guarantees_cribs { Int(room.cribs()) } else { 0 })
   stay = Stay {
     rooms: rooms.map(room => Room { name: room.title(), beds: room.beds, limit: room.limit }),

@@ -5,7 +5,7 @@ import ../place
 import ../rules/ages { adult_age }
 import ../rules/capacity
 import ../rules/changes { are_connected }
-import ../rules/inn { Offer, SuiteGuests, max_guests, min_next_door_age }
+import ../rules/inn { Offer, PairGuests, max_guests, min_next_door_age }
 import ./room_form { ReallySleeps }
 import ./stepper { Stepper }
 import ./trial { Trial }
@@ -19,8 +19,8 @@ pub view DoorsStep() {
           "Two rooms with a door between them are listed as a pair too. Each keeps its own limit."
         </p>
       </hgroup>
-      for suite in form.suites {
-        <DoorRow suite={suite} is_shown={suite.id == place.suite?.id}/>
+      for pair in form.pairs {
+        <DoorRow pair={pair} is_shown={pair.id == place.pair?.id}/>
       }
       if form.house.rooms.is_empty() {
         <p class="muted">"Add a room type first."</p>
@@ -29,8 +29,8 @@ pub view DoorsStep() {
       }
       <NextDoorRule/>
     </section>
-    if place.suite is some(suite) {
-      <Trial stay={form.house.stay_with_rollaways(suite)}/>
+    if place.pair is some(pair) {
+      <Trial stay={form.house.stay_with_rollaways(pair)}/>
     } else {
       <div class="empty">
         <Icon name={icons.door_open}/>
@@ -41,35 +41,35 @@ pub view DoorsStep() {
   </div>
 }
 
-view DoorRow(suite: Offer, is_shown: Bool) {
-  live sleeps = capacity.by_size(form.house, suite.stay).size
+view DoorRow(pair: Offer, is_shown: Bool) {
+  live sleeps = capacity.by_size(form.house, pair.stay).size
 
-  fn advertise(guests: SuiteGuests) {
-    form.make(:advertise_door(suite.id, guests))
-    place.show_door(suite.id)
+  fn advertise(guests: PairGuests) {
+    form.make(:advertise_door(pair.id, guests))
+    place.show_door(pair.id)
   }
 
   <div class="door-row" class.shown={is_shown}>
     <header>
-      <button class="plain choice" aria-pressed={is_shown} on.click={place.show_door(suite.id)}>
-        {suite.name}
+      <button class="plain choice" aria-pressed={is_shown} on.click={place.show_door(pair.id)}>
+        {pair.name}
       </button>
       <button
         class="ghost icon small"
-        aria-label="Remove the door of {suite.name}"
-        on.click={form.make(:remove_door(suite.id))}
+        aria-label="Remove the door of {pair.name}"
+        on.click={form.make(:remove_door(pair.id))}
       >
         <Icon name={icons.trash_2}/>
       </button>
     </header>
     <Stepper
       label="Advertised for"
-      number={suite.advertised}
+      number={pair.advertised}
       least={1}
       most={2 * max_guests}
       on.change={advertise(value)}
     >
-      <ReallySleeps sleeps={@sleeps} advertised={suite.advertised}/>
+      <ReallySleeps sleeps={@sleeps} advertised={pair.advertised}/>
     </Stepper>
   </div>
 }

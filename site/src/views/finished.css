@@ -40,7 +40,7 @@ ul { padding-inline-start: 1.1rem }
 
 @media (width >= 54rem), print {
   .entry { grid-template-columns: 2fr 3fr }
-  .entry:not(.suite) .picture + .picture { width: calc(33.3% - 0.5rem) }
+  .entry:not(.two-rooms) .picture + .picture { width: calc(33.3% - 0.5rem) }
 }
 
 @media print {

@@ -84,7 +84,7 @@ view Sheet(finished: Listing) {
 }
 
 view RoomEntry(finished: Listing, entry: Entry, on.enlarge: Arrangement) {
-  <section class="entry entry-{entry.offer.id}" class.suite={entry.offer.rooms.size > 1}>
+  <section class="entry entry-{entry.offer.id}" class.two-rooms={entry.offer.rooms.size > 1}>
     <div>
       <h3>{entry.offer.name}</h3>
       <span class="badge primary sleeps">"Sleeps {entry.offer.advertised}"</span>

@@ -29,7 +29,7 @@ pub fn challenge(house: Inn, room: RoomType) -> List<Challenge> {
   claim if result.is_empty() { has_pairs_to_name(house, room, promises_of(house, room)) }
 
   alone = house.room_offer(room)
-  suites = suites_of(house, room)
+  pairs = pairs_of(house, room)
   made = promises_of(house, room)
 
   var found = List<Challenge>()
@@ -41,13 +41,12 @@ pub fn challenge(house: Inn, room: RoomType) -> List<Challenge> {
     }
 
     if keeps(house, alone, promise.subject) { continue }
-    if promise.for_suite
-        and suites.any(suite => keeps_quote(house, room, suite, promise.quote, made)) {
+    if promise.for_pair and pairs.any(pair => keeps_quote(house, room, pair, promise.quote, made)) {
       continue
     }
 
-    detail = if promise.for_suite and not suites.is_empty() {
-      suites.map(suite => "{suite.name}: {the_truth(house, suite, promise.subject)}").join(" ")
+    detail = if promise.for_pair and not pairs.is_empty() {
+      pairs.map(pair => "{pair.name}: {the_truth(house, pair, promise.subject)}").join(" ")
     } else {
       the_truth(house, alone, promise.subject) + rollaway_hint(house, alone, promise.subject)
     }
@@ -63,7 +62,7 @@ pub fn challenge(house: Inn, room: RoomType) -> List<Challenge> {
     if not found.has(broken) { found.push(broken) }
   }
 
-  if twins_in(alone, room.description, made.filter(it => not it.for_suite)) == :counted_twice
+  if twins_in(alone, room.description, made.filter(it => not it.for_pair)) == :counted_twice
       or twins_caveat(house, room, made) is some(caveat) and caveat.pairs.is_empty() {
     found.push(Challenge {
       topic: :room(room.id),
@@ -109,7 +108,7 @@ pub fn caveats(house: Inn, room: RoomType) -> List<Caveat> {
 
   // Those are pairs that the room is in, and there's at least one if the description passes.
   claim every caveat in result {
-    every pair in caveat.pairs { suites_of(house, room).has(pair) }
+    every pair in caveat.pairs { pairs_of(house, room).has(pair) }
   }
 
   claim if has_pairs_to_name(house, room, promises_of(house, room)) {
@@ -166,10 +165,10 @@ fn caveat_for(house: Inn, room: RoomType, quote: Str, made: [Promise]) -> Caveat
   claim result.quote == quote
   claim every pair: Offer {
     result.pairs.has(pair)
-      == (suites_of(house, room).has(pair) and keeps_quote(house, room, pair, quote, made))
+      == (pairs_of(house, room).has(pair) and keeps_quote(house, room, pair, quote, made))
   }
 
-  pairs = suites_of(house, room).filter(suite => keeps_quote(house, room, suite, quote, made))
+  pairs = pairs_of(house, room).filter(pair => keeps_quote(house, room, pair, quote, made))
   Caveat { quote, pairs }
 }
 
@@ -177,15 +176,15 @@ fn caveat_for(house: Inn, room: RoomType, quote: Str, made: [Promise]) -> Caveat
 // from the first of those beds to the last are judged as one.
 fn twins_caveat(house: Inn, room: RoomType, made: [Promise]) -> Caveat? {
   claim if result is some(caveat) {
-    every pair in caveat.pairs { suites_of(house, room).has(pair) }
+    every pair in caveat.pairs { pairs_of(house, room).has(pair) }
   }
 
-  if not made.any(promise => promise.for_suite and promise.subject is :furniture(_, _)) {
+  if not made.any(promise => promise.for_pair and promise.subject is :furniture(_, _)) {
     return none
   }
 
   text = room.description
-  offers = [house.room_offer(room)] + suites_of(house, room)
+  offers = [house.room_offer(room)] + pairs_of(house, room)
   uses = offers.map(offer => twins_in(offer, text, made))
   if uses[0] == :enough or not uses.has(:counted_twice) { return none }
 
@@ -220,13 +219,13 @@ spec fn has_pairs_to_name(house: Inn, room: RoomType, made: [Promise]) -> Bool {
 
 spec fn has_keeper(promise: Promise, house: Inn, room: RoomType, made: [Promise]) -> Bool {
   keeps(house, house.room_offer(room), promise.subject)
-    or any suite in suites_of(house, room) { keeps_quote(house, room, suite, promise.quote, made) }
+    or any pair in pairs_of(house, room) { keeps_quote(house, room, pair, promise.quote, made) }
 }
 
 spec fn is_backed(promise: Promise, house: Inn, room: RoomType) -> Bool {
   has_place_for(promise.subject, house, house.room_offer(room))
-    or promise.for_suite
-      and any suite in suites_of(house, room) { has_place_for(promise.subject, house, suite) }
+    or promise.for_pair
+      and any pair in pairs_of(house, room) { has_place_for(promise.subject, house, pair) }
 }
 
 spec fn has_place_for(subject: Subject, house: Inn, offer: Offer) -> Bool {
@@ -239,10 +238,10 @@ spec fn has_place_for(subject: Subject, house: Inn, offer: Offer) -> Bool {
   }
 }
 
-fn suites_of(house: Inn, room: RoomType) -> List<Offer> {
-  claim every suite in result {
+fn pairs_of(house: Inn, room: RoomType) -> List<Offer> {
+  claim every pair in result {
     any door in house.doors {
-      (door.first == room.id or door.second == room.id) and suite.is_for_door(door, house)
+      (door.first == room.id or door.second == room.id) and pair.is_for_door(door, house)
     }
   }
 
@@ -250,7 +249,7 @@ fn suites_of(house: Inn, room: RoomType) -> List<Offer> {
 }
 
 fn promises_of(house: Inn, room: RoomType) -> List<Promise> {
-  neighbors = suites_of(house, room).flat_map(suite => suite.rooms).filter(it => it.id != room.id)
+  neighbors = pairs_of(house, room).flat_map(pair => pair.rooms).filter(it => it.id != room.id)
   promises.read(room.description, neighbors.map(it => it.title()))
 }
 
@@ -295,13 +294,13 @@ fn passes_for(real: Bed, promised: Bed) -> Int {
 
 fn twins_in(offer: Offer, description: Str, made: [Promise]) -> Twins {
   furniture = offer.rooms.flat_map(room => room.beds)
-  pairs = furniture.count(bed => bed == :zip_twins)
+  joinable = furniture.count(bed => bed == :zip_twins)
   joined = max(from_twins(furniture, made, :king), from_twins(furniture, made, :double))
   parted = from_twins(furniture, made, :single).ceil_div(2)
-  if max(joined, parted) > pairs { return :too_few }
+  if max(joined, parted) > joinable { return :too_few }
 
   in_question = [Bed.king, :double, :single].filter(kind => from_twins(furniture, made, kind) > 0)
-  if joined + parted <= pairs or promises.offers_a_choice(description, in_question) {
+  if joined + parted <= joinable or promises.offers_a_choice(description, in_question) {
     return :enough
   }
 

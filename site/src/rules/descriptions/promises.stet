@@ -19,8 +19,8 @@ pub type Subject =
   | connecting_door
 
 // `sentence` is the one that `quote` is from. If that speaks of a connecting door, the promise is
-// `for_suite`, and so may count on the room next door.
-pub data Promise { subject: Subject, quote: Text, sentence: Text, for_suite: Bool }
+// `for_pair`, and so may count on the room next door.
+pub data Promise { subject: Subject, quote: Text, sentence: Text, for_pair: Bool }
 
 // The numbers in a sentence that are part of no promise and no refusal.
 pub data Unread { source: Source, sentence: Text, numbers: List<Int> }
@@ -72,7 +72,7 @@ const words_of_choice =
 pub fn read(description: Str, neighbors: [Text] = []) -> List<Promise> {
   var found = List<Promise>()
   for sentence in sentences_in(description) {
-    for_suite = any word in 0..sentence.word_count() { offers_a_door(sentence, word, neighbors) }
+    for_pair = any word in 0..sentence.word_count() { offers_a_door(sentence, word, neighbors) }
     offered = offered_in(sentence, :description)
     has_rollaway = offered.any(it => it.subject is :furniture(:rollaway, 1..))
     phrases = offered + bed_lists(sentence, offered).flat_map(list => totals(list))
@@ -81,7 +81,7 @@ pub fn read(description: Str, neighbors: [Text] = []) -> List<Promise> {
       said = as_guarantee(sentence, phrase) else phrase
       quote = sentence.quote(said.from, said.to)
       subject = if has_rollaway { counting_rollaways(said.subject, most) } else { said.subject }
-      found.push(Promise { subject, quote, sentence: sentence.text, for_suite })
+      found.push(Promise { subject, quote, sentence: sentence.text, for_pair })
     }
   }
 
@@ -188,7 +188,7 @@ pub fn read_name(name: Str) -> List<Promise> {
     subject: phrase.subject,
     quote: sentence.quote(phrase.from, phrase.to),
     sentence: sentence.text,
-    for_suite: false,
+    for_pair: false,
   })
 }
 
@@ -781,7 +781,7 @@ fn follows_a_heading(sentence: Sentence, at: Int) -> Bool {
 
 // After a dash or a colon, a plain refusal has to come first, as in "cribs - not available".
 fn precedes_a_denial(sentence: Sentence, at: Int, reading: Reading) -> Bool {
-  start = past_paired_beds(sentence, at, reading) else reading.end
+  start = past_second_bed(sentence, at, reading) else reading.end
   end = sentence.phrase(start, "not, are not, is not, aren t, isn t, unavailable") else return false
   if sentence.phrase(start, false_denials) is not none { return false }
   not sentence.has_break(reading.end - 1, end) or any word in start..end {
@@ -792,7 +792,7 @@ fn precedes_a_denial(sentence: Sentence, at: Int, reading: Reading) -> Bool {
 
 // Two kinds of bed share a verb if they open a clause with no number, as in "cribs and extra beds
 // are not available", but not in "it has bunks and extra beds are not available".
-fn past_paired_beds(sentence: Sentence, at: Int, reading: Reading) -> Int? {
+fn past_second_bed(sentence: Sentence, at: Int, reading: Reading) -> Int? {
   opens_clause = sentence.word(at - 1) is "" | "," | ";" | "(" | "but" | "that" | "note"
   if reading.subject is not :furniture(_, _) or has_number(sentence, at) or not opens_clause {
     return none

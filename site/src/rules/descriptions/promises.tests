@@ -116,9 +116,9 @@ test "a denial ends with its clause" {
 test "a promise is quoted as it was written" {
   [alone, door, joined] =
     read("Cozy. It Sleeps Two! With the connecting door, it sleeps 5.") else panic("not three")
-  expect (alone.quote, alone.sentence, alone.for_suite) == ("Sleeps Two", " It Sleeps Two!", false)
+  expect (alone.quote, alone.sentence, alone.for_pair) == ("Sleeps Two", " It Sleeps Two!", false)
   expect door.subject == :connecting_door
-  expect joined.subject == :guests(5) and joined.for_suite
+  expect joined.subject == :guests(5) and joined.for_pair
 }
 
 test "any text can be read, and its sentences add up to it" (before: Text, after: Text) {
@@ -127,7 +127,7 @@ test "any text can be read, and its sentences add up to it" (before: Text, after
   expect subjects(text).has(:guests(4))
 }
 
-test "a denial covers both beds in a pair, and no bed that's offered before it" {
+test "a refusal covers two beds that open its clause, and no bed that's offered before it" {
   first = each("extra beds", "cribs", "sofa beds", "bunks", "twin beds")
   link = each("and", "or", "&")
   denial = each("are not available", "aren't provided", "not available")
