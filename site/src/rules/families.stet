@@ -19,8 +19,8 @@ pub fn favor(house: Inn, extended: Offer, plan: Arrangement) -> Arrangement {
   claim result == plan
     or result.guests[0].age is none
       and keeps_age_rules(result, house)
-      and family_for(plan) is some(group)
-      and group.book(house, extended) is :fits(told)
+      and family_for(plan) is some(party)
+      and party.book(house, extended) is :fits(told)
       and result.guests == told.guests
       and result.spots == told.spots
 

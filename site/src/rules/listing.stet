@@ -127,39 +127,39 @@ fn entry_for(house: Inn, offer: Offer) -> Entry? {
   }
 }
 
-pub fn Listing.verdict(self, entry: Entry, group: Party) -> Verdict {
-  claim if result is :fits(found) { group.is_booked_by(found, @house, entry.extended) }
+pub fn Listing.verdict(self, entry: Entry, party: Party) -> Verdict {
+  claim if result is :fits(found) { party.is_booked_by(found, @house, entry.extended) }
 
-  group.book(@house, entry.extended)
+  party.book(@house, entry.extended)
 }
 
 // The name of each offer that a party fits in, and how they'd sleep there.
-pub fn Listing.places_for(self, group: Party) -> List<(Text, Arrangement)> {
+pub fn Listing.places_for(self, party: Party) -> List<(Text, Arrangement)> {
   claim every place in result {
     any entry in @entries {
-      place.0 == entry.offer.name and group.is_booked_by(place.1, @house, entry.extended)
+      place.0 == entry.offer.name and party.is_booked_by(place.1, @house, entry.extended)
     }
   }
 
   claim every entry in @entries {
-    if group.book(@house, entry.extended) is :fits(found) { result.has((entry.offer.name, found)) }
+    if party.book(@house, entry.extended) is :fits(found) { result.has((entry.offer.name, found)) }
   }
 
   var places = List<(Text, Arrangement)>()
   for entry in @entries {
-    if @verdict(entry, group) is :fits(found) { places.push((entry.offer.name, found)) }
+    if @verdict(entry, party) is :fits(found) { places.push((entry.offer.name, found)) }
   }
 
   places
 }
 
 // The name of each offer that only one of the rules for rollaways keeps a party out of, and which.
-pub fn Listing.near_misses(self, group: Party) -> List<(Text, Reason)> {
-  in_beds = group.guests(@house).count(guest => guest.need != :crib)
+pub fn Listing.near_misses(self, party: Party) -> List<(Text, Reason)> {
+  in_beds = party.guests(@house).count(guest => guest.need != :crib)
   var found = List<(Text, Reason)>()
   for entry in @entries {
     if entry.offer.rollaways() == 0 or in_beds > entry.extended.advertised { continue }
-    if @verdict(entry, group) is :refused(reason) and reason.is_rollaway_rule() {
+    if @verdict(entry, party) is :refused(reason) and reason.is_rollaway_rule() {
       found.push((entry.offer.name, reason))
     }
   }

@@ -51,20 +51,20 @@ fn sample_named(name: Str) -> Party {
 }
 
 // This tries the house's pair, if it has one.
-fn verdict(house: Inn, group: Party) -> Verdict {
+fn verdict(house: Inn, party: Party) -> Verdict {
   offer = house.offers().last() else panic("no offer")
-  group.try_in(house, house.stay_with_rollaways(offer))
+  party.try_in(house, house.stay_with_rollaways(offer))
 }
 
-fn told(house: Inn, group: Party) -> Text {
-  match verdict(house, group) {
+fn told(house: Inn, party: Party) -> Text {
+  match verdict(house, party) {
     :fits(found) => "Fits{words.with_rollaways(found)}"
     :refused(reason) => words.refusal(reason)
   }
 }
 
-fn plan(house: Inn, group: Party) -> Text {
-  :fits(found) = verdict(house, group) else panic("they don't fit")
+fn plan(house: Inn, party: Party) -> Text {
+  :fits(found) = verdict(house, party) else panic("they don't fit")
   words.whole_stay(found)
 }
 
@@ -83,8 +83,8 @@ test "a double takes a third guest, or a friend who won't share, within its limi
 test "a rollaway that's kept for children goes to one who is young enough, but not to a baby" {
   house = doubles(steps: [:rollaway_age(8)])
   expect told(house, family([8])) == "Fits with 1 rollaway"
-  for group in [family([9]), sample_named("Two friends")] {
-    expect told(house, group) == "Rollaways are only for children up to age 8"
+  for party in [family([9]), sample_named("Two friends")] {
+    expect told(house, party) == "Rollaways are only for children up to age 8"
   }
 
   expect plan(house, family([9, 3], adults: 1))

@@ -96,21 +96,21 @@ pub fn usable(house: Inn, offer: Offer) -> Int {
 pub fn can_fill(house: Inn, offer: Offer, rollaways: Size, cribs: Size = 0) -> Bool {
   if rollaways > offer.rollaways() or cribs > offer.cribs() { return false }
 
-  var group = Party { adults: 0 }
+  var party = Party { adults: 0 }
   guest = sleeper(house) else return rollaways == 0
   if guest.age is some(age) {
-    group.children = List.filled(rollaways, age)
+    party.children = List.filled(rollaways, age)
   } else {
-    group.adults = rollaways
+    party.adults = rollaways
   }
 
   for _ in 0..cribs {
-    group.children.push(ages_needing(house.bands, :crib).last() else return false)
+    party.children.push(ages_needing(house.bands, :crib).last() else return false)
   }
 
   choices: List<List<Int>> = [[], [0], [1], [0, 1]]
   choices.any(minded => {
-    whole = Party { adults: group.adults + minded.size, children: copy group.children }
+    whole = Party { adults: party.adults + minded.size, children: copy party.children }
     whole.adults > 0 and whole.book(house, stripped(copy offer, minded)) is :fits(_)
   })
 }

@@ -14,8 +14,8 @@ fn lines(house: Inn) -> List<Text> {
 }
 
 // How many rollaways a party needs in each offer that it can book.
-fn needed(house: Inn, group: Party) -> List<Int> {
-  published(house).places_for(group).map(place => Int(place.1.rollaways()))
+fn needed(house: Inn, party: Party) -> List<Int> {
+  published(house).places_for(party).map(place => Int(place.1.rollaways()))
 }
 
 test "a double is still listed for 2, with a line and a plan for the third guest" {

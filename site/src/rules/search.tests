@@ -155,7 +155,7 @@ test "a party that was put into beds and rollaways fits, with no more rollaways 
     :fits(before) = night.party.book(night.house, night.offer) else panic("they don't fit")
     house = with_rollaways(edit rng, night.house)
     people = everyone(house).filter(person => may_borrow(person, house))
-    var group = copy night.party, given = 0
+    var party = copy night.party, given = 0
     for at, room in house.rooms {
       here = before.spots.filter(spot => spot.room == at)
       has_adult = before.spots[..night.party.adults].any(spot => spot.room == at)
@@ -169,9 +169,9 @@ test "a party that was put into beds and rollaways fits, with no more rollaways 
         }
 
         if person.age is some(age) {
-          group.children.insert(rng.below(group.children.size + 1), age)
+          party.children.insert(rng.below(party.children.size + 1), age)
         } else {
-          group.adults += 1
+          party.adults += 1
         }
 
         given += 1
@@ -179,7 +179,7 @@ test "a party that was put into beds and rollaways fits, with no more rollaways 
     }
 
     offer = house.offers().last() else panic("no offer")
-    :fits(found) = group.try_in(house, house.stay_with_rollaways(offer)) else panic("refused")
+    :fits(found) = party.try_in(house, house.stay_with_rollaways(offer)) else panic("refused")
     expect found.rollaways() <= given
     if found.rollaways() > 0 { borrowed += 1 }
   }

@@ -31,8 +31,8 @@ pub fn facts(listing: Listing, entry: Entry) -> List<Text> {
 }
 
 // This allows no rollaway.
-fn fits(listing: Listing, entry: Entry, group: Party) -> Bool {
-  group.book(listing.house, entry.offer) is :fits(_)
+fn fits(listing: Listing, entry: Entry, party: Party) -> Bool {
+  party.book(listing.house, entry.offer) is :fits(_)
 }
 
 // The largest number up to `most` that passes, or else 0.

@@ -56,9 +56,9 @@ pub fn guests(list: [Guest]) -> Text {
   people(list.count(guest => guest.is_adult()), list.filter_map(guest => guest.age))
 }
 
-pub fn members(group: Party) -> Text {
-  people(group.adults, group.children) + match group.sharing {
-    :adults if not group.children.is_empty() => " who won't share"
+pub fn members(party: Party) -> Text {
+  people(party.adults, party.children) + match party.sharing {
+    :adults if not party.children.is_empty() => " who won't share"
     :nobody => ", in separate beds"
     else => ""
   }

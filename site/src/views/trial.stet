@@ -29,7 +29,7 @@ pub view Trial(stay: Stay) {
       </button>
     </header>
     if @shown is some(shown) {
-      <Outcome group={samples[shown].party} stay={stay} verdict={@verdicts[shown]}/>
+      <Outcome party={samples[shown].party} stay={stay} verdict={@verdicts[shown]}/>
       <div class="samples">
         for at, sample in samples {
           <SampleButton
@@ -41,8 +41,8 @@ pub view Trial(stay: Stay) {
         }
       </div>
     } else {
-      <Outcome group={@own_party} stay={stay} verdict={@own_party.try_in(form.house, stay)}/>
-      <PartyForm group={edit @own_party}/>
+      <Outcome party={@own_party} stay={stay} verdict={@own_party.try_in(form.house, stay)}/>
+      <PartyForm party={edit @own_party}/>
     }
   </section>
 }
@@ -60,7 +60,7 @@ view SampleButton(sample: Sample, verdict: Verdict, ...button) {
     data-tip={words.members(sample.party)}
     ...
   >
-    <Figures group={sample.party}/>
+    <Figures party={sample.party}/>
     <b>{sample.name}</b>
     match verdict {
       :fits(found) => <small><Icon name={icons.check}/>"Fits{words.with_rollaways(found)}"</small>

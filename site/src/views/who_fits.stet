@@ -26,29 +26,29 @@ pub view WhoFits(finished: Listing, on.enlarge: Arrangement) {
 
   <data_table.Table table={@table} label="Who fits where">
     view cell(row, field) {
-      group = samples[row.sample].party
+      party = samples[row.sample].party
       match field {
-        "name" => <span class="party"><Figures group={group}/><b>{row.name}</b></span>
+        "name" => <span class="party"><Figures party={party}/><b>{row.name}</b></span>
         "who" => "{row.who}"
-        else => <Matches finished={finished} group={group} on.enlarge={on.enlarge(value)}/>
+        else => <Matches finished={finished} party={party} on.enlarge={on.enlarge(value)}/>
       }
     }
   </data_table.Table>
 }
 
 pub view WillWeFit(finished: Listing, on.enlarge: Arrangement) {
-  var group = Party { adults: 2, children: [8] }
+  var party = Party { adults: 2, children: [8] }
 
   <div class="stack will-we-fit">
-    <PartyForm group={edit @group}/>
+    <PartyForm party={edit @party}/>
     <div role="status">
-      <Matches finished={finished} group={@group} on.enlarge={on.enlarge(value)}/>
+      <Matches finished={finished} party={@party} on.enlarge={on.enlarge(value)}/>
     </div>
   </div>
 }
 
-view Matches(finished: Listing, group: Party, on.enlarge: Arrangement) {
-  live found = finished.places_for(group)
+view Matches(finished: Listing, party: Party, on.enlarge: Arrangement) {
+  live found = finished.places_for(party)
 
   <div class="row matches">
     for at, (name, arrangement) in @found key at {
@@ -58,7 +58,7 @@ view Matches(finished: Listing, group: Party, on.enlarge: Arrangement) {
     }
     if @found.is_empty() {
       <span class="muted">"No one booking fits this party"</span>
-      for at, (name, reason) in finished.near_misses(group) key at {
+      for at, (name, reason) in finished.near_misses(party) key at {
         <small class="muted near-miss">"{name}: {words.refusal(reason)}."</small>
       }
     }
