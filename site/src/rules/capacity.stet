@@ -76,7 +76,7 @@ pub fn usable_cribs(house: Inn, offer: Offer) -> Int {
 }
 
 // The most cribs that one party can fill in the rooms that guarantee them.
-pub fn guaranteed_cribs(house: Inn, offer: Offer) -> Int {
+pub fn usable_guaranteed_cribs(house: Inn, offer: Offer) -> Int {
   // The harm is a guarantee of a crib that isn't kept for these rooms.
   claim result <= inn.cribs_kept_for(offer.rooms)
 

@@ -217,7 +217,7 @@ fn resize(band: Band, from: ages.Age, to: ages.Age) -> Fix {
 fn about_cribs(house: Inn) -> Challenge? {
   claim (result is none) == (house.cribs_needed() <= house.cribs)
 
-  (needed, guaranteed) = (house.cribs_needed(), house.guaranteed_cribs())
+  (needed, guaranteed) = (house.cribs_needed(), house.cribs_set_aside())
   if needed <= house.cribs { return none }
 
   var uses = List<Text>()

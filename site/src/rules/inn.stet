@@ -92,7 +92,8 @@ pub spec fn cribs_spoken_for(rooms: [RoomType]) -> Int {
   })
 }
 
-pub fn Inn.guaranteed_cribs(self) -> Int {
+// How many of the house's cribs are kept for all the rooms that guarantee them.
+pub fn Inn.cribs_set_aside(self) -> Int {
   claim result == cribs_spoken_for(@rooms)
 
   var total = 0
@@ -104,7 +105,7 @@ pub fn Inn.guaranteed_cribs(self) -> Int {
 }
 
 // How many are left for the rooms that offer a crib on request.
-pub fn Inn.spare_cribs(self) -> Int { max(@cribs - @guaranteed_cribs(), 0) }
+pub fn Inn.spare_cribs(self) -> Int { max(@cribs - @cribs_set_aside(), 0) }
 
 // The guaranteed cribs, and enough over for any one room that offers them on request.
 pub fn Inn.cribs_needed(self) -> Int {
@@ -125,7 +126,7 @@ pub fn Inn.cribs_needed(self) -> Int {
     if not room.guarantees_cribs { on_request = max(on_request, room.cribs()) }
   }
 
-  @guaranteed_cribs() + on_request
+  @cribs_set_aside() + on_request
 }
 
 // Something that can be booked. `id` is that of its room type, or of its door. The offers that are

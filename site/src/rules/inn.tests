@@ -1,7 +1,7 @@
 import ./example { heron }
 
 test "guaranteed cribs count once for each room, and those on request once for the house" {
-  expect heron.guaranteed_cribs() == 3
+  expect heron.cribs_set_aside() == 3
   expect heron.cribs_needed() == 4
   asking = [RoomType { id: 1, count: 5, beds: [:crib] }, RoomType { id: 2, beds: [:crib, :crib] }]
   expect Inn { rooms: asking }.cribs_needed() == 2

@@ -81,7 +81,7 @@ fn about_babies(listing: Listing, entry: Entry) -> Text {
 }
 
 fn about_cribs(listing: Listing, entry: Entry) -> Text {
-  guaranteed = capacity.guaranteed_cribs(listing.house, entry.offer)
+  guaranteed = capacity.usable_guaranteed_cribs(listing.house, entry.offer)
   on_request = capacity.usable_cribs(listing.house, entry.offer) - guaranteed
   if guaranteed == 0 { return "{cribs_are(on_request)} on request" }
   if on_request == 0 { return "{cribs_are(guaranteed)} guaranteed" }
@@ -131,7 +131,7 @@ pub fn house_rules(listing: Listing) -> List<Text> {
 
   lines.push("Everyone counts toward a room's limit, babies included.")
 
-  if house.cribs_needed() > house.guaranteed_cribs() {
+  if house.cribs_needed() > house.cribs_set_aside() {
     lines.push(
       "Cribs on request go to whoever asks first. There's a stock of {house.spare_cribs()}."
     )
