@@ -6,8 +6,12 @@ import ./inn { Inn, Offer }
 import ./party { Party, child_guest, is_true_to, keeps_age_rules }
 import ./search { arrange }
 
-// An arrangement for one guest, for two, and so on for as long as they fit, so its size is how
-// many the stay sleeps. Each has as many adults as it can, and no babies, since a crib isn't a bed.
+// What the page calls "Really sleeps", which counts no crib and no rollaway. Spec functions use
+// `by_size` itself, so that they don't share a slip here.
+pub fn really_sleeps(house: Inn, offer: Offer) -> Size { by_size(house, offer.stay).size }
+
+// An arrangement for one guest, for two, and so on for as long as they fit. Each has as many adults
+// as it can, and no babies, since a crib isn't a bed.
 pub fn by_size(house: Inn, stay: Stay) -> List<Arrangement> {
   claim every i, found in result { backs(found, stay, i + 1) }
   claim every found in result { keeps_age_rules(found, house) }

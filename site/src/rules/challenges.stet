@@ -92,7 +92,7 @@ fn blanks(house: Inn) -> List<Challenge> {
 fn oversold(house: Inn, offer: Offer, topic: Topic) -> Challenge? {
   claim (result is none) == sleeps_enough(house, offer)
 
-  sleeps = capacity.by_size(house, offer.stay).size
+  sleeps = capacity.really_sleeps(house, offer)
   if sleeps >= offer.advertised { return none }
 
   var fixes = List<Fix>()

@@ -136,7 +136,7 @@ test "a plan has the family where “Will we fit?” puts them, if they need jus
     var house = with_rollaways(edit rng, draw_night(edit rng).house)
     if rng.chance(0.5) { house.bands = ages.usual_bands }
     for at, room in copy house.rooms {
-      house.rooms[at].advertised = max(capacity.by_size(house, house.room_offer(room).stay).size, 1)
+      house.rooms[at].advertised = max(capacity.really_sleeps(house, house.room_offer(room)), 1)
     }
 
     finished = listing.publish(house) else continue

@@ -13,7 +13,7 @@ pub fn extend(house: Inn, offer: Offer) -> Offer {
   claim extends(result, offer, house)
 
   if offer.rollaways() == 0 { return offer }
-  is_held_down = offer.advertised < capacity.by_size(house, offer.stay).size
+  is_held_down = offer.advertised < capacity.really_sleeps(house, offer)
   most = offer.advertised + if is_held_down { 0 } else { offer.rollaways() }
   Offer { ..offer, stay: house.stay_with_rollaways(offer), advertised: min(most, 2 * max_guests) }
 }

@@ -42,7 +42,7 @@ pub view DoorsStep() {
 }
 
 view DoorRow(pair: Offer, is_shown: Bool) {
-  live sleeps = capacity.by_size(form.house, pair.stay).size
+  live sleeps = capacity.really_sleeps(form.house, pair)
 
   fn advertise(guests: PairGuests) {
     form.make(:advertise_door(pair.id, guests))

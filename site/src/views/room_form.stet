@@ -11,7 +11,7 @@ import ../rules/inn { RoomType, max_beds, max_count, max_guests, max_rollaways }
 import ./stepper { Stepper }
 
 pub view RoomForm(room: RoomType) {
-  live sleeps = capacity.by_size(form.house, form.house.room_offer(room).stay).size
+  live sleeps = capacity.really_sleeps(form.house, form.house.room_offer(room))
 
   fn set(change: RoomChange) { form.make(:room(room.id, change)) }
 

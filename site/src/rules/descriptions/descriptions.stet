@@ -257,8 +257,7 @@ fn keeps(house: Inn, offer: Offer, subject: Subject) -> Bool {
   claim if result { has_place_for(subject, house, offer) }
 
   match subject {
-    :guests(count) =>
-      count <= offer.advertised and count <= capacity.by_size(house, offer.stay).size
+    :guests(count) => count <= offer.advertised and count <= capacity.really_sleeps(house, offer)
     :party(members) => groups.fit(members, house, offer)
     :with_rollaways(members, most) =>
       groups.fit(members, house, rollaways.at_most(rollaways.extend(house, offer), most))
@@ -349,7 +348,7 @@ fn noun(offer: Offer) -> Str {
 }
 
 fn about_size(house: Inn, offer: Offer, count: Int) -> Text {
-  sleeps = capacity.by_size(house, offer.stay).size
+  sleeps = capacity.really_sleeps(house, offer)
   if count > sleeps {
     "The {noun(offer)} sleeps {sleeps}."
   } else {

@@ -57,7 +57,7 @@ fn draw_inn(edit rng: Rng, has_door: Bool, has_rollaways: Bool = false) -> Inn {
 
   if has_door { house = after(house, [:add_door(5, 5)]) }
   for offer in house.offers() {
-    guests = max(1, capacity.by_size(house, offer.stay).size - one_of(edit rng, [0, 0, 1]))
+    guests = max(1, capacity.really_sleeps(house, offer) - one_of(edit rng, [0, 0, 1]))
     house = after(house, [
       if offer.id == 5 { :room(5, :advertise(guests)) } else { :advertise_door(offer.id, guests) },
     ])
