@@ -172,7 +172,7 @@ fn adds_up(needs: [Need], offer: Offer, rooms: [Room]) -> Bool {
   places = rooms.sum(room => min(beds_for(room.beds), room.limit))
   needs.size <= rooms.sum(room => room.limit)
     and babies <= min(places_suiting(furniture, :crib), offer.stay.cribs)
-    and needs.size - babies <= min(places, offer.advertised)
+    and needs.size - babies <= min(places, offer.most_in_beds)
     and needs.count(need => need == :full_bed) <= places_suiting(furniture, :full_bed)
     and needs.count(need => need is :full_bed | :low_bed) <= places_suiting(furniture, :low_bed)
 }
@@ -185,7 +185,7 @@ pub fn refusal(groups: [Group], house: Inn, offer: Offer) -> Reason? {
 
   // Searching two rooms at every choice of ages would take seconds, so the counts come first.
   var shortages = List<Reason>(), found: Reason? = none
-  unlimited = Offer { ..offer, advertised: 2 * max_guests }
+  unlimited = Offer { ..offer, most_in_beds: 2 * max_guests }
   for party in parties(groups, house, offer) {
     if shortage(offer.stay, needs_of(party, house)) is some(reason) {
       shortages.push(reason)

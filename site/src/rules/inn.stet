@@ -129,15 +129,18 @@ pub fn Inn.cribs_needed(self) -> Int {
   @cribs_set_aside() + on_request
 }
 
-// Something that can be booked. `id` is that of its room type, or of its door. The offers that are
-// made here have no rollaways in their `stay`, so that nothing counts on one without asking for it.
+// Something that can be booked. `id` is that of its room type, or of its door. `most_in_beds` is
+// the largest party that may book it, leaving aside those in cribs. The offers that are made here
+// take just what's `advertised`, and have no rollaways in their `stay`, so that nothing counts on
+// one without asking `rollaways.extend` for it.
 pub data Offer {
   key id: Int,
   name: Text,
   stay: Stay,
   advertised: PairGuests,
+  most_in_beds: PairGuests,
   rooms: List<RoomType>,
-}
+} where advertised <= most_in_beds
 
 // How many cribs its rooms have space for, which may be more than the house can bring.
 pub fn Offer.cribs(self) -> Int { @rooms.sum(room => Int(room.cribs())) }
@@ -168,12 +171,17 @@ pub spec fn Offer.has_true_stay(self, house: Inn) -> Bool {
 }
 
 pub spec fn Offer.is_for_room(self, room: RoomType, house: Inn) -> Bool {
-  @id == room.id and @advertised == room.advertised and @rooms == [room] and @has_true_stay(house)
+  @id == room.id
+    and @advertised == room.advertised
+    and @most_in_beds == room.advertised
+    and @rooms == [room]
+    and @has_true_stay(house)
 }
 
 pub spec fn Offer.is_for_door(self, door: Door, house: Inn) -> Bool {
   @id == door.id
     and @advertised == door.advertised
+    and @most_in_beds == door.advertised
     and @rooms is [first, second]
     and first.id == door.first
     and second.id == door.second
@@ -257,5 +265,6 @@ fn Inn.offer(self, id: Int, rooms: [RoomType], advertised: PairGuests) -> Offer 
     cribs: min(guaranteed + @spare_cribs(), @cribs),
   }
 
-  Offer { id, name: rooms.map(room => room.title()).join(" + "), stay, advertised, rooms }
+  name = rooms.map(room => room.title()).join(" + ")
+  Offer { id, name, stay, advertised, most_in_beds: advertised, rooms }
 }

@@ -27,7 +27,7 @@ pub type Entry {
   }
   // There's one for every extra size too, and each is a size that may book.
   claim every i, found in @extra_sizes { backs(found, @extended.stay, @offer.advertised + i + 1) }
-  claim @offer.advertised + @extra_sizes.size <= @extended.advertised
+  claim @offer.advertised + @extra_sizes.size <= @extended.most_in_beds
 
 spec fn Entry.keeps_age_rules(self, house: Inn) -> Bool {
   (every found in @arrangements { keeps_age_rules(found, house) })
@@ -158,7 +158,7 @@ pub fn Listing.near_misses(self, party: Party) -> List<(Text, Reason)> {
   in_beds = party.guests(@house).count(guest => guest.need != :crib)
   var found = List<(Text, Reason)>()
   for entry in @entries {
-    if entry.offer.rollaways() == 0 or in_beds > entry.extended.advertised { continue }
+    if entry.offer.rollaways() == 0 or in_beds > entry.extended.most_in_beds { continue }
     if @verdict(entry, party) is :refused(reason) and reason.is_rollaway_rule() {
       found.push((entry.offer.name, reason))
     }

@@ -90,11 +90,11 @@ pub spec fn Party.is_made_of(self, guests: [Guest], house: Inn) -> Bool {
 }
 
 // Whether an arrangement gives this party all that a booking needs. Those in cribs are extra to the
-// advertised size.
+// offer's size.
 pub spec fn Party.is_booked_by(self, found: Arrangement, house: Inn, offer: Offer) -> Bool {
   found.stay == offer.stay
     and @is_made_of(found.guests, house)
-    and found.guests.count(guest => guest.need != :crib) <= offer.advertised
+    and found.guests.count(guest => guest.need != :crib) <= offer.most_in_beds
 }
 
 // Whether the party has such an arrangement, whether or not the search finds it.
@@ -146,17 +146,17 @@ pub fn Party.try_in(self, house: Inn, stay: Stay) -> Verdict {
 pub fn Party.book(self, house: Inn, offer: Offer) -> Verdict {
   claim if result is :fits(found) { @is_booked_by(found, house, offer) }
 
-  // The advertised size is the only further reason to refuse a party.
+  // The offer's size is the only further reason to refuse a party.
   claim match @try_in(house, offer.stay) {
     :fits(found) if not @is_booked_by(found, house, offer) =>
-      result == :refused(:over_advertised(offer.advertised))
+      result == :refused(:over_advertised(offer.most_in_beds))
     verdict => result == verdict
   }
 
   verdict = @try_in(house, offer.stay)
   if verdict is :fits(found)
-      and found.guests.count(guest => guest.need != :crib) > offer.advertised {
-    return :refused(:over_advertised(offer.advertised))
+      and found.guests.count(guest => guest.need != :crib) > offer.most_in_beds {
+    return :refused(:over_advertised(offer.most_in_beds))
   }
 
   verdict

@@ -7,24 +7,28 @@ import ./inn { Inn, Offer, max_guests }
 import ./party { Party, child_guest, is_true_to, keeps_age_rules }
 import ./search { arrange }
 
-// The offer as a party that asks for rollaways may book it. Its stay has them, and its `advertised`
-// is raised to let a larger party in, unless that's already held below what it really sleeps.
+// The offer as a party that asks for rollaways may book it. Its stay has them, and they let a
+// larger party in, unless it's advertised for fewer than it really sleeps.
 pub fn extend(house: Inn, offer: Offer) -> Offer {
   claim extends(result, offer, house)
 
   if offer.rollaways() == 0 { return offer }
-  is_held_down = offer.advertised < capacity.really_sleeps(house, offer)
-  most = offer.advertised + if is_held_down { 0 } else { offer.rollaways() }
-  Offer { ..offer, stay: house.stay_with_rollaways(offer), advertised: min(most, 2 * max_guests) }
+  most_in_beds = if offer.advertised < capacity.really_sleeps(house, offer) {
+    offer.most_in_beds
+  } else {
+    min(offer.advertised + offer.rollaways(), 2 * max_guests)
+  }
+
+  Offer { ..offer, stay: house.stay_with_rollaways(offer), most_in_beds }
 }
 
 pub spec fn extends(extended: Offer, offer: Offer, house: Inn) -> Bool {
-  extended == Offer { ..offer, stay: extended.stay, advertised: extended.advertised }
+  extended == Offer { ..offer, stay: extended.stay, most_in_beds: extended.most_in_beds }
     and offer.lends_truly(extended.stay, house)
     and if offer.rollaways() == 0 or offer.advertised < capacity.by_size(house, offer.stay).size {
-      extended.advertised == offer.advertised
+      extended.most_in_beds == offer.most_in_beds
     } else {
-      extended.advertised == min(offer.advertised + offer.rollaways(), 24)
+      extended.most_in_beds == min(offer.advertised + offer.rollaways(), 24)
     }
 }
 
@@ -56,13 +60,13 @@ pub fn child_ages(house: Inn) -> List<Age> {
 // joins those of `fullest`. They're adults, unless rollaways are kept for children.
 pub fn extra_sizes(house: Inn, offer: Offer, fullest: Arrangement) -> List<Arrangement> {
   proved require backs(fullest, fullest.stay, fullest.guests.size), keeps_age_rules(fullest, house)
-  claim result.is_empty() or fullest.guests.size + result.size <= offer.advertised
+  claim result.is_empty() or fullest.guests.size + result.size <= offer.most_in_beds
   claim every i, found in result { backs(found, offer.stay, fullest.guests.size + i + 1) }
   claim every found in result { keeps_age_rules(found, house) }
 
   newcomer = sleeper(house) else return []
   var found = List<Arrangement>(), guests = copy fullest.guests
-  while guests.size < offer.advertised {
+  while guests.size < offer.most_in_beds {
     invariant every guest in guests { guest.need != :crib and is_true_to(guest, house) }
     invariant any guest in guests { guest.age is none }
 

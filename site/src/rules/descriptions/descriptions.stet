@@ -434,8 +434,10 @@ fn about_party(house: Inn, offer: Offer, members: [Group]) -> Text {
 
 // The fix of advertising for more guests, if that's all that the promise needs.
 fn advertise_more(house: Inn, room: RoomType, promise: Promise) -> List<Fix> {
+  var larger = room
   for guests in room.advertised + 1..=room.limit {
-    if keeps(house, Offer { ..house.room_offer(room), advertised: guests }, promise.subject) {
+    larger.advertised = guests
+    if keeps(house, house.room_offer(larger), promise.subject) {
       return [Fix { label: "Advertise for {guests}", change: :room(room.id, :advertise(guests)) }]
     }
   }

@@ -45,7 +45,7 @@ proof fn needs_are_the_guests(party: Party, house: Inn, guests: [Guest]) {
 }
 
 spec fn is_within_offer(guests: [Guest], offer: Offer) -> Bool {
-  bound_to(guests, :crib) <= offer.stay.cribs and bound_to(guests, :any_bed) <= offer.advertised
+  bound_to(guests, :crib) <= offer.stay.cribs and bound_to(guests, :any_bed) <= offer.most_in_beds
 }
 
 proof fn one_room_adds_up(needs: [Need], guests: [Guest], offer: Offer, room: Room) {
