@@ -1,10 +1,11 @@
 // Reads what a description or a name promises. It goes by common English phrases, and can miss
 // others.
 import unicode
+import ./clauses { links, pluses }
+import ./sentences { Sentence }
 import ../beds { Bed }
 import ../groups { Group, Kind }
 import ../inn { RoomType, Source }
-import ./sentences { Sentence }
 
 // Bunks are counted in places, of which a frame has two. People are `with_rollaways` if their own
 // sentence promises one, and `most` is how many it does, or none if it gives no number.
@@ -47,9 +48,6 @@ const fillers = "up to, as many as, no more than, a maximum of, maximum, max, of
 
 const describing_words = "x, large, big, small, extra, super, full size, comfortable, comfy, cozy, "
   + "luxury, new, separate"
-
-const links = "and, &, plus, +, as well as"
-const pluses = "plus, +"
 
 const false_denials = "no more than, not more than, no charge, no cost, no fee, no extra charge, "
   + "no extra cost, no extra fee, no additional charge, no additional cost, no additional fee, "
@@ -148,7 +146,7 @@ fn numbered_rollaways(sentence: Sentence, phrase: Phrase, offered: [Phrase]) -> 
     }
 
     // Further off, it may count something else, as in "in two rooms, using rollaways".
-    is_far = parts_clauses(sentence, at) or sentence.word(at) == "for" or at < phrase.from - 3
+    is_far = clauses.is_divider(sentence, at) or sentence.word(at) == "for" or at < phrase.from - 3
     if are_several and is_far { break }
 
     number = loose_count(sentence, at) else continue
@@ -172,11 +170,11 @@ fn loose_count(sentence: Sentence, at: Int) -> Int? {
   sentence.number(at)
 }
 
-// Such as the 1 in "extra beds (max 1)".
+// Such as the 1 in "extra beds (max 1)" or "extra beds (1 max)".
 fn number_after(sentence: Sentence, beds: Phrase) -> Size? {
   start = past(sentence, beds.to, "(, x, {fillers}")
   (count, end) = try read_range(sentence, start)
-  is_alone = sentence.word(end) is "" | "," | ";" | "(" | ")" | "max"
+  is_alone = clauses.is_stop(sentence, end) or sentence.word(end) == "max"
   if is_alone and not sentence.is_price(start) { count } else { none }
 }
 
@@ -228,8 +226,9 @@ fn offers_a_door(sentence: Sentence, at: Int, neighbors: [Text]) -> Bool {
     return true
   }
 
+  // Not every divider ends the search, because of "connects with the next room".
   for later in at + 1..=at + 4 {
-    if sentence.word(later) is "," | ";" | "(" | ")" | "and" { break }
+    if clauses.is_stop(sentence, later) or sentence.word(later) == "and" { break }
     if sentence.word(later) is "door" | "doors" | "room" | "rooms" | "bedroom" | "suite" {
       return true
     }
@@ -400,18 +399,16 @@ pub fn offers_a_choice(description: Str, beds: [Bed]) -> Bool {
 // bed's clause or to open one, since it may be about something else, as in "with tea or coffee".
 fn is_choice_of(sentence: Sentence, at: Int, bed: Phrase) -> Bool {
   if sentence.phrase(at, words_of_joining) is not none { return true }
-  if parts_clauses(sentence, at - 1)
+  if clauses.is_divider(sentence, at - 1)
       and sentence.phrase(at, "or, on request, upon request, available on request") is not none {
     return true
   }
 
   sentence.phrase(at, words_of_choice) is not none
     and (sentence.phrase(at, "as well") else sentence.phrase(at - 2, "as well as")) is none
-    and not any between in min(at, bed.from)..max(at, bed.from) { parts_clauses(sentence, between) }
-}
-
-fn parts_clauses(sentence: Sentence, at: Int) -> Bool {
-  sentence.word(at) is "," | ";" | "(" | ")" | "and" | "but" | "with"
+    and not any between in min(at, bed.from)..max(at, bed.from) {
+      clauses.is_divider(sentence, between)
+    }
 }
 
 // A name is read for people only, so "Queen Anne Room" promises nothing.
@@ -459,14 +456,15 @@ fn past_link(sentence: Sentence, at: Int, wanted: Str) -> Int? {
 
 // "Room for two" is about people, but "room for two suitcases" isn't.
 fn ends_a_count(sentence: Sentence, at: Int) -> Bool {
-  sentence.word(at) is "" | "," | ";" | "(" | ")"
+  clauses.is_stop(sentence, at)
     or sentence.phrase(at, "and, or, with, in, on, at, to, who, sharing, comfortably") is not none
 }
 
 // People who are counted with no introduction, unless it's for something other than sleeping.
 fn read_bare(sentence: Sentence, at: Int) -> Reading? {
   (first, after) = try read_group(sentence, at)
-  if follows(sentence, at, "seats, seating, table, tub, sauna, breakfast, dinner") { return none }
+  other_uses = "seats, seating, table, tub, sauna, breakfast, dinner"
+  if clauses.find_before(sentence, at, other_uses) is not none { return none }
   read_party(sentence, first, after)
 }
 
@@ -625,17 +623,21 @@ fn read_furniture(sentence: Sentence, at: Int) -> Reading? {
   )
   size_end = sentence.phrase(start + 1, "size, sized") else (start + 1)
 
-  // These words have other uses, as in "King Street" and "a single step".
-  next = if sentence.phrase(size_end, "as well") is none { sentence.word(size_end) } else { "and" }
-  match next {
+  match sentence.word(size_end) {
     "bed" => Reading { subject: :furniture(bed, count else 1), end: size_end + 1 }
     "beds" => Reading { subject: :furniture(bed, count else 2), end: size_end + 1 }
-    "" | "," | ";" | ")" | "&" | "+" | "and" | "or" | "plus" => Reading {
+    _ if ends_an_item(sentence, size_end) => Reading {
       subject: :furniture(bed, try count),
       end: size_end,
     }
     else => none
   }
+}
+
+// A bed's size has other uses, as in "King Street" and "a single step". So without the word "bed",
+// it needs a number, and has to be the last word of a clause or of an item in a list.
+fn ends_an_item(sentence: Sentence, at: Int) -> Bool {
+  clauses.is_end(sentence, at) or sentence.phrase(at, "and, or, &, plus, +, as well") is not none
 }
 
 // Such as "an extra bed" or "two single rollaways". "Extra" may describe a bed or begin its name,
@@ -691,10 +693,10 @@ fn as_guarantee(sentence: Sentence, phrase: Phrase) -> Phrase? {
 // without denying it. A plain "no" isn't enough to deny it, as in "a crib at no cost is
 // guaranteed".
 fn find_guarantee(sentence: Sentence, subject: Int) -> Int? {
-  verb = find_before(sentence, subject, "guarantee, guarantees")
+  verb = clauses.find_before(sentence, subject, "guarantee, guarantees")
   for at in 0..sentence.word_count() {
     if (sentence.word(at) == "guaranteed" or verb == at)
-        and find_denial(sentence, at, denials_of_guarantee) is none {
+        and clauses.find_since_break(sentence, at, denials_of_guarantee) is none {
       return at
     }
   }
@@ -733,17 +735,20 @@ fn takes_back(sentence: Sentence, at: Int, bed: Phrase, every_room: Int) -> Bool
 }
 
 fn is_negated(sentence: Sentence, at: Int) -> Bool {
-  find_denial(sentence, at, denials_of_guarantee) is some(denial)
+  clauses.find_since_break(sentence, at, denials_of_guarantee) is some(denial)
     and sentence.phrase(denial, false_denials) is none
 }
 
 // Whether the words from `from` up to `to` are plainly about something else, as in "a TV in every
 // room, and a crib" and "a crib, and a TV in every room". In doubt, they're about the bed.
 fn is_said_of_another(sentence: Sentence, bed: Phrase, from: Int, to: Int) -> Bool {
-  if sentence.word(from - 1) is "" | "one" or parts_clauses(sentence, from - 1) { return false }
+  if sentence.word(from - 1) is "" | "one" or clauses.is_divider(sentence, from - 1) {
+    return false
+  }
+
   if from < bed.from {
     opens_on_the_bed = sentence.has_break(from - 1, from + 1) and bed.from == to + 1
-    return parts_clauses(sentence, to) and not opens_on_the_bed
+    return clauses.is_divider(sentence, to) and not opens_on_the_bed
   }
 
   for at in bed.to..from {
@@ -762,20 +767,21 @@ fn is_denied(sentence: Sentence, at: Int, reading: Reading) -> Bool {
 
 fn follows_a_denial(sentence: Sentence, at: Int) -> Bool {
   follows_a_heading(sentence, at)
-    or find_denial(sentence, at, "no, not, t, cannot, without, unsuitable") is some(denial)
+    or clauses.find_since_break(sentence, at, "no, not, t, cannot, without, unsuitable")
+        is some(denial)
       and sentence.phrase(denial, false_denials) is none
 }
 
 // Whether a plain refusal is the whole clause before a dash or a colon, as in "not available:
 // cribs".
 fn follows_a_heading(sentence: Sentence, at: Int) -> Bool {
-  start = find_before(sentence, at, plain_refusals) else return false
+  start = clauses.find_before(sentence, at, plain_refusals) else return false
   end = sentence.phrase(start, plain_refusals) else panic("it was just found")
   if not sentence.has_break(end - 1, end + 1) or sentence.has_break(end, at + 1) { return false }
-  if sentence.word(start - 1) is "" | "," | ";" | "(" { return true }
+  if clauses.is_start(sentence, start) { return true }
 
   // Before a dash, it's about what came earlier, as in "parking: not available - two queen beds".
-  (sentence.has_break(start - 1, start + 1) or parts_clauses(sentence, start - 1))
+  (sentence.has_break(start - 1, start + 1) or clauses.is_divider(sentence, start - 1))
     and sentence.gap_before(end).has(':')
 }
 
@@ -793,7 +799,9 @@ fn precedes_a_denial(sentence: Sentence, at: Int, reading: Reading) -> Bool {
 // Two kinds of bed share a verb if they open a clause with no number, as in "cribs and extra beds
 // are not available", but not in "it has bunks and extra beds are not available".
 fn past_second_bed(sentence: Sentence, at: Int, reading: Reading) -> Int? {
-  opens_clause = sentence.word(at - 1) is "" | "," | ";" | "(" | "but" | "that" | "note"
+  // These words open one too, as in "please note that". "And" and "with" may only go on with a
+  // list.
+  opens_clause = clauses.is_start(sentence, at) or sentence.word(at - 1) is "but" | "that" | "note"
   if reading.subject is not :furniture(_, _) or has_number(sentence, at) or not opens_clause {
     return none
   }
@@ -804,24 +812,4 @@ fn past_second_bed(sentence: Sentence, at: Int, reading: Reading) -> Int? {
 
 fn has_number(sentence: Sentence, at: Int) -> Bool {
   sentence.word(at) is "a" | "an" or sentence.number(at) is not none
-}
-
-fn follows(sentence: Sentence, at: Int, words: Str) -> Bool {
-  find_before(sentence, at, words) is not none
-}
-
-// A denial stops at a dash or a colon, as in "no pets - two queen beds".
-fn find_denial(sentence: Sentence, at: Int, denials: Str) -> Int? {
-  denial = try find_before(sentence, at, denials)
-  if sentence.has_break(denial, at + 1) { none } else { denial }
-}
-
-// Where one of the words comes shortly before this position, in the same clause.
-fn find_before(sentence: Sentence, at: Int, words: Str) -> Int? {
-  for earlier in reverse at - 4..at {
-    if parts_clauses(sentence, earlier) { return none }
-    if sentence.phrase(earlier, words) is not none { return earlier }
-  }
-
-  none
 }
