@@ -1,6 +1,7 @@
 // Tries beds after words such as "accommodates", which may also lead to a number of people.
 import ./description_helpers { reasons, subjects }
-import ./promises { Subject }
+import ./phrases { Subject }
+import ./promises
 import ../helpers { after, doubles, small_inn }
 
 test "a room can't accommodate more cribs than it has" {

@@ -1,6 +1,7 @@
 // Ways for tests to try a description.
 import ./descriptions
-import ./promises { Subject }
+import ./phrases { Subject }
+import ./promises
 import ../challenges { Challenge }
 import ../helpers { after, small_inn }
 import ../inn { Inn }

@@ -6,7 +6,8 @@ import ../capacity
 import ../challenges { Challenge, Fix }
 import ../groups { Group }
 import ../inn { Inn, Offer, RoomType }
-import ./promises { Promise, Subject }
+import ./phrases { Subject }
+import ./promises { Promise }
 import ../rollaways
 import ../words
 

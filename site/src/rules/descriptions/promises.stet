@@ -2,22 +2,12 @@
 // others.
 import unicode
 import ./clauses { links, pluses }
+import ./counts { fillers }
+import ./phrases { Phrase, Reading, Subject }
 import ./sentences { Sentence }
 import ../beds { Bed }
 import ../groups { Group, Kind }
 import ../inn { RoomType, Source }
-
-// Bunks are counted in places, of which a frame has two. People are `with_rollaways` if their own
-// sentence promises one, and `most` is how many it does, or none if it gives no number.
-pub type Subject =
-  | guests(count: Int)
-  | party(List<Group>)
-  | with_rollaways(members: List<Group>, most: Size?)
-  | furniture(bed: Bed, count: Int)
-  | guaranteed_cribs(count: Int)
-  | guaranteed_rollaways
-  | cribs_and_rollaways(cribs: Int, rollaways: Int)
-  | connecting_door
 
 // `sentence` is the one that `quote` is from. If that speaks of a connecting door, the promise is
 // `for_pair`, and so may count on the room next door.
@@ -26,11 +16,6 @@ pub data Promise { subject: Subject, quote: Text, sentence: Text, for_pair: Bool
 // The numbers in a sentence that are part of no promise and no refusal.
 pub data Unread { source: Source, sentence: Text, numbers: List<Int> }
 
-// `end` is the position of the word after the phrase.
-data Reading { subject: Subject, end: Int }
-
-// Each of these is said by a sentence's words from `from` up to `to`.
-data Phrase { subject: Subject, from: Int, to: Int, is_refusal: Bool = false }
 data Listed { bed: Bed, count: Int, from: Int, to: Int }
 
 data Joined { count: Int, has_number: Bool, is_refused: Bool, end: Int }
@@ -43,8 +28,6 @@ const group_leads = "family of, families of, party of, parties of, group of, gro
 
 const loose_leads = "sleep, fits, holds, suits, room for, space for, suite for, enough for, "
   + "ideal for, perfect for, great for, suitable for"
-
-const fillers = "up to, as many as, no more than, a maximum of, maximum, max, of, comfortably"
 
 const describing_words = "x, large, big, small, extra, super, full size, comfortable, comfy, cozy, "
   + "luxury, new, separate"
@@ -96,8 +79,8 @@ fn leads_to_beds(sentence: Sentence, at: Int) -> Bool {
   if sentence.word(at) is not "accommodate" | "accommodates" | "sleeping" { return false }
   if follows_a_denial(sentence, at) or sentence.word(at - 2) == "unable" { return false }
 
-  start = past(sentence, at + 1, fillers)
-  beds = match read_range(sentence, start) {
+  start = sentence.past(at + 1, fillers)
+  beds = match counts.read_range(sentence, start) {
     some((top, end)) if sentence.number(start) != top => end - 1
     else => start
   }
@@ -105,7 +88,7 @@ fn leads_to_beds(sentence: Sentence, at: Int) -> Bool {
   if read_furniture(sentence, beds) is none { return false }
 
   // The numbers in "room 7 accommodates cribs" and "accommodates 4 - queen bed" count no beds.
-  if not has_number(sentence, beds) { return not has_number(sentence, at - 1) }
+  if not counts.has_number(sentence, beds) { return not counts.has_number(sentence, at - 1) }
   unicode.trim(sentence.gap_before(beds + 1)) is "" | "×"
 }
 
@@ -120,11 +103,11 @@ pub fn counting_rollaways(subject: Subject, most: Size?) -> Subject {
 // How many rollaways a sentence promises. It's none if they're only in the plural, with no number.
 fn promised_rollaways(sentence: Sentence, phrases: [Phrase], offered: [Phrase]) -> Size? {
   named = offered.filter(it => it.subject is :furniture(:rollaway, _))
-  var counts = phrases.filter_map(phrase => numbered_rollaways(sentence, phrase, offered))
-  if not named.all(it => is_plural(sentence, it)) { counts.push(1) }
+  var numbers = phrases.filter_map(phrase => numbered_rollaways(sentence, phrase, offered))
+  if not named.all(it => is_plural(sentence, it)) { numbers.push(1) }
 
   // A number after the noun may count something else, so it's used only in place of "all".
-  counts.max() else named.filter_map(it => number_after(sentence, it)).max()
+  numbers.max() else named.filter_map(it => number_after(sentence, it)).max()
 }
 
 // How many rollaways a phrase promises, if it gives a number. Missing one would let people count on
@@ -132,7 +115,7 @@ fn promised_rollaways(sentence: Sentence, phrases: [Phrase], offered: [Phrase]) 
 // with the noun, and be no part of what else is `offered`, but for the 1 in "sleeps 3 + 1".
 fn numbered_rollaways(sentence: Sentence, phrase: Phrase, offered: [Phrase]) -> Size? {
   :furniture(:rollaway, count) = phrase.subject else return none
-  if has_number(sentence, phrase.from) { return count }
+  if counts.has_number(sentence, phrase.from) { return count }
 
   are_several = is_plural(sentence, phrase)
   for at in reverse 0..phrase.from {
@@ -164,7 +147,7 @@ fn is_a_size(sentence: Sentence, people: Phrase) -> Bool {
 
 // The number at this position, unless it's a price or a measure.
 fn loose_count(sentence: Sentence, at: Int) -> Int? {
-  if sentence.word(at) is "a" | "an" { return 1 }
+  if counts.read_article(sentence, at) is some((one, _)) { return one }
   if sentence.phrase(at, "both, couple of, pair of") is not none { return 2 }
   if sentence.is_price(at) or sentence.bare_numbers(at).is_empty() { return none }
   sentence.number(at)
@@ -172,8 +155,8 @@ fn loose_count(sentence: Sentence, at: Int) -> Int? {
 
 // Such as the 1 in "extra beds (max 1)" or "extra beds (1 max)".
 fn number_after(sentence: Sentence, beds: Phrase) -> Size? {
-  start = past(sentence, beds.to, "(, x, {fillers}")
-  (count, end) = try read_range(sentence, start)
+  start = sentence.past(beds.to, "(, x, {fillers}")
+  (count, end) = try counts.read_range(sentence, start)
   is_alone = clauses.is_stop(sentence, end) or sentence.word(end) == "max"
   if is_alone and not sentence.is_price(start) { count } else { none }
 }
@@ -287,17 +270,17 @@ fn with_extra_sleepers(sentence: Sentence, people: Phrase) -> Phrase {
 // Rollaways straight after one of these links. Up to two other words may come before their name, as
 // in "plus an optional rollaway".
 fn read_joined(sentence: Sentence, at: Int, wanted: Str) -> Joined? {
-  start = past(sentence, try past_link(sentence, at, wanted), fillers)
-  is_numbered = has_number(sentence, start) and not sentence.is_price(start)
+  start = sentence.past(try counts.past_link(sentence, at, wanted), fillers)
+  is_numbered = counts.has_number(sentence, start) and not sentence.is_price(start)
   (count, rest) = if is_numbered {
-    read_range(sentence, start) else (1, start + 1)
+    counts.read_range(sentence, start) else (1, start + 1)
   } else {
     (1, start)
   }
 
   for from in start..=rest + 2 {
     if from >= rest
-        and (ends_a_count(sentence, from)
+        and (counts.ends_a_count(sentence, from)
           or sentence.phrase(from, "for, but, plus, +, &") is not none) {
       break
     }
@@ -306,7 +289,7 @@ fn read_joined(sentence: Sentence, at: Int, wanted: Str) -> Joined? {
     is_refused = is_denied(sentence, from, beds)
 
     // Then the number isn't theirs, as in "sleeps 2 + 2 without extra beds".
-    if from >= rest and (is_refused or has_number(sentence, from)) { break }
+    if from >= rest and (is_refused or counts.has_number(sentence, from)) { break }
     if sentence.has_break(rest - 1, beds.end) { break }
     return Joined { count, has_number: is_numbered, is_refused, end: beds.end }
   }
@@ -336,7 +319,7 @@ fn bed_lists(sentence: Sentence, offered: [Phrase]) -> List<List<Listed>> {
     :furniture(bed, count) = phrase.subject else continue
     item = Listed { bed, count, from: phrase.from, to: phrase.to }
     if lists.last() is some(list) and is_linked(sentence, item.from) {
-      is_another = has_number(sentence, item.from)
+      is_another = counts.has_number(sentence, item.from)
         and not (bed == :rollaway and begins_a_price(sentence, item.to))
       if is_another or not list.any(it => it.bed == bed) { lists[lists.size - 1].push(item) }
     } else {
@@ -428,7 +411,7 @@ fn read_people(sentence: Sentence, at: Int) -> Reading? {
 // A number that follows words such as "sleeps" or "room for".
 fn read_introduced(sentence: Sentence, at: Int) -> Reading? {
   sure = sentence.phrase(at, sure_leads) else sentence.phrase(at, group_leads)
-  start = past(sentence, try (sure else sentence.phrase(at, loose_leads)), fillers)
+  start = sentence.past(try (sure else sentence.phrase(at, loose_leads)), fillers)
   if read_group(sentence, start) is some((first, after)) {
     return read_party(sentence, first, after)
   }
@@ -437,27 +420,9 @@ fn read_introduced(sentence: Sentence, at: Int) -> Reading? {
   reading = read_party(sentence, Group { kind: :anyone, count }, end)
   is_people = sure is not none
     or reading.end > end
-    or ends_a_count(sentence, end)
+    or counts.ends_a_count(sentence, end)
     or read_joined(sentence, end, pluses) is not none
   if is_people { reading } else { none }
-}
-
-fn past(sentence: Sentence, at: Int, phrases: Str) -> Int {
-  var end = at
-  while sentence.phrase(end, phrases) is some(next) { end = next }
-  end
-}
-
-// Where one of the links ends, if it comes next, as it does in "max, plus".
-fn past_link(sentence: Sentence, at: Int, wanted: Str) -> Int? {
-  mark = past(sentence, at, fillers)
-  sentence.phrase(if sentence.word(mark) is "," | "(" { mark + 1 } else { mark }, wanted)
-}
-
-// "Room for two" is about people, but "room for two suitcases" isn't.
-fn ends_a_count(sentence: Sentence, at: Int) -> Bool {
-  clauses.is_stop(sentence, at)
-    or sentence.phrase(at, "and, or, with, in, on, at, to, who, sharing, comfortably") is not none
 }
 
 // People who are counted with no introduction, unless it's for something other than sleeping.
@@ -491,10 +456,10 @@ fn read_party(sentence: Sentence, first: Group, at: Int) -> Reading {
 // Such as "plus a baby" or ", and up to two teens". This and the next five return what they read,
 // and the position of the word after it.
 fn read_added(sentence: Sentence, at: Int, earlier: [Group]) -> (Group, Int)? {
-  after = try past_link(sentence, at, links)
-  start = past(sentence, sentence.phrase(after, "their") else after, fillers)
+  after = try counts.past_link(sentence, at, links)
+  start = sentence.past(sentence.phrase(after, "their") else after, fillers)
   if sentence.phrase(start, "baby, infant, toddler, child, kid, teen, teenager, adult") is some(end)
-      and ends_a_count(sentence, end) {
+      and counts.ends_a_count(sentence, end) {
     return (Group { kind: (try read_kind(sentence, start)).0, count: 1 }, end)
   }
 
@@ -502,7 +467,9 @@ fn read_added(sentence: Sentence, at: Int, earlier: [Group]) -> (Group, Int)? {
 
   // After a total, "and" may only begin a clause, as in "sleeps 4, and two children can share".
   if earlier.last()?.kind == :anyone and sentence.word(after - 1) == "and" {
-    if not ends_a_count(sentence, end) and sentence.phrase(end, links) is none { return none }
+    if not counts.ends_a_count(sentence, end) and sentence.phrase(end, links) is none {
+      return none
+    }
   }
 
   (group, end)
@@ -527,12 +494,7 @@ fn read_group(sentence: Sentence, at: Int) -> (Group, Int)? {
     return (Group { kind: :adult, count: 2 }, end)
   }
 
-  (count, noun) = if sentence.word(at) is "a" | "an" {
-    (1, at + 1)
-  } else {
-    try read_count(sentence, at)
-  }
-
+  (count, noun) = try (counts.read_article(sentence, at) else read_count(sentence, at))
   if sentence.phrase(noun, "couple, couples") is some(end) {
     return (Group { kind: :adult, count: 2 * count }, end)
   }
@@ -549,9 +511,9 @@ fn read_kind(sentence: Sentence, at: Int) -> (Kind, Int)? {
 
 // "2+2" promises the sum, but in "2 + 2 teens" and "2 + 1 crib" the second number stands apart.
 fn read_count(sentence: Sentence, at: Int) -> (Int, Int)? {
-  (first, end) = try read_range(sentence, at)
+  (first, end) = try counts.read_range(sentence, at)
   if sentence.word(end) is "+" | "plus"
-      and read_range(sentence, end + 1) is some((second, noun))
+      and counts.read_range(sentence, end + 1) is some((second, noun))
       and read_kind(sentence, noun) is none | some((:anyone, _))
       and sentence.phrase(noun, "crib, cot") is none
       and read_joined(sentence, end, pluses) is none {
@@ -561,29 +523,7 @@ fn read_count(sentence: Sentence, at: Int) -> (Int, Int)? {
   (first, end)
 }
 
-// A range such as "2-4" promises its top.
-fn read_range(sentence: Sentence, at: Int) -> (Int, Int)? {
-  first = try sentence.number(at)
-  if sentence.number(at + 1) is some(second) {
-    // In "sleeps 2 - 25 square meters", the second number counts something else.
-    if sentence.quote(at, at + 2).has(' ')
-        and not ends_a_count(sentence, at + 2)
-        and sentence.phrase(at + 2, nouns(:anyone)) is none {
-      return (first, at + 1)
-    }
-
-    return (if first == 20 and second < 10 { first + second } else { max(first, second) }, at + 2)
-  }
-
-  // A range goes up, so "4 or 2 adults and a baby" is a choice of parties.
-  if sentence.word(at + 1) is "to" | "or" and sentence.number(at + 2) is some(top) and top > first {
-    return (top, at + 3)
-  }
-
-  (first, at + 1)
-}
-
-table nouns(kind: Kind) -> Str {
+internal table nouns(kind: Kind) -> Str {
   :anyone  => "guests, guest, people, persons, person, friends, travelers, travellers, pax"
   :adult   => "adult, adults"
   :teen    => "teen, teens, teenager, teenagers"
@@ -605,8 +545,11 @@ fn is_a_thing(sentence: Sentence, noun: Int) -> Bool {
 fn read_furniture(sentence: Sentence, at: Int) -> Reading? {
   if read_rollaways(sentence, at) is some(reading) { return reading }
 
-  count = if sentence.word(at) == "a" { some(1) } else { sentence.number(at) }
-  start = if count is none { at } else { past(sentence, at + 1, describing_words) }
+  // None of these beds' names takes "an", so it could only lead to "extra". Counting it would
+  // change the answers for "an extra crib" and "an extra-large king", which README.md gives as
+  // misread.
+  count = if sentence.word(at) == "an" { none } else { counts.of_word(sentence, at) }
+  start = if count is none { at } else { sentence.past(at + 1, describing_words) }
   if start > at + 1 and sentence.has_break(at, start) { return none }
   for bed in [Bed.sofa_bed, :bunk, :crib] {
     if sentence.phrase(start, names(bed)) is some(end) {
@@ -645,7 +588,7 @@ fn ends_an_item(sentence: Sentence, at: Int) -> Bool {
 fn read_rollaways(sentence: Sentence, at: Int) -> Reading? {
   if sentence.is_price(at) { return none }
 
-  count = if sentence.word(at) is "a" | "an" { some(1) } else { sentence.number(at) }
+  count = counts.of_word(sentence, at)
   var start = if count is none { at } else { at + 1 }
   loop {
     if sentence.phrase(start, names(:rollaway)) is some(end) {
@@ -722,7 +665,7 @@ fn takes_back(sentence: Sentence, at: Int, bed: Phrase, every_room: Int) -> Bool
   if sentence.phrase(at, "on request, upon request") is not none { return true }
   if sentence.phrase(at, "not guaranteed, but not guaranteed, no guarantee, no guarantees")
         is some(end)
-      and ends_a_count(sentence, end)
+      and counts.ends_a_count(sentence, end)
       and every_room < at
       and not sentence.has_break(every_room, at) {
     return true
@@ -802,14 +745,12 @@ fn past_second_bed(sentence: Sentence, at: Int, reading: Reading) -> Int? {
   // These words open one too, as in "please note that". "And" and "with" may only go on with a
   // list.
   opens_clause = clauses.is_start(sentence, at) or sentence.word(at - 1) is "but" | "that" | "note"
-  if reading.subject is not :furniture(_, _) or has_number(sentence, at) or not opens_clause {
+  if reading.subject is not :furniture(_, _)
+      or counts.has_number(sentence, at)
+      or not opens_clause {
     return none
   }
 
   next = try sentence.phrase(reading.end, "and, or, &")
   read_furniture(sentence, next)?.end
-}
-
-fn has_number(sentence: Sentence, at: Int) -> Bool {
-  sentence.word(at) is "a" | "an" or sentence.number(at) is not none
 }

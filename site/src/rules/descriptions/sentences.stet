@@ -137,6 +137,13 @@ pub fn Sentence.phrase(self, at: Int, phrases: Str) -> Int? {
   none
 }
 
+// Where the words from here stop being any of the phrases.
+pub fn Sentence.past(self, at: Int, phrases: Str) -> Int {
+  var end = at
+  while @phrase(end, phrases) is some(next) { end = next }
+  end
+}
+
 const number_words = [
   "one", "two", "three", "four", "five", "six", "seven", "eight", "nine", "ten", "eleven", "twelve",
   "thirteen", "fourteen", "fifteen", "sixteen", "seventeen", "eighteen", "nineteen", "twenty",
