@@ -233,12 +233,6 @@ test "a sentence that doesn't name a challenge's beds changes nothing about it" 
   }
 }
 
-test "a refusal of cribs and extra beds promises neither" {
-  house = small_inn([:queen])
-  expect own_titles(house, "Cribs and extra beds are not available.") == []
-  expect own_titles(house, "A crib is available and pets are not allowed.") == ["promises “A crib”"]
-}
-
 test "a pair of rooms can't be promised more cribs than the house can bring to it" {
   house =
     after(small_inn([:queen, :crib], limit: 3), [:room(attic, :count(2)), :add_door(attic, attic)])
@@ -379,16 +373,6 @@ test "a description may offer just as many cribs as the listing's own facts do" 
     expect is_listed(house, "{count} cribs{door}.") == is_offered
     expect is_listed(house, "{count} cribs guaranteed{door}.") == (is_offered and is_sure)
   }
-}
-
-test "a no that's about something else doesn't hide a promise" {
-  text = each(
-    "No more than 6 guests.",
-    "Room for 6 guests not including infants.",
-    "No charge for a crib.",
-    "No pets - two queen beds.",
-  )
-  expect own_titles(small_inn([:queen]), text).size == 1
 }
 
 test "beds keep their number, whatever they're called" {

@@ -4,6 +4,7 @@ import unicode
 import ./clauses { links, pluses }
 import ./counts { fillers }
 import ./phrases { Phrase, Reading, Subject }
+import ./refusals
 import ./sentences { Sentence }
 import ../beds { Bed }
 import ../groups { Group, Kind }
@@ -31,14 +32,6 @@ const loose_leads = "sleep, fits, holds, suits, room for, space for, suite for, 
 
 const describing_words = "x, large, big, small, extra, super, full size, comfortable, comfy, cozy, "
   + "luxury, new, separate"
-
-const false_denials = "no more than, not more than, no charge, no cost, no fee, no extra charge, "
-  + "no extra cost, no extra fee, no additional charge, no additional cost, no additional fee, "
-  + "no smoking, not only, not just, not including, not counting, not far, not to be missed, t miss"
-
-// Only these refuse a promise that's on the other side of a dash or a colon.
-const plain_refusals =
-  "not available, not provided, not included, not allowed, not possible, unavailable"
 
 const denials_of_guarantee =
   "not, t, cannot, unable, never, nor, no longer, no means, no guaranteed, non guaranteed"
@@ -77,7 +70,7 @@ fn sentences_in(description: Str) -> List<Sentence> {
 
 fn leads_to_beds(sentence: Sentence, at: Int) -> Bool {
   if sentence.word(at) is not "accommodate" | "accommodates" | "sleeping" { return false }
-  if follows_a_denial(sentence, at) or sentence.word(at - 2) == "unable" { return false }
+  if refusals.follows_a_refusal(sentence, at) or sentence.word(at - 2) == "unable" { return false }
 
   start = sentence.past(at + 1, fillers)
   beds = match counts.read_range(sentence, start) {
@@ -204,7 +197,7 @@ fn offers_a_door(sentence: Sentence, at: Int, neighbors: [Text]) -> Bool {
   }
 
   door = Reading { subject: :connecting_door, end: sentence.phrase(at, door_phrases) else (at + 1) }
-  if is_denied(sentence, at, door) or sentence.word(at - 1) == "well" { return false }
+  if refusals.is_refused(sentence, at, door) or sentence.word(at - 1) == "well" { return false }
   if sentence.word(at) == "interconnecting" or sentence.word(at - 1) is "door" | "doors" | "rooms" {
     return true
   }
@@ -232,7 +225,7 @@ fn phrases_in(sentence: Sentence, source: Source) -> List<Phrase> {
       continue
     }
 
-    is_refusal = is_denied(sentence, at, reading)
+    is_refusal = refusals.is_refused(sentence, at, reading)
     phrase = Phrase { subject: reading.subject, from: at, to: reading.end, is_refusal }
     if is_refusal {
       found.push(phrase)
@@ -286,7 +279,7 @@ fn read_joined(sentence: Sentence, at: Int, wanted: Str) -> Joined? {
     }
 
     beds = read_rollaways(sentence, from) else continue
-    is_refused = is_denied(sentence, from, beds)
+    is_refused = refusals.is_refused(sentence, from, beds)
 
     // Then the number isn't theirs, as in "sleeps 2 + 2 without extra beds".
     if from >= rest and (is_refused or counts.has_number(sentence, from)) { break }
@@ -303,7 +296,7 @@ fn read_to_break(sentence: Sentence, at: Int, source: Source) -> Reading? {
   reading = try read_phrase(sentence, at, source)
   for next in at + 1..reading.end {
     is_break = sentence.has_break(next - 1, next + 1) and not sentence.is_range_dash(next)
-    if is_break and is_denied(sentence, at, reading) {
+    if is_break and refusals.is_refused(sentence, at, reading) {
       return read_phrase(sentence.without_words(word => word >= next), at, source)
     }
   }
@@ -542,7 +535,7 @@ fn is_a_thing(sentence: Sentence, noun: Int) -> Bool {
 }
 
 // Such as "two queen beds", "a king" or "bunks".
-fn read_furniture(sentence: Sentence, at: Int) -> Reading? {
+internal fn read_furniture(sentence: Sentence, at: Int) -> Reading? {
   if read_rollaways(sentence, at) is some(reading) { return reading }
 
   // None of these beds' names takes "an", so it could only lead to "extra". Counting it would
@@ -679,7 +672,7 @@ fn takes_back(sentence: Sentence, at: Int, bed: Phrase, every_room: Int) -> Bool
 
 fn is_negated(sentence: Sentence, at: Int) -> Bool {
   clauses.find_since_break(sentence, at, denials_of_guarantee) is some(denial)
-    and sentence.phrase(denial, false_denials) is none
+    and not refusals.is_idiom(sentence, denial)
 }
 
 // Whether the words from `from` up to `to` are plainly about something else, as in "a TV in every
@@ -700,57 +693,4 @@ fn is_said_of_another(sentence: Sentence, bed: Phrase, from: Int, to: Int) -> Bo
   }
 
   false
-}
-
-// "Sleeps" is never denied, since that would be "doesn't sleep".
-fn is_denied(sentence: Sentence, at: Int, reading: Reading) -> Bool {
-  if sentence.word(at) is "sleeps" | "accommodates" { return false }
-  follows_a_denial(sentence, at) or precedes_a_denial(sentence, at, reading)
-}
-
-fn follows_a_denial(sentence: Sentence, at: Int) -> Bool {
-  follows_a_heading(sentence, at)
-    or clauses.find_since_break(sentence, at, "no, not, t, cannot, without, unsuitable")
-        is some(denial)
-      and sentence.phrase(denial, false_denials) is none
-}
-
-// Whether a plain refusal is the whole clause before a dash or a colon, as in "not available:
-// cribs".
-fn follows_a_heading(sentence: Sentence, at: Int) -> Bool {
-  start = clauses.find_before(sentence, at, plain_refusals) else return false
-  end = sentence.phrase(start, plain_refusals) else panic("it was just found")
-  if not sentence.has_break(end - 1, end + 1) or sentence.has_break(end, at + 1) { return false }
-  if clauses.is_start(sentence, start) { return true }
-
-  // Before a dash, it's about what came earlier, as in "parking: not available - two queen beds".
-  (sentence.has_break(start - 1, start + 1) or clauses.is_divider(sentence, start - 1))
-    and sentence.gap_before(end).has(':')
-}
-
-// After a dash or a colon, a plain refusal has to come first, as in "cribs - not available".
-fn precedes_a_denial(sentence: Sentence, at: Int, reading: Reading) -> Bool {
-  start = past_second_bed(sentence, at, reading) else reading.end
-  end = sentence.phrase(start, "not, are not, is not, aren t, isn t, unavailable") else return false
-  if sentence.phrase(start, false_denials) is not none { return false }
-  not sentence.has_break(reading.end - 1, end) or any word in start..end {
-    sentence.phrase(word, plain_refusals) is not none
-      and not sentence.has_break(reading.end - 1, word)
-  }
-}
-
-// Two kinds of bed share a verb if they open a clause with no number, as in "cribs and extra beds
-// are not available", but not in "it has bunks and extra beds are not available".
-fn past_second_bed(sentence: Sentence, at: Int, reading: Reading) -> Int? {
-  // These words open one too, as in "please note that". "And" and "with" may only go on with a
-  // list.
-  opens_clause = clauses.is_start(sentence, at) or sentence.word(at - 1) is "but" | "that" | "note"
-  if reading.subject is not :furniture(_, _)
-      or counts.has_number(sentence, at)
-      or not opens_clause {
-    return none
-  }
-
-  next = try sentence.phrase(reading.end, "and, or, &")
-  read_furniture(sentence, next)?.end
 }

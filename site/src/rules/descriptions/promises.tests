@@ -109,10 +109,6 @@ test "a number that counts something else isn't the top of a range" {
   expect subjects("Sleep 20 yards from the sea").is_empty()
 }
 
-test "a denial ends with its clause" {
-  expect subjects("No crib, but a sofa bed") == [:furniture(:sofa_bed, 1)]
-}
-
 test "a promise is quoted as it was written" {
   [alone, door, joined] =
     read("Cozy. It Sleeps Two! With the connecting door, it sleeps 5.") else panic("not three")
@@ -125,74 +121,6 @@ test "any text can be read, and its sentences add up to it" (before: Text, after
   text = "{before}. Sleeps four. {after}"
   expect sentences.split(text).map(sentence => sentence.text).join("") == text
   expect subjects(text).has(:guests(4))
-}
-
-test "a refusal covers two beds that open its clause, and no bed that's offered before it" {
-  first = each("extra beds", "cribs", "sofa beds", "bunks", "twin beds")
-  link = each("and", "or", "&")
-  denial = each("are not available", "aren't provided", "not available")
-  for second in ["extra beds", "rollaway beds", "cots", "cribs", "king-size beds"] {
-    for opening in ["", "Sorry, ", "Please note that ", "It's roomy but "] {
-      expect subjects("{opening}{first} {link} {second} {denial}.") == []
-    }
-
-    for offer in ["It has {first}", "Two {first}", "{first} are available"] {
-      expect subjects(offer).size == 1
-      expect subjects("{offer} {link} {second} {denial}.") == subjects(offer)
-    }
-  }
-
-  expect subjects("{first} {link} pets {denial}.") == subjects(first)
-}
-
-test "every kind of promise is cancelled by its own refusal, and by no other" {
-  promise = each(
-    "6 guests",
-    "a family of five",
-    "2 adults and a baby",
-    "two queen beds",
-    "a crib",
-    "a connecting door",
-  )
-  expect subjects(promise).size == 1
-  for before in [
-    "No more than",
-    "Not more than",
-    "No charge for",
-    "No extra charge for",
-    "No additional cost for",
-    "No fee for",
-    "Not only",
-    "Not just",
-    "Don't miss",
-    "No smoking",
-    "No pets -",
-    "No pets:",
-    "No stairs —",
-    "No TV |",
-    "No lift •",
-  ] {
-    expect subjects("{before} {promise}.") == subjects(promise)
-  }
-
-  for rest in [
-    "not including pets",
-    "not counting us",
-    "not far from the sea",
-    "not to be missed",
-  ] {
-    expect subjects("{promise} {rest}.") == subjects(promise)
-  }
-
-  for before in [
-    "No space for", "Not for", "We can't offer", "Without", "Not available:", "No pets or",
-  ] {
-    expect subjects("{before} {promise}.") == []
-  }
-
-  for rest in [" is not possible", ": not available", " - not provided", " unavailable"] {
-    expect subjects("{promise}{rest}.") == []
-  }
 }
 
 test "every name for a bed is read with its number, in the plural and after a describing word" {

@@ -1,7 +1,94 @@
-// Tries refusals that are parted from a promise by a dash or a colon.
-import ./description_helpers { reasons, subjects }
+import ./description_helpers { own_titles, reasons, subjects }
 import ./promises
 import ../helpers { doubles, small_inn }
+
+test "a refusal of cribs and extra beds promises neither" {
+  house = small_inn([:queen])
+  expect own_titles(house, "Cribs and extra beds are not available.") == []
+  expect own_titles(house, "A crib is available and pets are not allowed.") == ["promises “A crib”"]
+}
+
+test "a no that's about something else doesn't hide a promise" {
+  text = each(
+    "No more than 6 guests.",
+    "Room for 6 guests not including infants.",
+    "No charge for a crib.",
+    "No pets - two queen beds.",
+  )
+  expect own_titles(small_inn([:queen]), text).size == 1
+}
+
+test "a refusal ends with its clause" {
+  expect subjects("No crib, but a sofa bed") == [:furniture(:sofa_bed, 1)]
+}
+
+test "a refusal covers two beds that open its clause, and no bed that's offered before it" {
+  first = each("extra beds", "cribs", "sofa beds", "bunks", "twin beds")
+  link = each("and", "or", "&")
+  denial = each("are not available", "aren't provided", "not available")
+  for second in ["extra beds", "rollaway beds", "cots", "cribs", "king-size beds"] {
+    for opening in ["", "Sorry, ", "Please note that ", "It's roomy but "] {
+      expect subjects("{opening}{first} {link} {second} {denial}.") == []
+    }
+
+    for offer in ["It has {first}", "Two {first}", "{first} are available"] {
+      expect subjects(offer).size == 1
+      expect subjects("{offer} {link} {second} {denial}.") == subjects(offer)
+    }
+  }
+
+  expect subjects("{first} {link} pets {denial}.") == subjects(first)
+}
+
+test "every kind of promise is cancelled by its own refusal, and by no other" {
+  promise = each(
+    "6 guests",
+    "a family of five",
+    "2 adults and a baby",
+    "two queen beds",
+    "a crib",
+    "a connecting door",
+  )
+  expect subjects(promise).size == 1
+  for before in [
+    "No more than",
+    "Not more than",
+    "No charge for",
+    "No extra charge for",
+    "No additional cost for",
+    "No fee for",
+    "Not only",
+    "Not just",
+    "Don't miss",
+    "No smoking",
+    "No pets -",
+    "No pets:",
+    "No stairs —",
+    "No TV |",
+    "No lift •",
+  ] {
+    expect subjects("{before} {promise}.") == subjects(promise)
+  }
+
+  for rest in [
+    "not including pets",
+    "not counting us",
+    "not far from the sea",
+    "not to be missed",
+  ] {
+    expect subjects("{promise} {rest}.") == subjects(promise)
+  }
+
+  for before in [
+    "No space for", "Not for", "We can't offer", "Without", "Not available:", "No pets or",
+  ] {
+    expect subjects("{before} {promise}.") == []
+  }
+
+  for rest in [" is not possible", ": not available", " - not provided", " unavailable"] {
+    expect subjects("{promise}{rest}.") == []
+  }
+}
 
 test "a not about something else, across a dash or a colon, hides no people" {
   text = each(
