@@ -44,3 +44,6 @@ pub fn own_reasons(house: Inn, text: Str, room: Int = attic) -> List<Text> {
 pub fn own_titles(house: Inn, text: Str) -> List<Text> {
   own_challenges(house, text).map(it => it.title.replace("The description of Attic ", ""))
 }
+
+// Each way to write a dash or a colon.
+pub const marks = [" - ", " – ", "–", "—", " -- ", "--", "- ", " -", ": ", " | ", " • "]

@@ -3,6 +3,7 @@
 import unicode
 import ./clauses { links, pluses }
 import ./counts { fillers }
+import ./guarantees
 import ./phrases { Phrase, Reading, Subject }
 import ./refusals
 import ./sentences { Sentence }
@@ -33,9 +34,6 @@ const loose_leads = "sleep, fits, holds, suits, room for, space for, suite for, 
 const describing_words = "x, large, big, small, extra, super, full size, comfortable, comfy, cozy, "
   + "luxury, new, separate"
 
-const denials_of_guarantee =
-  "not, t, cannot, unable, never, nor, no longer, no means, no guaranteed, non guaranteed"
-
 const words_of_joining = "apart, together, join, joins, joined, joinable, zip, split, splits, "
   + "separates, separated, convert, converts"
 
@@ -52,7 +50,7 @@ pub fn read(description: Str, neighbors: [Text] = []) -> List<Promise> {
     phrases = offered + bed_lists(sentence, offered).flat_map(list => totals(list))
     most = promised_rollaways(sentence, phrases, offered)
     for phrase in phrases {
-      said = as_guarantee(sentence, phrase) else phrase
+      said = guarantees.read(sentence, phrase) else phrase
       quote = sentence.quote(said.from, said.to)
       subject = if has_rollaway { counting_rollaways(said.subject, most) } else { said.subject }
       found.push(Promise { subject, quote, sentence: sentence.text, for_pair })
@@ -609,88 +607,4 @@ table names(bed: Bed) -> Str {
   :bunk                               => "bunk beds, bunk bed, bunks, bunk"
   :rollaway                           => "rollaway bed, rollaway beds, rollaway, rollaways, roll away bed, roll away beds, roll away, roll aways, extra bed, extra beds, folding bed, folding beds"
   :crib                               => "crib, cribs, cot, cots, travel cot, travel cots, baby cot, baby cots, travel crib, travel cribs, baby crib, baby cribs"
-}
-
-// If the phrase is a crib or a rollaway that the sentence guarantees, this reaches to the words
-// that do so.
-fn as_guarantee(sentence: Sentence, phrase: Phrase) -> Phrase? {
-  subject: Subject = match phrase.subject {
-    :furniture(:crib, count) => :guaranteed_cribs(count)
-    :furniture(:rollaway, _) => :guaranteed_rollaways
-    else => return none
-  }
-
-  (from, to) = try (find_guarantee(sentence, phrase.from).map(at => (at, at + 1))
-    else find_every_room(sentence, phrase))
-  Phrase { subject, from: min(phrase.from, from), to: max(phrase.to, to) }
-}
-
-// Where the sentence says "guaranteed", or "guarantee" shortly before the word at `subject`,
-// without denying it. A plain "no" isn't enough to deny it, as in "a crib at no cost is
-// guaranteed".
-fn find_guarantee(sentence: Sentence, subject: Int) -> Int? {
-  verb = clauses.find_before(sentence, subject, "guarantee, guarantees")
-  for at in 0..sentence.word_count() {
-    if (sentence.word(at) == "guaranteed" or verb == at)
-        and clauses.find_since_break(sentence, at, denials_of_guarantee) is none {
-      return at
-    }
-  }
-
-  none
-}
-
-// Where the sentence puts this bed in every room, unless it takes that back.
-fn find_every_room(sentence: Sentence, bed: Phrase) -> (Int, Int)? {
-  for at in 0..sentence.word_count() {
-    end = sentence.phrase(at, "in every room, in each room, in all rooms") else continue
-    if is_negated(sentence, at) or is_said_of_another(sentence, bed, at, end) { continue }
-    if any word in 0..sentence.word_count() { takes_back(sentence, word, bed, at) } { return none }
-    return (at, end)
-  }
-
-  none
-}
-
-// Whether the word at this position takes back a bed that the words at `every_room` promise. Across
-// a dash or a colon, a denied guarantee may be about something else, unless that's all that's said.
-fn takes_back(sentence: Sentence, at: Int, bed: Phrase, every_room: Int) -> Bool {
-  if sentence.phrase(at, "on request, upon request") is not none { return true }
-  if sentence.phrase(at, "not guaranteed, but not guaranteed, no guarantee, no guarantees")
-        is some(end)
-      and counts.ends_a_count(sentence, end)
-      and every_room < at
-      and not sentence.has_break(every_room, at) {
-    return true
-  }
-
-  is_denial = sentence.phrase(at, "no guarantee, no guarantees") is not none
-    or sentence.word(at) is "guarantee" | "guaranteed" and is_negated(sentence, at)
-  is_denial
-    and [bed.from, every_room].any(it => not sentence.has_break(min(at, it), max(at, it) + 1))
-}
-
-fn is_negated(sentence: Sentence, at: Int) -> Bool {
-  clauses.find_since_break(sentence, at, denials_of_guarantee) is some(denial)
-    and not refusals.is_idiom(sentence, denial)
-}
-
-// Whether the words from `from` up to `to` are plainly about something else, as in "a TV in every
-// room, and a crib" and "a crib, and a TV in every room". In doubt, they're about the bed.
-fn is_said_of_another(sentence: Sentence, bed: Phrase, from: Int, to: Int) -> Bool {
-  if sentence.word(from - 1) is "" | "one" or clauses.is_divider(sentence, from - 1) {
-    return false
-  }
-
-  if from < bed.from {
-    opens_on_the_bed = sentence.has_break(from - 1, from + 1) and bed.from == to + 1
-    return clauses.is_divider(sentence, to) and not opens_on_the_bed
-  }
-
-  for at in bed.to..from {
-    if sentence.word(at) is ";" | "but" { return true }
-    if sentence.word(at) == "," { return sentence.word(at + 1) is "and" | "but" }
-  }
-
-  false
 }

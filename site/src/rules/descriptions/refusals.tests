@@ -1,4 +1,4 @@
-import ./description_helpers { own_titles, reasons, subjects }
+import ./description_helpers { marks, own_titles, reasons, subjects }
 import ./promises
 import ../helpers { doubles, small_inn }
 
@@ -117,8 +117,6 @@ test "a real refusal still promises nothing" {
   expect reasons(small_inn([:queen]), text) == []
 }
 
-const marks = [" - ", " – ", "–", "—", " -- ", "--", "- ", " -", ": ", " | ", " • "]
-
 const offers = [
   "can sleep six",
   "6 guests",
@@ -196,13 +194,6 @@ test "the six wordings cross one mark, if they come first after it or are the wh
       expect (text, subjects(text)) == (text, subjects(offer))
     }
   }
-}
-
-test "a crib in every room may still be called not guaranteed, straight after a mark" {
-  start = "A crib in every room{each(marks)}"
-  expect subjects(start + each("not guaranteed.", "but not guaranteed.", "no guarantee."))
-    == [:furniture(:crib, 1)]
-  expect subjects("{start}no guarantee of parking.") == [:guaranteed_cribs(1)]
 }
 
 test "a not across a mark hides no promise in a name either" {
