@@ -3,6 +3,7 @@
 import unicode
 import ./clauses { links, pluses }
 import ./counts { fillers }
+import ./doors
 import ./guarantees
 import ./phrases { Phrase, Reading, Subject }
 import ./refusals
@@ -21,9 +22,6 @@ pub data Unread { source: Source, sentence: Text, numbers: List<Int> }
 data Listed { bed: Bed, count: Int, from: Int, to: Int }
 
 data Joined { count: Int, has_number: Bool, is_refused: Bool, end: Int }
-
-const door_phrases =
-  "connecting door, connecting doors, connecting room, connecting rooms, interconnecting"
 
 const sure_leads = "sleeps, can sleep, will sleep, sleeping, accommodates, accommodate, occupancy"
 const group_leads = "family of, families of, party of, parties of, group of, groups of, beds for"
@@ -44,7 +42,7 @@ const words_of_choice =
 pub fn read(description: Str, neighbors: [Text] = []) -> List<Promise> {
   var found = List<Promise>()
   for sentence in sentences_in(description) {
-    for_pair = any word in 0..sentence.word_count() { offers_a_door(sentence, word, neighbors) }
+    for_pair = doors.offers_a_pair(sentence, neighbors)
     offered = offered_in(sentence, :description)
     has_rollaway = offered.any(it => it.subject is :furniture(:rollaway, 1..))
     phrases = offered + bed_lists(sentence, offered).flat_map(list => totals(list))
@@ -185,30 +183,6 @@ fn left_over(sentence: Sentence, source: Source) -> Unread {
   }
 
   Unread { source, sentence: sentence.text, numbers }
-}
-
-// Whether this word connects one room to another, and not to the Wi-Fi or the town.
-fn offers_a_door(sentence: Sentence, at: Int, neighbors: [Text]) -> Bool {
-  if sentence.word(at) is not "connect" | "connects" | "connected" | "connecting"
-      | "interconnecting" {
-    return false
-  }
-
-  door = Reading { subject: :connecting_door, end: sentence.phrase(at, door_phrases) else (at + 1) }
-  if refusals.is_refused(sentence, at, door) or sentence.word(at - 1) == "well" { return false }
-  if sentence.word(at) == "interconnecting" or sentence.word(at - 1) is "door" | "doors" | "rooms" {
-    return true
-  }
-
-  // Not every divider ends the search, because of "connects with the next room".
-  for later in at + 1..=at + 4 {
-    if clauses.is_stop(sentence, later) or sentence.word(later) == "and" { break }
-    if sentence.word(later) is "door" | "doors" | "room" | "rooms" | "bedroom" | "suite" {
-      return true
-    }
-  }
-
-  neighbors.any(name => sentence.text.lower_ascii().contains(name.lower_ascii()))
 }
 
 fn offered_in(sentence: Sentence, source: Source) -> List<Phrase> {
@@ -388,11 +362,7 @@ fn is_choice_of(sentence: Sentence, at: Int, bed: Phrase) -> Bool {
 // A name is read for people only, so "Queen Anne Room" promises nothing.
 fn read_phrase(sentence: Sentence, at: Int, source: Source) -> Reading? {
   if source == :name { return read_people(sentence, at) }
-  if sentence.phrase(at, door_phrases) is some(end) {
-    return Reading { subject: :connecting_door, end }
-  }
-
-  read_furniture(sentence, at) else read_people(sentence, at)
+  doors.read(sentence, at) else read_furniture(sentence, at) else read_people(sentence, at)
 }
 
 fn read_people(sentence: Sentence, at: Int) -> Reading? {
