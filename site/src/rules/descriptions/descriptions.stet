@@ -1,4 +1,7 @@
 // Challenges a description or a name that promises more than its room has.
+import ./phrases { Subject }
+import ./promises { Promise }
+import ./twins
 import ../ages { ages_needing }
 import ../arrangement { Stay }
 import ../beds { Bed }
@@ -6,18 +9,12 @@ import ../capacity
 import ../challenges { Challenge, Fix }
 import ../groups { Group }
 import ../inn { Inn, Offer, RoomType }
-import ./phrases { Subject }
-import ./promises { Promise }
 import ../rollaways
 import ../words
 
 // Words of a description that the room doesn't keep alone, and the pairs that do keep them, in the
 // listing's order.
 pub data Caveat { quote: Text, pairs: List<Offer> }
-
-// Whether an offer has the big beds that are promised and the singles: not even one kind at a time,
-// only by counting its twins both ways, or really.
-type Twins = too_few | counted_twice | enough
 
 pub fn challenge(house: Inn, room: RoomType) -> List<Challenge> {
   // A description passes only if the room has a place for all the people that it's read to promise,
@@ -63,7 +60,7 @@ pub fn challenge(house: Inn, room: RoomType) -> List<Challenge> {
     if not found.has(broken) { found.push(broken) }
   }
 
-  if twins_in(alone, room.description, made.filter(it => not it.for_pair)) == :counted_twice
+  if twins.supply(alone, room.description, made.filter(it => not it.for_pair)) == :counted_twice
       or twins_caveat(house, room, made) is some(caveat) and caveat.pairs.is_empty() {
     found.push(Challenge {
       topic: :room(room.id),
@@ -186,7 +183,7 @@ fn twins_caveat(house: Inn, room: RoomType, made: [Promise]) -> Caveat? {
 
   text = room.description
   offers = [house.room_offer(room)] + pairs_of(house, room)
-  uses = offers.map(offer => twins_in(offer, text, made))
+  uses = offers.map(offer => twins.supply(offer, text, made))
   if uses[0] == :enough or not uses.has(:counted_twice) { return none }
 
   var from = text.size, to = 0
@@ -210,7 +207,7 @@ fn keeps_quote(house: Inn, room: RoomType, pair: Offer, quote: Str, made: [Promi
 
   quoted = made.filter(promise => promise.quote == quote or quote.contains(promise.quote))
   Set.of(quoted.map(promise => promise.subject)).all(subject => keeps(house, pair, subject))
-    and twins_in(pair, room.description, quoted) != :counted_twice
+    and twins.supply(pair, room.description, quoted) != :counted_twice
 }
 
 spec fn has_pairs_to_name(house: Inn, room: RoomType, made: [Promise]) -> Bool {
@@ -284,38 +281,12 @@ fn stocked(offer: Offer) -> Offer {
 fn supply(room: RoomType, promised: Bed) -> Int { room.beds.sum(bed => passes_for(bed, promised)) }
 
 // How many of the promised kind a real bed may fairly be called.
-fn passes_for(real: Bed, promised: Bed) -> Int {
+internal fn passes_for(real: Bed, promised: Bed) -> Int {
   match (real, promised) {
     (:zip_twins, :single) | (:bunk, :bunk) => 2
     (:zip_twins, :king) | (:king | :queen | :zip_twins, :double) => 1
     else => if real == promised { 1 } else { 0 }
   }
-}
-
-fn twins_in(offer: Offer, description: Str, made: [Promise]) -> Twins {
-  furniture = offer.rooms.flat_map(room => room.beds)
-  joinable = furniture.count(bed => bed == :zip_twins)
-  joined = max(from_twins(furniture, made, :king), from_twins(furniture, made, :double))
-  parted = from_twins(furniture, made, :single).ceil_div(2)
-  if max(joined, parted) > joinable { return :too_few }
-
-  in_question = [Bed.king, :double, :single].filter(kind => from_twins(furniture, made, kind) > 0)
-  if joined + parted <= joinable or promises.offers_a_choice(description, in_question) {
-    return :enough
-  }
-
-  :counted_twice
-}
-
-// How many promised beds of one kind would have to be made from joinable twins.
-fn from_twins(furniture: [Bed], made: [Promise], kind: Bed) -> Int {
-  fixed = furniture.sum(bed => if bed == :zip_twins { 0 } else { passes_for(bed, kind) })
-  var most = 0
-  for promise in made {
-    if promise.subject is :furniture(bed, count) and bed == kind { most = max(most, count - fixed) }
-  }
-
-  most
 }
 
 fn the_truth(house: Inn, offer: Offer, subject: Subject) -> Text {

@@ -32,12 +32,6 @@ const loose_leads = "sleep, fits, holds, suits, room for, space for, suite for, 
 const describing_words = "x, large, big, small, extra, super, full size, comfortable, comfy, cozy, "
   + "luxury, new, separate"
 
-const words_of_joining = "apart, together, join, joins, joined, joinable, zip, split, splits, "
-  + "separates, separated, convert, converts"
-
-const words_of_choice =
-  "or, either, into, as, make, makes, become, becomes, on request, upon request"
-
 // `neighbors` are the names of the rooms that this one has doors to.
 pub fn read(description: Str, neighbors: [Text] = []) -> List<Promise> {
   var found = List<Promise>()
@@ -60,7 +54,7 @@ pub fn read(description: Str, neighbors: [Text] = []) -> List<Promise> {
 
 // A word such as "accommodates" is left out where it leads to beds, so that their number isn't
 // taken for people.
-fn sentences_in(description: Str) -> List<Sentence> {
+internal fn sentences_in(description: Str) -> List<Sentence> {
   sentences.split(description).map(whole => whole.without_words(at => leads_to_beds(whole, at)))
 }
 
@@ -185,7 +179,7 @@ fn left_over(sentence: Sentence, source: Source) -> Unread {
   Unread { source, sentence: sentence.text, numbers }
 }
 
-fn offered_in(sentence: Sentence, source: Source) -> List<Phrase> {
+internal fn offered_in(sentence: Sentence, source: Source) -> List<Phrase> {
   phrases_in(sentence, source).filter(phrase => not phrase.is_refusal)
 }
 
@@ -330,33 +324,6 @@ fn totals(list: [Listed]) -> List<Phrase> {
   }
 
   found
-}
-
-// Whether a sentence that names one of these beds offers a choice, as "a king or two singles" does.
-pub fn offers_a_choice(description: Str, beds: [Bed]) -> Bool {
-  sentences_in(description).any(sentence => {
-    offered_in(sentence, :description).any(phrase => {
-      phrase.subject is :furniture(bed, _)
-        and beds.has(bed)
-        and any at in 0..sentence.word_count() { is_choice_of(sentence, at, phrase) }
-    })
-  })
-}
-
-// Whether the word at this position offers a choice of the bed. An everyday word has to be in the
-// bed's clause or to open one, since it may be about something else, as in "with tea or coffee".
-fn is_choice_of(sentence: Sentence, at: Int, bed: Phrase) -> Bool {
-  if sentence.phrase(at, words_of_joining) is not none { return true }
-  if clauses.is_divider(sentence, at - 1)
-      and sentence.phrase(at, "or, on request, upon request, available on request") is not none {
-    return true
-  }
-
-  sentence.phrase(at, words_of_choice) is not none
-    and (sentence.phrase(at, "as well") else sentence.phrase(at - 2, "as well as")) is none
-    and not any between in min(at, bed.from)..max(at, bed.from) {
-      clauses.is_divider(sentence, between)
-    }
 }
 
 // A name is read for people only, so "Queen Anne Room" promises nothing.
