@@ -1,5 +1,6 @@
 // Reads the numbers that count people or beds.
 import ./clauses
+import ./people
 import ./promises
 import ./sentences { Sentence }
 
@@ -20,7 +21,7 @@ internal fn read_range(sentence: Sentence, at: Int) -> (Int, Int)? {
     // In "sleeps 2 - 25 square meters", the second number counts something else.
     if sentence.quote(at, at + 2).has(' ')
         and not ends_a_count(sentence, at + 2)
-        and sentence.phrase(at + 2, promises.nouns(:anyone)) is none {
+        and sentence.phrase(at + 2, people.nouns(:anyone)) is none {
       return (first, at + 1)
     }
 

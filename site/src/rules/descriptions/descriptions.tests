@@ -7,105 +7,11 @@ import ../example { heron }
 import ../helpers { after, mixed_cribs, published, small_inn }
 import ../statement
 
-test "a description may promise what the room sleeps, and no more" {
-  expect own_reasons(heron, "Sleeps six", room: hayloft).is_empty()
-  expect own_reasons(heron, "Sleeps seven", room: hayloft) == ["The room sleeps 6."]
-  expect own_reasons(heron, "Sleeps four", room: garden) == ["The room sleeps 3."]
-}
-
-test "adults can't be promised a top bunk" {
-  expect own_reasons(heron, "Five adults and one child", room: hayloft).is_empty()
-  expect own_reasons(heron, "Three couples", room: hayloft)
-    == ["Some of the room's beds suit only children."]
-}
-
 test "a bed that's promised has to be there" {
   expect own_reasons(heron, "A double bed and a crib", room: garden).is_empty()
   expect own_reasons(heron, "A sofa bed", room: harbor)
     == ["The room has 1 pair of joinable twins."]
   expect own_reasons(heron, "Two queens", room: garden).size == 1
-}
-
-test "a true promise that's more than is advertised can be settled either way" {
-  modest = after(heron, [:room(hayloft, :advertise(4))])
-  [found] = own_challenges(modest, "Airy. Sleeps five! Quiet.", room: hayloft) else panic("not one")
-  expect found.detail == "You advertise it for only 4."
-  expect found.fixes.map(fix => fix.change)
-    == [:room(hayloft, :advertise(5)), :room(hayloft, :cut(" Sleeps five!"))]
-  cut = after(modest, [
-    :room(hayloft, :describe("Airy. Sleeps five! Quiet.")),
-    found.fixes[1].change,
-  ])
-  expect cut.room(hayloft)?.description == "Airy. Quiet."
-}
-
-test "a promised baby needs a crib and counts toward the limit, but isn't advertised" {
-  text = each("Sleeps two adults and a baby.", "Sleeps 2 plus a baby.")
-  expect own_reasons(small_inn([:queen, :crib]), text) == ["That's 3 people, over the limit of 2."]
-  expect own_reasons(small_inn([:queen, :crib], limit: 3), text).is_empty()
-  expect own_reasons(small_inn([:queen], limit: 3), text) == ["The room has no crib."]
-}
-
-test "every group in a party is counted, and quoted" {
-  house = small_inn([:queen, :single], limit: 3, advertised: 3)
-  text = each("Sleeps two adults and two toddlers", "Sleeps 2 adults, 1 child and 2 teens")
-  expect own_titles(house, "{text}.") == ["promises “{text}”"]
-  expect own_reasons(house, "{text}.") == ["The room sleeps 3."]
-}
-
-test "a party isn't added to its total, or to another choice" {
-  text = each(
-    "Sleeps 2 adults and a toddler.",
-    "Sleeps 3 (2 adults + 1 child).",
-    "Sleeps 3 adults, or 2 adults and a teenager.",
-  )
-  expect own_reasons(small_inn([:queen, :single], limit: 3, advertised: 3), text).is_empty()
-}
-
-test "one toddler may have the crib, and another a bed" {
-  text = each("Sleeps 2 adults, 1 child and 1 infant.", "Sleeps two adults and two toddlers.")
-  house = small_inn([:queen, :single, :crib], limit: 3, advertised: 3)
-  expect own_reasons(house, text) == ["That's 4 people, over the limit of 3."]
-  expect own_reasons(after(house, [:room(attic, :limit(4))]), text).is_empty()
-}
-
-test "a teen is promised a top bunk only if the bands allow it" {
-  strict = small_inn([:queen, :bunk], limit: 4, advertised: 4)
-  easy = after(strict, [:band(4, :need(:any_bed))])
-  expect own_reasons(strict, "Sleeps two adults and two teenagers.") == [
-    "The room has full-size beds for only 3, and your age bands rule out a top bunk or a child's bed.",
-  ]
-  expect own_reasons(easy, "Sleeps two adults and two teenagers.").is_empty()
-  expect own_reasons(each(strict, easy), "Sleeps two adults and two children.").is_empty()
-}
-
-test "a party is refused for what's really in its way" {
-  nursery = small_inn([:queen, :crib], limit: 4)
-  expect own_reasons(nursery, "Sleeps 2 plus 2 babies") == ["Only 1 crib."]
-  expect own_reasons(after(nursery, [:own_cribs(0)]), "Sleeps 2 plus a baby")
-    == ["You have 0 cribs to spare for this room."]
-  expect own_reasons(after(nursery, [:remove_band(1)]), "Sleeps 2 plus a baby")
-    == ["Your age bands give some of them nowhere to sleep."]
-  expect own_reasons(nursery, "Sleeps 999 plus 999 toddlers")
-    == ["That's 1998 people, over the limit of 4."]
-  expect own_reasons(small_inn([:bunk]), "An adult and a toddler") == ["Too young for a top bunk."]
-}
-
-test "only those in beds have to be advertised" {
-  house = small_inn([:queen, :single, :crib], limit: 4)
-  [found] = own_challenges(house, "Sleeps 3 plus a baby") else panic("not one")
-  expect found.detail == "You advertise it for only 2."
-  expect found.fixes.map(fix => fix.label) == ["Advertise for 3", "Cut that sentence"]
-}
-
-test "children who are named alone need a place for an adult, if they're too young to be left" {
-  house = small_inn([:queen, :crib])
-  expect own_reasons(house, "The crib sleeps one baby.").is_empty()
-  expect own_reasons(house, "Sleeps two teens.").is_empty()
-  expect own_reasons(house, "Sleeps two teens and a baby.")
-    == ["That's 3 people, over the limit of 2."]
-  expect own_reasons(house, "Sleeps two toddlers.")
-    == ["They need an adult with them, and there's no place for one."]
 }
 
 test "one bed doesn't pass for two of those in a list" {

@@ -2,80 +2,6 @@ import random
 import ./description_helpers { subjects }
 import ../helpers { one_of }
 
-test "the usual ways to promise four guests are all read" {
-  text = each(
-    "Sleeps 4",
-    "Sleeps max. 4",
-    "Sleeps Max. Four",
-    "Sleeps max.4",
-    "Max. occupancy 4",
-    "Holds four",
-    "SLEEPS: FOUR!",
-    "sleeps up to four",
-    "Sleeps 2-4.",
-    "Sleeps 2–4",
-    "sleeps 2+2",
-    "Can accommodate three or four",
-    "Perfect for a family of four.",
-    "A 4-person room",
-    "Room for four, at a pinch",
-    "Up to 4 guests",
-    "No smoking room sleeps four",
-    "Maximum occupancy of 4",
-    "Café view 🌊 sleeps four…",
-  )
-  expect subjects(text) == [:guests(4)]
-}
-
-expect subjects("Sleeps 100") == [:guests(100)]
-
-// Such as "2 adult + 1 baby", with " / " between one promise and the next.
-fn parties(text: Str) -> Text {
-  subjects(text)
-    .map(subject => match subject {
-      :guests(count) => "{count}"
-      :party(found) => found.map(group => "{group.count} {group.kind.name}").join(" + ")
-      :furniture(bed, _) => "{bed.name}"
-      else => "other"
-    })
-    .join(" / ")
-}
-
-test "adults and children are counted apart" {
-  expect parties("Sleeps 2 adults and up to 3 small children") == "2 adult + 3 child"
-  expect parties("Two adults & a child") == "2 adult + 1 child"
-  expect parties("Ideal for two couples") == "4 adult"
-  expect parties("Sleeps 3 children and 2 adults") == "3 child + 2 adult"
-  expect parties("A couple and their two kids") == "2 adult + 2 child"
-  expect parties("2 adults 2 kids") == "2 adult + 2 child"
-  expect parties("An infant, a teen, and an adult") == "1 baby + 1 teen + 1 adult"
-  expect parties("A couple and their baby") == "2 adult + 1 baby"
-}
-
-test "a group is added to a number of people" {
-  expect parties("Sleeps four plus one baby") == "4 anyone + 1 baby"
-  expect parties("Room for 2 + 2 teens") == "2 anyone + 2 teen"
-  expect parties("Sleeps 2+2 (plus a toddler)") == "4 anyone + 1 toddler"
-  expect parties("Sleeps 2 plus 1 or 2 babies") == "2 anyone + 2 baby"
-  expect parties("Sleeps 2 + teen") == "2 anyone + 1 teen"
-  expect parties("Sleeps 2 comfortably, plus baby") == "2 anyone + 1 baby"
-}
-
-test "a total and a choice are promises of their own" {
-  expect parties("Sleeps 4, 2 adults and 2 children") == "4 / 2 adult + 2 child"
-  expect parties("2 adults and 2 children, 4 guests in all") == "2 adult + 2 child / 4"
-  expect parties("Sleeps 3 adults, 2 adults and a teen") == "3 adult / 2 adult + 1 teen"
-  expect parties("Sleeps 4, and two children can share") == "4"
-  expect parties("Max 3 adults, max 2 children") == "3 adult"
-  expect parties("Sleeps 3 or 2 adults and a baby") == "3 / 2 adult + 1 baby"
-}
-
-test "a baby cot isn't a baby" {
-  expect parties("Sleeps 2 plus 1 baby cot") == "2 / crib"
-  expect parties("Sleeps 2 adults, with a child's bed") == "2 adult"
-  expect parties("Sleeps 2 adults and a baby – crib provided") == "2 adult + 1 baby / crib"
-}
-
 test "beds are read with their numbers" {
   expect subjects("Two queen-size beds, a sofa bed and a crib")
     == [:furniture(:queen, 2), :furniture(:sofa_bed, 1), :furniture(:crib, 1)]
@@ -100,13 +26,6 @@ test "what isn't a promise is left alone" {
     "Welcoming 1850 guests a year",
   )
   expect subjects(text).is_empty()
-}
-
-test "a number that counts something else isn't the top of a range" {
-  expect subjects("Sleeps 2 | 25 m²") == [:guests(2)]
-  expect subjects("Sleeps 2 | 1.5, with a shower") == [:guests(2)]
-  expect subjects("Sleeps 2 - 4 people") == [:guests(4)]
-  expect subjects("Sleep 20 yards from the sea").is_empty()
 }
 
 test "a promise is quoted as it was written" {
@@ -145,10 +64,6 @@ test "every name for a bed is read with its number, in the plural and after a de
 test "a number before a colon or a dash doesn't count the bed that's described next" {
   expect subjects(each("Room 2: large double bed", "Floor 2 - new double bed"))
     == [:furniture(:double, 1)]
-}
-
-test "a count isn't lost if the next sentence begins with a number and no space" {
-  expect subjects("Sleeps 6.2 bathrooms") == [:guests(6)]
 }
 
 test "an extra bed is a rollaway, but an extra-large bed or an extra single isn't" {

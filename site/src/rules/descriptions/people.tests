@@ -1,17 +1,200 @@
-// Draws inns and parties, and compares a description's challenge with what the listing tells
-// guests.
 import random { Rng }
-import ./description_helpers { own_challenges }
+import ./description_helpers {
+  attic, garden, hayloft, own_challenges, own_reasons, own_titles, subjects,
+}
 import ./descriptions
 import ./promises
 import ../ages { Age, Need }
 import ../beds { Bed }
 import ../capacity
+import ../example { heron }
 import ../helpers { after, one_of, published, small_inn }
 import ../inn { Inn, RoomType }
 import ../listing { Entry, Listing }
 import ../nights { draw_night }
 import ../party { Party }
+
+test "the usual ways to promise four guests are all read" {
+  text = each(
+    "Sleeps 4",
+    "Sleeps max. 4",
+    "Sleeps Max. Four",
+    "Sleeps max.4",
+    "Max. occupancy 4",
+    "Holds four",
+    "SLEEPS: FOUR!",
+    "sleeps up to four",
+    "Sleeps 2-4.",
+    "Sleeps 2–4",
+    "sleeps 2+2",
+    "Can accommodate three or four",
+    "Perfect for a family of four.",
+    "A 4-person room",
+    "Room for four, at a pinch",
+    "Up to 4 guests",
+    "No smoking room sleeps four",
+    "Maximum occupancy of 4",
+    "Café view 🌊 sleeps four…",
+  )
+  expect subjects(text) == [:guests(4)]
+}
+
+expect subjects("Sleeps 100") == [:guests(100)]
+
+// Such as "2 adult + 1 baby", with " / " between one promise and the next.
+fn parties(text: Str) -> Text {
+  subjects(text)
+    .map(subject => match subject {
+      :guests(count) => "{count}"
+      :party(found) => found.map(group => "{group.count} {group.kind.name}").join(" + ")
+      :furniture(bed, _) => "{bed.name}"
+      else => "other"
+    })
+    .join(" / ")
+}
+
+test "adults and children are counted apart" {
+  expect parties("Sleeps 2 adults and up to 3 small children") == "2 adult + 3 child"
+  expect parties("Two adults & a child") == "2 adult + 1 child"
+  expect parties("Ideal for two couples") == "4 adult"
+  expect parties("Sleeps 3 children and 2 adults") == "3 child + 2 adult"
+  expect parties("A couple and their two kids") == "2 adult + 2 child"
+  expect parties("2 adults 2 kids") == "2 adult + 2 child"
+  expect parties("An infant, a teen, and an adult") == "1 baby + 1 teen + 1 adult"
+  expect parties("A couple and their baby") == "2 adult + 1 baby"
+}
+
+test "a group is added to a number of people" {
+  expect parties("Sleeps four plus one baby") == "4 anyone + 1 baby"
+  expect parties("Room for 2 + 2 teens") == "2 anyone + 2 teen"
+  expect parties("Sleeps 2+2 (plus a toddler)") == "4 anyone + 1 toddler"
+  expect parties("Sleeps 2 plus 1 or 2 babies") == "2 anyone + 2 baby"
+  expect parties("Sleeps 2 + teen") == "2 anyone + 1 teen"
+  expect parties("Sleeps 2 comfortably, plus baby") == "2 anyone + 1 baby"
+}
+
+test "a total and a choice are promises of their own" {
+  expect parties("Sleeps 4, 2 adults and 2 children") == "4 / 2 adult + 2 child"
+  expect parties("2 adults and 2 children, 4 guests in all") == "2 adult + 2 child / 4"
+  expect parties("Sleeps 3 adults, 2 adults and a teen") == "3 adult / 2 adult + 1 teen"
+  expect parties("Sleeps 4, and two children can share") == "4"
+  expect parties("Max 3 adults, max 2 children") == "3 adult"
+  expect parties("Sleeps 3 or 2 adults and a baby") == "3 / 2 adult + 1 baby"
+}
+
+test "a baby cot isn't a baby" {
+  expect parties("Sleeps 2 plus 1 baby cot") == "2 / crib"
+  expect parties("Sleeps 2 adults, with a child's bed") == "2 adult"
+  expect parties("Sleeps 2 adults and a baby – crib provided") == "2 adult + 1 baby / crib"
+}
+
+test "a number that counts something else isn't the top of a range" {
+  expect subjects("Sleeps 2 | 25 m²") == [:guests(2)]
+  expect subjects("Sleeps 2 | 1.5, with a shower") == [:guests(2)]
+  expect subjects("Sleeps 2 - 4 people") == [:guests(4)]
+  expect subjects("Sleep 20 yards from the sea").is_empty()
+}
+
+test "a count isn't lost if the next sentence begins with a number and no space" {
+  expect subjects("Sleeps 6.2 bathrooms") == [:guests(6)]
+}
+
+test "a description may promise what the room sleeps, and no more" {
+  expect own_reasons(heron, "Sleeps six", room: hayloft).is_empty()
+  expect own_reasons(heron, "Sleeps seven", room: hayloft) == ["The room sleeps 6."]
+  expect own_reasons(heron, "Sleeps four", room: garden) == ["The room sleeps 3."]
+}
+
+test "adults can't be promised a top bunk" {
+  expect own_reasons(heron, "Five adults and one child", room: hayloft).is_empty()
+  expect own_reasons(heron, "Three couples", room: hayloft)
+    == ["Some of the room's beds suit only children."]
+}
+
+test "a true promise that's more than is advertised can be settled either way" {
+  modest = after(heron, [:room(hayloft, :advertise(4))])
+  [found] = own_challenges(modest, "Airy. Sleeps five! Quiet.", room: hayloft) else panic("not one")
+  expect found.detail == "You advertise it for only 4."
+  expect found.fixes.map(fix => fix.change)
+    == [:room(hayloft, :advertise(5)), :room(hayloft, :cut(" Sleeps five!"))]
+  cut = after(modest, [
+    :room(hayloft, :describe("Airy. Sleeps five! Quiet.")),
+    found.fixes[1].change,
+  ])
+  expect cut.room(hayloft)?.description == "Airy. Quiet."
+}
+
+test "a promised baby needs a crib and counts toward the limit, but isn't advertised" {
+  text = each("Sleeps two adults and a baby.", "Sleeps 2 plus a baby.")
+  expect own_reasons(small_inn([:queen, :crib]), text) == ["That's 3 people, over the limit of 2."]
+  expect own_reasons(small_inn([:queen, :crib], limit: 3), text).is_empty()
+  expect own_reasons(small_inn([:queen], limit: 3), text) == ["The room has no crib."]
+}
+
+test "every group in a party is counted, and quoted" {
+  house = small_inn([:queen, :single], limit: 3, advertised: 3)
+  text = each("Sleeps two adults and two toddlers", "Sleeps 2 adults, 1 child and 2 teens")
+  expect own_titles(house, "{text}.") == ["promises “{text}”"]
+  expect own_reasons(house, "{text}.") == ["The room sleeps 3."]
+}
+
+test "a party isn't added to its total, or to another choice" {
+  text = each(
+    "Sleeps 2 adults and a toddler.",
+    "Sleeps 3 (2 adults + 1 child).",
+    "Sleeps 3 adults, or 2 adults and a teenager.",
+  )
+  expect own_reasons(small_inn([:queen, :single], limit: 3, advertised: 3), text).is_empty()
+}
+
+test "one toddler may have the crib, and another a bed" {
+  text = each("Sleeps 2 adults, 1 child and 1 infant.", "Sleeps two adults and two toddlers.")
+  house = small_inn([:queen, :single, :crib], limit: 3, advertised: 3)
+  expect own_reasons(house, text) == ["That's 4 people, over the limit of 3."]
+  expect own_reasons(after(house, [:room(attic, :limit(4))]), text).is_empty()
+}
+
+test "a teen is promised a top bunk only if the bands allow it" {
+  strict = small_inn([:queen, :bunk], limit: 4, advertised: 4)
+  easy = after(strict, [:band(4, :need(:any_bed))])
+  expect own_reasons(strict, "Sleeps two adults and two teenagers.") == [
+    "The room has full-size beds for only 3, and your age bands rule out a top bunk or a child's bed.",
+  ]
+  expect own_reasons(easy, "Sleeps two adults and two teenagers.").is_empty()
+  expect own_reasons(each(strict, easy), "Sleeps two adults and two children.").is_empty()
+}
+
+test "a party is refused for what's really in its way" {
+  nursery = small_inn([:queen, :crib], limit: 4)
+  expect own_reasons(nursery, "Sleeps 2 plus 2 babies") == ["Only 1 crib."]
+  expect own_reasons(after(nursery, [:own_cribs(0)]), "Sleeps 2 plus a baby")
+    == ["You have 0 cribs to spare for this room."]
+  expect own_reasons(after(nursery, [:remove_band(1)]), "Sleeps 2 plus a baby")
+    == ["Your age bands give some of them nowhere to sleep."]
+  expect own_reasons(nursery, "Sleeps 999 plus 999 toddlers")
+    == ["That's 1998 people, over the limit of 4."]
+  expect own_reasons(small_inn([:bunk]), "An adult and a toddler") == ["Too young for a top bunk."]
+}
+
+test "only those in beds have to be advertised" {
+  house = small_inn([:queen, :single, :crib], limit: 4)
+  [found] = own_challenges(house, "Sleeps 3 plus a baby") else panic("not one")
+  expect found.detail == "You advertise it for only 2."
+  expect found.fixes.map(fix => fix.label) == ["Advertise for 3", "Cut that sentence"]
+}
+
+test "children who are named alone need a place for an adult, if they're too young to be left" {
+  house = small_inn([:queen, :crib])
+  expect own_reasons(house, "The crib sleeps one baby.").is_empty()
+  expect own_reasons(house, "Sleeps two teens.").is_empty()
+  expect own_reasons(house, "Sleeps two teens and a baby.")
+    == ["That's 3 people, over the limit of 2."]
+  expect own_reasons(house, "Sleeps two toddlers.")
+    == ["They need an adult with them, and there's no place for one."]
+}
+
+// The rest draw inns and parties, and compare a description's challenge with what the listing tells
+// guests.
 
 table Who | one: Str        | many: Str {
   anyone  | "guest person"  | "guests people"
@@ -74,8 +257,8 @@ fn describe(edit rng: Rng, members: [Who]) -> Text {
     if at > 0 {
       // After a comma, "4 guests" would be the total of the others.
       is_sum = who == :anyone or kinds[at - 1] == :anyone
-      links = [" plus ", " + ", ", plus ", " and ", ", and ", " & ", ", ", " with "]
-      text.add(links[rng.below(if is_sum { 6 } else { 8 })])
+      joins = [" plus ", " + ", ", plus ", " and ", ", and ", " & ", ", ", " with "]
+      text.add(joins[rng.below(if is_sum { 6 } else { 8 })])
     }
 
     count = members.count(it => it == who)
