@@ -1,9 +1,9 @@
 // Reads what a description or a name promises. It goes by common English phrases, and can miss
 // others.
-import unicode
 import ./clauses { links, pluses }
 import ./counts { fillers }
 import ./doors
+import ./furniture
 import ./guarantees
 import ./people
 import ./phrases { Phrase, Reading, Subject }
@@ -23,9 +23,6 @@ pub data Unread { source: Source, sentence: Text, numbers: List<Int> }
 data Listed { bed: Bed, count: Int, from: Int, to: Int }
 
 internal data Joined { count: Int, has_number: Bool, is_refused: Bool, end: Int }
-
-const describing_words = "x, large, big, small, extra, super, full size, comfortable, comfy, cozy, "
-  + "luxury, new, separate"
 
 // `neighbors` are the names of the rooms that this one has doors to.
 pub fn read(description: Str, neighbors: [Text] = []) -> List<Promise> {
@@ -50,24 +47,8 @@ pub fn read(description: Str, neighbors: [Text] = []) -> List<Promise> {
 // A word such as "accommodates" is left out where it leads to beds, so that their number isn't
 // taken for people.
 internal fn sentences_in(description: Str) -> List<Sentence> {
-  sentences.split(description).map(whole => whole.without_words(at => leads_to_beds(whole, at)))
-}
-
-fn leads_to_beds(sentence: Sentence, at: Int) -> Bool {
-  if sentence.word(at) is not "accommodate" | "accommodates" | "sleeping" { return false }
-  if refusals.follows_a_refusal(sentence, at) or sentence.word(at - 2) == "unable" { return false }
-
-  start = sentence.past(at + 1, fillers)
-  beds = match counts.read_range(sentence, start) {
-    some((top, end)) if sentence.number(start) != top => end - 1
-    else => start
-  }
-
-  if read_furniture(sentence, beds) is none { return false }
-
-  // The numbers in "room 7 accommodates cribs" and "accommodates 4 - queen bed" count no beds.
-  if not counts.has_number(sentence, beds) { return not counts.has_number(sentence, at - 1) }
-  unicode.trim(sentence.gap_before(beds + 1)) is "" | "×"
+  sentences.split(description)
+    .map(whole => whole.without_words(at => furniture.leads_to_beds(whole, at)))
 }
 
 pub fn counting_rollaways(subject: Subject, most: Size?) -> Subject {
@@ -324,60 +305,18 @@ fn totals(list: [Listed]) -> List<Phrase> {
 // A name is read for people only, so "Queen Anne Room" promises nothing.
 fn read_phrase(sentence: Sentence, at: Int, source: Source) -> Reading? {
   if source == :name { return people.read(sentence, at) }
-  doors.read(sentence, at) else read_furniture(sentence, at) else people.read(sentence, at)
-}
-
-// Such as "two queen beds", "a king" or "bunks".
-internal fn read_furniture(sentence: Sentence, at: Int) -> Reading? {
-  if read_rollaways(sentence, at) is some(reading) { return reading }
-
-  // None of these beds' names takes "an", so it could only lead to "extra". Counting it would
-  // change the answers for "an extra crib" and "an extra-large king", which README.md gives as
-  // misread.
-  count = if sentence.word(at) == "an" { none } else { counts.of_word(sentence, at) }
-  start = if count is none { at } else { sentence.past(at + 1, describing_words) }
-  if start > at + 1 and sentence.has_break(at, start) { return none }
-  for bed in [Bed.sofa_bed, :bunk, :crib] {
-    if sentence.phrase(start, names(bed)) is some(end) {
-      is_frame = bed == :bunk and sentence.word(end - 1) is "bed" | "beds"
-      return Reading {
-        subject: :furniture(bed, (count else 1) * (if is_frame { 2 } else { 1 })),
-        end,
-      }
-    }
-  }
-
-  bed = try [Bed.king, :queen, :double, :single].first_where(
-    it => sentence.phrase(start, names(it)) is not none
-  )
-  size_end = sentence.phrase(start + 1, "size, sized") else (start + 1)
-
-  match sentence.word(size_end) {
-    "bed" => Reading { subject: :furniture(bed, count else 1), end: size_end + 1 }
-    "beds" => Reading { subject: :furniture(bed, count else 2), end: size_end + 1 }
-    _ if ends_an_item(sentence, size_end) => Reading {
-      subject: :furniture(bed, try count),
-      end: size_end,
-    }
-    else => none
-  }
-}
-
-// A bed's size has other uses, as in "King Street" and "a single step". So without the word "bed",
-// it needs a number, and has to be the last word of a clause or of an item in a list.
-fn ends_an_item(sentence: Sentence, at: Int) -> Bool {
-  clauses.is_end(sentence, at) or sentence.phrase(at, "and, or, &, plus, +, as well") is not none
+  doors.read(sentence, at) else furniture.read(sentence, at) else people.read(sentence, at)
 }
 
 // Such as "an extra bed" or "two single rollaways". "Extra" may describe a bed or begin its name,
 // so the name is looked for before each describing word is passed.
-fn read_rollaways(sentence: Sentence, at: Int) -> Reading? {
+internal fn read_rollaways(sentence: Sentence, at: Int) -> Reading? {
   if sentence.is_price(at) { return none }
 
   count = counts.of_word(sentence, at)
   var start = if count is none { at } else { at + 1 }
   loop {
-    if sentence.phrase(start, names(:rollaway)) is some(end) {
+    if sentence.phrase(start, furniture.names(:rollaway)) is some(end) {
       is_verb = count is none and sentence.quote(at, end).lower_ascii() == "roll away"
       if is_verb or sentence.has_break(at, end) { return none }
       return Reading { subject: :furniture(:rollaway, count else 1), end }
@@ -387,19 +326,8 @@ fn read_rollaways(sentence: Sentence, at: Int) -> Reading? {
     start = if sentence.is_price(start) {
       start + 1
     } else {
-      try (sentence.phrase(start, describing_words)
+      try (sentence.phrase(start, furniture.describing_words)
         else sentence.phrase(start, "single, twin, folding"))
     }
   }
-}
-
-table names(bed: Bed) -> Str {
-  :king                               => "king, kings"
-  :queen                              => "queen, queens"
-  :double                             => "double, doubles"
-  :single or :zip_twins or :child_bed => "single, singles, twin, twins"
-  :sofa_bed                           => "double sofa bed, double sofa beds, sofa bed, sofa beds, sofabed, sofabeds, sleeper sofa, sleeper sofas, pull out couch, pull out couches, pull out sofa, pull out sofas"
-  :bunk                               => "bunk beds, bunk bed, bunks, bunk"
-  :rollaway                           => "rollaway bed, rollaway beds, rollaway, rollaways, roll away bed, roll away beds, roll away, roll aways, extra bed, extra beds, folding bed, folding beds"
-  :crib                               => "crib, cribs, cot, cots, travel cot, travel cots, baby cot, baby cots, travel crib, travel cribs, baby crib, baby cribs"
 }

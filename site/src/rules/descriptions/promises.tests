@@ -2,13 +2,6 @@ import random
 import ./description_helpers { subjects }
 import ../helpers { one_of }
 
-test "beds are read with their numbers" {
-  expect subjects("Two queen-size beds, a sofa bed and a crib")
-    == [:furniture(:queen, 2), :furniture(:sofa_bed, 1), :furniture(:crib, 1)]
-  expect subjects("A king or twin beds") == [:furniture(:king, 1), :furniture(:single, 2)]
-  expect subjects("Sleeps 2: 3 single beds") == [:guests(2), :furniture(:single, 3)]
-}
-
 test "what isn't a promise is left alone" {
   text = each(
     "",
@@ -40,30 +33,6 @@ test "any text can be read, and its sentences add up to it" (before: Text, after
   text = "{before}. Sleeps four. {after}"
   expect sentences.split(text).map(sentence => sentence.text).join("") == text
   expect subjects(text).has(:guests(4))
-}
-
-test "every name for a bed is read with its number, in the plural and after a describing word" {
-  bed = each(Bed.king, :queen, :double, :single, :sofa_bed, :bunk, :crib, :rollaway)
-  for name in names(bed).split(',').map(it => it.trim()).filter(it => not it.ends_with("s")) {
-    noun = if bed is :sofa_bed | :bunk | :crib | :rollaway { name } else { "{name} bed" }
-    plural = if noun.ends_with("ch") { "{noun}es" } else { "{noun}s" }
-    places = if name == "bunk bed" { 2 } else { 1 }
-    for word in ["", "large ", "comfy new ", "extra-large ", "full-size "] {
-      expect subjects("A {word}{noun}") == [:furniture(bed, places)]
-      for number in ["Three", "3", "3 x", "3x"] {
-        expect subjects("{number} {word}{plural}") == [:furniture(bed, 3 * places)]
-      }
-    }
-  }
-
-  expect subjects("Two baby cribs") == [:furniture(:crib, 2)]
-  expect subjects("It has connecting doors") == [:connecting_door]
-  expect subjects("Room 7 has twin beds") == [:furniture(:single, 2)]
-}
-
-test "a number before a colon or a dash doesn't count the bed that's described next" {
-  expect subjects(each("Room 2: large double bed", "Floor 2 - new double bed"))
-    == [:furniture(:double, 1)]
 }
 
 test "an extra bed is a rollaway, but an extra-large bed or an extra single isn't" {

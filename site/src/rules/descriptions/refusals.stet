@@ -2,6 +2,7 @@
 // denied by other words, which are in guarantees.stet.
 import ./clauses
 import ./counts
+import ./furniture
 import ./phrases { Reading }
 import ./promises
 import ./sentences { Sentence }
@@ -72,5 +73,5 @@ fn past_second_bed(sentence: Sentence, at: Int, reading: Reading) -> Int? {
   }
 
   next = try sentence.phrase(reading.end, "and, or, &")
-  promises.read_furniture(sentence, next)?.end
+  furniture.read(sentence, next)?.end
 }
