@@ -1,5 +1,6 @@
 // Reads what a description or a name promises. It goes by common English phrases, and can miss
 // others.
+import ./bed_lists
 import ./clauses { links, pluses }
 import ./counts { fillers }
 import ./doors
@@ -20,8 +21,6 @@ pub data Promise { subject: Subject, quote: Text, sentence: Text, for_pair: Bool
 // The numbers in a sentence that are part of no promise and no refusal.
 pub data Unread { source: Source, sentence: Text, numbers: List<Int> }
 
-data Listed { bed: Bed, count: Int, from: Int, to: Int }
-
 internal data Joined { count: Int, has_number: Bool, is_refused: Bool, end: Int }
 
 // `neighbors` are the names of the rooms that this one has doors to.
@@ -31,7 +30,7 @@ pub fn read(description: Str, neighbors: [Text] = []) -> List<Promise> {
     for_pair = doors.offers_a_pair(sentence, neighbors)
     offered = offered_in(sentence, :description)
     has_rollaway = offered.any(it => it.subject is :furniture(:rollaway, 1..))
-    phrases = offered + bed_lists(sentence, offered).flat_map(list => totals(list))
+    phrases = offered + bed_lists.totals(sentence, offered)
     most = promised_rollaways(sentence, phrases, offered)
     for phrase in phrases {
       said = guarantees.read(sentence, phrase) else phrase
@@ -246,60 +245,10 @@ fn read_to_break(sentence: Sentence, at: Int, source: Source) -> Reading? {
   reading
 }
 
-// A bed that follows a comma or a word such as "and" is in the same list as the one before, unless
-// it only names that again, as in "we have a crib, and cribs are free".
-fn bed_lists(sentence: Sentence, offered: [Phrase]) -> List<List<Listed>> {
-  var lists = List<List<Listed>>()
-  for phrase in offered {
-    :furniture(bed, count) = phrase.subject else continue
-    item = Listed { bed, count, from: phrase.from, to: phrase.to }
-    if lists.last() is some(list) and is_linked(sentence, item.from) {
-      is_another = counts.has_number(sentence, item.from)
-        and not (bed == :rollaway and begins_a_price(sentence, item.to))
-      if is_another or not list.any(it => it.bed == bed) { lists[lists.size - 1].push(item) }
-    } else {
-      lists.push([item])
-    }
-  }
-
-  lists
-}
-
 // Whether the words from here say what a rollaway costs, as in "and a rollaway is $20".
-fn begins_a_price(sentence: Sentence, at: Int) -> Bool {
+internal fn begins_a_price(sentence: Sentence, at: Int) -> Bool {
   sentence.word(at) is "costs" | "fee" | "charge"
     or sentence.word(at) == "is" and sentence.is_price(at + 1)
-}
-
-fn is_linked(sentence: Sentence, at: Int) -> Bool {
-  sentence.word(at - 1) == "," or any start in at - 3..at { sentence.phrase(start, links) == at }
-}
-
-// The beds in a list are all there at once, so those that one piece of furniture could pass for are
-// added up. "A king and a double" takes two beds that could be called doubles.
-fn totals(list: [Listed]) -> List<Phrase> {
-  var found = List<Phrase>()
-  for kind in Bed.all {
-    rivals = list.filter(it => it.bed == kind or kind == :double and it.bed is :king | :queen)
-    if rivals is [first, .., last] and rivals.any(it => it.bed == kind) {
-      subject = Subject.furniture(kind, rivals.sum(it => it.count))
-      found.push(Phrase { subject, from: first.from, to: last.to })
-    }
-  }
-
-  // A room may have a crib, and have a rollaway, and yet not have both.
-  brought = list.filter(it => it.bed is :crib | :rollaway)
-  cribs = brought.sum(it => if it.bed == :crib { it.count } else { 0 })
-  rollaways = brought.sum(it => it.count) - cribs
-  if cribs > 0 and rollaways > 0 and brought is [first, .., last] {
-    found.push(Phrase {
-      subject: :cribs_and_rollaways(cribs, rollaways),
-      from: first.from,
-      to: last.to,
-    })
-  }
-
-  found
 }
 
 // A name is read for people only, so "Queen Anne Room" promises nothing.

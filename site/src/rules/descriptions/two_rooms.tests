@@ -1,8 +1,10 @@
 // Reads back what the listing says of promises that only a pair of rooms keeps.
+import random
+import ./bed_lists { can_supply }
 import ../beds { Bed }
 import ../changes { Change }
 import ../example
-import ../helpers { after }
+import ../helpers { after, one_of, small_inn }
 import ../inn { Door, Inn, RoomType }
 import ../listing { publish }
 import ../statement
@@ -100,4 +102,52 @@ test "beds that are promised together can't be made up from two different pairs"
     "“a double bed” needs two rooms: Garden + Harbor or Garden + Loft.",
     "“A king bed and a double bed” needs two rooms: Garden + Harbor.",
   ]
+}
+
+fn beds_named(quote: Str) -> List<Bed> {
+  Bed.all.flat_map(
+    bed => List.filled(quote.count("a {bed.noun}") + 2 * quote.count("two {bed.plural}"), bed)
+  )
+}
+
+test "beds that a room lacks are listed with just the pairs that have them all at the same time" {
+  set_time_limit(120s)
+  var rng = random.new(12), told = 0
+  kinds = [Bed.king, :queen, :double, :single, :sofa_bed, :zip_twins, :zip_twins]
+  for _ in 0..3000 {
+    text = List
+      .filled_by(2 + rng.below(3), _ => {
+        bed = one_of(edit rng, kinds[..5])
+        if rng.chance(0.7) { "a {bed.noun}" } else { "two {bed.plural}" }
+      })
+      .join(", ")
+
+    var rooms = List.filled_by(3, id => RoomType {
+      id,
+      name: ["A", "B", "C"][id],
+      beds: List.filled_by(1 + rng.below(3), _ => one_of(edit rng, kinds)),
+      advertised: 1,
+    })
+
+    rooms[0].description = "With the connecting room, {text}."
+    doors = [1, 2].map(second => Door { id: 2 + second, first: 0, second, advertised: 1 })
+    pairs_with = [1, 2].map(other => ("A + {rooms[other].name}", rooms[0].beds + rooms[other].beds))
+    finished = publish(Inn { ..small_inn([]), rooms, doors }) else {
+      expect (text, pairs_with.any(pair => can_supply(pair.1, beds_named(text)))) == (text, false)
+      continue
+    }
+
+    lines = statement.plain_text(finished).lines().filter(line => line.starts_with("“"))
+    expect (text, lines.is_empty()) == (text, can_supply(rooms[0].beds, beds_named(text)))
+    for line in lines {
+      quote = line.cut_text(" needs").0
+      wanted = beds_named(quote)
+      pairs = pairs_with.filter(pair => can_supply(pair.1, wanted)).map(pair => pair.0)
+      expect not can_supply(rooms[0].beds, wanted) and not pairs.is_empty()
+      expect line == "{quote} needs two rooms: {pairs.join(" or ")}."
+      told += 1
+    }
+  }
+
+  expect told > 1000
 }
