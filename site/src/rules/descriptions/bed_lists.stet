@@ -2,6 +2,7 @@
 import ./clauses { links }
 import ./counts
 import ./phrases { Phrase, Subject }
+import ./promised_rollaways
 import ./promises
 import ./sentences { Sentence }
 import ../beds { Bed }
@@ -23,7 +24,7 @@ fn lists_in(sentence: Sentence, offered: [Phrase]) -> List<List<Listed>> {
     item = Listed { bed, count, from: phrase.from, to: phrase.to }
     if lists.last() is some(list) and is_linked(sentence, item.from) {
       is_another = counts.has_number(sentence, item.from)
-        and not (bed == :rollaway and promises.begins_a_price(sentence, item.to))
+        and not (bed == :rollaway and promised_rollaways.begins_a_price(sentence, item.to))
       if is_another or not list.any(it => it.bed == bed) { lists[lists.size - 1].push(item) }
     } else {
       lists.push([item])

@@ -1,6 +1,5 @@
 import random
 import ./description_helpers { own_challenges, own_titles }
-import ./furniture
 import ../beds { Bed }
 import ../helpers { one_of, small_inn }
 

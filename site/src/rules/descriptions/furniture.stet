@@ -4,6 +4,7 @@ import unicode
 import ./clauses
 import ./counts { fillers }
 import ./phrases { Reading }
+import ./promised_rollaways
 import ./promises
 import ./refusals
 import ./sentences { Sentence }
@@ -27,7 +28,7 @@ internal table names(bed: Bed) -> Str {
 
 // Such as "two queen beds", "a king" or "bunks".
 internal fn read(sentence: Sentence, at: Int) -> Reading? {
-  if promises.read_rollaways(sentence, at) is some(reading) { return reading }
+  if promised_rollaways.read(sentence, at) is some(reading) { return reading }
 
   // None of these beds' names takes "an", so it could only lead to "extra". Counting it would
   // change the answers for "an extra crib" and "an extra-large king", which README.md gives as

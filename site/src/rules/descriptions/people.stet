@@ -2,6 +2,7 @@
 import ./clauses { links, pluses }
 import ./counts { fillers }
 import ./phrases { Reading }
+import ./promised_rollaways
 import ./promises
 import ./sentences { Sentence }
 import ../groups { Group, Kind }
@@ -40,7 +41,7 @@ fn read_introduced(sentence: Sentence, at: Int) -> Reading? {
   is_people = sure is not none
     or reading.end > end
     or counts.ends_a_count(sentence, end)
-    or promises.read_joined(sentence, end, pluses) is not none
+    or promised_rollaways.read_joined(sentence, end, pluses) is not none
   if is_people { reading } else { none }
 }
 
@@ -135,7 +136,7 @@ fn read_count(sentence: Sentence, at: Int) -> (Int, Int)? {
       and counts.read_range(sentence, end + 1) is some((second, noun))
       and read_kind(sentence, noun) is none | some((:anyone, _))
       and sentence.phrase(noun, "crib, cot") is none
-      and promises.read_joined(sentence, end, pluses) is none {
+      and promised_rollaways.read_joined(sentence, end, pluses) is none {
     return (first + second, noun)
   }
 
