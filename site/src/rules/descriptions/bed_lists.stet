@@ -23,8 +23,12 @@ fn lists_in(sentence: Sentence, offered: [Phrase]) -> List<List<Listed>> {
     :furniture(bed, count) = phrase.subject else continue
     item = Listed { bed, count, from: phrase.from, to: phrase.to }
     if lists.last() is some(list) and is_linked(sentence, item.from) {
-      is_another = counts.has_number(sentence, item.from)
-        and not (bed == :rollaway and promised_rollaways.begins_a_price(sentence, item.to))
+      is_another = if bed == :rollaway {
+        promised_rollaways.are_more(sentence, phrase)
+      } else {
+        counts.has_number(sentence, item.from)
+      }
+
       if is_another or not list.any(it => it.bed == bed) { lists[lists.size - 1].push(item) }
     } else {
       lists.push([item])

@@ -1,4 +1,12 @@
-// Reads and counts a sentence's rollaways.
+// Reads and counts a sentence's rollaways. Three questions are asked of them. Each gets its number
+// from `number_at`, and they differ in how far from the noun they look for it.
+//
+// - How many must there be space for? `read` passes only the words that describe a bed, since
+//   taking some other number would challenge a true sentence.
+// - How many people does "plus" add? `read_joined` passes any two words, since the "plus" shows
+//   where the number stands.
+// - How many may the sentence's people count on? `allowance` looks furthest, since missing the
+//   number would let them count on all.
 import ./clauses { links, pluses }
 import ./counts { fillers }
 import ./furniture
@@ -8,14 +16,16 @@ import ./refusals
 import ./sentences { Sentence }
 import ../groups { Group }
 
-internal data Joined { count: Int, has_number: Bool, is_refused: Bool, end: Int }
+// How many rollaways this word could count. A price counts none.
+fn number_at(sentence: Sentence, at: Int) -> Int? {
+  number = try counts.of_word(sentence, at)
+  if sentence.is_price(at) { none } else { number }
+}
 
 // Such as "an extra bed" or "two single rollaways". "Extra" may describe a bed or begin its name,
 // so the name is looked for before each describing word is passed.
 internal fn read(sentence: Sentence, at: Int) -> Reading? {
-  if sentence.is_price(at) { return none }
-
-  count = counts.of_word(sentence, at)
+  count = number_at(sentence, at)
   var start = if count is none { at } else { at + 1 }
   loop {
     if sentence.phrase(start, furniture.names(:rollaway)) is some(end) {
@@ -34,20 +44,22 @@ internal fn read(sentence: Sentence, at: Int) -> Reading? {
   }
 }
 
-// Whether the words from here say what a rollaway costs, as in "and a rollaway is $20".
-internal fn begins_a_price(sentence: Sentence, at: Int) -> Bool {
-  sentence.word(at) is "costs" | "fee" | "charge"
-    or sentence.word(at) == "is" and sentence.is_price(at + 1)
+// Whether rollaways that follow others in a list are more of them. Without a number of their own,
+// or with their price after them, they're only named again, as in "and a rollaway is $20".
+internal fn are_more(sentence: Sentence, beds: Phrase) -> Bool {
+  next = sentence.word(beds.to)
+  is_priced = next is "costs" | "fee" | "charge" or next == "is" and sentence.is_price(beds.to + 1)
+  number_at(sentence, beds.from) is not none and not is_priced
 }
 
 // Each rollaway that "plus" joins on to people is for one more person, so the words "plus an extra
 // bed" are part of this phrase as well as being one of their own.
 internal fn with_extra_sleepers(sentence: Sentence, people: Phrase) -> Phrase {
   var count = 0, to = people.to
-  while read_joined(sentence, to, if to == people.to { pluses } else { links }) is some(beds) {
-    is_another = beds.has_number and not begins_a_price(sentence, beds.end)
-    if beds.is_refused or to > people.to and not is_another { break }
-    (count, to) = (count + beds.count, beds.end)
+  while read_joined(sentence, to, if to == people.to { pluses } else { links }) is some(beds)
+      and beds.subject is :furniture(_, added) {
+    if beds.is_refusal or to > people.to and not are_more(sentence, beds) { break }
+    (count, to) = (count + added, beds.to)
   }
 
   match people.subject {
@@ -63,13 +75,11 @@ internal fn with_extra_sleepers(sentence: Sentence, people: Phrase) -> Phrase {
 
 // Rollaways straight after one of these links. Up to two other words may come before their name, as
 // in "plus an optional rollaway".
-internal fn read_joined(sentence: Sentence, at: Int, wanted: Str) -> Joined? {
+internal fn read_joined(sentence: Sentence, at: Int, wanted: Str) -> Phrase? {
   start = sentence.past(try counts.past_link(sentence, at, wanted), fillers)
-  is_numbered = counts.has_number(sentence, start) and not sentence.is_price(start)
-  (count, rest) = if is_numbered {
-    counts.read_range(sentence, start) else (1, start + 1)
-  } else {
-    (1, start)
+  (count, rest) = match number_at(sentence, start) {
+    some(number) => counts.read_range(sentence, start) else (number, start + 1)
+    none => (1, start)
   }
 
   for from in start..=rest + 2 {
@@ -80,50 +90,48 @@ internal fn read_joined(sentence: Sentence, at: Int, wanted: Str) -> Joined? {
     }
 
     beds = read(sentence, from) else continue
-    is_refused = refusals.is_refused(sentence, from, beds)
+    is_refusal = refusals.is_refused(sentence, from, beds)
 
     // Then the number isn't theirs, as in "sleeps 2 + 2 without extra beds".
-    if from >= rest and (is_refused or counts.has_number(sentence, from)) { break }
+    if from >= rest and (is_refusal or counts.has_number(sentence, from)) { break }
     if sentence.has_break(rest - 1, beds.end) { break }
-    return Joined { count, has_number: is_numbered, is_refused, end: beds.end }
+    return Phrase { subject: :furniture(:rollaway, count), from: start, to: beds.end, is_refusal }
   }
 
   none
 }
 
 // How many rollaways a sentence promises. It's none if they're only in the plural, with no number.
-internal fn allowance(sentence: Sentence, phrases: [Phrase], offered: [Phrase]) -> Size? {
+internal fn allowance(sentence: Sentence, offered: [Phrase]) -> Size? {
   named = offered.filter(it => it.subject is :furniture(:rollaway, _))
-  var numbers = phrases.filter_map(phrase => numbered_rollaways(sentence, phrase, offered))
+  var numbers = named.filter_map(beds => number_before(sentence, beds, offered))
   if not named.all(it => is_plural(sentence, it)) { numbers.push(1) }
 
   // A number after the noun may count something else, so it's used only in place of "all".
   numbers.max() else named.filter_map(it => number_after(sentence, it)).max()
 }
 
-// How many rollaways a phrase promises, if it gives a number. Missing one would let people count on
-// them all, so other words may come between, as in "two free rollaways". Such a number has to agree
-// with the noun, and be no part of what else is `offered`, but for the 1 in "sleeps 3 + 1".
-fn numbered_rollaways(sentence: Sentence, phrase: Phrase, offered: [Phrase]) -> Size? {
-  :furniture(:rollaway, count) = phrase.subject else return none
-  if counts.has_number(sentence, phrase.from) { return count }
+// How many rollaways a phrase promises, if a number comes before the noun. Other words may come
+// between, as in "two free rollaways". Such a number has to agree with the noun, and be no part of
+// what else is `offered`, but for the 1 in "sleeps 3 + 1".
+fn number_before(sentence: Sentence, beds: Phrase, offered: [Phrase]) -> Size? {
+  :furniture(:rollaway, count) = beds.subject else return none
+  if number_at(sentence, beds.from) is not none { return count }
 
-  are_several = is_plural(sentence, phrase)
-  for at in reverse 0..phrase.from {
+  are_several = is_plural(sentence, beds)
+  for at in reverse 0..beds.from {
     if sentence.word(at) is "+" | "plus" { break }
     is_added = sentence.word(at - 1) is "+" | "plus"
     if not is_added
-        and offered.any(
-          it => it.from <= at < it.to <= phrase.from and not is_a_size(sentence, it)
-        ) {
+        and offered.any(it => it.from <= at < it.to <= beds.from and not is_a_size(sentence, it)) {
       break
     }
 
     // Further off, it may count something else, as in "in two rooms, using rollaways".
-    is_far = clauses.is_divider(sentence, at) or sentence.word(at) == "for" or at < phrase.from - 3
+    is_far = clauses.is_divider(sentence, at) or sentence.word(at) == "for" or at < beds.from - 3
     if are_several and is_far { break }
 
-    number = loose_count(sentence, at) else continue
+    number = loose_number_at(sentence, at) else continue
     agrees = if are_several { number > 1 or sentence.word(at + 1) == "of" } else { number <= 1 }
     if agrees { return max(number, count) }
   }
@@ -136,20 +144,22 @@ fn is_a_size(sentence: Sentence, people: Phrase) -> Bool {
   sentence.word(people.to - 1) is "adult" | "child" | "person"
 }
 
-// The number at this position, unless it's a price or a measure.
-fn loose_count(sentence: Sentence, at: Int) -> Int? {
-  if counts.read_article(sentence, at) is some((one, _)) { return one }
+// Away from the noun, a number may be a measure, as the 6 is in "two 6 ft rollaways".
+fn loose_number_at(sentence: Sentence, at: Int) -> Int? {
   if sentence.phrase(at, "both, couple of, pair of") is not none { return 2 }
-  if sentence.is_price(at) or sentence.bare_numbers(at).is_empty() { return none }
-  sentence.number(at)
+  is_measure = sentence.number(at) is not none and sentence.bare_numbers(at).is_empty()
+  if is_measure { none } else { number_at(sentence, at) }
 }
 
 // Such as the 1 in "extra beds (max 1)" or "extra beds (1 max)".
 fn number_after(sentence: Sentence, beds: Phrase) -> Size? {
   start = sentence.past(beds.to, "(, x, {fillers}")
+  if number_at(sentence, start) is none { return none }
+
+  // An article here would begin another phrase, so this asks for a real number.
   (count, end) = try counts.read_range(sentence, start)
   is_alone = clauses.is_stop(sentence, end) or sentence.word(end) == "max"
-  if is_alone and not sentence.is_price(start) { count } else { none }
+  if is_alone { count } else { none }
 }
 
 fn is_plural(sentence: Sentence, beds: Phrase) -> Bool { sentence.word(beds.to - 1).ends_with("s") }

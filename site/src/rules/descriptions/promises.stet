@@ -26,11 +26,11 @@ pub fn read(description: Str, neighbors: [Text] = []) -> List<Promise> {
   var found = List<Promise>()
   for sentence in sentences_in(description) {
     for_pair = doors.offers_a_pair(sentence, neighbors)
-    offered = offered_in(sentence, :description)
+    var offered = offered_in(sentence, :description)
+    offered += bed_lists.totals(sentence, offered)
     has_rollaway = offered.any(it => it.subject is :furniture(:rollaway, 1..))
-    phrases = offered + bed_lists.totals(sentence, offered)
-    most = promised_rollaways.allowance(sentence, phrases, offered)
-    for phrase in phrases {
+    most = promised_rollaways.allowance(sentence, offered)
+    for phrase in offered {
       said = guarantees.read(sentence, phrase) else phrase
       quote = sentence.quote(said.from, said.to)
       subject = if has_rollaway { counting_rollaways(said.subject, most) } else { said.subject }
