@@ -32,19 +32,19 @@ pub spec fn extends(extended: Offer, offer: Offer, house: Inn) -> Bool {
     }
 }
 
-// An extended offer as it is for a party that asks for at `most` this many, if that's given.
-pub fn at_most(take offer: Offer, most: Size?) -> Offer {
+// An extended offer as it is for a party that asks for at `most` this many.
+pub fn at_most(take offer: Offer, most: Size) -> Offer {
   // Nothing changes but the stock, which is never raised.
   claim result
     == Offer { ..old offer, stay: Stay { ..old offer.stay, rollaways: result.stay.rollaways } }
-  claim result.stay.rollaways == min(old offer.stay.rollaways, most else old offer.stay.rollaways)
+  claim result.stay.rollaways == min(old offer.stay.rollaways, most)
 
   // The harm is that guests ask for the rollaways that they were promised, and need more.
   claim every found: Arrangement {
-    if found.stay == result.stay and most is some(count) { found.rollaways() <= count }
+    if found.stay == result.stay { found.rollaways() <= most }
   }
 
-  if most is some(count) { offer.stay.rollaways = min(offer.stay.rollaways, count) }
+  offer.stay.rollaways = min(offer.stay.rollaways, most)
   offer
 }
 

@@ -1,5 +1,5 @@
 // Challenges a description or a name that promises more than its room has.
-import ./phrases { Subject }
+import ./phrases { Allowance, Subject }
 import ./promises { Promise }
 import ./twins
 import ../ages { ages_needing }
@@ -230,7 +230,9 @@ spec fn has_place_for(subject: Subject, house: Inn, offer: Offer) -> Bool {
   match subject {
     :guests(count) => count <= offer.advertised
     :party(members) => groups.is_honest(members, house, offer)
-    :with_rollaways(members, most) =>
+    :with_rollaways(members, :all) =>
+      groups.is_honest(members, house, rollaways.extend(house, offer))
+    :with_rollaways(members, :up_to(most)) =>
       groups.is_honest(members, house, rollaways.at_most(rollaways.extend(house, offer), most))
     else => true
   }
@@ -257,7 +259,8 @@ fn keeps(house: Inn, offer: Offer, subject: Subject) -> Bool {
   match subject {
     :guests(count) => count <= offer.advertised and count <= capacity.really_sleeps(house, offer)
     :party(members) => groups.fit(members, house, offer)
-    :with_rollaways(members, most) =>
+    :with_rollaways(members, :all) => groups.fit(members, house, rollaways.extend(house, offer))
+    :with_rollaways(members, :up_to(most)) =>
       groups.fit(members, house, rollaways.at_most(rollaways.extend(house, offer), most))
     :furniture(:crib, count) => count <= capacity.usable_cribs(house, stocked(offer))
     :furniture(:rollaway, count) => count <= rollaways.usable(house, rollaways.extend(house, offer))
@@ -293,7 +296,7 @@ fn the_truth(house: Inn, offer: Offer, subject: Subject) -> Text {
   match subject {
     :guests(count) => about_size(house, offer, count)
     :party(members) => about_party(house, offer, members)
-    :with_rollaways(members, most) => about_borrowers(house, offer, members, most)
+    :with_rollaways(members, allowance) => about_borrowers(house, offer, members, allowance)
     :guaranteed_cribs(count) if keeps(house, offer, :furniture(:crib, count)) =>
       "Its cribs are set to On request, in the Children step."
     :furniture(:crib, count) | :guaranteed_cribs(count) if count <= offer.cribs() =>
@@ -308,9 +311,7 @@ fn the_truth(house: Inn, offer: Offer, subject: Subject) -> Text {
 }
 
 fn rollaway_hint(house: Inn, offer: Offer, broken: Subject) -> Text {
-  if offer.rollaways() == 0 or not keeps(house, offer, promises.counting_rollaways(broken, none)) {
-    return ""
-  }
+  if offer.rollaways() == 0 or not keeps(house, offer, broken.counting_on(:all)) { return "" }
 
   " Rollaways count only if the same sentence promises one."
 }
@@ -370,9 +371,9 @@ fn about_both(house: Inn, offer: Offer, cribs: Int, count: Int) -> Text {
 }
 
 // If more rollaways than were `promised` would let the party in, this gives the fewest that do.
-fn about_borrowers(house: Inn, offer: Offer, members: [Group], promised: Size?) -> Text {
+fn about_borrowers(house: Inn, offer: Offer, members: [Group], promised: Allowance) -> Text {
   extended = rollaways.extend(house, offer)
-  if promised is some(most) {
+  if promised is :up_to(most) {
     for count in most + 1..=min(offer.rollaways(), house.rollaways) {
       if groups.fit(members, house, rollaways.at_most(copy extended, count)) {
         return "It takes {words.rollaways(count)}, but the sentence promises only {most}."

@@ -11,7 +11,7 @@ import ./clauses { links, pluses }
 import ./counts { fillers }
 import ./furniture
 import ./people
-import ./phrases { Phrase, Reading }
+import ./phrases { Allowance, Phrase, Reading }
 import ./refusals
 import ./sentences { Sentence }
 import ../groups { Group }
@@ -101,14 +101,20 @@ internal fn read_joined(sentence: Sentence, at: Int, wanted: Str) -> Phrase? {
   none
 }
 
-// How many rollaways a sentence promises. It's none if they're only in the plural, with no number.
-internal fn allowance(sentence: Sentence, offered: [Phrase]) -> Size? {
+// What the sentence's people may count on, or none if it promises no rollaway. `offered` has all
+// that it promises, with the totals of its lists.
+internal fn allowance(sentence: Sentence, offered: [Phrase]) -> Allowance? {
+  if not offered.any(it => it.subject is :furniture(:rollaway, 1..)) { return none }
+
   named = offered.filter(it => it.subject is :furniture(:rollaway, _))
   var numbers = named.filter_map(beds => number_before(sentence, beds, offered))
-  if not named.all(it => is_plural(sentence, it)) { numbers.push(1) }
+  if not named.all(beds => is_plural(sentence, beds)) { numbers.push(1) }
 
   // A number after the noun may count something else, so it's used only in place of "all".
-  numbers.max() else named.filter_map(it => number_after(sentence, it)).max()
+  match numbers.max() else named.filter_map(beds => number_after(sentence, beds)).max() {
+    some(most) => :up_to(most)
+    none => :all
+  }
 }
 
 // How many rollaways a phrase promises, if a number comes before the noun. Other words may come

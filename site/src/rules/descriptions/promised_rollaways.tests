@@ -15,10 +15,10 @@ test "an extra bed is a rollaway, but an extra-large bed or an extra single isn'
   expect subjects("An extra single bed") == [:furniture(:single, 1)]
 }
 
-// How many rollaways the first people in the text may count on, or none if it's all of them.
-fn counted_on(text: Str) -> Size? {
+// How many rollaways the first people in the text may count on.
+fn counted_on(text: Str) -> Allowance {
   for subject in subjects(text) {
-    if subject is :with_rollaways(_, most) { return most }
+    if subject is :with_rollaways(_, allowed) { return allowed }
   }
 
   panic("nobody counts on a rollaway")
@@ -26,31 +26,31 @@ fn counted_on(text: Str) -> Size? {
 
 // The harm is guests who ask for the rollaways that they read of, and need more.
 test "people count on the rollaways that are named, whatever they cost and whatever else is counted" {
-  (named, count) = each<(Text, Size?)>(
-    ("#", 1),
-    ("the #", 1),
-    ("our free #", 1),
-    ("an adult-size #", 1),
-    ("a two-person #", 1),
-    ("a $20 #", 1),
-    ("the € 3 #", 1),
-    ("#(s)", 1),
-    ("one of our #s", 1),
-    ("#s (max 1)", 1),
-    ("#s (x 1)", 1),
-    ("2 of them using the #", 1),
-    ("2 x #", 2),
-    ("two #s", 2),
-    ("two $20 #s", 2),
-    ("two 6 ft #s", 2),
-    ("two of our #s", 2),
-    ("a couple of #s", 2),
-    ("both #s", 2),
-    ("two adult-size #s", 2),
-    ("two one-person #s", 2),
-    ("#s", none),
-    ("our free #s", none),
-    ("$3 #s", none),
+  (named, allowed) = each<(Text, Allowance)>(
+    ("#", :up_to(1)),
+    ("the #", :up_to(1)),
+    ("our free #", :up_to(1)),
+    ("an adult-size #", :up_to(1)),
+    ("a two-person #", :up_to(1)),
+    ("a $20 #", :up_to(1)),
+    ("the € 3 #", :up_to(1)),
+    ("#(s)", :up_to(1)),
+    ("one of our #s", :up_to(1)),
+    ("#s (max 1)", :up_to(1)),
+    ("#s (x 1)", :up_to(1)),
+    ("2 of them using the #", :up_to(1)),
+    ("2 x #", :up_to(2)),
+    ("two #s", :up_to(2)),
+    ("two $20 #s", :up_to(2)),
+    ("two 6 ft #s", :up_to(2)),
+    ("two of our #s", :up_to(2)),
+    ("a couple of #s", :up_to(2)),
+    ("both #s", :up_to(2)),
+    ("two adult-size #s", :up_to(2)),
+    ("two one-person #s", :up_to(2)),
+    ("#s", :all),
+    ("our free #s", :all),
+    ("$3 #s", :all),
   )
 
   for name in ["rollaway", "roll-away bed", "extra bed", "folding bed"] {
@@ -68,25 +68,26 @@ test "people count on the rollaways that are named, whatever they cost and whate
         " (we charge 20 euros nightly, rollaways included).",
         " (rollaways: $20).",
       ] {
-        expect (start + rest, counted_on(start + rest)) == (start + rest, count)
+        expect (start + rest, counted_on(start + rest)) == (start + rest, allowed)
       }
 
-      expect (start, counted_on("{start} ($20 per rollaway).")) == (start, count else 1)
+      with_singular = if allowed == :all { Allowance.up_to(1) } else { allowed }
+      expect (start, counted_on("{start} ($20 per rollaway).")) == (start, with_singular)
     }
   }
 }
 
 test "a number after the noun is read only in place of all, since it may count something else" {
-  expect counted_on("Sleeps 7 with rollaways: 2.") == 2
-  expect counted_on("Sleeps 7 with a rollaway (extra beds: 20).") == 1
+  expect counted_on("Sleeps 7 with rollaways: 2.") == :up_to(2)
+  expect counted_on("Sleeps 7 with a rollaway (extra beds: 20).") == :up_to(1)
 }
 
 test "a rollaway that's named again for its price isn't a second one" {
   again = each("a rollaway costs $20", "an extra bed is $20", "a $20 rollaway fee")
-  expect counted_on("Sleeps 4 with a rollaway, and {again}.") == 1
+  expect counted_on("Sleeps 4 with a rollaway, and {again}.") == :up_to(1)
   expect subjects("Sleeps 2 plus a rollaway, and {again}.")[0]
     == subjects("Sleeps 3 with a rollaway.")[0]
-  expect counted_on("Sleeps 4 when a rollaway and an extra bed is added.") == 2
+  expect counted_on("Sleeps 4 when a rollaway and an extra bed is added.") == :up_to(2)
 }
 
 test "a price isn't a number of rollaways to find space for, or of people to put in them" {

@@ -28,12 +28,11 @@ pub fn read(description: Str, neighbors: [Text] = []) -> List<Promise> {
     for_pair = doors.offers_a_pair(sentence, neighbors)
     var offered = offered_in(sentence, :description)
     offered += bed_lists.totals(sentence, offered)
-    has_rollaway = offered.any(it => it.subject is :furniture(:rollaway, 1..))
-    most = promised_rollaways.allowance(sentence, offered)
+    allowance = promised_rollaways.allowance(sentence, offered)
     for phrase in offered {
       said = guarantees.read(sentence, phrase) else phrase
       quote = sentence.quote(said.from, said.to)
-      subject = if has_rollaway { counting_rollaways(said.subject, most) } else { said.subject }
+      subject = if allowance is some(it) { said.subject.counting_on(it) } else { said.subject }
       found.push(Promise { subject, quote, sentence: sentence.text, for_pair })
     }
   }
@@ -46,14 +45,6 @@ pub fn read(description: Str, neighbors: [Text] = []) -> List<Promise> {
 internal fn sentences_in(description: Str) -> List<Sentence> {
   sentences.split(description)
     .map(whole => whole.without_words(at => furniture.leads_to_beds(whole, at)))
-}
-
-pub fn counting_rollaways(subject: Subject, most: Size?) -> Subject {
-  match subject {
-    :guests(count) => :with_rollaways([Group { kind: :anyone, count }], most)
-    :party(members) => :with_rollaways(members, most)
-    else => subject
-  }
 }
 
 pub fn read_name(name: Str) -> List<Promise> {
