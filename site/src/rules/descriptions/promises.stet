@@ -1,5 +1,5 @@
 // Reads what a description or a name promises. It goes by common English phrases, and can miss
-// others.
+// others. This walks along each sentence, and leaves each subject to a module of its own.
 import ./bed_lists
 import ./counts { fillers }
 import ./doors
@@ -17,9 +17,6 @@ import ../inn { RoomType, Source }
 // `sentence` is the one that `quote` is from. If that speaks of a connecting door, the promise is
 // `for_pair`, and so may count on the room next door.
 pub data Promise { subject: Subject, quote: Text, sentence: Text, for_pair: Bool }
-
-// The numbers in a sentence that are part of no promise and no refusal.
-pub data Unread { source: Source, sentence: Text, numbers: List<Int> }
 
 // `neighbors` are the names of the rooms that this one has doors to.
 pub fn read(description: Str, neighbors: [Text] = []) -> List<Promise> {
@@ -40,13 +37,6 @@ pub fn read(description: Str, neighbors: [Text] = []) -> List<Promise> {
   found
 }
 
-// A word such as "accommodates" is left out where it leads to beds, so that their number isn't
-// taken for people.
-internal fn sentences_in(description: Str) -> List<Sentence> {
-  sentences.split(description)
-    .map(whole => whole.without_words(at => furniture.leads_to_beds(whole, at)))
-}
-
 pub fn read_name(name: Str) -> List<Promise> {
   sentence = sentences.of_name(name)
   offered_in(sentence, :name).map(phrase => Promise {
@@ -57,34 +47,18 @@ pub fn read_name(name: Str) -> List<Promise> {
   })
 }
 
-pub fn unread(room: RoomType) -> List<Unread> {
-  [left_over(sentences.of_name(room.name), :name)]
-    + sentences_in(room.description).map(sentence => left_over(sentence, :description))
-}
-
-fn left_over(sentence: Sentence, source: Source) -> Unread {
-  by_word = List.filled_by(sentence.word_count(), at => sentence.bare_numbers(at))
-
-  // Reading is slow, and most sentences have no number.
-  phrases = if by_word.all(it => it.is_empty()) {
-    List<Phrase>()
-  } else {
-    phrases_in(sentence, source)
-  }
-
-  var numbers = List<Int>()
-  for at, found in by_word {
-    if not phrases.any(it => it.from <= at < it.to) { numbers += found }
-  }
-
-  Unread { source, sentence: sentence.text, numbers }
+// A word such as "accommodates" is left out where it leads to beds, so that their number isn't
+// taken for people.
+internal fn sentences_in(description: Str) -> List<Sentence> {
+  sentences.split(description)
+    .map(whole => whole.without_words(at => furniture.leads_to_beds(whole, at)))
 }
 
 internal fn offered_in(sentence: Sentence, source: Source) -> List<Phrase> {
   phrases_in(sentence, source).filter(phrase => not phrase.is_refusal)
 }
 
-fn phrases_in(sentence: Sentence, source: Source) -> List<Phrase> {
+internal fn phrases_in(sentence: Sentence, source: Source) -> List<Phrase> {
   var found = List<Phrase>(), at = 0
   while at < sentence.word_count() {
     reading = read_to_break(sentence, at, source) else {

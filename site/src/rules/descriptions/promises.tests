@@ -1,6 +1,9 @@
 import random
 import ./description_helpers { subjects }
-import ../helpers { one_of }
+import ./questions
+import ./sentences
+import ../helpers { after, one_of }
+import ../inn { RoomType }
 
 test "what isn't a promise is left alone" {
   text = each(
@@ -51,6 +54,6 @@ test "the words that the reader knows can be read in any order, and each quote i
     }
 
     expect (read(text) + read_name(text)).all(promise => text.contains(promise.quote))
-    expect unread(RoomType { id: 1, description: text }).size == 2
+    expect questions.unread_in(RoomType { id: 1, description: text }).size == 2
   }
 }

@@ -1,15 +1,20 @@
 // Asks the innkeeper about each number that wasn't read, and that could be too many guests.
 import unicode
+import ./phrases { Phrase }
+import ./promises
+import ./sentences { Sentence }
 import ../challenges { Challenge, Fix }
-import ../inn { Answer, RoomType, max_guests }
-import ./promises { Unread }
+import ../inn { Answer, RoomType, Source, max_guests }
 import ../words
+
+// The numbers in a sentence that are part of no promise and no refusal.
+internal data Unread { source: Source, sentence: Text, numbers: List<Int> }
 
 pub fn of(room: RoomType) -> List<Challenge> {
   claim result.is_empty() == is_settled(room)
 
   var found = List<Challenge>()
-  for unread in promises.unread(room) {
+  for unread in unread_in(room) {
     question = ask(room, unread) else continue
 
     // A sentence that's written twice has one answer, and so is asked about once.
@@ -20,7 +25,7 @@ pub fn of(room: RoomType) -> List<Challenge> {
 }
 
 pub spec fn is_settled(room: RoomType) -> Bool {
-  every unread in promises.unread(room) { is_answered(unread, room) }
+  every unread in unread_in(room) { is_answered(unread, room) }
 }
 
 // Whether she has answered for each number that a guest could take for more than is advertised.
@@ -68,4 +73,27 @@ fn ask(room: RoomType, unread: Unread) -> Challenge? {
 
   detail = "{question} The room is advertised for {room.advertised}."
   Challenge { topic: :room(room.id), title, detail, fixes }
+}
+
+internal fn unread_in(room: RoomType) -> List<Unread> {
+  [left_over(sentences.of_name(room.name), :name)]
+    + promises.sentences_in(room.description).map(sentence => left_over(sentence, :description))
+}
+
+fn left_over(sentence: Sentence, source: Source) -> Unread {
+  by_word = List.filled_by(sentence.word_count(), at => sentence.bare_numbers(at))
+
+  // Reading is slow, and most sentences have no number.
+  phrases = if by_word.all(it => it.is_empty()) {
+    List<Phrase>()
+  } else {
+    promises.phrases_in(sentence, source)
+  }
+
+  var numbers = List<Int>()
+  for at, found in by_word {
+    if not phrases.any(it => it.from <= at < it.to) { numbers += found }
+  }
+
+  Unread { source, sentence: sentence.text, numbers }
 }
