@@ -1,8 +1,9 @@
 // Challenges a description or a name that promises more than its room has.
+import ./judging { has_place_for, keeps }
 import ./phrases { Allowance, Subject }
 import ./promises { Promise }
 import ./twins
-import ../ages { ages_needing }
+import ./wording
 import ../arrangement { Stay }
 import ../beds { Bed }
 import ../capacity
@@ -43,30 +44,13 @@ pub fn challenge(house: Inn, room: RoomType) -> List<Challenge> {
       continue
     }
 
-    detail = if promise.for_pair and not pairs.is_empty() {
-      pairs.map(pair => "{pair.name}: {the_truth(house, pair, promise.subject)}").join(" ")
-    } else {
-      the_truth(house, alone, promise.subject) + rollaway_hint(house, alone, promise.subject)
-    }
-
-    cut = Fix { label: "Cut that sentence", change: :room(room.id, :cut(promise.sentence)) }
-    broken = Challenge {
-      topic: :room(room.id),
-      title: "The description of {room.title()} promises “{promise.quote}”",
-      detail,
-      fixes: advertise_more(house, room, promise) + [cut],
-    }
-
+    broken = wording.broken_description(house, room, alone, pairs, promise)
     if not found.has(broken) { found.push(broken) }
   }
 
   if twins.supply(alone, room.description, made.filter(it => not it.for_pair)) == :counted_twice
       or twins_caveat(house, room, made) is some(caveat) and caveat.pairs.is_empty() {
-    found.push(Challenge {
-      topic: :room(room.id),
-      title: "The description of {room.title()} counts its twins twice",
-      detail: "Joinable twins are a king or two singles, and never both at once. Say “or”.",
-    })
+    found.push(wording.twins_counted_twice(room))
   }
 
   found
@@ -81,14 +65,9 @@ pub fn challenge_name(house: Inn, room: RoomType) -> List<Challenge> {
   }
 
   alone = house.room_offer(room)
-  promises.read_name(room.name).filter(it => not keeps(house, alone, it.subject)).map(promise => {
-    Challenge {
-      topic: :room(room.id),
-      title: "The name of {room.title()} promises “{promise.quote}”",
-      detail: the_truth(house, alone, promise.subject),
-      fixes: advertise_more(house, room, promise),
-    }
-  })
+  promises.read_name(room.name)
+    .filter(it => not keeps(house, alone, it.subject))
+    .map(promise => wording.broken_name(house, room, alone, promise))
 }
 
 // What the listing has to add to a description.
@@ -226,18 +205,6 @@ spec fn is_backed(promise: Promise, house: Inn, room: RoomType) -> Bool {
       and any pair in pairs_of(house, room) { has_place_for(promise.subject, house, pair) }
 }
 
-spec fn has_place_for(subject: Subject, house: Inn, offer: Offer) -> Bool {
-  match subject {
-    :guests(count) => count <= offer.advertised
-    :party(members) => groups.is_honest(members, house, offer)
-    :with_rollaways(members, :all) =>
-      groups.is_honest(members, house, rollaways.extend(house, offer))
-    :with_rollaways(members, :up_to(most)) =>
-      groups.is_honest(members, house, rollaways.at_most(rollaways.extend(house, offer), most))
-    else => true
-  }
-}
-
 fn pairs_of(house: Inn, room: RoomType) -> List<Offer> {
   claim every pair in result {
     any door in house.doors {
@@ -251,169 +218,4 @@ fn pairs_of(house: Inn, room: RoomType) -> List<Offer> {
 fn promises_of(house: Inn, room: RoomType) -> List<Promise> {
   neighbors = pairs_of(house, room).flat_map(pair => pair.rooms).filter(it => it.id != room.id)
   promises.read(room.description, neighbors.map(it => it.title()))
-}
-
-fn keeps(house: Inn, offer: Offer, subject: Subject) -> Bool {
-  claim if result { has_place_for(subject, house, offer) }
-
-  match subject {
-    :guests(count) => count <= offer.advertised and count <= capacity.really_sleeps(house, offer)
-    :party(members) => groups.fit(members, house, offer)
-    :with_rollaways(members, :all) => groups.fit(members, house, rollaways.extend(house, offer))
-    :with_rollaways(members, :up_to(most)) =>
-      groups.fit(members, house, rollaways.at_most(rollaways.extend(house, offer), most))
-    :furniture(:crib, count) => count <= capacity.usable_cribs(house, stocked(offer))
-    :furniture(:rollaway, count) => count <= rollaways.usable(house, rollaways.extend(house, offer))
-    :furniture(bed, count) => count <= offer.rooms.sum(room => supply(room, bed))
-    :guaranteed_cribs(count) =>
-      offer.guarantees_cribs() and keeps(house, offer, :furniture(:crib, count))
-    :guaranteed_rollaways => false
-    :cribs_and_rollaways(cribs, count) =>
-      rollaways.can_fill(house, rollaways.extend(house, stocked(offer)), count, cribs: cribs)
-    :connecting_door => offer.rooms.size > 1
-  }
-}
-
-// Another challenge holds one room's cribs to the stock, so this takes them as given. Two rooms may
-// be offering the same crib, and so are left as they are.
-fn stocked(offer: Offer) -> Offer {
-  [room] = offer.rooms else return offer
-  Offer { ..offer, stay: Stay { ..offer.stay, cribs: room.cribs() } }
-}
-
-fn supply(room: RoomType, promised: Bed) -> Int { room.beds.sum(bed => passes_for(bed, promised)) }
-
-// How many of the promised kind a real bed may fairly be called.
-internal fn passes_for(real: Bed, promised: Bed) -> Int {
-  match (real, promised) {
-    (:zip_twins, :single) | (:bunk, :bunk) => 2
-    (:zip_twins, :king) | (:king | :queen | :zip_twins, :double) => 1
-    else => if real == promised { 1 } else { 0 }
-  }
-}
-
-fn the_truth(house: Inn, offer: Offer, subject: Subject) -> Text {
-  match subject {
-    :guests(count) => about_size(house, offer, count)
-    :party(members) => about_party(house, offer, members)
-    :with_rollaways(members, allowance) => about_borrowers(house, offer, members, allowance)
-    :guaranteed_cribs(count) if keeps(house, offer, :furniture(:crib, count)) =>
-      "Its cribs are set to On request, in the Children step."
-    :furniture(:crib, count) | :guaranteed_cribs(count) if count <= offer.cribs() =>
-      about_cribs(house, offer, count)
-    :furniture(:rollaway, count) => about_rollaways(house, offer, count)
-    :guaranteed_rollaways => "Rollaways are always on request."
-    :cribs_and_rollaways(cribs, count) => about_both(house, offer, cribs, count)
-    :furniture(_, _) | :guaranteed_cribs(_) =>
-      "The {noun(offer)} has {words.furniture(offer.rooms.flat_map(room => room.beds))}."
-    :connecting_door => "No connecting door opens on this room."
-  }
-}
-
-fn rollaway_hint(house: Inn, offer: Offer, broken: Subject) -> Text {
-  if offer.rollaways() == 0 or not keeps(house, offer, broken.counting_on(:all)) { return "" }
-
-  " Rollaways count only if the same sentence promises one."
-}
-
-fn noun(offer: Offer) -> Str {
-  if offer.rooms.size > 1 { "pair" } else { "room" }
-}
-
-fn about_size(house: Inn, offer: Offer, count: Int) -> Text {
-  sleeps = capacity.really_sleeps(house, offer)
-  if count > sleeps {
-    "The {noun(offer)} sleeps {sleeps}."
-  } else {
-    "You advertise it for only {offer.advertised}."
-  }
-}
-
-fn about_stock(offer: Offer, cribs: Int) -> Text {
-  "You have {cribs.with_noun("crib", "cribs")} to spare for this {noun(offer)}."
-}
-
-fn about_cribs(house: Inn, offer: Offer, count: Int) -> Text {
-  if count > stocked(offer).stay.cribs { return about_stock(offer, offer.stay.cribs) }
-  if ages_needing(house.bands, :crib).is_empty() { return "No age is in a band that needs a crib." }
-  usable = capacity.usable_cribs(house, stocked(offer))
-  babies = if usable == 0 { "no baby" } else { "only {usable.with_noun("baby", "babies")}" }
-  "With an adult, there's a place for {babies}."
-}
-
-fn about_rollaways(house: Inn, offer: Offer, count: Int) -> Text {
-  space = offer.rollaways()
-  if space == 0 { return "The {noun(offer)} has no space for a rollaway." }
-  if count > space {
-    return "The {noun(offer)} has space for only {words.rollaways(space)}."
-  }
-
-  if count > house.rollaways { return "You own {words.rollaways(house.rollaways)}." }
-  usable = rollaways.usable(house, rollaways.extend(house, offer))
-  "A party that can book it could fill {if usable == 0 { "none" } else { "only {usable}" }}."
-}
-
-fn about_both(house: Inn, offer: Offer, cribs: Int, count: Int) -> Text {
-  for each_kind in [Subject.furniture(:crib, cribs), :furniture(:rollaway, count)] {
-    if not keeps(house, offer, each_kind) { return the_truth(house, offer, each_kind) }
-  }
-
-  unmarked = Offer {
-    ..offer,
-    rooms: offer.rooms.map(room => RoomType { ..room, crib_or_rollaway: false }),
-  }
-
-  if keeps(house, unmarked, :cribs_and_rollaways(cribs, count)) {
-    "“Crib or rollaway, not both” rules that out. Say “or”."
-  } else {
-    "No party could fill them all at once."
-  }
-}
-
-// If more rollaways than were `promised` would let the party in, this gives the fewest that do.
-fn about_borrowers(house: Inn, offer: Offer, members: [Group], promised: Allowance) -> Text {
-  extended = rollaways.extend(house, offer)
-  if promised is :up_to(most) {
-    for count in most + 1..=min(offer.rollaways(), house.rollaways) {
-      if groups.fit(members, house, rollaways.at_most(copy extended, count)) {
-        return "It takes {words.rollaways(count)}, but the sentence promises only {most}."
-      }
-    }
-  }
-
-  about_party(house, extended, members)
-}
-
-fn about_party(house: Inn, offer: Offer, members: [Group]) -> Text {
-  reason = groups.refusal(members, house, offer)
-    else return "Your age bands give some of them nowhere to sleep."
-
-  match reason {
-    :too_few_beds(places) if offer.stay.rooms.any(room => room.rollaways() > 0) =>
-      "{words.refusal(:too_few_with_rollaways(places))}."
-    :too_few_beds(places) => about_size(house, offer, places + 1)
-    :over_advertised(most) => "You advertise it for only {most}."
-    :over_limit(limit) => "That's {groups.size(members)} people, over the limit of {limit}."
-    :too_few_cribs(cribs) if cribs < offer.cribs() => about_stock(offer, cribs)
-    :too_few_cribs(0) => "The {noun(offer)} has no crib."
-    :too_few_full_beds(places) if groups.count(members, :adult) > places =>
-      "Some of the {noun(offer)}'s beds suit only children."
-    :too_few_full_beds(places) => "The {noun(offer)} has full-size beds for only {places}, and your age bands rule out a top bunk or a child's bed."
-    :too_young_for_next_door if offer.rooms.size == 1 =>
-      "They need an adult with them, and there's no place for one."
-    else => "{words.refusal(reason)}."
-  }
-}
-
-// The fix of advertising for more guests, if that's all that the promise needs.
-fn advertise_more(house: Inn, room: RoomType, promise: Promise) -> List<Fix> {
-  var larger = room
-  for guests in room.advertised + 1..=room.limit {
-    larger.advertised = guests
-    if keeps(house, house.room_offer(larger), promise.subject) {
-      return [Fix { label: "Advertise for {guests}", change: :room(room.id, :advertise(guests)) }]
-    }
-  }
-
-  []
 }

@@ -1,6 +1,7 @@
 // Catches a description that counts joinable twins both as a king and as two singles.
 import ./clauses
 import ./descriptions
+import ./judging
 import ./phrases { Phrase }
 import ./promises { Promise }
 import ./sentences { Sentence }
@@ -32,8 +33,7 @@ internal fn supply(offer: Offer, description: Str, made: [Promise]) -> Supply {
 
 // How many promised beds of one kind would have to be made from joinable twins.
 fn from_twins(real_beds: [Bed], made: [Promise], kind: Bed) -> Int {
-  fixed =
-    real_beds.sum(bed => if bed == :zip_twins { 0 } else { descriptions.passes_for(bed, kind) })
+  fixed = real_beds.sum(bed => if bed == :zip_twins { 0 } else { judging.passes_for(bed, kind) })
   var most = 0
   for promise in made {
     if promise.subject is :furniture(bed, count) and bed == kind { most = max(most, count - fixed) }
