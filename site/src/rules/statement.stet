@@ -2,7 +2,7 @@
 import unicode
 import ./ages { adult_age, ages_needing }
 import ./capacity
-import ./descriptions/descriptions
+import ./descriptions/two_rooms
 import ./listing { Entry, Listing }
 import ./party { Party }
 import ./rollaways
@@ -11,7 +11,7 @@ import ./words
 // The lines that come straight after a room's description.
 pub fn caveats(listing: Listing, entry: Entry) -> List<Text> {
   [room] = entry.offer.rooms else return []
-  descriptions.caveats(listing.house, room).map(caveat => {
+  two_rooms.caveats(listing.house, room).map(caveat => {
     pairs = caveat.pairs.map(pair => pair.name).join(" or ")
     "“{caveat.quote.replace("\n", " ")}” needs two rooms: {pairs}."
   })
