@@ -3,7 +3,6 @@ import ./clauses { links }
 import ./counts
 import ./phrases { Phrase, Subject }
 import ./promised_rollaways
-import ./promises
 import ./sentences { Sentence }
 import ../beds { Bed }
 

@@ -1,7 +1,6 @@
 // Reads the numbers that count people or beds.
 import ./clauses
 import ./people
-import ./promises
 import ./sentences { Sentence }
 
 // These may come before a number, and don't change it.

@@ -1,20 +1,13 @@
 // Challenges a description or a name that promises more than its room has.
 import ./judging { has_place_for, keeps }
-import ./phrases { Allowance, Subject }
 import ./promises { Promise }
 import ./twins
 import ./two_rooms {
   has_keeper, has_pairs_to_name, keeps_quote, pairs_of, promises_of, twins_caveat,
 }
 import ./wording
-import ../arrangement { Stay }
-import ../beds { Bed }
-import ../capacity
-import ../challenges { Challenge, Fix }
-import ../groups { Group }
-import ../inn { Inn, Offer, RoomType }
-import ../rollaways
-import ../words
+import ../challenges { Challenge }
+import ../inn { Inn, RoomType }
 
 pub fn challenge(house: Inn, room: RoomType) -> List<Challenge> {
   // A description passes only if the room has a place for all the people that it's read to promise,

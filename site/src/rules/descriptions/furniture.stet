@@ -5,7 +5,6 @@ import ./clauses
 import ./counts { fillers }
 import ./phrases { Reading }
 import ./promised_rollaways
-import ./promises
 import ./refusals
 import ./sentences { Sentence }
 import ../beds { Bed }

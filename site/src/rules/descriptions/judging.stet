@@ -1,6 +1,5 @@
 // Judges whether a room or a pair keeps one promise.
 import ./phrases { Subject }
-import ../arrangement { Stay }
 import ../beds { Bed }
 import ../capacity
 import ../groups
@@ -10,25 +9,43 @@ import ../rollaways
 internal fn keeps(house: Inn, offer: Offer, subject: Subject) -> Bool {
   claim if result { has_place_for(subject, house, offer) }
 
+  judged = offer_for(house, offer, subject)
   match subject {
-    :guests(count) => count <= offer.advertised and count <= capacity.really_sleeps(house, offer)
-    :party(members) => groups.fit(members, house, offer)
-    :with_rollaways(members, :all) => groups.fit(members, house, rollaways.extend(house, offer))
+    :guests(count) => count <= judged.advertised and count <= capacity.really_sleeps(house, judged)
+    :party(members) | :with_rollaways(members, :all) => groups.fit(members, house, judged)
     :with_rollaways(members, :up_to(most)) =>
-      groups.fit(members, house, rollaways.at_most(rollaways.extend(house, offer), most))
-    :furniture(:crib, count) => count <= capacity.usable_cribs(house, stocked(offer))
-    :furniture(:rollaway, count) => count <= rollaways.usable(house, rollaways.extend(house, offer))
-    :furniture(bed, count) => count <= offer.rooms.sum(room => supply(room, bed))
-    // One crib on request is enough to break this, even if the pair's other crib is guaranteed.
+      groups.fit(members, house, rollaways.at_most(judged, most))
+    :furniture(:crib, count) => count <= capacity.usable_cribs(house, judged)
+    :furniture(:rollaway, count) => count <= rollaways.usable(house, judged)
+    :furniture(bed, count) => count <= judged.rooms.sum(room => supply(room, bed))
+    // One crib on request is enough to break this, even if a pair's other crib is guaranteed.
     :guaranteed_cribs(count) =>
-      offer.guarantees_cribs() and keeps(house, offer, :furniture(:crib, count))
+      judged.guarantees_cribs() and count <= capacity.usable_cribs(house, judged)
     :guaranteed_rollaways => false
-    :cribs_and_rollaways(cribs, count) =>
-      rollaways.can_fill(house, rollaways.extend(house, stocked(offer)), count, cribs: cribs)
-    :connecting_door => offer.rooms.size > 1
+    :cribs_and_rollaways(cribs, count) => rollaways.can_fill(house, judged, count, cribs: cribs)
+    :connecting_door => judged.rooms.size > 1
   }
 }
 
+// The offer with the cribs and rollaways that a promise of this subject may count on.
+internal fn offer_for(house: Inn, offer: Offer, subject: Subject) -> Offer {
+  var judged = offer
+
+  // Another challenge holds one room's cribs to the stock, so a promise of cribs takes them as
+  // given. Two rooms may be offering the same crib, and so are left as they are.
+  if subject is :furniture(:crib, _) | :guaranteed_cribs(_) | :cribs_and_rollaways(_, _)
+      and offer.rooms is [room] {
+    judged.stay.cribs = room.cribs()
+  }
+
+  if subject is :furniture(:rollaway, _) | :with_rollaways(_, _) | :cribs_and_rollaways(_, _) {
+    return rollaways.extend(house, judged)
+  }
+
+  judged
+}
+
+// This builds its own offers, so that it doesn't share a slip in `offer_for`.
 internal spec fn has_place_for(subject: Subject, house: Inn, offer: Offer) -> Bool {
   match subject {
     :guests(count) => count <= offer.advertised
@@ -39,13 +56,6 @@ internal spec fn has_place_for(subject: Subject, house: Inn, offer: Offer) -> Bo
       groups.is_honest(members, house, rollaways.at_most(rollaways.extend(house, offer), most))
     else => true
   }
-}
-
-// Another challenge holds one room's cribs to the stock, so this takes them as given. Two rooms may
-// be offering the same crib, and so are left as they are.
-internal fn stocked(offer: Offer) -> Offer {
-  [room] = offer.rooms else return offer
-  Offer { ..offer, stay: Stay { ..offer.stay, cribs: room.cribs() } }
 }
 
 fn supply(room: RoomType, promised: Bed) -> Int { room.beds.sum(bed => passes_for(bed, promised)) }

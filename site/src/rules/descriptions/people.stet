@@ -3,7 +3,6 @@ import ./clauses { links, pluses }
 import ./counts { fillers }
 import ./phrases { Reading }
 import ./promised_rollaways
-import ./promises
 import ./sentences { Sentence }
 import ../groups { Group, Kind }
 

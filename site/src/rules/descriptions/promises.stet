@@ -1,7 +1,6 @@
 // Reads what a description or a name promises. It goes by common English phrases, and can miss
 // others. This walks along each sentence, and leaves each subject to a module of its own.
 import ./bed_lists
-import ./counts { fillers }
 import ./doors
 import ./furniture
 import ./guarantees
@@ -10,9 +9,7 @@ import ./phrases { Phrase, Reading, Subject }
 import ./promised_rollaways
 import ./refusals
 import ./sentences { Sentence }
-import ../beds { Bed }
-import ../groups { Group, Kind }
-import ../inn { RoomType, Source }
+import ../inn { Source }
 
 // `sentence` is the one that `quote` is from. If that speaks of a connecting door, the promise is
 // `for_pair`, and so may count on the room next door.

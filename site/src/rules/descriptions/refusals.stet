@@ -4,7 +4,6 @@ import ./clauses
 import ./counts
 import ./furniture
 import ./phrases { Reading }
-import ./promises
 import ./sentences { Sentence }
 
 // An apostrophe parts words, so "t" is the end of "can't" or "don't", and "aren t" is "aren't".

@@ -1,6 +1,5 @@
 // Catches a description that counts joinable twins both as a king and as two singles.
 import ./clauses
-import ./descriptions
 import ./judging
 import ./phrases { Phrase }
 import ./promises { Promise }

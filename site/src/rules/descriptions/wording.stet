@@ -1,5 +1,5 @@
 // The words and the fixes of each challenge to a description or a name.
-import ./judging { keeps }
+import ./judging { keeps, offer_for }
 import ./phrases { Allowance, Subject }
 import ./promises { Promise }
 import ../ages { ages_needing }
@@ -68,12 +68,14 @@ fn the_truth(house: Inn, offer: Offer, subject: Subject) -> Text {
   match subject {
     :guests(count) => about_size(house, offer, count)
     :party(members) => about_party(house, offer, members)
-    :with_rollaways(members, allowance) => about_borrowers(house, offer, members, allowance)
+    :with_rollaways(members, allowance) =>
+      about_borrowers(house, offer_for(house, offer, subject), members, allowance)
     :guaranteed_cribs(count) if keeps(house, offer, :furniture(:crib, count)) =>
       "Its cribs are set to On request, in the Children step."
     :furniture(:crib, count) | :guaranteed_cribs(count) if count <= offer.cribs() =>
-      about_cribs(house, offer, count)
-    :furniture(:rollaway, count) => about_rollaways(house, offer, count)
+      about_cribs(house, offer_for(house, offer, subject), count)
+    :furniture(:rollaway, count) => lack_of_rollaways(house, offer, count)
+      else about_unfilled(house, offer_for(house, offer, subject))
     :guaranteed_rollaways => "Rollaways are always on request."
     :cribs_and_rollaways(cribs, count) => about_both(house, offer, cribs, count)
     :furniture(_, _) | :guaranteed_cribs(_) =>
@@ -106,14 +108,15 @@ fn about_stock(offer: Offer, cribs: Int) -> Text {
 }
 
 fn about_cribs(house: Inn, offer: Offer, count: Int) -> Text {
-  if count > judging.stocked(offer).stay.cribs { return about_stock(offer, offer.stay.cribs) }
+  if count > offer.stay.cribs { return about_stock(offer, offer.stay.cribs) }
   if ages_needing(house.bands, :crib).is_empty() { return "No age is in a band that needs a crib." }
-  usable = capacity.usable_cribs(house, judging.stocked(offer))
+  usable = capacity.usable_cribs(house, offer)
   babies = if usable == 0 { "no baby" } else { "only {usable.with_noun("baby", "babies")}" }
   "With an adult, there's a place for {babies}."
 }
 
-fn about_rollaways(house: Inn, offer: Offer, count: Int) -> Text {
+// This is none if there's space for so many, and the house owns them.
+fn lack_of_rollaways(house: Inn, offer: Offer, count: Int) -> Text? {
   space = offer.rollaways()
   if space == 0 { return "The {noun(offer)} has no space for a rollaway." }
   if count > space {
@@ -121,7 +124,11 @@ fn about_rollaways(house: Inn, offer: Offer, count: Int) -> Text {
   }
 
   if count > house.rollaways { return "You own {words.rollaways(house.rollaways)}." }
-  usable = rollaways.usable(house, rollaways.extend(house, offer))
+  none
+}
+
+fn about_unfilled(house: Inn, extended: Offer) -> Text {
+  usable = rollaways.usable(house, extended)
   "A party that can book it could fill {if usable == 0 { "none" } else { "only {usable}" }}."
 }
 
@@ -143,10 +150,9 @@ fn about_both(house: Inn, offer: Offer, cribs: Int, count: Int) -> Text {
 }
 
 // If more rollaways than were `promised` would let the party in, this gives the fewest that do.
-fn about_borrowers(house: Inn, offer: Offer, members: [Group], promised: Allowance) -> Text {
-  extended = rollaways.extend(house, offer)
+fn about_borrowers(house: Inn, extended: Offer, members: [Group], promised: Allowance) -> Text {
   if promised is :up_to(most) {
-    for count in most + 1..=min(offer.rollaways(), house.rollaways) {
+    for count in most + 1..=min(extended.rollaways(), house.rollaways) {
       if groups.fit(members, house, rollaways.at_most(copy extended, count)) {
         return "It takes {words.rollaways(count)}, but the sentence promises only {most}."
       }
