@@ -166,6 +166,10 @@ fn needs_of(party: Party, house: Inn) -> List<Need> {
     + party.children.filter_map(age => band_for(house.bands, age)?.need)
 }
 
+// Whether plain counts leave any hope of booking these `rooms`, which may be just one of a pair.
+// Unlike `party.shortage`, this gives no reason, and so can count more: the offer's size, each
+// room's own limit and the beds that aren't top bunks. Unlike `search.has_places`, it takes a
+// rollaway for an ordinary bed, and it's proved to turn away no party that could book.
 fn adds_up(needs: [Need], offer: Offer, rooms: [Room]) -> Bool {
   furniture = rooms.flat_map(room => room.beds)
   babies = needs.count(need => need == :crib)

@@ -164,6 +164,10 @@ pub fn Party.book(self, house: Inn, offer: Offer) -> Verdict {
 
 // What a plain count shows that there's too little of. It counts each rollaway that there's space
 // for, but for those that are `ruled_out`.
+//
+// `groups.adds_up` and `search.has_places` count places too, but only to skip a search. This count
+// words a refusal, so it takes the stay as a whole, in the order that reasons are given. It leaves
+// out who is too young for a top bunk and the advertised size, which have reasons of their own.
 pub fn shortage(stay: Stay, needs: [Need], ruled_out: Int = 0) -> Reason? {
   furniture = stay.rooms.flat_map(room => room.beds)
   babies = needs.count(need => need == :crib)

@@ -55,7 +55,9 @@ pub fn rollaways_suffice(stay: Stay, guests: [Guest]) -> Bool {
 }
 
 // Whether there are places of each kind within the limits, if each room has this `share` of
-// rollaways.
+// rollaways. `party.shortage` and `groups.adds_up` count places too, but only this knows which room
+// has each rollaway, who is too old for one, and "not both". It leaves the stock of cribs to
+// `arrangement.check`, and a stay has no advertised size.
 fn has_places(stay: Stay, guests: [Guest], share: [Int]) -> Bool {
   var cribs = 0, in_all = 0
   for at, room in stay.rooms {
