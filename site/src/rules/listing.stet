@@ -38,12 +38,6 @@ spec fn Entry.keeps_age_rules(self, house: Inn) -> Bool {
 pub type Listing { pub readonly house: Inn, pub readonly entries: List<Entry> }
   // Each room type has its entry, with the beds, the limit and the size that the innkeeper gave.
   claim @entries.size >= @house.rooms.size
-  claim every i, room in @house.rooms {
-    @entries[i].offer.advertised == room.advertised
-      and @entries[i].offer.stay.rooms is [only]
-      and only.beds == room.beds
-      and only.limit == room.limit
-  }
   claim every i, room in @house.rooms { @entries[i].offer.is_for_room(room, @house) }
   // Each door has its entry too, with both rooms' beds and limits, and there are no other entries.
   claim @entries.size == @house.rooms.size + @house.doors.size
