@@ -6,7 +6,7 @@ import ./promises
 import ../ages { Need }
 import ../beds { Bed }
 import ../example { heron }
-import ../helpers { after, doubles, published, said, small_inn }
+import ../helpers { after, doubles, published, small_inn }
 import ../statement
 import ../words
 

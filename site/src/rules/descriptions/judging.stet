@@ -17,7 +17,7 @@ internal fn keeps(house: Inn, offer: Offer, subject: Subject) -> Bool {
       groups.fit(members, house, rollaways.at_most(judged, most))
     :furniture(:crib, count) => count <= capacity.usable_cribs(house, judged)
     :furniture(:rollaway, count) => count <= rollaways.usable(house, judged)
-    :furniture(bed, count) => count <= judged.rooms.sum(room => supply(room, bed))
+    :furniture(bed, count) => count <= judged.rooms.sum(room => beds_passing_for(room, bed))
     // One crib on request is enough to break this, even if a pair's other crib is guaranteed.
     :guaranteed_cribs(count) =>
       judged.guarantees_cribs() and count <= capacity.usable_cribs(house, judged)
@@ -58,7 +58,9 @@ internal spec fn has_place_for(subject: Subject, house: Inn, offer: Offer) -> Bo
   }
 }
 
-fn supply(room: RoomType, promised: Bed) -> Int { room.beds.sum(bed => passes_for(bed, promised)) }
+fn beds_passing_for(room: RoomType, promised: Bed) -> Int {
+  room.beds.sum(bed => passes_for(bed, promised))
+}
 
 // How many of the promised kind a real bed may fairly be called.
 internal fn passes_for(real: Bed, promised: Bed) -> Int {

@@ -10,7 +10,6 @@
 import ./clauses { links, pluses }
 import ./counts { fillers }
 import ./furniture
-import ./people
 import ./phrases { Allowance, Phrase, Reading }
 import ./refusals
 import ./sentences { Sentence }

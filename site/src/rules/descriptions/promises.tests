@@ -2,7 +2,7 @@ import random
 import ./description_helpers { subjects }
 import ./questions
 import ./sentences
-import ../helpers { after, one_of }
+import ../helpers { one_of }
 import ../inn { RoomType }
 
 test "what isn't a promise is left alone" {

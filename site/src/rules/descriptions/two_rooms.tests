@@ -3,11 +3,11 @@ import random
 import ./bed_lists { can_supply }
 import ../beds { Bed }
 import ../changes { Change }
-import ../example
 import ../helpers { after, one_of, small_inn }
 import ../inn { Door, Inn, RoomType }
 import ../listing { publish }
 import ../statement
+import ../example
 
 const garden = RoomType { id: 1, name: "Garden", beds: [:queen] }
 const harbor = RoomType { id: 2, name: "Harbor", beds: [:queen, :single], limit: 3, advertised: 3 }
