@@ -1,6 +1,6 @@
 import json
 import test_tabs { css, open_blank_tab, open_tab }
-import ./page_helpers { go_to, settle_example }
+import ./page_helpers { enter, go_to, settle_example }
 import ./rules/example
 import ./rules/helpers { after, mended_heron }
 import ./rules/inn { Door, Inn, RoomType }
@@ -24,6 +24,41 @@ test "an innkeeper goes from a blank form to a listing" {
     "It takes up to 2 adults, or 1 if nobody shares a bed.",
     "A crib is on request. One baby fits with up to 2 other guests.",
   ]
+}
+
+test "the example in README.md runs as shown" {
+  tab = open_tab("/")
+  tab.click("List your own")
+  tab.type("Your inn", "The Swan")
+  tab.click("Add a room type")
+  tab.type("Room name", "River Room")
+  tab.click("Add a double bed")
+  tab.type("Description", "Sleeps three.")
+  expect tab.is_visible("The description of River Room promises “Sleeps three”")
+  expect tab.is_visible("The room sleeps 2.")
+
+  tab.click("Add a single bed")
+  enter(tab, "Room limit", 3)
+  for button in ["Advertise for 3", "See your listing", "Copy as text"] { tab.click(button) }
+  expect tab.copied() == """
+    The Swan
+
+    River Room: sleeps 3
+    Sleeps three.
+    - It has 1 double bed and 1 single bed, and a limit of 3 people.
+    - It takes up to 3 adults, or 2 if nobody shares a bed.
+    - It doesn't take a crib.
+    - For 1: River Room, double bed: 1 adult.
+    - For 2: River Room, double bed: 2 adults.
+    - For 3: River Room, double bed: 2 adults; single bed: a child aged 8.
+
+    Children and cribs
+    - Ages 0–1 (Babies): a crib.
+    - Ages 2–5 (Little ones): any bed but a top bunk.
+    - Ages 6–12 (Children): any bed.
+    - Ages 13–17 (Teens): a full-size bed.
+    - Everyone counts toward a room's limit, babies included.
+    """
 }
 
 test "a saved form that can't be read is reported" {
